@@ -1,0 +1,22 @@
+# Notes
+
+## Open questions about the spec
+- **What is a dead design?** Here, one in which no turn at all is possible. A design whose turns
+  never change the bond pattern isn't dead, since a cube with one glued 2x2x2 corner is like that.
+- **What is a bottleneck?** Here, a shape that some two other shapes can't avoid on any route
+  between them.
+- **What counts as one turn?** Here, a turn that the user described, or its reverse. So a half turn
+  of a cube's face is two, unless it's described as a turn of its own.
+- **Can pieces that don't touch be effectively glued?** Here, only through a chain of neighbors
+  that are. Glue couldn't join them in any other way.
+
+## Rules that must always hold
+1. No permitted turn separates glued pieces, and no turn is refused unless it would.
+2. Bonds go where their pieces go, so their number never changes.
+3. The atlas has every shape that I can reach, once, and no shape that I can't.
+4. A route home restores my bond pattern, and no route does that in fewer turns.
+5. Pieces are reported as effectively glued only when no turn in any reachable arrangement
+   separates them.
+6. A design is called dead only if nothing turns, and a shape is called a bottleneck only if there's
+   no way around it.
+7. A survey tries each gluing once, and gives the same answer every time.
