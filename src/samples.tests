@@ -1,0 +1,21 @@
+// The puzzles that the tests share.
+
+const cube3_bytes: [u8] = embed "../puzzles/cube3.txt"
+const cube4_bytes: [u8] = embed "../puzzles/cube4.txt"
+const megaminx_bytes: [u8] = embed "../puzzles/megaminx.txt"
+
+pub fn cube3() -> Text { cube3_bytes.utf8_lossy() }
+pub fn cube4() -> Text { cube4_bytes.utf8_lossy() }
+pub fn megaminx() -> Text { megaminx_bytes.utf8_lossy() }
+
+// Two overlapping squares, which is small enough to work out by hand:
+//
+//   a b c
+//   d e f
+pub const squares = """
+  pieces a b c d e f
+  turn L (a b e d)
+  turn R (b c f e)
+  neighbors a+b
+
+  """
