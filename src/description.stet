@@ -1,26 +1,41 @@
 // Reads the description of a puzzle. README.md gives the format.
+import ./mask { Mask }
+import ./notation { Mistake }
 import ./puzzle { Place, Puzzle, Seam, Turn }
 
-pub data Mistake { message: Text }
+// A puzzle, and the glue that it starts with.
+pub data Design { puzzle: Puzzle, bonds: Mask }
 
 // What the lines so far have said.
-type Draft { places: Map<Text, Place> = Map(), turns: List<Turn> = [], neighbors: List<Seam> = [] }
+type Draft {
+  places: Map<Text, Place> = Map(),
+  turns: List<Turn> = [],
+  neighbors: List<Seam> = [],
+  // Each block of glue and its line's number. These wait until all the seams are known.
+  glue: List<(Text, Int)> = [],
+}
 
-pub fn parse(text: Str) -> Puzzle {
+pub fn parse(text: Str) -> Design {
   var draft = Draft {}
   for index, line in text.trim_prefix("\u{feff}").lines() {
-    draft.add_line(line) catch mistake { fail on_line(index + 1, mistake) }
+    draft.add_line(line, index + 1) catch mistake { fail on_line(index + 1, mistake) }
   }
 
   if draft.turns.is_empty() { fail Mistake { message: "the puzzle has no turns" } }
-  Puzzle.new(draft.places.keys(), draft.turns, draft.neighbors)
+  puzzle = Puzzle.new(draft.places.keys(), draft.turns, draft.neighbors)
+  var bonds = puzzle.mask_of([])
+  for (block, number) in draft.glue {
+    notation.add_glue(edit bonds, puzzle, block) catch mistake { fail on_line(number, mistake) }
+  }
+
+  Design { puzzle, bonds }
 }
 
 fn on_line(number: Int, mistake: Mistake) -> Mistake {
   Mistake { message: "line {number}: {mistake.message}" }
 }
 
-fn Draft.add_line(edit self, line: Str) {
+fn Draft.add_line(edit self, line: Str, number: Int) {
   (statement, _) = line.cut('#')
   words = statement.replace("(", " ( ").replace(")", " ) ").words().map(word => "{word}")
   keyword = words.first() else return
@@ -28,7 +43,10 @@ fn Draft.add_line(edit self, line: Str) {
     "pieces" => for name in words[1..] { @add_piece(name) }
     "turn" => @add_turn(words[1..])
     "neighbors" => for pair in words[1..] { @add_neighbors(pair) }
-    else => fail Mistake { message: "expected pieces, turn or neighbors, but found {keyword}" }
+    "glue" => for block in words[1..] { @glue.push((block, number)) }
+    else => fail Mistake {
+      message: "expected pieces, turn, neighbors or glue, but found {keyword}",
+    }
   }
 }
 
@@ -52,7 +70,7 @@ fn Draft.add_piece(edit self, name: Str) {
 }
 
 fn Draft.place(self, name: Str) -> Place {
-  @places.get(name) else fail Mistake { message: "there's no piece named \"{name}\"" }
+  @places.get(name) else fail notation.unknown_piece(name)
 }
 
 fn Draft.add_turn(edit self, words: [Text]) {

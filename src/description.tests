@@ -1,7 +1,7 @@
 import ./samples
 
 test "a turn comes with its reverse, unless it's its own" {
-  turns = parse("pieces a b c d\nturn T (a b c)\nturn S (a b)(d) # a swap").turns
+  turns = parse("pieces a b c d\nturn T (a b c)\nturn S (a b)(d) # a swap").puzzle.turns
   expect turns.map(turn => (turn.name, turn.reverse)) == [("T", 1), ("T'", 0), ("S", 2)]
   expect turns[0].destinations == [1, 2, 0, none]
   expect turns[1].destinations == [2, 0, 1, none]
@@ -9,12 +9,12 @@ test "a turn comes with its reverse, unless it's its own" {
 }
 
 test "the turns carry one pair of neighbors to all the others" {
-  seams = parse(samples.squares).seams.map(seam => (seam.low, seam.high))
+  seams = parse(samples.squares).puzzle.seams.map(seam => (seam.low, seam.high))
   expect seams == [(0, 1), (0, 3), (1, 2), (1, 4), (2, 5), (3, 4), (4, 5)]
 }
 
 fn counts(text: Str) -> (Int, Int, Int) {
-  parsed = parse(text)
+  parsed = parse(text).puzzle
   (parsed.pieces.size, parsed.turns.size, parsed.seams.size)
 }
 
@@ -22,6 +22,10 @@ test "the puzzles that come with the program have the real ones' pieces, turns a
   expect counts(samples.cube3()) == (26, 12, 48)
   expect counts(samples.cube4()) == (56, 24, 108)
   expect counts(samples.megaminx()) == (62, 24, 120)
+}
+
+test "glue may come before the neighbors that it joins" {
+  expect parse("glue e+f a+b\n" + samples.squares).bonds == [0b100_0001]
 }
 
 test "a file from Windows is read" {
@@ -36,7 +40,7 @@ fn mistake_in(lines: Str) -> Text {
 
 test mistake_in {
   ""                       => "the puzzle has no turns"
-  "twist T (a)"            => "line 2: expected pieces, turn or neighbors, but found twist"
+  "twist T (a)"            => "line 2: expected pieces, turn, neighbors or glue, but found twist"
   "pieces a"               => "line 2: there are two pieces named a"
   "pieces x+y"             => "line 2: x+y can't be a name, which has no ( ) + ' or control characters"
   "turn T' (a)"            => "line 2: T' can't be a name, which has no ( ) + ' or control characters"
@@ -49,5 +53,6 @@ test mistake_in {
   "turn T a b)"            => "line 2: a cycle is one or more pieces in parentheses, as in (a b c)"
   "turn T ()"              => "line 2: a cycle is one or more pieces in parentheses, as in (a b c)"
   "neighbors a+a"          => "line 2: expected two different pieces, as in a+b, but found a+a"
+  "glue a+b\nturn T (a)"   => "line 2: a+b isn't a block of two or more neighboring pieces"
   "neighbors a b"          => "line 2: expected two different pieces, as in a+b, but found a"
 }

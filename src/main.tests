@@ -13,7 +13,8 @@ fn refusal(exit_code: u8, message: Str) -> CommandResult {
 
 test "a puzzle is read from its file" with scenarios {
   with_puzzles(() => {
-    expect run_command("squares") == CommandResult { stdout: "6 pieces, 4 turns, 7 seams\n" }
+    expect run_command("squares -g b+a -g c+f")
+      == CommandResult { stdout: "6 pieces, 4 turns, 7 seams\na+b c+f\n" }
     expect run_command("x") == refusal(2, "\"x\": no such file or folder")
     expect run_command("bad") == refusal(2, "line 1: there are two pieces named a")
   })

@@ -1,4 +1,5 @@
 // A puzzle without its glue: the pieces, the turns, and the seams where glue can go.
+import ./mask { Mask }
 
 // A place for a piece, which has the name of the piece that starts there.
 pub type Place = Size
@@ -67,6 +68,11 @@ pub fn Puzzle.new(take pieces: List<Text>, take turns: List<Turn>, neighbors: [S
   for number, seam in seams { seam_numbers[seam] = number }
   Puzzle { pieces, turns, seams, seam_numbers }
 }
+
+// The number of words in each of this puzzle's masks.
+pub fn Puzzle.width(self) -> Size { max(@seams.size.ceil_div(64), 1) }
+
+pub fn Puzzle.mask_of(self, seams: [Size]) -> Mask { mask.of(@width(), seams) }
 
 // Returns the number of the seam between two places, or none if they aren't neighbors.
 pub fn Puzzle.seam_between(self, a: Place, b: Place) -> Size? {

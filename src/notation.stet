@@ -1,0 +1,80 @@
+// Reads and writes glue as the user does: a+b is one bond, and a+b+c is a block, in which every
+// two neighbors are bonded.
+import ./mask { Mask }
+import ./puzzle { Place, Puzzle }
+
+// Something wrong in what the user wrote.
+pub data Mistake { message: Text }
+
+pub fn unknown_piece(name: Str) -> Mistake {
+  Mistake { message: "there's no piece named \"{name}\"" }
+}
+
+// Reads blocks with spaces between them, and adds their bonds to a mask.
+pub fn add_glue(edit bonds: Mask, puzzle: Puzzle, text: Str) {
+  for word in text.words() {
+    block = word.split('+').map(name => place_of(puzzle, name))
+    seams = seams_inside(puzzle, block)
+    if blocks(puzzle, seams) != [block.sorted()] {
+      fail Mistake { message: "{word} isn't a block of two or more neighboring pieces" }
+    }
+
+    for seam in seams { mask.add(edit bonds, seam) }
+  }
+}
+
+// Writes bonds so that `add_glue` reads exactly those. A block that lacks any of its inner bonds
+// is written one bond at a time.
+pub fn glue_text(puzzle: Puzzle, bonds: [u64]) -> Text {
+  var words = List<Text>()
+  for block in blocks(puzzle, mask.seams(bonds)) {
+    inside = seams_inside(puzzle, block)
+    bonded = inside.filter(seam => mask.has(bonds, seam))
+    if bonded == inside {
+      words.push(block_text(puzzle, block))
+    } else {
+      words.append(bonded.map(seam => seam_text(puzzle, seam)))
+    }
+  }
+
+  if words.is_empty() { "(no glue)" } else { words.join(" ") }
+}
+
+pub fn seam_text(puzzle: Puzzle, seam: Size) -> Text {
+  block_text(puzzle, [puzzle.seams[seam].low, puzzle.seams[seam].high])
+}
+
+pub fn block_text(puzzle: Puzzle, block: [Place]) -> Text {
+  block.map(place => puzzle.pieces[place]).join("+")
+}
+
+// Returns the groups of two or more places that these seams join, in the order of the pieces.
+pub fn blocks(puzzle: Puzzle, seams: [Size]) -> List<List<Place>> {
+  // Each place is labeled with the first place in its group.
+  var labels = List.filled_by(puzzle.pieces.size, place => place)
+  for number in seams {
+    (a, b) = (labels[puzzle.seams[number].low], labels[puzzle.seams[number].high])
+    for edit label in labels {
+      if label == max(a, b) { label = min(a, b) }
+    }
+  }
+
+  var groups = List.filled(labels.size, List<Place>())
+  for place, label in labels { groups[label].push(place) }
+  groups.filter(group => group.size > 1)
+}
+
+fn place_of(puzzle: Puzzle, name: Str) -> Place {
+  puzzle.pieces.find_where(piece => piece == name) else fail unknown_piece(name)
+}
+
+fn seams_inside(puzzle: Puzzle, block: [Place]) -> List<Size> {
+  var seams = List<Size>()
+  for i, place in block {
+    for earlier in block[..i] {
+      if puzzle.seam_between(earlier, place) is some(seam) { seams.push(seam) }
+    }
+  }
+
+  seams.sorted()
+}

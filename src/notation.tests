@@ -1,0 +1,30 @@
+import ./description
+import ./samples
+
+// Reads glue for the two squares, and writes it again.
+fn rewritten(text: Str) -> Text {
+  var design = description.parse(samples.squares)
+  add_glue(edit design.bonds, design.puzzle, text) catch mistake { return mistake.message }
+  glue_text(design.puzzle, design.bonds)
+}
+
+test rewritten {
+  ""                => "(no glue)"
+  "f+c  b+a a+b"    => "a+b c+f"
+  "c+a+b"           => "a+b+c"
+  "a+b b+e e+d d+a" => "a+b+d+e"
+  "a+b b+e e+d"     => "a+b b+e d+e"
+  "a+c"             => "a+c isn't a block of two or more neighboring pieces"
+  "a+d+c+f"         => "a+d+c+f isn't a block of two or more neighboring pieces"
+  "a+b+a"           => "a+b+a isn't a block of two or more neighboring pieces"
+  "a"               => "a isn't a block of two or more neighboring pieces"
+  "a+"              => "there's no piece named \"\""
+}
+
+test "any glue reads back as it was written" (first: u8, others: List<u8>) {
+  puzzle = description.parse(samples.cube4()).puzzle
+  bonds = puzzle.mask_of(([first] + others).map(n => Size(n) % puzzle.seams.size))
+  var again = puzzle.mask_of([])
+  add_glue(edit again, puzzle, glue_text(puzzle, bonds))
+  expect again == bonds
+}
