@@ -1,0 +1,47 @@
+// A slow and obvious model of a glued puzzle, for the tests to compare with. It follows the pieces
+// themselves, and takes nothing from the program but the cycles that were read.
+import random
+import ./description { Design }
+import ./mask
+import ./puzzle { Puzzle, Turn }
+
+// The glued pairs of places, in order.
+pub type Pattern = List<(Size, Size)>
+
+pub fn pattern_of(puzzle: Puzzle, bonds: [u64]) -> Pattern {
+  mask.seams(bonds).map(seam => (puzzle.seams[seam].low, puzzle.seams[seam].high))
+}
+
+pub fn separates(turn: Turn, a: Size, b: Size) -> Bool {
+  [a, b].count(place => turn.destinations[place] is not none) == 1
+}
+
+pub fn pair_after(turn: Turn, a: Size, b: Size) -> (Size, Size) {
+  (x, y) = (turn.destinations[a] else a, turn.destinations[b] else b)
+  if x < y { (x, y) } else { (y, x) }
+}
+
+pub fn after(pattern: Pattern, turn: Turn) -> Pattern? {
+  if pattern.any(((a, b)) => separates(turn, a, b)) { return none }
+  pattern.map(((a, b)) => pair_after(turn, a, b)).sorted()
+}
+
+// Makes up a puzzle of up to seven pieces, with cycles of any length, and glues some of them.
+pub fn random_design(seed: u32) -> Design {
+  var rng = random.new(seed)
+  names = List.filled_by(rng.between(4, 7), i => "p{i}")
+  var text = "pieces {names.join(" ")}\n"
+  for turn in 0..rng.between(1, 4) {
+    moved = rng.sample(names, rng.between(1, 4))
+    text.add("turn T{turn} ({moved[0]}")
+    for name in moved[1..] {
+      text.add(if rng.chance(0.2) { ") ({name}" } else { " {name}" })
+    }
+
+    text.add(")\n")
+  }
+
+  pairs = List.filled_by(5, _ => rng.sample(names, 2).join("+"))
+  text.add("neighbors {pairs.join(" ")}\nglue {pairs[..rng.between(0, 3)].join(" ")}\n")
+  description.parse(text) catch mistake { panic("{mistake.message}") }
+}

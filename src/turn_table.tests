@@ -1,0 +1,35 @@
+import ./description
+import ./model
+import ./samples
+
+fn expect_turns_match_model(puzzle: Puzzle, tables: [TurnTable], bonds: Mask) {
+  for number, table in tables {
+    moved = table.moved(bonds)
+    expected = model.after(model.pattern_of(puzzle, bonds), puzzle.turns[number])
+    expect moved.map(after => model.pattern_of(puzzle, after)) == expected
+    if moved is some(after) {
+      expect mask.seams(after).size == mask.seams(bonds).size
+      expect tables[puzzle.turns[number].reverse].moved(after) == bonds
+      expect table.disturbs(bonds) or after == bonds
+    }
+  }
+}
+
+test "each bond by itself is cut or carried as its pieces are" {
+  puzzle = description.parse(each(samples.cube3(), samples.cube4(), samples.megaminx())).puzzle
+  tables = tables_for(puzzle)
+  for seam in 0..puzzle.seams.size {
+    expect_turns_match_model(puzzle, tables, puzzle.mask_of([seam]))
+  }
+}
+
+test "many bonds on a mask of two words go where their pieces go" (numbers: List<u8>) {
+  puzzle = description.parse(samples.megaminx()).puzzle
+  bonds = puzzle.mask_of(numbers.map(n => Size(n) % puzzle.seams.size))
+  expect_turns_match_model(puzzle, tables_for(puzzle), bonds)
+}
+
+test "bonds go where their pieces go on any puzzle" (seed: u32) {
+  design = model.random_design(seed)
+  expect_turns_match_model(design.puzzle, tables_for(design.puzzle), design.bonds)
+}
