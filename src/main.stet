@@ -1,27 +1,41 @@
-// atlas PUZZLE
+// atlas COMMAND PUZZLE [OPTIONS]
 //
-// Reads the command line and the puzzle's file, and prints the answer.
+// Reads the command line and the puzzle's file, and prints the answer. It exits with 1 if the
+// question has no answer, and with 2 for a mistake in the command line or the file.
 import cli
 import io
 import system
-import ./description
+import ./atlas { TooManyShapes }
+import ./description { Design }
 import ./notation { Mistake }
+import ./report { Report }
 
 // Maps the turns that remain possible when pieces of a twisting puzzle are glued together.
 data Options {
-  puzzle: cli.File,
-  glue: List<Text>,  // more glue than the file has, as in "a+b c+d+e"
+  command: Command,
+  glue: List<Text>,               // more glue than the file has, as in "a+b c+d+e"
+  max_shapes: atlas.ShapeLimit?,  // give up on a design that has more shapes than this
 }
 
-Options is cli.Cli { puzzle as "PUZZLE", glue as "-g --glue BLOCKS" }
+type Command =
+  | map(puzzle: cli.File)  // report on one design
+
+Options is cli.Cli { command as "COMMAND", glue as "-g --glue BLOCKS" }
+
+fn read_design(file: cli.File, more_glue: [Text]) -> Design {
+  var design = description.parse(io.read_text(file.path()))
+  for blocks in more_glue { notation.add_glue(edit design.bonds, design.puzzle, blocks) }
+  design
+}
 
 fn run(options: Options) {
-  var design = description.parse(io.read_text(options.puzzle.path()))
-  for blocks in options.glue { notation.add_glue(edit design.bonds, design.puzzle, blocks) }
-  puzzle = design.puzzle
-  Console.print("{puzzle.pieces.size} pieces, {puzzle.turns.size} turns, {puzzle.seams.size} seams")
-  Console.print(notation.glue_text(puzzle, design.bonds))
+  limit = options.max_shapes else atlas.most_shapes
+  match options.command {
+    :map(file) => print(Report.new(read_design(file, options.glue), limit).summary())
+  }
 }
+
+fn print(text: Str) { io.with_stdout(add => add(text)) }
 
 fn complain(exit_code: u8, message: Str) -> u8 {
   io.report(exit_code, "atlas: {system.unquoted_line(message)}")
@@ -33,6 +47,7 @@ fn main() -> u8 {
     return match failure {
       io.Error(error) => complain(2, "{error}")
       Mistake(mistake) => complain(2, mistake.message)
+      TooManyShapes(e) => complain(1, "the design has more than {e.limit.with_noun("shape")}")
     }
   }
 

@@ -1,6 +1,7 @@
 // A slow and obvious model of a glued puzzle, for the tests to compare with. It follows the pieces
 // themselves, and takes nothing from the program but the cycles that were read.
 import random
+import ./atlas { Atlas }
 import ./description { Design }
 import ./mask
 import ./puzzle { Puzzle, Turn }
@@ -10,6 +11,10 @@ pub type Pattern = List<(Size, Size)>
 
 pub fn pattern_of(puzzle: Puzzle, bonds: [u64]) -> Pattern {
   mask.seams(bonds).map(seam => (puzzle.seams[seam].low, puzzle.seams[seam].high))
+}
+
+pub fn patterns_in(puzzle: Puzzle, atlas: Atlas) -> List<Pattern> {
+  List.filled_by(atlas.shapes.size, shape => pattern_of(puzzle, atlas.shapes.mask(shape)))
 }
 
 pub fn separates(turn: Turn, a: Size, b: Size) -> Bool {
@@ -24,6 +29,22 @@ pub fn pair_after(turn: Turn, a: Size, b: Size) -> (Size, Size) {
 pub fn after(pattern: Pattern, turn: Turn) -> Pattern? {
   if pattern.any(((a, b)) => separates(turn, a, b)) { return none }
   pattern.map(((a, b)) => pair_after(turn, a, b)).sorted()
+}
+
+// Returns every pattern that can be reached, with the fewest turns that it takes.
+pub fn distances(puzzle: Puzzle, start: Pattern) -> Map<Pattern, Int> {
+  var found = Map.of_pairs([(start, 0)]), waiting = Deque<(Pattern, Int)>()
+  waiting.push_back((start, 0))
+  while waiting.pop_front() is some((pattern, distance)) {
+    for turn in puzzle.turns {
+      if after(pattern, turn) is some(next) and not found.has(next) {
+        found[next] = distance + 1
+        waiting.push_back((next, distance + 1))
+      }
+    }
+  }
+
+  found
 }
 
 // Makes up a puzzle of up to seven pieces, with cycles of any length, and glues some of them.

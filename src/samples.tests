@@ -19,3 +19,9 @@ pub const squares = """
   neighbors a+b
 
   """
+
+// A ring of pieces p0, p1 and so on. T turns all of it, and H flips the first four over.
+pub fn ring(size: Size) -> Text {
+  names = List.filled_by(size, i => "p{i}").join(" ")
+  "pieces {names}\nturn T ({names})\nturn H (p0 p3) (p1 p2)\nneighbors p0+p1\n"
+}

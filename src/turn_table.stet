@@ -10,6 +10,7 @@ type Shift = Int where 0 <= it <= 56
 type Lookup { source_word: Size, shift: Shift, target_word: Size, images: [u64; 256] }
 
 pub type TurnTable {
+  pub readonly reverse: Size,
   cut: Mask,    // the seams that have one piece in the turn
   still: Mask,  // the seams that have neither
   lookups: List<Lookup>,
@@ -21,7 +22,13 @@ pub fn tables_for(puzzle: Puzzle) -> List<TurnTable> {
 }
 
 fn TurnTable.new(puzzle: Puzzle, turn: Turn) -> TurnTable {
-  var table = TurnTable { cut: puzzle.mask_of([]), still: puzzle.mask_of([]), lookups: [] }
+  var table = TurnTable {
+    reverse: turn.reverse,
+    cut: puzzle.mask_of([]),
+    still: puzzle.mask_of([]),
+    lookups: [],
+  }
+
   for seam in 0..puzzle.seams.size {
     match puzzle.seam_after(seam, turn) {
       none => mask.add(edit table.cut, seam)

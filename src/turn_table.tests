@@ -9,7 +9,7 @@ fn expect_turns_match_model(puzzle: Puzzle, tables: [TurnTable], bonds: Mask) {
     expect moved.map(after => model.pattern_of(puzzle, after)) == expected
     if moved is some(after) {
       expect mask.seams(after).size == mask.seams(bonds).size
-      expect tables[puzzle.turns[number].reverse].moved(after) == bonds
+      expect tables[table.reverse].moved(after) == bonds
       expect table.disturbs(bonds) or after == bonds
     }
   }

@@ -19,10 +19,10 @@ expect_text() {
 }
 
 printf 'pieces a b c d e f\nturn L (a b e d)\nturn R (b c f e)\nneighbors a+b\n' > squares
-expect_exit 0 "$PROGRAM" squares
+expect_exit 0 "$PROGRAM" map squares
 expect_text out '7 seams'
 
-expect_exit 2 "$PROGRAM" missing
+expect_exit 2 "$PROGRAM" map missing
 expect_text err 'no such file or folder'
 
 expect_exit 0 "$PROGRAM" --help

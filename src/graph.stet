@@ -1,0 +1,28 @@
+// The shapes of an atlas and the turns between them, with the masks left out.
+
+// Shapes are numbered from 0, which is the starting shape, or home.
+pub type Shape = Size
+pub const home = 0
+
+// `links` has a row for each shape, with the shape that each turn leads to. A jammed turn links a
+// shape to itself, so searches need no case for it. Every link has one that leads back.
+pub data Graph { shape_count: Size, turn_count: Size, links: List<u32> }
+
+pub inline fn Graph.links_from(self, shape: Shape) -> [u32] { @links.chunk(shape, @turn_count) }
+
+pub fn Graph.clear(edit self) {
+  @shape_count = 0
+  @links.clear()
+}
+
+// Adds shapes that are linked only to themselves.
+pub fn Graph.grow_to(edit self, shape_count: Size) {
+  for shape in @shape_count..shape_count { @links.grow_by(@turn_count, u32(shape)) }
+  @shape_count = shape_count
+}
+
+// Records a turn, and the turn that undoes it.
+pub inline fn Graph.link(edit self, from: u32, turn: Size, to: u32, reverse: Size) {
+  @links[Int(from) * @turn_count + turn] = to
+  @links[Int(to) * @turn_count + reverse] = from
+}
