@@ -18,8 +18,15 @@ data Options {
 }
 
 type Command =
-  | map(puzzle: cli.File)  // report on one design
+  | map(puzzle: cli.File, MapOptions)  // report on one design
 
+data MapOptions {
+  top: Count = 3,  // how many shapes of each kind to show
+}
+
+type Count = Size where it >= 1, "has to be at least 1"
+
+MapOptions is cli.Cli
 Options is cli.Cli { command as "COMMAND", glue as "-g --glue BLOCKS" }
 
 fn read_design(file: cli.File, more_glue: [Text]) -> Design {
@@ -31,7 +38,7 @@ fn read_design(file: cli.File, more_glue: [Text]) -> Design {
 fn run(options: Options) {
   limit = options.max_shapes else atlas.most_shapes
   match options.command {
-    :map(file) => print(Report.new(read_design(file, options.glue), limit).summary())
+    :map(file, map) => print(Report.new(read_design(file, options.glue), limit).summary(map.top))
   }
 }
 

@@ -15,13 +15,17 @@ fn printed(lines: Str) -> CommandResult { CommandResult { stdout: "{lines}\n" } 
 
 test "map reports on a design" with scenarios {
   with_puzzles(() => {
-    expect run_command("map squares -g a+b") == printed("""
+    expect run_command("map squares -g a+b --top 1") == printed("""
       Start: a+b
       1 bond on 7 seams, 7 shapes
 
       Turn  At the start  Possible in
       L     free             5 shapes
       R     jammed           5 shapes
+
+      Farthest: 1 shape, 3 turns from home
+        c+f
+          home by R R L'
       """)
   })
 }

@@ -5,6 +5,7 @@ import ./atlas { Atlas }
 import ./description { Design }
 import ./mask
 import ./puzzle { Puzzle, Turn }
+import ./turn_table
 
 // The glued pairs of places, in order.
 pub type Pattern = List<(Size, Size)>
@@ -65,4 +66,11 @@ pub fn random_design(seed: u32) -> Design {
   pairs = List.filled_by(5, _ => rng.sample(names, 2).join("+"))
   text.add("neighbors {pairs.join(" ")}\nglue {pairs[..rng.between(0, 3)].join(" ")}\n")
   description.parse(text) catch mistake { panic("{mistake.message}") }
+}
+
+// This is the program's atlas, and no part of the model.
+pub fn explored(design: Design) -> Atlas {
+  var result = Atlas.new(design.puzzle)
+  result.explore(turn_table.tables_for(design.puzzle), design.bonds, atlas.most_shapes)
+  result
 }

@@ -48,6 +48,10 @@ pub fn block_text(puzzle: Puzzle, block: [Place]) -> Text {
   block.map(place => puzzle.pieces[place]).join("+")
 }
 
+pub fn route_text(puzzle: Puzzle, route: [Size]) -> Text {
+  route.map(turn => puzzle.turns[turn].name).join(" ")
+}
+
 // Returns the groups of two or more places that these seams join, in the order of the pieces.
 pub fn blocks(puzzle: Puzzle, seams: [Size]) -> List<List<Place>> {
   // Each place is labeled with the first place in its group.

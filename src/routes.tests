@@ -1,0 +1,30 @@
+import ./description { Design }
+import ./model
+import ./samples
+
+fn expect_shortest_routes(design: Design) {
+  puzzle = design.puzzle
+  atlas = model.explored(design)
+  start = model.pattern_of(puzzle, design.bonds)
+  expected = model.distances(puzzle, start)
+  found = distances(atlas.graph)
+  for shape, pattern in model.patterns_in(puzzle, atlas) {
+    route = route_home(atlas.graph, found, shape)
+    expect expected.get(pattern) == Int(found[shape]) and route.size == found[shape]
+
+    var reached = pattern
+    for turn in route {
+      reached = model.after(reached, puzzle.turns[turn]) else panic("jammed")
+    }
+
+    expect reached == start
+  }
+}
+
+test "every route restores the pattern in the fewest turns, on any puzzle" (seed: u32) {
+  expect_shortest_routes(model.random_design(seed))
+}
+
+test "every route restores the pattern in the fewest turns, on a cube" {
+  expect_shortest_routes(description.parse(samples.cube3() + "glue UF+UFR DB+DBL U+UL"))
+}
