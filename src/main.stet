@@ -7,8 +7,9 @@ import io
 import system
 import ./atlas { TooManyShapes }
 import ./description { Design }
+import ./mask { Mask }
 import ./notation { Mistake }
-import ./report { Report }
+import ./report { NoRoute, Report }
 
 // Maps the turns that remain possible when pieces of a twisting puzzle are glued together.
 data Options {
@@ -18,15 +19,23 @@ data Options {
 }
 
 type Command =
-  | map(puzzle: cli.File, MapOptions)  // report on one design
+  | map(puzzle: cli.File, MapOptions)    // report on one design
+  | home(puzzle: cli.File, HomeOptions)  // find a shortest route back to the starting shape
+  | list(puzzle: cli.File)               // print every shape, and where each turn leads
 
 data MapOptions {
   top: Count = 3,  // how many shapes of each kind to show
 }
 
+data HomeOptions {
+  after: Text?,  // the turns that were made from the start, as in "U R' F2"
+  shape: Text?,  // where all of the glue is now, as in "a+b c+d+e"
+} where (after is none) != (shape is none), "give either --after or --shape"
+
 type Count = Size where it >= 1, "has to be at least 1"
 
 MapOptions is cli.Cli
+HomeOptions is cli.Cli { after as "--after TURNS", shape as "--shape BLOCKS" }
 Options is cli.Cli { command as "COMMAND", glue as "-g --glue BLOCKS" }
 
 fn read_design(file: cli.File, more_glue: [Text]) -> Design {
@@ -35,10 +44,29 @@ fn read_design(file: cli.File, more_glue: [Text]) -> Design {
   design
 }
 
+fn current_bonds(design: Design, home: HomeOptions) -> Mask {
+  if home.after is some(turns) {
+    return report.scramble(design, notation.parse_route(design.puzzle, turns))
+  }
+
+  var bonds = design.puzzle.mask_of([])
+  if home.shape is some(blocks) { notation.add_glue(edit bonds, design.puzzle, blocks) }
+  bonds
+}
+
 fn run(options: Options) {
   limit = options.max_shapes else atlas.most_shapes
   match options.command {
     :map(file, map) => print(Report.new(read_design(file, options.glue), limit).summary(map.top))
+    :home(file, home) => {
+      design = read_design(file, options.glue)
+      bonds = current_bonds(design, home)
+      print(Report.new(design, limit).way_home(bonds))
+    }
+    :list(file) => {
+      explored = Report.new(read_design(file, options.glue), limit)
+      io.with_stdout(add => explored.list(add))
+    }
   }
 }
 
@@ -54,6 +82,7 @@ fn main() -> u8 {
     return match failure {
       io.Error(error) => complain(2, "{error}")
       Mistake(mistake) => complain(2, mistake.message)
+      NoRoute(no_route) => complain(1, no_route.reason)
       TooManyShapes(e) => complain(1, "the design has more than {e.limit.with_noun("shape")}")
     }
   }

@@ -44,3 +44,37 @@ test "map reports a dead design, and says why it can't map one" with scenarios {
     expect run_command("map bad") == refusal(2, "line 1: there are two pieces named a")
   })
 }
+
+test "home finds a shortest route from a scramble or a shape" with scenarios {
+  with_puzzles(() => {
+    expect run_command(`home squares -g a+b --after "L L L"`)
+      == printed("Shape: a+d\n1 turn home: L")
+    expect run_command("home squares -g a+b --shape f+c")
+      == printed("Shape: c+f\n3 turns home: R R L'")
+    expect run_command(`home squares -g a+b --after "L2 L2"`) == printed("Shape: a+b\nAlready home")
+  })
+}
+
+test "home refuses a jammed turn, and a shape that can't be reached" with scenarios {
+  with_puzzles(() => {
+    expect run_command(`home squares -g a+b --after "L R L"`)
+      == refusal(1, "turn 3, L, is jammed by the glue at b+c")
+    expect run_command("home squares -g a+b --shape a+b+c")
+      == refusal(1, "no turns lead home from a+b+c")
+    expect run_command("home squares --after X") == refusal(2, "there's no turn named \"X\"")
+    expect run_command("home squares").exit_code == 2
+    expect run_command("home squares --after L --shape a+b").exit_code == 2
+  })
+}
+
+test "list prints every shape and its turns" with scenarios {
+  with_puzzles(() => {
+    expect run_command("list squares -g a+b+d") == printed("""
+      shape\tdistance\tglue\tturns
+      0\t0\ta+b+d\tL:1 L':3
+      1\t1\ta+b+e\tL:2 L':0
+      2\t2\tb+d+e\tL:3 L':1
+      3\t1\ta+d+e\tL:0 L':2
+      """)
+  })
+}

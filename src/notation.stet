@@ -1,5 +1,5 @@
-// Reads and writes glue as the user does: a+b is one bond, and a+b+c is a block, in which every
-// two neighbors are bonded.
+// Reads and writes glue and routes as the user does. a+b is one bond, and a+b+c is a block, in
+// which every two neighbors are bonded.
 import ./mask { Mask }
 import ./puzzle { Place, Puzzle }
 
@@ -46,6 +46,28 @@ pub fn seam_text(puzzle: Puzzle, seam: Size) -> Text {
 
 pub fn block_text(puzzle: Puzzle, block: [Place]) -> Text {
   block.map(place => puzzle.pieces[place]).join("+")
+}
+
+// Reads turns with spaces between them. T' undoes T, and T2 is T twice unless a turn has that name.
+pub fn parse_route(puzzle: Puzzle, text: Str) -> List<Size> {
+  var route = List<Size>()
+  for word in text.words() {
+    if turn_named(puzzle, word) is some(turn) {
+      route.push(turn)
+    } else if word.strip_suffix("2") is some(name) and turn_named(puzzle, name) is some(turn) {
+      route.grow_by(2, turn)
+    } else {
+      fail Mistake { message: "there's no turn named \"{word}\"" }
+    }
+  }
+
+  route
+}
+
+fn turn_named(puzzle: Puzzle, word: Str) -> Size? {
+  name = word.trim_suffix("'")
+  turn = try puzzle.turns.find_where(turn => turn.name == name)
+  if name == word { turn } else { puzzle.turns[turn].reverse }
 }
 
 pub fn route_text(puzzle: Puzzle, route: [Size]) -> Text {

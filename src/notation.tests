@@ -28,3 +28,19 @@ test "any glue reads back as it was written" (first: u8, others: List<u8>) {
   add_glue(edit again, puzzle, glue_text(puzzle, bonds))
   expect again == bonds
 }
+
+// Reads a route, and writes it again.
+fn route_rewritten(text: Str) -> Text {
+  puzzle = description.parse("pieces a b c\nturn T (a b c)\nturn S (a b)\nturn S2 (b c)").puzzle
+  route = parse_route(puzzle, text) catch mistake { return mistake.message }
+  route_text(puzzle, route)
+}
+
+test route_rewritten {
+  ""        => ""
+  "T  T' S" => "T T' S"
+  "S'"      => "S"
+  "T2 S2"   => "T T S2"
+  "T X"     => "there's no turn named \"X\""
+  "'"       => "there's no turn named \"'\""
+}
