@@ -23,9 +23,35 @@ test "map reports on a design" with scenarios {
       L     free             5 shapes
       R     jammed           5 shapes
 
+      Effectively glued: nothing more
+
       Farthest: 1 shape, 3 turns from home
         c+f
           home by R R L'
+
+      Bottlenecks: 1 shape
+        b+e
+          cuts off 3 shapes; home by L'
+      """)
+  })
+}
+
+test "map reports turns that never come free, and the pieces that they leave together"
+    with scenarios {
+  with_puzzles(() => {
+    expect run_command("map squares -g a+b+d+e") == printed("""
+      Start: a+b+d+e
+      4 bonds on 7 seams, 1 shape
+
+      Turn  At the start  Possible in
+      L     free              1 shape
+      R     jammed           no shape
+
+      Effectively glued: c+f
+
+      Farthest: no turn changes the shape
+
+      Bottlenecks: none
       """)
   })
 }

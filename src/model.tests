@@ -48,6 +48,28 @@ pub fn distances(puzzle: Puzzle, start: Pattern) -> Map<Pattern, Int> {
   found
 }
 
+// Returns the pairs of pieces that some permitted turn separates in some reachable arrangement. An
+// arrangement gives the place of each piece, and `glue` is the pairs of pieces that are glued.
+pub fn separable_pieces(puzzle: Puzzle, glue: Pattern) -> Set<(Size, Size)> {
+  start = List<Size>.filled_by(puzzle.pieces.size, piece => piece)
+  var seen = Set.of([start]), waiting: List<List<Size>> = [start], parted = Set<(Size, Size)>()
+  while waiting.pop() is some(places) {
+    for turn in puzzle.turns {
+      if glue.any(((a, b)) => separates(turn, places[a], places[b])) { continue }
+      for b in 0..places.size {
+        for a in 0..b {
+          if separates(turn, places[a], places[b]) { parted.add((a, b)) }
+        }
+      }
+
+      next = places.map(place => turn.destinations[place] else place)
+      if seen.add(next) { waiting.push(next) }
+    }
+  }
+
+  parted
+}
+
 // Makes up a puzzle of up to seven pieces, with cycles of any length, and glues some of them.
 pub fn random_design(seed: u32) -> Design {
   var rng = random.new(seed)

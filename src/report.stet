@@ -1,7 +1,9 @@
 // Words what the atlas of one design shows.
 import unicode
 import ./atlas { Atlas }
+import ./bottlenecks
 import ./description { Design }
+import ./effective_glue
 import ./graph { Shape }
 import ./mask { Mask }
 import ./notation
@@ -48,7 +50,9 @@ pub fn Report.summary(self, top: Size) -> Text {
   [
     "{heading}, {@atlas.shapes.size.with_noun("shape")}\n",
     @turns_section(),
+    @glue_section(),
     @farthest_section(top),
+    @bottleneck_section(top),
   ].join("\n")
 }
 
@@ -67,6 +71,15 @@ fn Report.turns_section(self) -> Text {
   unicode.format_table(rows, [:left, :left, :right])
 }
 
+// Lists the blocks that act as one piece, other than those that the glue makes by itself.
+fn Report.glue_section(self) -> Text {
+  glued = notation.blocks(@puzzle, mask.seams(@atlas.shapes.mask(graph.home)))
+  together = effective_glue.find(@puzzle, @tables, @atlas)
+  more = notation.blocks(@puzzle, mask.seams(together)).filter(block => not glued.has(block))
+  if more.is_empty() { return "Effectively glued: nothing more\n" }
+  "Effectively glued: {more.map(block => notation.block_text(@puzzle, block)).join(" ")}\n"
+}
+
 fn Report.farthest_section(self, top: Size) -> Text {
   greatest = routes.greatest(@distances)
   if greatest == 0 { return "Farthest: no turn changes the shape\n" }
@@ -80,6 +93,20 @@ fn Report.farthest_section(self, top: Size) -> Text {
     "Farthest: {farthest.size.with_noun("shape")}, {greatest.with_noun("turn")} from home\n"
   for shape in farthest.first_items(top) {
     text.add("  {@shape_text(shape)}\n    home by {@route_text(shape)}\n")
+  }
+
+  text
+}
+
+fn Report.bottleneck_section(self, top: Size) -> Text {
+  var found = bottlenecks.find(@atlas.graph)
+  if found.is_empty() { return "Bottlenecks: none\n" }
+
+  found.sort_by(neck => (-neck.cut_off, @distances[neck.shape], neck.shape))
+  var text = "Bottlenecks: {found.size.with_noun("shape")}\n"
+  for neck in found.first_items(top) {
+    way = if neck.shape == graph.home { "it's home" } else { "home by {@route_text(neck.shape)}" }
+    text.add("  {@shape_text(neck.shape)}\n    cuts off {neck.cut_off.with_noun("shape")}; {way}\n")
   }
 
   text
