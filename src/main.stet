@@ -7,9 +7,11 @@ import io
 import system
 import ./atlas { TooManyShapes }
 import ./description { Design }
+import ./gluings { Gluings }
 import ./mask { Mask }
 import ./notation { Mistake }
 import ./report { NoRoute, Report }
+import ./survey { Ranking, Survey }
 
 // Maps the turns that remain possible when pieces of a twisting puzzle are glued together.
 data Options {
@@ -19,9 +21,10 @@ data Options {
 }
 
 type Command =
-  | map(puzzle: cli.File, MapOptions)    // report on one design
-  | home(puzzle: cli.File, HomeOptions)  // find a shortest route back to the starting shape
-  | list(puzzle: cli.File)               // print every shape, and where each turn leads
+  | map(puzzle: cli.File, MapOptions)        // report on one design
+  | home(puzzle: cli.File, HomeOptions)      // find a shortest route back to the starting shape
+  | list(puzzle: cli.File)                   // print every shape, and where each turn leads
+  | survey(puzzle: cli.File, SurveyOptions)  // rank the ways to add some bonds
 
 data MapOptions {
   top: Count = 3,  // how many shapes of each kind to show
@@ -32,9 +35,16 @@ data HomeOptions {
   shape: Text?,  // where all of the glue is now, as in "a+b c+d+e"
 } where (after is none) != (shape is none), "give either --after or --shape"
 
+data SurveyOptions {
+  bonds: Size,                // how many bonds to add
+  rank: Ranking = :farthest,  // what to rank designs by
+  top: Count = 10,            // how many designs of each kind to show
+}
+
 type Count = Size where it >= 1, "has to be at least 1"
 
 MapOptions is cli.Cli
+SurveyOptions is cli.Cli { rank as "--rank" }
 HomeOptions is cli.Cli { after as "--after TURNS", shape as "--shape BLOCKS" }
 Options is cli.Cli { command as "COMMAND", glue as "-g --glue BLOCKS" }
 
@@ -54,6 +64,14 @@ fn current_bonds(design: Design, home: HomeOptions) -> Mask {
   bonds
 }
 
+fn run_survey(design: Design, options: SurveyOptions, limit: atlas.ShapeLimit) -> Text {
+  gluings = Gluings.new(design, options.bonds)
+  settings = survey.Settings { ranking: options.rank, top: options.top, limit }
+  var results = Survey.new(design.puzzle, settings)
+  results.try_every(gluings)
+  results.summary()
+}
+
 fn run(options: Options) {
   limit = options.max_shapes else atlas.most_shapes
   match options.command {
@@ -67,6 +85,7 @@ fn run(options: Options) {
       explored = Report.new(read_design(file, options.glue), limit)
       io.with_stdout(add => explored.list(add))
     }
+    :survey(file, wanted) => print(run_survey(read_design(file, options.glue), wanted, limit))
   }
 }
 

@@ -104,3 +104,31 @@ test "list prints every shape and its turns" with scenarios {
       """)
   })
 }
+
+test "survey ranks the gluings, and lists dead ones and those over the limit" with scenarios {
+  with_puzzles(() => {
+    expect run_command("survey squares --bonds 2 --top 2") == printed("""
+      Surveyed 21 gluings: 17 alive, 4 dead
+
+      Shapes  Farthest  Bottlenecks  Cut off  Alike  Glue
+           9         6            3        4      2  a+b d+e
+           9         5            3        4      2  a+d b+e
+
+      Dead: 4 gluings
+        a+b+c
+        a+b e+f
+      """)
+    expect run_command("survey squares --bonds 1 -g a+b --top 1 --max-shapes 4") == printed("""
+      Surveyed 6 gluings: 2 alive, 2 dead
+
+      Shapes  Farthest  Bottlenecks  Cut off  Alike  Glue
+           4         2            0        0      2  a+b+d
+
+      Dead: 2 gluings
+        a+b+c
+
+      Over 4 shapes, so not ranked: 2 gluings
+        a+b c+f
+      """)
+  })
+}

@@ -1,0 +1,25 @@
+import ./description
+import ./samples
+
+// Of the two squares' seven seams, this glues number 3.
+fn on_squares(bond_count: Size) -> Gluings {
+  Gluings.new(description.parse(samples.squares + "glue b+e"), bond_count)
+}
+
+fn all_of(gluings: Gluings) -> List<Mask> {
+  var all = List<Mask>()
+  gluings.each(bonds => all.push(bonds))
+  all
+}
+
+test "each gluing comes once, and keeps the design's own glue" {
+  bond_count = each(0..=6)
+  expected = List
+    .filled_by(128, n => u64(n))
+    .filter(word => word & 0b1000 != 0 and word.count_ones() == bond_count + 1)
+  expect all_of(on_squares(bond_count)).flatten().sorted() == expected
+}
+
+test "there can't be more bonds than free seams" {
+  expect on_squares(7) fails Mistake { message: "can't add 7 bonds to a design with 6 free seams" }
+}
