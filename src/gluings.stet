@@ -1,4 +1,5 @@
 // The ways to add some bonds to a design.
+import random
 import ./description { Design }
 import ./mask { Mask }
 import ./notation { Mistake }
@@ -32,6 +33,29 @@ pub fn Gluings.each(self, visit: fn(Mask)) {
     chosen[wheel] += 1
     for i in wheel + 1..@bond_count { chosen[i] = chosen[i - 1] + 1 }
   }
+}
+
+pub fn Gluings.outnumber(self, count: Size) -> Bool {
+  // The binomial coefficient rises on the way to its value, so this can stop before it overflows.
+  var ways = i128(1)
+  for i in 0..min(@bond_count, @free_seams.size - @bond_count) {
+    if ways > count { break }
+    ways = ways * i128(@free_seams.size - i) / i128(i + 1)
+  }
+
+  ways > count
+}
+
+// Returns different gluings, each as likely as any other. A seed always gives the same ones.
+pub fn Gluings.sample(self, count: Size, seed: Int) -> Set<Mask> {
+  require @outnumber(count)
+
+  var rng = random.new(seed), chosen = Set<Mask>()
+  while chosen.size < count {
+    chosen.add(@with_bonds(rng.sample(@free_seams, @bond_count)))
+  }
+
+  chosen
 }
 
 fn Gluings.with_bonds(self, seams: [Size]) -> Mask {

@@ -23,3 +23,16 @@ test "each gluing comes once, and keeps the design's own glue" {
 test "there can't be more bonds than free seams" {
   expect on_squares(7) fails Mistake { message: "can't add 7 bonds to a design with 6 free seams" }
 }
+
+test "gluings are counted without listing them" {
+  gluings = on_squares(each(0..=6))
+  total = all_of(gluings).size
+  expect gluings.outnumber(total - 1) and not gluings.outnumber(total)
+  expect Gluings.new(description.parse(samples.megaminx()), 60).outnumber(1 << 56)
+}
+
+test "a sample has as many different gluings as were asked for" (seed: Int) {
+  gluings = on_squares(3)
+  sample = gluings.sample(19, seed)
+  expect sample.size == 19 and Set.of(all_of(gluings)).has_all(sample)
+}

@@ -37,6 +37,8 @@ data HomeOptions {
 
 data SurveyOptions {
   bonds: Size,                // how many bonds to add
+  sample: Count?,             // try this many gluings at random, and not all of them
+  seed: Int = 1,              // another seed picks another sample
   rank: Ranking = :farthest,  // what to rank designs by
   top: Count = 10,            // how many designs of each kind to show
 }
@@ -68,7 +70,11 @@ fn run_survey(design: Design, options: SurveyOptions, limit: atlas.ShapeLimit) -
   gluings = Gluings.new(design, options.bonds)
   settings = survey.Settings { ranking: options.rank, top: options.top, limit }
   var results = Survey.new(design.puzzle, settings)
-  results.try_every(gluings)
+  match options.sample {
+    some(count) => results.try_sample(gluings, count, options.seed)
+    none => results.try_every(gluings)
+  }
+
   results.summary()
 }
 

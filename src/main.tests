@@ -132,3 +132,14 @@ test "survey ranks the gluings, and lists dead ones and those over the limit" wi
       """)
   })
 }
+
+test "a sample depends only on its seed, and a large one is the whole survey" with scenarios {
+  with_puzzles(() => {
+    sampled = run_command("survey squares --bonds 2 --sample 5 --seed 7")
+    expect sampled.stdout.starts_with("Surveyed 5 gluings:")
+    expect sampled == run_command("survey squares --bonds 2 --sample 5 --seed 7")
+    expect sampled != run_command("survey squares --bonds 2 --sample 5 --seed 8")
+    expect run_command("survey squares --bonds 2 --sample 99")
+      == run_command("survey squares --bonds 2")
+  })
+}

@@ -56,6 +56,13 @@ pub fn Survey.try_every(edit self, gluings: Gluings) {
   @try_these(round)
 }
 
+// Tries gluings at random, or all of them if there are no more than `count`.
+pub fn Survey.try_sample(edit self, gluings: Gluings, count: Size, seed: Int) {
+  if not gluings.outnumber(count) { return @try_every(gluings) }
+  tried = gluings.sample(count, seed)
+  for round in tried.keys().chunks(round_size) { @try_these(round) }
+}
+
 // The outcomes are counted in the order of the gluings, so the cores' timing can't show.
 fn Survey.try_these(edit self, gluings: [Mask]) {
   outcomes = parallel.map(gluings.chunks(batch_size).list(), batch => {
