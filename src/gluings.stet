@@ -58,6 +58,20 @@ pub fn Gluings.sample(self, count: Size, seed: Int) -> Set<Mask> {
   chosen
 }
 
+// Returns the gluings that differ from this one in where one of the added bonds is.
+pub fn Gluings.near(self, bonds: Mask) -> List<Mask> {
+  added = @free_seams.filter(seam => mask.has(bonds, seam))
+  var near = List<Mask>()
+  for moved in added {
+    kept = added.filter(seam => seam != moved)
+    for seam in @free_seams {
+      if not mask.has(bonds, seam) { near.push(@with_bonds(kept + [seam])) }
+    }
+  }
+
+  near
+}
+
 fn Gluings.with_bonds(self, seams: [Size]) -> Mask {
   var bonds = copy @base
   for seam in seams { mask.add(edit bonds, seam) }

@@ -36,3 +36,12 @@ test "a sample has as many different gluings as were asked for" (seed: Int) {
   sample = gluings.sample(19, seed)
   expect sample.size == 19 and Set.of(all_of(gluings)).has_all(sample)
 }
+
+test "the gluings near one are those that have one bond moved" {
+  gluings = on_squares(each(0..=6))
+  all = all_of(gluings)
+  for bonds in all {
+    expected = all.filter(other => (other[0] ^ bonds[0]).count_ones() == 2)
+    expect gluings.near(bonds).sorted() == expected.sorted()
+  }
+}

@@ -36,12 +36,13 @@ data HomeOptions {
 } where (after is none) != (shape is none), "give either --after or --shape"
 
 data SurveyOptions {
-  bonds: Size,                // how many bonds to add
-  sample: Count?,             // try this many gluings at random, and not all of them
-  seed: Int = 1,              // another seed picks another sample
+  bonds: Size,  // how many bonds to add
+  sample: Count?,  // try this many gluings at random, and not all of them
+  seed: Int = 1,  // another seed picks another sample
+  climb: Size = 0,  // after a sample, try moving each bond of the best design, this many times
   rank: Ranking = :farthest,  // what to rank designs by
-  top: Count = 10,            // how many designs of each kind to show
-}
+  top: Count = 10,  // how many designs of each kind to show
+} where climb == 0 or sample is not none, "--climb needs --sample"
 
 type Count = Size where it >= 1, "has to be at least 1"
 
@@ -71,7 +72,7 @@ fn run_survey(design: Design, options: SurveyOptions, limit: atlas.ShapeLimit) -
   settings = survey.Settings { ranking: options.rank, top: options.top, limit }
   var results = Survey.new(design.puzzle, settings)
   match options.sample {
-    some(count) => results.try_sample(gluings, count, options.seed)
+    some(count) => results.try_sample(gluings, count, options.seed, options.climb)
     none => results.try_every(gluings)
   }
 

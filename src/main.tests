@@ -143,3 +143,12 @@ test "a sample depends only on its seed, and a large one is the whole survey" wi
       == run_command("survey squares --bonds 2")
   })
 }
+
+test "a climb goes on from a sample" with scenarios {
+  with_puzzles(() => {
+    // The two bonds of the sample's gluing can each move to any of the five other seams.
+    climbed = run_command("survey squares --bonds 2 --sample 1 --climb 1")
+    expect climbed.stdout.starts_with("Surveyed 11 gluings:")
+    expect run_command("survey squares --bonds 2 --climb 1").exit_code == 2
+  })
+}

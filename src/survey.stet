@@ -56,11 +56,21 @@ pub fn Survey.try_every(edit self, gluings: Gluings) {
   @try_these(round)
 }
 
-// Tries gluings at random, or all of them if there are no more than `count`.
-pub fn Survey.try_sample(edit self, gluings: Gluings, count: Size, seed: Int) {
+// Tries gluings at random, or all of them if there are no more than `count`. Then it climbs: at
+// each step it takes the best design that it hasn't yet taken, and tries moving each of its bonds.
+pub fn Survey.try_sample(edit self, gluings: Gluings, count: Size, seed: Int, climbs: Size) {
   if not gluings.outnumber(count) { return @try_every(gluings) }
-  tried = gluings.sample(count, seed)
+  var tried = gluings.sample(count, seed)
   for round in tried.keys().chunks(round_size) { @try_these(round) }
+
+  var taken = Set<Figures>()
+  for _ in 0..climbs {
+    best = @ranked().first_where(figures => not taken.has(figures)) else return
+    taken.add(best)
+    fresh = gluings.near(@group_with(best).examples[0]).filter(bonds => not tried.has(bonds))
+    tried.extend(fresh)
+    @try_these(fresh)
+  }
 }
 
 // The outcomes are counted in the order of the gluings, so the cores' timing can't show.

@@ -44,3 +44,12 @@ test "no gluing is lost between rounds" {
   survey = surveyed(description.parse(samples.cube3()), 45, :farthest)
   expect survey.dead.count == 17_296 and survey.dead.examples.size == 3
 }
+
+test "climbing from one gluing finds the best, and counts none twice" (seed: Int) {
+  design = description.parse(samples.ring(7))
+  whole = surveyed(design, 2, :farthest)
+  var climbed = Survey.new(design.puzzle, whole.settings)
+  climbed.try_sample(Gluings.new(design, 2), 1, seed, 1000)
+  expect climbed.ranked()[0] == whole.ranked()[0]
+  for figures, group in climbed.alive { expect group.count <= whole.group_with(figures).count }
+}
