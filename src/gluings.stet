@@ -63,9 +63,9 @@ pub fn Gluings.near(self, bonds: Mask) -> List<Mask> {
   added = @free_seams.filter(seam => mask.has(bonds, seam))
   var near = List<Mask>()
   for moved in added {
-    kept = added.filter(seam => seam != moved)
     for seam in @free_seams {
-      if not mask.has(bonds, seam) { near.push(@with_bonds(kept + [seam])) }
+      if mask.has(bonds, seam) { continue }
+      near.push(@with_bonds(added.map(other => if other == moved { seam } else { other })))
     }
   }
 
