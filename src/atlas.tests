@@ -52,3 +52,7 @@ test "the limit on shapes is exact" {
 test "a puzzle with no seams has one shape" {
   expect shape_count("pieces a b\nturn T (a b)", 1) == 1
 }
+
+test "the Bicube has its known number of shapes" {
+  expect shape_count(samples.bicube(), most_shapes) == 440
+}

@@ -1,4 +1,6 @@
+import ./description
 import ./model
+import ./samples
 
 // Takes each shape out in turn, and measures the parts that are left.
 fn plain_find(graph: Graph) -> List<Bottleneck> {
@@ -56,5 +58,10 @@ test "it matches the plain version on a tree with some extra links" (
 
 test "it matches the plain version on any puzzle" (seed: u32) {
   graph = model.explored(model.random_design(seed)).graph
+  expect sorted_find(graph) == plain_find(graph)
+}
+
+test "it matches the plain version on the Bicube" {
+  graph = model.explored(description.parse(samples.bicube())).graph
   expect sorted_find(graph) == plain_find(graph)
 }

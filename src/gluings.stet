@@ -35,7 +35,7 @@ pub fn Gluings.each(self, visit: fn(Mask)) {
   }
 }
 
-pub fn Gluings.outnumber(self, count: Size) -> Bool {
+pub fn Gluings.outnumber(self, count: Int) -> Bool {
   // The binomial coefficient rises on the way to its value, so this can stop before it overflows.
   var ways = i128(1)
   for i in 0..min(@bond_count, @free_seams.size - @bond_count) {
@@ -47,7 +47,7 @@ pub fn Gluings.outnumber(self, count: Size) -> Bool {
 }
 
 // Returns different gluings, each as likely as any other. A seed always gives the same ones.
-pub fn Gluings.sample(self, count: Size, seed: Int) -> Set<Mask> {
+pub fn Gluings.sample(self, count: Int, seed: Int) -> Set<Mask> {
   require @outnumber(count)
 
   var rng = random.new(seed), chosen = Set<Mask>()

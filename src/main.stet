@@ -44,7 +44,7 @@ data SurveyOptions {
   top: Count = 10,  // how many designs of each kind to show
 } where climb == 0 or sample is not none, "--climb needs --sample"
 
-type Count = Size where it >= 1, "has to be at least 1"
+type Count = Int where it >= 1
 
 MapOptions is cli.Cli
 SurveyOptions is cli.Cli { rank as "--rank" }

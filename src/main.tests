@@ -119,7 +119,7 @@ test "survey ranks the gluings, and lists dead ones and those over the limit" wi
         a+b e+f
       """)
     expect run_command("survey squares --bonds 1 -g a+b --top 1 --max-shapes 4") == printed("""
-      Surveyed 6 gluings: 2 alive, 2 dead
+      Surveyed 6 gluings: 2 alive, 2 dead, 2 over the limit
 
       Shapes  Farthest  Bottlenecks  Cut off  Alike  Glue
            4         2            0        0      2  a+b+d
@@ -139,7 +139,7 @@ test "a sample depends only on its seed, and a large one is the whole survey" wi
     expect sampled.stdout.starts_with("Surveyed 5 gluings:")
     expect sampled == run_command("survey squares --bonds 2 --sample 5 --seed 7")
     expect sampled != run_command("survey squares --bonds 2 --sample 5 --seed 8")
-    expect run_command("survey squares --bonds 2 --sample 99")
+    expect run_command("survey squares --bonds 2 --sample 9223372036854775807")
       == run_command("survey squares --bonds 2")
   })
 }

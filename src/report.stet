@@ -41,7 +41,7 @@ pub fn Report.new(design: Design, limit: atlas.ShapeLimit) -> Report {
 }
 
 // `top` is the most shapes to show in each section.
-pub fn Report.summary(self, top: Size) -> Text {
+pub fn Report.summary(self, top: Int) -> Text {
   start = @atlas.shapes.mask(graph.home)
   bonds = mask.seams(start).size.with_noun("bond")
   heading = "Start: {@shape_text(graph.home)}\n{bonds} on {@puzzle.seams.size.with_noun("seam")}"
@@ -80,7 +80,7 @@ fn Report.glue_section(self) -> Text {
   "Effectively glued: {more.map(block => notation.block_text(@puzzle, block)).join(" ")}\n"
 }
 
-fn Report.farthest_section(self, top: Size) -> Text {
+fn Report.farthest_section(self, top: Int) -> Text {
   greatest = routes.greatest(@distances)
   if greatest == 0 { return "Farthest: no turn changes the shape\n" }
 
@@ -98,7 +98,7 @@ fn Report.farthest_section(self, top: Size) -> Text {
   text
 }
 
-fn Report.bottleneck_section(self, top: Size) -> Text {
+fn Report.bottleneck_section(self, top: Int) -> Text {
   var found = bottlenecks.find(@atlas.graph)
   if found.is_empty() { return "Bottlenecks: none\n" }
 

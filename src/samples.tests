@@ -8,6 +8,11 @@ pub fn cube3() -> Text { cube3_bytes.utf8_lossy() }
 pub fn cube4() -> Text { cube4_bytes.utf8_lossy() }
 pub fn megaminx() -> Text { megaminx_bytes.utf8_lossy() }
 
+// Meffert's Bicube, which is known to have 440 shapes.
+pub fn bicube() -> Text {
+  cube3() + "glue UF+UFL UR+UBR FR+DFR UB+UBL DR+DBR FL+DFL DB+DBL U+UL R+BR F+DF B+BL D+DL+L"
+}
+
 // Two overlapping squares, which is small enough to work out by hand:
 //
 //   a b c

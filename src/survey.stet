@@ -26,7 +26,7 @@ pub type Ranking = farthest | shapes | bottlenecks | cutoff
 type Group { count: Size = 0, examples: List<Mask> = [] }
 
 // `top` is how many designs of each kind to show.
-pub data Settings { ranking: Ranking, top: Size, limit: ShapeLimit }
+pub data Settings { ranking: Ranking, top: Int, limit: ShapeLimit }
 
 pub type Survey {
   puzzle: Puzzle,
@@ -58,7 +58,7 @@ pub fn Survey.try_every(edit self, gluings: Gluings) {
 
 // Tries gluings at random, or all of them if there are no more than `count`. Then it climbs: at
 // each step it takes the best design that it hasn't yet taken, and tries moving each of its bonds.
-pub fn Survey.try_sample(edit self, gluings: Gluings, count: Size, seed: Int, climbs: Size) {
+pub fn Survey.try_sample(edit self, gluings: Gluings, count: Int, seed: Int, climbs: Size) {
   if not gluings.outnumber(count) { return @try_every(gluings) }
   var tried = gluings.sample(count, seed)
   for round in tried.keys().chunks(round_size) { @try_these(round) }
@@ -101,7 +101,7 @@ fn measure(edit scratch: Atlas, tables: [TurnTable], bonds: Mask, limit: ShapeLi
   })
 }
 
-fn Group.add(edit self, bonds: Mask, most_examples: Size) {
+fn Group.add(edit self, bonds: Mask, most_examples: Int) {
   @count += 1
   if @examples.size < most_examples { @examples.push(bonds) }
 }
@@ -125,9 +125,12 @@ fn Survey.ranked(self) -> List<Figures> {
 pub fn Survey.summary(self) -> Text {
   alive = @alive.values().sum(group => group.count)
   total = (alive + @dead.count + @too_large.count).with_noun("gluing")
-  var sections: List<Text> = [
-    "Surveyed {total}: {alive.with_commas()} alive, {@dead.count.with_commas()} dead\n",
-  ]
+  var heading = "Surveyed {total}: {alive.with_commas()} alive, {@dead.count.with_commas()} dead"
+  if @too_large.count > 0 {
+    heading.add(", {@too_large.count.with_commas()} over the limit")
+  }
+
+  var sections: List<Text> = ["{heading}\n"]
   if alive > 0 { sections.push(@ranking_section()) }
   if @dead.count > 0 { sections.push(@group_section("Dead", @dead)) }
   if @too_large.count > 0 {
