@@ -4,14 +4,53 @@
 pub type Mask = List<u64>
 
 pub fn of(width: Size, seams: [Size]) -> Mask {
-  var mask = List.filled(width, u64(0))
+  var mask = empty(width)
   for seam in seams { add(edit mask, seam) }
   mask
 }
 
-pub fn has(mask: [u64], seam: Size) -> Bool { (mask[seam / 64] >> (seam % 64)) & 1 == 1 }
+pub fn empty(width: Size) -> Mask {
+  claim result.size == width
+  claim every seam in 0..64 * width { not holds(result, seam) }
 
-pub fn add(edit mask: [u64], seam: Size) { mask[seam / 64] |= u64(1) << (seam % 64) }
+  List.filled(width, u64(0))
+}
+
+// What a mask means, for claims.
+pub spec fn holds(mask: [u64], seam: Int) -> Bool {
+  0 <= seam < 64 * mask.size and has_bit(mask[seam / 64], seam % 64)
+}
+
+pub fn has(mask: [u64], seam: Size) -> Bool {
+  claim result == holds(mask, seam)
+
+  (mask[seam / 64] >> (seam % 64)) & 1 == 1
+}
+
+pub fn add(edit mask: [u64], seam: Size) {
+  require seam < 64 * mask.size
+  claim every other in 0..64 * mask.size {
+    holds(mask, other) == (holds(old mask, other) or other == seam)
+  }
+
+  proof set_bit_if(mask[seam / 64], seam % 64, true)
+  mask[seam / 64] |= u64(1) << (seam % 64)
+}
+
+// Whether two masks have a seam in common.
+pub inline fn overlap(a: [u64], b: [u64]) -> Bool {
+  require a.size == b.size
+  claim result == any seam in 0..64 * a.size { holds(a, seam) and holds(b, seam) }
+
+  var shared: u64 = 0
+  for k, word in a {
+    invariant (shared == 0) == every j in 0..k { a[j] & b[j] == 0 }
+
+    shared |= word & b[k]
+  }
+
+  shared != 0
+}
 
 // Returns the mask's seams in order.
 pub fn seams(mask: [u64]) -> List<Size> {

@@ -18,18 +18,28 @@ pub type TurnTable {
 
 // Returns a table for each of the puzzle's turns.
 pub fn tables_for(puzzle: Puzzle) -> List<TurnTable> {
+  claim result.size == puzzle.turns.size
+  claim every number, table in result { table.is_for(puzzle, puzzle.turns[number]) }
+
   puzzle.turns.map(turn => TurnTable.new(puzzle, turn))
 }
 
 fn TurnTable.new(puzzle: Puzzle, turn: Turn) -> TurnTable {
+  claim result.is_for(puzzle, turn)
+
   var table = TurnTable {
     reverse: turn.reverse,
-    cut: puzzle.mask_of([]),
-    still: puzzle.mask_of([]),
+    cut: mask.empty(puzzle.width()),
+    still: mask.empty(puzzle.width()),
     lookups: [],
   }
 
   for seam in 0..puzzle.seams.size {
+    invariant table.cut.size == puzzle.width()
+    invariant every other in 0..64 * puzzle.width() {
+      mask.holds(table.cut, other) == (other < seam and separates(puzzle, turn, other))
+    }
+
     match puzzle.seam_after(seam, turn) {
       none => mask.add(edit table.cut, seam)
       some(target) if target == seam => mask.add(edit table.still, seam)
@@ -57,9 +67,10 @@ fn add_move(edit lookups: List<Lookup>, source: Size, target: Size) {
 
 // Whether the turn can be made without cutting any of these bonds.
 pub inline fn TurnTable.permits(self, bonds: [u64]) -> Bool {
-  var cut_bonds: u64 = 0
-  for k, word in bonds { cut_bonds |= word & @cut[k] }
-  cut_bonds == 0
+  claim result
+    == every seam in 0..64 * bonds.size { not (mask.holds(bonds, seam) and mask.holds(@cut, seam)) }
+
+  not mask.overlap(bonds, @cut)
 }
 
 // Whether any of these bonds is on a seam that the turn doesn't leave alone.
@@ -93,4 +104,32 @@ pub fn TurnTable.moved(self, bonds: [u64]) -> Mask? {
   var after = List.filled(bonds.size, u64(0))
   @move_all(bonds.size, bonds, edit after)
   after
+}
+
+// Whether a turn takes one of the two pieces at a seam and leaves the other.
+spec fn separates(puzzle: Puzzle, turn: Turn, seam: Int) -> Bool {
+  0 <= seam < puzzle.seams.size
+    and takes(turn, puzzle.seams[seam].low) != takes(turn, puzzle.seams[seam].high)
+}
+
+spec fn takes(turn: Turn, place: Size) -> Bool {
+  place < turn.destinations.size and turn.destinations[place] is not none
+}
+
+spec fn TurnTable.is_for(self, puzzle: Puzzle, turn: Turn) -> Bool {
+  @cut.size == puzzle.width()
+    and every seam in 0..64 * @cut.size { mask.holds(@cut, seam) == separates(puzzle, turn, seam) }
+}
+
+// No permitted turn separates glued pieces, and no turn is refused unless it would.
+pub proof fn permits_exactly_the_safe_turns(
+  table: TurnTable,
+  puzzle: Puzzle,
+  turn: Turn,
+  bonds: [u64],
+) {
+  require table.is_for(puzzle, turn), bonds.size == puzzle.width()
+  claim table.permits(bonds) == every seam in 0..puzzle.seams.size {
+    not (mask.holds(bonds, seam) and separates(puzzle, turn, seam))
+  }
 }
