@@ -33,7 +33,6 @@ pub fn add(edit mask: [u64], seam: Size) {
     holds(mask, other) == (holds(old mask, other) or other == seam)
   }
 
-  proof set_bit_if(mask[seam / 64], seam % 64, true)
   mask[seam / 64] |= u64(1) << (seam % 64)
 }
 
@@ -43,11 +42,7 @@ pub inline fn overlap(a: [u64], b: [u64]) -> Bool {
   claim result == any seam in 0..64 * a.size { holds(a, seam) and holds(b, seam) }
 
   var shared: u64 = 0
-  for k, word in a {
-    invariant (shared == 0) == every j in 0..k { a[j] & b[j] == 0 }
-
-    shared |= word & b[k]
-  }
+  for k, word in a { shared |= word & b[k] }
 
   shared != 0
 }

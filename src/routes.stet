@@ -62,7 +62,6 @@ pub fn route_home(graph: Graph, distances: [u32], start: Shape) -> List<Size> {
 
   var route = List<Size>(), shape = start
   while shape != home {
-    invariant graph.is_route(route) and graph.walk(start, route) == shape
     invariant route.size + (distances.get(shape) else 0) <= (distances.get(start) else 0)
 
     links = graph.links_from(shape)

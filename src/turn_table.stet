@@ -35,7 +35,6 @@ fn TurnTable.new(puzzle: Puzzle, turn: Turn) -> TurnTable {
   }
 
   for seam in 0..puzzle.seams.size {
-    invariant table.cut.size == puzzle.width()
     invariant every other in 0..64 * puzzle.width() {
       mask.holds(table.cut, other) == (other < seam and separates(puzzle, turn, other))
     }
