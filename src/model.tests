@@ -70,9 +70,18 @@ pub fn separable_pieces(puzzle: Puzzle, glue: Pattern) -> Set<(Size, Size)> {
   parted
 }
 
-// Makes up a puzzle of up to seven pieces, with cycles of any length, and glues some of them.
+// Most made-up designs are dead or have very few shapes, so this passes over most of those.
 pub fn random_design(seed: u32) -> Design {
   var rng = random.new(seed)
+  loop {
+    design = made_up_design(edit rng)
+    shapes = distances(design.puzzle, pattern_of(design.puzzle, design.bonds)).size
+    if shapes > 3 or rng.chance(0.05) { return design }
+  }
+}
+
+// Makes up a puzzle of up to seven pieces, with cycles of any length, and glues some of them.
+fn made_up_design(edit rng: random.Rng) -> Design {
   names = List.filled_by(rng.between(4, 7), i => "p{i}")
   var text = "pieces {names.join(" ")}\n"
   for turn in 0..rng.between(1, 4) {
