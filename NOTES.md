@@ -20,3 +20,18 @@
 6. A design is called dead only if nothing turns, and a shape is called a bottleneck only if there's
    no way around it.
 7. A survey tries each gluing once, and gives the same answer every time.
+
+## Other rules that a user would notice
+- A shape is its exact bonds. A 2x2 block with three of its four bonds has different shapes from one
+  with all four, and is printed one bond at a time.
+- Shapes that are rotations or mirror images of each other count as different.
+- In `--after`, `T2` is two turns of `T` unless a turn has that name, and a message that numbers the
+  turns counts it as two.
+- A turn that undoes itself has no separate reverse, though `T'` is accepted for it.
+- Among equally short routes, each step takes the turn that was described first.
+- "Effectively glued" names pieces by their starting places, and leaves out the blocks that the glue
+  makes by itself. Pieces that never move count as staying together.
+- A survey breaks ties by the farthest shape, and then puts the smaller atlas first.
+- A sample never repeats a gluing, and becomes the whole survey if it asks for that many.
+- A name has no spaces or control characters, and none of `( ) + ' #`.
+- Shapes are numbered in 32 bits, so an atlas of more than about 4.29 billion is refused.
