@@ -39,7 +39,9 @@ it *cuts off* the shapes outside the largest.
 **home** finds a shortest route back to the starting shape, from the turns that were made
 (`--after`) or from where the glue is now (`--shape`). It restores the shape, not the colors.
 
-    $ tmp/atlas home puzzles/cube3.txt --glue "UF+UFR D+DB" --after "U R' D2 L B D'"
+    $ tmp/atlas home puzzles/cube3.txt --glue "UF+UFR D+DB" --after "U R' D2 L B2 U"
+    Shape: D+DF FL+DFL
+    4 turns home: L' U' D D
 
 **survey** tries every way to add `--bonds N` bonds, or a random `--sample`. `--climb N` then takes
 the best design so far and tries moving each of its bonds, N times over. Designs are ranked by
