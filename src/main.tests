@@ -3,7 +3,11 @@ import server/scenarios { CommandResult, run_command }
 import ./samples
 
 fn with_puzzles(scene: fn()) {
-  files = [("squares", samples.squares), ("bad", "pieces a a")]
+  files: List<(Text, Text)> = [
+    ("squares", samples.squares),
+    ("cube4", samples.cube4()),
+    ("bad", "pieces a a"),
+  ]
   scenarios.run(main, autostart: false, files: files.map(x => (x.0, x.1.bytes)), scene)
 }
 
@@ -150,5 +154,117 @@ test "a climb goes on from a sample" with scenarios {
     climbed = run_command("survey squares --bonds 2 --sample 1 --climb 1")
     expect climbed.stdout.starts_with("Surveyed 11 gluings:")
     expect run_command("survey squares --bonds 2 --climb 1").exit_code == 2
+  })
+}
+
+test "a 4x4x4 that's glued into eight corner blocks turns through its middle" with scenarios {
+  glue = [
+    "Ufr+Fur+Ruf+UFr+URf+FRu+UFR Ufl+Ful+Luf+UFl+ULf+FLu+UFL",
+    "Ubr+Bur+Rub+UBr+URb+BRu+UBR Ubl+Bul+Lub+UBl+ULb+BLu+UBL",
+    "Dfr+Fdr+Rdf+DFr+DRf+FRd+DFR Dfl+Fdl+Ldf+DFl+DLf+FLd+DFL",
+    "Dbr+Bdr+Rdb+DBr+DRb+BRd+DBR Dbl+Bdl+Ldb+DBl+DLb+BLd+DBL",
+  ].join(" ")
+
+  with_puzzles(() => {
+    expect run_command("map cube4 -g \"{glue}\"") == printed("""
+      Start: {glue}
+      72 bonds on 108 seams, 1 shape
+
+      Turn  At the start  Possible in
+      U     jammed           no shape
+      R     jammed           no shape
+      F     jammed           no shape
+      D     jammed           no shape
+      L     jammed           no shape
+      B     jammed           no shape
+      u     jammed           no shape
+      r     jammed           no shape
+      f     jammed           no shape
+      d     jammed           no shape
+      l     jammed           no shape
+      b     jammed           no shape
+      Uw    free              1 shape
+      Rw    free              1 shape
+      Fw    free              1 shape
+      Dw    free              1 shape
+      Lw    free              1 shape
+      Bw    free              1 shape
+
+      Effectively glued: nothing more
+
+      Farthest: no turn changes the shape
+
+      Bottlenecks: none
+      """)
+  })
+}
+
+test "pieces of a 4x4x4 that wide turns can part aren't effectively glued" with scenarios {
+  glue = "Dbr+Dbl+Rdb+DRb Ful+Luf+FLu Lub+ULb Ldf+Ldb UFr+UFR UBr+UBl DFl+DFL DRf+DFR"
+  with_puzzles(() => {
+    expect run_command("map cube4 -g \"{glue}\"") == printed("""
+      Start: {glue}
+      11 bonds on 108 seams, 40 shapes
+
+      Turn  At the start  Possible in
+      U     jammed           no shape
+      R     jammed           4 shapes
+      F     jammed           4 shapes
+      D     jammed           no shape
+      L     jammed           4 shapes
+      B     free             4 shapes
+      u     jammed           no shape
+      r     jammed           no shape
+      f     jammed           no shape
+      d     jammed           no shape
+      l     jammed           no shape
+      b     jammed           no shape
+      Uw    free            32 shapes
+      Rw    jammed           no shape
+      Fw    jammed           no shape
+      Dw    free            32 shapes
+      Lw    jammed           no shape
+      Bw    jammed           no shape
+
+      Effectively glued: Ufr+Ufl+Ubr+Ubl+Fur+Ful+Ruf+Rub+Luf+Lub+UFr+UFl+URf+URb+ULf+ULb+FRu+FLu+UFR+UFL Dfr+Dfl+Dbr+Dbl+Fdr+Fdl+Rdf+Rdb+Ldf+Ldb+DFr+DFl+DRf+DRb+DLf+DLb+FRd+FLd+DFR+DFL Bur+Bul+UBr+UBl+BRu+BLu+UBR+UBL Bdr+Bdl+DBr+DBl+BRd+BLd+DBR+DBL
+
+      Farthest: 1 shape, 6 turns from home
+        Dfr+Dfl+Ldf+DLf Bur+Rub+BRu Ruf+URf Rdf+Rdb UBl+UBL DFr+DFl DBr+DBR DLb+DBL
+          home by F F Uw Uw Dw Dw
+
+      Bottlenecks: none
+      """)
+  })
+}
+
+test "a 4x4x4 is dead when there's glue between every two layers" with scenarios {
+  with_puzzles(() => {
+    expect run_command("map cube4 -g UFL+UFl+UFr+UFR+URf+URb+UBR -g UFR+FRu+FRd+DFR") == printed("""
+      Start: UFr+UFl+URf+URb+FRu+FRd+UFR+UFL+UBR+DFR
+      9 bonds on 108 seams
+
+      Dead design: no turn is possible.
+      """)
+  })
+}
+
+test "home takes wide turns, and counts each as one" with scenarios {
+  corners = "-g Ufr+Fur+Ruf+UFr+URf+FRu+UFR -g Dbl+Bdl+Ldb+DBl+DLb+BLd+DBL"
+  with_puzzles(() => {
+    expect run_command("home cube4 {corners} --after \"Rw Uw2 Fw'\"") == printed("""
+      Shape: Dfl+Fdl+Ldf+DFl+DLf+FLd+DFL Dbl+Bdl+Ldb+DBl+DLb+BLd+DBL
+      2 turns home: Fw Uw'
+      """)
+    expect run_command("home cube4 {corners} --after \"Rw u\"")
+      == refusal(1, "turn 2, u, is jammed by the glue at Bur+UBr Rub+URb BRu+UBR")
+    expect run_command(`home cube4 -g UFr+UFR -g Fur+FRu --after "U u"`)
+      == printed("Shape: Luf+FLu ULf+UFL\n1 turn home: Uw'")
+  })
+}
+
+test "a survey of the 4x4x4 counts gluings that only turn wide as alive" with scenarios {
+  with_puzzles(() => {
+    surveyed = run_command("survey cube4 --bonds 12 --sample 2000 --max-shapes 1")
+    expect surveyed.stdout.contains(" alive, 68 dead, ")
   })
 }
