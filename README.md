@@ -71,7 +71,8 @@ shapes), and 2 for a mistake in the command line or the file.
 
 ## Describing a puzzle
 
-puzzles/ has the 3x3x3 and 4x4x4 cubes and the Megaminx. A puzzle can be of any size.
+puzzles/ has the 3x3x3 and 4x4x4 cubes and the Megaminx. The 4x4x4 turns its faces (`U`), the slices
+beside them (`u`), and both as one body (`Uw`). A puzzle can be of any size.
 
     # Two overlapping squares:  a b c
     #                           d e f
@@ -90,6 +91,11 @@ puzzles/ has the 3x3x3 and 4x4x4 cubes and the Megaminx. A puzzle can be of any 
 - `glue` is optional, and `--glue` adds to it. `a+b` is one bond, and `a+b+d+e` is a block, with a
   bond between every two neighbors in it.
 
+**Only the turns that you describe are tried.** Layers that can turn as one body need a turn of their
+own, with the cycles of all of them, as the 4x4x4's `Uw` has those of `U` and `u`. Without it, glue
+between those layers jams each of them, so a design that still turns may be called dead, and pieces
+that come apart may be called effectively glued.
+
 ## What's proved, and what's tested
 
 Proved:
@@ -97,11 +103,16 @@ Proved:
 - A route home follows the atlas's turns to the starting shape, and no route in the atlas is shorter.
   That supposes that each of the atlas's turns can be undone, which is only tested.
 
-Only tested, against a slow model that follows the pieces themselves, on made-up puzzles and real ones:
+Only tested, against a slow model that follows the pieces themselves, on made-up and supplied puzzles:
 - Bonds move with their pieces, and their number never changes.
 - The atlas has exactly the reachable shapes and the permitted turns, and dead designs are dead.
 - Neighbors are effectively glued exactly when no turn in any reachable arrangement separates them.
   This one is compared with the model only on puzzles of up to seven pieces.
+
+Only tested, against a model of each real puzzle in puzzles/, in which any layers can turn together:
+- Every described turn is a real twist, and no design that can be twisted is called dead.
+- No twists separate pieces that are reported as effectively glued. This one is tried on random
+  designs of up to 100 shapes.
 
 Bottlenecks are tested against taking each shape out in turn. Reading files, surveys and what's
 printed are only tested too.

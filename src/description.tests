@@ -20,7 +20,7 @@ fn counts(text: Str) -> (Int, Int, Int) {
 
 test "the puzzles that come with the program have the real ones' pieces, turns and seams" {
   expect counts(samples.cube3()) == (26, 12, 48)
-  expect counts(samples.cube4()) == (56, 24, 108)
+  expect counts(samples.cube4()) == (56, 36, 108)
   expect counts(samples.megaminx()) == (62, 24, 120)
 }
 
