@@ -1,14 +1,7 @@
 # Notes
 
 ## Open questions about the spec
-- **What is a dead design?** Here, one in which no turn at all is possible. A design whose turns
-  never change the bond pattern isn't dead, since a cube with one glued 2x2x2 corner is like that.
-- **What is a bottleneck?** Here, a shape that some two other shapes can't avoid on any route
-  between them.
-- **What counts as one turn?** Here, a turn that the user described, or its reverse. So a half turn
-  of a cube's face is two, unless it's described as a turn of its own.
-- **Can pieces that don't touch be effectively glued?** Here, only through a chain of neighbors
-  that are. Glue couldn't join them in any other way.
+None.
 
 ## Rules that must always hold
 1. No permitted turn separates glued pieces, and no turn is refused unless it would.
@@ -20,11 +13,24 @@
 6. A design is called dead only if nothing turns, and a shape is called a bottleneck only if there's
    no way around it.
 7. A survey tries each gluing once, and gives the same answer every time.
+8. On every supplied puzzle, a design is called dead only if the real puzzle, glued that way, can't
+   be twisted at all.
+9. On every supplied puzzle, pieces are reported as effectively glued only if no twists of the real
+   puzzle separate them.
 
 ## Other rules that a user would notice
+- A design is dead when no turn at all is possible. One whose turns never change the bond pattern,
+  like a 4x4x4 that's glued into eight corner blocks, is alive and has one shape.
+- A bottleneck is a shape that some two others can't avoid on any route between them.
+- One turn is a described turn or its reverse. So a wide turn of the 4x4x4 is one, and a half turn
+  is two, unless it's described as a turn of its own.
+- Pieces that don't touch are effectively glued only through a chain of neighbors that are.
+- The 4x4x4's wide turns are clockwise quarter turns, and come after its faces and slices, in the
+  order Uw, Rw, Fw, Dw, Lw, Bw.
 - A shape is its exact bonds. A 2x2 block with three of its four bonds has different shapes from one
   with all four, and is printed one bond at a time.
-- Shapes that are rotations or mirror images of each other count as different.
+- Shapes that are rotations or mirror images of each other count as different, even where turns
+  such as the 4x4x4's `Uw Dw'` only rotate the whole puzzle.
 - In `--after`, `T2` is two turns of `T` unless a turn has that name, and a message that numbers the
   turns counts it as two.
 - A turn that undoes itself has no separate reverse, though `T'` is accepted for it.
