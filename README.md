@@ -63,8 +63,9 @@ a row's glue can be given to `--glue`.
 its glue, and the shape that each possible turn leads to.
 
 On four cores, all 194,580 gluings of a cube with four bonds take about 7 seconds. Every command
-holds a whole atlas in memory, at about 150 bytes a shape, and a lightly glued large puzzle can
-have billions. `--max-shapes N` gives up on such a design, and a survey then lists it and goes on.
+holds a whole atlas in memory, at about 150 bytes a shape, or 200 on the 4x4x4, and a lightly glued
+large puzzle can have billions. `--max-shapes N` gives up on such a design, and a survey then lists
+it and goes on. Surveys of the 4x4x4 need it, since with 12 bonds most gluings have over a million.
 
 The exit code is 1 if there's no answer (a jammed turn, a shape that can't be reached, or too many
 shapes), and 2 for a mistake in the command line or the file.
