@@ -3,6 +3,7 @@
 //
 // Only one of each turn and its reverse is tried. Repeating a turn always comes back around, so
 // that reaches every shape with half of the lookups, and the reverse links are filled in for free.
+import ./batch { Batch }
 import ./graph { Graph }
 import ./puzzle { Puzzle }
 import ./shape_set { ShapeSet }
@@ -29,26 +30,10 @@ pub fn Atlas.new(puzzle: Puzzle) -> Atlas {
 
 // Replaces the atlas with that of the design that starts with these bonds.
 pub fn Atlas.explore(edit self, tables: [TurnTable], start: [u64], limit: ShapeLimit) {
-  // The common widths get code of their own.
-  match start.size {
-    1 => @explore_with_width(1, tables, start, limit)
-    2 => @explore_with_width(2, tables, start, limit)
-    else => @explore_with_width(start.size, tables, start, limit)
-  }
-}
-
-inline fn Atlas.explore_with_width(
-  edit self,
-  width: Size,
-  tables: [TurnTable],
-  start: [u64],
-  limit: ShapeLimit,
-) {
   var sources = [u32(0); batch_size], targets = [u32(0); batch_size]
-  var before = List.filled(batch_size * width, u64(0)), after = copy before
-  @shapes.clear()
+  var before = Batch.new(start.size), after = Batch.new(start.size)
+  @shapes.restart(start)
   @graph.clear()
-  @shapes.add_all(width, start, edit targets[..1])
   @graph.grow_to(1)
 
   var done: Size = 0
@@ -57,18 +42,16 @@ inline fn Atlas.explore_with_width(
     for turn, table in tables {
       if table.reverse < turn { continue }
 
-      // Every shape is written to the batch, but only kept if the turn may change it. Which those
-      // are is too hard to predict for a branch.
       var count: Size = 0
       for shape in done..end {
-        bonds = @shapes.masks_in(width, shape, shape + 1)[..width]
+        bonds = @shapes.mask(shape)
         sources[count] = u32(shape)
-        for k in 0..width { before[count * width + k] = bonds[k] }
         count += Int(table.permits(bonds) & table.disturbs(bonds))
       }
 
-      table.move_all(width, before[..count * width], edit after[..count * width])
-      @shapes.add_all(width, after, edit targets[..count])
+      before.gather(@shapes.masks(), sources[..count])
+      table.move_all(before, edit after)
+      @shapes.add_all(after, edit targets[..count])
       if @shapes.size > limit { fail TooManyShapes { limit } }
       @graph.grow_to(@shapes.size)
       for i in 0..count { @graph.link(sources[i], turn, targets[i], table.reverse) }

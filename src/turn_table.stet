@@ -1,19 +1,21 @@
-// A turn as it acts on masks: one test says whether it's permitted, and a few lookups move the
+// A turn as it acts on masks: one test says whether it's permitted, and a few rotations move the
 // bonds.
+import cpu/simd512
+import ./batch { Batch, lanes }
 import ./mask { Mask }
 import ./puzzle { Puzzle, Turn }
 
-type Shift = Int where 0 <= it <= 56
+type Distance = Int where 0 <= it < 64
 
-// For each value of one byte of a mask, the bonds that it turns into in one word of the result.
-// Only the bytes and words that a turn connects get a lookup, so tables stay small on wide masks.
-type Lookup { source_word: Size, shift: Shift, target_word: Size, images: [u64; 256] }
+// The permutation of seams is tabled by how far it moves them. These `bits` of a word of the result
+// come from one word of the mask, rotated by one distance.
+type Shift { source_word: Size, distance: Distance, bits: u64 }
 
 pub type TurnTable {
   pub readonly reverse: Size,
-  cut: Mask,    // the seams that have one piece in the turn
-  still: Mask,  // the seams that have neither
-  lookups: List<Lookup>,
+  pub readonly cut: Mask,     // the seams that have one piece in the turn
+  pub readonly still: Mask,   // the seams that it leaves where they are
+  shifts: List<List<Shift>>,  // for each word of the result
 }
 
 // Returns a table for each of the puzzle's turns.
@@ -31,7 +33,7 @@ fn TurnTable.new(puzzle: Puzzle, turn: Turn) -> TurnTable {
     reverse: turn.reverse,
     cut: mask.empty(puzzle.width()),
     still: mask.empty(puzzle.width()),
-    lookups: [],
+    shifts: List.filled(puzzle.width(), List<Shift>()),
   }
 
   for seam in 0..puzzle.seams.size {
@@ -41,27 +43,23 @@ fn TurnTable.new(puzzle: Puzzle, turn: Turn) -> TurnTable {
 
     match puzzle.seam_after(seam, turn) {
       none => mask.add(edit table.cut, seam)
-      some(target) if target == seam => mask.add(edit table.still, seam)
-      some(target) => add_move(edit table.lookups, seam, target)
+      some(target) => {
+        if target == seam { mask.add(edit table.still, seam) }
+        add_move(edit table.shifts[target / 64], seam, target)
+      }
     }
   }
 
   table
 }
 
-fn add_move(edit lookups: List<Lookup>, source: Size, target: Size) {
-  (source_word, shift, target_word) = (source / 64, source % 64 / 8 * 8, target / 64)
-  index = lookups.find_where(lookup => {
-    (lookup.source_word, lookup.shift, lookup.target_word) == (source_word, shift, target_word)
-  }) else lookups.size
+fn add_move(edit shifts: List<Shift>, source: Size, target: Size) {
+  (source_word, distance) = (source / 64, (target - source).floor_mod(64))
+  index = shifts.find_where(shift => (shift.source_word, shift.distance) == (source_word, distance))
+    else shifts.size
 
-  if index == lookups.size {
-    lookups.push(Lookup { source_word, shift, target_word, images: [0; 256] })
-  }
-
-  for byte, edit image in lookups[index].images {
-    if (byte >> (source % 8)) & 1 == 1 { image |= u64(1) << (target % 64) }
-  }
+  if index == shifts.size { shifts.push(Shift { source_word, distance, bits: 0 }) }
+  shifts[index].bits |= u64(1) << (target % 64)
 }
 
 // Whether the turn can be made without cutting any of these bonds.
@@ -79,20 +77,22 @@ pub inline fn TurnTable.disturbs(self, bonds: [u64]) -> Bool {
   disturbed != 0
 }
 
-// Makes the turn on many masks, each of which has to permit it. Going through all of them for one
-// lookup at a time keeps that lookup in the cache, and leaves no branch to predict.
-pub inline fn TurnTable.move_all(self, width: Size, before: [u64], edit after: [u64]) {
-  require width > 0, after.size == before.size
+// Makes the turn on each mask of a batch. A bond that it would cut is left out.
+pub simd fn TurnTable.move_all(self, before: Batch, edit after: Batch) {
+  simd512.enable()
+  after.size = before.size
+  for word, shifts in @shifts {
+    edit target = after.planes[word]
+    for block in 0..before.size.ceil_div(lanes) {
+      var moved = [u64(0); lanes]
+      for shift in shifts {
+        source = before.planes[shift.source_word]
+        for k in 0..lanes {
+          moved[k] |= source[block * lanes + k].rotate_left(shift.distance) & shift.bits
+        }
+      }
 
-  count = before.size / width
-  for i in 0..count {
-    for k in 0..width { after[i * width + k] = before[i * width + k] & @still[k] }
-  }
-
-  for lookup in @lookups {
-    (source, shift, target) = (lookup.source_word, lookup.shift, lookup.target_word)
-    for i in 0..count {
-      after[i * width + target] |= lookup.images[u8.wrap(before[i * width + source] >> shift)]
+      for k in 0..lanes { target[block * lanes + k] = moved[k] }
     }
   }
 }
@@ -100,9 +100,14 @@ pub inline fn TurnTable.move_all(self, width: Size, before: [u64], edit after: [
 // Returns the bonds after the turn, or none if it isn't permitted.
 pub fn TurnTable.moved(self, bonds: [u64]) -> Mask? {
   if not @permits(bonds) { return none }
-  var after = List.filled(bonds.size, u64(0))
-  @move_all(bonds.size, bonds, edit after)
-  after
+  @shifts.map(shifts => {
+    var moved: u64 = 0
+    for shift in shifts {
+      moved |= bonds[shift.source_word].rotate_left(shift.distance) & shift.bits
+    }
+
+    moved
+  })
 }
 
 // Whether a turn takes one of the two pieces at a seam and leaves the other.

@@ -33,3 +33,18 @@ test "bonds go where their pieces go on any puzzle" (seed: u32) {
   design = model.random_design(seed)
   expect_turns_match_model(design.puzzle, tables_for(design.puzzle), design.bonds)
 }
+
+test "a batch moves as its masks do one by one" (numbers: List<u8>) {
+  puzzle = description.parse(each(samples.cube3(), samples.cube4(), samples.ring(150))).puzzle
+  for table in tables_for(puzzle) {
+    masks = numbers.first_items(batch.capacity)
+      .map(n => puzzle.mask_of([Size(n) % puzzle.seams.size, Size(n) * 7 % puzzle.seams.size]))
+      .filter(bonds => table.permits(bonds))
+    var before = Batch.new(puzzle.width()), after = Batch.new(puzzle.width())
+    var moved = masks.flatten()
+    before.gather(moved, List.filled_by(masks.size, i => u32(i)))
+    table.move_all(before, edit after)
+    after.copy_to(edit moved)
+    expect moved == masks.filter_map(bonds => table.moved(bonds)).flatten()
+  }
+}
