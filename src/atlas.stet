@@ -51,7 +51,7 @@ pub fn Atlas.explore(edit self, tables: [TurnTable], start: [u64], limit: ShapeL
 
       before.gather(@shapes.masks(), sources[..count])
       table.move_all(before, edit after)
-      @shapes.add_all(after, edit targets[..count])
+      @shapes.add_all(after, edit targets)
       if @shapes.size > limit { fail TooManyShapes { limit } }
       @graph.grow_to(@shapes.size)
       for i in 0..count { @graph.link(sources[i], turn, targets[i], table.reverse) }

@@ -1,4 +1,5 @@
 // A few hundred masks, laid out for vector code: plane w has word w of each of them.
+import masks as bitmasks
 import cpu/simd512
 
 pub const capacity = 256
@@ -7,9 +8,13 @@ pub const capacity = 256
 // there is left over from earlier batches, and nothing uses what they make of it.
 pub const lanes = 32
 
+// A set of a batch's masks, such as those that permit a turn, has a word for each 64 of them.
+pub type Choice = [u64; capacity / 64]
+
 pub type Count = Int where 0 <= it <= capacity
+pub type HashBits = Int where 1 <= it <= 32
 pub type Plane = [u64; capacity]
-pub type Hashes = [u32; capacity]
+pub type Numbers = [u32; capacity]
 
 pub data Batch { size: Count, planes: List<Plane> }
 
@@ -25,6 +30,18 @@ pub inline fn with_width(width: Size, work: fn(Size)) {
     2 => work(2)
     else => work(width)
   }
+}
+
+// Fills the batch with these masks, which lie end to end.
+pub simd fn Batch.load(edit self, masks: [u64]) {
+  simd512.enable()
+  with_width(@planes.size, width => {
+    @size = masks.size / width
+    for w in 0..width {
+      edit plane = @planes[w][..@size]
+      for i, edit word in plane { word = masks[i * width + w] }
+    }
+  })
 }
 
 // Fills the batch with the chosen ones of these masks, which lie end to end.
@@ -51,7 +68,8 @@ pub fn Batch.copy_to(self, edit masks: [u64]) {
   })
 }
 
-pub simd fn Batch.hash(self, edit hashes: Hashes) {
+// Works out a hash of so many bits for each mask.
+pub simd fn Batch.hash(self, bits: HashBits, edit hashes: Numbers) {
   simd512.enable()
   for block in 0..@size.ceil_div(lanes) {
     var mixed = [u64(0); lanes]
@@ -59,19 +77,63 @@ pub simd fn Batch.hash(self, edit hashes: Hashes) {
       for k in 0..lanes { mixed[k] = mix(mixed[k], plane[block * lanes + k]) }
     }
 
-    for k in 0..lanes { hashes[block * lanes + k] = u32(mixed[k] >> 32) }
+    for k in 0..lanes {
+      hashes[block * lanes + k] = u32.wrap(mixed[k] >> (64 - bits))
+    }
   }
 }
 
 // The hash that a batch gives this mask.
-pub inline fn hash_of(mask: [u64]) -> u32 {
+pub inline fn hash_of(mask: [u64], bits: HashBits) -> u32 {
   var mixed: u64 = 0
   for word in mask { mixed = mix(mixed, word) }
-  u32(mixed >> 32)
+  u32(mixed >> (64 - bits))
 }
 
 // A product only carries bits upward, so the word's upper half is folded into its lower first.
 inline fn mix(mixed: u64, word: u64) -> u64 {
   both = mixed ^ word
   (both ^ (both >> 32)) *% 0xd6e8_feb8_6659_fd93
+}
+
+// For each value of a byte, the places of the bits that are set.
+const bit_places: List<[u8; 8]> = List.filled_by(256, byte => {
+  var places = [u8(0); 8], count = 0
+  for place in 0..8 {
+    places[count] = u8(place)
+    count += (byte >> place) & 1
+  }
+
+  places
+})
+
+// Writes `first + n` for each bit n that's set, from `out[count]` on, and returns the new count. So
+// as to take no branch, it needs room for all 64, and spoils some of the places that it doesn't
+// use.
+pub inline fn list_bits(word: u64, first: u32, edit out: [u32], count: Size) -> Size {
+  edit room = out[count..count + 64]
+  places = bit_places[..256]
+  var at: Size = 0
+  for part in 0..8 {
+    byte = u8.wrap(word >> (8 * part))
+    var numbers = [u32(0); 8]
+    for k in 0..8 { numbers[k] = first +% u32(8 * part) +% u32(places[byte][k]) }
+    edit eight = room[at..at + 8]
+    for k in 0..8 { eight[k] = numbers[k] }
+    at += byte.count_ones()
+  }
+
+  count + at
+}
+
+// Lists the places in a batch of this size that pass a test, and returns how many there are.
+pub inline fn list_where(size: Count, is_wanted: fn(Size) -> Bool, edit out: Numbers) -> Count {
+  var count: Size = 0
+  for block in 0..size.ceil_div(64) {
+    wanted = bitmasks.bitmask_x64(k => is_wanted(64 * block + k))
+    present = u64.max_value() >> max(64 * (block + 1) - size, 0)
+    count = list_bits(wanted & present, u32(64 * block), edit out, count)
+  }
+
+  count
 }

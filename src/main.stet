@@ -7,11 +7,12 @@ import io
 import system
 import ./atlas { TooManyShapes }
 import ./description { Design }
+import ./figures { Ranking }
 import ./gluings { Gluings }
 import ./mask { Mask }
 import ./notation { Mistake }
 import ./report { NoRoute, Report }
-import ./survey { Ranking, Survey }
+import ./survey { Survey }
 
 // Maps the turns that remain possible when pieces of a twisting puzzle are glued together.
 data Options {
@@ -69,10 +70,16 @@ fn current_bonds(design: Design, home: HomeOptions) -> Mask {
 
 fn run_survey(design: Design, options: SurveyOptions, limit: atlas.ShapeLimit) -> Text {
   gluings = Gluings.new(design, options.bonds)
-  settings = survey.Settings { ranking: options.rank, top: options.top, limit }
+  settings = survey.Settings {
+    ranking: options.rank,
+    top: options.top,
+    limit,
+    climbs: options.climb,
+  }
+
   var results = Survey.new(design.puzzle, settings)
   match options.sample {
-    some(count) => results.try_sample(gluings, count, options.seed, options.climb)
+    some(count) => results.try_sample(gluings, count, options.seed)
     none => results.try_every(gluings)
   }
 

@@ -3,9 +3,10 @@
 //
 // Masks with the same hash form a chain, newest first. So a forgotten mask needn't be taken out,
 // as a chain simply ends where it reaches one.
-import ./batch { Batch, Hashes }
+import cpu/simd512
+import ./batch { Batch, HashBits, Numbers }
 
-const min_chains = 256
+const min_hash_bits = 8
 
 // A small table is kept very sparse, so that few lookups go past the head of a chain. In a large
 // one, the misses in the cache would cost more than that saves.
@@ -23,7 +24,9 @@ pub type ShapeSet {
   first_stored: Size = 0,
   // The newest mask of each chain. This and `older` hold a number plus one, or 0 for none.
   heads: List<u32> = [],
-  hashes: Hashes = [0; batch.capacity],
+  hash_bits: HashBits = min_hash_bits,
+  hashes: Numbers = [0; batch.capacity],
+  pending: Numbers = [0; batch.capacity],
 }
 
 pub fn ShapeSet.new(width: Size) -> ShapeSet { ShapeSet { width } }
@@ -34,7 +37,7 @@ pub fn ShapeSet.restart(edit self, mask: [u64]) {
   @words.grow_to(@width, 0)
   @older.grow_to(1, 0)
   @words[..@width].copy_from(mask)
-  @rehash(min_chains)
+  @rehash(min_hash_bits)
 }
 
 // The masks that are remembered, end to end.
@@ -45,7 +48,7 @@ pub inline fn ShapeSet.masks(self) -> [u64] {
 pub fn ShapeSet.mask(self, number: Size) -> [u64] { @masks().chunk(number - @oldest, @width) }
 
 pub fn ShapeSet.find(self, mask: [u64]) -> Size? {
-  var link = @heads[Int(batch.hash_of(mask)) & (@heads.size - 1)]
+  var link = @heads[batch.hash_of(mask, @hash_bits)]
   while link > @oldest {
     number = Int(link) - 1
     if @mask(number) == mask { return number }
@@ -66,51 +69,70 @@ pub fn ShapeSet.forget_before(edit self, number: Size) {
   @first_stored = @oldest
 }
 
-// Puts the position of each of a batch's masks in `positions`, and adds those that are new.
-pub fn ShapeSet.add_all(edit self, masks: Batch, edit positions: [u32]) {
-  require positions.size == masks.size
-
+// Finds the position of each of a batch's masks, and adds those that are new. The masks must all be
+// different, as they are after one turn of different shapes.
+//
+// Whether a mask is new is too hard to predict. So each loop here takes no branch, and makes a list
+// of the masks that the next has to look at.
+pub simd fn ShapeSet.add_all(edit self, masks: Batch, edit positions: Numbers) {
+  simd512.enable()
   @make_room(masks.size)
-  masks.hash(edit @hashes)
-  if @heads.size > sparse_up_to {
-    for hash in @hashes[..masks.size] { @heads.prefetch(Int(hash) & (@heads.size - 1)) }
-  }
-
-  batch.with_width(@width, width => @add_hashed(width, masks, edit positions))
+  masks.hash(@hash_bits, edit @hashes)
+  batch.with_width(@width, width => {
+    @look_up(width, masks, edit positions)
+    @add_missing(width, masks, edit positions)
+  })
 }
 
-// Whether a mask is new is too hard to predict, so that takes no branch. Each mask is written in
-// the next free place, and compared with the head of its chain, or with itself if there's none.
-inline fn ShapeSet.add_hashed(edit self, width: Size, masks: Batch, edit positions: [u32]) {
-  (start, room) = (@oldest - @first_stored, @size - @oldest + masks.size)
-  edit words = @words[start * width..][..room * width]
-  edit older = @older[start..][..room]
-  edit heads = @heads[..]
-  (planes, first_link) = (masks.planes[..width], u32(@oldest + 1))
-  var free = u32(@size - @oldest)
-  for i, hash in @hashes[..positions.size] {
-    edit head = heads[Int(hash) & (heads.size - 1)]
-    older[free] = head
-    for w in 0..width { words[Int(free) * width + w] = planes[w][i] }
+// A mask that isn't there gets a position past the end, as a link to a forgotten one wraps around.
+inline fn ShapeSet.look_up(edit self, width: Size, masks: Batch, edit positions: Numbers) {
+  (first_link, end) = (u32(@oldest + 1), u32(@size - @oldest))
+  start = @oldest - @first_stored
+  (words, older, heads) = (@words[start * width..], @older[start..], @heads[..])
+  planes = masks.planes[..width]
+  for i, hash in @hashes[..masks.size] { positions[i] = heads[hash] -% first_link }
 
-    // The link to a forgotten mask wraps around, to more than any position.
-    var position = min(head -% first_link, free)
-    loop {
+  var count = batch.list_where(masks.size, i => positions[i] < end, edit @pending)
+  while count > 0 {
+    for at in 0..replace(edit count, 0) {
+      i = u8.wrap(@pending[at])
       var difference: u64 = 0
-      for w in 0..width {
-        difference |= words[Int(position) * width + w] ^ planes[w][i]
+      for w, word in words.chunk(Int(positions[i]), width)[..width] {
+        difference |= word ^ planes[w][i]
       }
 
-      if difference == 0 { break }
-      position = min(older[position] -% first_link, free)
+      @pending[u8.wrap(count)] = u32(i)
+      count += Int(difference != 0)
     }
 
-    head = max(head, first_link + position)
-    positions[i] = position
-    free += u32(position == free)
+    for at in 0..replace(edit count, 0) {
+      i = u8.wrap(@pending[at])
+      next = older[positions[i]] -% first_link
+      positions[i] = next
+      @pending[u8.wrap(count)] = u32(i)
+      count += Int(next < end)
+    }
+  }
+}
+
+inline fn ShapeSet.add_missing(edit self, width: Size, masks: Batch, edit positions: Numbers) {
+  end = u32(@size - @oldest)
+  count = batch.list_where(masks.size, i => positions[i] >= end, edit @pending)
+  stored = @size - @first_stored
+  edit words = @words[stored * width..][..count * width]
+  edit older = @older[stored..][..count]
+  edit heads = @heads[..]
+  (planes, first_link) = (masks.planes[..width], u32(@size + 1))
+  for at, index in @pending[..count] {
+    i = u8.wrap(index)
+    for w in 0..width { words[at * width + w] = planes[w][i] }
+    edit head = heads[@hashes[i]]
+    older[at] = head
+    head = first_link +% u32(at)
+    positions[i] = end +% u32(at)
   }
 
-  @size = @oldest + Int(free)
+  @size += count
 }
 
 fn ShapeSet.make_room(edit self, extra: Size) {
@@ -122,20 +144,17 @@ fn ShapeSet.make_room(edit self, extra: Size) {
 
   count = @size - @oldest + extra
   wanted = max(min(16 * count, sparse_up_to), 2 * count)
-  if wanted > @heads.size {
-    var chains = 4 * @heads.size
-    while chains < wanted { chains *= 2 }
-    @rehash(chains)
-  }
+  if wanted > @heads.size and @hash_bits < 32 { @rehash(min(@hash_bits + 2, 32)) }
 }
 
-fn ShapeSet.rehash(edit self, chains: Size) {
+fn ShapeSet.rehash(edit self, hash_bits: HashBits) {
+  @hash_bits = hash_bits
   @heads.clear()
-  @heads.grow_to(chains, 0)
+  @heads.grow_to(1 << hash_bits, 0)
   batch.with_width(@width, width => {
     for number in @oldest..@size {
       at = number - @first_stored
-      edit head = @heads[Int(batch.hash_of(@words.chunk(at, width)[..width])) & (chains - 1)]
+      edit head = @heads[batch.hash_of(@words.chunk(at, width)[..width], hash_bits)]
       @older[at] = head
       head = u32(number + 1)
     }

@@ -12,10 +12,10 @@ fn mask_for(byte: u8, width: Width) -> List<u64> {
 
 // Adds the masks, and returns their positions.
 fn ShapeSet.add_these(edit self, masks: [List<u64>]) -> List<u32> {
-  var gathered = Batch.new(@width), positions = List.filled(masks.size, u32(0))
+  var gathered = Batch.new(@width), positions = [u32(0); batch.capacity]
   gathered.gather(masks.flatten(), List.filled_by(masks.size, i => u32(i)))
   @add_all(gathered, edit positions)
-  positions
+  positions[..masks.size]
 }
 
 test "it numbers masks as a plain list does" (width: Width, steps: List<Step>) {
@@ -23,8 +23,8 @@ test "it numbers masks as a plain list does" (width: Width, steps: List<Step>) {
   set.restart(model[0])
   for step in steps {
     match step {
-      :add(bytes) => for some_bytes in bytes.chunks(batch.capacity) {
-        masks = some_bytes.map(byte => mask_for(byte, width))
+      :add(bytes) => {
+        masks = Set.of(bytes).keys().map(byte => mask_for(byte, width))
         positions = set.add_these(masks)
         for mask in masks { model.push_unique(mask) }
         expect positions.map(position => model[position]) == masks

@@ -1,53 +1,45 @@
-// Explores many gluings of one puzzle on all cores, and ranks them.
-import parallel
+// Tries many gluings of one puzzle, and ranks them.
 import unicode
-import ./atlas { Atlas, ShapeLimit, TooManyShapes }
-import ./bottlenecks
+import ./atlas { ShapeLimit }
+import ./figures { Figures, Judge, Ranking }
 import ./gluings { Gluings }
 import ./mask { Mask }
 import ./notation
 import ./puzzle { Puzzle }
-import ./routes
-import ./turn_table { TurnTable }
 
-// Gluings are gathered in rounds, so a survey needn't hold them all. Each core takes a batch at a
-// time, and uses one atlas for all of it.
+// Gluings are gathered in rounds, so a survey needn't hold them all.
 const round_size = 16_384
-const batch_size = 8
-
-// `cut_off` is that of the worst bottleneck.
-data Figures { shapes: Size, farthest: Size, bottlenecks: Size, cut_off: Size }
-
-type Outcome = dead | too_large | alive(Figures)
-
-pub type Ranking = farthest | shapes | bottlenecks | cutoff
 
 // A number of gluings, and the first few of them.
 type Group { count: Size = 0, examples: List<Mask> = [] }
 
-// `top` is how many designs of each kind to show.
-pub data Settings { ranking: Ranking, top: Int, limit: ShapeLimit }
+// `top` is how many designs of each kind to show, and `climbs` how many steps follow a sample.
+pub data Settings { ranking: Ranking, top: Int, limit: ShapeLimit, climbs: Size = 0 }
 
 pub type Survey {
   puzzle: Puzzle,
-  tables: List<TurnTable>,
   settings: Settings,
+  judge: Judge,
   dead: Group = Group {},
   too_large: Group = Group {},
-  // Gluings with the same figures are mostly rotations or mirror images of each other, which would
-  // crowd out the rest, so they share a row.
+  alive_count: Size = 0,
+  // The gluings that are good enough to be shown or climbed from. Those with the same figures are
+  // mostly rotations or mirror images of each other, which would crowd out the rest, so they share
+  // a row.
   alive: Map<Figures, Group> = Map(),
 }
 
 pub fn Survey.new(puzzle: Puzzle, settings: Settings) -> Survey {
-  Survey { puzzle, tables: turn_table.tables_for(puzzle), settings }
+  places = max(settings.top, settings.climbs)
+  Survey { puzzle, settings, judge: Judge.new(puzzle, settings.ranking, places, settings.limit) }
 }
 
 pub fn Survey.try_every(edit self, gluings: Gluings) {
-  var round = List<Mask>()
+  var round = List<u64>()
+  words = round_size * @puzzle.width()
   gluings.each(bonds => {
-    round.push(bonds)
-    if round.size == round_size {
+    round.extend(bonds)
+    if round.size == words {
       @try_these(round)
       round.clear()
     }
@@ -58,72 +50,53 @@ pub fn Survey.try_every(edit self, gluings: Gluings) {
 
 // Tries gluings at random, or all of them if there are no more than `count`. Then it climbs: at
 // each step it takes the best design that it hasn't yet taken, and tries moving each of its bonds.
-pub fn Survey.try_sample(edit self, gluings: Gluings, count: Int, seed: Int, climbs: Size) {
+pub fn Survey.try_sample(edit self, gluings: Gluings, count: Int, seed: Int) {
   if not gluings.outnumber(count) { return @try_every(gluings) }
   var tried = gluings.sample(count, seed)
-  for round in tried.keys().chunks(round_size) { @try_these(round) }
+  for round in tried.keys().chunks(round_size) { @try_these(round.flatten()) }
 
   var taken = Set<Figures>()
-  for _ in 0..climbs {
+  for _ in 0..@settings.climbs {
     best = @ranked().first_where(figures => not taken.has(figures)) else return
     taken.add(best)
     fresh = gluings.near(@group_with(best).examples[0]).filter(bonds => not tried.has(bonds))
     tried.extend(fresh)
-    @try_these(fresh)
+    @try_these(fresh.flatten())
   }
 }
 
 // The outcomes are counted in the order of the gluings, so the cores' timing can't show.
-fn Survey.try_these(edit self, gluings: [Mask]) {
-  outcomes = parallel.map(gluings.chunks(batch_size).list(), batch => {
-    var scratch = Atlas.new(@puzzle)
-    batch.map(bonds => measure(edit scratch, @tables, bonds, @settings.limit))
-  })
-
-  for i, outcome in outcomes.flatten() {
+fn Survey.try_these(edit self, gluings: [u64]) {
+  width = @puzzle.width()
+  for i, outcome in @judge.measure(gluings) {
+    bonds = gluings.chunk(i, width)
     match outcome {
-      :dead => @dead.add(gluings[i], @settings.top)
-      :too_large => @too_large.add(gluings[i], @settings.top)
-      :alive(figures) => @alive.get_or_insert(figures, Group {}).add(gluings[i], 1)
+      :unknown => panic("the judge measures every design")
+      :dead => @dead.add(bonds, @settings.top)
+      :too_large => @too_large.add(bonds, @settings.top)
+      :alive(known) => {
+        @alive_count += 1
+        if @judge.is_placed(known.figures) {
+          @alive.get_or_insert(known.figures, Group {}).add(bonds, 1)
+        }
+      }
     }
   }
+
+  @alive.retain((figures, _) => @judge.is_placed(figures))
 }
 
-fn measure(edit scratch: Atlas, tables: [TurnTable], bonds: Mask, limit: ShapeLimit) -> Outcome {
-  if atlas.is_dead(tables, bonds) { return :dead }
-  scratch.explore(tables, bonds, limit) catch TooManyShapes(_) { return :too_large }
-  found = bottlenecks.find(scratch.graph)
-  :alive(Figures {
-    shapes: scratch.shapes.size,
-    farthest: routes.greatest(routes.distances(scratch.graph)),
-    bottlenecks: found.size,
-    cut_off: found.map(bottleneck => bottleneck.cut_off).max() else 0,
-  })
-}
-
-fn Group.add(edit self, bonds: Mask, most_examples: Int) {
+fn Group.add(edit self, bonds: [u64], most_examples: Int) {
   @count += 1
   if @examples.size < most_examples { @examples.push(bonds) }
 }
 
-// Best first. Ties go to the design that has the farthest shape, and then to the smaller atlas.
-fn Figures.sort_key(self, ranking: Ranking) -> (Int, Int, Int) {
-  score = match ranking {
-    :farthest => @farthest
-    :shapes => @shapes
-    :bottlenecks => @bottlenecks
-    :cutoff => @cut_off
-  }
-
-  (-score, -@farthest, @shapes)
-}
-
 fn Survey.ranked(self) -> List<Figures> {
-  @alive.keys().sorted_by(figures => figures.sort_key(@settings.ranking))
+  @alive.keys().sorted_by(figures => figures.rank(@settings.ranking))
 }
 
 pub fn Survey.summary(self) -> Text {
-  alive = @alive.values().sum(group => group.count)
+  alive = @alive_count
   total = (alive + @dead.count + @too_large.count).with_noun("gluing")
   var heading = "Surveyed {total}: {alive.with_commas()} alive, {@dead.count.with_commas()} dead"
   if @too_large.count > 0 {

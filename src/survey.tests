@@ -1,9 +1,14 @@
+import random
+import ./atlas { Atlas, TooManyShapes }
+import ./bottlenecks
 import ./description { Design }
 import ./model
+import ./routes
 import ./samples
+import ./turn_table
 
-fn surveyed(design: Design, bond_count: Size, ranking: Ranking) -> Survey {
-  var survey = Survey.new(design.puzzle, Settings { ranking, top: 3, limit: atlas.most_shapes })
+fn surveyed(design: Design, bond_count: Size, ranking: Ranking, top: Int = 1000) -> Survey {
+  var survey = Survey.new(design.puzzle, Settings { ranking, top, limit: atlas.most_shapes })
   survey.try_every(Gluings.new(design, bond_count))
   survey
 }
@@ -41,15 +46,97 @@ test "each ranking puts its own figure first" {
 
 test "no gluing is lost between rounds" {
   // All of the 17,296 ways to leave three of a cube's seams free are dead, so this is quick.
-  survey = surveyed(description.parse(samples.cube3()), 45, :farthest)
+  survey = surveyed(description.parse(samples.cube3()), 45, :farthest, top: 3)
   expect survey.dead.count == 17_296 and survey.dead.examples.size == 3
 }
 
 test "climbing from one gluing finds the best, and counts none twice" (seed: Int) {
   design = description.parse(samples.ring(7))
   whole = surveyed(design, 2, :farthest)
-  var climbed = Survey.new(design.puzzle, whole.settings)
-  climbed.try_sample(Gluings.new(design, 2), 1, seed, 1000)
+  var climbed = Survey.new(design.puzzle, Settings { ..whole.settings, climbs: 1000 })
+  climbed.try_sample(Gluings.new(design, 2), 1, seed)
   expect climbed.ranked()[0] == whole.ranked()[0]
   for figures, group in climbed.alive { expect group.count <= whole.group_with(figures).count }
+}
+
+// The plain version maps every gluing in full, one after another, and keeps them all.
+fn Survey.plain_try(edit self, gluings: [Mask]) {
+  tables = turn_table.tables_for(@puzzle)
+  var explored = Atlas.new(@puzzle)
+  for bonds in gluings {
+    if atlas.is_dead(tables, bonds) {
+      @dead.add(bonds, @settings.top)
+      continue
+    }
+
+    explored.explore(tables, bonds, @settings.limit) catch TooManyShapes(_) {
+      @too_large.add(bonds, @settings.top)
+      continue
+    }
+
+    found = bottlenecks.find(explored.graph)
+    figures = Figures {
+      shapes: explored.shapes.size,
+      farthest: routes.greatest(routes.distances(explored.graph)),
+      bottlenecks: found.size,
+      cut_off: found.map(bottleneck => bottleneck.cut_off).max() else 0,
+    }
+
+    @alive_count += 1
+    @alive.get_or_insert(figures, Group {}).add(bonds, 1)
+  }
+}
+
+fn plain_survey(puzzle: Puzzle, settings: Settings, gluings: Gluings, count: Int) -> Text {
+  var survey = Survey.new(puzzle, settings), tried = List<Mask>(), taken = List<Figures>()
+  if not gluings.outnumber(count) {
+    gluings.each(bonds => tried.push(bonds))
+    survey.plain_try(tried)
+    return survey.summary()
+  }
+
+  tried = gluings.sample(count, 1).keys()
+  survey.plain_try(tried)
+  for _ in 0..settings.climbs {
+    best = survey.ranked().first_where(figures => not taken.has(figures)) else break
+    taken.push(best)
+    fresh = gluings.near(survey.group_with(best).examples[0]).filter(bonds => not tried.has(bonds))
+    tried.extend(fresh)
+    survey.plain_try(fresh)
+  }
+
+  survey.summary()
+}
+
+fn expect_plain_survey(design: Design, bond_count: Size, count: Int, settings: Settings) {
+  gluings = Gluings.new(design, bond_count)
+  var survey = Survey.new(design.puzzle, settings)
+  survey.try_sample(gluings, count, 1)
+  expect survey.summary() == plain_survey(design.puzzle, settings, gluings, count)
+}
+
+test "a survey says what the plain version does, on any puzzle" (seed: u32) {
+  var rng = random.new(seed)
+  design = model.random_design(seed)
+  free = design.puzzle.seams.size - mask.seams(design.bonds).size
+  settings = Settings {
+    ranking: Ranking.all[rng.below(Ranking.all.size)],
+    top: rng.between(1, 4),
+    limit: if rng.chance(0.5) { rng.between(1, 30) } else { atlas.most_shapes },
+    climbs: rng.between(0, 6),
+  }
+
+  expect_plain_survey(design, min(rng.between(0, 3), free), rng.between(1, 60), settings)
+}
+
+test "a survey says what the plain version does, on the supplied puzzles" {
+  (text, bond_count, count) = each(
+    (samples.cube3(), 1, 48),
+    (samples.cube3() + "glue U+UF+UR+UFR D+DB+DL+DBL", 2, 60),
+    (samples.cube4(), 20, 40),
+    (samples.megaminx(), 30, 40),
+  )
+
+  settings = Settings { ranking: each(Ranking.all), top: 2, limit: 300 }
+  expect_plain_survey(description.parse(text), bond_count, count, settings)
 }

@@ -1,7 +1,8 @@
 // A turn as it acts on masks: one test says whether it's permitted, and a few rotations move the
 // bonds.
+import masks
 import cpu/simd512
-import ./batch { Batch, lanes }
+import ./batch { Batch, Choice, lanes }
 import ./mask { Mask }
 import ./puzzle { Puzzle, Turn }
 
@@ -75,6 +76,38 @@ pub inline fn TurnTable.disturbs(self, bonds: [u64]) -> Bool {
   var disturbed: u64 = 0
   for k, word in bonds { disturbed |= word & ~@still[k] }
   disturbed != 0
+}
+
+// Returns the masks of a batch that permit the turn.
+pub simd fn TurnTable.permitting(self, bonds: Batch) -> Choice {
+  simd512.enable()
+  @choose(bonds, (cut, _) => cut == 0)
+}
+
+// Returns the masks of a batch that permit the turn, and that it disturbs.
+pub simd fn TurnTable.moving(self, bonds: Batch) -> Choice {
+  simd512.enable()
+  @choose(bonds, (cut, disturbed) => (cut == 0) & (disturbed != 0))
+}
+
+inline fn TurnTable.choose(self, bonds: Batch, is_wanted: fn(u64, u64) -> Bool) -> Choice {
+  var chosen: Choice = [0; batch.capacity / 64]
+  for block in 0..bonds.size.ceil_div(lanes) {
+    var cut = [u64(0); lanes], disturbed = [u64(0); lanes]
+    for word, plane in bonds.planes {
+      (cut_seams, other_seams) = (@cut[word], ~@still[word])
+      for k in 0..lanes {
+        cut[k] |= plane[block * lanes + k] & cut_seams
+        disturbed[k] |= plane[block * lanes + k] & other_seams
+      }
+    }
+
+    wanted = u64(masks.bitmask_x32(k => is_wanted(cut[k], disturbed[k])))
+    present = (u64(1) << min(bonds.size - block * lanes, lanes)) - 1
+    chosen[block / 2] |= (wanted & present) << (block % 2 * lanes)
+  }
+
+  chosen
 }
 
 // Makes the turn on each mask of a batch. A bond that it would cut is left out.
