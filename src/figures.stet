@@ -1,8 +1,10 @@
 // Measures many designs on all cores, and each only as closely as its place in the ranking needs.
 import ./atlas { Atlas, ShapeLimit, TooManyShapes }
 import ./bottlenecks
+import ./crowd { Crowd }
 import ./puzzle { Puzzle }
 import ./routes
+import ./spin { Spin }
 import ./turn_table { TurnTable }
 import ./wavefront { Wavefront }
 
@@ -35,6 +37,7 @@ pub type Outcome = unknown | dead | too_large | alive(Estimate)
 pub type Judge {
   puzzle: Puzzle,
   tables: List<TurnTable>,
+  spins: List<Spin>,
   width: Size,
   ranking: Ranking,
   limit: ShapeLimit,
@@ -45,7 +48,15 @@ pub type Judge {
 
 pub fn Judge.new(puzzle: Puzzle, ranking: Ranking, places: Int, limit: ShapeLimit) -> Judge {
   tables = turn_table.tables_for(puzzle)
-  Judge { puzzle, tables, width: puzzle.width(), ranking, limit, places }
+  Judge {
+    puzzle,
+    tables,
+    spins: spin.spins_for(puzzle),
+    width: puzzle.width(),
+    ranking,
+    limit,
+    places,
+  }
 }
 
 // The leaders only get better, so figures that don't place now never will.
@@ -82,30 +93,30 @@ fn Judge.needs_more(self, outcome: Outcome) -> Bool {
   }
 }
 
-// Each core takes a few designs at a time, and uses one wavefront for all of them.
+// Each core takes a few designs at a time, and uses one scout for all of them.
 fn Judge.explore_all(self, designs: [u64], edit outcomes: [Outcome]) {
   outcomes.parallel_chunks((outcomes.size / 512).clamp(1, 64), (first, edit part) => {
     if not part.any(outcome => @needs_more(outcome)) { return }
-    var wave = Wavefront.new(@width, @tables.size)
+    var scout = Scout { wave: Wavefront.new(@width, @tables.size) }
     for i, edit outcome in part {
       if not @needs_more(outcome) { continue }
       counts_bottlenecks = outcome is :alive(_) or @ranking is :bottlenecks | :cutoff
-      outcome = @explore(edit wave, designs.chunk(first + i, @width), counts_bottlenecks)
+      outcome = @explore(edit scout, designs.chunk(first + i, @width), counts_bottlenecks)
     }
   })
 }
 
-fn Judge.explore(self, edit wave: Wavefront, bonds: [u64], counts_bottlenecks: Bool) -> Outcome {
+fn Judge.explore(self, edit scout: Scout, bonds: [u64], counts_bottlenecks: Bool) -> Outcome {
   if atlas.is_dead(@tables, bonds) { return :dead }
   {
     if counts_bottlenecks { return :alive(@explore_fully(bonds)) }
-    wave.restart(bonds)
-    while wave.advance(@tables, @limit) {}
+    scout.restart(bonds)
+    while scout.wave.advance(@tables, @limit) { scout.check_size(@spins, @limit) }
   } catch TooManyShapes(_) {
     return :too_large
   }
 
-  figures = Figures { shapes: wave.shapes.size, farthest: wave.distance }
+  figures = Figures { shapes: scout.wave.shapes.size, farthest: scout.wave.distance }
   :alive(Estimate { figures, has_bottlenecks: false })
 }
 
@@ -121,4 +132,26 @@ fn Judge.explore_fully(self, bonds: [u64]) -> Estimate {
   }
 
   Estimate { figures, has_bottlenecks: true }
+}
+
+// What a core needs to explore one design after another.
+type Scout { wave: Wavefront, crowd: Crowd = Crowd.new(), size_at_last_walk: Size = 0 }
+
+fn Scout.restart(edit self, bonds: [u64]) {
+  @wave.restart(bonds)
+  @crowd.restart()
+  @size_at_last_walk = 0
+}
+
+// Fails if a crowd can show that the design is over the limit. It sets out from the wavefront each
+// time that has doubled, since a bottleneck may have held it back before.
+fn Scout.check_size(edit self, spins: [Spin], limit: ShapeLimit) {
+  size = @wave.shapes.size
+  if @wave.level_size() < crowd.walker_count or size < max(limit / 128, 2 * @size_at_last_walk) {
+    return
+  }
+
+  @size_at_last_walk = size
+  @crowd.count(spins, @wave.shapes.masks(), @wave.shapes.width, limit)
+  if @crowd.total > limit { fail TooManyShapes { limit } }
 }

@@ -140,3 +140,12 @@ test "a survey says what the plain version does, on the supplied puzzles" {
   settings = Settings { ranking: each(Ranking.all), top: 2, limit: 300 }
   expect_plain_survey(description.parse(text), bond_count, count, settings)
 }
+
+test "the limit is exact for a design that's large enough for a crowd" {
+  design = description.parse(samples.megaminx() + "glue AB+ABC KL+JKL DE+DEG")
+  size = model.explored(design).shapes.size
+  limit = each(size / 2, size - 1, size)
+  var survey = Survey.new(design.puzzle, Settings { ranking: :farthest, top: 1, limit })
+  survey.try_every(Gluings.new(design, 0))
+  expect survey.too_large.count == Int(limit < size)
+}
