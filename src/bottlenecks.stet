@@ -1,69 +1,130 @@
-// Finds the shapes that there's no way around, by Hopcroft and Tarjan's depth-first search for the
-// articulation points of a graph.
-import ./graph { Graph, Shape, home }
+// Finds the shapes that there's no way around.
+//
+// It works inward from the last level. A *group* is the shapes of one level that are joined without
+// coming any nearer to home, and it stands for them and all that lies beyond them. If every link
+// from a group to the level before comes from one shape, that shape cuts the group off.
+import ./tree { Level, Tree }
 
 // Without this shape, the atlas falls into parts. `cut_off` counts the shapes outside the largest.
-pub data Bottleneck { shape: Shape, cut_off: Size }
+pub data Bottleneck { shape: Size, cut_off: Size }
 
-const unvisited: u32 = 0xffff_ffff
-
-// A shape on the search's path. The path can be as long as the atlas, so this is kept small.
-type Visit {
-  shape: u32,
-  // The earliest visit that's linked to this shape, or to one that was found from it.
-  earliest: u32,
-  next_turn: u32 = 0,
-  // The shapes that were found from this one and have no other way back, and their largest part.
-  behind: u32 = 0,
-  largest_part: u32 = 0,
-}
+// A level's groups, as a union-find forest over positions. A group's *leader* is its first shape,
+// and has its size. The other sizes are 0.
+type Groups { leaders: List<u32> = [], sizes: List<u32> = [] }
 
 // Returns the bottlenecks in no particular order.
-pub fn find(graph: Graph) -> List<Bottleneck> {
-  var found = List<Bottleneck>(), path = List<Visit>()
-  var visit_order = List.filled(graph.shape_count, unvisited), visited: u32 = 1
-  var visit = Visit { shape: home, earliest: 0 }
-  visit_order[home] = 0
-  loop {
-    if visit.next_unvisited(graph, visit_order) is some(next) {
-      path.push(visit)
-      visit = Visit { shape: next, earliest: visited }
-      visit_order[next] = visited
-      visited += 1
-      continue
+pub fn find(tree: Tree) -> List<Bottleneck> {
+  var found = List<Bottleneck>(), inner = Groups {}, outer = Groups {}
+  var has_other_way = List<Bool>(), parts = List<(u32, u32)>()
+  var crossings_end = tree.sources.size
+  for level in reverse tree.levels {
+    parents = tree.parents[level.first + level.size..][..outer.leaders.size]
+    sources = tree.sources[level.first_crossing..crossings_end]
+    targets = tree.targets[level.first_crossing..crossings_end]
+    crossings_end = level.first_crossing
+
+    inner.reset(level.size)
+    has_other_way.clear()
+    has_other_way.grow_to(parents.size, false)
+    inner.join_through(outer.leaders, parents, sources, targets, edit has_other_way)
+    inner.settle()
+
+    // Each outer group now belongs to the group of its leader's parent.
+    parts.clear()
+    for shape, leader in outer.leaders {
+      inner.sizes[inner.leaders[parents[shape]]] += outer.sizes[shape]
+      if (leader == shape) & (not has_other_way[shape]) {
+        parts.push((parents[shape], outer.sizes[shape]))
+      }
     }
 
-    cut_off = visit.cut_off(graph.shape_count)
-    if cut_off > 0 { found.push(Bottleneck { shape: visit.shape, cut_off }) }
+    add_bottlenecks(edit found, edit parts, level, tree.shape_count())
+    swap(edit inner, edit outer)
+  }
 
-    finished = visit
-    visit = path.pop() else return found
-    visit.earliest = min(visit.earliest, finished.earliest)
-    if finished.earliest >= visit_order[visit.shape] {
-      part = visited - visit_order[finished.shape]
-      visit.behind += part
-      visit.largest_part = max(visit.largest_part, part)
+  found
+}
+
+fn Groups.reset(edit self, size: Size) {
+  @leaders.grow_to(size, 0)
+  @leaders.truncate(size)
+  for shape, edit leader in @leaders { leader = u32(shape) }
+  @sizes.clear()
+  @sizes.grow_to(size, 0)
+}
+
+// Joins the shapes of a level that are linked to each other, or to the same group of the next.
+fn Groups.join_through(
+  edit self,
+  outer_leaders: [u32],
+  parents: [u32],
+  sources: [u32],
+  targets: [u32],
+  edit has_other_way: [Bool],
+) {
+  require parents.size == outer_leaders.size, sources.size == targets.size
+
+  edit leaders = @leaders[..]
+  for shape, leader in outer_leaders {
+    has_other_way[leader] |= parents[shape] != parents[leader]
+    join(edit leaders, parents[shape], parents[leader])
+  }
+
+  for i, target in targets {
+    if target < leaders.size {
+      join(edit leaders, sources[i], target)
+    } else {
+      leader = outer_leaders[target - leaders.size]
+      has_other_way[leader] |= sources[i] != parents[leader]
+      join(edit leaders, sources[i], parents[leader])
     }
   }
 }
 
-// Goes on through the shape's links until one leads somewhere new.
-inline fn Visit.next_unvisited(edit self, graph: Graph, visit_order: [u32]) -> u32? {
-  links = graph.links_from(@shape)
-  for turn in Int(@next_turn)..links.size {
-    order = visit_order[links[turn]]
-    if order == unvisited {
-      @next_turn = u32(turn + 1)
-      return links[turn]
-    }
-
-    @earliest = min(@earliest, order)
-  }
-
-  none
+inline fn join(edit leaders: [u32], a: u32, b: u32) {
+  (first, second) = (leader_of(edit leaders, a), leader_of(edit leaders, b))
+  leaders[max(first, second)] = min(first, second)
 }
 
-inline fn Visit.cut_off(self, shape_count: Size) -> Int {
-  others = shape_count - 1
-  others - max(Int(@largest_part), others - Int(@behind))
+// Nearly every shape is within two steps of its leader, so those are taken without a branch.
+inline fn leader_of(edit leaders: [u32], shape: u32) -> u32 {
+  var leader = leaders[leaders[shape]]
+  while leaders[leader] != leader {
+    leaders[leader] = leaders[leaders[leader]]
+    leader = leaders[leader]
+  }
+
+  leaders[shape] = leader
+  leader
+}
+
+// Points every shape straight at its leader, and counts the level's own shapes in each group.
+fn Groups.settle(edit self) {
+  for shape in 0..@leaders.size {
+    @leaders[shape] = @leaders[@leaders[shape]]
+    @sizes[@leaders[shape]] += 1
+  }
+}
+
+// `parts` has the position of each shape of the level that cuts off a group, and the group's size.
+fn add_bottlenecks(
+  edit found: List<Bottleneck>,
+  edit parts: List<(u32, u32)>,
+  level: Level,
+  shape_count: Size,
+) {
+  parts.sort_by_int(((position, _)) => Int(position))
+  var behind = 0, largest = 0
+  for i, (position, size) in parts {
+    (behind, largest) = (behind + size, max(largest, Int(size)))
+    if parts.get(i + 1) is some((next, _)) and next == position { continue }
+
+    others = shape_count - 1
+    cut_off = others - max(largest, others - behind)
+    if cut_off > 0 {
+      found.push(Bottleneck { shape: level.first + position, cut_off })
+    }
+
+    (behind, largest) = (0, 0)
+  }
 }

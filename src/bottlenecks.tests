@@ -1,67 +1,40 @@
-import ./description
+import random
+import ./description { Design }
 import ./model
+import ./plain_bottlenecks
 import ./samples
+import ./turn_table
 
-// Takes each shape out in turn, and measures the parts that are left.
-fn plain_find(graph: Graph) -> List<Bottleneck> {
-  var found = List<Bottleneck>()
-  for shape in 0..graph.shape_count {
-    var seen = Set.of([shape]), parts = List<Int>()
-    for first in 0..graph.shape_count {
-      if not seen.add(first) { continue }
-      var waiting: List<Int> = [first], size = 0
-      while waiting.pop() is some(here) {
-        size += 1
-        for next in graph.links_from(here) {
-          if seen.add(Int(next)) { waiting.push(Int(next)) }
-        }
-      }
-
-      parts.push(size)
-    }
-
-    if parts.size > 1 {
-      found.push(Bottleneck { shape, cut_off: parts.sorted()[..parts.size - 1].sum() })
-    }
-  }
-
-  found
-}
-
-fn sorted_find(graph: Graph) -> List<Bottleneck> { find(graph).sorted_by(found => found.shape) }
-
-// Makes a graph in which turn n swaps the two shapes of pair n.
-fn graph_of(shape_count: Size, pairs: [(Int, Int)]) -> Graph {
-  var graph = Graph { shape_count: 0, turn_count: pairs.size, links: [] }
-  graph.grow_to(shape_count)
-  for turn, (a, b) in pairs { graph.link(u32(a), turn, u32(b), turn) }
-  graph
-}
-
-test "home can be a bottleneck, and a loop has none" {
-  expect find(graph_of(4, [(0, 1), (0, 2), (0, 3)])) == [Bottleneck { shape: 0, cut_off: 2 }]
-  expect find(graph_of(3, [(0, 1), (1, 2), (2, 0)])).is_empty()
-}
-
-type Parents = List<u8> where it.size <= 40  // The plain version takes cubic time on these graphs.
-
-test "it matches the plain version on a tree with some extra links" (
-  parents: Parents,
-  extra: List<(u8, u8)>,
-) {
-  size = parents.size + 1
-  var pairs = extra.first_items(3).map(((a, b)) => (Int(a) % size, Int(b) % size))
-  for i, parent in parents { pairs.push((i + 1, Int(parent) % (i + 1))) }
-  graph = graph_of(size, pairs)
-  expect sorted_find(graph) == plain_find(graph)
+fn expect_plain_bottlenecks(design: Design) {
+  (tables, tree) = (turn_table.tables_for(design.puzzle), model.tree_of(design))
+  atlas = model.explored(design)
+  found = find(tree).map(neck => (tree.bonds_of(tables, design.bonds, neck.shape), neck.cut_off))
+  expected = plain_bottlenecks.find(atlas.graph)
+    .map(neck => (atlas.shapes.mask(neck.shape).list(), neck.cut_off))
+  expect found.sorted() == expected.sorted()
 }
 
 test "it matches the plain version on any puzzle" (seed: u32) {
-  graph = model.explored(model.random_design(seed)).graph
-  expect sorted_find(graph) == plain_find(graph)
+  expect_plain_bottlenecks(model.random_design(seed))
 }
 
-test "it matches the plain version on the Bicube" {
-  graph = model.explored(description.parse(samples.bicube())).graph
-  expect sorted_find(graph) == plain_find(graph)
+test "it matches the plain version on designs with many bottlenecks" {
+  expect_plain_bottlenecks(description.parse(each(samples.bicube(), samples.winding_cube())))
+}
+
+// Any graph is the atlas of some design: shape n has a bond on the nth pair of pieces, and each
+// link is a turn that swaps two pairs.
+test "it matches the plain version on a tree with some extra links" (seed: u32) {
+  var rng = random.new(seed)
+  size = rng.between(2, 40)
+  var links = List.filled_by(size - 1, i => (i + 1, rng.between(max(i - 4, 0), i)))
+  for _ in 0..rng.below(6) { links.push((rng.below(size), rng.below(size))) }
+
+  var text = "pieces {List.filled_by(size, n => "a{n} b{n}").join(" ")}\nneighbors a0+b0\n"
+  for turn, (x, y) in links {
+    if x != y { text.add("turn T{turn} (a{x} a{y}) (b{x} b{y})\n") }
+  }
+
+  home = rng.below(size)
+  expect_plain_bottlenecks(description.parse(text + "glue a{home}+b{home}"))
 }

@@ -1,10 +1,10 @@
 // Measures many designs on all cores, and each only as closely as its place in the ranking needs.
-import ./atlas { Atlas, ShapeLimit, TooManyShapes }
+import ./atlas { ShapeLimit, TooManyShapes }
 import ./bottlenecks
 import ./crowd { Crowd }
 import ./puzzle { Puzzle }
-import ./routes
 import ./spin { Spin }
+import ./tree { Tree }
 import ./turn_table { TurnTable }
 import ./wavefront { Wavefront }
 
@@ -35,7 +35,6 @@ pub type Outcome = unknown | dead | too_large | alive(Estimate)
 
 // Finds the designs that have one of the best few ranks.
 pub type Judge {
-  puzzle: Puzzle,
   tables: List<TurnTable>,
   spins: List<Spin>,
   width: Size,
@@ -48,15 +47,7 @@ pub type Judge {
 
 pub fn Judge.new(puzzle: Puzzle, ranking: Ranking, places: Int, limit: ShapeLimit) -> Judge {
   tables = turn_table.tables_for(puzzle)
-  Judge {
-    puzzle,
-    tables,
-    spins: spin.spins_for(puzzle),
-    width: puzzle.width(),
-    ranking,
-    limit,
-    places,
-  }
+  Judge { tables, spins: spin.spins_for(puzzle), width: puzzle.width(), ranking, limit, places }
 }
 
 // The leaders only get better, so figures that don't place now never will.
@@ -108,39 +99,41 @@ fn Judge.explore_all(self, designs: [u64], edit outcomes: [Outcome]) {
 
 fn Judge.explore(self, edit scout: Scout, bonds: [u64], counts_bottlenecks: Bool) -> Outcome {
   if atlas.is_dead(@tables, bonds) { return :dead }
+  scout.restart(bonds)
   {
-    if counts_bottlenecks { return :alive(@explore_fully(bonds)) }
-    scout.restart(bonds)
-    while scout.wave.advance(@tables, @limit) { scout.check_size(@spins, @limit) }
+    while scout.advance(@tables, @limit, counts_bottlenecks) { scout.check_size(@spins, @limit) }
   } catch TooManyShapes(_) {
     return :too_large
   }
 
-  figures = Figures { shapes: scout.wave.shapes.size, farthest: scout.wave.distance }
-  :alive(Estimate { figures, has_bottlenecks: false })
-}
-
-fn Judge.explore_fully(self, bonds: [u64]) -> Estimate {
-  var explored = Atlas.new(@puzzle)
-  explored.explore(@tables, bonds, @limit)
-  found = bottlenecks.find(explored.graph)
-  figures = Figures {
-    shapes: explored.shapes.size,
-    farthest: routes.greatest(routes.distances(explored.graph)),
-    bottlenecks: found.size,
-    cut_off: found.map(bottleneck => bottleneck.cut_off).max() else 0,
+  var figures = Figures { shapes: scout.wave.shapes.size, farthest: scout.wave.distance }
+  if counts_bottlenecks {
+    for bottleneck in bottlenecks.find(scout.tree) {
+      figures.bottlenecks += 1
+      figures.cut_off = max(figures.cut_off, bottleneck.cut_off)
+    }
   }
 
-  Estimate { figures, has_bottlenecks: true }
+  :alive(Estimate { figures, has_bottlenecks: counts_bottlenecks })
 }
 
 // What a core needs to explore one design after another.
-type Scout { wave: Wavefront, crowd: Crowd = Crowd.new(), size_at_last_walk: Size = 0 }
+type Scout {
+  wave: Wavefront,
+  tree: Tree = Tree.new(),
+  crowd: Crowd = Crowd.new(),
+  size_at_last_walk: Size = 0,
+}
 
 fn Scout.restart(edit self, bonds: [u64]) {
   @wave.restart(bonds)
+  @tree.restart()
   @crowd.restart()
   @size_at_last_walk = 0
+}
+
+fn Scout.advance(edit self, tables: [TurnTable], limit: ShapeLimit, keeps_links: Bool) -> Bool {
+  if keeps_links { @tree.grow(edit @wave, tables, limit) } else { @wave.advance(tables, limit) }
 }
 
 // Fails if a crowd can show that the design is over the limit. It sets out from the wavefront each

@@ -1,7 +1,7 @@
 // Words what the atlas of one design shows.
 import unicode
 import ./atlas { Atlas }
-import ./bottlenecks
+import ./plain_bottlenecks
 import ./description { Design }
 import ./effective_glue
 import ./graph { Shape }
@@ -99,7 +99,7 @@ fn Report.farthest_section(self, top: Int) -> Text {
 }
 
 fn Report.bottleneck_section(self, top: Int) -> Text {
-  var found = bottlenecks.find(@atlas.graph)
+  var found = plain_bottlenecks.find(@atlas.graph)
   if found.is_empty() { return "Bottlenecks: none\n" }
 
   found.sort_by(neck => (-neck.cut_off, @distances[neck.shape], neck.shape))

@@ -13,6 +13,11 @@ pub fn bicube() -> Text {
   cube3() + "glue UF+UFL UR+UBR FR+DFR UB+UBL DR+DBR FL+DFL DB+DBL U+UL R+BR F+DF B+BL D+DL+L"
 }
 
+// This has 726 shapes, and 184 of them are bottlenecks.
+pub fn winding_cube() -> Text {
+  cube3() + "glue U+UL D+DL+DFL B+UB+BL UR+UBR DF+DR+DFR FR+UFR FL+UFL"
+}
+
 // Two overlapping squares, which is small enough to work out by hand:
 //
 //   a b c

@@ -1,6 +1,6 @@
 import random
 import ./atlas { Atlas, TooManyShapes }
-import ./bottlenecks
+import ./plain_bottlenecks
 import ./description { Design }
 import ./model
 import ./routes
@@ -74,7 +74,7 @@ fn Survey.plain_try(edit self, gluings: [Mask]) {
       continue
     }
 
-    found = bottlenecks.find(explored.graph)
+    found = plain_bottlenecks.find(explored.graph)
     figures = Figures {
       shapes: explored.shapes.size,
       farthest: routes.greatest(routes.distances(explored.graph)),

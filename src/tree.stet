@@ -1,0 +1,114 @@
+// The links that a wavefront followed, without the masks. Each shape but the start has a *parent*,
+// which it was found from, and every other link is a *crossing*.
+//
+// Shapes are numbered level by level. The lists here hold positions, as the wavefront does, which
+// count from the first shape of the level that a link leaves.
+import ./atlas { ShapeLimit }
+import ./mask { Mask }
+import ./turn_table { TurnTable }
+import ./wavefront { Wavefront }
+
+// Where each list had got to, between two runs.
+pub data Mark { shapes: Size, crossings: Size }
+
+// Up to a batch of links that one turn makes from one level.
+pub data Run { turn: Size, level: Size, start: Mark, end: Mark }
+
+pub data Level { first: Size, size: Size, first_run: Size, first_crossing: Size }
+
+pub type Tree {
+  pub readonly parents: List<u32> = [0],
+  pub readonly sources: List<u32> = [],
+  pub readonly targets: List<u32> = [],
+  pub readonly runs: List<Run> = [],
+  pub readonly levels: List<Level> = [Level { first: 0, size: 1, first_run: 0, first_crossing: 0 }],
+}
+
+pub fn Tree.new() -> Tree { Tree {} }
+
+// Goes back to just the start, and keeps its memory.
+pub fn Tree.restart(edit self) {
+  @parents.truncate(1)
+  @sources.clear()
+  @targets.clear()
+  @runs.clear()
+  @levels.truncate(1)
+}
+
+pub fn Tree.shape_count(self) -> Size { @parents.size }
+
+// Advances the wavefront, which has to be at this tree's last level, and adds what it finds.
+pub fn Tree.grow(edit self, edit wave: Wavefront, tables: [TurnTable], limit: ShapeLimit) -> Bool {
+  has_grown = wave.advance_showing(tables, limit, (turn, sources, targets) => {
+    @add_run(turn, sources, targets)
+  })
+
+  if has_grown {
+    @levels.push(Level {
+      first: wave.shapes.oldest,
+      size: wave.level_size(),
+      first_run: @runs.size,
+      first_crossing: @sources.size,
+    })
+  }
+
+  has_grown
+}
+
+// Adds links from the last level. Each is written both as a parent and as a crossing, and kept as
+// one of them, since a branch would be too hard to predict.
+pub fn Tree.add_run(edit self, turn: Size, sources: [u32], targets: [u32]) {
+  require sources.size == targets.size
+
+  (level, start) = (@levels.size - 1, Mark { shapes: @parents.size, crossings: @sources.size })
+  first_new = u32(start.shapes - @levels[level].first)
+  @parents.grow_by(sources.size, 0)
+  @sources.grow_by(sources.size, 0)
+  @targets.grow_by(sources.size, 0)
+  edit parents = @parents[start.shapes..][..sources.size]
+  edit crossing_sources = @sources[start.crossings..][..sources.size]
+  edit crossing_targets = @targets[start.crossings..][..sources.size]
+  var crossed: Size = 0
+  for i, target in targets {
+    parents[i - crossed] = sources[i]
+    (crossing_sources[crossed], crossing_targets[crossed]) = (sources[i], target)
+    crossed += Int(target < first_new)
+  }
+
+  end = Mark { shapes: start.shapes + sources.size - crossed, crossings: start.crossings + crossed }
+  @parents.truncate(end.shapes)
+  @sources.truncate(end.crossings)
+  @targets.truncate(end.crossings)
+  @runs.push(Run { turn, level, start, end })
+}
+
+pub fn Tree.runs_from(self, level: Size) -> [Run] {
+  @runs[@levels[level].first_run..(@levels.get(level + 1)?.first_run else @runs.size)]
+}
+
+pub fn Tree.distance(self, shape: Size) -> Size {
+  @levels.partition_point(level => level.first <= shape) - 1
+}
+
+// Returns the turns of a shortest route from a shape back to the start. Where there's a choice, it
+// takes the turn that was described first.
+pub fn Tree.route_back(self, tables: [TurnTable], from: Size) -> List<Size> {
+  var route = List<Size>(), shape = from
+  while shape > 0 {
+    run = @runs[@runs.partition_point(run => run.end.shapes <= shape)]
+    route.push(tables[run.turn].reverse)
+    shape = @levels[run.level].first + @parents[shape]
+  }
+
+  route
+}
+
+// Returns the bonds of a shape, given those of the start.
+pub fn Tree.bonds_of(self, tables: [TurnTable], start: [u64], shape: Size) -> Mask {
+  var bonds = start.list()
+  for back in reverse @route_back(tables, shape) {
+    bonds = tables[tables[back].reverse].moved(bonds) else panic("a link's turn is permitted")
+  }
+
+  bonds
+}
