@@ -68,6 +68,31 @@ pub fn Batch.copy_to(self, edit masks: [u64]) {
   })
 }
 
+pub fn Batch.mask(self, i: Size) -> List<u64> { @planes.map(plane => plane[i]) }
+
+// Whether the batch has the same masks as another of its size.
+pub simd fn Batch.is_like(self, other: Batch) -> Bool {
+  var difference: u64 = 0
+  for w, plane in @planes {
+    others = other.planes[w][..@size]
+    for i, word in plane[..@size] { difference |= word ^ others[i] }
+  }
+
+  difference == 0
+}
+
+// Whether any of the batch's masks has one of these seams.
+pub simd fn Batch.overlaps(self, seams: [u64]) -> Bool {
+  var shared: u64 = 0
+  for w, plane in @planes {
+    var all: u64 = 0
+    for word in plane[..@size] { all |= word }
+    shared |= all & seams[w]
+  }
+
+  shared != 0
+}
+
 // Works out a hash of so many bits for each mask.
 pub simd fn Batch.hash(self, bits: HashBits, edit hashes: Numbers) {
   simd512.enable()
@@ -133,6 +158,19 @@ pub inline fn list_where(size: Count, is_wanted: fn(Size) -> Bool, edit out: Num
     wanted = bitmasks.bitmask_x64(k => is_wanted(64 * block + k))
     present = u64.max_value() >> max(64 * (block + 1) - size, 0)
     count = list_bits(wanted & present, u32(64 * block), edit out, count)
+  }
+
+  count
+}
+
+// Lists the places that are in a choice, with `first` added to each, and returns how many there
+// are.
+pub simd fn list_choice(choice: Choice, first: u32, edit out: Numbers) -> Count {
+  var count: Size = 0
+  for block, word in choice {
+    if word != 0 {
+      count = list_bits(word, first + u32(64 * block), edit out, count)
+    }
   }
 
   count

@@ -1,10 +1,14 @@
+import bitset { BitSet }
+import random
+import ./atlas { Atlas, TooManyShapes }
 import ./description { Design }
+import ./graph { Shape, home }
 import ./model
 import ./notation
 import ./samples
 
 fn found_for(design: Design) -> Mask {
-  find(design.puzzle, turn_table.tables_for(design.puzzle), model.explored(design))
+  find(design.puzzle, turn_table.tables_for(design.puzzle), model.tree_of(design), design.bonds)
 }
 
 test "neighbors are effectively glued exactly when no arrangement separates them" (seed: u32) {
@@ -33,4 +37,63 @@ test "a corner is held by two edges that are glued to their center" {
 
 test "the pieces of a dead design are one block" {
   expect glue_found(samples.squares + "glue a+b+c") == "a+b+c+d+e+f"
+}
+
+type Position { shape: Shape, seam: Size }
+
+// The plain version follows each pair of neighbors through the atlas, and visits every combination
+// of a shape and the seam that the pair is at.
+fn plain_find(puzzle: Puzzle, tables: [TurnTable], atlas: Atlas) -> Mask {
+  carried = puzzle.turns.map(turn => {
+    List.filled_by(puzzle.seams.size, seam => puzzle.seam_after(seam, turn))
+  })
+
+  var together = atlas.shapes.mask(home).list()
+  for seam in 0..puzzle.seams.size {
+    if mask.has(together, seam) { continue }
+    if seams_at_home(seam, carried, tables, atlas) is some(seams) {
+      for other in seams { mask.add(edit together, other) }
+    }
+  }
+
+  together
+}
+
+// Follows the pair that starts at a seam, and returns none as soon as a turn separates it.
+// Otherwise it returns each seam that the pair can be at in the starting shape. The pairs that
+// start at those have the same future, so they stay together too.
+fn seams_at_home(
+  start: Size,
+  carried: [List<Size?>],
+  tables: [TurnTable],
+  atlas: Atlas,
+) -> List<Size>? {
+  var seen = BitSet.of([start]), waiting = Deque<Position>(), at_home = List<Size>()
+  waiting.push_back(Position { shape: home, seam: start })
+  while waiting.pop_front() is some(here) {
+    if here.shape == home { at_home.push(here.seam) }
+    for turn, next in atlas.graph.links_from(here.shape) {
+      if not tables[turn].permits(atlas.shapes.mask(here.shape)) { continue }
+      seam = try carried[turn][here.seam]
+      if seen.add(Int(next) * carried[turn].size + seam) {
+        waiting.push_back(Position { shape: next, seam })
+      }
+    }
+  }
+
+  at_home
+}
+
+test "it matches the plain version on designs of the supplied puzzles" (seed: u32) {
+  puzzle = description.parse(each(samples.cube3(), samples.cube4(), samples.megaminx())).puzzle
+  tables = turn_table.tables_for(puzzle)
+  seams = List<Size>.filled_by(puzzle.seams.size, seam => seam)
+  var rng = random.new(seed), explored = Atlas.new(puzzle)
+  loop {
+    bonds = puzzle.mask_of(rng.sample(seams, rng.between(2, seams.size / 4)))
+    explored.explore(tables, bonds, 300) catch TooManyShapes(_) { continue }
+    if explored.shapes.size < 10 { continue }
+    expect found_for(Design { puzzle, bonds }) == plain_find(puzzle, tables, explored)
+    return
+  }
 }

@@ -47,6 +47,12 @@ pub inline fn overlap(a: [u64], b: [u64]) -> Bool {
   shared != 0
 }
 
+pub fn is_empty(mask: [u64]) -> Bool { mask.all(word => word == 0) }
+
+pub fn without(mask: [u64], seams: [u64]) -> Mask {
+  List.filled_by(mask.size, k => mask[k] & ~seams[k])
+}
+
 // Returns the mask's seams in order.
 pub fn seams(mask: [u64]) -> List<Size> {
   var found = List<Size>()

@@ -7,7 +7,6 @@ import ./mask
 import ./puzzle { Puzzle, Turn }
 import ./tree { Tree }
 import ./turn_table
-import ./wavefront { Wavefront }
 
 // The glued pairs of places, in order.
 pub type Pattern = List<(Size, Size)>
@@ -110,9 +109,5 @@ pub fn explored(design: Design) -> Atlas {
 
 // And this is the program's tree.
 pub fn tree_of(design: Design) -> Tree {
-  tables = turn_table.tables_for(design.puzzle)
-  var grown = Tree.new(), wave = Wavefront.new(design.puzzle.width(), tables.size)
-  wave.restart(design.bonds)
-  while grown.grow(edit wave, tables, atlas.most_shapes) {}
-  grown
+  Tree.of(turn_table.tables_for(design.puzzle), design.bonds, atlas.most_shapes)
 }

@@ -2,12 +2,13 @@
 // layers, and its twists are worked out from the names of its pieces. They owe nothing to the turns
 // in its description, which the other tests take on trust.
 import random
-import ./atlas { Atlas, TooManyShapes }
+import ./atlas { TooManyShapes }
 import ./description
 import ./effective_glue
 import ./mask { Mask }
 import ./model { Pattern }
 import ./puzzle { Place, Puzzle, Turn }
+import ./tree { Tree }
 import ./turn_table
 
 const supplied = embed "../puzzles/"
@@ -111,12 +112,12 @@ test "a supplied puzzle is never called dead while the real one can be twisted" 
 fn random_glue(described: Puzzle, seed: u32) -> (Mask, Mask) {
   tables = turn_table.tables_for(described)
   seams = List<Size>.filled_by(described.seams.size, seam => seam)
-  var rng = random.new(seed), explored = Atlas.new(described)
+  var rng = random.new(seed)
   loop {
     bonds = described.mask_of(rng.sample(seams, rng.between(2, seams.size / 3)))
     if atlas.is_dead(tables, bonds) { continue }
-    explored.explore(tables, bonds, 100) catch TooManyShapes(_) { continue }
-    return (bonds, effective_glue.find(described, tables, explored))
+    explored = Tree.of(tables, bonds, 100) catch TooManyShapes(_) { continue }
+    return (bonds, effective_glue.find(described, tables, explored, bonds))
   }
 }
 

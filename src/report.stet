@@ -9,6 +9,7 @@ import ./mask { Mask }
 import ./notation
 import ./puzzle { Puzzle }
 import ./routes
+import ./tree { Tree }
 import ./turn_table { TurnTable }
 
 pub data NoRoute { reason: Text }
@@ -74,7 +75,9 @@ fn Report.turns_section(self) -> Text {
 // Lists the blocks that act as one piece, other than those that the glue makes by itself.
 fn Report.glue_section(self) -> Text {
   glued = notation.blocks(@puzzle, mask.seams(@atlas.shapes.mask(graph.home)))
-  together = effective_glue.find(@puzzle, @tables, @atlas)
+  start = @atlas.shapes.mask(graph.home)
+  together =
+    effective_glue.find(@puzzle, @tables, Tree.of(@tables, start, atlas.most_shapes), start)
   more = notation.blocks(@puzzle, mask.seams(together)).filter(block => not glued.has(block))
   if more.is_empty() { return "Effectively glued: nothing more\n" }
   "Effectively glued: {more.map(block => notation.block_text(@puzzle, block)).join(" ")}\n"

@@ -4,6 +4,7 @@
 // Shapes are numbered level by level. The lists here hold positions, as the wavefront does, which
 // count from the first shape of the level that a link leaves.
 import ./atlas { ShapeLimit }
+import ./batch
 import ./mask { Mask }
 import ./turn_table { TurnTable }
 import ./wavefront { Wavefront }
@@ -17,6 +18,11 @@ pub data Run { turn: Size, level: Size, start: Mark, end: Mark }
 pub data Level { first: Size, size: Size, first_run: Size, first_crossing: Size }
 
 pub type Tree {
+  // Whether a permitted turn that disturbs no bond is kept too, as a crossing from a shape to
+  // itself.
+  has_idle_turns: Bool,
+  // If so, this has the number of shapes that permit each turn that comes before its reverse.
+  pub readonly permitting_counts: List<Size> = [],
   pub readonly parents: List<u32> = [0],
   pub readonly sources: List<u32> = [],
   pub readonly targets: List<u32> = [],
@@ -24,7 +30,16 @@ pub type Tree {
   pub readonly levels: List<Level> = [Level { first: 0, size: 1, first_run: 0, first_crossing: 0 }],
 }
 
-pub fn Tree.new() -> Tree { Tree {} }
+pub fn Tree.new() -> Tree { Tree { has_idle_turns: false } }
+
+// Returns the whole tree of a design, with its idle turns.
+pub fn Tree.of(tables: [TurnTable], start: [u64], limit: ShapeLimit) -> Tree {
+  var tree = Tree { has_idle_turns: true, permitting_counts: List.filled(tables.size, 0) }
+  var wave = Wavefront.new(start.size, tables.size)
+  wave.restart(start)
+  while tree.grow(edit wave, tables, limit) {}
+  tree
+}
 
 // Goes back to just the start, and keeps its memory.
 pub fn Tree.restart(edit self) {
@@ -43,6 +58,7 @@ pub fn Tree.grow(edit self, edit wave: Wavefront, tables: [TurnTable], limit: Sh
     @add_run(turn, sources, targets)
   })
 
+  if @has_idle_turns { @add_idle_turns(wave) }
   if has_grown {
     @levels.push(Level {
       first: wave.shapes.oldest,
@@ -55,9 +71,20 @@ pub fn Tree.grow(edit self, edit wave: Wavefront, tables: [TurnTable], limit: Sh
   has_grown
 }
 
+fn Tree.add_idle_turns(edit self, wave: Wavefront) {
+  var shapes: batch.Numbers = [0; batch.capacity]
+  for turn, batches in wave.permitting {
+    for number, permitting in batches {
+      count = batch.list_choice(permitting.idle, u32(number * batch.capacity), edit shapes)
+      if count > 0 { @add_run(turn, shapes[..count], shapes[..count]) }
+      @permitting_counts[turn] += count + permitting.moving.sum(word => word.count_ones())
+    }
+  }
+}
+
 // Adds links from the last level. Each is written both as a parent and as a crossing, and kept as
 // one of them, since a branch would be too hard to predict.
-pub fn Tree.add_run(edit self, turn: Size, sources: [u32], targets: [u32]) {
+fn Tree.add_run(edit self, turn: Size, sources: [u32], targets: [u32]) {
   require sources.size == targets.size
 
   (level, start) = (@levels.size - 1, Mark { shapes: @parents.size, crossings: @sources.size })

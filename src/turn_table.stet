@@ -78,20 +78,12 @@ pub inline fn TurnTable.disturbs(self, bonds: [u64]) -> Bool {
   disturbed != 0
 }
 
-// Returns the masks of a batch that permit the turn.
-pub simd fn TurnTable.permitting(self, bonds: Batch) -> Choice {
-  simd512.enable()
-  @choose(bonds, (cut, _) => cut == 0)
-}
+// The masks of a batch that permit a turn. It disturbs those that are `moving`, and not the `idle`.
+pub data Permitting { moving: Choice, idle: Choice }
 
-// Returns the masks of a batch that permit the turn, and that it disturbs.
-pub simd fn TurnTable.moving(self, bonds: Batch) -> Choice {
+pub simd fn TurnTable.test_all(self, bonds: Batch) -> Permitting {
   simd512.enable()
-  @choose(bonds, (cut, disturbed) => (cut == 0) & (disturbed != 0))
-}
-
-inline fn TurnTable.choose(self, bonds: Batch, is_wanted: fn(u64, u64) -> Bool) -> Choice {
-  var chosen: Choice = [0; batch.capacity / 64]
+  var found = Permitting { moving: [0; batch.capacity / 64], idle: [0; batch.capacity / 64] }
   for block in 0..bonds.size.ceil_div(lanes) {
     var cut = [u64(0); lanes], disturbed = [u64(0); lanes]
     for word, plane in bonds.planes {
@@ -102,12 +94,14 @@ inline fn TurnTable.choose(self, bonds: Batch, is_wanted: fn(u64, u64) -> Bool) 
       }
     }
 
-    wanted = u64(masks.bitmask_x32(k => is_wanted(cut[k], disturbed[k])))
     present = (u64(1) << min(bonds.size - block * lanes, lanes)) - 1
-    chosen[block / 2] |= (wanted & present) << (block % 2 * lanes)
+    permitted = u64(masks.bitmask_x32(k => cut[k] == 0)) & present
+    idle = u64(masks.bitmask_x32(k => disturbed[k] == 0))
+    found.moving[block / 2] |= (permitted & ~idle) << (block % 2 * lanes)
+    found.idle[block / 2] |= (permitted & idle) << (block % 2 * lanes)
   }
 
-  chosen
+  found
 }
 
 // Makes the turn on each mask of a batch. A bond that it would cut is left out.
@@ -132,7 +126,11 @@ pub simd fn TurnTable.move_all(self, before: Batch, edit after: Batch) {
 
 // Returns the bonds after the turn, or none if it isn't permitted.
 pub fn TurnTable.moved(self, bonds: [u64]) -> Mask? {
-  if not @permits(bonds) { return none }
+  if @permits(bonds) { @carried(bonds) } else { none }
+}
+
+// Returns where the turn takes these seams, leaving out those that it cuts.
+pub fn TurnTable.carried(self, bonds: [u64]) -> Mask {
   @shifts.map(shifts => {
     var moved: u64 = 0
     for shift in shifts {

@@ -6,9 +6,9 @@
 import masks
 import cpu/simd512
 import ./atlas { ShapeLimit, TooManyShapes }
-import ./batch { Batch, Choice }
+import ./batch { Batch }
 import ./shape_set { ShapeSet }
-import ./turn_table { TurnTable }
+import ./turn_table { Permitting, TurnTable }
 
 // A wavefront can be used for one design after another, and keeps its memory.
 pub type Wavefront {
@@ -17,8 +17,9 @@ pub type Wavefront {
   pub readonly distance: Size = 0,
   // For each 8 turns, a byte for each shape, with a bit for each turn that's crossed off there.
   crossed_off: List<List<u8>>,
-  // For each turn that comes before its reverse, the shapes of the level that it moves.
-  moving: List<List<Choice>>,
+  // For each turn that comes before its reverse, the shapes that permit it, a batch at a time.
+  // They're of the level that it last advanced from.
+  pub readonly permitting: List<List<Permitting>>,
   sources: List<u32> = [],
   targets: batch.Numbers = [0; batch.capacity],
   before: Batch,
@@ -29,7 +30,7 @@ pub fn Wavefront.new(width: Size, turn_count: Size) -> Wavefront {
   Wavefront {
     shapes: ShapeSet.new(width),
     crossed_off: List.filled(turn_count.ceil_div(8), List<u8>()),
-    moving: List.filled(turn_count, List<Choice>()),
+    permitting: List.filled(turn_count, List<Permitting>()),
     before: Batch.new(width),
     after: Batch.new(width),
   }
@@ -58,14 +59,14 @@ pub fn Wavefront.advance_showing(
   show: fn(Size, [u32], [u32]),
 ) -> Bool {
   level_size = @level_size()
-  @find_moving(tables)
+  @test_turns(tables)
   @sources.grow_to(level_size + 64, 0)
   for edit marks in @crossed_off { marks.grow_to(level_size.round_up(batch.capacity), 0) }
 
   for back, table in tables {
     turn = table.reverse
     count = list_sources(
-      @moving[min(turn, back)],
+      @permitting[min(turn, back)],
       @crossed_off[turn / 8],
       u8(1) << (turn % 8),
       edit @sources,
@@ -93,23 +94,28 @@ pub fn Wavefront.advance_showing(
   true
 }
 
-fn Wavefront.find_moving(edit self, tables: [TurnTable]) {
-  for edit choices in @moving { choices.clear() }
+fn Wavefront.test_turns(edit self, tables: [TurnTable]) {
+  for edit batches in @permitting { batches.clear() }
   for words in @shapes.masks().chunks(batch.capacity * @shapes.width) {
     @before.load(words)
     for turn, table in tables {
-      if turn <= table.reverse { @moving[turn].push(table.moving(@before)) }
+      if turn <= table.reverse { @permitting[turn].push(table.test_all(@before)) }
     }
   }
 }
 
 // Lists the shapes that a turn moves, and where its bit isn't crossed off. Returns how many.
-simd fn list_sources(moving: [Choice], crossed_off: [u8], bit: u8, edit sources: [u32]) -> Size {
+simd fn list_sources(
+  permitting: [Permitting],
+  crossed_off: [u8],
+  bit: u8,
+  edit sources: [u32],
+) -> Size {
   simd512.enable()
   var count: Size = 0
-  for number, choice in moving {
+  for number, shapes in permitting {
     marks = crossed_off.chunk(number, batch.capacity)[..batch.capacity]
-    for part, word in choice {
+    for part, word in shapes.moving {
       open = word & masks.bitmask_x64(k => marks[64 * part + k] & bit == 0)
       if open == 0 { continue }
       count = batch.list_bits(open, u32(number * batch.capacity + 64 * part), edit sources, count)
