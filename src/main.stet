@@ -12,6 +12,7 @@ import ./gluings { Gluings }
 import ./mask { Mask }
 import ./notation { Mistake }
 import ./report { NoRoute, Report }
+import ./summary
 import ./survey { Survey }
 
 // Maps the turns that remain possible when pieces of a twisting puzzle are glued together.
@@ -89,7 +90,7 @@ fn run_survey(design: Design, options: SurveyOptions, limit: atlas.ShapeLimit) -
 fn run(options: Options) {
   limit = options.max_shapes else atlas.most_shapes
   match options.command {
-    :map(file, map) => print(Report.new(read_design(file, options.glue), limit).summary(map.top))
+    :map(file, map) => print(summary.of(read_design(file, options.glue), limit, map.top))
     :home(file, home) => {
       design = read_design(file, options.glue)
       bonds = current_bonds(design, home)

@@ -1,15 +1,11 @@
 // Words what the atlas of one design shows.
-import unicode
 import ./atlas { Atlas }
-import ./plain_bottlenecks
 import ./description { Design }
-import ./effective_glue
 import ./graph { Shape }
 import ./mask { Mask }
 import ./notation
 import ./puzzle { Puzzle }
 import ./routes
-import ./tree { Tree }
 import ./turn_table { TurnTable }
 
 pub data NoRoute { reason: Text }
@@ -39,80 +35,6 @@ pub fn Report.new(design: Design, limit: atlas.ShapeLimit) -> Report {
   explored.explore(tables, design.bonds, limit)
   distances = routes.distances(explored.graph)
   Report { puzzle: design.puzzle, tables, atlas: explored, distances }
-}
-
-// `top` is the most shapes to show in each section.
-pub fn Report.summary(self, top: Int) -> Text {
-  start = @atlas.shapes.mask(graph.home)
-  bonds = mask.seams(start).size.with_noun("bond")
-  heading = "Start: {@shape_text(graph.home)}\n{bonds} on {@puzzle.seams.size.with_noun("seam")}"
-  if atlas.is_dead(@tables, start) { return "{heading}\n\nDead design: no turn is possible.\n" }
-
-  [
-    "{heading}, {@atlas.shapes.size.with_noun("shape")}\n",
-    @turns_section(),
-    @glue_section(),
-    @farthest_section(top),
-    @bottleneck_section(top),
-  ].join("\n")
-}
-
-fn Report.turns_section(self) -> Text {
-  var rows: List<List<Text>> = [["Turn", "At the start", "Possible in"]]
-  for number, table in @tables {
-    if table.reverse < number { continue }  // A turn is possible exactly when its reverse is.
-    count = @atlas.count_permitting(table)
-    rows.push([
-      @puzzle.turns[number].name,
-      if table.permits(@atlas.shapes.mask(graph.home)) { "free" } else { "jammed" },
-      if count == 0 { "no shape" } else { count.with_noun("shape") },
-    ])
-  }
-
-  unicode.format_table(rows, [:left, :left, :right])
-}
-
-// Lists the blocks that act as one piece, other than those that the glue makes by itself.
-fn Report.glue_section(self) -> Text {
-  glued = notation.blocks(@puzzle, mask.seams(@atlas.shapes.mask(graph.home)))
-  start = @atlas.shapes.mask(graph.home)
-  together =
-    effective_glue.find(@puzzle, @tables, Tree.of(@tables, start, atlas.most_shapes), start)
-  more = notation.blocks(@puzzle, mask.seams(together)).filter(block => not glued.has(block))
-  if more.is_empty() { return "Effectively glued: nothing more\n" }
-  "Effectively glued: {more.map(block => notation.block_text(@puzzle, block)).join(" ")}\n"
-}
-
-fn Report.farthest_section(self, top: Int) -> Text {
-  greatest = routes.greatest(@distances)
-  if greatest == 0 { return "Farthest: no turn changes the shape\n" }
-
-  var farthest = List<Shape>()
-  for shape, distance in @distances {
-    if distance == greatest { farthest.push(shape) }
-  }
-
-  var text =
-    "Farthest: {farthest.size.with_noun("shape")}, {greatest.with_noun("turn")} from home\n"
-  for shape in farthest.first_items(top) {
-    text.add("  {@shape_text(shape)}\n    home by {@route_text(shape)}\n")
-  }
-
-  text
-}
-
-fn Report.bottleneck_section(self, top: Int) -> Text {
-  var found = plain_bottlenecks.find(@atlas.graph)
-  if found.is_empty() { return "Bottlenecks: none\n" }
-
-  found.sort_by(neck => (-neck.cut_off, @distances[neck.shape], neck.shape))
-  var text = "Bottlenecks: {found.size.with_noun("shape")}\n"
-  for neck in found.first_items(top) {
-    way = if neck.shape == graph.home { "it's home" } else { "home by {@route_text(neck.shape)}" }
-    text.add("  {@shape_text(neck.shape)}\n    cuts off {neck.cut_off.with_noun("shape")}; {way}\n")
-  }
-
-  text
 }
 
 pub fn Report.way_home(self, bonds: [u64]) -> Text {

@@ -23,7 +23,7 @@ pub type ShapeSet {
   older: List<u32> = [],
   first_stored: Size = 0,
   // The newest mask of each chain. This and `older` hold a number plus one, or 0 for none.
-  heads: List<u32> = [],
+  heads: List<u32> = List.filled(1 << min_hash_bits, 0),
   hash_bits: HashBits = min_hash_bits,
   hashes: Numbers = [0; batch.capacity],
   pending: Numbers = [0; batch.capacity],
@@ -31,13 +31,17 @@ pub type ShapeSet {
 
 pub fn ShapeSet.new(width: Size) -> ShapeSet { ShapeSet { width } }
 
+pub fn ShapeSet.of(mask: [u64]) -> ShapeSet {
+  var set = ShapeSet.new(mask.size)
+  set.restart(mask)
+  set
+}
+
 // Empties the set, but for this mask. It keeps its memory.
 pub fn ShapeSet.restart(edit self, mask: [u64]) {
-  (@size, @oldest, @first_stored) = (1, 0, 0)
-  @words.grow_to(@width, 0)
-  @older.grow_to(1, 0)
-  @words[..@width].copy_from(mask)
+  (@size, @oldest, @first_stored) = (0, 0, 0)
   @rehash(min_hash_bits)
+  _ = @add(mask)
 }
 
 // The masks that are remembered, end to end.
@@ -48,14 +52,44 @@ pub inline fn ShapeSet.masks(self) -> [u64] {
 pub fn ShapeSet.mask(self, number: Size) -> [u64] { @masks().chunk(number - @oldest, @width) }
 
 pub fn ShapeSet.find(self, mask: [u64]) -> Size? {
-  var link = @heads[batch.hash_of(mask, @hash_bits)]
+  @find_hashed(mask, batch.hash_of(mask, @hash_bits))
+}
+
+inline fn ShapeSet.find_hashed(self, mask: [u64], hash: u32) -> Size? {
+  var link = @heads[hash]
   while link > @oldest {
-    number = Int(link) - 1
-    if @mask(number) == mask { return number }
-    link = @older[number - @first_stored]
+    at = Int(link) - 1 - @first_stored
+    var difference: u64 = 0
+    for w, word in mask { difference |= word ^ @words[at * mask.size + w] }
+    if difference == 0 { return Int(link) - 1 }
+    link = @older[at]
   }
 
   none
+}
+
+// Returns a mask's number, and adds it if it's new.
+pub fn ShapeSet.add(edit self, mask: [u64]) -> Size {
+  @make_room(1)
+  hash = batch.hash_of(mask, @hash_bits)
+  if @find_hashed(mask, hash) is some(number) { return number }
+
+  at = @size - @first_stored
+  for w, word in mask { @words[at * @width + w] = word }
+  @size += 1
+  @older[at] = replace(edit @heads[hash], u32(@size))
+  @size - 1
+}
+
+// Shows each mask of a batch that's in the set, by its place in the batch and its position here.
+pub simd fn ShapeSet.find_all(edit self, masks: Batch, show: fn(Size, Size)) {
+  simd512.enable()
+  var positions: Numbers = [0; batch.capacity]
+  masks.hash(@hash_bits, edit @hashes)
+  batch.with_width(@width, width => @look_up(width, masks, edit positions))
+  end = u32(@size - @oldest)
+  count = batch.list_where(masks.size, i => positions[i] < end, edit @pending)
+  for i in @pending[..count] { show(i, positions[i]) }
 }
 
 pub fn ShapeSet.forget_before(edit self, number: Size) {
@@ -90,10 +124,23 @@ inline fn ShapeSet.look_up(edit self, width: Size, masks: Batch, edit positions:
   start = @oldest - @first_stored
   (words, older, heads) = (@words[start * width..], @older[start..], @heads[..])
   planes = masks.planes[..width]
+  is_large = heads.size > sparse_up_to
+  if is_large {
+    for hash in @hashes[..masks.size] { heads.prefetch(hash) }
+  }
+
   for i, hash in @hashes[..masks.size] { positions[i] = heads[hash] -% first_link }
 
   var count = batch.list_where(masks.size, i => positions[i] < end, edit @pending)
   while count > 0 {
+    if is_large {
+      for i in @pending[..count] {
+        position = Int(positions[u8.wrap(i)])
+        words.prefetch(position * width)
+        older.prefetch(position)
+      }
+    }
+
     for at in 0..replace(edit count, 0) {
       i = u8.wrap(@pending[at])
       var difference: u64 = 0

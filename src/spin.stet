@@ -54,3 +54,9 @@ pub fn Spin.is_apart_from(self, other: Spin) -> Bool {
   not @moved.any(seam => mask.has(other.touched, seam))
     and not other.moved.any(seam => mask.has(@touched, seam))
 }
+
+// The most repeats that any turn needs to put every seam back, or none if that's more than a few.
+pub fn longest_period(spins: [Spin]) -> Size? {
+  if not spins.all(spin => spin.comes_around) { return none }
+  (spins.map(spin => spin.repeats.size).max() else 0) + 1
+}

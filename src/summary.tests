@@ -1,0 +1,92 @@
+import ./atlas { Atlas }
+import ./description
+import ./graph { Shape }
+import ./model
+import ./plain_bottlenecks
+import ./routes
+import ./samples
+
+// The plain version reads everything from a whole atlas, in the order of its numbers.
+type PlainSummary { puzzle: Puzzle, tables: List<TurnTable>, atlas: Atlas, distances: List<u32> }
+
+fn PlainSummary.turns_section(self) -> Text {
+  var rows: List<List<Text>> = [["Turn", "At the start", "Possible in"]]
+  for number, table in @tables {
+    if table.reverse < number { continue }  // A turn is possible exactly when its reverse is.
+    count = @atlas.shapes.masks().chunks(@puzzle.width()).filter(bonds => table.permits(bonds)).size
+    rows.push([
+      @puzzle.turns[number].name,
+      if table.permits(@atlas.shapes.mask(graph.home)) { "free" } else { "jammed" },
+      if count == 0 { "no shape" } else { count.with_noun("shape") },
+    ])
+  }
+
+  unicode.format_table(rows, [:left, :left, :right])
+}
+
+fn PlainSummary.farthest_section(self, top: Int) -> Text {
+  greatest = routes.greatest(@distances)
+  if greatest == 0 { return "Farthest: no turn changes the shape\n" }
+
+  var farthest = List<Shape>()
+  for shape, distance in @distances {
+    if distance == greatest { farthest.push(shape) }
+  }
+
+  var text =
+    "Farthest: {farthest.size.with_noun("shape")}, {greatest.with_noun("turn")} from home\n"
+  for shape in farthest.first_items(top) {
+    text.add("  {@shape_text(shape)}\n    home by {@route_text(shape)}\n")
+  }
+
+  text
+}
+
+fn PlainSummary.bottleneck_section(self, top: Int) -> Text {
+  var found = plain_bottlenecks.find(@atlas.graph)
+  if found.is_empty() { return "Bottlenecks: none\n" }
+
+  found.sort_by(neck => (-neck.cut_off, @distances[neck.shape], neck.shape))
+  var text = "Bottlenecks: {found.size.with_noun("shape")}\n"
+  for neck in found.first_items(top) {
+    way = if neck.shape == graph.home { "it's home" } else { "home by {@route_text(neck.shape)}" }
+    text.add("  {@shape_text(neck.shape)}\n    cuts off {neck.cut_off.with_noun("shape")}; {way}\n")
+  }
+
+  text
+}
+
+fn PlainSummary.route_text(self, shape: Shape) -> Text {
+  notation.route_text(@puzzle, routes.route_home(@atlas.graph, @distances, shape))
+}
+
+fn PlainSummary.shape_text(self, shape: Shape) -> Text {
+  notation.glue_text(@puzzle, @atlas.shapes.mask(shape))
+}
+
+fn expect_plain_sections(design: Design, top: Int) {
+  (tables, explored) = (turn_table.tables_for(design.puzzle), model.explored(design))
+  if atlas.is_dead(tables, design.bonds) { return }
+  distances = routes.distances(explored.graph)
+  plain = PlainSummary { puzzle: design.puzzle, tables, atlas: explored, distances }
+  text = of(design, atlas.most_shapes, top)
+  expect text.contains("\n{plain.turns_section()}\n")
+  expect text.ends_with("\n{plain.farthest_section(top)}\n{plain.bottleneck_section(top)}")
+}
+
+test "map says what the plain version does, on any puzzle" (seed: u32) {
+  expect_plain_sections(model.random_design(seed), Int(seed % 4) + 1)
+}
+
+test "map says what the plain version does, where many shapes are tied" {
+  text = each(samples.bicube(), samples.winding_cube(), samples.cube3() + "glue UF+UFR DB+DBL")
+  expect_plain_sections(description.parse(text), each(1, 5, 40))
+}
+
+test "map says what the plain version does, with more than 64 turns" {
+  var text = samples.ring(70) + "glue p0+p1+p2\n"
+  for i in 1..66 { text.add("turn H{i} (p{i} p{i + 3}) (p{i + 1} p{i + 2})\n") }
+  design = description.parse(text)
+  expect design.puzzle.turns.size > 64
+  expect_plain_sections(design, 3)
+}
