@@ -1,6 +1,7 @@
 // Every shape that a design can reach, with its number and the turns from it. A shape is a pattern
 // of bonds.
 import ./batch
+import ./description { Design }
 import ./graph { Graph }
 import ./numbering
 import ./puzzle { Puzzle }
@@ -21,6 +22,12 @@ pub fn Atlas.new(puzzle: Puzzle) -> Atlas {
     shapes: ShapeSet.new(puzzle.width()),
     graph: Graph { shape_count: 0, turn_count: puzzle.turns.size, links: [] },
   }
+}
+
+pub fn Atlas.of(design: Design, limit: ShapeLimit) -> Atlas {
+  var atlas = Atlas.new(design.puzzle)
+  atlas.explore(turn_table.tables_for(design.puzzle), design.bonds, limit)
+  atlas
 }
 
 // Replaces the atlas with that of the design that starts with these bonds.

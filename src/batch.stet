@@ -44,6 +44,15 @@ pub simd fn Batch.load(edit self, masks: [u64]) {
   })
 }
 
+// Loads these masks a batch at a time, and visits each batch with the place of its first mask.
+pub fn Batch.load_each(edit self, masks: [u64], visit: fn(Size, Batch)) {
+  width = @planes.size
+  for first in 0..masks.size / width by capacity {
+    @load(masks[first * width..].first_items(capacity * width))
+    visit(first, self)
+  }
+}
+
 // Fills the batch with the chosen ones of these masks, which lie end to end.
 pub fn Batch.gather(edit self, masks: [u64], chosen: [u32]) {
   require chosen.size <= capacity

@@ -1,12 +1,10 @@
 // Measures many designs on all cores, and each only as closely as its place in the ranking needs.
 import ./atlas { ShapeLimit, TooManyShapes }
 import ./bottlenecks
-import ./crowd { Crowd }
 import ./puzzle { Puzzle }
+import ./scout { Scout }
 import ./spin { Spin }
-import ./tree { Tree }
 import ./turn_table { TurnTable }
-import ./wavefront { Wavefront }
 
 // `cut_off` is that of the worst bottleneck.
 pub data Figures { shapes: Size, farthest: Size, bottlenecks: Size = 0, cut_off: Size = 0 }
@@ -88,7 +86,7 @@ fn Judge.needs_more(self, outcome: Outcome) -> Bool {
 fn Judge.explore_all(self, designs: [u64], edit outcomes: [Outcome]) {
   outcomes.parallel_chunks((outcomes.size / 512).clamp(1, 64), (first, edit part) => {
     if not part.any(outcome => @needs_more(outcome)) { return }
-    var scout = Scout { wave: Wavefront.new(@width, @tables.size) }
+    var scout = Scout.new(@width, @tables.size)
     for i, edit outcome in part {
       if not @needs_more(outcome) { continue }
       counts_bottlenecks = outcome is :alive(_) or @ranking is :bottlenecks | :cutoff
@@ -99,10 +97,13 @@ fn Judge.explore_all(self, designs: [u64], edit outcomes: [Outcome]) {
 
 fn Judge.explore(self, edit scout: Scout, bonds: [u64], counts_bottlenecks: Bool) -> Outcome {
   if atlas.is_dead(@tables, bonds) { return :dead }
-  scout.restart(bonds)
-  {
-    while scout.advance(@tables, @limit, counts_bottlenecks) { scout.check_size(@spins, @limit) }
-  } catch TooManyShapes(_) {
+  scout.explore(
+    @tables,
+    @spins,
+    bonds,
+    @limit,
+    keeps_links: counts_bottlenecks,
+  ) catch TooManyShapes(_) {
     return :too_large
   }
 
@@ -115,36 +116,4 @@ fn Judge.explore(self, edit scout: Scout, bonds: [u64], counts_bottlenecks: Bool
   }
 
   :alive(Estimate { figures, has_bottlenecks: counts_bottlenecks })
-}
-
-// What a core needs to explore one design after another.
-type Scout {
-  wave: Wavefront,
-  tree: Tree = Tree.new(),
-  crowd: Crowd = Crowd.new(),
-  size_at_last_walk: Size = 0,
-}
-
-fn Scout.restart(edit self, bonds: [u64]) {
-  @wave.restart(bonds)
-  @tree.restart()
-  @crowd.restart()
-  @size_at_last_walk = 0
-}
-
-fn Scout.advance(edit self, tables: [TurnTable], limit: ShapeLimit, keeps_links: Bool) -> Bool {
-  if keeps_links { @tree.grow(edit @wave, tables, limit) } else { @wave.advance(tables, limit) }
-}
-
-// Fails if a crowd can show that the design is over the limit. It sets out from the wavefront each
-// time that has doubled, since a bottleneck may have held it back before.
-fn Scout.check_size(edit self, spins: [Spin], limit: ShapeLimit) {
-  size = @wave.shapes.size
-  if @wave.level_size() < crowd.walker_count or size < max(limit / 128, 2 * @size_at_last_walk) {
-    return
-  }
-
-  @size_at_last_walk = size
-  @crowd.count(spins, @wave.shapes.masks(), @wave.shapes.width, limit)
-  if @crowd.total > limit { fail TooManyShapes { limit } }
 }

@@ -5,13 +5,13 @@
 import cli
 import io
 import system
-import ./atlas { TooManyShapes }
+import ./atlas { Atlas, TooManyShapes }
 import ./description { Design }
 import ./figures { Ranking }
 import ./gluings { Gluings }
 import ./mask { Mask }
 import ./notation { Mistake }
-import ./report { NoRoute, Report }
+import ./report { NoRoute }
 import ./summary
 import ./survey { Survey }
 
@@ -94,11 +94,12 @@ fn run(options: Options) {
     :home(file, home) => {
       design = read_design(file, options.glue)
       bonds = current_bonds(design, home)
-      print(Report.new(design, limit).way_home(bonds))
+      print(report.home(design, bonds, options.max_shapes))
     }
     :list(file) => {
-      explored = Report.new(read_design(file, options.glue), limit)
-      io.with_stdout(add => explored.list(add))
+      design = read_design(file, options.glue)
+      explored = Atlas.of(design, limit)
+      io.with_stdout(add => report.list(design.puzzle, explored, add))
     }
     :survey(file, wanted) => print(run_survey(read_design(file, options.glue), wanted, limit))
   }

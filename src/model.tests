@@ -101,11 +101,7 @@ fn made_up_design(edit rng: random.Rng) -> Design {
 }
 
 // This is the program's atlas, and no part of the model.
-pub fn explored(design: Design) -> Atlas {
-  var result = Atlas.new(design.puzzle)
-  result.explore(turn_table.tables_for(design.puzzle), design.bonds, atlas.most_shapes)
-  result
-}
+pub fn explored(design: Design) -> Atlas { Atlas.of(design, atlas.most_shapes) }
 
 // And this is the program's tree.
 pub fn tree_of(design: Design) -> Tree {

@@ -1,12 +1,14 @@
-// Words what the atlas of one design shows.
-import ./atlas { Atlas }
+// Words what `home` and `list` say about one design.
+import ./atlas { Atlas, ShapeLimit }
 import ./description { Design }
-import ./graph { Shape }
 import ./mask { Mask }
 import ./notation
 import ./puzzle { Puzzle }
 import ./routes
-import ./turn_table { TurnTable }
+import ./scout { Scout }
+import ./spin
+import ./turn_table
+import ./way_home
 
 pub data NoRoute { reason: Text }
 
@@ -26,43 +28,32 @@ pub fn scramble(design: Design, route: [Size]) -> Mask {
   bonds
 }
 
-// A design that has been explored.
-pub type Report { puzzle: Puzzle, tables: List<TurnTable>, atlas: Atlas, distances: List<u32> }
+// The route doesn't need the whole atlas, so the shapes are only counted if there's a limit.
+pub fn home(design: Design, bonds: [u64], limit: ShapeLimit?) -> Text {
+  (puzzle, tables) = (design.puzzle, turn_table.tables_for(design.puzzle))
+  if limit is some(most) {
+    var scout = Scout.new(puzzle.width(), tables.size)
+    scout.explore(tables, spin.spins_for(puzzle), design.bonds, most)
+  }
 
-pub fn Report.new(design: Design, limit: atlas.ShapeLimit) -> Report {
-  tables = turn_table.tables_for(design.puzzle)
-  var explored = Atlas.new(design.puzzle)
-  explored.explore(tables, design.bonds, limit)
-  distances = routes.distances(explored.graph)
-  Report { puzzle: design.puzzle, tables, atlas: explored, distances }
-}
-
-pub fn Report.way_home(self, bonds: [u64]) -> Text {
-  glue = notation.glue_text(@puzzle, bonds)
-  shape = @atlas.shapes.find(bonds) else fail NoRoute { reason: "no turns lead home from {glue}" }
-  if shape == graph.home { return "Shape: {glue}\nAlready home\n" }
-  "Shape: {glue}\n{Int(@distances[shape]).with_noun("turn")} home: {@route_text(shape)}\n"
+  glue = notation.glue_text(puzzle, bonds)
+  route = way_home.find(tables, design.bonds, bonds)
+    else fail NoRoute { reason: "no turns lead home from {glue}" }
+  if route.is_empty() { return "Shape: {glue}\nAlready home\n" }
+  "Shape: {glue}\n{route.size.with_noun("turn")} home: {notation.route_text(puzzle, route)}\n"
 }
 
 // Writes a line for each shape, with the shape that each possible turn leads to.
-pub fn Report.list<E>(self, write: fn([u8]) fails E) {
+pub fn list<E>(puzzle: Puzzle, explored: Atlas, write: fn([u8]) fails E) {
+  tables = turn_table.tables_for(puzzle)
   write("shape\tdistance\tglue\tturns\n")
-  for shape, distance in @distances {
+  for shape, distance in routes.distances(explored.graph) {
+    bonds = explored.shapes.mask(shape)
     var turns = List<Text>()
-    for turn, next in @atlas.graph.links_from(shape) {
-      if @tables[turn].permits(@atlas.shapes.mask(shape)) {
-        turns.push("{@puzzle.turns[turn].name}:{next}")
-      }
+    for turn, next in explored.graph.links_from(shape) {
+      if tables[turn].permits(bonds) { turns.push("{puzzle.turns[turn].name}:{next}") }
     }
 
-    write("{shape}\t{distance}\t{@shape_text(shape)}\t{turns.join(" ")}\n")
+    write("{shape}\t{distance}\t{notation.glue_text(puzzle, bonds)}\t{turns.join(" ")}\n")
   }
-}
-
-fn Report.route_text(self, shape: Shape) -> Text {
-  notation.route_text(@puzzle, routes.route_home(@atlas.graph, @distances, shape))
-}
-
-fn Report.shape_text(self, shape: Shape) -> Text {
-  notation.glue_text(@puzzle, @atlas.shapes.mask(shape))
 }

@@ -1,4 +1,5 @@
-// How far each shape is from home, and the way back.
+// How far each shape of a whole atlas is from home, and the way back. `list` prints the distances.
+// The route is the plain version, which the tests hold the program's own routes to.
 import ./graph { Graph, Shape, home }
 
 const unreached: u32 = 0xffff_ffff

@@ -25,8 +25,6 @@ pub type ShapeSet {
   // The newest mask of each chain. This and `older` hold a number plus one, or 0 for none.
   heads: List<u32> = List.filled(1 << min_hash_bits, 0),
   hash_bits: HashBits = min_hash_bits,
-  hashes: Numbers = [0; batch.capacity],
-  pending: Numbers = [0; batch.capacity],
 }
 
 pub fn ShapeSet.new(width: Size) -> ShapeSet { ShapeSet { width } }
@@ -81,17 +79,6 @@ pub fn ShapeSet.add(edit self, mask: [u64]) -> Size {
   @size - 1
 }
 
-// Shows each mask of a batch that's in the set, by its place in the batch and its position here.
-pub simd fn ShapeSet.find_all(edit self, masks: Batch, show: fn(Size, Size)) {
-  simd512.enable()
-  var positions: Numbers = [0; batch.capacity]
-  masks.hash(@hash_bits, edit @hashes)
-  batch.with_width(@width, width => @look_up(width, masks, edit positions))
-  end = u32(@size - @oldest)
-  count = batch.list_where(masks.size, i => positions[i] < end, edit @pending)
-  for i in @pending[..count] { show(i, positions[i]) }
-}
-
 pub fn ShapeSet.forget_before(edit self, number: Size) {
   require @oldest <= number <= @size
 
@@ -111,30 +98,49 @@ pub fn ShapeSet.forget_before(edit self, number: Size) {
 pub simd fn ShapeSet.add_all(edit self, masks: Batch, edit positions: Numbers) {
   simd512.enable()
   @make_room(masks.size)
-  masks.hash(@hash_bits, edit @hashes)
+  var hashes: Numbers = [0; batch.capacity], pending: Numbers = [0; batch.capacity]
+  masks.hash(@hash_bits, edit hashes)
   batch.with_width(@width, width => {
-    @look_up(width, masks, edit positions)
-    @add_missing(width, masks, edit positions)
+    @look_up(width, masks, hashes, edit positions, edit pending)
+    @add_missing(width, masks, hashes, edit positions, edit pending)
   })
 }
 
+// Shows each of these masks that's in the set, by its place among them and its number here.
+pub simd fn ShapeSet.find_all(self, masks: Batch, show: fn(Size, Size)) {
+  simd512.enable()
+  var hashes: Numbers = [0; batch.capacity], positions: Numbers = [0; batch.capacity]
+  var pending: Numbers = [0; batch.capacity]
+  masks.hash(@hash_bits, edit hashes)
+  batch.with_width(@width, width => @look_up(width, masks, hashes, edit positions, edit pending))
+  count = batch.list_where(masks.size, i => positions[i] < u32(@size - @oldest), edit pending)
+  for i in pending[..count] { show(i, @oldest + positions[i]) }
+}
+
 // A mask that isn't there gets a position past the end, as a link to a forgotten one wraps around.
-inline fn ShapeSet.look_up(edit self, width: Size, masks: Batch, edit positions: Numbers) {
+inline fn ShapeSet.look_up(
+  self,
+  width: Size,
+  masks: Batch,
+  hashes: Numbers,
+  edit positions: Numbers,
+  edit pending: Numbers,
+) {
   (first_link, end) = (u32(@oldest + 1), u32(@size - @oldest))
   start = @oldest - @first_stored
   (words, older, heads) = (@words[start * width..], @older[start..], @heads[..])
   planes = masks.planes[..width]
   is_large = heads.size > sparse_up_to
   if is_large {
-    for hash in @hashes[..masks.size] { heads.prefetch(hash) }
+    for hash in hashes[..masks.size] { heads.prefetch(hash) }
   }
 
-  for i, hash in @hashes[..masks.size] { positions[i] = heads[hash] -% first_link }
+  for i, hash in hashes[..masks.size] { positions[i] = heads[hash] -% first_link }
 
-  var count = batch.list_where(masks.size, i => positions[i] < end, edit @pending)
+  var count = batch.list_where(masks.size, i => positions[i] < end, edit pending)
   while count > 0 {
     if is_large {
-      for i in @pending[..count] {
+      for i in pending[..count] {
         position = Int(positions[u8.wrap(i)])
         words.prefetch(position * width)
         older.prefetch(position)
@@ -142,38 +148,45 @@ inline fn ShapeSet.look_up(edit self, width: Size, masks: Batch, edit positions:
     }
 
     for at in 0..replace(edit count, 0) {
-      i = u8.wrap(@pending[at])
+      i = u8.wrap(pending[at])
       var difference: u64 = 0
       for w, word in words.chunk(Int(positions[i]), width)[..width] {
         difference |= word ^ planes[w][i]
       }
 
-      @pending[u8.wrap(count)] = u32(i)
+      pending[u8.wrap(count)] = u32(i)
       count += Int(difference != 0)
     }
 
     for at in 0..replace(edit count, 0) {
-      i = u8.wrap(@pending[at])
+      i = u8.wrap(pending[at])
       next = older[positions[i]] -% first_link
       positions[i] = next
-      @pending[u8.wrap(count)] = u32(i)
+      pending[u8.wrap(count)] = u32(i)
       count += Int(next < end)
     }
   }
 }
 
-inline fn ShapeSet.add_missing(edit self, width: Size, masks: Batch, edit positions: Numbers) {
+inline fn ShapeSet.add_missing(
+  edit self,
+  width: Size,
+  masks: Batch,
+  hashes: Numbers,
+  edit positions: Numbers,
+  edit pending: Numbers,
+) {
   end = u32(@size - @oldest)
-  count = batch.list_where(masks.size, i => positions[i] >= end, edit @pending)
+  count = batch.list_where(masks.size, i => positions[i] >= end, edit pending)
   stored = @size - @first_stored
   edit words = @words[stored * width..][..count * width]
   edit older = @older[stored..][..count]
   edit heads = @heads[..]
   (planes, first_link) = (masks.planes[..width], u32(@size + 1))
-  for at, index in @pending[..count] {
+  for at, index in pending[..count] {
     i = u8.wrap(index)
     for w in 0..width { words[at * width + w] = planes[w][i] }
-    edit head = heads[@hashes[i]]
+    edit head = heads[hashes[i]]
     older[at] = head
     head = first_link +% u32(at)
     positions[i] = end +% u32(at)

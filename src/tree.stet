@@ -139,3 +139,38 @@ pub fn Tree.bonds_of(self, tables: [TurnTable], start: [u64], shape: Size) -> Ma
 
   bonds
 }
+
+// Returns a shortest route from the start to any of these shapes of the last level, and the one
+// that it ends at. Where there's a choice, it takes the turn that was described first.
+pub fn Tree.route_out(self, ends: [Size]) -> (List<Size>, Size) {
+  // For each shape that leads to one of the ends, its first turn that does, and the next shape.
+  var steps = Map<Size, (Size, Size)>(), leads_there = List.filled(@shape_count(), false)
+  for end in ends { leads_there[end] = true }
+  for run in reverse @runs {
+    level = @levels[run.level]
+    @each_link(run, (source, target) => {
+      if leads_there[target] and target >= level.first + level.size {
+        leads_there[source] = true
+        edit step = steps.get_or_insert(source, (run.turn, target))
+        step = min(step, (run.turn, target))
+      }
+    })
+  }
+
+  var route = List<Size>(), shape: Size = 0
+  while steps.get(shape) is some((turn, next)) {
+    route.push(turn)
+    shape = next
+  }
+
+  (route, shape)
+}
+
+// Visits each of a run's links, with the numbers of its two shapes.
+fn Tree.each_link(self, run: Run, visit: fn(Size, Size)) {
+  first = @levels[run.level].first
+  for shape in run.start.shapes..run.end.shapes { visit(first + @parents[shape], shape) }
+  for i in run.start.crossings..run.end.crossings {
+    visit(first + @sources[i], first + @targets[i])
+  }
+}

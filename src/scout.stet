@@ -1,0 +1,46 @@
+// Explores a design to its end, or gives up on it as soon as it's known to be over the limit.
+import ./atlas { ShapeLimit, TooManyShapes }
+import ./crowd { Crowd }
+import ./spin { Spin }
+import ./tree { Tree }
+import ./turn_table { TurnTable }
+import ./wavefront { Wavefront }
+
+// A scout can be used for one design after another, and keeps its memory.
+pub type Scout { pub readonly wave: Wavefront, pub readonly tree: Tree, crowd: Crowd }
+
+pub fn Scout.new(width: Size, turn_count: Size) -> Scout {
+  Scout { wave: Wavefront.new(width, turn_count), tree: Tree.new(), crowd: Crowd.new() }
+}
+
+// Leaves the wavefront at the design's last level. The tree is only grown if it `keeps_links`.
+pub fn Scout.explore(
+  edit self,
+  tables: [TurnTable],
+  spins: [Spin],
+  bonds: [u64],
+  limit: ShapeLimit,
+  keeps_links: Bool = false,
+) {
+  @wave.restart(bonds)
+  @tree.restart()
+  @crowd.restart()
+
+  // The crowd sets out from the wavefront each time that has doubled, since a bottleneck may have
+  // held it back before.
+  var next_walk = limit / 128
+  loop {
+    has_advanced = if keeps_links {
+      @tree.grow(edit @wave, tables, limit)
+    } else {
+      @wave.advance(tables, limit)
+    }
+
+    if not has_advanced { return }
+    if @wave.level_size() < crowd.walker_count or @wave.shapes.size < next_walk { continue }
+
+    @crowd.count(spins, @wave.shapes.masks(), bonds.size, limit)
+    if @crowd.total > limit { fail TooManyShapes { limit } }
+    next_walk = 2 * @wave.shapes.size
+  }
+}

@@ -1,0 +1,45 @@
+// Finds a route home by spreading out from both ends until they meet, which is seldom more than a
+// small part of the atlas.
+import ./atlas { most_shapes }
+import ./batch { Batch }
+import ./mask
+import ./tree { Tree }
+import ./turn_table { TurnTable }
+import ./wavefront { Wavefront }
+
+type Side { tree: Tree, wave: Wavefront }
+
+fn Side.new(tables: [TurnTable], start: [u64]) -> Side {
+  var wave = Wavefront.new(start.size, tables.size)
+  wave.restart(start)
+  Side { tree: Tree.new(), wave }
+}
+
+fn Side.grow(edit self, tables: [TurnTable]) -> Bool { @tree.grow(edit @wave, tables, most_shapes) }
+
+// Returns the turns of a shortest route from `bonds` to `home`, or none if there's no route. Where
+// there's a choice, it takes the turn that was described first.
+pub fn find(tables: [TurnTable], home: [u64], bonds: [u64]) -> List<Size>? {
+  if mask.seams(bonds).size != mask.seams(home).size { return none }
+
+  var near = Side.new(tables, home), far = Side.new(tables, bonds)
+  var scratch = Batch.new(home.size)
+  loop {
+    // Each shape that's in both of the last levels, with its number on the far side and the near.
+    var meetings = Map<Size, Size>()
+    scratch.load_each(far.wave.shapes.masks(), (first, shapes) => {
+      near.wave.shapes.find_all(shapes, (i, number) => {
+        meetings[far.wave.shapes.oldest + first + i] = number
+      })
+    })
+
+    if not meetings.is_empty() {
+      (route, end) = far.tree.route_out(meetings.keys())
+      meeting = meetings.get(end) else panic("the route ends at a meeting")
+      return route + near.tree.route_back(tables, meeting)
+    }
+
+    edit smaller = if near.wave.level_size() <= far.wave.level_size() { near } else { far }
+    if not smaller.grow(tables) { return none }
+  }
+}

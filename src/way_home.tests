@@ -1,0 +1,40 @@
+import ./description { Design }
+import ./model
+import ./routes
+import ./samples
+
+fn expect_plain_routes(design: Design, stride: Size) {
+  (tables, explored) = (turn_table.tables_for(design.puzzle), model.explored(design))
+  distances = routes.distances(explored.graph)
+  for shape in 0..explored.shapes.size by stride {
+    expect find(tables, design.bonds, explored.shapes.mask(shape))
+      == routes.route_home(explored.graph, distances, shape)
+  }
+}
+
+test "every route is the plain version's, on any puzzle" (seed: u32) {
+  expect_plain_routes(model.random_design(seed), 1)
+}
+
+test "routes are the plain version's, on the supplied puzzles" {
+  (text, stride) = each(
+    (samples.winding_cube(), 29),
+    (samples.cube4() + "glue Ufr+Ufl+Ubl+Ubr Fur+Ful+Fdl", 7),
+    (samples.megaminx() + "glue AB+ABC KL+JKL L+GL", 401),
+  )
+
+  expect_plain_routes(description.parse(text), stride)
+}
+
+test "there's a route from just the shapes that can be reached" (seed: u32) {
+  design = model.random_design(seed)
+  (puzzle, tables) = (design.puzzle, turn_table.tables_for(design.puzzle))
+  reachable = model.distances(puzzle, model.pattern_of(puzzle, design.bonds))
+  for moved in mask.seams(design.bonds) {
+    for seam in 0..puzzle.seams.size {
+      bonds = puzzle.mask_of(mask.seams(design.bonds).map(n => if n == moved { seam } else { n }))
+      expect find(tables, design.bonds, bonds).map(route => route.size)
+        == reachable.get(model.pattern_of(puzzle, bonds))
+    }
+  }
+}
