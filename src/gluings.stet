@@ -3,6 +3,7 @@ import random
 import ./description { Design }
 import ./mask { Mask }
 import ./notation { Mistake }
+import ./shape_set { ShapeSet }
 
 pub type Gluings { base: Mask, free_seams: List<Size>, bond_count: Size }
   where bond_count <= free_seams.size
@@ -22,37 +23,58 @@ pub fn Gluings.new(design: Design, bond_count: Size) -> Gluings {
 }
 
 // Visits every gluing once.
-pub fn Gluings.each(self, visit: fn(Mask)) {
+pub fn Gluings.each(self, visit: fn([u64])) {
   // These are positions in `free_seams`, in rising order, and they advance like an odometer.
   var chosen = List.filled_by(@bond_count, i => i)
+  var bonds = @with_bonds(@free_seams[..@bond_count])
   loop {
-    visit(@with_bonds(chosen.map(position => @free_seams[position])))
+    visit(bonds)
     var wheel = @bond_count - 1
     while wheel >= 0 and chosen[wheel] == @free_seams.size - @bond_count + wheel { wheel -= 1 }
     if wheel < 0 { return }
-    chosen[wheel] += 1
-    for i in wheel + 1..@bond_count { chosen[i] = chosen[i - 1] + 1 }
+
+    for position in chosen[wheel..] { mask.remove(edit bonds, @free_seams[position]) }
+    var next = chosen[wheel]
+    for edit position in chosen[wheel..] {
+      next += 1
+      position = next
+      mask.add(edit bonds, @free_seams[position])
+    }
   }
 }
 
 pub fn Gluings.outnumber(self, count: Int) -> Bool {
+  has_more_choices(@free_seams.size, @bond_count, count)
+}
+
+// Whether there are more than `count` ways to choose so many things.
+pub fn has_more_choices(things: Size, chosen: Size, count: Int) -> Bool {
   // The binomial coefficient rises on the way to its value, so this can stop before it overflows.
   var ways = i128(1)
-  for i in 0..min(@bond_count, @free_seams.size - @bond_count) {
+  for i in 0..min(chosen, things - chosen) {
     if ways > count { break }
-    ways = ways * i128(@free_seams.size - i) / i128(i + 1)
+    ways = ways * i128(things - i) / i128(i + 1)
   }
 
   ways > count
 }
 
 // Returns different gluings, each as likely as any other. A seed always gives the same ones.
-pub fn Gluings.sample(self, count: Int, seed: Int) -> Set<Mask> {
+pub fn Gluings.sample(self, count: Int, seed: Int) -> ShapeSet {
   require @outnumber(count)
 
-  var rng = random.new(seed), chosen = Set<Mask>()
+  var rng = random.new(seed), chosen = ShapeSet.new(@base.size)
+  var bonds = copy @base, seams = copy @free_seams
   while chosen.size < count {
-    chosen.add(@with_bonds(rng.sample(@free_seams, @bond_count)))
+    bonds.copy_from(@base)
+    seams.copy_from(@free_seams)
+    for i in 0..@bond_count {
+      drawn = i + rng.below(seams.size - i)
+      mask.add(edit bonds, seams[drawn])
+      seams[drawn] = seams[i]
+    }
+
+    _ = chosen.add(bonds)
   }
 
   chosen
@@ -65,7 +87,10 @@ pub fn Gluings.near(self, bonds: Mask) -> List<Mask> {
   for moved in added {
     for seam in @free_seams {
       if mask.has(bonds, seam) { continue }
-      near.push(@with_bonds(added.map(other => if other == moved { seam } else { other })))
+      var other = copy bonds
+      mask.remove(edit other, moved)
+      mask.add(edit other, seam)
+      near.push(other)
     }
   }
 

@@ -33,7 +33,7 @@ test "gluings are counted without listing them" {
 
 test "a sample has as many different gluings as were asked for" (seed: Int) {
   gluings = on_squares(3)
-  sample = gluings.sample(19, seed)
+  sample = Set.of(gluings.sample(19, seed).masks().map(word => [word].list()))
   expect sample.size == 19 and Set.of(all_of(gluings)).has_all(sample)
 }
 
@@ -44,4 +44,16 @@ test "the gluings near one are those that have one bond moved" {
     expected = all.filter(other => (other[0] ^ bonds[0]).count_ones() == 2)
     expect gluings.near(bonds).sorted() == expected.sorted()
   }
+}
+
+test "a sample is the one that the library's own sampling draws" (seed: Int) {
+  (text, bond_count) =
+    each((samples.squares + "glue b+e", 3), (samples.cube3(), 7), (samples.cube4(), 70))
+  gluings = Gluings.new(description.parse(text), bond_count)
+  var rng = random.new(seed), expected = Set<Mask>()
+  while expected.size < 15 {
+    expected.add(gluings.with_bonds(rng.sample(gluings.free_seams, bond_count)))
+  }
+
+  expect gluings.sample(15, seed).masks() == expected.keys().flatten()
 }

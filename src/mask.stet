@@ -36,6 +36,8 @@ pub fn add(edit mask: [u64], seam: Size) {
   mask[seam / 64] |= u64(1) << (seam % 64)
 }
 
+pub fn remove(edit mask: [u64], seam: Size) { mask[seam / 64] &= ~(u64(1) << (seam % 64)) }
+
 // Whether two masks have a seam in common.
 pub inline fn overlap(a: [u64], b: [u64]) -> Bool {
   require a.size == b.size

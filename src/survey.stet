@@ -53,15 +53,15 @@ pub fn Survey.try_every(edit self, gluings: Gluings) {
 pub fn Survey.try_sample(edit self, gluings: Gluings, count: Int, seed: Int) {
   if not gluings.outnumber(count) { return @try_every(gluings) }
   var tried = gluings.sample(count, seed)
-  for round in tried.keys().chunks(round_size) { @try_these(round.flatten()) }
+  for round in tried.masks().chunks(round_size * tried.width) { @try_these(round) }
 
   var taken = Set<Figures>()
   for _ in 0..@settings.climbs {
     best = @ranked().first_where(figures => not taken.has(figures)) else return
     taken.add(best)
-    fresh = gluings.near(@group_with(best).examples[0]).filter(bonds => not tried.has(bonds))
-    tried.extend(fresh)
-    @try_these(fresh.flatten())
+    first_fresh = tried.size
+    for bonds in gluings.near(@group_with(best).examples[0]) { _ = tried.add(bonds) }
+    @try_these(tried.masks()[first_fresh * tried.width..])
   }
 }
 

@@ -95,7 +95,7 @@ fn plain_survey(puzzle: Puzzle, settings: Settings, gluings: Gluings, count: Int
     return survey.summary()
   }
 
-  tried = gluings.sample(count, 1).keys()
+  tried = gluings.sample(count, 1).masks().chunks(puzzle.width()).map(bonds => bonds.list())
   survey.plain_try(tried)
   for _ in 0..settings.climbs {
     best = survey.ranked().first_where(figures => not taken.has(figures)) else break
