@@ -44,19 +44,28 @@ pub fn Gluings.each(self, visit: fn([u64])) {
 }
 
 pub fn Gluings.outnumber(self, count: Int) -> Bool {
-  has_more_choices(@free_seams.size, @bond_count, count)
+  choices(@free_seams.size, @bond_count, count) > count
 }
 
-// Whether there are more than `count` ways to choose so many things.
-pub fn has_more_choices(things: Size, chosen: Size, count: Int) -> Bool {
+// Whether up to `count` of these gluings are enough that some are likely to be alike, by being
+// images of each other or shapes of one atlas. That's when the puzzle has no more than about a
+// million designs with as many bonds, for each that's tried.
+pub fn Gluings.is_crowded(self, count: Int) -> Bool {
+  tried = Int(min(choices(@free_seams.size, @bond_count, count), min(count, 1 << 40)))
+  glued = mask.seams(@base).size
+  choices(glued + @free_seams.size, glued + @bond_count, tried << 20) <= tried << 20
+}
+
+// The number of ways to choose so many things, or some number over `most` if it's more than that.
+fn choices(things: Size, chosen: Size, most: Int) -> i128 {
   // The binomial coefficient rises on the way to its value, so this can stop before it overflows.
   var ways = i128(1)
   for i in 0..min(chosen, things - chosen) {
-    if ways > count { break }
+    if ways > most { break }
     ways = ways * i128(things - i) / i128(i + 1)
   }
 
-  ways > count
+  ways
 }
 
 // Returns different gluings, each as likely as any other. A seed always gives the same ones.

@@ -58,15 +58,18 @@ pub fn without(mask: [u64], seams: [u64]) -> Mask {
 // Returns the mask's seams in order.
 pub fn seams(mask: [u64]) -> List<Size> {
   var found = List<Size>()
+  each_seam(mask, seam => found.push(seam))
+  found
+}
+
+pub inline fn each_seam(mask: [u64], visit: fn(Size)) {
   for index, word in mask {
     var rest = word
     while rest != 0 {
-      found.push(64 * index + rest.trailing_zeros())
+      visit(64 * index + rest.trailing_zeros())
       rest &= rest - 1
     }
   }
-
-  found
 }
 
 test "a mask holds the seams that it was given" (numbers: List<u8>) {

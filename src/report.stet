@@ -33,7 +33,7 @@ pub fn home(design: Design, bonds: [u64], limit: ShapeLimit?) -> Text {
   (puzzle, tables) = (design.puzzle, turn_table.tables_for(design.puzzle))
   if limit is some(most) {
     var scout = Scout.new(puzzle.width(), tables.size)
-    scout.explore(tables, spin.spins_for(puzzle), design.bonds, most)
+    scout.explore(tables, spin.spins_for(puzzle), design.bonds, most, false, _ => {})
   }
 
   glue = notation.glue_text(puzzle, bonds)

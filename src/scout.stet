@@ -20,7 +20,8 @@ pub fn Scout.explore(
   spins: [Spin],
   bonds: [u64],
   limit: ShapeLimit,
-  keeps_links: Bool = false,
+  keeps_links: Bool,
+  show_level: fn(Wavefront),
 ) {
   @wave.restart(bonds)
   @tree.restart()
@@ -30,6 +31,7 @@ pub fn Scout.explore(
   // held it back before.
   var next_walk = limit / 128
   loop {
+    show_level(@wave)
     has_advanced = if keeps_links {
       @tree.grow(edit @wave, tables, limit)
     } else {

@@ -8,7 +8,7 @@ import ./notation
 import ./puzzle { Puzzle }
 
 // Gluings are gathered in rounds, so a survey needn't hold them all.
-const round_size = 16_384
+const round_size = 1 << 18
 
 // A number of gluings, and the first few of them.
 type Group { count: Size = 0, examples: List<Mask> = [] }
@@ -35,6 +35,7 @@ pub fn Survey.new(puzzle: Puzzle, settings: Settings) -> Survey {
 }
 
 pub fn Survey.try_every(edit self, gluings: Gluings) {
+  if gluings.is_crowded(Int.max_value()) { @judge.expect_lookalikes(@puzzle) }
   var round = List<u64>()
   words = round_size * @puzzle.width()
   gluings.each(bonds => {
@@ -52,6 +53,7 @@ pub fn Survey.try_every(edit self, gluings: Gluings) {
 // each step it takes the best design that it hasn't yet taken, and tries moving each of its bonds.
 pub fn Survey.try_sample(edit self, gluings: Gluings, count: Int, seed: Int) {
   if not gluings.outnumber(count) { return @try_every(gluings) }
+  if gluings.is_crowded(count) { @judge.expect_lookalikes(@puzzle) }
   var tried = gluings.sample(count, seed)
   for round in tried.masks().chunks(round_size * tried.width) { @try_these(round) }
 
@@ -68,9 +70,9 @@ pub fn Survey.try_sample(edit self, gluings: Gluings, count: Int, seed: Int) {
 // The outcomes are counted in the order of the gluings, so the cores' timing can't show.
 fn Survey.try_these(edit self, gluings: [u64]) {
   width = @puzzle.width()
-  for i, outcome in @judge.measure(gluings) {
+  for i, number in @judge.measure(gluings) {
     bonds = gluings.chunk(i, width)
-    match outcome {
+    match @judge.outcome(number) {
       :unknown => panic("the judge measures every design")
       :dead => @dead.add(bonds, @settings.top)
       :too_large => @too_large.add(bonds, @settings.top)

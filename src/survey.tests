@@ -149,3 +149,11 @@ test "the limit is exact for a design that's large enough for a crowd" {
   survey.try_every(Gluings.new(design, 0))
   expect survey.too_large.count == Int(limit < size)
 }
+
+test "a survey says what the plain version does, where many gluings share an atlas" {
+  (text, bond_count, count) =
+    each((samples.cube3(), 2, 150), (samples.ring(9), 3, 84), (samples.ring(70), 2, 12))
+
+  settings = Settings { ranking: each(Ranking.all), top: 4, limit: each(100, 3000), climbs: 0 }
+  expect_plain_survey(description.parse(text), bond_count, count, settings)
+}

@@ -174,3 +174,31 @@ fn Tree.each_link(self, run: Run, visit: fn(Size, Size)) {
     visit(first + @sources[i], first + @targets[i])
   }
 }
+
+// Returns how far the farthest shape is from each of these. It spreads out from 64 of them at once,
+// with a bit for each, and goes over every link for each turn of that distance.
+pub fn Tree.farthest_from(self, starts: [Size]) -> List<Size> {
+  var links = List<(u32, u32)>(), farthest = List<Size>.filled(starts.size, 0)
+  for run in @runs {
+    @each_link(run, (source, target) => links.push((u32(source), u32(target))))
+  }
+
+  for first in 0..starts.size by 64 {
+    var reached = List.filled(@shape_count(), u64(0))
+    for bit, start in starts[first..].first_items(64) { reached[start] |= u64(1) << bit }
+    var next = copy reached
+    loop {
+      for (a, b) in links {
+        next[a] |= reached[b]
+        next[b] |= reached[a]
+      }
+
+      var spreading: u64 = 0
+      for shape, edit bits in reached { spreading |= replace(edit bits, next[shape]) ^ next[shape] }
+      if spreading == 0 { break }
+      mask.each_seam([spreading], bit => { farthest[first + bit] += 1 })
+    }
+  }
+
+  farthest
+}

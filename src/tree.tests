@@ -31,3 +31,14 @@ test "a tree's routes are the plain version's, on the supplied puzzles" {
     )
   )
 }
+
+test "the farthest shape from each is the model's" (seed: u32) {
+  design = model.random_design(seed)
+  (tables, tree) = (turn_table.tables_for(design.puzzle), model.tree_of(design))
+  starts = List<Size>.filled_by(70, i => i * 7 % tree.shape_count())
+  found = tree.farthest_from(starts)
+  for i in [0, 1, 63, 64, 69] {
+    pattern = model.pattern_of(design.puzzle, tree.bonds_of(tables, design.bonds, starts[i]))
+    expect found[i] == model.distances(design.puzzle, pattern).values().max()
+  }
+}
