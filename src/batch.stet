@@ -160,13 +160,22 @@ pub inline fn list_bits(word: u64, first: u32, edit out: [u32], count: Size) -> 
   count + at
 }
 
+// The places of one word of a choice that a batch of this size reaches.
+pub inline fn places_in(block: Size, size: Count) -> u64 {
+  u64.max_value() >> max(64 * (block + 1) - size, 0)
+}
+
 // Lists the places in a batch of this size that pass a test, and returns how many there are.
 pub inline fn list_where(size: Count, is_wanted: fn(Size) -> Bool, edit out: Numbers) -> Count {
   var count: Size = 0
   for block in 0..size.ceil_div(64) {
-    wanted = bitmasks.bitmask_x64(k => is_wanted(64 * block + k))
-    present = u64.max_value() >> max(64 * (block + 1) - size, 0)
-    count = list_bits(wanted & present, u32(64 * block), edit out, count)
+    var wanted: u64 = 0
+    for part in 0..4 {
+      first = 64 * block + 16 * part
+      wanted |= u64(bitmasks.bitmask_x16(k => is_wanted(first + k))) << (16 * part)
+    }
+
+    count = list_bits(wanted & places_in(block, size), u32(64 * block), edit out, count)
   }
 
   count

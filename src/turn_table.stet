@@ -84,22 +84,27 @@ pub data Permitting { moving: Choice, idle: Choice }
 pub simd fn TurnTable.test_all(self, bonds: Batch) -> Permitting {
   simd512.enable()
   var found = Permitting { moving: [0; batch.capacity / 64], idle: [0; batch.capacity / 64] }
-  for block in 0..bonds.size.ceil_div(lanes) {
-    var cut = [u64(0); lanes], disturbed = [u64(0); lanes]
-    for word, plane in bonds.planes {
-      (cut_seams, other_seams) = (@cut[word], ~@still[word])
-      for k in 0..lanes {
-        cut[k] |= plane[block * lanes + k] & cut_seams
-        disturbed[k] |= plane[block * lanes + k] & other_seams
-      }
-    }
+  batch.with_width(bonds.planes.size, width => {
+    (planes, cut_seams, still_seams) = (bonds.planes[..width], @cut[..width], @still[..width])
+    for block in 0..bonds.size.ceil_div(64) {
+      var permitted: u64 = 0, idle: u64 = 0
+      for part in 0..4 {
+        var cut = [u64(0); 16], disturbed = [u64(0); 16]
+        for w in 0..width {
+          for k in 0..16 {
+            cut[k] |= planes[w][64 * block + 16 * part + k] & cut_seams[w]
+            disturbed[k] |= planes[w][64 * block + 16 * part + k] & ~still_seams[w]
+          }
+        }
 
-    present = (u64(1) << min(bonds.size - block * lanes, lanes)) - 1
-    permitted = u64(masks.bitmask_x32(k => cut[k] == 0)) & present
-    idle = u64(masks.bitmask_x32(k => disturbed[k] == 0))
-    found.moving[block / 2] |= (permitted & ~idle) << (block % 2 * lanes)
-    found.idle[block / 2] |= (permitted & idle) << (block % 2 * lanes)
-  }
+        permitted |= u64(masks.bitmask_x16(k => cut[k] == 0)) << (16 * part)
+        idle |= u64(masks.bitmask_x16(k => disturbed[k] == 0)) << (16 * part)
+      }
+
+      permitted &= batch.places_in(block, bonds.size)
+      (found.moving[block], found.idle[block]) = (permitted & ~idle, permitted & idle)
+    }
+  })
 
   found
 }
