@@ -57,3 +57,11 @@ test "a sample is the one that the library's own sampling draws" (seed: Int) {
 
   expect gluings.sample(15, seed).masks() == expected.keys().flatten()
 }
+
+test "gluings are crowded when they're many, and a fair share of all that there are" {
+  design = description.parse(samples.cube3())
+  expect Gluings.new(design, 4).is_crowded(Int.max_value())
+  expect Gluings.new(design, 7).is_crowded(50_000)
+  expect not Gluings.new(design, 1).is_crowded(50_000)
+  expect not Gluings.new(design, 20).is_crowded(50_000)
+}

@@ -110,9 +110,15 @@ fn plain_survey(puzzle: Puzzle, settings: Settings, gluings: Gluings, count: Int
 
 fn expect_plain_survey(design: Design, bond_count: Size, count: Int, settings: Settings) {
   gluings = Gluings.new(design, bond_count)
-  var survey = Survey.new(design.puzzle, settings)
-  survey.try_sample(gluings, count, 1)
-  expect survey.summary() == plain_survey(design.puzzle, settings, gluings, count)
+  expected = plain_survey(design.puzzle, settings, gluings, count)
+
+  // These surveys are too small to look for lookalikes unless they're told to.
+  for has_mirror in [false, true] {
+    var survey = Survey.new(design.puzzle, settings)
+    if has_mirror { survey.judge.expect_lookalikes(design.puzzle) }
+    survey.try_sample(gluings, count, 1)
+    expect survey.summary() == expected
+  }
 }
 
 test "a survey says what the plain version does, on any puzzle" (seed: u32) {
