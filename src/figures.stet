@@ -1,24 +1,7 @@
-// Measures many designs on all cores, and each only as closely as its place in the ranking needs.
-import parallel
-import ./atlas { ShapeLimit, TooManyShapes }
-import ./bottlenecks
-import ./kin { Kin, Sighting }
-import ./mirror { Mirror }
-import ./puzzle { Puzzle }
-import ./scout { Scout }
-import ./shape_set { ShapeSet }
-import ./spin { Spin }
-import ./tree { Tree }
-import ./turn_table { TurnTable }
-
-// Designs are standardized this many at a time.
-const part_size = 2048
-
-// Past this many outcomes, it forgets them and starts again.
-const most_remembered = 1 << 21
+// What a survey knows of a design, and how it ranks designs.
 
 // `cut_off` is that of the worst bottleneck.
-pub data Figures { shapes: Size, farthest: Size, bottlenecks: Size = 0, cut_off: Size = 0 }
+pub data Figures { shapes: u32, farthest: u32, bottlenecks: u32 = 0, cut_off: u32 = 0 }
 
 pub type Ranking = farthest | shapes | bottlenecks | cutoff
 
@@ -34,7 +17,7 @@ pub fn Figures.rank(self, ranking: Ranking) -> Rank {
     :cutoff => @cut_off
   }
 
-  (-score, -@farthest, @shapes)
+  (-Int(score), -Int(@farthest), @shapes)
 }
 
 // What's known of a design that's alive. Its bottlenecks stay at 0 until they're counted, and until
@@ -51,227 +34,16 @@ fn Estimate.improve(edit self, other: Estimate) {
 
 pub type Outcome = unknown | dead | too_large | alive(Estimate)
 
-// Finds the designs that have one of the best few ranks.
-pub type Judge {
-  tables: List<TurnTable>,
-  spins: List<Spin>,
-  width: Size,
-  ranking: Ranking,
-  limit: ShapeLimit,
-  // The best ranks so far, in order. There are at most `places` of them.
-  leaders: List<Rank> = [],
-  places: Int,
-  // Where designs are likely to be alike, only standard ones are measured, and they're remembered.
-  mirror: Mirror? = none,
-  standards: ShapeSet,
-  outcomes: List<Outcome> = [],
-}
-
-pub fn Judge.new(puzzle: Puzzle, ranking: Ranking, places: Int, limit: ShapeLimit) -> Judge {
-  (tables, spins, width) = (turn_table.tables_for(puzzle), spin.spins_for(puzzle), puzzle.width())
-  Judge { tables, spins, width, ranking, limit, places, standards: ShapeSet.new(width) }
-}
-
-// Has it look for designs that are alike, which only pays if it's given many of those that exist.
-pub fn Judge.expect_lookalikes(edit self, puzzle: Puzzle) { @mirror = Mirror.new(puzzle) }
-
-// The leaders only get better, so figures that don't place now never will.
-pub fn Judge.is_placed(self, figures: Figures) -> Bool { @is_within(@places, figures) }
-
-fn Judge.is_within(self, places: Int, figures: Figures) -> Bool {
-  places > 0 and (@leaders.size < places or figures.rank(@ranking) <= @leaders[places - 1])
-}
-
-// Measures designs, whose masks lie end to end, and returns the number of each one's outcome. Any
-// that's placed has all of its figures.
-pub fn Judge.measure(edit self, designs: [u64]) -> List<u32> {
-  if @mirror is none or @outcomes.size > most_remembered {
-    @standards = ShapeSet.new(@width)
-    @outcomes.clear()
-  }
-
-  some(mirror) = @mirror else {
-    @outcomes = @measure_new(designs, [])
-    return List.filled_by(@outcomes.size, number => u32(number))
-  }
-
-  // The standard designs that it hasn't met before, each with its family.
-  var numbers = List<u32>(), fresh = List<(u32, u32)>()
-  for part in designs.chunks(16 * part_size * @width) {
-    standards = parallel.map(part.chunks(part_size * @width).list(), some_designs => {
-      var masks = some_designs.list()
-      families = mirror.standardize(edit masks, @width)
-      (masks, families)
-    })
-
-    for (masks, families) in standards {
-      for i, family in families {
-        number = @standards.add(masks.chunk(i, @width))
-        if number == @outcomes.size + fresh.size { fresh.push((family, u32(number))) }
-        numbers.push(u32(number))
-      }
-    }
-  }
-
-  fresh.sort_by_int(((family, _)) => Int(family))
-  var sorted = List<u64>()
-  for (_, number) in fresh { sorted.extend(@standards.mask(number)) }
-  outcomes = @measure_new(sorted, fresh.map(((family, _)) => family))
-  @outcomes.grow_by(fresh.size, :unknown)
-  for i, (_, number) in fresh { @outcomes[number] = outcomes[i] }
-  numbers
-}
-
-pub fn Judge.outcome(self, number: u32) -> Outcome { @outcomes[number] }
-
-// The first pass gives every design an estimate. The second completes those that may come first,
-// which raises the bar, and the third completes the rest that may be placed. `families` is empty if
-// there's no mirror.
-fn Judge.measure_new(edit self, designs: [u64], families: [u32]) -> List<Outcome> {
-  var outcomes = List.filled(designs.size / @width, Outcome.unknown)
-  bounds = part_bounds(outcomes.size, families)
-  for places in [0, 1, @places] {
-    parallel.parts(edit outcomes, bounds, (k, edit part) => {
-      (start, end) = (bounds[k], bounds[k + 1])
-      kin_families = if families.is_empty() { families } else { families[start..end] }
-      @explore_part(designs[start * @width..end * @width], kin_families, places, edit part)
-    })
-
-    @update_leaders(outcomes)
-  }
-
-  outcomes
-}
-
-// Divides designs among the cores, and keeps a family together unless it's a large share of them.
-fn part_bounds(count: Size, families: [u32]) -> List<Int> {
-  (least, most) = ((count / 512).clamp(1, 64), count.ceil_div(4))
-  var bounds: List<Int> = [0], start = 0
-  for end in 1..=count {
-    is_in_family = end < families.size and families[end] == families[end - 1]
-    if end == count or end - start >= (if is_in_family { most } else { least }) {
-      bounds.push(end)
-      start = end
-    }
-  }
-
-  bounds
-}
-
-fn Judge.update_leaders(edit self, outcomes: [Outcome]) {
-  for outcome in outcomes {
-    :alive(known) = outcome else continue
-    if not (known.has_farthest and @is_placed(known.figures)) { continue }
-    rank = known.figures.rank(@ranking)
-    place = @leaders.partition_point(leader => leader < rank)
-    if @leaders.get(place) == rank { continue }
-    @leaders.insert(place, rank)
-    @leaders.truncate(@places)
-  }
-}
-
-fn Judge.needs_more(self, outcome: Outcome, places: Int) -> Bool {
-  match outcome {
-    :unknown => true
-    :dead | :too_large => false
-    :alive(known) =>
-      not (known.has_farthest and known.has_bottlenecks) and @is_within(places, known.figures)
-  }
-}
-
-fn Judge.explore_part(
-  self,
-  designs: [u64],
-  families: [u32],
-  places: Int,
-  edit outcomes: [Outcome],
-) {
-  for design, edit outcome in outcomes {
-    if outcome is :unknown and atlas.is_dead(@tables, designs.chunk(design, @width)) {
-      outcome = :dead
-    }
-  }
-
-  count = outcomes.count(outcome => @needs_more(outcome, places))
-  if count == 0 { return }
-  var scout = Scout.new(@width, @tables.size), kin: Kin? = none
-  if @mirror is some(mirror) and count > 1 {
-    kin = Kin.new(mirror, designs, families, design => @needs_more(outcomes[design], places))
-  }
-
-  for design in 0..outcomes.size {
-    if not @needs_more(outcomes[design], places) { continue }
-    counts_bottlenecks = match outcomes[design] {
-      :alive(known) => not known.has_bottlenecks
-      else => @ranking is :bottlenecks | :cutoff
-    }
-
-    found = @explore(edit scout, designs.chunk(design, @width), counts_bottlenecks, edit kin)
-    outcomes[design].learn(found, 0)
-    if edit kin is some(relatives) {
-      for seen in relatives.sightings { outcomes[seen.design].learn(found, seen.distance) }
-      if places > 0 and counts_bottlenecks {
-        @complete_together(scout.tree, relatives.sightings, places, edit outcomes)
-      }
-
-      relatives.sightings.clear()
-    }
-  }
-}
-
-fn Judge.explore(
-  self,
-  edit scout: Scout,
-  bonds: [u64],
-  counts_bottlenecks: Bool,
-  edit kin: Kin?,
-) -> Outcome {
-  scout.explore(@tables, @spins, bonds, @limit, counts_bottlenecks, wave => {
-    if edit kin is some(relatives) { relatives.look_at(wave) }
-  }) catch TooManyShapes(_) {
-    return :too_large
-  }
-
-  var figures = Figures { shapes: scout.wave.shapes.size, farthest: scout.wave.distance }
-  if counts_bottlenecks {
-    for bottleneck in bottlenecks.find(scout.tree) {
-      figures.bottlenecks += 1
-      figures.cut_off = max(figures.cut_off, bottleneck.cut_off)
-    }
-  }
-
-  :alive(Estimate { figures, has_farthest: true, has_bottlenecks: counts_bottlenecks })
-}
-
 // Takes in the outcome of a shape of the same atlas, which is so many turns away. No shape can be
-// farther than by way of that one.
-fn Outcome.learn(edit self, other: Outcome, distance: Size) {
+// farther than by way of that one, or than there are shapes.
+pub fn Outcome.learn(edit self, other: Outcome, distance: Size) {
   :alive(theirs) = other else {
     self = other
     return
   }
 
-  figures = Figures { ..theirs.figures, farthest: theirs.figures.farthest + distance }
+  farthest = u32(min(Int(theirs.figures.farthest) + distance, theirs.figures.shapes))
+  figures = Figures { ..theirs.figures, farthest }
   estimate = Estimate { ..theirs, figures, has_farthest: distance == 0 }
   if edit self is :alive(known) { known.improve(estimate) } else { self = :alive(estimate) }
-}
-
-// Finds the farthest shape for all the designs in a tree that still need it, if there are enough of
-// them to be quicker than exploring each.
-fn Judge.complete_together(
-  self,
-  tree: Tree,
-  sightings: [Sighting],
-  places: Int,
-  edit outcomes: [Outcome],
-) {
-  var wanted = sightings.filter(seen => @needs_more(outcomes[seen.design], places))
-  wanted.sort_by_int(seen => seen.design)
-  wanted.dedup_by(seen => seen.design)
-  if 6 * min(wanted.size, 64) < tree.levels.size { return }
-  for i, farthest in tree.farthest_from(wanted.map(seen => seen.shape)) {
-    if edit outcomes[wanted[i].design] is :alive(known) {
-      (known.figures.farthest, known.has_farthest) = (farthest, true)
-    }
-  }
 }

@@ -1,8 +1,9 @@
 // Tries many gluings of one puzzle, and ranks them.
 import unicode
 import ./atlas { ShapeLimit }
-import ./figures { Figures, Judge, Ranking }
+import ./figures { Figures, Ranking }
 import ./gluings { Gluings }
+import ./judge { Judge }
 import ./mask { Mask }
 import ./notation
 import ./puzzle { Puzzle }
@@ -121,7 +122,13 @@ fn Survey.ranking_section(self) -> Text {
   var rows: List<List<Text>> = [["Shapes", "Farthest", "Bottlenecks", "Cut off", "Alike", "Glue"]]
   for figures in @ranked().first_items(@settings.top) {
     group = @group_with(figures)
-    numbers = [figures.shapes, figures.farthest, figures.bottlenecks, figures.cut_off, group.count]
+    numbers: List<Int> = [
+      figures.shapes,
+      figures.farthest,
+      figures.bottlenecks,
+      figures.cut_off,
+      group.count,
+    ]
     rows.push(numbers.map(n => n.with_commas()) + [notation.glue_text(@puzzle, group.examples[0])])
   }
 

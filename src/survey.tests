@@ -38,10 +38,12 @@ test "a survey's figures are the model's" (seed: u32) {
 
 test "each ranking puts its own figure first" {
   design = description.parse(samples.ring(7))
-  expect surveyed(design, 2, :farthest).ranked().is_sorted_by(figures => -figures.farthest)
-  expect surveyed(design, 2, :shapes).ranked().is_sorted_by(figures => -figures.shapes)
-  expect surveyed(design, 2, :bottlenecks).ranked().is_sorted_by(figures => -figures.bottlenecks)
-  expect surveyed(design, 2, :cutoff).ranked().is_sorted_by(figures => -figures.cut_off)
+  expect surveyed(design, 2, :farthest).ranked().is_sorted_by(figures => -Int(figures.farthest))
+  expect surveyed(design, 2, :shapes).ranked().is_sorted_by(figures => -Int(figures.shapes))
+  expect surveyed(design, 2, :bottlenecks)
+    .ranked()
+    .is_sorted_by(figures => -Int(figures.bottlenecks))
+  expect surveyed(design, 2, :cutoff).ranked().is_sorted_by(figures => -Int(figures.cut_off))
 }
 
 test "no gluing is lost between rounds" {
@@ -76,10 +78,10 @@ fn Survey.plain_try(edit self, gluings: [Mask]) {
 
     found = plain_bottlenecks.find(explored.graph)
     figures = Figures {
-      shapes: explored.shapes.size,
-      farthest: routes.greatest(routes.distances(explored.graph)),
-      bottlenecks: found.size,
-      cut_off: found.map(bottleneck => bottleneck.cut_off).max() else 0,
+      shapes: u32(explored.shapes.size),
+      farthest: u32(routes.greatest(routes.distances(explored.graph))),
+      bottlenecks: u32(found.size),
+      cut_off: found.map(bottleneck => u32(bottleneck.cut_off)).max() else 0,
     }
 
     @alive_count += 1
