@@ -23,8 +23,12 @@ pub fn explore(
   show_batch: fn(Batch),
   show_links: fn(Size, [u32], [u32]),
 ) {
-  var current = Batch.new(shapes.width), before = copy current, after = copy current
-  var sources: Numbers = [0; batch.capacity], targets = copy sources
+  turns = List<Size>.filled_by(tables.size, turn => turn).filter(n => n <= tables[n].reverse)
+  var current = Batch.new(shapes.width)
+  var before = copy current
+  var targets: Numbers = [0; batch.capacity]
+  var after = List.filled(turns.size, current)
+  var sources = List.filled(turns.size, targets), hashes = copy sources
 
   // Where each generation starts. Links from one lead no further than the end of the next.
   var generations: List<Size> = [0, 1], done: Size = 0
@@ -39,16 +43,18 @@ pub fn explore(
     first = done - shapes.oldest
     current.load(shapes.masks()[first * shapes.width..].first_items(batch.capacity * shapes.width))
     show_batch(current)
-    for turn, table in tables {
-      if table.reverse < turn { continue }
-      count = batch.list_choice(table.test_all(current).moving, u32(first), edit sources)
-      if count == 0 { continue }
+    for i, turn in turns {
+      count = batch.list_choice(tables[turn].test_all(current).moving, u32(first), edit sources[i])
+      before.gather(shapes.masks(), sources[i][..count])
+      tables[turn].move_all(before, edit after[i])
+    }
 
-      before.gather(shapes.masks(), sources[..count])
-      table.move_all(before, edit after)
-      shapes.add_all(after, edit targets)
+    shapes.prefetch_all(after, edit hashes)
+    for i, moved in after {
+      if moved.size == 0 { continue }
+      shapes.add_all(moved, edit targets)
       if shapes.size > limit { fail TooManyShapes { limit } }
-      show_links(turn, sources[..count], targets[..count])
+      show_links(turns[i], sources[i][..moved.size], targets[..moved.size])
     }
 
     done += current.size

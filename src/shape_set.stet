@@ -106,6 +106,32 @@ pub simd fn ShapeSet.add_all(edit self, masks: Batch, edit positions: Numbers) {
   })
 }
 
+// Starts to fetch what `add_all` will need for these batches. In a large set nearly every lookup
+// misses the cache, and a small batch alone can't keep the memory busy.
+pub fn ShapeSet.prefetch_all(self, batches: [Batch], edit hashes: [Numbers]) {
+  if not @is_large() { return }
+  for i, masks in batches {
+    masks.hash(@hash_bits, edit hashes[i])
+    for hash in hashes[i][..masks.size] { @heads.prefetch(hash) }
+  }
+
+  // A link to a forgotten mask is turned into the oldest one, which is soon in the cache.
+  for i, masks in batches {
+    for hash in hashes[i][..masks.size] {
+      at = max(Int(@heads[hash]) - 1, @oldest) - @first_stored
+      @words.prefetch(at * @width)
+      @older.prefetch(at)
+    }
+  }
+}
+
+// Starts to fetch the masks at these positions.
+pub fn ShapeSet.prefetch_masks(self, positions: [u32]) {
+  if not @is_large() { return }
+  words = @masks()
+  for position in positions { words.prefetch(Int(position) * @width) }
+}
+
 // Shows each of these masks that's in the set, by its place among them and its number here.
 pub simd fn ShapeSet.find_all(self, masks: Batch, show: fn(Size, Size)) {
   simd512.enable()
@@ -130,7 +156,7 @@ inline fn ShapeSet.look_up(
   start = @oldest - @first_stored
   (words, older, heads) = (@words[start * width..], @older[start..], @heads[..])
   planes = masks.planes[..width]
-  is_large = heads.size > sparse_up_to
+  is_large = @is_large()
   if is_large {
     for hash in hashes[..masks.size] { heads.prefetch(hash) }
   }
@@ -203,9 +229,13 @@ fn ShapeSet.make_room(edit self, extra: Size) {
   }
 
   count = @size - @oldest + extra
-  wanted = max(min(16 * count, sparse_up_to), 2 * count)
-  if wanted > @heads.size and @hash_bits < 32 { @rehash(min(@hash_bits + 2, 32)) }
+  if max(min(16 * count, sparse_up_to), 2 * count) > @heads.size and @hash_bits < 32 {
+    @rehash(@hash_bits + (if @is_large() { 1 } else { 2 }))
+  }
 }
+
+// Whether it has outgrown the nearest caches.
+fn ShapeSet.is_large(self) -> Bool { @heads.size > sparse_up_to }
 
 fn ShapeSet.rehash(edit self, hash_bits: HashBits) {
   @hash_bits = hash_bits

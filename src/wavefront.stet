@@ -75,6 +75,7 @@ pub fn Wavefront.advance_showing(
     for at in 0..count by batch.capacity {
       sources = @sources[at..min(at + batch.capacity, count)]
       @before.gather(@shapes.masks(), sources)
+      @shapes.prefetch_masks(@sources[at + sources.size..count].first_items(batch.capacity))
       tables[turn].move_all(@before, edit @after)
       @shapes.add_all(@after, edit @targets)
       if @shapes.size > limit { fail TooManyShapes { limit } }
