@@ -1,6 +1,7 @@
 // Measures many designs on all cores, and each only as closely as its place in the ranking needs.
 import parallel
 import ./atlas { ShapeLimit, TooManyShapes }
+import ./batch { Batch }
 import ./bottlenecks
 import ./figures { Estimate, Figures, Outcome, Rank, Ranking }
 import ./kin { Kin, Sighting }
@@ -64,18 +65,13 @@ pub fn Judge.measure(edit self, designs: [u64]) -> List<u32> {
 
   // The standard designs that it hasn't met before, each with its family.
   var numbers = List<u32>(), fresh = List<(u32, u32)>()
-  for part in designs.chunks(16 * part_size * @width) {
-    standards = parallel.map(part.chunks(part_size * @width).list(), some_designs => {
-      var masks = some_designs.list()
-      families = mirror.standardize(edit masks, @width)
-      (masks, families)
-    })
-
-    for (masks, families) in standards {
-      for i, family in families {
-        number = @standards.add(masks.chunk(i, @width))
-        if number == @outcomes.size + fresh.size { fresh.push((family, u32(number))) }
-        numbers.push(u32(number))
+  for some_designs in designs.chunks(16 * part_size * @width) {
+    parts = some_designs.chunks(part_size * @width).list()
+    for part in parallel.map(parts, masks => @recognize(mirror, masks)) {
+      for i, known in part.numbers {
+        number = known else u32(@standards.add(part.standards.chunk(i, @width)))
+        if number == @outcomes.size + fresh.size { fresh.push((part.families[i], number)) }
+        numbers.push(number)
       }
     }
   }
@@ -87,6 +83,20 @@ pub fn Judge.measure(edit self, designs: [u64]) -> List<u32> {
   @outcomes.grow_by(fresh.size, :unknown)
   for i, (_, number) in fresh { @outcomes[number] = outcomes[i] }
   numbers
+}
+
+// Some designs' standard ones, with their families and the numbers of those that it has met.
+type Recognized { standards: List<u64>, families: List<u32>, numbers: List<u32?> }
+
+fn Judge.recognize(self, mirror: Mirror, designs: [u64]) -> Recognized {
+  var standards = designs.list(), scratch = Batch.new(@width)
+  families = mirror.standardize(edit standards, @width)
+  var numbers = List<u32?>.filled(families.size, none)
+  scratch.load_each(standards, (first, masks) => {
+    @standards.find_all(masks, (i, number) => { numbers[first + i] = u32(number) })
+  })
+
+  Recognized { standards, families, numbers }
 }
 
 pub fn Judge.outcome(self, number: u32) -> Outcome { @outcomes[number] }
