@@ -75,8 +75,6 @@ pub fn route_home(graph: Graph, distances: [u32], start: Shape) -> List<Size> {
   route
 }
 
-pub fn greatest(distances: [u32]) -> Size { distances.max() else panic("home is always a shape") }
-
 // The queue has each shape that has been reached, nearest first.
 spec fn is_queued(distances: [u32], queue: [u32], tail: Int, place: [Int]) -> Bool {
   tail <= queue.size

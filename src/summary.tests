@@ -25,7 +25,7 @@ fn PlainSummary.turns_section(self) -> Text {
 }
 
 fn PlainSummary.farthest_section(self, top: Int) -> Text {
-  greatest = routes.greatest(@distances)
+  greatest = Size(@distances.max() else 0)
   if greatest == 0 { return "Farthest: no turn changes the shape\n" }
 
   var farthest = List<Shape>()

@@ -79,7 +79,7 @@ fn Survey.plain_try(edit self, gluings: [Mask]) {
     found = plain_bottlenecks.find(explored.graph)
     figures = Figures {
       shapes: u32(explored.shapes.size),
-      farthest: u32(routes.greatest(routes.distances(explored.graph))),
+      farthest: routes.distances(explored.graph).max() else 0,
       bottlenecks: u32(found.size),
       cut_off: found.map(bottleneck => u32(bottleneck.cut_off)).max() else 0,
     }

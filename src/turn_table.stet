@@ -71,14 +71,7 @@ pub inline fn TurnTable.permits(self, bonds: [u64]) -> Bool {
   not mask.overlap(bonds, @cut)
 }
 
-// Whether any of these bonds is on a seam that the turn doesn't leave alone.
-pub inline fn TurnTable.disturbs(self, bonds: [u64]) -> Bool {
-  var disturbed: u64 = 0
-  for k, word in bonds { disturbed |= word & ~@still[k] }
-  disturbed != 0
-}
-
-// The masks of a batch that permit a turn. It disturbs those that are `moving`, and not the `idle`.
+// The masks of a batch that permit a turn. It leaves every bond of the `idle` ones where it is.
 pub data Permitting { moving: Choice, idle: Choice }
 
 pub simd fn TurnTable.test_all(self, bonds: Batch) -> Permitting {

@@ -2,6 +2,11 @@ import ./description
 import ./model
 import ./samples
 
+// Whether any of these bonds is on a seam that the turn doesn't leave alone.
+fn disturbs(table: TurnTable, bonds: [u64]) -> Bool {
+  not mask.seams(bonds).all(seam => mask.has(table.still, seam))
+}
+
 fn expect_turns_match_model(puzzle: Puzzle, tables: [TurnTable], bonds: Mask) {
   for number, table in tables {
     moved = table.moved(bonds)
@@ -10,7 +15,7 @@ fn expect_turns_match_model(puzzle: Puzzle, tables: [TurnTable], bonds: Mask) {
     if moved is some(after) {
       expect mask.seams(after).size == mask.seams(bonds).size
       expect tables[table.reverse].moved(after) == bonds
-      expect table.disturbs(bonds) or after == bonds
+      expect disturbs(table, bonds) or after == bonds
     }
   }
 }
@@ -46,5 +51,27 @@ test "a batch moves as its masks do one by one" (numbers: List<u8>) {
     table.move_all(before, edit after)
     after.copy_to(edit moved)
     expect moved == masks.filter_map(bonds => table.moved(bonds)).flatten()
+  }
+}
+
+test "a batch permits a turn where its masks do one by one" (size: u8, step: u8) {
+  puzzle = description.parse(each(samples.cube3(), samples.cube4(), samples.ring(150))).puzzle
+  masks = List.filled_by(batch.capacity, n => puzzle.mask_of([
+    n % puzzle.seams.size,
+    n * Size(step) % puzzle.seams.size,
+  ]))
+
+  // The full batch leaves masks past the end of the shorter one, which mustn't be chosen.
+  var bonds = Batch.new(puzzle.width())
+  for count in [batch.capacity, Size(size)] {
+    bonds.load(masks[..count].flatten())
+    for table in tables_for(puzzle) {
+      found = table.test_all(bonds)
+      for i, one in masks {
+        is_permitted = i < count and table.permits(one)
+        expect mask.has(found.moving, i) == (is_permitted and disturbs(table, one))
+        expect mask.has(found.idle, i) == (is_permitted and not disturbs(table, one))
+      }
+    }
   }
 }
