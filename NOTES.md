@@ -40,4 +40,6 @@ None.
 - A survey breaks ties by the farthest shape, and then puts the smaller atlas first.
 - A sample never repeats a gluing, and becomes the whole survey if it asks for that many.
 - A name has no spaces or control characters, and none of `( ) + ' #`.
-- Shapes are numbered in 32 bits, so an atlas of more than about 4.29 billion is refused.
+- Among shapes that are tied, `map` shows those that come first in `list`.
+- Shapes are numbered in 32 bits, so an atlas of more than about 4.29 billion is refused. Without
+  `--max-shapes`, `home` doesn't count the atlas, and is refused only if its search gets that far.

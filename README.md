@@ -62,13 +62,32 @@ a row's glue can be given to `--glue`.
 **list** prints the whole atlas as tab-separated lines: each shape's number, its distance from home,
 its glue, and the shape that each possible turn leads to.
 
-On four cores, all 194,580 gluings of a cube with four bonds take about 7 seconds. Every command
-holds a whole atlas in memory, at about 150 bytes a shape, or 200 on the 4x4x4, and a lightly glued
-large puzzle can have billions. `--max-shapes N` gives up on such a design, and a survey then lists
-it and goes on. Surveys of the 4x4x4 need it, since with 12 bonds most gluings have over a million.
+A lightly glued large puzzle can have billions of shapes. `--max-shapes N` gives up on such a design,
+and a survey then lists it and goes on. Surveys of the 4x4x4 need it, since with 12 bonds most
+gluings have over a million.
 
 The exit code is 1 if there's no answer (a jammed turn, a shape that can't be reached, or too many
 shapes), and 2 for a mistake in the command line or the file.
+
+## Speed and memory
+
+On four cores, with AVX-512 (with only AVX2, it takes up to 40% longer):
+
+| Job | Time | Memory |
+|---|---|---|
+| `survey` of all 194,580 gluings of a cube with 4 bonds | 0.01 s | 12 MB |
+| `survey` of 50,000 of a cube with 7 bonds, and 20 climbs | 0.06 s | 16 MB |
+| `survey` of 5,000 of a 4x4x4 with 16 bonds, up to 100,000 shapes | 0.15 s | 17 MB |
+| `survey` of 20,000 of a Megaminx with 24 bonds, up to 100,000 shapes | 0.3 s | 20 MB |
+| `map` of a Megaminx with 3.8 million shapes | 0.17 s | 155 MB |
+| `home` on that Megaminx, from 13 turns away | 0.002 s | 3 MB |
+
+- `survey` explores an atlas once for all the gluings that are turned, rotated or mirrored copies of
+  each other. It counts bottlenecks only where the ranking or a row needs them.
+- `map` keeps the links between shapes but not their masks, at about 40 bytes a shape.
+- `home` searches from both ends, so it seldom sees much of the atlas. With `--max-shapes` it counts
+  the shapes first, which is slower.
+- `list` holds the whole atlas, at about 150 bytes a shape, or 200 on the 4x4x4.
 
 ## Describing a puzzle
 
@@ -100,9 +119,14 @@ that come apart may be called effectively glued.
 ## What's proved, and what's tested
 
 Proved:
-- The bitmask test permits a turn exactly when it takes both pieces of every bond or neither.
-- A route home follows the atlas's turns to the starting shape, and no route in the atlas is shorter.
-  That supposes that each of the atlas's turns can be undone, which is only tested.
+- The bitmask test of one shape permits a turn exactly when it takes both pieces of every bond or
+  neither. It's the one that's used to find dead designs, and jammed turns in `--after`. The
+  searches test many shapes at once, by a version that's only tested against this one.
+
+The routes that `map` and `home` print are only tested. They're compared with those of a plain
+search over the whole atlas, and it's that plain search which is proved: its route follows the
+atlas's turns to the starting shape, and no route in the atlas is shorter. That supposes that each
+of the atlas's turns can be undone, which is only tested.
 
 Only tested, against a slow model that follows the pieces themselves, on made-up and supplied puzzles:
 - Bonds move with their pieces, and their number never changes.
@@ -115,5 +139,6 @@ Only tested, against a model of each real puzzle in puzzles/, in which any layer
 - No twists separate pieces that are reported as effectively glued. This one is tried on random
   designs of up to 100 shapes.
 
-Bottlenecks are tested against taking each shape out in turn. Reading files, surveys and what's
-printed are only tested too.
+Bottlenecks are tested against a plain search, and that against taking each shape out in turn.
+Surveys and maps are tested against plain versions that explore each design's whole atlas and take
+no shortcuts. Reading files and what's printed are only tested too.
