@@ -14,6 +14,7 @@ type Draft {
   // Each block of glue and its line's number. These wait until all the seams are known.
   glue: List<(Text, Int)> = [],
 }
+  claim puzzle.can_be_undone(@turns)
 
 pub fn parse(text: Str) -> Design {
   var draft = Draft {}
@@ -86,12 +87,34 @@ fn Draft.add_turn(edit self, words: [Text]) {
 
   var destinations = List<Place?>.filled(@places.size, none)
   for cycle in @cycles(words[1..]) {
+    invariant puzzle.is_rearrangement(destinations)
+
+    spec before = destinations
     for i, place in cycle {
+      invariant destinations.size == before.size
+      invariant every j in 0..i {
+        cycle[j] < before.size
+          and before[cycle[j]] is none
+          and destinations[cycle[j]] == cycle[if j + 1 == cycle.size { 0 } else { j + 1 }]
+      }
+
+      invariant every j in 0..i {
+        every k in 0..j { cycle[k] != cycle[j] }
+      }
+
+      invariant every other in 0..before.size {
+        destinations[other] == before[other] or any j in 0..i { cycle[j] == other }
+      }
+
       if destinations[place] is not none {
         fail Mistake { message: "turn {name} moves {@places.keys()[place]} twice" }
       }
 
       destinations[place] = cycle[(i + 1) % cycle.size]
+    }
+
+    prove every j in 0..cycle.size {
+      destinations[cycle[if j == 0 { cycle.size - 1 } else { j - 1 }]] == cycle[j]
     }
   }
 

@@ -22,13 +22,32 @@ pub type Puzzle {
   pub readonly seams: List<Seam>,
   seam_numbers: Map<Seam, Size>,
 }
+  claim can_be_undone(@turns)
+  // Each seam has one number.
+  claim every number, seam in @seams { @seam_numbers.get(seam) == number }
+  claim every seam, number in @seam_numbers { @seams.get(number) == seam }
 
 pub fn Seam.between(a: Place, b: Place) -> Seam { Seam { low: min(a, b), high: max(a, b) } }
 
 // Returns the turn, followed by its reverse unless it's its own. `number` is the first one's.
 pub fn with_reverse(name: Str, destinations: [Place?], number: Size) -> List<Turn> {
+  proved require is_rearrangement(destinations)
+  claim 1 <= result.size <= 2 and result[0].destinations == destinations
+  claim every i, turn in result {
+    turn.reverse == number + result.size - 1 - i and result[result.size - 1 - i].undoes(turn)
+  }
+
   var origins = List<Place?>.filled(destinations.size, none)
   for place, destination in destinations {
+    invariant origins.size == destinations.size
+    invariant every there, origin in origins {
+      if origin is some(here) { here < place and destinations[here] == there }
+    }
+
+    invariant every here in 0..place {
+      if destinations[here] is some(there) { origins[there] == here }
+    }
+
     if destination is some(there) { origins[there] = place }
   }
 
@@ -56,6 +75,8 @@ pub fn Turn.carry(self, seam: Seam) -> Seam? {
 // Pieces that turn together stay neighbors, so the seams are `neighbors` and every pair of places
 // that the turns can carry them to.
 pub fn Puzzle.new(take pieces: List<Text>, take turns: List<Turn>, neighbors: [Seam]) -> Puzzle {
+  proved require can_be_undone(turns)
+
   var found = Set.of(neighbors), waiting = found.keys()
   while waiting.pop() is some(seam) {
     for turn in turns {
@@ -65,7 +86,17 @@ pub fn Puzzle.new(take pieces: List<Text>, take turns: List<Turn>, neighbors: [S
 
   seams = found.keys().sorted_by(seam => (seam.low, seam.high))
   var seam_numbers = Map<Seam, Size>()
-  for number, seam in seams { seam_numbers[seam] = number }
+  prove every j in 0..seams.size {
+    every i in 0..j { seams[i] != seams[j] }
+  }
+
+  for number, seam in seams {
+    invariant every i in 0..number { seam_numbers.get(seams[i]) == i }
+    invariant every known, i in seam_numbers { seams.get(i) == known }
+
+    seam_numbers[seam] = number
+  }
+
   Puzzle { pieces, turns, seams, seam_numbers }
 }
 
@@ -81,6 +112,61 @@ pub fn Puzzle.seam_between(self, a: Place, b: Place) -> Size? {
 
 // Returns the seam that a turn carries this one to, or none if it cuts it.
 pub fn Puzzle.seam_after(self, seam: Size, turn: Turn) -> Size? {
+  claim (result is none) == @separates(turn, seam)
+  claim if result is some(target) { @carries(turn, seam, target) }
+
   carried = try turn.carry(@seams[seam])
   @seam_numbers.get(carried) else panic("the seams include all that turns lead to")
+}
+
+// What a turn does to the pieces, for claims.
+pub spec fn Turn.takes(self, place: Int) -> Bool {
+  0 <= place < @destinations.size and @destinations[place] is not none
+}
+
+pub spec fn Turn.place_after(self, place: Int) -> Int {
+  if 0 <= place < @destinations.size and @destinations[place] is some(there) {
+    there
+  } else {
+    place
+  }
+}
+
+// Whether a turn takes one of the two pieces at a seam and leaves the other.
+pub spec fn Puzzle.separates(self, turn: Turn, seam: Int) -> Bool {
+  0 <= seam < @seams.size and turn.takes(@seams[seam].low) != turn.takes(@seams[seam].high)
+}
+
+// Whether a turn keeps the two pieces at one seam together, and puts them at another.
+pub spec fn Puzzle.carries(self, turn: Turn, from: Int, to: Int) -> Bool {
+  if not (0 <= from < @seams.size and 0 <= to < @seams.size) { return false }
+  (a, b) = (turn.place_after(@seams[from].low), turn.place_after(@seams[from].high))
+  not @separates(turn, from) and @seams[to].low == min(a, b) and @seams[to].high == max(a, b)
+}
+
+// The pieces that are taken fill just the places that they leave.
+pub spec fn is_rearrangement(destinations: [Place?]) -> Bool {
+  every place, destination in destinations {
+    if destination is some(there) {
+      there < destinations.size
+        and destinations[there] is not none
+        and (every other in 0..destinations.size { other == place or destinations[other] != there })
+        and (any origin in 0..destinations.size { destinations[origin] == place })
+    }
+  }
+}
+
+// It takes the same pieces as the other turn, and puts each one back.
+pub spec fn Turn.undoes(self, other: Turn) -> Bool {
+  every place: Place {
+    @takes(place) == other.takes(place) and @place_after(other.place_after(place)) == place
+  }
+}
+
+pub spec fn can_be_undone(turns: [Turn]) -> Bool {
+  every number, turn in turns {
+    turn.reverse < turns.size
+      and turns[turn.reverse].reverse == number
+      and turns[turn.reverse].undoes(turn)
+  }
 }
