@@ -18,7 +18,21 @@ pub type Numbers = [u32; capacity]
 
 pub data Batch { size: Count, planes: List<Plane> }
 
+// One of the masks, for claims.
+pub spec fn Batch.at(self, i: Int) -> [u64] {
+  opaque
+
+  claim result.size == @planes.size
+  claim if 0 <= i < capacity {
+    every w, word in result { word == @planes[w][i] }
+  }
+
+  @planes.map(plane => plane.get(i) else 0)
+}
+
 pub fn Batch.new(width: Size) -> Batch {
+  claim result.planes.size == width
+
   Batch { size: 0, planes: List.filled(width, [u64(0); capacity]) }
 }
 
@@ -162,6 +176,8 @@ pub inline fn list_bits(word: u64, first: u32, edit out: [u32], count: Size) -> 
 
 // The places of one word of a choice that a batch of this size reaches.
 pub inline fn places_in(block: Size, size: Count) -> u64 {
+  claim every k in 0..64 { has_bit(result, k) == (64 * block + k < size) }
+
   u64.max_value() >> max(64 * (block + 1) - size, 0)
 }
 

@@ -1,5 +1,6 @@
 // A set of seams as a bitmask. Seam number n is bit n % 64 of word n / 64. All of a puzzle's masks
 // have the same number of words, which is its width, so many of them can lie end to end in a list.
+import lemmas
 
 pub type Mask = List<u64>
 
@@ -19,6 +20,26 @@ pub fn empty(width: Size) -> Mask {
 // What a mask means, for claims.
 pub spec fn holds(mask: [u64], seam: Int) -> Bool {
   0 <= seam < 64 * mask.size and has_bit(mask[seam / 64], seam % 64)
+}
+
+// The number of seams in a mask.
+pub spec fn count(mask: [u64]) -> Int { seams_below(mask, 64 * mask.size).size }
+
+pub spec fn seams_below(mask: [u64], end: Int) -> [Int] {
+  range_list(0, end).filter(seam => holds(mask, seam))
+}
+
+pub proof fn same_seams_are_equal(a: [u64], b: [u64]) {
+  require a.size == b.size, every seam in 0..64 * a.size { holds(a, seam) == holds(b, seam) }
+  claim a == b
+
+  prove every k in 0..a.size { a[k] == b[k] } by {
+    prove every bit in 0..64 { has_bit(a[k], bit) == has_bit(b[k], bit) } by {
+      prove holds(a, 64 * k + bit) == holds(b, 64 * k + bit)
+    }
+
+    lemmas.same_bits_are_equal(a[k], b[k])
+  }
 }
 
 pub fn has(mask: [u64], seam: Size) -> Bool {

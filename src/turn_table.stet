@@ -14,9 +14,10 @@ type Shift { source_word: Size, distance: Distance, bits: u64 }
 
 pub type TurnTable {
   pub readonly reverse: Size,
-  pub readonly cut: Mask,     // the seams that have one piece in the turn
-  pub readonly still: Mask,   // the seams that it leaves where they are
-  shifts: List<List<Shift>>,  // for each word of the result
+  pub readonly cut: Mask,         // the seams that have one piece in the turn
+  pub readonly still: Mask,       // the seams that it leaves where they are
+  shifts: List<List<Shift>>,      // for each word of the result
+  targets: ProofOnly<List<Int>>,  // where each seam goes, or -1 if it's cut
 }
 
 // Returns a table for each of the puzzle's turns.
@@ -27,34 +28,52 @@ pub fn tables_for(puzzle: Puzzle) -> List<TurnTable> {
   puzzle.turns.map(turn => TurnTable.new(puzzle, turn))
 }
 
+// The spare bits at the end of a mask are seams that no turn touches.
 fn TurnTable.new(puzzle: Puzzle, turn: Turn) -> TurnTable {
   claim result.is_for(puzzle, turn)
 
-  var table = TurnTable {
-    reverse: turn.reverse,
-    cut: mask.empty(puzzle.width()),
-    still: mask.empty(puzzle.width()),
-    shifts: List.filled(puzzle.width(), List<Shift>()),
-  }
-
-  for seam in 0..puzzle.seams.size {
-    invariant every other in 0..64 * puzzle.width() {
-      mask.holds(table.cut, other) == (other < seam and separates(puzzle, turn, other))
+  width = puzzle.width()
+  var cut = mask.empty(width), still = mask.empty(width)
+  var shifts = List.filled(width, List<Shift>())
+  spec var targets: [Int] = []
+  for seam in 0..64 * width {
+    invariant cut.size == width
+      and still.size == width
+      and shifts.size == width
+      and targets.size == seam
+    invariant every other in 0..64 * width {
+      mask.holds(cut, other) == (other < seam and puzzle.separates(turn, other))
     }
 
-    match puzzle.seam_after(seam, turn) {
-      none => mask.add(edit table.cut, seam)
+    invariant every other in 0..64 * width {
+      mask.holds(still, other) == (other < seam and targets[other] == other)
+    }
+
+    invariant every other, target in targets { is_target(puzzle, turn, other, target) }
+    invariant are_shifts_for(shifts, targets)
+
+    after = if seam < puzzle.seams.size { puzzle.seam_after(seam, turn) } else { seam }
+    spec targets = targets + [if after is some(target) { target } else { -1 }]
+    match after {
+      none => mask.add(edit cut, seam)
       some(target) => {
-        if target == seam { mask.add(edit table.still, seam) }
-        add_move(edit table.shifts[target / 64], seam, target)
+        if target == seam { mask.add(edit still, seam) }
+        add_move(edit shifts[target / 64], seam, target)
       }
     }
   }
 
-  table
+  TurnTable { reverse: turn.reverse, cut, still, shifts, targets: proof_only(targets) }
 }
 
 fn add_move(edit shifts: List<Shift>, source: Size, target: Size) {
+  claim every from: Size {
+    every bit in 0..64 {
+      feeds(shifts, from, bit)
+        == (feeds(old shifts, from, bit) or (from == source and bit == target % 64))
+    }
+  }
+
   (source_word, distance) = (source / 64, (target - source).floor_mod(64))
   index = shifts.find_where(shift => (shift.source_word, shift.distance) == (source_word, distance))
     else shifts.size
@@ -65,8 +84,7 @@ fn add_move(edit shifts: List<Shift>, source: Size, target: Size) {
 
 // Whether the turn can be made without cutting any of these bonds.
 pub inline fn TurnTable.permits(self, bonds: [u64]) -> Bool {
-  claim result
-    == every seam in 0..64 * bonds.size { not (mask.holds(bonds, seam) and mask.holds(@cut, seam)) }
+  claim result == @allows(bonds)
 
   not mask.overlap(bonds, @cut)
 }
@@ -75,15 +93,41 @@ pub inline fn TurnTable.permits(self, bonds: [u64]) -> Bool {
 pub data Permitting { moving: Choice, idle: Choice }
 
 pub simd fn TurnTable.test_all(self, bonds: Batch) -> Permitting {
+  claim @is_tested(bonds, result, batch.capacity)
+
   simd512.enable()
   var found = Permitting { moving: [0; batch.capacity / 64], idle: [0; batch.capacity / 64] }
   batch.with_width(bonds.planes.size, width => {
     (planes, cut_seams, still_seams) = (bonds.planes[..width], @cut[..width], @still[..width])
     for block in 0..bonds.size.ceil_div(64) {
+      invariant @is_tested(bonds, found, 64 * block)
+
       var permitted: u64 = 0, idle: u64 = 0
       for part in 0..4 {
+        invariant every k in 0..64 {
+          has_bit(permitted, k)
+            == (k < 16 * part
+              and every w in 0..width { planes[w][64 * block + k] & cut_seams[w] == 0 })
+        }
+
+        invariant every k in 0..64 {
+          has_bit(idle, k)
+            == (k < 16 * part
+              and every w in 0..width { planes[w][64 * block + k] & ~still_seams[w] == 0 })
+        }
+
         var cut = [u64(0); 16], disturbed = [u64(0); 16]
         for w in 0..width {
+          invariant every k in 0..16 {
+            (cut[k] == 0)
+              == every v in 0..w { planes[v][64 * block + 16 * part + k] & cut_seams[v] == 0 }
+          }
+
+          invariant every k in 0..16 {
+            (disturbed[k] == 0)
+              == every v in 0..w { planes[v][64 * block + 16 * part + k] & ~still_seams[v] == 0 }
+          }
+
           for k in 0..16 {
             cut[k] |= planes[w][64 * block + 16 * part + k] & cut_seams[w]
             disturbed[k] |= planes[w][64 * block + 16 * part + k] & ~still_seams[w]
@@ -92,6 +136,13 @@ pub simd fn TurnTable.test_all(self, bonds: Batch) -> Permitting {
 
         permitted |= u64(masks.bitmask_x16(k => cut[k] == 0)) << (16 * part)
         idle |= u64(masks.bitmask_x16(k => disturbed[k] == 0)) << (16 * part)
+      }
+
+      prove every k in 0..64 {
+        has_bit(permitted, k) == @allows(bonds.at(64 * block + k))
+          and has_bit(idle, k) == @ignores(bonds.at(64 * block + k))
+      } by {
+        test_by_words(self, bonds.at(64 * block + k))
       }
 
       permitted &= batch.places_in(block, bonds.size)
@@ -139,19 +190,64 @@ pub fn TurnTable.carried(self, bonds: [u64]) -> Mask {
   })
 }
 
-// Whether a turn takes one of the two pieces at a seam and leaves the other.
-spec fn separates(puzzle: Puzzle, turn: Turn, seam: Int) -> Bool {
-  0 <= seam < puzzle.seams.size
-    and takes(turn, puzzle.seams[seam].low) != takes(turn, puzzle.seams[seam].high)
+// Whether none of these bonds is on a seam that the turn cuts.
+pub spec fn TurnTable.allows(self, bonds: [u64]) -> Bool {
+  opaque
+  every seam in 0..64 * bonds.size { not (mask.holds(bonds, seam) and mask.holds(@cut, seam)) }
 }
 
-spec fn takes(turn: Turn, place: Size) -> Bool {
-  place < turn.destinations.size and turn.destinations[place] is not none
+// Whether all of these bonds are on seams that the turn leaves where they are.
+pub spec fn TurnTable.ignores(self, bonds: [u64]) -> Bool {
+  opaque
+  every seam in 0..64 * bonds.size { not mask.holds(bonds, seam) or mask.holds(@still, seam) }
 }
 
-spec fn TurnTable.is_for(self, puzzle: Puzzle, turn: Turn) -> Bool {
-  @cut.size == puzzle.width()
-    and every seam in 0..64 * @cut.size { mask.holds(@cut, seam) == separates(puzzle, turn, seam) }
+// Whether the first so many masks of a batch, and no others, have been sorted by what the turn
+// does.
+pub spec fn TurnTable.is_tested(self, bonds: Batch, found: Permitting, count: Int) -> Bool {
+  every i in 0..batch.capacity {
+    is_allowed = i < count and i < bonds.size and @allows(bonds.at(i))
+    mask.holds(found.moving, i) == (is_allowed and not @ignores(bonds.at(i)))
+      and mask.holds(found.idle, i) == (is_allowed and @ignores(bonds.at(i)))
+  }
+}
+
+// Whether some shift takes a seam to this bit of its word.
+spec fn feeds(shifts: [Shift], source: Int, bit: Int) -> Bool {
+  any shift in shifts { has_bit(shift.bits, bit) and shift.source_of(bit) == source }
+}
+
+spec fn Shift.source_of(self, bit: Int) -> Int {
+  64 * @source_word + if bit >= @distance { bit - @distance } else { bit - @distance + 64 }
+}
+
+spec fn are_shifts_for(shifts: [List<Shift>], targets: [Int]) -> Bool {
+  every w in 0..shifts.size {
+    every source: Size {
+      every bit in 0..64 {
+        feeds(shifts[w], source, bit) == (source < targets.size and targets[source] == 64 * w + bit)
+      }
+    }
+  }
+}
+
+spec fn is_target(puzzle: Puzzle, turn: Turn, seam: Int, target: Int) -> Bool {
+  if seam >= puzzle.seams.size { return target == seam }
+  if puzzle.separates(turn, seam) { target == -1 } else { puzzle.carries(turn, seam, target) }
+}
+
+pub spec fn TurnTable.is_for(self, puzzle: Puzzle, turn: Turn) -> Bool {
+  @reverse == turn.reverse
+    and @cut.size == puzzle.width()
+    and @still.size == @cut.size
+    and @shifts.size == @cut.size
+    and @targets.size == 64 * @cut.size
+    and are_shifts_for(@shifts, @targets)
+    and every seam, target in @targets {
+      is_target(puzzle, turn, seam, target)
+        and mask.holds(@cut, seam) == puzzle.separates(turn, seam)
+        and mask.holds(@still, seam) == (target == seam)
+    }
 }
 
 // No permitted turn separates glued pieces, and no turn is refused unless it would.
@@ -163,6 +259,19 @@ pub proof fn permits_exactly_the_safe_turns(
 ) {
   require table.is_for(puzzle, turn), bonds.size == puzzle.width()
   claim table.permits(bonds) == every seam in 0..puzzle.seams.size {
-    not (mask.holds(bonds, seam) and separates(puzzle, turn, seam))
+    not (mask.holds(bonds, seam) and puzzle.separates(turn, seam))
   }
+}
+
+proof fn test_by_words(table: TurnTable, bonds: [u64]) {
+  claim if bonds.size <= table.cut.size {
+    table.allows(bonds) == every w in 0..bonds.size { bonds[w] & table.cut[w] == 0 }
+  }
+
+  claim if bonds.size <= table.still.size {
+    table.ignores(bonds) == every w in 0..bonds.size { bonds[w] & ~table.still[w] == 0 }
+  }
+
+  unfold table.allows(bonds)
+  unfold table.ignores(bonds)
 }
