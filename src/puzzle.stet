@@ -170,3 +170,17 @@ pub spec fn can_be_undone(turns: [Turn]) -> Bool {
       and turns[turn.reverse].undoes(turn)
   }
 }
+
+// A turn's reverse cuts the same seams, and takes each of the others back.
+pub proof fn Puzzle.seams_come_back(self, turn: Turn, back: Turn) {
+  require back.undoes(turn)
+  claim every seam in 0..@seams.size { @separates(back, seam) == @separates(turn, seam) }
+  claim every from in 0..@seams.size {
+    every to in 0..@seams.size {
+      if @carries(turn, from, to) {
+        not @separates(back, to)
+          and every last in 0..@seams.size { not @carries(back, to, last) or last == from }
+      }
+    }
+  }
+}

@@ -1,5 +1,7 @@
 // A turn as it acts on masks: one test says whether it's permitted, and a few rotations move the
 // bonds.
+part proofs/turn_table
+
 import masks
 import cpu/simd512
 import ./batch { Batch, Choice, lanes }
@@ -19,13 +21,17 @@ pub type TurnTable {
   shifts: List<List<Shift>>,      // for each word of the result
   targets: ProofOnly<List<Int>>,  // where each seam goes, or -1 if it's cut
 }
+  claim @shifts.size == @cut.size
 
 // Returns a table for each of the puzzle's turns.
 pub fn tables_for(puzzle: Puzzle) -> List<TurnTable> {
   claim result.size == puzzle.turns.size
   claim every number, table in result { table.is_for(puzzle, puzzle.turns[number]) }
+  claim are_reversible(result, puzzle.width())
 
-  puzzle.turns.map(turn => TurnTable.new(puzzle, turn))
+  tables = puzzle.turns.map(turn => TurnTable.new(puzzle, turn))
+  proof puzzle_tables_are_reversible(tables, puzzle)
+  tables
 }
 
 // The spare bits at the end of a mask are seams that no turn touches.
@@ -155,13 +161,29 @@ pub simd fn TurnTable.test_all(self, bonds: Batch) -> Permitting {
 
 // Makes the turn on each mask of a batch. A bond that it would cut is left out.
 pub simd fn TurnTable.move_all(self, before: Batch, edit after: Batch) {
+  claim after.size == before.size and after.planes.size == old after.planes.size
+  claim if after.planes.size == @cut.size {
+    every i in 0..before.size { after.at(i) == @after(before.at(i)) }
+  }
+
   simd512.enable()
   after.size = before.size
   for word, shifts in @shifts {
+    invariant after.planes.size == old after.planes.size
+    invariant every w in 0..word {
+      every i in 0..before.size { after.planes[w][i] == shifted(@shifts[w], before.at(i)) }
+    }
+
     edit target = after.planes[word]
     for block in 0..before.size.ceil_div(lanes) {
+      invariant every i in 0..block * lanes { target[i] == shifted(shifts, before.at(i)) }
+
       var moved = [u64(0); lanes]
-      for shift in shifts {
+      for done, shift in shifts {
+        invariant every k in 0..lanes {
+          moved[k] == shifted(shifts[..done], before.at(block * lanes + k))
+        }
+
         source = before.planes[shift.source_word]
         for k in 0..lanes {
           moved[k] |= source[block * lanes + k].rotate_left(shift.distance) & shift.bits
@@ -175,14 +197,21 @@ pub simd fn TurnTable.move_all(self, before: Batch, edit after: Batch) {
 
 // Returns the bonds after the turn, or none if it isn't permitted.
 pub fn TurnTable.moved(self, bonds: [u64]) -> Mask? {
+  claim (result is not none) == @allows(bonds)
+  claim if result is some(moved) { moved == @after(bonds) }
+
   if @permits(bonds) { @carried(bonds) } else { none }
 }
 
 // Returns where the turn takes these seams, leaving out those that it cuts.
 pub fn TurnTable.carried(self, bonds: [u64]) -> Mask {
+  claim result == @after(bonds)
+
   @shifts.map(shifts => {
     var moved: u64 = 0
-    for shift in shifts {
+    for done, shift in shifts {
+      invariant moved == shifted(shifts[..done], bonds)
+
       moved |= bonds[shift.source_word].rotate_left(shift.distance) & shift.bits
     }
 
@@ -210,6 +239,21 @@ pub spec fn TurnTable.is_tested(self, bonds: Batch, found: Permitting, count: In
     mask.holds(found.moving, i) == (is_allowed and not @ignores(bonds.at(i)))
       and mask.holds(found.idle, i) == (is_allowed and @ignores(bonds.at(i)))
   }
+}
+
+// The bonds after the turn. `bonds_go_with_their_pieces` says what this is.
+pub spec fn TurnTable.after(self, bonds: [u64]) -> [u64] {
+  opaque
+
+  claim result.size == @cut.size
+
+  @shifts.map(shifts => shifted(shifts, bonds))
+}
+
+spec fn shifted(shifts: [Shift], bonds: [u64]) -> u64 {
+  shift = shifts.last() else return 0
+  word = bonds.get(shift.source_word) else 0
+  shifted(shifts[..shifts.size - 1], bonds) | (word.rotate_left(shift.distance) & shift.bits)
 }
 
 // Whether some shift takes a seam to this bit of its word.
@@ -240,7 +284,6 @@ pub spec fn TurnTable.is_for(self, puzzle: Puzzle, turn: Turn) -> Bool {
   @reverse == turn.reverse
     and @cut.size == puzzle.width()
     and @still.size == @cut.size
-    and @shifts.size == @cut.size
     and @targets.size == 64 * @cut.size
     and are_shifts_for(@shifts, @targets)
     and every seam, target in @targets {
@@ -248,6 +291,44 @@ pub spec fn TurnTable.is_for(self, puzzle: Puzzle, turn: Turn) -> Bool {
         and mask.holds(@cut, seam) == puzzle.separates(turn, seam)
         and mask.holds(@still, seam) == (target == seam)
     }
+}
+
+// The tables are for masks of this width, and each has a reverse that puts every seam back. The
+// searches need to know no more about the puzzle than this.
+pub spec fn are_reversible(tables: [TurnTable], width: Int) -> Bool {
+  opaque
+
+  claim if result {
+    1 <= width <= 1 << 48 and every number, table in tables {
+      table.cut.size == width
+        and table.reverse < tables.size
+        and tables[table.reverse].reverse == number
+    }
+  }
+
+  1 <= width <= 1 << 48 and every number, table in tables {
+    table.has_width(width)
+      and table.reverse < tables.size
+      and tables[table.reverse].reverse == number
+      and tables[table.reverse].undoes(table)
+  }
+}
+
+spec fn TurnTable.has_width(self, width: Int) -> Bool {
+  @cut.size == width
+    and @targets.size == 64 * width
+    and are_shifts_for(@shifts, @targets)
+    and every seam, target in @targets {
+      -1 <= target < 64 * width
+        and mask.holds(@cut, seam) == (target == -1)
+        and mask.holds(@still, seam) == (target == seam)
+    }
+}
+
+spec fn TurnTable.undoes(self, other: TurnTable) -> Bool {
+  @targets.size == other.targets.size and every seam, target in other.targets {
+    if target == -1 { @targets[seam] == -1 } else { @targets.get(target) == seam }
+  }
 }
 
 // No permitted turn separates glued pieces, and no turn is refused unless it would.
@@ -263,15 +344,70 @@ pub proof fn permits_exactly_the_safe_turns(
   }
 }
 
-proof fn test_by_words(table: TurnTable, bonds: [u64]) {
-  claim if bonds.size <= table.cut.size {
-    table.allows(bonds) == every w in 0..bonds.size { bonds[w] & table.cut[w] == 0 }
+// After a turn, a seam has a bond exactly if the two pieces that came there were glued.
+pub proof fn bonds_go_with_their_pieces(
+  table: TurnTable,
+  puzzle: Puzzle,
+  turn: Turn,
+  bonds: [u64],
+) {
+  require table.is_for(puzzle, turn), bonds.size == puzzle.width()
+  claim every to in 0..puzzle.seams.size {
+    mask.holds(table.after(bonds), to) == any from in 0..puzzle.seams.size {
+      mask.holds(bonds, from) and puzzle.carries(turn, from, to)
+    }
   }
 
-  claim if bonds.size <= table.still.size {
-    table.ignores(bonds) == every w in 0..bonds.size { bonds[w] & ~table.still[w] == 0 }
-  }
+  bonds_go_to_targets(table, bonds)
+}
 
-  unfold table.allows(bonds)
-  unfold table.ignores(bonds)
+// A permitted turn never changes the number of bonds.
+pub proof fn turn_keeps_bond_count(tables: [TurnTable], turn: Int, bonds: [u64]) {
+  require are_reversible(tables, bonds.size), 0 <= turn < tables.size, tables[turn].allows(bonds)
+  claim mask.count(tables[turn].after(bonds)) == mask.count(bonds)
+
+  reverse_undoes_turn(tables, turn, bonds)
+  turn_loses_no_bond(tables, turn, bonds)
+  turn_loses_no_bond(tables, tables[turn].reverse, tables[turn].after(bonds))
+}
+
+// After a permitted turn, its reverse is permitted, and brings the bonds back.
+pub proof fn reverse_undoes_turn(tables: [TurnTable], turn: Int, bonds: [u64]) {
+  require are_reversible(tables, bonds.size), 0 <= turn < tables.size, tables[turn].allows(bonds)
+
+  spec back = tables[tables[turn].reverse]
+  claim back.allows(tables[turn].after(bonds)) and back.after(tables[turn].after(bonds)) == bonds
+
+  unfold are_reversible(tables, bonds.size)
+  table_is_undone(tables[turn], back, bonds)
+}
+
+// A turn and its reverse pass the same tests, so a search only has to test one of them.
+pub proof fn reverse_tests_alike(tables: [TurnTable], turn: Int, bonds: [u64]) {
+  require are_reversible(tables, bonds.size), 0 <= turn < tables.size
+
+  spec back = tables[tables[turn].reverse]
+  claim back.allows(bonds) == tables[turn].allows(bonds)
+  claim back.ignores(bonds) == tables[turn].ignores(bonds)
+
+  unfold are_reversible(tables, bonds.size)
+  unfold back.allows(bonds)
+  unfold back.ignores(bonds)
+  unfold tables[turn].allows(bonds)
+  unfold tables[turn].ignores(bonds)
+  prove back.undoes(tables[turn]) and tables[turn].undoes(back)
+  prove every seam in 0..64 * bonds.size {
+    mask.holds(back.cut, seam) == mask.holds(tables[turn].cut, seam)
+      and mask.holds(back.still, seam) == mask.holds(tables[turn].still, seam)
+  }
+}
+
+pub proof fn idle_turn_changes_nothing(tables: [TurnTable], turn: Int, bonds: [u64]) {
+  require are_reversible(tables, bonds.size), 0 <= turn < tables.size, tables[turn].ignores(bonds)
+  claim tables[turn].after(bonds) == bonds
+
+  unfold are_reversible(tables, bonds.size)
+  unfold tables[turn].ignores(bonds)
+  bonds_go_to_targets(tables[turn], bonds)
+  mask.same_seams_are_equal(tables[turn].after(bonds), bonds)
 }
