@@ -89,15 +89,48 @@ inline fn Crowd.start_at(edit self, shapes: [u64], width: Size) {
 inline fn Crowd.wander(edit self, spins: [Spin], rounds: Size, edit rng: random.Rng) {
   edit walkers = @walkers[..]
   for _ in 0..rounds {
-    for spin in spins {
-      jammed = any_of(walkers, spin.cut)
-      if masks.bitmask_x16(k => jammed[k] != u32.max_value()) == 0 { continue }
-      edit spare = @spare[..spin.moved.size]
-      for i, seam in spin.moved { spare[i] = walkers[seam] }
-      for i, seam in spin.repeats[rng.below(spin.repeats.size)][..spare.size] {
-        walkers[seam] = choose(jammed, walkers[seam], spare[i])
-      }
+    for spin in spins { repeat_turn(edit walkers, edit @spare, spin, edit rng) }
+  }
+}
+
+inline fn repeat_turn(edit walkers: [Row], edit room: [Row], spin: Spin, edit rng: random.Rng) {
+  // A walker that has a bond which the turn would cut stays as it is. Each of the others turns.
+  claim every walker in 0..walker_count {
+    if has_any(old walkers, spin.cut, walker) {
+      every seam in 0..walkers.size { has(walkers, seam, walker) == has(old walkers, seam, walker) }
+    } else {
+      any places in spin.repeats { has_moved(old walkers, walkers, walker, spin.moved, places) }
     }
+  }
+
+  jammed = any_of(walkers, spin.cut)
+  if masks.bitmask_x16(k => jammed[k] != u32.max_value()) == 0 { return }
+  edit spare = room[..spin.moved.size]
+  for i, seam in spin.moved {
+    invariant every j in 0..i {
+      spin.moved[j] < walkers.size and spare[j] == walkers[spin.moved[j]]
+    }
+
+    spare[i] = walkers[seam]
+  }
+
+  spec before = walkers
+  places = spin.repeats[rng.below(spin.repeats.size)][..spare.size]
+  for i, seam in places {
+    invariant every j in 0..i {
+      places[j] < walkers.size
+        and is_chosen(jammed, before[places[j]], spare[j], walkers[places[j]])
+    }
+
+    invariant every other in 0..walkers.size {
+      walkers[other] == before[other] or any j in 0..i { places[j] == other }
+    }
+
+    walkers[seam] = choose(jammed, walkers[seam], spare[i])
+  }
+
+  prove every walker in 0..walker_count {
+    is_in(jammed, walker) or has_moved(before, walkers, walker, spin.moved, places)
   }
 }
 
@@ -223,8 +256,14 @@ inline fn changed_by(walkers: [Row], spin: Spin, places: [u32]) -> Row {
 }
 
 inline fn any_of(walkers: [Row], seams: [u32]) -> Row {
+  claim every walker in 0..walker_count { is_in(result, walker) == has_any(walkers, seams, walker) }
+
   var bonded: Row = [0; 16]
-  for seam in seams {
+  for done, seam in seams {
+    invariant every walker in 0..walker_count {
+      is_in(bonded, walker) == has_any(walkers, seams[..done], walker)
+    }
+
     for k in 0..16 { bonded[k] |= walkers[seam][k] }
   }
 
@@ -232,6 +271,8 @@ inline fn any_of(walkers: [Row], seams: [u32]) -> Row {
 }
 
 inline fn choose(condition: Row, if_set: Row, if_clear: Row) -> Row {
+  claim is_chosen(condition, if_set, if_clear, result)
+
   var chosen: Row = [0; 16]
   for k in 0..16 {
     chosen[k] = (condition[k] & if_set[k]) | (~condition[k] & if_clear[k])
@@ -270,4 +311,34 @@ inline fn swap_blocks(edit square: Square, size: Int, low_bits: u32) {
       square[r + size][k] ^= difference
     }
   }
+}
+
+// What rows mean, for claims.
+spec fn is_in(row: Row, walker: Int) -> Bool {
+  0 <= walker < walker_count and has_bit32(row[walker % 16], walker / 16)
+}
+
+spec fn is_chosen(condition: Row, if_set: Row, if_clear: Row, chosen: Row) -> Bool {
+  every walker in 0..walker_count {
+    is_in(chosen, walker)
+      == if is_in(condition, walker) { is_in(if_set, walker) } else { is_in(if_clear, walker) }
+  }
+}
+
+// Whether a walker has a bond on a seam.
+spec fn has(walkers: [Row], seam: Int, walker: Int) -> Bool {
+  0 <= seam < walkers.size and is_in(walkers[seam], walker)
+}
+
+spec fn has_any(walkers: [Row], seams: [u32], walker: Int) -> Bool {
+  any seam in seams { has(walkers, seam, walker) }
+}
+
+// A walker's bonds have gone from some seams to others, and the rest are as they were.
+spec fn has_moved(before: [Row], after: [Row], walker: Int, from: [u32], to: [u32]) -> Bool {
+  from.size == to.size
+    and every i, seam in to { has(after, seam, walker) == has(before, from[i], walker) }
+    and every seam in 0..after.size {
+      has(after, seam, walker) == has(before, seam, walker) or any place in to { place == seam }
+    }
 }

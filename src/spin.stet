@@ -4,21 +4,30 @@ import ./puzzle { Puzzle, Turn }
 
 const most_repeats = 5
 
-pub data Spin {
-  cut: List<u32>,
-  moved: List<u32>,
+pub type Spin {
+  pub readonly cut: List<u32>,
+  pub readonly moved: List<u32>,
   // For the turn made once, twice and so on, where each of `moved` goes.
-  repeats: List<List<u32>>,
+  pub readonly repeats: List<List<u32>>,
   // Whether one more repeat puts every seam back.
-  comes_around: Bool,
+  pub readonly comes_around: Bool,
   // The seams that the turn cuts or moves.
   touched: Mask,
 }
+  claim every places in @repeats { places.size == @moved.size and are_different(places) }
 
 // Returns a spin for one of each turn and its reverse, if it moves any seam.
 pub fn spins_for(puzzle: Puzzle) -> List<Spin> {
+  claim every spin in result {
+    any turn in puzzle.turns { spin.is_for(puzzle, turn) }
+  }
+
   var spins = List<Spin>()
   for number, turn in puzzle.turns {
+    invariant every spin in spins {
+      any made in puzzle.turns { spin.is_for(puzzle, made) }
+    }
+
     if turn.reverse < number { continue }
     spin = Spin.new(puzzle, turn)
     if not spin.moved.is_empty() { spins.push(spin) }
@@ -28,9 +37,30 @@ pub fn spins_for(puzzle: Puzzle) -> List<Spin> {
 }
 
 fn Spin.new(puzzle: Puzzle, turn: Turn) -> Spin {
+  proved require turn.reverse < puzzle.turns.size and puzzle.turns[turn.reverse].undoes(turn)
+  claim result.is_for(puzzle, turn)
+
   var cut = List<u32>(), moved = List<u32>()
   var targets = List<u32>.filled_by(puzzle.seams.size, seam => u32(seam))
   for seam, edit target in targets {
+    invariant every other in 0..targets.size {
+      if other >= seam or puzzle.separates(turn, other) {
+        targets[other] == other
+      } else {
+        puzzle.carries(turn, other, targets[other])
+      }
+    }
+
+    invariant every other: u32 {
+      cut.has(other) == (other < seam and puzzle.separates(turn, other))
+    }
+
+    invariant every other: u32 {
+      moved.has(other) == (other < seam and targets[other] != other)
+    }
+
+    invariant are_different(moved)
+
     match puzzle.seam_after(seam, turn) {
       none => cut.push(u32(seam))
       some(after) => target = u32(after)
@@ -39,8 +69,25 @@ fn Spin.new(puzzle: Puzzle, turn: Turn) -> Spin {
     if target != seam { moved.push(u32(seam)) }
   }
 
+  proof puzzle.seams_come_back(turn, puzzle.turns[turn.reverse])
+  prove every seam, target in targets {
+    target < targets.size and puzzle.separates(turn, target) == puzzle.separates(turn, seam)
+  }
+
+  prove are_different(targets)
+
   var repeats = List<List<u32>>(), places = moved.map(seam => targets[seam])
   while places != moved and repeats.size < most_repeats {
+    invariant every r, earlier in repeats {
+      are_different(earlier)
+        and carries_each(puzzle, turn, if r == 0 { moved } else { repeats[r - 1] }, earlier)
+        and earlier.size == moved.size
+    }
+
+    invariant are_different(places)
+      and places.size == moved.size
+      and carries_each(puzzle, turn, repeats.last() else moved, places)
+
     repeats.push(places)
     places = places.map(seam => targets[seam])
   }
@@ -59,4 +106,28 @@ pub fn Spin.is_apart_from(self, other: Spin) -> Bool {
 pub fn longest_period(spins: [Spin]) -> Size? {
   if not spins.all(spin => spin.comes_around) { return none }
   (spins.map(spin => spin.repeats.size).max() else 0) + 1
+}
+
+// It cuts just the seams whose pieces the turn separates, and moves the others as their pieces go.
+pub spec fn Spin.is_for(self, puzzle: Puzzle, turn: Turn) -> Bool {
+  every seam: u32 {
+    @cut.has(seam) == puzzle.separates(turn, seam)
+      and @moved.has(seam)
+        == (seam < puzzle.seams.size
+          and not puzzle.separates(turn, seam)
+          and not puzzle.carries(turn, seam, seam))
+  }
+    and every r, places in @repeats {
+      carries_each(puzzle, turn, if r == 0 { @moved } else { @repeats[r - 1] }, places)
+    }
+}
+
+spec fn carries_each(puzzle: Puzzle, turn: Turn, from: [u32], to: [u32]) -> Bool {
+  from.size == to.size and every i, seam in from { puzzle.carries(turn, seam, to[i]) }
+}
+
+spec fn are_different(seams: [u32]) -> Bool {
+  every j in 0..seams.size {
+    every i in 0..j { seams[i] != seams[j] }
+  }
 }
