@@ -1,6 +1,7 @@
 // A few hundred masks, laid out for vector code: plane w has word w of each of them.
 import masks as bitmasks
 import cpu/simd512
+import ./mask
 
 pub const capacity = 256
 
@@ -48,10 +49,17 @@ pub inline fn with_width(width: Size, work: fn(Size)) {
 
 // Fills the batch with these masks, which lie end to end.
 pub simd fn Batch.load(edit self, masks: [u64]) {
+  claim @planes.size == old @planes.size and @size == masks.size / max(@planes.size, 1)
+  claim every i in 0..@size { @at(i) == mask.nth(masks, @planes.size, i) }
+
   simd512.enable()
   with_width(@planes.size, width => {
     @size = masks.size / width
     for w in 0..width {
+      invariant every v in 0..w {
+        every i in 0..@size { @planes[v][i] == masks.get(i * width + v) }
+      }
+
       edit plane = @planes[w][..@size]
       for i, edit word in plane { word = masks[i * width + w] }
     }
@@ -70,11 +78,17 @@ pub fn Batch.load_each(edit self, masks: [u64], visit: fn(Size, Batch)) {
 // Fills the batch with the chosen ones of these masks, which lie end to end.
 pub fn Batch.gather(edit self, masks: [u64], chosen: [u32]) {
   require chosen.size <= capacity
+  claim @planes.size == old @planes.size and @size == chosen.size
+  claim every i, number in chosen { @at(i) == mask.nth(masks, @planes.size, number) }
 
   @size = chosen.size
   with_width(@planes.size, width => {
     edit planes = @planes[..width]
     for i, number in chosen {
+      invariant every j in 0..i {
+        every w in 0..width { planes[w][j] == masks.get(chosen[j] * width + w) }
+      }
+
       for w, word in masks.chunk(Int(number), width)[..width] { planes[w][i] = word }
     }
   })
@@ -82,11 +96,25 @@ pub fn Batch.gather(edit self, masks: [u64], chosen: [u32]) {
 
 // Writes the batch's masks end to end.
 pub fn Batch.copy_to(self, edit masks: [u64]) {
+  claim every i in 0..@size { mask.nth(masks, @planes.size, i) == @at(i) }
+
   with_width(@planes.size, width => {
     planes = @planes[..width]
     edit out = masks[..@size * width]
     for i in 0..@size {
-      for w in 0..width { out[i * width + w] = planes[w][i] }
+      invariant every j in 0..i {
+        every w in 0..width { out.get(j * width + w) == planes[w][j] }
+      }
+
+      for w in 0..width {
+        invariant every j in 0..i {
+          every v in 0..width { out.get(j * width + v) == planes[v][j] }
+        }
+
+        invariant every v in 0..w { out.get(i * width + v) == planes[v][i] }
+
+        out[i * width + w] = planes[w][i]
+      }
     }
   })
 }
@@ -95,8 +123,20 @@ pub fn Batch.mask(self, i: Size) -> List<u64> { @planes.map(plane => plane[i]) }
 
 // Whether the batch has the same masks as another of its size.
 pub simd fn Batch.is_like(self, other: Batch) -> Bool {
+  claim if result and other.planes.size == @planes.size {
+    every i in 0..@size { @at(i) == other.at(i) }
+  }
+
   var difference: u64 = 0
   for w, plane in @planes {
+    invariant if difference == 0 {
+      every v in 0..w {
+        every i in 0..@size {
+          v < other.planes.size and @planes[v][i] == other.planes[v][i]
+        }
+      }
+    }
+
     others = other.planes[w][..@size]
     for i, word in plane[..@size] { difference |= word ^ others[i] }
   }
@@ -106,10 +146,27 @@ pub simd fn Batch.is_like(self, other: Batch) -> Bool {
 
 // Whether any of the batch's masks has one of these seams.
 pub simd fn Batch.overlaps(self, seams: [u64]) -> Bool {
+  claim result or every i in 0..@size {
+    every seam in 0..64 * @planes.size {
+      not (mask.holds(@at(i), seam) and mask.holds(seams, seam))
+    }
+  }
+
   var shared: u64 = 0
   for w, plane in @planes {
+    invariant if shared == 0 {
+      every v in 0..w {
+        every i in 0..@size { v < seams.size and @planes[v][i] & seams[v] == 0 }
+      }
+    }
+
     var all: u64 = 0
-    for word in plane[..@size] { all |= word }
+    for done, word in plane[..@size] {
+      invariant every i in 0..done { plane[i] & all == plane[i] }
+
+      all |= word
+    }
+
     shared |= all & seams[w]
   }
 
@@ -118,10 +175,16 @@ pub simd fn Batch.overlaps(self, seams: [u64]) -> Bool {
 
 // Works out a hash of so many bits for each mask.
 pub simd fn Batch.hash(self, bits: HashBits, edit hashes: Numbers) {
+  claim every i in 0..@size { hashes[i] == hashed(@at(i), bits) }
+
   simd512.enable()
   for block in 0..@size.ceil_div(lanes) {
+    invariant every i in 0..block * lanes { hashes[i] == hashed(@at(i), bits) }
+
     var mixed = [u64(0); lanes]
-    for plane in @planes {
+    for w, plane in @planes {
+      invariant every k in 0..lanes { mixed[k] == mixed_up(@at(block * lanes + k), w) }
+
       for k in 0..lanes { mixed[k] = mix(mixed[k], plane[block * lanes + k]) }
     }
 
@@ -132,10 +195,26 @@ pub simd fn Batch.hash(self, bits: HashBits, edit hashes: Numbers) {
 }
 
 // The hash that a batch gives this mask.
-pub inline fn hash_of(mask: [u64], bits: HashBits) -> u32 {
+pub inline fn hash_of(words: [u64], bits: HashBits) -> u32 {
+  claim result == hashed(words, bits)
+
   var mixed: u64 = 0
-  for word in mask { mixed = mix(mixed, word) }
+  for w, word in words {
+    invariant mixed == mixed_up(words, w)
+
+    mixed = mix(mixed, word)
+  }
+
   u32(mixed >> (64 - bits))
+}
+
+pub spec fn hashed(words: [u64], bits: HashBits) -> u32 {
+  opaque
+  u32.wrap(mixed_up(words, words.size) >> (64 - bits))
+}
+
+spec fn mixed_up(words: [u64], count: Int) -> u64 {
+  if 0 < count <= words.size { mix(mixed_up(words, count - 1), words[count - 1]) } else { 0 }
 }
 
 // A product only carries bits upward, so the word's upper half is folded into its lower first.
@@ -145,7 +224,14 @@ inline fn mix(mixed: u64, word: u64) -> u64 {
 }
 
 // For each value of a byte, the places of the bits that are set.
-const bit_places: List<[u8; 8]> = List.filled_by(256, byte => {
+type BitPlaces { by_byte: List<[u8; 8]> }
+  claim @by_byte.size == 256 and every byte, places in @by_byte { are_places_of(u8(byte), places) }
+
+const bit_places = BitPlaces { by_byte: List.filled_by(256, byte => places_of(u8(byte))) }
+
+fn places_of(byte: u8) -> [u8; 8] {
+  claim are_places_of(byte, result)
+
   var places = [u8(0); 8], count = 0
   for place in 0..8 {
     places[count] = u8(place)
@@ -153,17 +239,53 @@ const bit_places: List<[u8; 8]> = List.filled_by(256, byte => {
   }
 
   places
-})
+}
+
+spec fn are_places_of(byte: u8, places: [u8; 8]) -> Bool {
+  count = byte.count_ones()
+  (every j in 0..count {
+    has_bit(byte, places[j]) and every i in 0..j { places[i] < places[j] }
+  })
+    and every k in 0..8 {
+      not has_bit(byte, k) or any j in 0..count { places[j] == k }
+    }
+}
+
+pub spec fn is_rising(numbers: [u32], from: Int, to: Int) -> Bool {
+  0 <= from <= to <= numbers.size and every j in from..to {
+    every i in from..j { numbers[i] < numbers[j] }
+  }
+}
+
+pub spec fn is_listed(numbers: [u32], from: Int, to: Int, number: Int) -> Bool {
+  0 <= from and to <= numbers.size and any i in from..to { numbers[i] == number }
+}
 
 // Writes `first + n` for each bit n that's set, from `out[count]` on, and returns the new count. So
 // as to take no branch, it needs room for all 64, and spoils some of the places that it doesn't
 // use.
 pub inline fn list_bits(word: u64, first: u32, edit out: [u32], count: Size) -> Size {
+  proved require first + 63 <= u32.max_value()
+  claim is_rising(out, count, result) and every i in 0..count { out[i] == (old out)[i] }
+  claim every i in count..result { has_bit(word, out[i] - first) }
+  claim every k in 0..64 {
+    not has_bit(word, k) or is_listed(out, count, result, first + k)
+  }
+
   edit room = out[count..count + 64]
-  places = bit_places[..256]
+  places = bit_places.by_byte[..256]
   var at: Size = 0
   for part in 0..8 {
+    invariant at <= 8 * part and is_rising(room, 0, at)
+    invariant every i in 0..at {
+      has_bit(word, room[i] - first) and room[i] < first + 8 * part
+    }
+
+    invariant every k in 0..8 * part { not has_bit(word, k) or is_listed(room, 0, at, first + k) }
+
     byte = u8.wrap(word >> (8 * part))
+    prove are_places_of(byte, places[byte])
+    prove every k in 0..8 { has_bit(byte, k) == has_bit(word, 8 * part + k) }
     var numbers = [u32(0); 8]
     for k in 0..8 { numbers[k] = first +% u32(8 * part) +% u32(places[byte][k]) }
     edit eight = room[at..at + 8]
@@ -183,10 +305,24 @@ pub inline fn places_in(block: Size, size: Count) -> u64 {
 
 // Lists the places in a batch of this size that pass a test, and returns how many there are.
 pub inline fn list_where(size: Count, is_wanted: fn(Size) -> Bool, edit out: Numbers) -> Count {
+  claim is_rising(out, 0, result)
+  claim every i in 0..result { out[i] < size and is_wanted(out[i]) }
+  claim every place in 0..size { not is_wanted(place) or is_listed(out, 0, result, place) }
+
   var count: Size = 0
   for block in 0..size.ceil_div(64) {
+    invariant is_rising(out, 0, count)
+    invariant every i in 0..count { out[i] < min(size, 64 * block) and is_wanted(out[i]) }
+    invariant every place in 0..min(size, 64 * block) {
+      not is_wanted(place) or is_listed(out, 0, count, place)
+    }
+
     var wanted: u64 = 0
     for part in 0..4 {
+      invariant every k in 0..64 {
+        has_bit(wanted, k) == (k < 16 * part and is_wanted(64 * block + k))
+      }
+
       first = 64 * block + 16 * part
       wanted |= u64(bitmasks.bitmask_x16(k => is_wanted(first + k))) << (16 * part)
     }
@@ -200,8 +336,24 @@ pub inline fn list_where(size: Count, is_wanted: fn(Size) -> Bool, edit out: Num
 // Lists the places that are in a choice, with `first` added to each, and returns how many there
 // are.
 pub simd fn list_choice(choice: Choice, first: u32, edit out: Numbers) -> Count {
+  require first + capacity - 1 <= u32.max_value()
+  claim is_rising(out, 0, result)
+  claim every i in 0..result { mask.holds(choice, out[i] - first) }
+  claim every place in 0..capacity {
+    not mask.holds(choice, place) or is_listed(out, 0, result, first + place)
+  }
+
   var count: Size = 0
   for block, word in choice {
+    invariant is_rising(out, 0, count)
+    invariant every i in 0..count {
+      mask.holds(choice, out[i] - first) and out[i] < first + 64 * block
+    }
+
+    invariant every place in 0..64 * block {
+      not mask.holds(choice, place) or is_listed(out, 0, count, first + place)
+    }
+
     if word != 0 {
       count = list_bits(word, first + u32(64 * block), edit out, count)
     }

@@ -22,6 +22,16 @@ pub spec fn holds(mask: [u64], seam: Int) -> Bool {
   0 <= seam < 64 * mask.size and has_bit(mask[seam / 64], seam % 64)
 }
 
+// One of some masks that lie end to end.
+pub spec fn nth(masks: [u64], width: Int, number: Int) -> [u64] {
+  opaque
+
+  claim result.size == max(width, 0)
+  claim every w, word in result { word == (masks.get(number * width + w) else 0) }
+
+  range_list(0, max(width, 0)).map(w => masks.get(number * width + w) else 0)
+}
+
 // The number of seams in a mask.
 pub spec fn count(mask: [u64]) -> Int { seams_below(mask, 64 * mask.size).size }
 
