@@ -305,7 +305,7 @@ pub inline fn places_in(block: Size, size: Count) -> u64 {
 
 // Lists the places in a batch of this size that pass a test, and returns how many there are.
 pub inline fn list_where(size: Count, is_wanted: fn(Size) -> Bool, edit out: Numbers) -> Count {
-  claim is_rising(out, 0, result)
+  claim result <= size and is_rising(out, 0, result)
   claim every i in 0..result { out[i] < size and is_wanted(out[i]) }
   claim every place in 0..size { not is_wanted(place) or is_listed(out, 0, result, place) }
 
@@ -330,6 +330,7 @@ pub inline fn list_where(size: Count, is_wanted: fn(Size) -> Bool, edit out: Num
     count = list_bits(wanted & places_in(block, size), u32(64 * block), edit out, count)
   }
 
+  prove every i in 0..count { i <= out[i] }
   count
 }
 

@@ -3,8 +3,11 @@
 //
 // Masks with the same hash form a chain, newest first. So a forgotten mask needn't be taken out,
 // as a chain simply ends where it reaches one.
+part proofs/shape_set
+
 import cpu/simd512
 import ./batch { Batch, HashBits, Numbers }
+import ./mask as bitmask
 
 const min_hash_bits = 8
 
@@ -25,11 +28,23 @@ pub type ShapeSet {
   // The newest mask of each chain. This and `older` hold a number plus one, or 0 for none.
   heads: List<u32> = List.filled(1 << min_hash_bits, 0),
   hash_bits: HashBits = min_hash_bits,
+  // Every mask by its number, even if it's forgotten.
+  pub readonly all: ProofOnly<List<List<u64>>> = proof_only([]),
+}
+  claim @first_stored <= @oldest <= @size <= u32.max_value() and @all.size == @size
+  claim every mask in @all { mask.size == @width }
+  claim are_stored(@all, @words, @width, @first_stored, @oldest)
+  claim are_chained(@all, @heads, @older, @hash_bits, @first_stored, @oldest, @size)
+
+pub fn ShapeSet.new(width: Size) -> ShapeSet {
+  claim result.width == width and result.size == 0
+
+  ShapeSet { width }
 }
 
-pub fn ShapeSet.new(width: Size) -> ShapeSet { ShapeSet { width } }
-
 pub fn ShapeSet.of(mask: [u64]) -> ShapeSet {
+  claim result.width == mask.size and result.oldest == 0 and result.all == [mask]
+
   var set = ShapeSet.new(mask.size)
   set.restart(mask)
   set
@@ -37,28 +52,58 @@ pub fn ShapeSet.of(mask: [u64]) -> ShapeSet {
 
 // Empties the set, but for this mask. It keeps its memory.
 pub fn ShapeSet.restart(edit self, mask: [u64]) {
-  (@size, @oldest, @first_stored) = (0, 0, 0)
-  @rehash(min_hash_bits)
+  claim @width == old @width and @oldest == 0 and @all == [mask]
+
+  (@size, @oldest, @first_stored, @hash_bits) = (0, 0, 0, min_hash_bits)
+  @all = proof_only([])
+  @heads.clear()
+  @heads.grow_to(1 << min_hash_bits, 0)
   _ = @add(mask)
 }
 
 // The masks that are remembered, end to end.
 pub inline fn ShapeSet.masks(self) -> [u64] {
+  claim result.size == (@size - @oldest) * @width
+  claim every i in 0..@size - @oldest { bitmask.nth(result, @width, i) == @all[@oldest + i] }
+
   @words[(@oldest - @first_stored) * @width..(@size - @first_stored) * @width]
 }
 
-pub fn ShapeSet.mask(self, number: Size) -> [u64] { @masks().chunk(number - @oldest, @width) }
+pub fn ShapeSet.mask(self, number: Size) -> [u64] {
+  claim if @oldest <= number < @size { result == @all[number] }
+
+  @masks().chunk(number - @oldest, @width)
+}
 
 pub fn ShapeSet.find(self, mask: [u64]) -> Size? {
+  require mask.size == @width
+
   @find_hashed(mask, batch.hash_of(mask, @hash_bits))
 }
 
 inline fn ShapeSet.find_hashed(self, mask: [u64], hash: u32) -> Size? {
+  proved require mask.size == @width and hash == batch.hashed(mask, @hash_bits)
+  claim (result is not none) == @remembers(mask)
+  claim if result is some(number) { @oldest <= number < @size and @all[number] == mask }
+
   var link = @heads[hash]
   while link > @oldest {
+    invariant link <= @size
+      and (link <= @oldest or batch.hashed(@all[link - 1], @hash_bits) == hash)
+    invariant every n in max(@oldest, link)..@size { @all[n] != mask }
+
     at = Int(link) - 1 - @first_stored
+    spec stored = @all[link - 1]
+    prove bitmask.nth(@words, @width, at) == stored
     var difference: u64 = 0
-    for w, word in mask { difference |= word ^ @words[at * mask.size + w] }
+    for w, word in mask {
+      invariant (difference == 0) == every v in 0..w { mask[v] == stored[v] }
+
+      other = @words[at * mask.size + w]
+      prove other == stored[w]
+      difference |= word ^ other
+    }
+
     if difference == 0 { return Int(link) - 1 }
     link = @older[at]
   }
@@ -68,19 +113,35 @@ inline fn ShapeSet.find_hashed(self, mask: [u64], hash: u32) -> Size? {
 
 // Returns a mask's number, and adds it if it's new.
 pub fn ShapeSet.add(edit self, mask: [u64]) -> Size {
+  require mask.size == @width
+  claim @width == old @width and @oldest == old @oldest
+  claim @all == if (old self).remembers(mask) { old @all } else { old @all + [mask] }
+  claim @oldest <= result < @size and @all[result] == mask
+
   @make_room(1)
   hash = batch.hash_of(mask, @hash_bits)
   if @find_hashed(mask, hash) is some(number) { return number }
 
   at = @size - @first_stored
-  for w, word in mask { @words[at * @width + w] = word }
+  store(edit @words, at, mask)
+  @all = proof_only(@all + [mask])
   @size += 1
   @older[at] = replace(edit @heads[hash], u32(@size))
   @size - 1
 }
 
+inline fn store(edit words: [u64], at: Size, mask: [u64]) {
+  claim bitmask.nth(words, mask.size, at) == mask
+  claim every i in 0..at {
+    bitmask.nth(words, mask.size, i) == bitmask.nth(old words, mask.size, i)
+  }
+
+  for w, word in mask { words[at * mask.size + w] = word }
+}
+
 pub fn ShapeSet.forget_before(edit self, number: Size) {
   require @oldest <= number <= @size
+  claim @width == old @width and @all == old @all and @oldest == number
 
   @oldest = number
   (forgotten, kept) = (@oldest - @first_stored, @size - @oldest)
@@ -96,6 +157,9 @@ pub fn ShapeSet.forget_before(edit self, number: Size) {
 // Whether a mask is new is too hard to predict. So each loop here takes no branch, and makes a list
 // of the masks that the next has to look at.
 pub simd fn ShapeSet.add_all(edit self, masks: Batch, edit positions: Numbers) {
+  require masks.planes.size == @width, @size + masks.size <= u32.max_value()
+  claim @has_added(old self, masks, positions)
+
   simd512.enable()
   @make_room(masks.size)
   var hashes: Numbers = [0; batch.capacity], pending: Numbers = [0; batch.capacity]
@@ -134,6 +198,8 @@ pub fn ShapeSet.prefetch_masks(self, positions: [u32]) {
 
 // Shows each of these masks that's in the set, by its place among them and its number here.
 pub simd fn ShapeSet.find_all(self, masks: Batch, show: fn(Size, Size)) {
+  require masks.planes.size == @width
+
   simd512.enable()
   var hashes: Numbers = [0; batch.capacity], positions: Numbers = [0; batch.capacity]
   var pending: Numbers = [0; batch.capacity]
@@ -152,6 +218,10 @@ inline fn ShapeSet.look_up(
   edit positions: Numbers,
   edit pending: Numbers,
 ) {
+  proved require width == @width and masks.planes.size == width
+  proved require every i in 0..masks.size { hashes[i] == batch.hashed(masks.at(i), @hash_bits) }
+  claim every i in 0..masks.size { @is_position(masks.at(i), positions[i]) }
+
   (first_link, end) = (u32(@oldest + 1), u32(@size - @oldest))
   start = @oldest - @first_stored
   (words, older, heads) = (@words[start * width..], @older[start..], @heads[..])
@@ -165,6 +235,13 @@ inline fn ShapeSet.look_up(
 
   var count = batch.list_where(masks.size, i => positions[i] < end, edit pending)
   while count > 0 {
+    invariant count <= masks.size and batch.is_rising(pending, 0, count)
+    invariant every at in 0..count { pending[at] < masks.size and positions[pending[at]] < end }
+    invariant every i in 0..masks.size { @is_on_the_way(masks.at(i), positions[i]) }
+    invariant every i in 0..masks.size {
+      @is_position(masks.at(i), positions[i]) or batch.is_listed(pending, 0, count, i)
+    }
+
     if is_large {
       for i in pending[..count] {
         position = Int(positions[u8.wrap(i)])
@@ -173,10 +250,33 @@ inline fn ShapeSet.look_up(
       }
     }
 
+    spec compared = pending[..count]
     for at in 0..replace(edit count, 0) {
+      invariant count <= at and batch.is_rising(pending, 0, count)
+      invariant every k in at..compared.size {
+        pending[k] == compared[k] and every j in 0..count { pending[j] < compared[k] }
+      }
+
+      invariant every j in 0..count {
+        pending[j] < masks.size
+          and positions[pending[j]] < end
+          and not @is_position(masks.at(pending[j]), positions[pending[j]])
+      }
+
+      invariant every k in 0..at {
+        @is_position(masks.at(compared[k]), positions[compared[k]])
+          or batch.is_listed(pending, 0, count, compared[k])
+      }
+
       i = u8.wrap(pending[at])
+      spec stored = @all[@oldest + positions[i]]
+      prove bitmask.nth(@words, width, start + positions[i]) == stored
       var difference: u64 = 0
       for w, word in words.chunk(Int(positions[i]), width)[..width] {
+        invariant (difference == 0) == every v in 0..w { stored[v] == planes[v][i] }
+
+        prove word == @words.get((start + positions[i]) * width + w)
+        prove word == stored[w]
         difference |= word ^ planes[w][i]
       }
 
@@ -184,7 +284,24 @@ inline fn ShapeSet.look_up(
       count += Int(difference != 0)
     }
 
+    spec different = pending[..count]
+    spec tried = positions
     for at in 0..replace(edit count, 0) {
+      invariant count <= at and batch.is_rising(pending, 0, count)
+      invariant every k in at..different.size {
+        pending[k] == different[k]
+          and positions[different[k]] == tried[different[k]]
+          and every j in 0..count { pending[j] < different[k] }
+      }
+
+      invariant every j in 0..count { pending[j] < masks.size and positions[pending[j]] < end }
+      invariant every i in 0..masks.size { @is_on_the_way(masks.at(i), positions[i]) }
+      invariant every i in 0..masks.size {
+        @is_position(masks.at(i), positions[i])
+          or batch.is_listed(pending, 0, count, i)
+          or batch.is_listed(different, at, different.size, i)
+      }
+
       i = u8.wrap(pending[at])
       next = older[positions[i]] -% first_link
       positions[i] = next
@@ -202,26 +319,52 @@ inline fn ShapeSet.add_missing(
   edit positions: Numbers,
   edit pending: Numbers,
 ) {
+  proved require width == @width
+    and masks.planes.size == width
+    and @size + masks.size <= u32.max_value()
+  proved require every i in 0..masks.size { hashes[i] == batch.hashed(masks.at(i), @hash_bits) }
+  proved require every i in 0..masks.size { @is_position(masks.at(i), positions[i]) }
+  claim @has_added(old self, masks, positions)
+
   end = u32(@size - @oldest)
   count = batch.list_where(masks.size, i => positions[i] >= end, edit pending)
   stored = @size - @first_stored
-  edit words = @words[stored * width..][..count * width]
-  edit older = @older[stored..][..count]
+  spec grown = @all + pending[..count].map(i => masks.at(i))
+  spec (hash_bits, first_stored, oldest, size) = (@hash_bits, @first_stored, @oldest, @size)
+  edit words = @words[..(stored + count) * width]
+  edit older = @older[..stored + count]
   edit heads = @heads[..]
   (planes, first_link) = (masks.planes[..width], u32(@size + 1))
   for at, index in pending[..count] {
+    invariant every n in oldest..size + at {
+      bitmask.nth(words, width, n - first_stored) == grown[n]
+    }
+
+    invariant are_chained(grown, heads, older, hash_bits, first_stored, oldest, size + at)
+    invariant every j in 0..at { positions[pending[j]] == end + j }
+    invariant every i in 0..masks.size {
+      positions[i] == (old positions)[i] or batch.is_listed(pending, 0, at, i)
+    }
+
     i = u8.wrap(index)
-    for w in 0..width { words[at * width + w] = planes[w][i] }
+    for w in 0..width { words[(stored + at) * width + w] = planes[w][i] }
+    prove grown[size + at] == masks.at(i) and batch.hashed(grown[size + at], hash_bits) == hashes[i]
+    prove (first_link +% u32(at)) == size + at + 1
+    spec (old_heads, old_older) = (heads, older)
     edit head = heads[hashes[i]]
-    older[at] = head
+    older[stored + at] = head
     head = first_link +% u32(at)
     positions[i] = end +% u32(at)
+    proof chain_one_more(grown, old_heads, old_older, hash_bits, first_stored, oldest, size + at)
   }
 
+  @all = proof_only(grown)
   @size += count
 }
 
 fn ShapeSet.make_room(edit self, extra: Size) {
+  claim @width == old @width and @all == old @all and @oldest == old @oldest
+
   stored = @size - @first_stored + extra
   if stored > @older.size {
     @older.grow_to(stored + batch.capacity, 0)
@@ -238,15 +381,46 @@ fn ShapeSet.make_room(edit self, extra: Size) {
 fn ShapeSet.is_large(self) -> Bool { @heads.size > sparse_up_to }
 
 fn ShapeSet.rehash(edit self, hash_bits: HashBits) {
+  claim @width == old @width and @all == old @all and @oldest == old @oldest
+
   @hash_bits = hash_bits
   @heads.clear()
   @heads.grow_to(1 << hash_bits, 0)
   batch.with_width(@width, width => {
     for number in @oldest..@size {
+      invariant are_chained(@all, @heads, @older, hash_bits, @first_stored, @oldest, number)
+
       at = number - @first_stored
+      prove bitmask.nth(@words, width, at) == @all[number]
       edit head = @heads[batch.hash_of(@words.chunk(at, width)[..width], hash_bits)]
       @older[at] = head
       head = u32(number + 1)
     }
   })
+}
+
+pub spec fn ShapeSet.remembers(self, mask: [u64]) -> Bool {
+  any number in @oldest..@size { @all[number] == mask }
+}
+
+// A mask is at this position, or if that's past the end, it isn't remembered.
+pub spec fn ShapeSet.is_position(self, mask: [u64], position: u32) -> Bool {
+  if @oldest + position < @size { @all[@oldest + position] == mask } else { not @remembers(mask) }
+}
+
+// Each of a batch's masks is at its position. Those that weren't remembered have been added in
+// order, and nothing else has.
+pub spec fn ShapeSet.has_added(self, before: ShapeSet, masks: Batch, positions: Numbers) -> Bool {
+  end = before.size - before.oldest
+  @width == before.width
+    and @oldest == before.oldest
+    and before.size <= @size <= before.size + masks.size
+    and (every n in 0..before.size { @all[n] == before.all[n] })
+    and every i in 0..masks.size {
+      @oldest + positions[i] < @size
+        and @all[@oldest + positions[i]] == masks.at(i)
+        and (positions[i] < end or not before.remembers(masks.at(i)))
+        and (positions[i] < end or every j in 0..i { positions[j] < positions[i] })
+    }
+    and every n in before.size..@size { batch.is_listed(positions, 0, masks.size, n - @oldest) }
 }
