@@ -4,7 +4,7 @@ import ./notation { Mistake }
 import ./puzzle { Place, Puzzle, Seam, Turn }
 
 // A puzzle, and the glue that it starts with.
-pub data Design { puzzle: Puzzle, bonds: Mask }
+pub data Design { puzzle: Puzzle, bonds: Mask } where bonds.size == puzzle.width()
 
 // What the lines so far have said.
 type Draft {

@@ -34,6 +34,7 @@ pub type Judge {
   standards: ShapeSet,
   outcomes: List<Outcome> = [],
 }
+  claim turn_table.are_reversible(@tables, @width)
 
 pub fn Judge.new(puzzle: Puzzle, ranking: Ranking, places: Int, limit: ShapeLimit) -> Judge {
   (tables, spins, width) = (turn_table.tables_for(puzzle), spin.spins_for(puzzle), puzzle.width())
@@ -203,6 +204,8 @@ fn Judge.explore(
   counts_bottlenecks: Bool,
   edit kin: Kin?,
 ) -> Outcome {
+  require bonds.size == @width
+
   scout.explore(@tables, @spins, bonds, @limit, counts_bottlenecks, wave => {
     if edit kin is some(relatives) { relatives.look_at(wave) }
   }) catch TooManyShapes(_) {

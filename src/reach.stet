@@ -49,10 +49,36 @@ pub spec fn is_distance(tables: [TurnTable], from: [u64], to: [u64], count: Int)
   count >= 0 and is_within(tables, from, to, count) and not is_within(tables, from, to, count - 1)
 }
 
+spec data Turns { count: Int }
+
+// Whether any number of turns will do.
+pub spec fn can_reach(tables: [TurnTable], from: [u64], to: [u64]) -> Bool {
+  opaque
+  any turns: Turns { is_within(tables, from, to, turns.count) }
+}
+
+// These are the shapes that can be reached from the start, each once, and no others.
+pub spec fn is_atlas(tables: [TurnTable], start: [u64], shapes: [List<u64>]) -> Bool {
+  are_different(shapes)
+    and (every shape in shapes { can_reach(tables, start, shape) })
+    and every route: List<Size> {
+      if is_permitted(tables, start, route) {
+        any shape in shapes { shape == end_of(tables, start, route) }
+      }
+    }
+}
+
+pub spec fn are_different(shapes: [List<u64>]) -> Bool {
+  every j in 0..shapes.size {
+    every i in 0..j { shapes[i] != shapes[j] }
+  }
+}
+
 // However many permitted turns are made, the number of bonds never changes.
 pub proof fn route_keeps_bond_count(tables: [TurnTable], from: [u64], route: [Size]) {
   require are_reversible(tables, from.size), is_permitted(tables, from, route)
   claim mask.count(end_of(tables, from, route)) == mask.count(from)
+  claim end_of(tables, from, route).size == from.size
   decreases route.size
 
   if route.first() is some(turn) {
@@ -133,6 +159,14 @@ pub proof fn within_no_turns(tables: [TurnTable], from: [u64], to: [u64]) {
 
   unfold is_within(tables, from, to, 0) 2
   unfold is_within(tables, from, to, -1)
+}
+
+pub proof fn within_is_reach(tables: [TurnTable], from: [u64], to: [u64], count: Int) {
+  require is_within(tables, from, to, count)
+  claim can_reach(tables, from, to)
+
+  unfold can_reach(tables, from, to)
+  prove is_within(tables, from, to, Turns { count }.count)
 }
 
 pub proof fn within_more(tables: [TurnTable], from: [u64], to: [u64], count: Int, more: Int) {

@@ -30,6 +30,8 @@ pub fn scramble(design: Design, route: [Size]) -> Mask {
 
 // The route doesn't need the whole atlas, so the shapes are only counted if there's a limit.
 pub fn home(design: Design, bonds: [u64], limit: ShapeLimit?) -> Text {
+  require bonds.size == design.bonds.size
+
   (puzzle, tables) = (design.puzzle, turn_table.tables_for(design.puzzle))
   if limit is some(most) {
     var scout = Scout.new(puzzle.width(), tables.size)

@@ -1,9 +1,10 @@
 // Explores a design to its end, or gives up on it as soon as it's known to be over the limit.
 import ./atlas { ShapeLimit, TooManyShapes }
 import ./crowd { Crowd }
+import ./reach
 import ./spin { Spin }
 import ./tree { Tree }
-import ./turn_table { TurnTable }
+import ./turn_table { TurnTable, are_reversible }
 import ./wavefront { Wavefront }
 
 // A scout can be used for one design after another, and keeps its memory.
@@ -23,7 +24,10 @@ pub fn Scout.explore(
   keeps_links: Bool,
   show_level: fn(Wavefront),
 ) {
-  @wave.restart(bonds)
+  proved require are_reversible(tables, bonds.size)
+  claim if succeeds { reach.is_atlas(tables, bonds, @wave.shapes.all) }
+
+  @wave.restart(tables, bonds)
   @tree.restart()
   @crowd.restart()
 
@@ -31,6 +35,8 @@ pub fn Scout.explore(
   // held it back before.
   var next_walk = limit / 128
   loop {
+    invariant @wave.is_ready(tables) and @wave.search.start() == bonds
+
     show_level(@wave)
     has_advanced = if keeps_links {
       @tree.grow(edit @wave, tables, limit)
@@ -38,8 +44,9 @@ pub fn Scout.explore(
       @wave.advance(tables, limit)
     }
 
+    proof if not has_advanced { @wave.search.whole_is_atlas(tables) }
     if not has_advanced { return }
-    if @wave.level_size() < crowd.walker_count or @wave.shapes.size < next_walk { continue }
+    if @wave.level_size < crowd.walker_count or @wave.shapes.size < next_walk { continue }
 
     @crowd.count(spins, @wave.shapes.masks(), bonds.size, limit)
     if @crowd.total > limit { fail TooManyShapes { limit } }

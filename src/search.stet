@@ -41,7 +41,7 @@ pub spec fn Search.is_sound(self, tables: [TurnTable]) -> Bool {
     and @distance >= 0
     and are_reversible(tables, @start().size)
     and (every shape in @shapes { shape.size == @start().size })
-    and are_different(@shapes)
+    and reach.are_different(@shapes)
     and (every n, shape in @shapes { is_distance(tables, shape, @start(), @distances[n]) })
     and (every n, distance in @distances {
       (n < @first) == (distance < @distance)
@@ -52,12 +52,6 @@ pub spec fn Search.is_sound(self, tables: [TurnTable]) -> Bool {
       @is_real(tables, link) and link.from < @end and (link.from < @first or link.to >= @first)
     })
     and @has_followed_all(tables, @first)
-}
-
-pub spec fn are_different(shapes: [List<u64>]) -> Bool {
-  every j in 0..shapes.size {
-    every i in 0..j { shapes[i] != shapes[j] }
-  }
 }
 
 pub spec fn Search.is_real(self, tables: [TurnTable], link: Link) -> Bool {
@@ -90,6 +84,17 @@ pub spec fn Search.has_followed_all(self, tables: [TurnTable], shape_count: Int)
   every shape in 0..shape_count {
     every turn in 0..tables.size {
       not @moves(tables, shape, turn) or @has_followed(tables, shape, turn)
+    }
+  }
+}
+
+// At this level, the reverses of the first few turns have been followed from every shape.
+pub spec fn Search.has_made(self, tables: [TurnTable], count: Int) -> Bool {
+  opaque
+  every shape in @first..@end {
+    every back in 0..min(count, tables.size) {
+      not @moves(tables, shape, tables[back].reverse)
+        or @has_followed(tables, shape, tables[back].reverse)
     }
   }
 }
@@ -166,6 +171,29 @@ pub spec fn Search.next_level(self) -> Search {
   Search { ..self, first: @end, end: @shapes.size, distance: @distance + 1 }
 }
 
+pub proof fn Search.whole_is_atlas(self, tables: [TurnTable]) {
+  require @is_whole(tables)
+  claim reach.is_atlas(tables, @start(), @shapes)
+
+  unfold @is_sound(tables)
+  prove every n, shape in @shapes { reach.can_reach(tables, @start(), shape) } by {
+    reach.within_both_ways(tables, shape, @start(), @distances[n])
+    reach.within_is_reach(tables, @start(), shape, @distances[n])
+  }
+
+  prove every route: List<Size> {
+    if reach.is_permitted(tables, @start(), route) {
+      any shape in @shapes { shape == reach.end_of(tables, @start(), route) }
+    }
+  } by {
+    last = reach.end_of(tables, @start(), route)
+    reach.route_keeps_bond_count(tables, @start(), route)
+    reach.route_is_within(tables, @start(), route, last, route.size)
+    reach.within_both_ways(tables, @start(), last, route.size)
+    @has_every_shape(tables, last, route.size)
+  }
+}
+
 // The search has every shape that's as near as its level, and once it's whole, every shape that can
 // be reached at all.
 pub proof fn Search.has_every_shape(self, tables: [TurnTable], shape: [u64], count: Int) {
@@ -218,6 +246,22 @@ pub proof fn search_starts_sound(tables: [TurnTable], start: [u64]) {
 
   unfold Search.new(start).is_sound(tables)
   reach.within_no_turns(tables, start, start)
+}
+
+pub proof fn Search.links_are_real(self, tables: [TurnTable]) {
+  require @is_sound(tables)
+  claim every link in @links { @is_real(tables, link) }
+
+  unfold @is_sound(tables)
+}
+
+pub proof fn Search.level_is_done(self, tables: [TurnTable]) {
+  require @is_sound(tables), @has_made(tables, tables.size)
+  claim @has_followed_all(tables, @end)
+
+  unfold @is_sound(tables)
+  unfold @has_made(tables, tables.size)
+  prove every turn, table in tables { tables[table.reverse].reverse == turn }
 }
 
 pub proof fn Search.next_level_is_sound(self, tables: [TurnTable]) {

@@ -75,6 +75,21 @@ pub fn ShapeSet.mask(self, number: Size) -> [u64] {
   @masks().chunk(number - @oldest, @width)
 }
 
+// Fills a batch with the masks from this position on, or as many as it has room for.
+pub inline fn ShapeSet.load(self, position: Size, edit masks: Batch) {
+  proved require masks.planes.size == @width and @width > 0
+  claim masks.planes.size == @width
+    and masks.size == min(@size - @oldest - position, batch.capacity)
+  claim every i in 0..masks.size { masks.at(i) == @all[@oldest + position + i] }
+
+  words = @masks()[position * @width..].first_items(batch.capacity * @width)
+  masks.load(words)
+  prove words.size == min(@size - @oldest - position, batch.capacity) * @width
+  prove every i in 0..masks.size {
+    bitmask.nth(words, @width, i) == bitmask.nth(@masks(), @width, position + i)
+  }
+}
+
 pub fn ShapeSet.find(self, mask: [u64]) -> Size? {
   require mask.size == @width
 

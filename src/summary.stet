@@ -52,6 +52,8 @@ pub fn of(design: Design, limit: ShapeLimit, top: Int) -> Text {
 }
 
 fn study(design: Design, tables: [TurnTable], limit: ShapeLimit) -> Findings {
+  proved require turn_table.are_reversible(tables, design.bonds.size)
+
   tree = Tree.of(tables, design.bonds, limit)
   (found, together) = parallel.both_complete(
     () => bottlenecks.find(tree),

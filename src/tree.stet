@@ -6,7 +6,7 @@
 import ./atlas { ShapeLimit }
 import ./batch
 import ./mask { Mask }
-import ./turn_table { TurnTable }
+import ./turn_table { TurnTable, are_reversible }
 import ./wavefront { Wavefront }
 
 // Where each list had got to, between two runs.
@@ -34,10 +34,15 @@ pub fn Tree.new() -> Tree { Tree { has_idle_turns: false } }
 
 // Returns the whole tree of a design, with its idle turns.
 pub fn Tree.of(tables: [TurnTable], start: [u64], limit: ShapeLimit) -> Tree {
+  proved require are_reversible(tables, start.size)
+
   var tree = Tree { has_idle_turns: true, permitting_counts: List.filled(tables.size, 0) }
   var wave = Wavefront.new(start.size, tables.size)
-  wave.restart(start)
-  while tree.grow(edit wave, tables, limit) {}
+  wave.restart(tables, start)
+  while tree.grow(edit wave, tables, limit) {
+    invariant wave.is_ready(tables)
+  }
+
   tree
 }
 
@@ -54,15 +59,27 @@ pub fn Tree.shape_count(self) -> Size { @parents.size }
 
 // Advances the wavefront, which has to be at this tree's last level, and adds what it finds.
 pub fn Tree.grow(edit self, edit wave: Wavefront, tables: [TurnTable], limit: ShapeLimit) -> Bool {
-  has_grown = wave.advance_showing(tables, limit, (turn, sources, targets) => {
-    @add_run(turn, sources, targets)
-  })
+  proved require wave.is_ready(tables)
+  claim wave.search.start() == (old wave.search).start()
+  claim if succeeds {
+    wave.is_ready(tables) and (result or wave.search.is_whole(tables))
+  }
 
+  claim if fails { wave.is_over(tables, limit) }
+
+  wave.begin_level(tables)
+  while wave.follow_run(tables, limit) {
+    invariant wave.is_midway(tables) and wave.search.start() == (old wave.search).start()
+
+    @add_run(wave.turn, wave.run_sources(), wave.run_targets())
+  }
+
+  has_grown = wave.end_level(tables)
   if @has_idle_turns { @add_idle_turns(wave) }
   if has_grown {
     @levels.push(Level {
       first: wave.shapes.oldest,
-      size: wave.level_size(),
+      size: wave.level_size,
       first_run: @runs.size,
       first_crossing: @sources.size,
     })

@@ -5,9 +5,9 @@ import ./samples
 fn expect_levels_match_model(design: Design) {
   (puzzle, tables) = (design.puzzle, turn_table.tables_for(design.puzzle))
   var wave = Wavefront.new(puzzle.width(), tables.size), found = List<(model.Pattern, Int)>()
-  wave.restart(puzzle.mask_of([0]))  // This must leave nothing behind.
+  wave.restart(tables, puzzle.mask_of([0]))  // This must leave nothing behind.
   _ = wave.advance(tables, atlas.most_shapes)
-  wave.restart(design.bonds)
+  wave.restart(tables, design.bonds)
   loop {
     for bonds in wave.shapes.masks().chunks(puzzle.width()) {
       found.push((model.pattern_of(puzzle, bonds), wave.distance))
@@ -40,7 +40,7 @@ fn shape_count(text: Str, limit: ShapeLimit) -> Size {
   design = description.parse(text)
   tables = turn_table.tables_for(design.puzzle)
   var wave = Wavefront.new(design.puzzle.width(), tables.size)
-  wave.restart(design.bonds)
+  wave.restart(tables, design.bonds)
   while wave.advance(tables, limit) {}
   wave.shapes.size
 }

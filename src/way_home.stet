@@ -4,27 +4,40 @@ import ./atlas { most_shapes }
 import ./batch { Batch }
 import ./mask
 import ./tree { Tree }
-import ./turn_table { TurnTable }
+import ./turn_table { TurnTable, are_reversible }
 import ./wavefront { Wavefront }
 
 type Side { tree: Tree, wave: Wavefront }
 
 fn Side.new(tables: [TurnTable], start: [u64]) -> Side {
+  proved require are_reversible(tables, start.size)
+  claim result.wave.is_ready(tables)
+
   var wave = Wavefront.new(start.size, tables.size)
-  wave.restart(start)
+  wave.restart(tables, start)
   Side { tree: Tree.new(), wave }
 }
 
-fn Side.grow(edit self, tables: [TurnTable]) -> Bool { @tree.grow(edit @wave, tables, most_shapes) }
+fn Side.grow(edit self, tables: [TurnTable]) -> Bool {
+  proved require @wave.is_ready(tables)
+  claim if succeeds { @wave.is_ready(tables) }
+
+  @tree.grow(edit @wave, tables, most_shapes)
+}
 
 // Returns the turns of a shortest route from `bonds` to `home`, or none if there's no route. Where
 // there's a choice, it takes the turn that was described first.
 pub fn find(tables: [TurnTable], home: [u64], bonds: [u64]) -> List<Size>? {
+  require bonds.size == home.size
+  proved require are_reversible(tables, home.size)
+
   if mask.seams(bonds).size != mask.seams(home).size { return none }
 
   var near = Side.new(tables, home), far = Side.new(tables, bonds)
   var scratch = Batch.new(home.size)
   loop {
+    invariant near.wave.is_ready(tables) and far.wave.is_ready(tables)
+
     // Each shape that's in both of the last levels, with its number on the far side and the near.
     var meetings = Map<Size, Size>()
     scratch.load_each(far.wave.shapes.masks(), (first, shapes) => {
@@ -39,7 +52,7 @@ pub fn find(tables: [TurnTable], home: [u64], bonds: [u64]) -> List<Size>? {
       return route + near.tree.route_back(tables, meeting)
     }
 
-    edit smaller = if near.wave.level_size() <= far.wave.level_size() { near } else { far }
+    edit smaller = if near.wave.level_size <= far.wave.level_size { near } else { far }
     if not smaller.grow(tables) { return none }
   }
 }
