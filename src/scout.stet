@@ -11,7 +11,8 @@ import ./wavefront { Wavefront }
 pub type Scout { pub readonly wave: Wavefront, pub readonly tree: Tree, crowd: Crowd }
 
 pub fn Scout.new(width: Size, turn_count: Size) -> Scout {
-  Scout { wave: Wavefront.new(width, turn_count), tree: Tree.new(), crowd: Crowd.new() }
+  wave = Wavefront.new(width, turn_count)
+  Scout { tree: Tree.new(wave), wave, crowd: Crowd.new() }
 }
 
 // Leaves the wavefront at the design's last level. The tree is only grown if it `keeps_links`.
@@ -28,7 +29,8 @@ pub fn Scout.explore(
   claim if succeeds { reach.is_atlas(tables, bonds, @wave.shapes.all) }
 
   @wave.restart(tables, bonds)
-  @tree.restart()
+  @tree.restart(@wave)
+  proof @tree.starts_sound(tables, bonds)
   @crowd.restart()
 
   // The crowd sets out from the wavefront each time that has doubled, since a bottleneck may have
@@ -36,6 +38,7 @@ pub fn Scout.explore(
   var next_walk = limit / 128
   loop {
     invariant @wave.is_ready(tables) and @wave.search.start() == bonds
+    invariant if keeps_links { @tree.is_up_to(@wave, tables) }
 
     show_level(@wave)
     has_advanced = if keeps_links {

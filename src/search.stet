@@ -68,6 +68,14 @@ pub spec fn Search.moves(self, tables: [TurnTable], shape: Int, turn: Int) -> Bo
     and not tables[turn].ignores(@shapes[shape])
 }
 
+// Whether a turn is permitted at a shape, and disturbs no bond.
+pub spec fn Search.is_idle(self, tables: [TurnTable], shape: Int, turn: Int) -> Bool {
+  0 <= shape < @shapes.size
+    and 0 <= turn < tables.size
+    and tables[turn].allows(@shapes[shape])
+    and tables[turn].ignores(@shapes[shape])
+}
+
 // Whether a shape has been come to by the reverse of this turn.
 pub spec fn Search.has_come_by(self, tables: [TurnTable], shape: Int, turn: Int) -> Bool {
   0 <= turn < tables.size
@@ -246,6 +254,18 @@ pub proof fn search_starts_sound(tables: [TurnTable], start: [u64]) {
 
   unfold Search.new(start).is_sound(tables)
   reach.within_no_turns(tables, start, start)
+}
+
+pub proof fn Search.distances_are_right(self, tables: [TurnTable]) {
+  require @is_sound(tables)
+  claim every n, distance in @distances {
+    is_distance(tables, @shapes[n], @start(), distance)
+      and (n < @first) == (distance < @distance)
+      and (n < @end) == (distance <= @distance)
+      and distance <= @distance + 1
+  }
+
+  unfold @is_sound(tables)
 }
 
 pub proof fn Search.links_are_real(self, tables: [TurnTable]) {

@@ -3,10 +3,14 @@
 //
 // Shapes are numbered level by level. The lists here hold positions, as the wavefront does, which
 // count from the first shape of the level that a link leaves.
+part proofs/tree
+
 import ./atlas { ShapeLimit }
 import ./batch
 import ./mask { Mask }
-import ./turn_table { TurnTable, are_reversible }
+import ./reach
+import ./search { Link, Search }
+import ./turn_table { Permitting, TurnTable, are_reversible }
 import ./wavefront { Wavefront }
 
 // Where each list had got to, between two runs.
@@ -27,82 +31,162 @@ pub type Tree {
   pub readonly sources: List<u32> = [],
   pub readonly targets: List<u32> = [],
   pub readonly runs: List<Run> = [],
-  pub readonly levels: List<Level> = [Level { first: 0, size: 1, first_run: 0, first_crossing: 0 }],
+  pub readonly levels: List<Level> = [first_level],
+  pub readonly search: ProofOnly<Search>,
 }
+  claim @parents.size > 0 and @levels.first() == first_level
 
-pub fn Tree.new() -> Tree { Tree { has_idle_turns: false } }
+const first_level = Level { first: 0, size: 1, first_run: 0, first_crossing: 0 }
+
+// Returns a tree for a wavefront that hasn't advanced yet.
+pub fn Tree.new(wave: Wavefront) -> Tree {
+  claim result.is_bare() and result.search == wave.search
+
+  Tree { has_idle_turns: false, search: wave.search }
+}
 
 // Returns the whole tree of a design, with its idle turns.
 pub fn Tree.of(tables: [TurnTable], start: [u64], limit: ShapeLimit) -> Tree {
   proved require are_reversible(tables, start.size)
-
-  var tree = Tree { has_idle_turns: true, permitting_counts: List.filled(tables.size, 0) }
-  var wave = Wavefront.new(start.size, tables.size)
-  wave.restart(tables, start)
-  while tree.grow(edit wave, tables, limit) {
-    invariant wave.is_ready(tables)
+  claim if succeeds { result.is_whole(tables, start) }
+  claim if succeeds {
+    reach.is_atlas(tables, start, result.search.shapes)
+      and result.search.shapes.size == result.parents.size
   }
 
+  var wave = Wavefront.new(start.size, tables.size)
+  wave.restart(tables, start)
+  var tree = Tree {
+    has_idle_turns: true,
+    permitting_counts: List.filled(tables.size, 0),
+    search: wave.search,
+  }
+
+  proof tree.starts_sound(tables, start)
+  while tree.grow(edit wave, tables, limit) {
+    invariant tree.is_up_to(wave, tables) and tree.has_idle_turns and tree.search.start() == start
+  }
+
+  proof tree.search.whole_is_atlas(tables)
   tree
 }
 
-// Goes back to just the start, and keeps its memory.
-pub fn Tree.restart(edit self) {
+// Goes back to just the start of a wavefront that hasn't advanced yet, and keeps its memory.
+pub fn Tree.restart(edit self, wave: Wavefront) {
+  claim @is_bare() and @search == wave.search
+
   @parents.truncate(1)
   @sources.clear()
   @targets.clear()
   @runs.clear()
   @levels.truncate(1)
+  @search = wave.search
 }
 
 pub fn Tree.shape_count(self) -> Size { @parents.size }
 
 // Advances the wavefront, which has to be at this tree's last level, and adds what it finds.
 pub fn Tree.grow(edit self, edit wave: Wavefront, tables: [TurnTable], limit: ShapeLimit) -> Bool {
-  proved require wave.is_ready(tables)
-  claim wave.search.start() == (old wave.search).start()
+  proved require @is_up_to(wave, tables)
+  claim wave.search.start() == (old wave.search).start() and @has_idle_turns == old @has_idle_turns
   claim if succeeds {
-    wave.is_ready(tables) and (result or wave.search.is_whole(tables))
+    @is_up_to(wave, tables) and wave.distance == old wave.distance + Int(result)
+  }
+
+  claim if succeeds and not result {
+    @search.is_whole(tables) and @has_idle_links(tables, @search.end)
   }
 
   claim if fails { wave.is_over(tables, limit) }
 
   wave.begin_level(tables)
   while wave.follow_run(tables, limit) {
-    invariant wave.is_midway(tables) and wave.search.start() == (old wave.search).start()
+    invariant wave.is_midway(tables) and @search == wave.search and @is_sound(tables)
+    invariant @search.start() == (old wave.search).start() and wave.distance == old wave.distance
+    invariant @has_idle_turns == old @has_idle_turns and @has_idle_links(tables, @search.first)
 
-    @add_run(wave.turn, wave.run_sources(), wave.run_targets())
+    spec before = self
+    proof new_shapes_come_in_order(
+      self,
+      wave.search,
+      tables,
+      wave.turn,
+      wave.run_sources(),
+      wave.run_targets(),
+    )
+    @add_run(wave.turn, wave.run_sources(), wave.run_targets(), wave.search)
+    proof @run_keeps_sound(before, tables, wave.turn, wave.run_sources(), wave.run_targets())
   }
 
-  has_grown = wave.end_level(tables)
-  if @has_idle_turns { @add_idle_turns(wave) }
-  if has_grown {
-    @levels.push(Level {
-      first: wave.shapes.oldest,
-      size: wave.level_size,
-      first_run: @runs.size,
-      first_crossing: @sources.size,
-    })
-  }
+  if @has_idle_turns { @add_idle_turns(tables, wave.permitting) }
+  if not wave.end_level(tables) { return false }
 
-  has_grown
+  spec before = self
+  @levels.push(Level {
+    first: wave.shapes.oldest,
+    size: wave.level_size,
+    first_run: @runs.size,
+    first_crossing: @sources.size,
+  })
+
+  @search = wave.search
+  proof @level_keeps_sound(before, tables)
+  true
 }
 
-fn Tree.add_idle_turns(edit self, wave: Wavefront) {
+fn Tree.add_idle_turns(edit self, tables: [TurnTable], permitting: [List<Permitting>]) {
+  proved require @is_sound(tables) and @has_idle_links(tables, @search.first)
+  proved require wavefront.are_tests_of(permitting, tables, @search)
+  claim @is_sound(tables) and @has_idle_links(tables, @search.end)
+  claim @search == old @search and @has_idle_turns == old @has_idle_turns
+
+  spec level = @search.shapes[@search.first..@search.end]
+  proof unfold wavefront.are_tests_of(permitting, tables, @search)
   var shapes: batch.Numbers = [0; batch.capacity]
-  for turn, batches in wave.permitting {
-    for number, permitting in batches {
-      count = batch.list_choice(permitting.idle, u32(number * batch.capacity), edit shapes)
-      if count > 0 { @add_run(turn, shapes[..count], shapes[..count]) }
-      @permitting_counts[turn] += count + permitting.moving.sum(word => word.count_ones())
+  for turn, batches in permitting {
+    invariant @is_sound(tables)
+      and @search == old @search
+      and @has_idle_turns == old @has_idle_turns
+    invariant @has_idle_links(tables, @search.first)
+    invariant every earlier in 0..turn { @has_idle_links_for(tables, earlier, @search.end) }
+
+    for number, tested in batches {
+      invariant @is_sound(tables)
+        and @search == old @search
+        and @has_idle_turns == old @has_idle_turns
+      invariant @has_idle_links(tables, @search.first)
+      invariant every earlier in 0..turn { @has_idle_links_for(tables, earlier, @search.end) }
+      invariant @has_idle_links_for(
+        tables,
+        turn,
+        min(@search.first + number * batch.capacity, @search.end),
+      )
+
+      prove turn < tables.size and wavefront.is_test_of(batches, tables[turn], level, level.size)
+      count = batch.list_choice(tested.idle, u32(number * batch.capacity), edit shapes)
+      proof idle_shapes_are_listed(@search, tables, turn, batches, number, shapes, count)
+      spec before = self
+      if count > 0 {
+        proof idle_shapes_are_old(self, tables, turn, shapes[..count])
+        @add_run(turn, shapes[..count], shapes[..count], @search)
+        proof @idle_run_keeps_sound(before, tables, turn, shapes[..count])
+      }
+
+      @permitting_counts[turn] += count + tested.moving.sum(word => word.count_ones())
     }
   }
 }
 
 // Adds links from the last level. Each is written both as a parent and as a crossing, and kept as
 // one of them, since a branch would be too hard to predict.
-fn Tree.add_run(edit self, turn: Size, sources: [u32], targets: [u32]) {
+fn Tree.add_run(edit self, turn: Size, sources: [u32], targets: [u32], found: ProofOnly<Search>) {
   require sources.size == targets.size
+  proved require are_in_order(
+    targets,
+    @parents.size - @levels[@levels.size - 1].first,
+    found.shapes.size - @levels[@levels.size - 1].first,
+  )
+  claim @search == found and @has_added(old self, turn, sources, targets)
 
   (level, start) = (@levels.size - 1, Mark { shapes: @parents.size, crossings: @sources.size })
   first_new = u32(start.shapes - @levels[level].first)
@@ -114,16 +198,56 @@ fn Tree.add_run(edit self, turn: Size, sources: [u32], targets: [u32]) {
   edit crossing_targets = @targets[start.crossings..][..sources.size]
   var crossed: Size = 0
   for i, target in targets {
+    invariant crossed <= i
+    invariant every j in 0..i { targets[j] < first_new + i - crossed }
+    invariant every k in 0..i - crossed {
+      any j in 0..i { targets[j] == first_new + k and sources[j] == parents[k] }
+    }
+
+    invariant every k in 0..crossed {
+      any j in 0..i {
+        targets[j] == crossing_targets[k] and sources[j] == crossing_sources[k]
+      }
+    }
+
+    invariant every j in 0..i {
+      if targets[j] >= first_new {
+        parents[targets[j] - first_new] == sources[j]
+      } else {
+        any k in 0..crossed {
+          targets[j] == crossing_targets[k] and sources[j] == crossing_sources[k]
+        }
+      }
+    }
+
+    prove target < first_new or target == first_new + i - crossed by {
+      next_in_order(
+        targets,
+        first_new,
+        found.shapes.size - @levels[level].first,
+        i,
+        first_new + i - crossed,
+      )
+    }
+
     parents[i - crossed] = sources[i]
     (crossing_sources[crossed], crossing_targets[crossed]) = (sources[i], target)
     crossed += Int(target < first_new)
   }
 
+  proof next_in_order(
+    targets,
+    first_new,
+    found.shapes.size - @levels[level].first,
+    targets.size,
+    first_new + targets.size - crossed,
+  )
   end = Mark { shapes: start.shapes + sources.size - crossed, crossings: start.crossings + crossed }
   @parents.truncate(end.shapes)
   @sources.truncate(end.crossings)
   @targets.truncate(end.crossings)
   @runs.push(Run { turn, level, start, end })
+  @search = found
 }
 
 pub fn Tree.runs_from(self, level: Size) -> [Run] {
@@ -218,4 +342,60 @@ pub fn Tree.farthest_from(self, starts: [Size]) -> List<Size> {
   }
 
   farthest
+}
+
+// It has just the start.
+pub spec fn Tree.is_bare(self) -> Bool {
+  @parents.size == 1
+    and @levels.size == 1
+    and @runs.size == 0
+    and @sources.size == 0
+    and @targets.size == 0
+}
+
+// It has all that a wavefront has found.
+pub spec fn Tree.is_up_to(self, wave: Wavefront, tables: [TurnTable]) -> Bool {
+  wave.is_ready(tables)
+    and @search == wave.search
+    and @is_sound(tables)
+    and @has_idle_links(tables, @search.first)
+}
+
+// It has every shape of a design, and every permitted turn or its reverse.
+pub spec fn Tree.is_whole(self, tables: [TurnTable], start: [u64]) -> Bool {
+  @is_sound(tables)
+    and @search.start() == start
+    and @search.is_whole(tables)
+    and @has_idle_turns
+    and @has_idle_links(tables, @search.end)
+}
+
+// It has the shapes, the levels and the links of its search.
+pub spec fn Tree.is_sound(self, tables: [TurnTable]) -> Bool {
+  @search.is_sound(tables)
+    and @parents.size == @search.shapes.size
+    and @levels.size == @search.distance + 1
+    and @levels[@levels.size - 1].first == @search.first
+    and @sources.size == @targets.size
+    and are_levels_of(@levels, @search)
+    and are_laid_out(@runs, @levels, @parents.size, @sources.size)
+    and are_real(@runs, @levels, @parents, @sources, @targets, @search, tables)
+    and every link in @search.links { @has_link(link.from, link.turn, link.to) }
+}
+
+pub spec fn Tree.has_link(self, from: Int, turn: Int, to: Int) -> Bool {
+  is_kept(@runs, @levels, @parents, @sources, @targets, from, turn, to)
+}
+
+// If it keeps idle turns, it has those of the first so many shapes.
+pub spec fn Tree.has_idle_links(self, tables: [TurnTable], shape_count: Int) -> Bool {
+  every turn in 0..tables.size { @has_idle_links_for(tables, turn, shape_count) }
+}
+
+spec fn Tree.has_idle_links_for(self, tables: [TurnTable], turn: Int, shape_count: Int) -> Bool {
+  every shape in 0..shape_count {
+    if @has_idle_turns and @search.is_idle(tables, shape, turn) and turn <= tables[turn].reverse {
+      @has_link(shape, turn, shape)
+    }
+  }
 }

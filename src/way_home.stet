@@ -11,16 +11,21 @@ type Side { tree: Tree, wave: Wavefront }
 
 fn Side.new(tables: [TurnTable], start: [u64]) -> Side {
   proved require are_reversible(tables, start.size)
-  claim result.wave.is_ready(tables)
+  claim result.is_from(tables, start) and result.wave.distance == 0
 
   var wave = Wavefront.new(start.size, tables.size)
   wave.restart(tables, start)
-  Side { tree: Tree.new(), wave }
+  tree = Tree.new(wave)
+  proof tree.starts_sound(tables, start)
+  Side { tree, wave }
 }
 
 fn Side.grow(edit self, tables: [TurnTable]) -> Bool {
-  proved require @wave.is_ready(tables)
-  claim if succeeds { @wave.is_ready(tables) }
+  proved require @tree.is_up_to(@wave, tables)
+  claim if succeeds { @is_from(tables, (old @wave.search).start()) }
+  claim if succeeds {
+    @wave.distance == old @wave.distance + Int(result) and (result or @wave.search.is_whole(tables))
+  }
 
   @tree.grow(edit @wave, tables, most_shapes)
 }
@@ -36,7 +41,7 @@ pub fn find(tables: [TurnTable], home: [u64], bonds: [u64]) -> List<Size>? {
   var near = Side.new(tables, home), far = Side.new(tables, bonds)
   var scratch = Batch.new(home.size)
   loop {
-    invariant near.wave.is_ready(tables) and far.wave.is_ready(tables)
+    invariant near.is_from(tables, home) and far.is_from(tables, bonds)
 
     // Each shape that's in both of the last levels, with its number on the far side and the near.
     var meetings = Map<Size, Size>()
@@ -55,4 +60,8 @@ pub fn find(tables: [TurnTable], home: [u64], bonds: [u64]) -> List<Size>? {
     edit smaller = if near.wave.level_size <= far.wave.level_size { near } else { far }
     if not smaller.grow(tables) { return none }
   }
+}
+
+spec fn Side.is_from(self, tables: [TurnTable], start: [u64]) -> Bool {
+  @tree.is_up_to(@wave, tables) and @wave.search.start() == start
 }
