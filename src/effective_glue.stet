@@ -31,6 +31,8 @@ type Sweep {
 // Returns the seams of the starting shape whose two pieces always stay together. The tree has to
 // have its idle turns.
 pub fn find(puzzle: Puzzle, tables: [TurnTable], tree: Tree, bonds: [u64]) -> Mask {
+  proved require tree.is_whole(tables, bonds)
+
   width = puzzle.width()
   var together = puzzle.mask_of(List.filled_by(puzzle.seams.size, seam => seam))
   var sweep = Sweep { width, before: Batch.new(width), after: Batch.new(width) }

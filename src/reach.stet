@@ -154,6 +154,25 @@ pub proof fn link_leads_back(tables: [TurnTable], from: [u64], turn: Int, to: [u
   turn_table.reverse_undoes_turn(tables, turn, from)
 }
 
+pub proof fn route_has_one_start(
+  tables: [TurnTable],
+  a: [u64],
+  b: [u64],
+  route: [Size],
+  to: [u64],
+) {
+  require are_reversible(tables, a.size), b.size == a.size
+  require leads(tables, a, route, to), leads(tables, b, route, to)
+  claim a == b
+  decreases route.size
+
+  if route.first() is some(turn) {
+    route_has_one_start(tables, tables[turn].after(a), tables[turn].after(b), route[1..], to)
+    link_leads_back(tables, a, turn, tables[turn].after(a))
+    link_leads_back(tables, b, turn, tables[turn].after(b))
+  }
+}
+
 pub proof fn within_no_turns(tables: [TurnTable], from: [u64], to: [u64]) {
   claim is_within(tables, from, to, 0) == (from == to) and not is_within(tables, from, to, -1)
 

@@ -268,6 +268,14 @@ pub proof fn Search.distances_are_right(self, tables: [TurnTable]) {
   unfold @is_sound(tables)
 }
 
+pub proof fn Search.start_is_nearest(self, tables: [TurnTable]) {
+  require @is_sound(tables)
+  claim @distances[0] == 0
+
+  unfold @is_sound(tables)
+  unfold is_within(tables, @start(), @start(), @distances[0] - 1)
+}
+
 pub proof fn Search.links_are_real(self, tables: [TurnTable]) {
   require @is_sound(tables)
   claim every link in @links { @is_real(tables, link) }

@@ -26,6 +26,7 @@ type Summary {
   numbering: read Numbering,
   top: Int,
 }
+  claim @tree.is_whole(@tables, @start)
 
 // `top` is the most shapes to show in each section.
 pub fn of(design: Design, limit: ShapeLimit, top: Int) -> Text {
@@ -53,6 +54,7 @@ pub fn of(design: Design, limit: ShapeLimit, top: Int) -> Text {
 
 fn study(design: Design, tables: [TurnTable], limit: ShapeLimit) -> Findings {
   proved require turn_table.are_reversible(tables, design.bonds.size)
+  claim if succeeds { result.tree.is_whole(tables, design.bonds) }
 
   tree = Tree.of(tables, design.bonds, limit)
   (found, together) = parallel.both_complete(

@@ -261,11 +261,41 @@ pub fn Tree.distance(self, shape: Size) -> Size {
 // Returns the turns of a shortest route from a shape back to the start. Where there's a choice, it
 // takes the turn that was described first.
 pub fn Tree.route_back(self, tables: [TurnTable], from: Size) -> List<Size> {
+  require from < @parents.size
+  proved require @is_sound(tables)
+  claim reach.is_shortest(tables, @search.shapes[from], result, @search.start())
+  claim result.size == @search.distances[from]
+
   var route = List<Size>(), shape = from
   while shape > 0 {
-    run = @runs[@runs.partition_point(run => run.end.shapes <= shape)]
-    route.push(tables[run.turn].reverse)
-    shape = @levels[run.level].first + @parents[shape]
+    invariant shape < @parents.size
+      and route.size + @search.distances[shape] == @search.distances[from]
+    invariant reach.leads(tables, @search.shapes[from], route, @search.shapes[shape])
+
+    number = @runs.partition_point(run => run.end.shapes <= shape)
+    run = @runs[number]
+    (turn, parent) = (tables[run.turn].reverse, @levels[run.level].first + @parents[shape])
+    proof {
+      @parent_is_nearer(tables, number, shape)
+      reach.link_leads_back(tables, @search.shapes[parent], run.turn, @search.shapes[shape])
+      reach.route_goes_on(
+        tables,
+        @search.shapes[from],
+        route,
+        @search.shapes[shape],
+        turn,
+        @search.shapes[parent],
+      )
+    }
+
+    route.push(turn)
+    shape = parent
+  }
+
+  proof {
+    @search.distances_are_right(tables)
+    @search.start_is_nearest(tables)
+    reach.nothing_is_shorter(tables, @search.shapes[from], route, @search.start())
   }
 
   route
@@ -273,23 +303,43 @@ pub fn Tree.route_back(self, tables: [TurnTable], from: Size) -> List<Size> {
 
 // Returns the bonds of a shape, given those of the start.
 pub fn Tree.bonds_of(self, tables: [TurnTable], start: [u64], shape: Size) -> Mask {
+  require shape < @parents.size
+  proved require @is_sound(tables) and @search.start() == start
+  claim result == @search.shapes[shape]
+
   var bonds = start.list()
-  for back in reverse @route_back(tables, shape) {
+  route = @route_back(tables, shape)
+  for at, back in reverse route {
+    invariant bonds.size == start.size and reach.leads(tables, bonds, route[at..], start)
+
+    spec nearer = bonds
     bonds = tables[tables[back].reverse].moved(bonds) else panic("a link's turn is permitted")
+    proof reach.link_leads_back(tables, nearer, tables[back].reverse, bonds)
+    prove route[at..][1..] == route[at + 1..]
   }
 
+  proof reach.route_has_one_start(tables, bonds, @search.shapes[shape], route, start)
   bonds
 }
 
 // Returns a shortest route from the start to any of these shapes of the last level, and the one
 // that it ends at. Where there's a choice, it takes the turn that was described first.
-pub fn Tree.route_out(self, ends: [Size]) -> (List<Size>, Size) {
+pub fn Tree.route_out(self, tables: [TurnTable], ends: [Size]) -> (List<Size>, Size) {
+  proved require @is_sound(tables)
+  claim result.1 < @parents.size and result.0.size == @search.distances[result.1]
+  claim reach.leads(tables, @search.start(), result.0, @search.shapes[result.1])
+
   // For each shape that leads to one of the ends, its first turn that does, and the next shape.
   var steps = Map<Size, (Size, Size)>(), leads_there = List.filled(@shape_count(), false)
   for end in ends { leads_there[end] = true }
   for run in reverse @runs {
+    invariant are_steps_out(steps, @search, tables)
+
+    proof @run_is_real(tables, run)
     level = @levels[run.level]
     @each_link(run, (source, target) => {
+      invariant are_steps_out(steps, @search, tables)
+
       if leads_there[target] and target >= level.first + level.size {
         leads_there[source] = true
         edit step = steps.get_or_insert(source, (run.turn, target))
@@ -299,7 +349,19 @@ pub fn Tree.route_out(self, ends: [Size]) -> (List<Size>, Size) {
   }
 
   var route = List<Size>(), shape: Size = 0
+  proof @search.start_is_nearest(tables)
   while steps.get(shape) is some((turn, next)) {
+    invariant shape < @parents.size and route.size == @search.distances[shape]
+    invariant reach.leads(tables, @search.start(), route, @search.shapes[shape])
+
+    proof reach.route_goes_on(
+      tables,
+      @search.start(),
+      route,
+      @search.shapes[shape],
+      turn,
+      @search.shapes[next],
+    )
     route.push(turn)
     shape = next
   }

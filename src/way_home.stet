@@ -52,7 +52,7 @@ pub fn find(tables: [TurnTable], home: [u64], bonds: [u64]) -> List<Size>? {
     })
 
     if not meetings.is_empty() {
-      (route, end) = far.tree.route_out(meetings.keys())
+      (route, end) = far.tree.route_out(tables, meetings.keys())
       meeting = meetings.get(end) else panic("the route ends at a meeting")
       return route + near.tree.route_back(tables, meeting)
     }

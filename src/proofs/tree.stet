@@ -50,32 +50,44 @@ pub spec fn are_real(
 ) -> Bool {
   opaque
   every run in runs {
-    run.level < levels.size
-      and (every shape in run.start.shapes..run.end.shapes {
-        shape < parents.size
-          and is_step(
-            found,
-            tables,
-            run,
-            levels[run.level],
-            levels[run.level].first + parents[shape],
-            shape,
-          )
-          and shape >= levels[run.level].first + levels[run.level].size
-      })
-      and every i in run.start.crossings..run.end.crossings {
-        i < sources.size
-          and i < targets.size
-          and is_step(
-            found,
-            tables,
-            run,
-            levels[run.level],
-            levels[run.level].first + sources[i],
-            levels[run.level].first + targets[i],
-          )
-      }
+    is_real_run(run, levels, parents, sources, targets, found, tables)
   }
+}
+
+pub spec fn is_real_run(
+  run: Run,
+  levels: [Level],
+  parents: [u32],
+  sources: [u32],
+  targets: [u32],
+  found: Search,
+  tables: [TurnTable],
+) -> Bool {
+  run.level < levels.size
+    and (every shape in run.start.shapes..run.end.shapes {
+      shape < parents.size
+        and is_step(
+          found,
+          tables,
+          run,
+          levels[run.level],
+          levels[run.level].first + parents[shape],
+          shape,
+        )
+        and shape >= levels[run.level].first + levels[run.level].size
+    })
+    and every i in run.start.crossings..run.end.crossings {
+      i < sources.size
+        and i < targets.size
+        and is_step(
+          found,
+          tables,
+          run,
+          levels[run.level],
+          levels[run.level].first + sources[i],
+          levels[run.level].first + targets[i],
+        )
+    }
 }
 
 pub spec fn is_step(
@@ -511,4 +523,36 @@ proof fn Tree.level_keeps_link(self, before: Tree, link: Link) {
     before.runs, before.levels, before.parents, before.sources, before.targets, link.from,
     link.turn, link.to,
   )
+}
+
+pub proof fn Tree.run_is_real(self, tables: [TurnTable], run: Run) {
+  require @is_sound(tables), @runs.has(run)
+  claim is_real_run(run, @levels, @parents, @sources, @targets, @search, tables)
+
+  unfold are_real(@runs, @levels, @parents, @sources, @targets, @search, tables)
+}
+
+// The run that first ends past a shape is the one that found it.
+proof fn Tree.parent_is_nearer(self, tables: [TurnTable], number: Int, shape: Int) {
+  require @is_sound(tables), 0 <= number < @runs.size, 0 < shape < @parents.size
+
+  spec run = @runs[number]
+
+  require shape < run.end.shapes, number == 0 or @runs[number - 1].end.shapes <= shape
+
+  claim run.level < @levels.size
+  spec parent = @levels[run.level].first + @parents[shape]
+  claim @search.is_real(tables, Link { from: parent, turn: run.turn, to: shape })
+  claim @search.distances[parent] + 1 == @search.distances[shape]
+
+  unfold are_laid_out(@runs, @levels, @parents.size, @sources.size)
+  @run_is_real(tables, run)
+}
+
+// Each step is a permitted turn that leads a level further out.
+spec fn are_steps_out(steps: Map<Size, (Size, Size)>, found: Search, tables: [TurnTable]) -> Bool {
+  found.distances.size == found.shapes.size and every shape, step in steps {
+    found.is_real(tables, Link { from: shape, turn: step.0, to: step.1 })
+      and found.distances[step.1] == found.distances[shape] + 1
+  }
 }
