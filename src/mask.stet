@@ -93,6 +93,19 @@ pub fn seams(mask: [u64]) -> List<Size> {
   found
 }
 
+pub fn bond_count(mask: [u64]) -> Size {
+  claim result == count(mask)
+
+  var total: Size = 0
+  for seam in 0..64 * mask.size {
+    invariant total == seams_below(mask, seam).size
+
+    total += Int(has(mask, seam))
+  }
+
+  total
+}
+
 pub inline fn each_seam(mask: [u64], visit: fn(Size)) {
   for index, word in mask {
     var rest = word

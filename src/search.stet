@@ -232,6 +232,31 @@ pub proof fn Search.has_every_shape(self, tables: [TurnTable], shape: [u64], cou
   prove @distances[found] <= count
 }
 
+pub proof fn Search.level_has(self, tables: [TurnTable], shape: [u64]) {
+  require @is_sound(tables),
+    shape.size == @start().size,
+    is_distance(tables, shape, @start(), @distance)
+  claim any n in @first..@end { @shapes[n] == shape }
+
+  @has_every_shape(tables, shape, @distance)
+  @distances_are_right(tables)
+  n = @shapes.find(shape) else 0
+  prove @shapes[n] == shape and n < @end
+  if n < @first {
+    reach.within_more(tables, shape, @start(), @distances[n], @distance - 1)
+  }
+}
+
+pub proof fn Search.nothing_is_further(self, tables: [TurnTable], shape: [u64], count: Int) {
+  require @is_whole(tables), shape.size == @start().size, is_within(tables, shape, @start(), count)
+  claim is_within(tables, shape, @start(), @distance)
+
+  @has_every_shape(tables, shape, count)
+  @distances_are_right(tables)
+  n = @shapes.find(shape) else 0
+  reach.within_more(tables, shape, @start(), @distances[n], @distance)
+}
+
 // Where a turn has been followed, the search has the shape that it leads to.
 proof fn Search.has_neighbor(self, tables: [TurnTable], n: Int, turn: Int) {
   require @is_sound(tables), 0 <= n < @shapes.size, 0 <= turn < tables.size

@@ -211,17 +211,73 @@ pub fn ShapeSet.prefetch_masks(self, positions: [u32]) {
   for position in positions { words.prefetch(Int(position) * @width) }
 }
 
-// Shows each of these masks that's in the set, by its place among them and its number here.
-pub simd fn ShapeSet.find_all(self, masks: Batch, show: fn(Size, Size)) {
+// Finds the position of each of these masks. One that isn't in the set gets a position past the
+// end.
+pub simd fn ShapeSet.locate_all(self, masks: Batch, edit positions: Numbers) {
   require masks.planes.size == @width
+  claim every i in 0..masks.size { @is_position(masks.at(i), positions[i]) }
 
   simd512.enable()
-  var hashes: Numbers = [0; batch.capacity], positions: Numbers = [0; batch.capacity]
-  var pending: Numbers = [0; batch.capacity]
+  var hashes: Numbers = [0; batch.capacity], pending: Numbers = [0; batch.capacity]
   masks.hash(@hash_bits, edit hashes)
   batch.with_width(@width, width => @look_up(width, masks, hashes, edit positions, edit pending))
-  count = batch.list_where(masks.size, i => positions[i] < u32(@size - @oldest), edit pending)
-  for i in pending[..count] { show(i, @oldest + positions[i]) }
+}
+
+// Shows each of these masks that's in the set, by its place among them and its number here.
+pub simd fn ShapeSet.find_all(self, masks: Batch, show: fn(Size, Size)) {
+  simd512.enable()
+  var positions: Numbers = [0; batch.capacity], found: Numbers = [0; batch.capacity]
+  @locate_all(masks, edit positions)
+  count = batch.list_where(masks.size, i => positions[i] < u32(@size - @oldest), edit found)
+  for i in found[..count] { show(i, @oldest + positions[i]) }
+}
+
+// Returns the masks that both sets remember, each as its number here and its number in the other.
+pub fn ShapeSet.shared_with(self, other: ShapeSet) -> Map<Size, Size> {
+  require other.width == @width > 0
+  claim every here, there in result {
+    @oldest <= here < @size
+      and other.oldest <= there < other.size
+      and @all[here] == other.all[there]
+  }
+
+  claim every here in @oldest..@size { result.has(here) or not other.remembers(@all[here]) }
+
+  var shared = Map<Size, Size>()
+  var masks = Batch.new(@width)
+  var positions: Numbers = [0; batch.capacity]
+  var first = @oldest
+  while first < @size {
+    invariant masks.planes.size == @width and @oldest <= first <= @size
+    invariant every here, there in shared {
+      @oldest <= here < @size
+        and other.oldest <= there < other.size
+        and @all[here] == other.all[there]
+    }
+
+    invariant every here in @oldest..first { shared.has(here) or not other.remembers(@all[here]) }
+
+    @load(first - @oldest, edit masks)
+    other.locate_all(masks, edit positions)
+    for i, position in positions[..masks.size] {
+      invariant every here, there in shared {
+        @oldest <= here < @size
+          and other.oldest <= there < other.size
+          and @all[here] == other.all[there]
+      }
+
+      invariant every here in @oldest..first + i {
+        shared.has(here) or not other.remembers(@all[here])
+      }
+
+      prove other.is_position(masks.at(i), position)
+      if other.oldest + position < other.size { shared[first + i] = other.oldest + position }
+    }
+
+    first += masks.size
+  }
+
+  shared
 }
 
 // A mask that isn't there gets a position past the end, as a link to a forgotten one wraps around.

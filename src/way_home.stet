@@ -1,8 +1,9 @@
 // Finds a route home by spreading out from both ends until they meet, which is seldom more than a
 // small part of the atlas.
 import ./atlas { most_shapes }
-import ./batch { Batch }
 import ./mask
+import ./reach { is_within }
+import ./search { Search }
 import ./tree { Tree }
 import ./turn_table { TurnTable, are_reversible }
 import ./wavefront { Wavefront }
@@ -35,30 +36,123 @@ fn Side.grow(edit self, tables: [TurnTable]) -> Bool {
 pub fn find(tables: [TurnTable], home: [u64], bonds: [u64]) -> List<Size>? {
   require bonds.size == home.size
   proved require are_reversible(tables, home.size)
+  claim if succeeds and result is some(route) { reach.is_shortest(tables, bonds, route, home) }
+  claim if succeeds and result is none {
+    every route: List<Size> { not reach.leads(tables, bonds, route, home) }
+  }
 
-  if mask.seams(bonds).size != mask.seams(home).size { return none }
+  prove every route: List<Size> {
+    if reach.leads(tables, bonds, route, home) { mask.count(bonds) == mask.count(home) }
+  } by {
+    reach.route_keeps_bond_count(tables, bonds, route)
+  }
+
+  if mask.bond_count(bonds) != mask.bond_count(home) { return none }
 
   var near = Side.new(tables, home), far = Side.new(tables, bonds)
-  var scratch = Batch.new(home.size)
+  proof reach.within_no_turns(tables, bonds, home)
   loop {
     invariant near.is_from(tables, home) and far.is_from(tables, bonds)
+    invariant not is_within(tables, bonds, home, far.wave.distance + near.wave.distance - 1)
 
     // Each shape that's in both of the last levels, with its number on the far side and the near.
-    var meetings = Map<Size, Size>()
-    scratch.load_each(far.wave.shapes.masks(), (first, shapes) => {
-      near.wave.shapes.find_all(shapes, (i, number) => {
-        meetings[far.wave.shapes.oldest + first + i] = number
-      })
-    })
-
+    meetings = far.wave.shapes.shared_with(near.wave.shapes)
     if not meetings.is_empty() {
-      (route, end) = far.tree.route_out(tables, meetings.keys())
+      (way_out, end) = far.tree.route_out(tables, meetings.keys())
       meeting = meetings.get(end) else panic("the route ends at a meeting")
-      return route + near.tree.route_back(tables, meeting)
+      way_back = near.tree.route_back(tables, meeting)
+      proof {
+        far.tree.search.distances_are_right(tables)
+        near.tree.search.distances_are_right(tables)
+        reach.routes_join(tables, bonds, way_out, far.tree.search.shapes[end], way_back, home)
+        reach.nothing_is_shorter(tables, bonds, way_out + way_back, home)
+      }
+
+      return way_out + way_back
     }
 
-    edit smaller = if near.wave.level_size <= far.wave.level_size { near } else { far }
-    if not smaller.grow(tables) { return none }
+    proof shortest_route_meets(tables, far.wave.search, near.wave.search)
+    has_grown = if near.wave.level_size <= far.wave.level_size {
+      near.grow(tables)
+    } else {
+      far.grow(tables)
+    }
+
+    proof if not has_grown {
+      whole_side_rules_out_routes(tables, far.wave.search, near.wave.search)
+    }
+
+    if not has_grown { return none }
+  }
+}
+
+// If no route is shorter than the two levels' distances together, one of that length goes through
+// both levels.
+proof fn shortest_route_meets(tables: [TurnTable], far: Search, near: Search) {
+  require far.is_sound(tables), near.is_sound(tables), far.start().size == near.start().size
+
+  spec length = far.distance + near.distance
+
+  require not is_within(tables, far.start(), near.start(), length - 1)
+
+  claim if is_within(tables, far.start(), near.start(), length) {
+    any here in far.first..far.end {
+      any there in near.first..near.end { far.shapes[here] == near.shapes[there] }
+    }
+  }
+
+  if is_within(tables, far.start(), near.start(), length) {
+    middle = reach.midway(tables, far.start(), near.start(), far.distance, near.distance)
+    reach.midway_divides(tables, far.start(), near.start(), far.distance, near.distance)
+    reach.within_both_ways(tables, far.start(), middle, far.distance)
+    if is_within(tables, middle, far.start(), far.distance - 1) {
+      reach.within_both_ways(tables, middle, far.start(), far.distance - 1)
+      reach.within_by_way_of(
+        tables,
+        far.start(),
+        middle,
+        near.start(),
+        far.distance - 1,
+        near.distance,
+      )
+    }
+
+    if is_within(tables, middle, near.start(), near.distance - 1) {
+      reach.within_by_way_of(
+        tables,
+        far.start(),
+        middle,
+        near.start(),
+        far.distance,
+        near.distance - 1,
+      )
+    }
+
+    far.level_has(tables, middle)
+    near.level_has(tables, middle)
+  }
+}
+
+// Once either side has all of its shapes, the other's start would have been met by now.
+proof fn whole_side_rules_out_routes(tables: [TurnTable], far: Search, near: Search) {
+  require far.is_sound(tables), near.is_sound(tables), far.start().size == near.start().size
+  require far.is_whole(tables) or near.is_whole(tables)
+
+  spec length = far.distance + near.distance
+
+  require not is_within(tables, far.start(), near.start(), length)
+
+  claim every route: List<Size> { not reach.leads(tables, far.start(), route, near.start()) } by {
+    reach.route_is_within(tables, far.start(), route, near.start(), route.size)
+    if near.is_whole(tables) {
+      near.nothing_is_further(tables, far.start(), route.size)
+      reach.within_more(tables, far.start(), near.start(), near.distance, length)
+    } else {
+      reach.within_both_ways(tables, far.start(), near.start(), route.size)
+      far.nothing_is_further(tables, near.start(), route.size)
+      reach.within_both_ways(tables, near.start(), far.start(), far.distance)
+      reach.within_more(tables, far.start(), near.start(), far.distance, length)
+    }
   }
 }
 
