@@ -80,11 +80,13 @@ pub fn Batch.gather(edit self, masks: [u64], chosen: [u32]) {
   require chosen.size <= capacity
   claim @planes.size == old @planes.size and @size == chosen.size
   claim every i, number in chosen { @at(i) == mask.nth(masks, @planes.size, number) }
+  claim every number in chosen { (number + 1) * @planes.size <= masks.size }
 
   @size = chosen.size
   with_width(@planes.size, width => {
     edit planes = @planes[..width]
     for i, number in chosen {
+      invariant every j in 0..i { (chosen[j] + 1) * width <= masks.size }
       invariant every j in 0..i {
         every w in 0..width { planes[w][j] == masks.get(chosen[j] * width + w) }
       }

@@ -32,6 +32,14 @@ pub spec fn nth(masks: [u64], width: Int, number: Int) -> [u64] {
   range_list(0, max(width, 0)).map(w => masks.get(number * width + w) else 0)
 }
 
+// Whether the shapes from `first` on lie end to end in a list, which has nothing else.
+pub spec fn are_end_to_end(masks: [u64], width: Int, shapes: [List<u64>], first: Int) -> Bool {
+  opaque
+  0 <= first <= shapes.size
+    and masks.size == (shapes.size - first) * width
+    and every n in first..shapes.size { nth(masks, width, n - first) == shapes[n] }
+}
+
 // The number of seams in a mask.
 pub spec fn count(mask: [u64]) -> Int { seams_below(mask, 64 * mask.size).size }
 

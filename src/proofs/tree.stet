@@ -556,3 +556,65 @@ spec fn are_steps_out(steps: Map<Size, (Size, Size)>, found: Search, tables: [Tu
       and found.distances[step.1] == found.distances[shape] + 1
   }
 }
+
+pub spec fn Tree.first_run_of(self, level: Int) -> Int {
+  if 0 <= level < @levels.size { @levels[level].first_run } else { @runs.size }
+}
+
+pub spec fn Tree.first_shape_of(self, level: Int) -> Int {
+  if 0 <= level < @levels.size { @levels[level].first } else { @search.end }
+}
+
+pub spec fn Tree.first_shape_from(self, run: Int) -> Int { shapes_before(@runs, run) }
+
+pub proof fn Tree.level_is_laid_out(self, tables: [TurnTable], number: Int) {
+  require @is_sound(tables), 0 <= number < @levels.size
+  claim @first_shape_of(number + 1) == @levels[number].first + @levels[number].size
+  claim @first_run_of(number + 1) <= @runs.size
+  claim every r in @first_run_of(number)..@first_run_of(number + 1) {
+    @runs[r].level == number and @runs[r].start.shapes == @first_shape_from(r)
+  }
+
+  unfold are_levels_of(@levels, @search)
+  unfold are_laid_out(@runs, @levels, @parents.size, @sources.size)
+}
+
+pub proof fn Tree.link_is_in_a_run(self, from: Int, turn: Int, to: Int) {
+  require @has_link(from, turn, to)
+  claim any run in @runs {
+    run.turn == turn
+      and run.level < @levels.size
+      and is_in_run(run, @levels[run.level].first, @parents, @sources, @targets, from, to)
+  }
+
+  unfold is_kept(@runs, @levels, @parents, @sources, @targets, from, turn, to)
+}
+
+// The shape that a permitted turn leads to. A whole tree has that link, in one direction at least.
+pub spec fn Tree.neighbor(self, tables: [TurnTable], shape: Int, turn: Int) -> Int {
+  opaque
+
+  require @is_whole(tables, @search.start()),
+    0 <= shape < @search.shapes.size,
+    0 <= turn < tables.size
+  require tables[turn].allows(@search.shapes[shape])
+  claim @search.is_real(tables, Link { from: shape, turn, to: result })
+  claim @has_link(shape, turn, result) or @has_link(result, tables[turn].reverse, shape)
+
+  back = tables[turn].reverse
+  if tables[turn].ignores(@search.shapes[shape]) {
+    proof turn_table.idle_turn_changes_nothing(tables, turn, @search.shapes[shape])
+    proof turn_table.reverse_tests_alike(tables, turn, @search.shapes[shape])
+    prove @search.is_idle(tables, shape, min(turn, back))
+    return shape
+  }
+
+  proof @search.links_are_real(tables)
+  prove @search.has_followed(tables, shape, turn)
+  if @search.links.first_where(link => link.to == shape and link.turn == back) is some(link) {
+    proof reach.link_leads_back(tables, @search.shapes[link.from], back, @search.shapes[shape])
+    return link.from
+  }
+
+  @search.links.first_where(link => link.from == shape and link.turn == turn)?.to else shape
+}
