@@ -5,8 +5,9 @@ import ./description { Design }
 import ./graph { Graph }
 import ./numbering
 import ./puzzle { Puzzle }
+import ./reach
 import ./shape_set { ShapeSet }
-import ./turn_table { TurnTable }
+import ./turn_table { TurnTable, are_reversible }
 
 // A shape's number has to fit in a u32, even in the batch that goes over the limit.
 pub const most_shapes = (1 << 32) - 2 * batch.capacity
@@ -32,6 +33,11 @@ pub fn Atlas.of(design: Design, limit: ShapeLimit) -> Atlas {
 
 // Replaces the atlas with that of the design that starts with these bonds.
 pub fn Atlas.explore(edit self, tables: [TurnTable], start: [u64], limit: ShapeLimit) {
+  proved require are_reversible(tables, start.size)
+  claim if succeeds {
+    reach.is_atlas(tables, start, @shapes.all) and @shapes.oldest == 0
+  }
+
   @shapes.restart(start)
   @graph.clear()
   @graph.grow_to(1)

@@ -3,12 +3,15 @@
 // Shapes are numbered as they're found. They're taken a batch at a time, and each turn is made on
 // the whole batch. Only one of each turn and its reverse is tried, as repeating a turn always comes
 // back around. Changing any of that, or the size of a batch, would change the numbers.
+part proofs/numbering
+
 import parallel
 import ./atlas { ShapeLimit, TooManyShapes }
 import ./batch { Batch, Numbers }
 import ./mask { Mask }
+import ./reach
 import ./shape_set { ShapeSet }
-import ./turn_table { TurnTable }
+import ./turn_table { TurnTable, are_reversible }
 
 // Goes through the shapes in order, from the one that's in `shapes`. It shows each batch, and then
 // the links from it, as a turn with the positions of its sources and targets.
@@ -23,6 +26,11 @@ pub fn explore(
   show_batch: fn(Batch),
   show_links: fn(Size, [u32], [u32]),
 ) {
+  proved require shapes.size == 1 and shapes.oldest == 0 and suits(tables, shapes.width, period)
+  claim shapes.width == old shapes.width and shapes.all.first() == (old shapes.all).first()
+  claim if succeeds { reach.is_atlas(tables, shapes.all[0], shapes.all) }
+  claim if succeeds and period is none { shapes.oldest == 0 }
+
   turns = List<Size>.filled_by(tables.size, turn => turn).filter(n => n <= tables[n].reverse)
   var current = Batch.new(shapes.width)
   var before = copy current
@@ -32,33 +40,167 @@ pub fn explore(
 
   // Where each generation starts. Links from one lead no further than the end of the next.
   var generations: List<Size> = [0, 1], done: Size = 0
+  spec (width, start) = (shapes.width, shapes.all[0])
+  prove every turn in turns { turn < tables.size and turn <= tables[turn].reverse }
+  prove every turn, table in tables {
+    table.reverse < turn or any i in 0..turns.size { turns[i] == turn }
+  }
+
+  proof first_shape_is_found(tables, shapes.all)
   while done < shapes.size {
+    invariant shapes.width == width
+      and shapes.all.first() == start
+      and are_found(tables, shapes.all)
+    invariant current.planes.size == width
+      and before.planes.size == width
+      and after.size == turns.size
+      and sources.size == turns.size
+    invariant every moved in after { moved.planes.size == width }
+    invariant are_generations(tables, shapes.all, generations, done)
+      and may_forget(generations, period, shapes.oldest)
+
     if done >= generations[generations.size - 1] {
+      proof next_generation(tables, shapes.all, generations, done, period, shapes.oldest)
       generations.push(shapes.size)
       if period is some(repeats) and generations.size > repeats {
         shapes.forget_before(generations[generations.size - 1 - repeats])
       }
     }
 
+    prove are_generations(tables, shapes.all, generations, done)
+      and may_forget(generations, period, shapes.oldest)
+    proof forgotten_shapes_stay_behind(tables, shapes.all, generations, done, period, shapes.oldest)
     first = done - shapes.oldest
-    current.load(shapes.masks()[first * shapes.width..].first_items(batch.capacity * shapes.width))
+    shapes.load(first, edit current)
     show_batch(current)
+    spec (known, oldest) = (shapes.all, shapes.oldest)
+    spec end = done + current.size
     for i, turn in turns {
-      count = batch.list_choice(tables[turn].test_all(current).moving, u32(first), edit sources[i])
-      before.gather(shapes.masks(), sources[i][..count])
-      tables[turn].move_all(before, edit after[i])
+      invariant before.planes.size == width
+        and after.size == turns.size
+        and sources.size == turns.size
+      invariant every moved in after { moved.planes.size == width }
+      invariant every j in 0..i {
+        are_turned(tables, turns[j], known, oldest, done, end, sources[j], after[j])
+      }
+
+      make_turn(tables, turn, shapes, first, current, edit before, edit sources[i], edit after[i])
     }
 
     shapes.prefetch_all(after, edit hashes)
     for i, moved in after {
+      invariant shapes.width == width
+        and shapes.oldest == oldest
+        and known.is_prefix_of(shapes.all)
+        and are_found(tables, shapes.all)
+      invariant every j in 0..i {
+        leads_below(tables, turns[j], shapes.all, done, end, shapes.size)
+      }
+
+      spec earlier = shapes
+      proof if moved.size == 0 {
+        nothing_turned(tables, turns[i], known, shapes.all, oldest, done, end, sources[i], moved)
+      }
+
       if moved.size == 0 { continue }
       shapes.add_all(moved, edit targets)
+      proof turned_shapes_are_found(
+        tables,
+        turns[i],
+        known,
+        earlier,
+        shapes,
+        done,
+        end,
+        sources[i],
+        moved,
+        targets,
+      )
+      prove every j in 0..i {
+        leads_below(tables, turns[j], shapes.all, done, end, shapes.size)
+      } by {
+        still_leads_below(
+          tables,
+          turns[j],
+          earlier.all,
+          shapes.all,
+          done,
+          end,
+          earlier.size,
+          shapes.size,
+        )
+      }
+
       if shapes.size > limit { fail TooManyShapes { limit } }
       show_links(turns[i], sources[i][..moved.size], targets[..moved.size])
     }
 
+    proof batch_is_done(tables, known, shapes.all, generations, done, end)
     done += current.size
   }
+
+  proof closed_shapes_are_atlas(tables, shapes.all, generations, done)
+}
+
+// Makes a turn at those of a batch's shapes that it moves, and lists their positions. The batch has
+// the shapes from position `first` on.
+inline fn make_turn(
+  tables: [TurnTable],
+  turn: Size,
+  shapes: ShapeSet,
+  first: Size,
+  current: Batch,
+  edit before: Batch,
+  edit sources: Numbers,
+  edit after: Batch,
+) {
+  spec from = shapes.oldest + first
+  proved require are_reversible(tables, shapes.width) and from + current.size <= shapes.size
+  proved require before.planes.size == shapes.width and after.planes.size == shapes.width
+  proved require every i in 0..current.size { current.at(i) == shapes.all[from + i] }
+  claim before.planes.size == shapes.width and after.planes.size == shapes.width
+  claim are_turned(
+    tables,
+    turn,
+    shapes.all,
+    shapes.oldest,
+    from,
+    from + current.size,
+    sources,
+    after,
+  )
+
+  tested = tables[turn].test_all(current)
+  count = batch.list_choice(tested.moving, u32(first), edit sources)
+  before.gather(shapes.masks(), sources[..count])
+  tables[turn].move_all(before, edit after)
+  prove every n in from..from + current.size {
+    mask.holds(tested.moving, n - from) == moves(tables, turn, shapes.all[n])
+  } by {
+    prove current.at(n - from) == shapes.all[n]
+  }
+
+  prove every i in 0..count {
+    from <= shapes.oldest + sources[i] < from + current.size
+      and before.at(i) == shapes.all[shapes.oldest + sources[i]]
+  }
+
+  proof unfold are_turned(
+    tables,
+    turn,
+    shapes.all,
+    shapes.oldest,
+    from,
+    from + current.size,
+    sources,
+    after,
+  )
+}
+
+// The turns can be undone, and if there's a period, it's long enough.
+pub spec fn suits(tables: [TurnTable], width: Int, period: Size?) -> Bool {
+  are_reversible(tables, width)
+    and if period is some(repeats) { reach.is_period(tables, width, repeats) } else { true }
 }
 
 // A design's shapes in order, each cut down to a hash.
@@ -71,6 +213,9 @@ pub fn Numbering.new(
   period: Size?,
   hash_bits: batch.HashBits = 32,
 ) -> Numbering {
+  proved require suits(tables, start.size, period)
+  claim if succeeds { result.is_for(tables) }
+
   var shapes = ShapeSet.of(start), hashes = List<u32>(), scratch: Numbers = [0; batch.capacity]
   explore(
     edit shapes,
@@ -87,9 +232,15 @@ pub fn Numbering.new(
   Numbering { start, period, hash_bits, hashes }
 }
 
+pub spec fn Numbering.is_for(self, tables: [TurnTable]) -> Bool {
+  suits(tables, @start.size, @period)
+}
+
 // Returns the numbers of some of the design's shapes. A shape's hash gives its number if no other
 // shape has that hash. If one does, the numbering has to be done again.
 pub fn Numbering.numbers_of(self, tables: [TurnTable], wanted: [Mask]) -> List<Size> {
+  proved require @is_for(tables)
+
   hashes = wanted.map(bonds => batch.hash_of(bonds, @hash_bits))
   var numbers = Map<u32, Size>()
   for number in @numbers_with(Set.of(hashes)) {
@@ -117,6 +268,8 @@ fn Numbering.numbers_with(self, hashes: Set<u32>) -> List<Size> {
 }
 
 fn Numbering.numbers_by_exploring(self, tables: [TurnTable], wanted: [Mask]) -> List<Size> {
+  proved require @is_for(tables)
+
   var sought = ShapeSet.new(@start.size)
   places = wanted.map(bonds => sought.add(bonds))
   var shapes = ShapeSet.of(@start), numbers = List<Size>.filled(sought.size, 0), done: Size = 0

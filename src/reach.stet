@@ -74,6 +74,26 @@ pub spec fn are_different(shapes: [List<u64>]) -> Bool {
   }
 }
 
+// The bonds after one turn has been made so many times.
+pub spec fn repeated(table: TurnTable, bonds: [u64], count: Int) -> [u64] {
+  if count <= 0 { bonds } else { table.after(repeated(table, bonds, count - 1)) }
+}
+
+// No turn that comes before its reverse needs more than so many repeats to bring the bonds back.
+pub spec fn is_period(tables: [TurnTable], width: Int, period: Int) -> Bool {
+  opaque
+  period >= 1 and every turn, table in tables {
+    table.reverse < turn or any count in 1..period + 1 { comes_around(table, width, count) }
+  }
+}
+
+pub spec fn comes_around(table: TurnTable, width: Int, count: Int) -> Bool {
+  opaque
+  every bonds: List<u64> {
+    if bonds.size == width and table.allows(bonds) { repeated(table, bonds, count) == bonds }
+  }
+}
+
 // However many permitted turns are made, the number of bonds never changes.
 pub proof fn route_keeps_bond_count(tables: [TurnTable], from: [u64], route: [Size]) {
   require are_reversible(tables, from.size), is_permitted(tables, from, route)
@@ -186,6 +206,21 @@ pub proof fn within_is_reach(tables: [TurnTable], from: [u64], to: [u64], count:
 
   unfold can_reach(tables, from, to)
   prove is_within(tables, from, to, Turns { count }.count)
+}
+
+pub proof fn reach_goes_on(tables: [TurnTable], from: [u64], middle: [u64], turn: Int, to: [u64]) {
+  require is_link(tables, middle, turn, to)
+  claim if can_reach(tables, from, middle) { can_reach(tables, from, to) }
+
+  unfold can_reach(tables, from, middle)
+  within_no_turns(tables, to, to)
+  within_one_more(tables, middle, turn, to, to, 0)
+  prove every turns: Turns {
+    if is_within(tables, from, middle, turns.count) { can_reach(tables, from, to) }
+  } by {
+    within_by_way_of(tables, from, middle, to, turns.count, 1)
+    within_is_reach(tables, from, to, turns.count + 1)
+  }
 }
 
 pub proof fn within_more(tables: [TurnTable], from: [u64], to: [u64], count: Int, more: Int) {
@@ -303,5 +338,46 @@ pub proof fn midway_divides(tables: [TurnTable], from: [u64], to: [u64], first: 
     turn = first_turn(tables, from, to, first + second)
     midway_divides(tables, tables[turn].after(from), to, first - 1, second)
     within_one_more(tables, from, turn, tables[turn].after(from), middle, first - 1)
+  }
+}
+
+proof fn bond_follows_repeats(tables: [TurnTable], turn: Int, bonds: [u64], seam: Int, count: Int) {
+  require are_reversible(tables, bonds.size), 0 <= turn < tables.size, tables[turn].allows(bonds)
+  require 0 <= seam < 64 * bonds.size, count >= 0
+
+  spec last = repeated(tables[turn], bonds, count)
+  spec there = tables[turn].target_after(seam, count)
+  claim last.size == bonds.size and tables[turn].allows(last) and 0 <= there < 64 * bonds.size
+  claim mask.holds(last, there) == mask.holds(bonds, seam)
+
+  decreases count
+
+  if count > 0 {
+    previous = repeated(tables[turn], bonds, count - 1)
+    bond_follows_repeats(tables, turn, bonds, seam, count - 1)
+    turn_table.seam_follows_turn(tables, turn, previous, seam, count - 1)
+    link_leads_back(tables, previous, turn, last)
+    turn_table.reverse_tests_alike(tables, turn, last)
+  }
+}
+
+pub proof fn seams_bring_bonds_around(tables: [TurnTable], turn: Int, width: Int, count: Int) {
+  require are_reversible(tables, width), 0 <= turn < tables.size, count >= 0
+  require every seam in 0..64 * width { tables[turn].target_after(seam, count) == seam }
+  claim comes_around(tables[turn], width, count)
+
+  unfold comes_around(tables[turn], width, count)
+  prove every bonds: List<u64> {
+    if bonds.size == width and tables[turn].allows(bonds) {
+      repeated(tables[turn], bonds, count) == bonds
+    }
+  } by {
+    last = repeated(tables[turn], bonds, count)
+    bond_follows_repeats(tables, turn, bonds, 0, count)
+    prove every seam in 0..64 * width { mask.holds(last, seam) == mask.holds(bonds, seam) } by {
+      bond_follows_repeats(tables, turn, bonds, seam, count)
+    }
+
+    mask.same_seams_are_equal(last, bonds)
   }
 }

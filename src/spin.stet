@@ -1,6 +1,8 @@
 // A turn and its repeats as permutations of seams, for code that keeps each seam apart.
 import ./mask { Mask }
 import ./puzzle { Puzzle, Turn }
+import ./reach
+import ./turn_table { TurnTable }
 
 const most_repeats = 5
 
@@ -18,12 +20,14 @@ pub type Spin {
 
 // Returns a spin for one of each turn and its reverse, if it moves any seam.
 pub fn spins_for(puzzle: Puzzle) -> List<Spin> {
+  claim cover(result, puzzle, puzzle.turns.size)
   claim every spin in result {
     any turn in puzzle.turns { spin.is_for(puzzle, turn) }
   }
 
   var spins = List<Spin>()
   for number, turn in puzzle.turns {
+    invariant cover(spins, puzzle, number)
     invariant every spin in spins {
       any made in puzzle.turns { spin.is_for(puzzle, made) }
     }
@@ -104,12 +108,21 @@ pub fn Spin.is_apart_from(self, other: Spin) -> Bool {
 
 // The most repeats that any turn needs to put every seam back, or none if that's more than a few.
 pub fn longest_period(spins: [Spin]) -> Size? {
+  claim if result is some(period) {
+    period >= 1 and every spin in spins { spin.comes_around and spin.repeats.size < period }
+  }
+
   if not spins.all(spin => spin.comes_around) { return none }
   (spins.map(spin => spin.repeats.size).max() else 0) + 1
 }
 
 // It cuts just the seams whose pieces the turn separates, and moves the others as their pieces go.
 pub spec fn Spin.is_for(self, puzzle: Puzzle, turn: Turn) -> Bool {
+  if puzzle.seams.size > 1 << 32 { return false }
+  if @comes_around and not carries_each(puzzle, turn, @repeats.last() else @moved, @moved) {
+    return false
+  }
+
   every seam: u32 {
     @cut.has(seam) == puzzle.separates(turn, seam)
       and @moved.has(seam)
@@ -122,6 +135,18 @@ pub spec fn Spin.is_for(self, puzzle: Puzzle, turn: Turn) -> Bool {
     }
 }
 
+// Of the first few turns, each that comes before its reverse has a spin, or moves no seam.
+pub spec fn cover(spins: [Spin], puzzle: Puzzle, turn_count: Int) -> Bool {
+  every number, turn in puzzle.turns {
+    number >= turn_count
+      or turn.reverse < number
+      or (any spin in spins { spin.is_for(puzzle, turn) })
+      or every seam in 0..puzzle.seams.size {
+        puzzle.separates(turn, seam) or puzzle.carries(turn, seam, seam)
+      }
+  }
+}
+
 spec fn carries_each(puzzle: Puzzle, turn: Turn, from: [u32], to: [u32]) -> Bool {
   from.size == to.size and every i, seam in from { puzzle.carries(turn, seam, to[i]) }
 }
@@ -129,5 +154,53 @@ spec fn carries_each(puzzle: Puzzle, turn: Turn, from: [u32], to: [u32]) -> Bool
 spec fn are_different(seams: [u32]) -> Bool {
   every j in 0..seams.size {
     every i in 0..j { seams[i] != seams[j] }
+  }
+}
+
+pub proof fn longest_is_period(puzzle: Puzzle, tables: [TurnTable], spins: [Spin], period: Int) {
+  require tables.size == puzzle.turns.size, turn_table.are_reversible(tables, puzzle.width())
+  require every number, table in tables { table.is_for(puzzle, puzzle.turns[number]) }
+  require cover(spins, puzzle, puzzle.turns.size), period >= 1
+  require every spin in spins { spin.comes_around and spin.repeats.size < period }
+  claim reach.is_period(tables, puzzle.width(), period)
+
+  unfold reach.is_period(tables, puzzle.width(), period)
+  prove every number, table in tables {
+    table.reverse < number
+      or any count in 1..period + 1 { reach.comes_around(table, puzzle.width(), count) }
+  } by {
+    turn = puzzle.turns[number]
+    if spins.first_where(spin => spin.is_for(puzzle, turn)) is some(spin) {
+      prove every seam in 0..64 * puzzle.width() {
+        table.target_after(seam, spin.repeats.size + 1) == seam
+      } by {
+        seam_comes_around(puzzle, turn, table, spin, seam)
+      }
+
+      reach.seams_bring_bonds_around(tables, number, puzzle.width(), spin.repeats.size + 1)
+    } else {
+      prove every seam in 0..64 * puzzle.width() { table.target_after(seam, 1) == seam } by {
+        turn_table.still_seam_stays(table, puzzle, turn, seam, 1)
+      }
+
+      reach.seams_bring_bonds_around(tables, number, puzzle.width(), 1)
+    }
+  }
+}
+
+proof fn seam_comes_around(puzzle: Puzzle, turn: Turn, table: TurnTable, spin: Spin, seam: Int) {
+  require table.is_for(puzzle, turn),
+    spin.is_for(puzzle, turn),
+    spin.comes_around,
+    0 <= seam < 64 * puzzle.width()
+  claim table.target_after(seam, spin.repeats.size + 1) == seam
+
+  if spin.moved.find_where(moved => moved == seam) is some(i) {
+    prove every r in 0..spin.repeats.size + 1 {
+      table.target_after(seam, r) == if r == 0 { seam } else { Int(spin.repeats[r - 1][i]) }
+    }
+  } else {
+    if seam < puzzle.seams.size { prove not spin.moved.has(u32(seam)) }
+    turn_table.still_seam_stays(table, puzzle, turn, seam, spin.repeats.size + 1)
   }
 }

@@ -26,7 +26,7 @@ type Summary {
   numbering: read Numbering,
   top: Int,
 }
-  claim @tree.is_whole(@tables, @start)
+  claim @tree.is_whole(@tables, @start) and @numbering.is_for(@tables)
 
 // `top` is the most shapes to show in each section.
 pub fn of(design: Design, limit: ShapeLimit, top: Int) -> Text {
@@ -36,7 +36,9 @@ pub fn of(design: Design, limit: ShapeLimit, top: Int) -> Text {
     "Start: {notation.glue_text(puzzle, start)}\n{bonds} on {puzzle.seams.size.with_noun("seam")}"
   if atlas.is_dead(tables, start) { return "{heading}\n\nDead design: no turn is possible.\n" }
 
-  period = spin.longest_period(spin.spins_for(puzzle))
+  spins = spin.spins_for(puzzle)
+  period = spin.longest_period(spins)
+  proof if period is some(repeats) { spin.longest_is_period(puzzle, tables, spins, repeats) }
   (findings, numbering) = parallel.both_complete(
     () => study(design, tables, limit),
     () => Numbering.new(tables, start, limit, period),

@@ -411,3 +411,46 @@ pub proof fn idle_turn_changes_nothing(tables: [TurnTable], turn: Int, bonds: [u
   bonds_go_to_targets(tables[turn], bonds)
   mask.same_seams_are_equal(tables[turn].after(bonds), bonds)
 }
+
+// Where a seam is after so many repeats of the turn. One that's cut is left where it is.
+pub spec fn TurnTable.target_after(self, seam: Int, count: Int) -> Int {
+  if count <= 0 { return seam }
+  last = @target_after(seam, count - 1)
+  if @targets.get(last) is some(target) and target >= 0 { target } else { last }
+}
+
+pub proof fn still_seam_stays(table: TurnTable, puzzle: Puzzle, turn: Turn, seam: Int, count: Int) {
+  require table.is_for(puzzle, turn), 0 <= seam < 64 * puzzle.width()
+  require seam >= puzzle.seams.size
+    or puzzle.separates(turn, seam)
+    or puzzle.carries(turn, seam, seam)
+  claim table.target_after(seam, count) == seam
+}
+
+// A permitted turn takes what's at each seam to that seam's target.
+pub proof fn seam_follows_turn(
+  tables: [TurnTable],
+  turn: Int,
+  bonds: [u64],
+  seam: Int,
+  count: Int,
+) {
+  require are_reversible(tables, bonds.size),
+    0 <= turn < tables.size,
+    tables[turn].allows(bonds),
+    count >= 0
+
+  spec here = tables[turn].target_after(seam, count)
+  spec there = tables[turn].target_after(seam, count + 1)
+
+  require 0 <= here < 64 * bonds.size
+
+  claim 0 <= there < 64 * bonds.size
+    and mask.holds(tables[turn].after(bonds), there) == mask.holds(bonds, here)
+
+  unfold are_reversible(tables, bonds.size)
+  unfold tables[turn].allows(bonds)
+  bonds_go_to_targets(tables[turn], bonds)
+  prove tables[tables[turn].reverse].undoes(tables[turn])
+    and tables[turn].undoes(tables[tables[turn].reverse])
+}
