@@ -15,7 +15,7 @@ pub type ShapeLimit = Int where 1 <= it <= most_shapes
 
 pub data TooManyShapes { limit: Int }
 
-// An atlas can be used for one design after another, and keeps its memory.
+// An atlas can be used for one design after another.
 pub type Atlas { pub readonly shapes: ShapeSet, pub readonly graph: Graph }
 
 pub fn Atlas.new(puzzle: Puzzle) -> Atlas {
@@ -38,26 +38,19 @@ pub fn Atlas.explore(edit self, tables: [TurnTable], start: [u64], limit: ShapeL
     reach.is_atlas(tables, start, @shapes.all) and @shapes.oldest == 0
   }
 
+  claim if succeeds {
+    @graph.is_map_of(tables, @shapes.all) and @graph.is_reversible()
+  }
+
   @shapes.restart(start)
-  @graph.clear()
-  @graph.grow_to(1)
-  edit links = @graph
-  numbering.explore(
-    edit @shapes,
-    tables,
-    limit,
-    none,
-    _ => {},
-    (turn, sources, targets) => {
-      for i, target in targets {
-        if target == links.shape_count { links.grow_to(target + 1) }
-        links.link(sources[i], turn, target, tables[turn].reverse)
-      }
-    },
-  )
+  var links: Graph? = Graph.of_home(tables.size)
+  numbering.explore(edit @shapes, tables, limit, none, edit links, _ => {})
+  @graph = links else panic("the graph is handed back")
 }
 
 // A design is dead if no turn is possible.
 pub fn is_dead(tables: [TurnTable], bonds: [u64]) -> Bool {
+  claim result == every table in tables { not table.allows(bonds) }
+
   not tables.any(table => table.permits(bonds))
 }

@@ -8,13 +8,14 @@ part proofs/numbering
 import parallel
 import ./atlas { ShapeLimit, TooManyShapes }
 import ./batch { Batch, Numbers }
+import ./graph { Graph }
 import ./mask { Mask }
 import ./reach
 import ./shape_set { ShapeSet }
 import ./turn_table { TurnTable, are_reversible }
 
-// Goes through the shapes in order, from the one that's in `shapes`. It shows each batch, and then
-// the links from it, as a turn with the positions of its sources and targets.
+// Goes through the shapes in order, from the one that's in `shapes`. It shows each batch, and if
+// it's given a graph of that one shape, it fills in the rest.
 //
 // If no turn needs more than `period` repeats to come back around, a link never leads back by more
 // than that many generations, and older shapes are forgotten. With none, they're all kept.
@@ -23,10 +24,18 @@ pub fn explore(
   tables: [TurnTable],
   limit: ShapeLimit,
   period: Size?,
+  edit links: Graph?,
   show_batch: fn(Batch),
-  show_links: fn(Size, [u32], [u32]),
 ) {
   proved require shapes.size == 1 and shapes.oldest == 0 and suits(tables, shapes.width, period)
+  proved require if links is some(drawn) {
+    period is none and drawn.shape_count == 1 and drawn.is_draft(tables, shapes.all)
+  }
+
+  claim if succeeds and old links is not none {
+    links is some(drawn) and drawn.is_map_of(tables, shapes.all) and drawn.is_reversible()
+  }
+
   claim shapes.width == old shapes.width and shapes.all.first() == (old shapes.all).first()
   claim if succeeds { reach.is_atlas(tables, shapes.all[0], shapes.all) }
   claim if succeeds and period is none { shapes.oldest == 0 }
@@ -47,7 +56,10 @@ pub fn explore(
   }
 
   proof first_shape_is_found(tables, shapes.all)
+  proof unfold is_drawn(links, tables, shapes.all, 0, 0, [])
   while done < shapes.size {
+    invariant (links is none) == (old links is none)
+      and is_drawn(links, tables, shapes.all, done, done, [])
     invariant shapes.width == width
       and shapes.all.first() == start
       and are_found(tables, shapes.all)
@@ -73,73 +85,52 @@ pub fn explore(
     first = done - shapes.oldest
     shapes.load(first, edit current)
     show_batch(current)
-    spec (known, oldest) = (shapes.all, shapes.oldest)
-    spec end = done + current.size
+    spec round = Round { known: shapes.all, oldest: shapes.oldest, done, end: done + current.size }
     for i, turn in turns {
       invariant before.planes.size == width
         and after.size == turns.size
         and sources.size == turns.size
       invariant every moved in after { moved.planes.size == width }
-      invariant every j in 0..i {
-        are_turned(tables, turns[j], known, oldest, done, end, sources[j], after[j])
-      }
+      invariant every j in 0..i { round.has_turned(tables, turns[j], sources[j], after[j]) }
 
       make_turn(tables, turn, shapes, first, current, edit before, edit sources[i], edit after[i])
     }
 
     shapes.prefetch_all(after, edit hashes)
+    proof start_drawing(links, tables, shapes.all, done, round.end)
     for i, moved in after {
       invariant shapes.width == width
-        and shapes.oldest == oldest
-        and known.is_prefix_of(shapes.all)
-        and are_found(tables, shapes.all)
-      invariant every j in 0..i {
-        leads_below(tables, turns[j], shapes.all, done, end, shapes.size)
-      }
+        and shapes.oldest == round.oldest
+        and (links is none) == (old links is none)
+      invariant round.has_added(tables, turns[..i], shapes.all, links)
 
-      spec earlier = shapes
+      prove turns[..i + 1] == turns[..i] + [turns[i]]
+      spec (made, turn) = (turns[..i], turns[i])
       proof if moved.size == 0 {
-        nothing_turned(tables, turns[i], known, shapes.all, oldest, done, end, sources[i], moved)
+        round.adds_nothing(tables, made, turn, sources[i], moved, shapes.all, links)
       }
 
       if moved.size == 0 { continue }
+
+      spec (earlier, undrawn) = (shapes, links)
       shapes.add_all(moved, edit targets)
-      proof turned_shapes_are_found(
-        tables,
-        turns[i],
-        known,
-        earlier,
-        shapes,
-        done,
-        end,
-        sources[i],
-        moved,
-        targets,
-      )
-      prove every j in 0..i {
-        leads_below(tables, turns[j], shapes.all, done, end, shapes.size)
-      } by {
-        still_leads_below(
-          tables,
-          turns[j],
-          earlier.all,
-          shapes.all,
-          done,
-          end,
-          earlier.size,
-          shapes.size,
-        )
+      spec run = Run { turn, sources: sources[i], moved, targets }
+      proof round.finds_shapes(tables, made, run, earlier, shapes, links)
+      if shapes.size > limit { fail TooManyShapes { limit } }
+      if edit links is some(drawn) {
+        (from, to) = (sources[i][..moved.size], targets[..moved.size])
+        drawn.link_all(tables, shapes.all, shapes.size, turns[i], from, to)
       }
 
-      if shapes.size > limit { fail TooManyShapes { limit } }
-      show_links(turns[i], sources[i][..moved.size], targets[..moved.size])
+      proof round.draws_run(tables, made, run, earlier.all, shapes.all, undrawn, links)
     }
 
-    proof batch_is_done(tables, known, shapes.all, generations, done, end)
+    proof round.is_done(tables, turns, shapes.all, links, generations)
     done += current.size
   }
 
   proof closed_shapes_are_atlas(tables, shapes.all, generations, done)
+  proof if links is some(drawn) { drawing_is_map(drawn, tables, shapes.all, done) }
 }
 
 // Makes a turn at those of a batch's shapes that it moves, and lists their positions. The batch has
@@ -155,20 +146,18 @@ inline fn make_turn(
   edit after: Batch,
 ) {
   spec from = shapes.oldest + first
+  spec round = Round {
+    known: shapes.all,
+    oldest: shapes.oldest,
+    done: from,
+    end: from + current.size,
+  }
+
   proved require are_reversible(tables, shapes.width) and from + current.size <= shapes.size
   proved require before.planes.size == shapes.width and after.planes.size == shapes.width
   proved require every i in 0..current.size { current.at(i) == shapes.all[from + i] }
   claim before.planes.size == shapes.width and after.planes.size == shapes.width
-  claim are_turned(
-    tables,
-    turn,
-    shapes.all,
-    shapes.oldest,
-    from,
-    from + current.size,
-    sources,
-    after,
-  )
+  claim round.has_turned(tables, turn, sources, after)
 
   tested = tables[turn].test_all(current)
   count = batch.list_choice(tested.moving, u32(first), edit sources)
@@ -185,16 +174,7 @@ inline fn make_turn(
       and before.at(i) == shapes.all[shapes.oldest + sources[i]]
   }
 
-  proof unfold are_turned(
-    tables,
-    turn,
-    shapes.all,
-    shapes.oldest,
-    from,
-    from + current.size,
-    sources,
-    after,
-  )
+  proof unfold round.has_turned(tables, turn, sources, after)
 }
 
 // The turns can be undone, and if there's a period, it's long enough.
@@ -217,17 +197,11 @@ pub fn Numbering.new(
   claim if succeeds { result.is_for(tables) }
 
   var shapes = ShapeSet.of(start), hashes = List<u32>(), scratch: Numbers = [0; batch.capacity]
-  explore(
-    edit shapes,
-    tables,
-    limit,
-    period,
-    current => {
-      current.hash(hash_bits, edit scratch)
-      hashes.extend(scratch[..current.size])
-    },
-    (_, _, _) => {},
-  )
+  var no_links: Graph? = none
+  explore(edit shapes, tables, limit, period, edit no_links, current => {
+    current.hash(hash_bits, edit scratch)
+    hashes.extend(scratch[..current.size])
+  })
 
   Numbering { start, period, hash_bits, hashes }
 }
@@ -273,17 +247,11 @@ fn Numbering.numbers_by_exploring(self, tables: [TurnTable], wanted: [Mask]) -> 
   var sought = ShapeSet.new(@start.size)
   places = wanted.map(bonds => sought.add(bonds))
   var shapes = ShapeSet.of(@start), numbers = List<Size>.filled(sought.size, 0), done: Size = 0
-  explore(
-    edit shapes,
-    tables,
-    atlas.most_shapes,
-    @period,
-    current => {
-      sought.find_all(current, (i, place) => { numbers[place] = done + i })
-      done += current.size
-    },
-    (_, _, _) => {},
-  ) catch TooManyShapes(_) {
+  var no_links: Graph? = none
+  explore(edit shapes, tables, atlas.most_shapes, @period, edit no_links, current => {
+    sought.find_all(current, (i, place) => { numbers[place] = done + i })
+    done += current.size
+  }) catch TooManyShapes(_) {
     panic("it was within the limit before")
   }
 

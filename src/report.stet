@@ -4,6 +4,7 @@ import ./description { Design }
 import ./mask { Mask }
 import ./notation
 import ./puzzle { Puzzle }
+import ./reach
 import ./routes
 import ./scout { Scout }
 import ./spin
@@ -14,9 +15,19 @@ pub data NoRoute { reason: Text }
 
 // Returns the design's bonds after these turns, or says which bond jams one of them.
 pub fn scramble(design: Design, route: [Size]) -> Mask {
+  spec all_tables = turn_table.tables_for(design.puzzle)
+  claim succeeds == reach.is_permitted(all_tables, design.bonds, route)
+  claim if succeeds { result == reach.end_of(all_tables, design.bonds, route) }
+
   (puzzle, tables) = (design.puzzle, turn_table.tables_for(design.puzzle))
   var bonds = design.bonds
   for step, number in route {
+    invariant reach.is_permitted(tables, bonds, route[step..])
+      == reach.is_permitted(tables, design.bonds, route)
+    invariant reach.end_of(tables, bonds, route[step..])
+      == reach.end_of(tables, design.bonds, route)
+
+    prove route[step..][1..] == route[step + 1..]
     bonds = tables[number].moved(bonds) else {
       turn = puzzle.turns[number]
       cut = puzzle.mask_of(mask.seams(bonds).filter(seam => turn.cuts(puzzle.seams[seam])))

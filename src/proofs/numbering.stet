@@ -87,28 +87,49 @@ spec fn are_behind(tables: [TurnTable], shapes: [List<u64>], oldest: Int, done: 
   }
 }
 
-// A batch has what a turn makes of those of the shapes `from..to` that it moves.
-spec fn are_turned(
+// The work on one batch, which has the shapes `done..end` of those that were known when it began.
+spec data Round { known: List<List<u64>>, oldest: Int, done: Int, end: Int }
+
+// One turn of a round: the positions that it's made at, what it makes, and where those were put.
+spec data Run { turn: Size, sources: Numbers, moved: Batch, targets: Numbers }
+
+// A batch has what a turn makes of those of the round's shapes that it moves.
+spec fn Round.has_turned(
+  self,
   tables: [TurnTable],
   turn: Int,
-  shapes: [List<u64>],
-  oldest: Int,
-  from: Int,
-  to: Int,
   sources: [u32],
   moved: Batch,
 ) -> Bool {
   opaque
-  0 <= from
-    and to <= shapes.size
+  0 <= @done
+    and @end <= @known.size
     and batch.is_rising(sources, 0, moved.size)
     and (every i in 0..moved.size {
-      from <= oldest + sources[i] < to
-        and reach.is_link(tables, shapes[oldest + sources[i]], turn, moved.at(i))
+      @done <= @oldest + sources[i] < @end
+        and reach.is_link(tables, @known[@oldest + sources[i]], turn, moved.at(i))
     })
-    and every n in from..to {
-      not moves(tables, turn, shapes[n]) or batch.is_listed(sources, 0, moved.size, n - oldest)
+    and every n in @done..@end {
+      not moves(tables, turn, @known[n]) or batch.is_listed(sources, 0, moved.size, n - @oldest)
     }
+}
+
+// The shapes, and any graph, have all that these turns make in the round.
+spec fn Round.has_added(
+  self,
+  tables: [TurnTable],
+  made: [Size],
+  shapes: [List<u64>],
+  links: Graph?,
+) -> Bool {
+  @has_found(tables, made, shapes) and is_drawn(links, tables, shapes, @done, @end, made)
+}
+
+spec fn Round.has_found(self, tables: [TurnTable], made: [Size], shapes: [List<u64>]) -> Bool {
+  @done <= @end <= @known.size
+    and @known.is_prefix_of(shapes)
+    and are_found(tables, shapes)
+    and every turn in made { leads_below(tables, turn, shapes, @done, @end, shapes.size) }
 }
 
 proof fn first_shape_is_found(tables: [TurnTable], shapes: [List<u64>]) {
@@ -256,81 +277,129 @@ proof fn forgotten_shapes_stay_behind(
   }
 }
 
-proof fn nothing_turned(
+proof fn Round.adds_nothing(
+  self,
   tables: [TurnTable],
-  turn: Int,
-  known: [List<u64>],
-  shapes: [List<u64>],
-  oldest: Int,
-  from: Int,
-  to: Int,
+  made: [Size],
+  turn: Size,
   sources: [u32],
   moved: Batch,
+  shapes: [List<u64>],
+  links: Graph?,
 ) {
-  require are_turned(tables, turn, known, oldest, from, to, sources, moved),
-    moved.size == 0,
-    known.is_prefix_of(shapes)
-  claim leads_below(tables, turn, shapes, from, to, shapes.size)
+  require @has_added(tables, made, shapes, links),
+    @has_turned(tables, turn, sources, moved),
+    moved.size == 0
+  claim @has_added(tables, made + [turn], shapes, links)
 
-  unfold are_turned(tables, turn, known, oldest, from, to, sources, moved)
-  unfold leads_below(tables, turn, shapes, from, to, shapes.size)
+  unfold @has_turned(tables, turn, sources, moved)
+  unfold leads_below(tables, turn, shapes, @done, @end, shapes.size)
+  unfold is_drawn(links, tables, shapes, @done, @end, made)
+  unfold is_drawn(links, tables, shapes, @done, @end, made + [turn])
 }
 
-proof fn turned_shapes_are_found(
+proof fn Round.finds_shapes(
+  self,
   tables: [TurnTable],
-  turn: Int,
-  known: [List<u64>],
+  made: [Size],
+  run: Run,
   before: ShapeSet,
   after: ShapeSet,
-  from: Int,
-  to: Int,
-  sources: [u32],
-  moved: Batch,
-  targets: Numbers,
+  links: Graph?,
 ) {
-  require are_found(tables, before.all),
-    known.is_prefix_of(before.all),
-    are_behind(tables, known, before.oldest, from)
-  require 0 <= turn < tables.size, turn <= tables[turn].reverse
-  require are_turned(tables, turn, known, before.oldest, from, to, sources, moved),
-    after.has_added(before, moved, targets)
-  claim before.all.is_prefix_of(after.all)
-  claim are_found(tables, after.all)
-  claim leads_below(tables, turn, after.all, from, to, after.size) by {
-    unfold leads_below(tables, turn, after.all, from, to, after.size)
+  require @has_added(tables, made, before.all, links),
+    before.oldest == @oldest,
+    are_behind(tables, @known, @oldest, @done)
+  require run.turn < tables.size, run.turn <= tables[run.turn].reverse
+  require @has_turned(tables, run.turn, run.sources, run.moved),
+    after.has_added(before, run.moved, run.targets)
+  claim before.all.is_prefix_of(after.all) and @has_found(tables, made + [run.turn], after.all)
+  claim if links is some(drawn) and @oldest == 0 {
+    drawn.is_draft(tables, after.all) and every i in 0..run.moved.size {
+      graph.are_linked(tables, after.all, run.sources[i], run.turn, run.targets[i])
+    }
   }
 
-  unfold are_turned(tables, turn, known, before.oldest, from, to, sources, moved)
+  @new_shapes_differ(tables, run, before, after)
+  prove every turn in made {
+    leads_below(tables, turn, after.all, @done, @end, after.size)
+  } by {
+    still_leads_below(tables, turn, before.all, after.all, @done, @end, before.size, after.size)
+  }
+
+  if links is some(drawn) and @oldest == 0 {
+    @run_can_be_drawn(tables, made, run, before, after, drawn)
+  }
+}
+
+// Different shapes are still different after a turn, and none of them is one that's forgotten.
+proof fn Round.new_shapes_differ(
+  self,
+  tables: [TurnTable],
+  run: Run,
+  before: ShapeSet,
+  after: ShapeSet,
+) {
+  require are_found(tables, before.all),
+    @known.is_prefix_of(before.all),
+    before.oldest == @oldest,
+    are_behind(tables, @known, @oldest, @done)
+  require run.turn < tables.size, run.turn <= tables[run.turn].reverse
+  require @has_turned(tables, run.turn, run.sources, run.moved),
+    after.has_added(before, run.moved, run.targets)
+  claim before.all.is_prefix_of(after.all) and are_found(tables, after.all)
+  claim leads_below(tables, run.turn, after.all, @done, @end, after.size) by {
+    unfold leads_below(tables, run.turn, after.all, @done, @end, after.size)
+  }
+
+  Run { turn, sources, moved, targets } = run
+  unfold @has_turned(tables, turn, sources, moved)
   unfold are_found(tables, before.all)
   unfold are_found(tables, after.all)
-  unfold are_behind(tables, known, before.oldest, from)
+  unfold are_behind(tables, @known, @oldest, @done)
   prove every i in 0..moved.size {
     moved.at(i).size == before.width
       and reach.can_reach(tables, before.all[0], moved.at(i))
-      and reach.is_link(
-        tables,
-        moved.at(i),
-        tables[turn].reverse,
-        known[before.oldest + sources[i]],
-      )
+      and reach.is_link(tables, moved.at(i), tables[turn].reverse, @known[@oldest + sources[i]])
   } by {
-    reach.reach_goes_on(tables, before.all[0], known[before.oldest + sources[i]], turn, moved.at(i))
-    reach.link_leads_back(tables, known[before.oldest + sources[i]], turn, moved.at(i))
+    reach.reach_goes_on(tables, before.all[0], @known[@oldest + sources[i]], turn, moved.at(i))
+    reach.link_leads_back(tables, @known[@oldest + sources[i]], turn, moved.at(i))
   }
 
   prove every j in before.size..after.size {
     every i in 0..j { after.all[i] != after.all[j] }
   } by {
-    b = targets[..moved.size].find_where(target => before.oldest + target == j) else 0
-    prove b < moved.size and before.oldest + targets[b] == j
+    b = targets[..moved.size].find_where(target => @oldest + target == j) else 0
+    prove b < moved.size and @oldest + targets[b] == j
     if i >= before.size {
-      a = targets[..moved.size].find_where(target => before.oldest + target == i) else 0
-      prove a < moved.size and before.oldest + targets[a] == i
-      prove known[before.oldest + sources[a]] == known[before.oldest + sources[b]]
-    } else if i < before.oldest {
-      prove not reach.is_link(tables, known[before.oldest + sources[b]], turn, known[i])
+      a = targets[..moved.size].find_where(target => @oldest + target == i) else 0
+      prove a < moved.size and @oldest + targets[a] == i
+      prove @known[@oldest + sources[a]] == @known[@oldest + sources[b]]
+    } else if i < @oldest {
+      prove not reach.is_link(tables, @known[@oldest + sources[b]], turn, @known[i])
     }
   }
+}
+
+proof fn Round.is_done(
+  self,
+  tables: [TurnTable],
+  made: [Size],
+  shapes: [List<u64>],
+  links: Graph?,
+  starts: [Size],
+) {
+  require @has_added(tables, made, shapes, links), are_generations(tables, @known, starts, @done)
+  require every turn, table in tables {
+    table.reverse < turn or any other in made { other == turn }
+  }
+
+  claim are_generations(tables, shapes, starts, @end)
+    and is_drawn(links, tables, shapes, @end, @end, [])
+
+  batch_is_done(tables, @known, shapes, starts, @done, @end)
+  unfold is_drawn(links, tables, shapes, @done, @end, made)
+  unfold is_drawn(links, tables, shapes, @end, @end, [])
 }
 
 proof fn batch_is_done(
@@ -417,6 +486,7 @@ proof fn closed_shapes_are_atlas(
     are_generations(tables, shapes, starts, done),
     done >= shapes.size
   claim reach.is_atlas(tables, shapes[0], shapes)
+  claim every table in tables { is_closed(table, shapes) }
 
   unfold are_found(tables, shapes)
   unfold are_generations(tables, shapes, starts, done)
@@ -440,4 +510,128 @@ proof fn closed_shapes_are_atlas(
   } by {
     route_stays_inside(tables, shapes, shapes[0], route)
   }
+}
+
+// If there's a graph, it has the links that each turn before its reverse makes from the shapes
+// below `done`, and those that the turns in `made` make from the shapes below `end`.
+spec fn is_drawn(
+  links: Graph?,
+  tables: [TurnTable],
+  shapes: [List<u64>],
+  done: Int,
+  end: Int,
+  made: [Size],
+) -> Bool {
+  opaque
+  some(drawn) = links else return true
+  drawn.shape_count == shapes.size
+    and drawn.is_draft(tables, shapes)
+    and every turn, table in tables {
+      every n, shape in shapes {
+        if turn <= table.reverse
+            and moves(tables, turn, shape)
+            and (n < done or (n < end and any other in made { other == turn })) {
+          any k in 0..shapes.size { drawn.has_both_ways(tables, shapes, n, turn, k) }
+        }
+      }
+    }
+}
+
+proof fn start_drawing(
+  links: Graph?,
+  tables: [TurnTable],
+  shapes: [List<u64>],
+  done: Int,
+  end: Int,
+) {
+  require is_drawn(links, tables, shapes, done, done, [])
+  claim is_drawn(links, tables, shapes, done, end, [])
+
+  unfold is_drawn(links, tables, shapes, done, done, [])
+  unfold is_drawn(links, tables, shapes, done, end, [])
+}
+
+proof fn Round.run_can_be_drawn(
+  self,
+  tables: [TurnTable],
+  made: [Size],
+  run: Run,
+  before: ShapeSet,
+  after: ShapeSet,
+  drawn: Graph,
+) {
+  require @has_added(tables, made, before.all, drawn), before.oldest == 0, @oldest == 0
+  require @has_turned(tables, run.turn, run.sources, run.moved),
+    after.has_added(before, run.moved, run.targets)
+  claim drawn.is_draft(tables, after.all)
+  claim every i in 0..run.moved.size {
+    graph.are_linked(tables, after.all, run.sources[i], run.turn, run.targets[i])
+  } by {
+    reach.link_leads_back(tables, @known[run.sources[i]], run.turn, run.moved.at(i))
+  }
+
+  unfold is_drawn(drawn, tables, before.all, @done, @end, made)
+  unfold @has_turned(tables, run.turn, run.sources, run.moved)
+}
+
+proof fn Round.draws_run(
+  self,
+  tables: [TurnTable],
+  made: [Size],
+  run: Run,
+  earlier: [List<u64>],
+  shapes: [List<u64>],
+  undrawn: Graph?,
+  links: Graph?,
+) {
+  require @has_added(tables, made, earlier, undrawn), earlier.is_prefix_of(shapes)
+  require @has_turned(tables, run.turn, run.sources, run.moved)
+  require if links is some(drawn) {
+    @oldest == 0
+      and undrawn is some(before)
+      and drawn.keeps_links_of(before, tables, shapes)
+      and drawn.is_draft(tables, shapes)
+      and drawn.shape_count == shapes.size
+      and every i in 0..run.moved.size {
+        drawn.has_both_ways(tables, shapes, run.sources[i], run.turn, run.targets[i])
+      }
+  }
+
+  claim is_drawn(links, tables, shapes, @done, @end, made + [run.turn])
+
+  unfold @has_turned(tables, run.turn, run.sources, run.moved)
+  unfold is_drawn(undrawn, tables, earlier, @done, @end, made)
+  unfold is_drawn(links, tables, shapes, @done, @end, made + [run.turn])
+}
+
+proof fn drawing_is_map(drawn: Graph, tables: [TurnTable], shapes: [List<u64>], done: Int) {
+  require are_found(tables, shapes), every table in tables { is_closed(table, shapes) }
+  require is_drawn(drawn, tables, shapes, done, done, []), done >= shapes.size
+  claim drawn.is_map_of(tables, shapes) and drawn.is_reversible()
+
+  unfold are_found(tables, shapes)
+  unfold is_drawn(drawn, tables, shapes, done, done, [])
+  prove every n, shape in shapes {
+    every turn, table in tables {
+      if table.allows(shape) { drawn.has_link(tables, shapes, n, turn) }
+    }
+  } by {
+    next = table.after(shape)
+    reach.link_leads_back(tables, shape, turn, next)
+    if table.ignores(shape) {
+      turn_table.idle_turn_changes_nothing(tables, turn, shape)
+    } else if table.reverse < turn {
+      k = shapes.find(next) else 0
+      prove shapes[k] == next
+      if tables[table.reverse].ignores(next) {
+        turn_table.idle_turn_changes_nothing(tables, table.reverse, next)
+      } else {
+        prove any other in 0..shapes.size {
+          drawn.has_both_ways(tables, shapes, k, table.reverse, other)
+        }
+      }
+    }
+  }
+
+  drawn.map_is_reversible(tables, shapes, shapes[0].size)
 }
