@@ -1,7 +1,7 @@
 // A slow and obvious model of a glued puzzle, for the tests to compare with. It follows the pieces
 // themselves, and takes nothing from the program but the cycles that were read.
 import random
-import ./atlas { Atlas }
+import ./atlas { Atlas, TooManyShapes }
 import ./description { Design }
 import ./mask
 import ./puzzle { Puzzle, Turn }
@@ -98,6 +98,64 @@ fn made_up_design(edit rng: random.Rng) -> Design {
   pairs = List.filled_by(5, _ => rng.sample(names, 2).join("+"))
   text.add("neighbors {pairs.join(" ")}\nglue {pairs[..rng.between(0, 3)].join(" ")}\n")
   description.parse(text) catch mistake { panic("{mistake.message}") }
+}
+
+// Returns a design of a larger made-up puzzle, which has between `least` and `most` shapes.
+pub fn larger_design(seed: u32, least: Size, most: atlas.ShapeLimit) -> Design {
+  var rng = random.new(seed)
+  loop {
+    design = made_up_wheels(edit rng)
+    found = Atlas.of(design, most) catch TooManyShapes(_) { continue }
+    if found.shapes.size >= least { return design }
+  }
+}
+
+// Makes up a puzzle of up to 50 pieces, in a few wheels. A wheel's turns move up to all ten of its
+// pieces, and leave the other wheels alone, but some more turns take pieces from anywhere. Glue is
+// sometimes repeated around a cycle, so that a turn gives a shape again before it has come around.
+fn made_up_wheels(edit rng: random.Rng) -> Design {
+  var names = List<Text>(), turns = List<List<List<Text>>>(), pairs = List<Text>()
+  for wheel in 0..rng.between(2, 5) {
+    pieces = List.filled_by(rng.between(4, 10), i => "w{wheel}p{i}")
+    names.extend(pieces)
+    cycles = made_up_cycles(edit rng, pieces)
+    turns.push(cycles)
+    if rng.chance(0.4) { turns.push(made_up_cycles(edit rng, rng.sample(pieces, 4))) }
+
+    for _ in 0..rng.between(1, 2) { pairs.push(rng.sample(pieces, 2).join("+")) }
+    if cycles.size > 1 and rng.chance(0.5) {
+      for i in 0..min(cycles[0].size, cycles[1].size) by rng.between(2, 3) {
+        pairs.push("{cycles[0][i]}+{cycles[1][i]}")
+      }
+    }
+  }
+
+  for _ in 0..rng.below(3) {
+    turns.push(made_up_cycles(edit rng, rng.sample(names, rng.between(2, 8))))
+  }
+
+  var text = "pieces {names.join(" ")}\nneighbors {pairs.join(" ")}\nglue {pairs.join(" ")}\n"
+  for number, cycles in turns {
+    text.add("turn T{number} {cycles.map(cycle => "({cycle.join(" ")})").join(" ")}\n")
+  }
+
+  description.parse(text) catch mistake { panic("{mistake.message}") }
+}
+
+// Deals the pieces into cycles of one length. Those that are left over either spin on the spot or
+// make a shorter cycle, which takes the turn longer to come around.
+fn made_up_cycles(edit rng: random.Rng, pieces: [Text]) -> List<List<Text>> {
+  length = rng.between(2, min(pieces.size, 7))
+  var cycles = List<List<Text>>()
+  for cycle in rng.sample(pieces, pieces.size).chunks(length) {
+    if cycle.size == length or rng.chance(0.3) {
+      cycles.push(cycle)
+    } else {
+      for piece in cycle { cycles.push([piece]) }
+    }
+  }
+
+  cycles
 }
 
 // This is the program's atlas, and no part of the model.
