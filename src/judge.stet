@@ -16,9 +16,6 @@ import ./turn_table { TurnTable }
 // Designs are standardized this many at a time.
 const part_size = 2048
 
-// Past this many outcomes, it forgets them and starts again.
-const most_remembered = 1 << 21
-
 // Finds the designs that have one of the best few ranks.
 pub type Judge {
   tables: List<TurnTable>,
@@ -33,12 +30,29 @@ pub type Judge {
   mirror: Mirror? = none,
   standards: ShapeSet,
   outcomes: List<Outcome> = [],
+  // Past this many outcomes, it forgets them and starts again.
+  most_remembered: Size,
 }
   claim turn_table.are_reversible(@tables, @width)
 
-pub fn Judge.new(puzzle: Puzzle, ranking: Ranking, places: Int, limit: ShapeLimit) -> Judge {
+pub fn Judge.new(
+  puzzle: Puzzle,
+  ranking: Ranking,
+  places: Int,
+  limit: ShapeLimit,
+  most_remembered: Size,
+) -> Judge {
   (tables, spins, width) = (turn_table.tables_for(puzzle), spin.spins_for(puzzle), puzzle.width())
-  Judge { tables, spins, width, ranking, limit, places, standards: ShapeSet.new(width) }
+  Judge {
+    tables,
+    spins,
+    width,
+    ranking,
+    limit,
+    places,
+    standards: ShapeSet.new(width),
+    most_remembered,
+  }
 }
 
 // Has it look for designs that are alike, which only pays if it's given many of those that exist.
@@ -54,7 +68,7 @@ fn Judge.is_within(self, places: Int, figures: Figures) -> Bool {
 // Measures designs, whose masks lie end to end, and returns the number of each one's outcome. Any
 // that's placed has all of its figures.
 pub fn Judge.measure(edit self, designs: [u64]) -> List<u32> {
-  if @mirror is none or @outcomes.size > most_remembered {
+  if @mirror is none or @outcomes.size > @most_remembered {
     @standards = ShapeSet.new(@width)
     @outcomes.clear()
   }

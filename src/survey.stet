@@ -8,14 +8,21 @@ import ./mask { Mask }
 import ./notation
 import ./puzzle { Puzzle }
 
-// Gluings are gathered in rounds, so a survey needn't hold them all.
-const round_size = 1 << 18
-
 // A number of gluings, and the first few of them.
 type Group { count: Size = 0, examples: List<Mask> = [] }
 
 // `top` is how many designs of each kind to show, and `climbs` how many steps follow a sample.
-pub data Settings { ranking: Ranking, top: Int, limit: ShapeLimit, climbs: Size = 0 }
+pub data Settings {
+  ranking: Ranking,
+  top: Int,
+  limit: ShapeLimit,
+  climbs: Size = 0,
+  // These two bound its memory, and change no answer. Gluings are gathered in rounds, so a survey
+  // needn't hold them all, and the judge only remembers so many outcomes from one round to the
+  // next.
+  round_size: Size = 1 << 18,
+  most_remembered: Size = 1 << 21,
+}
 
 pub type Survey {
   puzzle: Puzzle,
@@ -32,13 +39,14 @@ pub type Survey {
 
 pub fn Survey.new(puzzle: Puzzle, settings: Settings) -> Survey {
   places = max(settings.top, settings.climbs)
-  Survey { puzzle, settings, judge: Judge.new(puzzle, settings.ranking, places, settings.limit) }
+  judge = Judge.new(puzzle, settings.ranking, places, settings.limit, settings.most_remembered)
+  Survey { puzzle, settings, judge }
 }
 
 pub fn Survey.try_every(edit self, gluings: Gluings) {
   if gluings.is_crowded(Int.max_value()) { @judge.expect_lookalikes(@puzzle) }
   var round = List<u64>()
-  words = round_size * @puzzle.width()
+  words = @settings.round_size * @puzzle.width()
   gluings.each(bonds => {
     round.extend(bonds)
     if round.size == words {
@@ -56,7 +64,7 @@ pub fn Survey.try_sample(edit self, gluings: Gluings, count: Int, seed: Int) {
   if not gluings.outnumber(count) { return @try_every(gluings) }
   if gluings.is_crowded(count) { @judge.expect_lookalikes(@puzzle) }
   var tried = gluings.sample(count, seed)
-  for round in tried.masks().chunks(round_size * tried.width) { @try_these(round) }
+  for round in tried.masks().chunks(@settings.round_size * tried.width) { @try_these(round) }
 
   var taken = Set<Figures>()
   for _ in 0..@settings.climbs {

@@ -7,8 +7,8 @@ import ./routes
 import ./samples
 import ./turn_table
 
-fn surveyed(design: Design, bond_count: Size, ranking: Ranking, top: Int = 1000) -> Survey {
-  var survey = Survey.new(design.puzzle, Settings { ranking, top, limit: atlas.most_shapes })
+fn surveyed(design: Design, bond_count: Size, ranking: Ranking) -> Survey {
+  var survey = Survey.new(design.puzzle, Settings { ranking, top: 1000, limit: atlas.most_shapes })
   survey.try_every(Gluings.new(design, bond_count))
   survey
 }
@@ -48,7 +48,11 @@ test "each ranking puts its own figure first" {
 
 test "no gluing is lost between rounds" {
   // All of the 17,296 ways to leave three of a cube's seams free are dead, so this is quick.
-  survey = surveyed(description.parse(samples.cube3()), 45, :farthest, top: 3)
+  design = description.parse(samples.cube3())
+  round_size = each(1000, 17_296 / 2, 17_296, 1 << 18)
+  settings = Settings { ranking: :farthest, top: 3, limit: atlas.most_shapes, round_size }
+  var survey = Survey.new(design.puzzle, settings)
+  survey.try_every(Gluings.new(design, 45))
   expect survey.dead.count == 17_296 and survey.dead.examples.size == 3
 }
 
@@ -134,7 +138,11 @@ test "a survey says what the plain version does, on any puzzle" (seed: u32) {
     climbs: rng.between(0, 6),
   }
 
-  expect_plain_survey(design, min(rng.between(0, 3), free), rng.between(1, 60), settings)
+  (bond_count, count) = (min(rng.between(0, 3), free), rng.between(1, 60))
+  expect_plain_survey(design, bond_count, count, settings)
+
+  forgetful = Settings { ..settings, round_size: rng.between(1, 8), most_remembered: rng.below(8) }
+  expect_plain_survey(design, bond_count, count, forgetful)
 }
 
 test "a survey says what the plain version does, on the supplied puzzles" {
@@ -163,5 +171,20 @@ test "a survey says what the plain version does, where many gluings share an atl
     each((samples.cube3(), 2, 150), (samples.ring(9), 3, 84), (samples.ring(70), 2, 12))
 
   settings = Settings { ranking: each(Ranking.all), top: 4, limit: each(100, 3000), climbs: 0 }
+  expect_plain_survey(description.parse(text), bond_count, count, settings)
+}
+
+test "a survey says what the plain version does, where the judge forgets between rounds" {
+  (text, bond_count, count) = each((samples.cube3(), 2, 150), (samples.ring(9), 3, 84))
+  (round_size, most_remembered) = each((7, 0), (7, 12), (40, 20))
+  settings = Settings {
+    ranking: each(Ranking.all),
+    top: 4,
+    limit: 500,
+    climbs: 2,
+    round_size,
+    most_remembered,
+  }
+
   expect_plain_survey(description.parse(text), bond_count, count, settings)
 }

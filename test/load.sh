@@ -22,6 +22,10 @@ expect_answer 'Surveyed 5,000 gluings: 2,227 alive, 1,053 dead, 1,720 over the l
 expect_answer 'Surveyed 20,000 gluings: 12,822 alive, 4,827 dead, 2,351 over the limit' \
   '2892920736 4462' survey "$puzzles/megaminx.txt" --bonds 24 --sample 20000 --max-shapes 100000
 
+# This has more different designs than the judge remembers, so it forgets them and starts again.
+expect_answer 'Surveyed 2,700,000 gluings: 740,004 alive, 1,959,996 dead' '1637746100 701' \
+  survey "$puzzles/cube3.txt" --bonds 14 --sample 2700000 --top 3
+
 glue="B+AF+BF+ABF C+AC+CD G+GK+DGK H+EH H+HL EH+EGH GH+EGH I+HI L+KL AD+ADE BI+IJ+BFI+BIJ BJ+BCJ \
 EF+AEF JK+CJK"
 turns="I H I I I I L' I I I I I' I' I' H' H' H I I I I' I' I' H I I I I L L I H H' I I' H H' I' \
