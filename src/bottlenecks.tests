@@ -38,3 +38,7 @@ test "it matches the plain version on a tree with some extra links" (seed: u32) 
   home = rng.below(size)
   expect_plain_bottlenecks(description.parse(text + "glue a{home}+b{home}"))
 }
+
+test "it matches the plain version on larger made-up puzzles" (seed: u32) {
+  expect_plain_bottlenecks(model.larger_design(seed, 100, 3000))
+}

@@ -97,3 +97,10 @@ test "it matches the plain version on designs of the supplied puzzles" (seed: u3
     return
   }
 }
+
+// The proof would still hold if nothing were ever found, so this is what shows that none is missed.
+test "it matches the plain version on larger made-up puzzles" (seed: u32) {
+  design = model.larger_design(seed, 100, 2000)
+  tables = turn_table.tables_for(design.puzzle)
+  expect found_for(design) == plain_find(design.puzzle, tables, model.explored(design))
+}

@@ -33,6 +33,16 @@ pub fn after(pattern: Pattern, turn: Turn) -> Pattern? {
   pattern.map(((a, b)) => pair_after(turn, a, b)).sorted()
 }
 
+// Makes turns by their names, or returns none if one is unknown or jammed.
+pub fn follow(puzzle: Puzzle, start: Pattern, names: Str) -> Pattern? {
+  var pattern = start
+  for name in names.words() {
+    pattern = try after(pattern, try puzzle.turns.first_where(turn => turn.name == name))
+  }
+
+  pattern
+}
+
 // Returns every pattern that can be reached, with the fewest turns that it takes.
 pub fn distances(puzzle: Puzzle, start: Pattern) -> Map<Pattern, Int> {
   var found = Map.of_pairs([(start, 0)]), waiting = Deque<(Pattern, Int)>()

@@ -1,7 +1,7 @@
 import ./atlas { Atlas }
 import ./description
 import ./graph { Shape }
-import ./model
+import ./model { Pattern }
 import ./plain_bottlenecks
 import ./routes
 import ./samples
@@ -89,4 +89,39 @@ test "map says what the plain version does, with more than 64 turns" {
   design = description.parse(text)
   expect design.puzzle.turns.size > 64
   expect_plain_sections(design, 3)
+}
+
+// The proofs stop at masks and turn numbers. These read what's printed, and hold that to the model.
+
+fn printed_pattern(puzzle: Puzzle, glue: Str) -> Pattern {
+  var bonds = puzzle.mask_of([])
+  notation.add_glue(edit bonds, puzzle, glue) catch mistake { panic("{mistake.message}") }
+  model.pattern_of(puzzle, bonds)
+}
+
+test "each route that map prints takes the shape above it home in the fewest turns" (seed: u32) {
+  design = model.larger_design(seed, 10, 300)
+  (puzzle, home) = (design.puzzle, model.pattern_of(design.puzzle, design.bonds))
+  distances = model.distances(puzzle, home)
+  lines = of(design, atlas.most_shapes, 4).lines()
+  expect lines.any(line => line.contains("home by "))
+  for number, line in lines {
+    (_, some(turns)) = line.cut_text("home by ") else continue
+    shape = printed_pattern(puzzle, lines[number - 1])
+    expect model.follow(puzzle, shape, turns) == home
+    expect turns.words().count() == distances.get(shape)
+  }
+}
+
+test "no arrangement separates any two pieces of a block that map prints as glued" (seed: u32) {
+  design = model.random_design(seed)
+  puzzle = design.puzzle
+  parted = model.separable_pieces(puzzle, model.pattern_of(puzzle, design.bonds))
+  for line in of(design, atlas.most_shapes, 1).lines() {
+    blocks = line.strip_prefix("Effectively glued: ") else continue
+    for block in blocks.words() {
+      names = block.split('+').map(name => "{name}")
+      expect not parted.any(((a, b)) => names.has(puzzle.pieces[a]) and names.has(puzzle.pieces[b]))
+    }
+  }
 }
