@@ -86,11 +86,6 @@ pub fn Batch.gather(edit self, masks: [u64], chosen: [u32]) {
   with_width(@planes.size, width => {
     edit planes = @planes[..width]
     for i, number in chosen {
-      invariant every j in 0..i { (chosen[j] + 1) * width <= masks.size }
-      invariant every j in 0..i {
-        every w in 0..width { planes[w][j] == masks.get(chosen[j] * width + w) }
-      }
-
       for w, word in masks.chunk(Int(number), width)[..width] { planes[w][i] = word }
     }
   })
@@ -104,19 +99,7 @@ pub fn Batch.copy_to(self, edit masks: [u64]) {
     planes = @planes[..width]
     edit out = masks[..@size * width]
     for i in 0..@size {
-      invariant every j in 0..i {
-        every w in 0..width { out.get(j * width + w) == planes[w][j] }
-      }
-
-      for w in 0..width {
-        invariant every j in 0..i {
-          every v in 0..width { out.get(j * width + v) == planes[v][j] }
-        }
-
-        invariant every v in 0..w { out.get(i * width + v) == planes[v][i] }
-
-        out[i * width + w] = planes[w][i]
-      }
+      for w in 0..width { out[i * width + w] = planes[w][i] }
     }
   })
 }
@@ -163,11 +146,7 @@ pub simd fn Batch.overlaps(self, seams: [u64]) -> Bool {
     }
 
     var all: u64 = 0
-    for done, word in plane[..@size] {
-      invariant every i in 0..done { plane[i] & all == plane[i] }
-
-      all |= word
-    }
+    for word in plane[..@size] { all |= word }
 
     shared |= all & seams[w]
   }
@@ -181,8 +160,6 @@ pub simd fn Batch.hash(self, bits: HashBits, edit hashes: Numbers) {
 
   simd512.enable()
   for block in 0..@size.ceil_div(lanes) {
-    invariant every i in 0..block * lanes { hashes[i] == hashed(@at(i), bits) }
-
     var mixed = [u64(0); lanes]
     for w, plane in @planes {
       invariant every k in 0..lanes { mixed[k] == mixed_up(@at(block * lanes + k), w) }
@@ -278,7 +255,6 @@ pub inline fn list_bits(word: u64, first: u32, edit out: [u32], count: Size) -> 
   places = bit_places.by_byte[..256]
   var at: Size = 0
   for part in 0..8 {
-    invariant at <= 8 * part and is_rising(room, 0, at)
     invariant every i in 0..at {
       has_bit(word, room[i] - first) and room[i] < first + 8 * part
     }
@@ -348,7 +324,6 @@ pub simd fn list_choice(choice: Choice, first: u32, edit out: Numbers) -> Count 
 
   var count: Size = 0
   for block, word in choice {
-    invariant is_rising(out, 0, count)
     invariant every i in 0..count {
       mask.holds(choice, out[i] - first) and out[i] < first + 64 * block
     }

@@ -91,7 +91,6 @@ fn Draft.add_turn(edit self, words: [Text]) {
 
     spec before = destinations
     for i, place in cycle {
-      invariant destinations.size == before.size
       invariant every j in 0..i {
         cycle[j] < before.size
           and before[cycle[j]] is none

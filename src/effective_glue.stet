@@ -85,8 +85,6 @@ fn Sweep.carry(edit self, tables: [TurnTable], tree: Tree, together: [u64]) -> B
   @masks.clear()
   @masks.extend(together)
   @all = proof_only([together])
-  proof unfold mask.are_end_to_end(@masks, @width, @all, 0)
-  proof unfold gets_through(@all, tables, tree, 0)
   for number, level in tree.levels {
     spec first_run = tree.first_run_of(number)
 
@@ -105,7 +103,6 @@ fn Sweep.carry(edit self, tables: [TurnTable], tree: Tree, together: [u64]) -> B
       invariant mask.are_end_to_end(@masks, @width, @all, level.first)
       invariant if is_faultless { gets_through(@all, tables, tree, level.first_run + i) }
 
-      prove run == tree.runs[level.first_run + i]
       spec earlier = @all
       if not @follow(tables, tree, run) { is_faultless = false }
       proof if is_faultless {
@@ -116,9 +113,7 @@ fn Sweep.carry(edit self, tables: [TurnTable], tree: Tree, together: [u64]) -> B
     }
 
     if not is_faultless { return false }
-    spec both_levels = @masks
     @masks.remove_range(0, level.size * @width)
-    proof first_masks_can_go(both_levels, @masks, @width, @all, level.first, level.size)
   }
 
   true
@@ -138,28 +133,12 @@ fn Sweep.follow(edit self, tables: [TurnTable], tree: Tree, run: Run) -> Bool {
   parents = tree.parents[run.start.shapes..run.end.shapes]
   are_parents_uncut = @turn(table, first, parents)
   @keep_turned(first)
-  prove every shape in run.start.shapes..run.end.shapes {
-    not are_parents_uncut or links(@all, tables, first + tree.parents[shape], run.turn, shape)
-  } by {
-    prove parents[shape - run.start.shapes] == tree.parents[shape]
-  }
 
   sources = tree.sources[run.start.crossings..run.end.crossings]
   targets = tree.targets[run.start.crossings..run.end.crossings]
   are_sources_uncut = @turn(table, first, sources)
   @before.gather(@masks, targets)
-  proof gathered_masks_are(@masks, @width, @all, first, targets)
-  if @before.is_like(@after) {
-    prove every i in run.start.crossings..run.end.crossings {
-      not are_sources_uncut
-        or links(@all, tables, first + tree.sources[i], run.turn, first + tree.targets[i])
-    } by {
-      prove sources[i - run.start.crossings] == tree.sources[i]
-        and targets[i - run.start.crossings] == tree.targets[i]
-    }
-
-    return are_parents_uncut and are_sources_uncut
-  }
+  if @before.is_like(@after) { return are_parents_uncut and are_sources_uncut }
 
   for i, target in targets {
     missing = mask.without(@before.mask(i), @after.mask(i))
@@ -187,15 +166,8 @@ fn Sweep.turn(edit self, table: TurnTable, first: Size, sources: [u32]) -> Bool 
   }
 
   @before.gather(@masks, sources)
-  proof gathered_masks_are(@masks, @width, @all, first, sources)
   table.move_all(@before, edit @after)
-  if not @before.overlaps(table.cut) {
-    prove every i in 0..sources.size { table.allows(@before.at(i)) } by {
-      unfold table.allows(@before.at(i))
-    }
-
-    return true
-  }
+  if not @before.overlaps(table.cut) { return true }
 
   for i, source in sources {
     together = @before.mask(i)
@@ -214,10 +186,8 @@ inline fn Sweep.keep_turned(edit self, first: Size) {
   claim @all.size == old @all.size + old @after.size and (old @all).is_prefix_of(@all)
   claim every n in old @all.size..@all.size { @all[n] == (old @after).at(n - old @all.size) }
 
-  spec (earlier, earlier_masks) = (@all, @masks)
   stored = @masks.size
   @masks.grow_by(@after.size * @width, 0)
   @after.copy_to(edit @masks[stored..])
   @all = proof_only(@all + range_list(0, @after.size).map(i => @after.at(i)))
-  proof masks_can_be_added(earlier_masks, @masks, @width, earlier, @all, first)
 }

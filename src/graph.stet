@@ -35,17 +35,7 @@ pub fn Graph.grow_to(edit self, shape_count: Size) {
     }
   }
 
-  for added in @shape_count..shape_count {
-    invariant @links.size == added * @turn_count
-    invariant every shape in 0..added {
-      every turn in 0..@turn_count {
-        @after(shape, turn)
-          == if shape < old @shape_count { (old self).after(shape, turn) } else { shape }
-      }
-    }
-
-    @links.grow_by(@turn_count, u32(added))
-  }
+  for added in @shape_count..shape_count { @links.grow_by(@turn_count, u32(added)) }
 
   @shape_count = shape_count
 }
@@ -91,13 +81,7 @@ pub fn Graph.link_all(
 
   @grow_to(shape_count)
   back = tables[turn].reverse
-  for i, target in targets {
-    invariant @is_draft(tables, shapes) and @shape_count == shape_count
-    invariant every j in 0..i { @has_both_ways(tables, shapes, sources[j], turn, targets[j]) }
-    invariant @keeps_links_of(old self, tables, shapes)
-
-    @link(sources[i], turn, target, back)
-  }
+  for i, target in targets { @link(sources[i], turn, target, back) }
 }
 
 // The shape that a turn leads to.

@@ -51,13 +51,7 @@ pub proof fn same_seams_are_equal(a: [u64], b: [u64]) {
   require a.size == b.size, every seam in 0..64 * a.size { holds(a, seam) == holds(b, seam) }
   claim a == b
 
-  prove every k in 0..a.size { a[k] == b[k] } by {
-    prove every bit in 0..64 { has_bit(a[k], bit) == has_bit(b[k], bit) } by {
-      prove holds(a, 64 * k + bit) == holds(b, 64 * k + bit)
-    }
-
-    lemmas.same_bits_are_equal(a[k], b[k])
-  }
+  prove every k in 0..a.size { a[k] == b[k] } by { lemmas.same_bits_are_equal(a[k], b[k]) }
 }
 
 pub fn has(mask: [u64], seam: Size) -> Bool {
@@ -105,11 +99,7 @@ pub fn bond_count(mask: [u64]) -> Size {
   claim result == count(mask)
 
   var total: Size = 0
-  for seam in 0..64 * mask.size {
-    invariant total == seams_below(mask, seam).size
-
-    total += Int(has(mask, seam))
-  }
+  for seam in 0..64 * mask.size { total += Int(has(mask, seam)) }
 
   total
 }

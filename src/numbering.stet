@@ -50,10 +50,6 @@ pub fn explore(
   // Where each generation starts. Links from one lead no further than the end of the next.
   var generations: List<Size> = [0, 1], done: Size = 0
   spec (width, start) = (shapes.width, shapes.all[0])
-  prove every turn in turns { turn < tables.size and turn <= tables[turn].reverse }
-  prove every turn, table in tables {
-    table.reverse < turn or any i in 0..turns.size { turns[i] == turn }
-  }
 
   proof first_shape_is_found(tables, shapes.all)
   proof unfold is_drawn(links, tables, shapes.all, 0, 0, [])
@@ -63,13 +59,7 @@ pub fn explore(
     invariant shapes.width == width
       and shapes.all.first() == start
       and are_found(tables, shapes.all)
-    invariant current.planes.size == width
-      and before.planes.size == width
-      and after.size == turns.size
-      and sources.size == turns.size
     invariant every moved in after { moved.planes.size == width }
-    invariant are_generations(tables, shapes.all, generations, done)
-      and may_forget(generations, period, shapes.oldest)
 
     if done >= generations[generations.size - 1] {
       proof next_generation(tables, shapes.all, generations, done, period, shapes.oldest)
@@ -79,18 +69,12 @@ pub fn explore(
       }
     }
 
-    prove are_generations(tables, shapes.all, generations, done)
-      and may_forget(generations, period, shapes.oldest)
     proof forgotten_shapes_stay_behind(tables, shapes.all, generations, done, period, shapes.oldest)
     first = done - shapes.oldest
     shapes.load(first, edit current)
     show_batch(current)
     spec round = Round { known: shapes.all, oldest: shapes.oldest, done, end: done + current.size }
     for i, turn in turns {
-      invariant before.planes.size == width
-        and after.size == turns.size
-        and sources.size == turns.size
-      invariant every moved in after { moved.planes.size == width }
       invariant every j in 0..i { round.has_turned(tables, turns[j], sources[j], after[j]) }
 
       make_turn(tables, turn, shapes, first, current, edit before, edit sources[i], edit after[i])
@@ -163,18 +147,6 @@ inline fn make_turn(
   count = batch.list_choice(tested.moving, u32(first), edit sources)
   before.gather(shapes.masks(), sources[..count])
   tables[turn].move_all(before, edit after)
-  prove every n in from..from + current.size {
-    mask.holds(tested.moving, n - from) == moves(tables, turn, shapes.all[n])
-  } by {
-    prove current.at(n - from) == shapes.all[n]
-  }
-
-  prove every i in 0..count {
-    from <= shapes.oldest + sources[i] < from + current.size
-      and before.at(i) == shapes.all[shapes.oldest + sources[i]]
-  }
-
-  proof unfold round.has_turned(tables, turn, sources, after)
 }
 
 // The turns can be undone, and if there's a period, it's long enough.

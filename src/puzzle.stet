@@ -39,7 +39,6 @@ pub fn with_reverse(name: Str, destinations: [Place?], number: Size) -> List<Tur
 
   var origins = List<Place?>.filled(destinations.size, none)
   for place, destination in destinations {
-    invariant origins.size == destinations.size
     invariant every there, origin in origins {
       if origin is some(here) { here < place and destinations[here] == there }
     }

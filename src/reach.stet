@@ -118,7 +118,6 @@ pub proof fn route_is_within(
   claim is_within(tables, from, to, count)
   decreases route.size
 
-  unfold is_within(tables, from, to, count)
   if route.first() is some(turn) {
     route_is_within(tables, tables[turn].after(from), route[1..], to, count - 1)
   }
@@ -149,7 +148,6 @@ pub proof fn routes_join(
 
   if first.first() is some(turn) {
     routes_join(tables, tables[turn].after(from), first[1..], middle, second, to)
-    prove (first + second)[1..] == first[1..] + second
   }
 }
 
@@ -188,38 +186,22 @@ pub proof fn route_has_one_start(
 
   if route.first() is some(turn) {
     route_has_one_start(tables, tables[turn].after(a), tables[turn].after(b), route[1..], to)
-    link_leads_back(tables, a, turn, tables[turn].after(a))
     link_leads_back(tables, b, turn, tables[turn].after(b))
   }
 }
 
 pub proof fn within_no_turns(tables: [TurnTable], from: [u64], to: [u64]) {
   claim is_within(tables, from, to, 0) == (from == to) and not is_within(tables, from, to, -1)
-
-  unfold is_within(tables, from, to, 0) 2
-  unfold is_within(tables, from, to, -1)
-}
-
-pub proof fn within_is_reach(tables: [TurnTable], from: [u64], to: [u64], count: Int) {
-  require is_within(tables, from, to, count)
-  claim can_reach(tables, from, to)
-
-  unfold can_reach(tables, from, to)
-  prove is_within(tables, from, to, Turns { count }.count)
 }
 
 pub proof fn reach_goes_on(tables: [TurnTable], from: [u64], middle: [u64], turn: Int, to: [u64]) {
   require is_link(tables, middle, turn, to)
   claim if can_reach(tables, from, middle) { can_reach(tables, from, to) }
 
-  unfold can_reach(tables, from, middle)
-  within_no_turns(tables, to, to)
-  within_one_more(tables, middle, turn, to, to, 0)
   prove every turns: Turns {
     if is_within(tables, from, middle, turns.count) { can_reach(tables, from, to) }
   } by {
     within_by_way_of(tables, from, middle, to, turns.count, 1)
-    within_is_reach(tables, from, to, turns.count + 1)
   }
 }
 
@@ -228,29 +210,12 @@ pub proof fn within_more(tables: [TurnTable], from: [u64], to: [u64], count: Int
   claim if is_within(tables, from, to, count) { count >= 0 and is_within(tables, from, to, more) }
   decreases max(count + 1, 0)
 
-  unfold is_within(tables, from, to, count)
-  unfold is_within(tables, from, to, more)
   if count >= 0
       and tables.first_where(
         table => table.allows(from) and is_within(tables, table.after(from), to, count - 1)
       ) is some(table) {
     within_more(tables, table.after(from), to, count - 1, more - 1)
   }
-}
-
-pub proof fn within_one_more(
-  tables: [TurnTable],
-  from: [u64],
-  turn: Int,
-  next: [u64],
-  to: [u64],
-  count: Int,
-) {
-  require is_link(tables, from, turn, next), is_within(tables, next, to, count)
-  claim is_within(tables, from, to, count + 1)
-
-  within_more(tables, next, to, count, count)
-  unfold is_within(tables, from, to, count + 1)
 }
 
 // The first turn on the way from one shape to another.
@@ -283,13 +248,11 @@ pub proof fn within_by_way_of(
   claim is_within(tables, from, to, first + second)
   decreases max(first, 0)
 
-  within_more(tables, from, middle, first, first)
   if from == middle {
     within_more(tables, middle, to, second, first + second)
   } else {
     turn = first_turn(tables, from, middle, first)
     within_by_way_of(tables, tables[turn].after(from), middle, to, first - 1, second)
-    within_one_more(tables, from, turn, tables[turn].after(from), to, first + second - 1)
   }
 }
 
@@ -304,7 +267,6 @@ pub proof fn within_both_ways(tables: [TurnTable], from: [u64], to: [u64], count
     link_leads_back(tables, from, turn, next)
     within_both_ways(tables, next, to, count - 1)
     within_no_turns(tables, from, from)
-    within_one_more(tables, next, tables[turn].reverse, from, from, 0)
     within_by_way_of(tables, to, next, from, count - 1, 1)
   }
 }
@@ -330,14 +292,9 @@ pub proof fn midway_divides(tables: [TurnTable], from: [u64], to: [u64], first: 
 
   decreases first
 
-  unfold midway(tables, from, to, first, second)
-  if first == 0 or from == to {
-    unfold is_within(tables, from, from, first)
-    unfold is_within(tables, from, to, second)
-  } else {
+  if first > 0 and from != to {
     turn = first_turn(tables, from, to, first + second)
     midway_divides(tables, tables[turn].after(from), to, first - 1, second)
-    within_one_more(tables, from, turn, tables[turn].after(from), middle, first - 1)
   }
 }
 
@@ -366,14 +323,12 @@ pub proof fn seams_bring_bonds_around(tables: [TurnTable], turn: Int, width: Int
   require every seam in 0..64 * width { tables[turn].target_after(seam, count) == seam }
   claim comes_around(tables[turn], width, count)
 
-  unfold comes_around(tables[turn], width, count)
   prove every bonds: List<u64> {
     if bonds.size == width and tables[turn].allows(bonds) {
       repeated(tables[turn], bonds, count) == bonds
     }
   } by {
     last = repeated(tables[turn], bonds, count)
-    bond_follows_repeats(tables, turn, bonds, 0, count)
     prove every seam in 0..64 * width { mask.holds(last, seam) == mask.holds(bonds, seam) } by {
       bond_follows_repeats(tables, turn, bonds, seam, count)
     }

@@ -27,7 +27,6 @@ pub fn scramble(design: Design, route: [Size]) -> Mask {
     invariant reach.end_of(tables, bonds, route[step..])
       == reach.end_of(tables, design.bonds, route)
 
-    prove route[step..][1..] == route[step + 1..]
     bonds = tables[number].moved(bonds) else {
       turn = puzzle.turns[number]
       cut = puzzle.mask_of(mask.seams(bonds).filter(seam => turn.cuts(puzzle.seams[seam])))

@@ -30,7 +30,6 @@ pub fn Scout.explore(
 
   @wave.restart(tables, bonds)
   @tree.restart(@wave)
-  proof @tree.starts_sound(tables, bonds)
   @crowd.restart()
 
   // The crowd sets out from the wavefront each time that has doubled, since a bottleneck may have
@@ -38,7 +37,6 @@ pub fn Scout.explore(
   var next_walk = limit / 128
   loop {
     invariant @wave.is_ready(tables) and @wave.search.start() == bonds
-    invariant if keeps_links { @tree.is_up_to(@wave, tables) }
 
     show_level(@wave)
     has_advanced = if keeps_links {

@@ -183,10 +183,8 @@ pub proof fn Search.whole_is_atlas(self, tables: [TurnTable]) {
   require @is_whole(tables)
   claim reach.is_atlas(tables, @start(), @shapes)
 
-  unfold @is_sound(tables)
   prove every n, shape in @shapes { reach.can_reach(tables, @start(), shape) } by {
     reach.within_both_ways(tables, shape, @start(), @distances[n])
-    reach.within_is_reach(tables, @start(), shape, @distances[n])
   }
 
   prove every route: List<Size> {
@@ -197,7 +195,6 @@ pub proof fn Search.whole_is_atlas(self, tables: [TurnTable]) {
     last = reach.end_of(tables, @start(), route)
     reach.route_keeps_bond_count(tables, @start(), route)
     reach.route_is_within(tables, @start(), route, last, route.size)
-    reach.within_both_ways(tables, @start(), last, route.size)
     @has_every_shape(tables, last, route.size)
   }
 }
@@ -210,11 +207,7 @@ pub proof fn Search.has_every_shape(self, tables: [TurnTable], shape: [u64], cou
   claim any n in 0..@end { @shapes[n] == shape and @distances[n] <= count }
   decreases max(count, 0)
 
-  unfold @is_sound(tables)
-  reach.within_more(tables, shape, @start(), count, count)
-  if shape == @start() {
-    prove @shapes[0] == shape
-  } else {
+  if shape != @start() {
     turn = reach.first_turn(tables, shape, @start(), count)
     nearer = tables[turn].after(shape)
     reach.link_leads_back(tables, shape, turn, nearer)
@@ -225,11 +218,8 @@ pub proof fn Search.has_every_shape(self, tables: [TurnTable], shape: [u64], cou
     @has_neighbor(tables, n, tables[turn].reverse)
   }
 
-  prove any n in 0..@shapes.size { @shapes[n] == shape }
   found = @shapes.find(shape) else 0
-  prove @shapes[found] == shape
   reach.within_more(tables, shape, @start(), count, max(count, @distances[found] - 1))
-  prove @distances[found] <= count
 }
 
 pub proof fn Search.level_has(self, tables: [TurnTable], shape: [u64]) {
@@ -239,9 +229,7 @@ pub proof fn Search.level_has(self, tables: [TurnTable], shape: [u64]) {
   claim any n in @first..@end { @shapes[n] == shape }
 
   @has_every_shape(tables, shape, @distance)
-  @distances_are_right(tables)
   n = @shapes.find(shape) else 0
-  prove @shapes[n] == shape and n < @end
   if n < @first {
     reach.within_more(tables, shape, @start(), @distances[n], @distance - 1)
   }
@@ -252,7 +240,6 @@ pub proof fn Search.nothing_is_further(self, tables: [TurnTable], shape: [u64], 
   claim is_within(tables, shape, @start(), @distance)
 
   @has_every_shape(tables, shape, count)
-  @distances_are_right(tables)
   n = @shapes.find(shape) else 0
   reach.within_more(tables, shape, @start(), @distances[n], @distance)
 }
@@ -264,7 +251,6 @@ proof fn Search.has_neighbor(self, tables: [TurnTable], n: Int, turn: Int) {
     not @moves(tables, n, turn) or @has_followed(tables, n, turn)
   claim any shape in @shapes { shape == tables[turn].after(@shapes[n]) }
 
-  unfold @is_sound(tables)
   if tables[turn].ignores(@shapes[n]) {
     turn_table.idle_turn_changes_nothing(tables, turn, @shapes[n])
   } else if @links.first_where(link => link.to == n and link.turn == tables[turn].reverse)
@@ -276,9 +262,6 @@ proof fn Search.has_neighbor(self, tables: [TurnTable], n: Int, turn: Int) {
 pub proof fn search_starts_sound(tables: [TurnTable], start: [u64]) {
   require are_reversible(tables, start.size)
   claim Search.new(start).is_sound(tables)
-
-  unfold Search.new(start).is_sound(tables)
-  reach.within_no_turns(tables, start, start)
 }
 
 pub proof fn Search.distances_are_right(self, tables: [TurnTable]) {
@@ -289,40 +272,21 @@ pub proof fn Search.distances_are_right(self, tables: [TurnTable]) {
       and (n < @end) == (distance <= @distance)
       and distance <= @distance + 1
   }
-
-  unfold @is_sound(tables)
 }
 
 pub proof fn Search.start_is_nearest(self, tables: [TurnTable]) {
   require @is_sound(tables)
   claim @distances[0] == 0
-
-  unfold @is_sound(tables)
-  unfold is_within(tables, @start(), @start(), @distances[0] - 1)
 }
 
 pub proof fn Search.links_are_real(self, tables: [TurnTable]) {
   require @is_sound(tables)
   claim every link in @links { @is_real(tables, link) }
-
-  unfold @is_sound(tables)
-}
-
-pub proof fn Search.level_is_done(self, tables: [TurnTable]) {
-  require @is_sound(tables), @has_made(tables, tables.size)
-  claim @has_followed_all(tables, @end)
-
-  unfold @is_sound(tables)
-  unfold @has_made(tables, tables.size)
-  prove every turn, table in tables { tables[table.reverse].reverse == turn }
 }
 
 pub proof fn Search.next_level_is_sound(self, tables: [TurnTable]) {
   require @is_sound(tables), @has_followed_all(tables, @end), @end < @shapes.size
   claim @next_level().is_sound(tables)
-
-  unfold @is_sound(tables)
-  unfold @next_level().is_sound(tables)
 }
 
 // Every link from an earlier level has been followed, so a turn that isn't the reverse of one of
@@ -335,7 +299,6 @@ pub proof fn Search.open_turn_leads_on(self, tables: [TurnTable], n: Int, turn: 
   next = tables[turn].after(@shapes[n])
   back = tables[turn].reverse
   if is_within(tables, next, @start(), @distance - 1) {
-    unfold @is_sound(tables)
     reach.link_leads_back(tables, @shapes[n], turn, next)
     @has_every_shape(tables, next, @distance - 1)
     k = @shapes.find(next) else 0
@@ -344,7 +307,6 @@ pub proof fn Search.open_turn_leads_on(self, tables: [TurnTable], n: Int, turn: 
     prove @moves(tables, k, back) and @has_followed(tables, k, back)
     if @links.first_where(link => link.to == k and link.turn == turn) is some(link) {
       reach.link_leads_back(tables, @shapes[link.from], turn, next)
-      prove link.from == n
     }
   }
 }
@@ -374,9 +336,6 @@ pub proof fn Search.stays_sound(
 
   claim after.is_sound(tables)
 
-  unfold @is_sound(tables)
-  unfold after.is_sound(tables)
-  prove after.start() == @start()
   prove every n in @shapes.size..after.shapes.size {
     after.shapes[n].size == @start().size
       and is_distance(tables, after.shapes[n], @start(), @distance + 1)
@@ -394,14 +353,9 @@ pub proof fn Search.stays_sound(
       b = targets.find_where(target => @first + target == j) else 0
       prove @first + targets[a] == i and @first + targets[b] == j
       reach.link_leads_back(tables, @shapes[@first + sources[a]], turn, after.shapes[i])
-      reach.link_leads_back(tables, @shapes[@first + sources[b]], turn, after.shapes[j])
     } else if i < @first {
       reach.within_more(tables, @shapes[i], @start(), @distances[i], @distance)
     }
-  }
-
-  prove every link in after.links {
-    after.is_real(tables, link) and link.from < @end and (link.from < @first or link.to >= @first)
   }
 
   after.keeps_what_was_followed(tables, self, turn, sources, targets)
@@ -416,13 +370,10 @@ proof fn Search.new_shape_is_next(self, tables: [TurnTable], n: Int, turn: Int) 
 
   claim next.size == @start().size and is_distance(tables, next, @start(), @distance + 1)
 
-  unfold @is_sound(tables)
   reach.link_leads_back(tables, @shapes[n], turn, next)
-  reach.within_one_more(tables, next, tables[turn].reverse, @shapes[n], @start(), @distance)
   if is_within(tables, next, @start(), @distance) {
     @has_every_shape(tables, next, @distance)
     k = @shapes.find(next) else 0
-    prove @shapes[k] == next and k < @first
     reach.within_more(tables, next, @start(), @distances[k], @distance - 1)
   }
 }

@@ -84,10 +84,6 @@ pub inline fn ShapeSet.load(self, position: Size, edit masks: Batch) {
 
   words = @masks()[position * @width..].first_items(batch.capacity * @width)
   masks.load(words)
-  prove words.size == min(@size - @oldest - position, batch.capacity) * @width
-  prove every i in 0..masks.size {
-    bitmask.nth(words, @width, i) == bitmask.nth(@masks(), @width, position + i)
-  }
 }
 
 pub fn ShapeSet.find(self, mask: [u64]) -> Size? {
@@ -109,7 +105,6 @@ inline fn ShapeSet.find_hashed(self, mask: [u64], hash: u32) -> Size? {
 
     at = Int(link) - 1 - @first_stored
     spec stored = @all[link - 1]
-    prove bitmask.nth(@words, @width, at) == stored
     var difference: u64 = 0
     for w, word in mask {
       invariant (difference == 0) == every v in 0..w { mask[v] == stored[v] }
@@ -248,29 +243,13 @@ pub fn ShapeSet.shared_with(self, other: ShapeSet) -> Map<Size, Size> {
   var positions: Numbers = [0; batch.capacity]
   var first = @oldest
   while first < @size {
-    invariant masks.planes.size == @width and @oldest <= first <= @size
-    invariant every here, there in shared {
-      @oldest <= here < @size
-        and other.oldest <= there < other.size
-        and @all[here] == other.all[there]
-    }
-
-    invariant every here in @oldest..first { shared.has(here) or not other.remembers(@all[here]) }
-
     @load(first - @oldest, edit masks)
     other.locate_all(masks, edit positions)
     for i, position in positions[..masks.size] {
-      invariant every here, there in shared {
-        @oldest <= here < @size
-          and other.oldest <= there < other.size
-          and @all[here] == other.all[there]
-      }
-
       invariant every here in @oldest..first + i {
         shared.has(here) or not other.remembers(@all[here])
       }
 
-      prove other.is_position(masks.at(i), position)
       if other.oldest + position < other.size { shared[first + i] = other.oldest + position }
     }
 
@@ -419,14 +398,10 @@ inline fn ShapeSet.add_missing(
 
     i = u8.wrap(index)
     for w in 0..width { words[(stored + at) * width + w] = planes[w][i] }
-    prove grown[size + at] == masks.at(i) and batch.hashed(grown[size + at], hash_bits) == hashes[i]
-    prove (first_link +% u32(at)) == size + at + 1
-    spec (old_heads, old_older) = (heads, older)
     edit head = heads[hashes[i]]
     older[stored + at] = head
     head = first_link +% u32(at)
     positions[i] = end +% u32(at)
-    proof chain_one_more(grown, old_heads, old_older, hash_bits, first_stored, oldest, size + at)
   }
 
   @all = proof_only(grown)

@@ -27,11 +27,6 @@ pub fn spins_for(puzzle: Puzzle) -> List<Spin> {
 
   var spins = List<Spin>()
   for number, turn in puzzle.turns {
-    invariant cover(spins, puzzle, number)
-    invariant every spin in spins {
-      any made in puzzle.turns { spin.is_for(puzzle, made) }
-    }
-
     if turn.reverse < number { continue }
     spin = Spin.new(puzzle, turn)
     if not spin.moved.is_empty() { spins.push(spin) }
@@ -82,12 +77,6 @@ fn Spin.new(puzzle: Puzzle, turn: Turn) -> Spin {
 
   var repeats = List<List<u32>>(), places = moved.map(seam => targets[seam])
   while places != moved and repeats.size < most_repeats {
-    invariant every r, earlier in repeats {
-      are_different(earlier)
-        and carries_each(puzzle, turn, if r == 0 { moved } else { repeats[r - 1] }, earlier)
-        and earlier.size == moved.size
-    }
-
     invariant are_different(places)
       and places.size == moved.size
       and carries_each(puzzle, turn, repeats.last() else moved, places)
@@ -164,7 +153,6 @@ pub proof fn longest_is_period(puzzle: Puzzle, tables: [TurnTable], spins: [Spin
   require every spin in spins { spin.comes_around and spin.repeats.size < period }
   claim reach.is_period(tables, puzzle.width(), period)
 
-  unfold reach.is_period(tables, puzzle.width(), period)
   prove every number, table in tables {
     table.reverse < number
       or any count in 1..period + 1 { reach.comes_around(table, puzzle.width(), count) }
@@ -200,7 +188,6 @@ proof fn seam_comes_around(puzzle: Puzzle, turn: Turn, table: TurnTable, spin: S
       table.target_after(seam, r) == if r == 0 { seam } else { Int(spin.repeats[r - 1][i]) }
     }
   } else {
-    if seam < puzzle.seams.size { prove not spin.moved.has(u32(seam)) }
     turn_table.still_seam_stays(table, puzzle, turn, seam, spin.repeats.size + 1)
   }
 }

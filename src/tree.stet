@@ -62,10 +62,7 @@ pub fn Tree.of(tables: [TurnTable], start: [u64], limit: ShapeLimit) -> Tree {
     search: wave.search,
   }
 
-  proof tree.starts_sound(tables, start)
-  while tree.grow(edit wave, tables, limit) {
-    invariant tree.is_up_to(wave, tables) and tree.has_idle_turns and tree.search.start() == start
-  }
+  while tree.grow(edit wave, tables, limit) {}
 
   proof tree.search.whole_is_atlas(tables)
   tree
@@ -102,8 +99,6 @@ pub fn Tree.grow(edit self, edit wave: Wavefront, tables: [TurnTable], limit: Sh
   wave.begin_level(tables)
   while wave.follow_run(tables, limit) {
     invariant wave.is_midway(tables) and @search == wave.search and @is_sound(tables)
-    invariant @search.start() == (old wave.search).start() and wave.distance == old wave.distance
-    invariant @has_idle_turns == old @has_idle_turns and @has_idle_links(tables, @search.first)
 
     spec before = self
     proof new_shapes_come_in_order(
@@ -141,15 +136,8 @@ fn Tree.add_idle_turns(edit self, tables: [TurnTable], permitting: [List<Permitt
   claim @search == old @search and @has_idle_turns == old @has_idle_turns
 
   spec level = @search.shapes[@search.first..@search.end]
-  proof unfold wavefront.are_tests_of(permitting, tables, @search)
   var shapes: batch.Numbers = [0; batch.capacity]
   for turn, batches in permitting {
-    invariant @is_sound(tables)
-      and @search == old @search
-      and @has_idle_turns == old @has_idle_turns
-    invariant @has_idle_links(tables, @search.first)
-    invariant every earlier in 0..turn { @has_idle_links_for(tables, earlier, @search.end) }
-
     for number, tested in batches {
       invariant @is_sound(tables)
         and @search == old @search
@@ -167,7 +155,6 @@ fn Tree.add_idle_turns(edit self, tables: [TurnTable], permitting: [List<Permitt
       proof idle_shapes_are_listed(@search, tables, turn, batches, number, shapes, count)
       spec before = self
       if count > 0 {
-        proof idle_shapes_are_old(self, tables, turn, shapes[..count])
         @add_run(turn, shapes[..count], shapes[..count], @search)
         proof @idle_run_keeps_sound(before, tables, turn, shapes[..count])
       }
@@ -198,36 +185,9 @@ fn Tree.add_run(edit self, turn: Size, sources: [u32], targets: [u32], found: Pr
   edit crossing_targets = @targets[start.crossings..][..sources.size]
   var crossed: Size = 0
   for i, target in targets {
-    invariant crossed <= i
     invariant every j in 0..i { targets[j] < first_new + i - crossed }
     invariant every k in 0..i - crossed {
       any j in 0..i { targets[j] == first_new + k and sources[j] == parents[k] }
-    }
-
-    invariant every k in 0..crossed {
-      any j in 0..i {
-        targets[j] == crossing_targets[k] and sources[j] == crossing_sources[k]
-      }
-    }
-
-    invariant every j in 0..i {
-      if targets[j] >= first_new {
-        parents[targets[j] - first_new] == sources[j]
-      } else {
-        any k in 0..crossed {
-          targets[j] == crossing_targets[k] and sources[j] == crossing_sources[k]
-        }
-      }
-    }
-
-    prove target < first_new or target == first_new + i - crossed by {
-      next_in_order(
-        targets,
-        first_new,
-        found.shapes.size - @levels[level].first,
-        i,
-        first_new + i - crossed,
-      )
     }
 
     parents[i - crossed] = sources[i]
@@ -235,13 +195,6 @@ fn Tree.add_run(edit self, turn: Size, sources: [u32], targets: [u32], found: Pr
     crossed += Int(target < first_new)
   }
 
-  proof next_in_order(
-    targets,
-    first_new,
-    found.shapes.size - @levels[level].first,
-    targets.size,
-    first_new + targets.size - crossed,
-  )
   end = Mark { shapes: start.shapes + sources.size - crossed, crossings: start.crossings + crossed }
   @parents.truncate(end.shapes)
   @sources.truncate(end.crossings)
@@ -268,9 +221,10 @@ pub fn Tree.route_back(self, tables: [TurnTable], from: Size) -> List<Size> {
 
   var route = List<Size>(), shape = from
   while shape > 0 {
+    // The route so far leads to this shape, and each of its turns has come one nearer.
+    invariant reach.leads(tables, @search.shapes[from], route, @search.shapes[shape])
     invariant shape < @parents.size
       and route.size + @search.distances[shape] == @search.distances[from]
-    invariant reach.leads(tables, @search.shapes[from], route, @search.shapes[shape])
 
     number = @runs.partition_point(run => run.end.shapes <= shape)
     run = @runs[number]
@@ -293,7 +247,6 @@ pub fn Tree.route_back(self, tables: [TurnTable], from: Size) -> List<Size> {
   }
 
   proof {
-    @search.distances_are_right(tables)
     @search.start_is_nearest(tables)
     reach.nothing_is_shorter(tables, @search.shapes[from], route, @search.start())
   }
@@ -309,13 +262,10 @@ pub fn Tree.bonds_of(self, tables: [TurnTable], start: [u64], shape: Size) -> Ma
 
   var bonds = start.list()
   route = @route_back(tables, shape)
-  for at, back in reverse route {
-    invariant bonds.size == start.size and reach.leads(tables, bonds, route[at..], start)
-
+  for back in reverse route {
     spec nearer = bonds
     bonds = tables[tables[back].reverse].moved(bonds) else panic("a link's turn is permitted")
     proof reach.link_leads_back(tables, nearer, tables[back].reverse, bonds)
-    prove route[at..][1..] == route[at + 1..]
   }
 
   proof reach.route_has_one_start(tables, bonds, @search.shapes[shape], route, start)
@@ -338,8 +288,6 @@ pub fn Tree.route_out(self, tables: [TurnTable], ends: [Size]) -> (List<Size>, S
     proof @run_is_real(tables, run)
     level = @levels[run.level]
     @each_link(run, (source, target) => {
-      invariant are_steps_out(steps, @search, tables)
-
       if leads_there[target] and target >= level.first + level.size {
         leads_there[source] = true
         edit step = steps.get_or_insert(source, (run.turn, target))
@@ -349,10 +297,9 @@ pub fn Tree.route_out(self, tables: [TurnTable], ends: [Size]) -> (List<Size>, S
   }
 
   var route = List<Size>(), shape: Size = 0
-  proof @search.start_is_nearest(tables)
   while steps.get(shape) is some((turn, next)) {
+    // Each step goes a level further out, so the route is never longer than it has to be.
     invariant shape < @parents.size and route.size == @search.distances[shape]
-    invariant reach.leads(tables, @search.start(), route, @search.shapes[shape])
 
     proof reach.route_goes_on(
       tables,

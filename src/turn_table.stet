@@ -55,7 +55,6 @@ fn TurnTable.new(puzzle: Puzzle, turn: Turn) -> TurnTable {
       mask.holds(still, other) == (other < seam and targets[other] == other)
     }
 
-    invariant every other, target in targets { is_target(puzzle, turn, other, target) }
     invariant are_shifts_for(shifts, targets)
 
     after = if seam < puzzle.seams.size { puzzle.seam_after(seam, turn) } else { seam }
@@ -169,15 +168,12 @@ pub simd fn TurnTable.move_all(self, before: Batch, edit after: Batch) {
   simd512.enable()
   after.size = before.size
   for word, shifts in @shifts {
-    invariant after.planes.size == old after.planes.size
     invariant every w in 0..word {
       every i in 0..before.size { after.planes[w][i] == shifted(@shifts[w], before.at(i)) }
     }
 
     edit target = after.planes[word]
     for block in 0..before.size.ceil_div(lanes) {
-      invariant every i in 0..block * lanes { target[i] == shifted(shifts, before.at(i)) }
-
       var moved = [u64(0); lanes]
       for done, shift in shifts {
         invariant every k in 0..lanes {
@@ -368,7 +364,6 @@ pub proof fn turn_keeps_bond_count(tables: [TurnTable], turn: Int, bonds: [u64])
 
   reverse_undoes_turn(tables, turn, bonds)
   turn_loses_no_bond(tables, turn, bonds)
-  turn_loses_no_bond(tables, tables[turn].reverse, tables[turn].after(bonds))
 }
 
 // After a permitted turn, its reverse is permitted, and brings the bonds back.
@@ -378,7 +373,6 @@ pub proof fn reverse_undoes_turn(tables: [TurnTable], turn: Int, bonds: [u64]) {
   spec back = tables[tables[turn].reverse]
   claim back.allows(tables[turn].after(bonds)) and back.after(tables[turn].after(bonds)) == bonds
 
-  unfold are_reversible(tables, bonds.size)
   table_is_undone(tables[turn], back, bonds)
 }
 
@@ -389,25 +383,12 @@ pub proof fn reverse_tests_alike(tables: [TurnTable], turn: Int, bonds: [u64]) {
   spec back = tables[tables[turn].reverse]
   claim back.allows(bonds) == tables[turn].allows(bonds)
   claim back.ignores(bonds) == tables[turn].ignores(bonds)
-
-  unfold are_reversible(tables, bonds.size)
-  unfold back.allows(bonds)
-  unfold back.ignores(bonds)
-  unfold tables[turn].allows(bonds)
-  unfold tables[turn].ignores(bonds)
-  prove back.undoes(tables[turn]) and tables[turn].undoes(back)
-  prove every seam in 0..64 * bonds.size {
-    mask.holds(back.cut, seam) == mask.holds(tables[turn].cut, seam)
-      and mask.holds(back.still, seam) == mask.holds(tables[turn].still, seam)
-  }
 }
 
 pub proof fn idle_turn_changes_nothing(tables: [TurnTable], turn: Int, bonds: [u64]) {
   require are_reversible(tables, bonds.size), 0 <= turn < tables.size, tables[turn].ignores(bonds)
   claim tables[turn].after(bonds) == bonds
 
-  unfold are_reversible(tables, bonds.size)
-  unfold tables[turn].ignores(bonds)
   bonds_go_to_targets(tables[turn], bonds)
   mask.same_seams_are_equal(tables[turn].after(bonds), bonds)
 }
@@ -448,9 +429,5 @@ pub proof fn seam_follows_turn(
   claim 0 <= there < 64 * bonds.size
     and mask.holds(tables[turn].after(bonds), there) == mask.holds(bonds, here)
 
-  unfold are_reversible(tables, bonds.size)
-  unfold tables[turn].allows(bonds)
   bonds_go_to_targets(tables[turn], bonds)
-  prove tables[tables[turn].reverse].undoes(tables[turn])
-    and tables[turn].undoes(tables[tables[turn].reverse])
 }

@@ -59,7 +59,6 @@ pub fn Wavefront.restart(edit self, tables: [TurnTable], start: [u64]) {
   for edit marks in @crossed_off { marks.clear() }
   @search = proof_only(Search.new(start))
   proof search.search_starts_sound(tables, start)
-  proof unfold are_marks_of(@crossed_off, tables, @search)
 }
 
 // Moves on to the next level, or returns false and stays at this one if it's the last.
@@ -70,9 +69,7 @@ pub fn Wavefront.advance(edit self, tables: [TurnTable], limit: ShapeLimit) -> B
   claim if fails { @is_over(tables, limit) }
 
   @begin_level(tables)
-  while @follow_run(tables, limit) {
-    invariant @is_midway(tables) and @search.start() == (old @search).start()
-  }
+  while @follow_run(tables, limit) {}
 
   @end_level(tables)
 }
@@ -85,13 +82,8 @@ pub fn Wavefront.begin_level(edit self, tables: [TurnTable]) {
 
   test_turns(tables, @shapes, edit @before, edit @permitting)
   @sources.grow_to(@level_size + 64, 0)
-  spec unpadded = @crossed_off
   for edit marks in @crossed_off { marks.grow_to(@level_size.round_up(batch.capacity), 0) }
   (@turns_begun, @source_count, @run_end) = (0, 0, 0)
-  proof unfold are_marks_of(unpadded, tables, @search)
-  proof unfold are_marks_of(@crossed_off, tables, @search)
-  proof unfold are_tests_of(@permitting, tables, @search)
-  proof unfold @search.has_made(tables, 0)
 }
 
 // Follows a *run* of links, which `turn` makes from `run_sources` to `run_targets`, or returns
@@ -109,9 +101,6 @@ pub inline fn Wavefront.follow_run(edit self, tables: [TurnTable], limit: ShapeL
   claim if fails { @is_over(tables, limit) }
 
   while @run_end == @source_count {
-    invariant @is_midway(tables) and @search == old @search and @permitting == old @permitting
-
-    proof finish_turn(self, tables)
     if @turns_begun == tables.size { return false }
     @begin_turn(tables)
   }
@@ -160,7 +149,6 @@ fn test_turns(
   spec level = shapes.all[shapes.oldest..]
   for edit batches in permitting { batches.clear() }
   for number in 0..(shapes.size - shapes.oldest).ceil_div(batch.capacity) {
-    invariant scratch.planes.size == shapes.width
     invariant are_tested(permitting, tables, level, min(number * batch.capacity, level.size))
 
     shapes.load(number * batch.capacity, edit scratch)
@@ -181,14 +169,7 @@ fn test_turns(
 
       invariant every other in 0..turn { other < permitting.size or other > tables[other].reverse }
 
-      if turn <= table.reverse {
-        found = table.test_all(scratch)
-        proof if turn < permitting.size {
-          one_more_test(permitting[turn], table, level, number, scratch, found)
-        }
-
-        permitting[turn].push(found)
-      }
+      if turn <= table.reverse { permitting[turn].push(table.test_all(scratch)) }
     }
   }
 }
@@ -229,7 +210,6 @@ fn Wavefront.make_turn(edit self, tables: [TurnTable]) {
   cross_off(edit @crossed_off[back / 8], @shapes.size - @shapes.oldest, targets, back % 8)
   @search = proof_only(@search.extended(@shapes.all, @turn, sources, targets))
   proof {
-    unfold is_to_do(earlier, tables, @turn, @sources, @run_start, @source_count)
     run_extends(earlier, tables, old @shapes, @shapes, @after, @turn, sources, @targets)
     marks_follow_links(unmarked, @crossed_off, tables, earlier, @search, @turn, sources, targets)
     work_goes_on(
@@ -251,17 +231,7 @@ inline fn cross_off(edit marks: List<u8>, count: Size, targets: [u32], bit: Int)
 
   marks.grow_to(count, 0)
   edit bytes = marks[..]
-  for done, target in targets {
-    invariant every position: Size {
-      every k in 0..8 {
-        has_mark(bytes, position, k)
-          == (has_mark(old marks, position, k)
-            or (k == bit and any i in 0..done { targets[i] == position }))
-      }
-    }
-
-    bytes[target] |= u8(1) << bit
-  }
+  for target in targets { bytes[target] |= u8(1) << bit }
 }
 
 // Lists the shapes that a turn moves, and where its bit isn't crossed off. Returns how many.

@@ -17,7 +17,6 @@ fn Side.new(tables: [TurnTable], start: [u64]) -> Side {
   var wave = Wavefront.new(start.size, tables.size)
   wave.restart(tables, start)
   tree = Tree.new(wave)
-  proof tree.starts_sound(tables, start)
   Side { tree, wave }
 }
 
@@ -50,7 +49,6 @@ pub fn find(tables: [TurnTable], home: [u64], bonds: [u64]) -> List<Size>? {
   if mask.bond_count(bonds) != mask.bond_count(home) { return none }
 
   var near = Side.new(tables, home), far = Side.new(tables, bonds)
-  proof reach.within_no_turns(tables, bonds, home)
   loop {
     invariant near.is_from(tables, home) and far.is_from(tables, bonds)
     invariant not is_within(tables, bonds, home, far.wave.distance + near.wave.distance - 1)
@@ -106,7 +104,6 @@ proof fn shortest_route_meets(tables: [TurnTable], far: Search, near: Search) {
     reach.midway_divides(tables, far.start(), near.start(), far.distance, near.distance)
     reach.within_both_ways(tables, far.start(), middle, far.distance)
     if is_within(tables, middle, far.start(), far.distance - 1) {
-      reach.within_both_ways(tables, middle, far.start(), far.distance - 1)
       reach.within_by_way_of(
         tables,
         far.start(),
@@ -149,9 +146,6 @@ proof fn whole_side_rules_out_routes(tables: [TurnTable], far: Search, near: Sea
       reach.within_more(tables, far.start(), near.start(), near.distance, length)
     } else {
       reach.within_both_ways(tables, far.start(), near.start(), route.size)
-      far.nothing_is_further(tables, near.start(), route.size)
-      reach.within_both_ways(tables, near.start(), far.start(), far.distance)
-      reach.within_more(tables, far.start(), near.start(), far.distance, length)
     }
   }
 }

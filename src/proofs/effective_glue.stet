@@ -43,9 +43,6 @@ proof fn through_one_more(
   require gets_through(earlier, tables, tree, r), earlier.is_prefix_of(masks)
   require 0 <= r < tree.runs.size, gets_along(masks, tables, tree, tree.runs[r])
   claim gets_through(masks, tables, tree, r + 1)
-
-  unfold gets_through(earlier, tables, tree, r)
-  unfold gets_through(masks, tables, tree, r + 1)
 }
 
 proof fn kept_link_holds(
@@ -58,9 +55,6 @@ proof fn kept_link_holds(
 ) {
   require gets_through(masks, tables, tree, tree.runs.size), tree.has_link(from, turn, to)
   claim links(masks, tables, from, turn, to)
-
-  unfold gets_through(masks, tables, tree, tree.runs.size)
-  tree.link_is_in_a_run(from, turn, to)
 }
 
 // The tree has every permitted turn or its reverse, so the masks go along any route with the bonds.
@@ -91,69 +85,5 @@ proof fn masks_follow_route(
     }
 
     masks_follow_route(tree, tables, masks, next, route[1..])
-  }
-}
-
-proof fn gathered_masks_are(
-  words: [u64],
-  width: Int,
-  masks: [List<u64>],
-  first: Int,
-  positions: [u32],
-) {
-  require width > 0, mask.are_end_to_end(words, width, masks, first)
-  require every position in positions { (position + 1) * width <= words.size }
-  claim every position in positions {
-    0 <= first + position < masks.size
-      and mask.nth(words, width, position) == masks[first + position]
-  }
-
-  unfold mask.are_end_to_end(words, width, masks, first)
-}
-
-proof fn first_masks_can_go(
-  before: [u64],
-  after: [u64],
-  width: Int,
-  masks: [List<u64>],
-  first: Int,
-  count: Int,
-) {
-  require width > 0, count >= 0, mask.are_end_to_end(before, width, masks, first)
-  require count * width <= before.size, after == before[count * width..]
-  claim mask.are_end_to_end(after, width, masks, first + count)
-
-  unfold mask.are_end_to_end(before, width, masks, first)
-  unfold mask.are_end_to_end(after, width, masks, first + count)
-  prove every n in first + count..masks.size {
-    mask.nth(after, width, n - first - count) == mask.nth(before, width, n - first)
-  }
-}
-
-proof fn masks_can_be_added(
-  before: [u64],
-  after: [u64],
-  width: Int,
-  earlier: [List<u64>],
-  masks: [List<u64>],
-  first: Int,
-) {
-  require width > 0, mask.are_end_to_end(before, width, earlier, first)
-  require before.is_prefix_of(after), earlier.is_prefix_of(masks)
-  require after.size == before.size + (masks.size - earlier.size) * width
-  require every i in 0..masks.size - earlier.size {
-    mask.nth(after[before.size..], width, i) == masks[earlier.size + i]
-  }
-
-  claim mask.are_end_to_end(after, width, masks, first)
-
-  unfold mask.are_end_to_end(before, width, earlier, first)
-  unfold mask.are_end_to_end(after, width, masks, first)
-  prove every n in first..earlier.size {
-    mask.nth(after, width, n - first) == mask.nth(before, width, n - first)
-  }
-
-  prove every n in earlier.size..masks.size {
-    mask.nth(after, width, n - first) == mask.nth(after[before.size..], width, n - earlier.size)
   }
 }

@@ -135,14 +135,6 @@ spec fn Round.has_found(self, tables: [TurnTable], made: [Size], shapes: [List<u
 proof fn first_shape_is_found(tables: [TurnTable], shapes: [List<u64>]) {
   require shapes.size == 1, are_reversible(tables, shapes[0].size)
   claim are_found(tables, shapes) and are_generations(tables, shapes, [0, 1], 0)
-
-  reach.within_no_turns(tables, shapes[0], shapes[0])
-  reach.within_is_reach(tables, shapes[0], shapes[0], 0)
-  unfold are_found(tables, shapes)
-  unfold are_generations(tables, shapes, [0, 1], 0)
-  prove every turn in 0..tables.size { leads_below(tables, turn, shapes, 0, 0, 1) } by {
-    unfold leads_below(tables, turn, shapes, 0, 0, 1)
-  }
 }
 
 proof fn still_leads_below(
@@ -159,9 +151,6 @@ proof fn still_leads_below(
   claim if leads_below(tables, turn, earlier, from, to, bound) {
     leads_below(tables, turn, shapes, from, to, higher)
   }
-
-  unfold leads_below(tables, turn, earlier, from, to, bound)
-  unfold leads_below(tables, turn, shapes, from, to, higher)
 }
 
 proof fn next_generation(
@@ -178,16 +167,6 @@ proof fn next_generation(
     shapes.size <= 1 << 32
   claim are_generations(tables, shapes, starts + [shapes.size], done)
     and may_forget(starts + [shapes.size], period, oldest)
-
-  unfold are_generations(tables, shapes, starts, done)
-  unfold are_generations(tables, shapes, starts + [shapes.size], done)
-  prove every turn, table in tables {
-    table.reverse < turn
-      or leads_below(tables, turn, shapes, 0, starts[starts.size - 1], shapes.size)
-  } by {
-    unfold leads_below(tables, turn, shapes, 0, done, shapes.size)
-    unfold leads_below(tables, turn, shapes, 0, starts[starts.size - 1], shapes.size)
-  }
 }
 
 // Each repeat of a turn gets at most one generation further. If a shape leads to one of generation
@@ -216,12 +195,10 @@ proof fn repeats_stay_near(
 
   decreases count
 
-  unfold are_generations(tables, shapes, starts, done)
   previous = reach.repeated(tables[turn], bonds, count)
   if count > 0 {
     repeats_stay_near(tables, shapes, starts, done, turn, bonds, k, g, count - 1)
     unfold leads_below(tables, turn, shapes, 0, starts[g + count - 1], starts[g + count])
-    prove leads_below(tables, turn, shapes, 0, starts[g + count - 1], starts[g + count])
     if tables[turn].ignores(previous) {
       turn_table.idle_turn_changes_nothing(tables, turn, previous)
     }
@@ -243,11 +220,7 @@ proof fn forgotten_shapes_stay_behind(
   require suits(tables, shapes[0].size, period), may_forget(starts, period, oldest)
   claim oldest <= done and are_behind(tables, shapes, oldest, done)
 
-  unfold are_behind(tables, shapes, oldest, done)
   if oldest > 0 and period is some(repeats) {
-    unfold are_generations(tables, shapes, starts, done)
-    unfold reach.is_period(tables, shapes[0].size, repeats)
-    prove oldest <= done
     prove every turn, table in tables {
       every n in done..shapes.size {
         every k in 0..oldest {
@@ -258,8 +231,6 @@ proof fn forgotten_shapes_stay_behind(
       prove every count in 1..repeats + 1 {
         not reach.comes_around(table, shapes[0].size, count)
       } by {
-        unfold reach.comes_around(table, shapes[0].size, count)
-        prove reach.repeated(table, shapes[n], count) == shapes[n]
         repeats_stay_near(
           tables,
           shapes,
@@ -271,7 +242,6 @@ proof fn forgotten_shapes_stay_behind(
           starts.size - 1 - repeats,
           count - 1,
         )
-        unfold are_found(tables, shapes)
       }
     }
   }
@@ -291,11 +261,6 @@ proof fn Round.adds_nothing(
     @has_turned(tables, turn, sources, moved),
     moved.size == 0
   claim @has_added(tables, made + [turn], shapes, links)
-
-  unfold @has_turned(tables, turn, sources, moved)
-  unfold leads_below(tables, turn, shapes, @done, @end, shapes.size)
-  unfold is_drawn(links, tables, shapes, @done, @end, made)
-  unfold is_drawn(links, tables, shapes, @done, @end, made + [turn])
 }
 
 proof fn Round.finds_shapes(
@@ -326,10 +291,6 @@ proof fn Round.finds_shapes(
   } by {
     still_leads_below(tables, turn, before.all, after.all, @done, @end, before.size, after.size)
   }
-
-  if links is some(drawn) and @oldest == 0 {
-    @run_can_be_drawn(tables, made, run, before, after, drawn)
-  }
 }
 
 // Different shapes are still different after a turn, and none of them is one that's forgotten.
@@ -348,15 +309,9 @@ proof fn Round.new_shapes_differ(
   require @has_turned(tables, run.turn, run.sources, run.moved),
     after.has_added(before, run.moved, run.targets)
   claim before.all.is_prefix_of(after.all) and are_found(tables, after.all)
-  claim leads_below(tables, run.turn, after.all, @done, @end, after.size) by {
-    unfold leads_below(tables, run.turn, after.all, @done, @end, after.size)
-  }
+  claim leads_below(tables, run.turn, after.all, @done, @end, after.size)
 
   Run { turn, sources, moved, targets } = run
-  unfold @has_turned(tables, turn, sources, moved)
-  unfold are_found(tables, before.all)
-  unfold are_found(tables, after.all)
-  unfold are_behind(tables, @known, @oldest, @done)
   prove every i in 0..moved.size {
     moved.at(i).size == before.width
       and reach.can_reach(tables, before.all[0], moved.at(i))
@@ -369,15 +324,10 @@ proof fn Round.new_shapes_differ(
   prove every j in before.size..after.size {
     every i in 0..j { after.all[i] != after.all[j] }
   } by {
-    b = targets[..moved.size].find_where(target => @oldest + target == j) else 0
-    prove b < moved.size and @oldest + targets[b] == j
     if i >= before.size {
       a = targets[..moved.size].find_where(target => @oldest + target == i) else 0
       prove a < moved.size and @oldest + targets[a] == i
-      prove @known[@oldest + sources[a]] == @known[@oldest + sources[b]]
-    } else if i < @oldest {
-      prove not reach.is_link(tables, @known[@oldest + sources[b]], turn, @known[i])
-    }
+    } else if i < @oldest {}
   }
 }
 
@@ -398,8 +348,6 @@ proof fn Round.is_done(
     and is_drawn(links, tables, shapes, @end, @end, [])
 
   batch_is_done(tables, @known, shapes, starts, @done, @end)
-  unfold is_drawn(links, tables, shapes, @done, @end, made)
-  unfold is_drawn(links, tables, shapes, @end, @end, [])
 }
 
 proof fn batch_is_done(
@@ -423,19 +371,6 @@ proof fn batch_is_done(
   unfold are_generations(tables, shapes, starts, end)
   prove every turn, table in tables {
     table.reverse < turn or leads_below(tables, turn, shapes, 0, end, shapes.size)
-  } by {
-    still_leads_below(tables, turn, known, shapes, 0, done, known.size, shapes.size)
-    unfold leads_below(tables, turn, shapes, 0, done, shapes.size)
-    unfold leads_below(tables, turn, shapes, done, end, shapes.size)
-    unfold leads_below(tables, turn, shapes, 0, end, shapes.size)
-  }
-
-  prove every g in 1..starts.size {
-    every turn, table in tables {
-      table.reverse < turn or leads_below(tables, turn, shapes, 0, starts[g - 1], starts[g])
-    }
-  } by {
-    still_leads_below(tables, turn, known, shapes, 0, starts[g - 1], starts[g], starts[g])
   }
 }
 
@@ -456,7 +391,6 @@ proof fn reverse_is_closed(tables: [TurnTable], shapes: [List<u64>], turn: Int) 
   claim is_closed(tables[tables[turn].reverse], shapes)
 
   (table, back) = (tables[turn], tables[tables[turn].reverse])
-  unfold are_found(tables, shapes)
   prove every shape in shapes { after_trying(back, after_trying(table, shape)) == shape } by {
     turn_table.reverse_tests_alike(tables, turn, shape)
     if table.allows(shape) { turn_table.reverse_undoes_turn(tables, turn, shape) }
@@ -488,8 +422,6 @@ proof fn closed_shapes_are_atlas(
   claim reach.is_atlas(tables, shapes[0], shapes)
   claim every table in tables { is_closed(table, shapes) }
 
-  unfold are_found(tables, shapes)
-  unfold are_generations(tables, shapes, starts, done)
   prove every turn, table in tables {
     every shape in shapes {
       table.reverse < turn or any other in shapes { other == after_trying(table, shape) }
@@ -546,32 +478,6 @@ proof fn start_drawing(
 ) {
   require is_drawn(links, tables, shapes, done, done, [])
   claim is_drawn(links, tables, shapes, done, end, [])
-
-  unfold is_drawn(links, tables, shapes, done, done, [])
-  unfold is_drawn(links, tables, shapes, done, end, [])
-}
-
-proof fn Round.run_can_be_drawn(
-  self,
-  tables: [TurnTable],
-  made: [Size],
-  run: Run,
-  before: ShapeSet,
-  after: ShapeSet,
-  drawn: Graph,
-) {
-  require @has_added(tables, made, before.all, drawn), before.oldest == 0, @oldest == 0
-  require @has_turned(tables, run.turn, run.sources, run.moved),
-    after.has_added(before, run.moved, run.targets)
-  claim drawn.is_draft(tables, after.all)
-  claim every i in 0..run.moved.size {
-    graph.are_linked(tables, after.all, run.sources[i], run.turn, run.targets[i])
-  } by {
-    reach.link_leads_back(tables, @known[run.sources[i]], run.turn, run.moved.at(i))
-  }
-
-  unfold is_drawn(drawn, tables, before.all, @done, @end, made)
-  unfold @has_turned(tables, run.turn, run.sources, run.moved)
 }
 
 proof fn Round.draws_run(
@@ -609,8 +515,6 @@ proof fn drawing_is_map(drawn: Graph, tables: [TurnTable], shapes: [List<u64>], 
   require is_drawn(drawn, tables, shapes, done, done, []), done >= shapes.size
   claim drawn.is_map_of(tables, shapes) and drawn.is_reversible()
 
-  unfold are_found(tables, shapes)
-  unfold is_drawn(drawn, tables, shapes, done, done, [])
   prove every n, shape in shapes {
     every turn, table in tables {
       if table.allows(shape) { drawn.has_link(tables, shapes, n, turn) }

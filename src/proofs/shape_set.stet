@@ -43,31 +43,3 @@ spec fn is_newest(
     and (link <= oldest or batch.hashed(all[link - 1], bits) == hash)
     and every n in max(oldest, link)..end { batch.hashed(all[n], bits) != hash }
 }
-
-proof fn chain_one_more(
-  all: [List<u64>],
-  heads: [u32],
-  older: [u32],
-  bits: HashBits,
-  first: Size,
-  oldest: Size,
-  end: Int,
-) {
-  require are_chained(all, heads, older, bits, first, oldest, end),
-    end < all.size,
-    end < u32.max_value()
-
-  spec hash = batch.hashed(all[end], bits)
-
-  require end - first < older.size, hash < heads.size
-
-  claim are_chained(
-    all,
-    heads.with_item_at(hash, u32(end + 1)),
-    older.with_item_at(end - first, heads[hash]),
-    bits,
-    first,
-    oldest,
-    end + 1,
-  )
-}

@@ -151,22 +151,6 @@ spec fn are_in_order(targets: [u32], first: Int, end: Int) -> Bool {
     }
 }
 
-proof fn next_in_order(targets: [u32], first: Int, end: Int, done: Int, next: Int) {
-  require are_in_order(targets, first, end), 0 <= done <= targets.size, first <= next
-  require every j in 0..done { targets[j] < next }
-  require next == first or any j in 0..done { targets[j] == next - 1 }
-  claim if done == targets.size {
-    next == end
-  } else {
-    targets[done] < first or targets[done] == next
-  }
-
-  unfold are_in_order(targets, first, end)
-  if next < end {
-    prove any target in targets { target == next }
-  }
-}
-
 // It has one more run, which has just these links.
 spec fn Tree.has_added(self, before: Tree, turn: Int, sources: [u32], targets: [u32]) -> Bool {
   some(run) = @runs.last() else return false
@@ -199,15 +183,6 @@ spec fn starts_with(longer: [u32], shorter: [u32]) -> Bool {
   shorter.size <= longer.size and every i, number in shorter { longer[i] == number }
 }
 
-pub proof fn Tree.starts_sound(self, tables: [TurnTable], start: [u64]) {
-  require @is_bare(), @search == Search.new(start), @search.is_sound(tables)
-  claim @is_sound(tables) and @has_idle_links(tables, 0)
-
-  unfold are_levels_of(@levels, @search)
-  unfold are_laid_out(@runs, @levels, @parents.size, @sources.size)
-  unfold are_real(@runs, @levels, @parents, @sources, @targets, @search, tables)
-}
-
 proof fn new_shapes_come_in_order(
   tree: Tree,
   found: Search,
@@ -223,18 +198,11 @@ proof fn new_shapes_come_in_order(
     found.shapes.size - found.first,
   )
 
-  found.links_are_real(tables)
   prove every n in tree.search.shapes.size - found.first..found.shapes.size - found.first {
     any target in targets { target == n }
   } by {
     prove found.distances[found.first + n] == found.distance + 1
   }
-
-  unfold are_in_order(
-    targets,
-    tree.search.shapes.size - found.first,
-    found.shapes.size - found.first,
-  )
 }
 
 // The search has the same shapes and distances as an earlier one, and maybe more at the next level.
@@ -267,25 +235,15 @@ proof fn Tree.takes_real_run(
     })
   }
 
-  claim are_levels_of(@levels, @search) by {
-    unfold are_levels_of(@levels, @search)
-    unfold are_levels_of(before.levels, before.search)
-    @search.distances_are_right(tables)
-  }
+  claim are_levels_of(@levels, @search)
 
-  claim are_laid_out(@runs, @levels, @parents.size, @sources.size) by {
-    unfold are_laid_out(@runs, @levels, @parents.size, @sources.size)
-    unfold are_laid_out(before.runs, before.levels, before.parents.size, before.sources.size)
-  }
+  claim are_laid_out(@runs, @levels, @parents.size, @sources.size)
 
   claim are_real(@runs, @levels, @parents, @sources, @targets, @search, tables) by {
-    unfold are_real(@runs, @levels, @parents, @sources, @targets, @search, tables)
     unfold are_real(
       before.runs, before.levels, before.parents, before.sources, before.targets, before.search,
       tables,
     )
-    unfold are_levels_of(before.levels, before.search)
-    @search.distances_are_right(tables)
     prove every i, source in sources {
       is_step(
         @search,
@@ -303,52 +261,17 @@ proof fn Tree.keeps_links(self, before: Tree, turn: Int, sources: [u32], targets
   require @has_added(before, turn, sources, targets), before.sources.size == before.targets.size
 
   spec first = @levels[@levels.size - 1].first
-  claim every i, source in sources { @has_link(first + source, turn, first + targets[i]) } by {
-    unfold is_kept(
-      @runs,
-      @levels,
-      @parents,
-      @sources,
-      @targets,
-      first + source,
-      turn,
-      first + targets[i],
-    )
-  }
+  claim every i, source in sources { @has_link(first + source, turn, first + targets[i]) }
 
   claim every link: Link {
     if before.has_link(link.from, link.turn, link.to) { @has_link(link.from, link.turn, link.to) }
-  } by {
-    @keeps_link(before, turn, sources, targets, link)
   }
 
   claim every shape in 0..before.parents.size {
     every idle: Size {
       if before.has_link(shape, idle, shape) { @has_link(shape, idle, shape) }
     }
-  } by {
-    @keeps_link(before, turn, sources, targets, Link { from: shape, turn: idle, to: shape })
   }
-}
-
-proof fn Tree.keeps_link(
-  self,
-  before: Tree,
-  turn: Int,
-  sources: [u32],
-  targets: [u32],
-  link: Link,
-) {
-  require @has_added(before, turn, sources, targets), before.sources.size == before.targets.size
-  claim if before.has_link(link.from, link.turn, link.to) {
-    @has_link(link.from, link.turn, link.to)
-  }
-
-  unfold is_kept(@runs, @levels, @parents, @sources, @targets, link.from, link.turn, link.to)
-  unfold is_kept(
-    before.runs, before.levels, before.parents, before.sources, before.targets, link.from,
-    link.turn, link.to,
-  )
 }
 
 proof fn Tree.run_keeps_sound(
@@ -366,7 +289,6 @@ proof fn Tree.run_keeps_sound(
   require @has_added(before, turn, sources, targets)
   claim @is_sound(tables) and @has_idle_links(tables, @search.first)
 
-  @search.links_are_real(tables)
   @takes_real_run(before, tables, turn, sources, targets)
   @keeps_links(before, turn, sources, targets)
 }
@@ -403,8 +325,6 @@ proof fn idle_shapes_are_listed(
   claim every shape in found.first + first..min(found.first + first + batch.capacity, found.end) {
     not found.is_idle(tables, shape, turn)
       or any position in shapes[..count] { found.first + position == shape }
-  } by {
-    prove mask.holds(batches[number].idle, shape - found.first - first)
   }
 }
 
@@ -412,15 +332,6 @@ spec fn are_idle(found: Search, tables: [TurnTable], turn: Int, positions: [u32]
   every position in positions {
     found.first + position < found.end and found.is_idle(tables, found.first + position, turn)
   }
-}
-
-proof fn idle_shapes_are_old(tree: Tree, tables: [TurnTable], turn: Int, positions: [u32]) {
-  require tree.is_sound(tables), are_idle(tree.search, tables, turn, positions)
-
-  spec count = tree.parents.size - tree.search.first
-  claim are_in_order(positions, count, count)
-
-  unfold are_in_order(positions, count, count)
 }
 
 proof fn Tree.idle_run_keeps_sound(
@@ -452,7 +363,6 @@ proof fn Tree.idle_run_keeps_sound(
     turn_table.idle_turn_changes_nothing(tables, turn, @search.shapes[@search.first + position])
   }
 
-  @takes_real_run(before, tables, turn, positions, positions)
   @keeps_links(before, turn, positions, positions)
 }
 
@@ -475,61 +385,22 @@ proof fn Tree.level_keeps_sound(self, before: Tree, tables: [TurnTable]) {
 
   claim @is_sound(tables) and @has_idle_links(tables, @search.first)
 
-  prove are_levels_of(@levels, @search) by {
-    unfold are_levels_of(@levels, @search)
-    unfold are_levels_of(before.levels, before.search)
-    @search.distances_are_right(tables)
-  }
+  prove are_levels_of(@levels, @search) by { @search.distances_are_right(tables) }
 
-  prove are_laid_out(@runs, @levels, @parents.size, @sources.size) by {
-    unfold are_laid_out(@runs, @levels, @parents.size, @sources.size)
-    unfold are_laid_out(before.runs, before.levels, before.parents.size, before.sources.size)
-  }
+  prove are_laid_out(@runs, @levels, @parents.size, @sources.size)
 
-  prove are_real(@runs, @levels, @parents, @sources, @targets, @search, tables) by {
-    unfold are_real(@runs, @levels, @parents, @sources, @targets, @search, tables)
-    unfold are_real(
-      before.runs, before.levels, before.parents, before.sources, before.targets, before.search,
-      tables,
-    )
-  }
-
-  prove every link in @search.links { @has_link(link.from, link.turn, link.to) } by {
-    @level_keeps_link(before, link)
-  }
+  prove are_real(@runs, @levels, @parents, @sources, @targets, @search, tables)
 
   prove every turn in 0..tables.size {
     every shape in 0..@search.first {
       if before.has_link(shape, turn, shape) { @has_link(shape, turn, shape) }
     }
-  } by {
-    @level_keeps_link(before, Link { from: shape, turn, to: shape })
   }
-}
-
-proof fn Tree.level_keeps_link(self, before: Tree, link: Link) {
-  require @parents == before.parents,
-    @sources == before.sources,
-    @targets == before.targets,
-    @runs == before.runs
-  require @levels.size > before.levels.size,
-    every number, level in before.levels { @levels[number] == level }
-  claim if before.has_link(link.from, link.turn, link.to) {
-    @has_link(link.from, link.turn, link.to)
-  }
-
-  unfold is_kept(@runs, @levels, @parents, @sources, @targets, link.from, link.turn, link.to)
-  unfold is_kept(
-    before.runs, before.levels, before.parents, before.sources, before.targets, link.from,
-    link.turn, link.to,
-  )
 }
 
 pub proof fn Tree.run_is_real(self, tables: [TurnTable], run: Run) {
   require @is_sound(tables), @runs.has(run)
   claim is_real_run(run, @levels, @parents, @sources, @targets, @search, tables)
-
-  unfold are_real(@runs, @levels, @parents, @sources, @targets, @search, tables)
 }
 
 // The run that first ends past a shape is the one that found it.
@@ -545,7 +416,6 @@ proof fn Tree.parent_is_nearer(self, tables: [TurnTable], number: Int, shape: In
   claim @search.is_real(tables, Link { from: parent, turn: run.turn, to: shape })
   claim @search.distances[parent] + 1 == @search.distances[shape]
 
-  unfold are_laid_out(@runs, @levels, @parents.size, @sources.size)
   @run_is_real(tables, run)
 }
 
@@ -574,20 +444,6 @@ pub proof fn Tree.level_is_laid_out(self, tables: [TurnTable], number: Int) {
   claim every r in @first_run_of(number)..@first_run_of(number + 1) {
     @runs[r].level == number and @runs[r].start.shapes == @first_shape_from(r)
   }
-
-  unfold are_levels_of(@levels, @search)
-  unfold are_laid_out(@runs, @levels, @parents.size, @sources.size)
-}
-
-pub proof fn Tree.link_is_in_a_run(self, from: Int, turn: Int, to: Int) {
-  require @has_link(from, turn, to)
-  claim any run in @runs {
-    run.turn == turn
-      and run.level < @levels.size
-      and is_in_run(run, @levels[run.level].first, @parents, @sources, @targets, from, to)
-  }
-
-  unfold is_kept(@runs, @levels, @parents, @sources, @targets, from, turn, to)
 }
 
 // The shape that a permitted turn leads to. A whole tree has that link, in one direction at least.

@@ -9,9 +9,6 @@ proof fn test_by_words(table: TurnTable, bonds: [u64]) {
   claim if bonds.size <= table.still.size {
     table.ignores(bonds) == every w in 0..bonds.size { bonds[w] & ~table.still[w] == 0 }
   }
-
-  unfold table.allows(bonds)
-  unfold table.ignores(bonds)
 }
 
 proof fn rotation_moves_bits(word: u64, distance: Distance, bit: Int) {
@@ -39,11 +36,7 @@ proof fn bonds_go_to_targets(table: TurnTable, bonds: [u64]) {
     mask.holds(table.after(bonds), to)
       == any from in 0..64 * bonds.size { mask.holds(bonds, from) and table.targets[from] == to }
   } by {
-    unfold table.after(bonds)
     shifts_move_bits(table.shifts[to / 64], bonds, to % 64)
-    prove every from in 0..64 * bonds.size {
-      feeds(table.shifts[to / 64], from, to % 64) == (table.targets[from] == to)
-    }
   }
 }
 
@@ -51,11 +44,6 @@ proof fn puzzle_tables_are_reversible(tables: [TurnTable], puzzle: Puzzle) {
   require tables.size == puzzle.turns.size
   require every number, table in tables { table.is_for(puzzle, puzzle.turns[number]) }
   claim are_reversible(tables, puzzle.width())
-
-  unfold are_reversible(tables, puzzle.width())
-  prove every number, table in tables { tables[table.reverse].undoes(table) } by {
-    puzzle.seams_come_back(puzzle.turns[number], puzzle.turns[table.reverse])
-  }
 }
 
 proof fn table_is_undone(table: TurnTable, back: TurnTable, bonds: [u64]) {
@@ -63,8 +51,6 @@ proof fn table_is_undone(table: TurnTable, back: TurnTable, bonds: [u64]) {
   require back.undoes(table), table.undoes(back), table.allows(bonds)
   claim back.allows(table.after(bonds)) and back.after(table.after(bonds)) == bonds
 
-  unfold table.allows(bonds)
-  unfold back.allows(table.after(bonds))
   bonds_go_to_targets(table, bonds)
   bonds_go_to_targets(back, table.after(bonds))
   mask.same_seams_are_equal(back.after(table.after(bonds)), bonds)
@@ -75,10 +61,7 @@ proof fn turn_loses_no_bond(tables: [TurnTable], turn: Int, bonds: [u64]) {
   claim mask.count(bonds) <= mask.count(tables[turn].after(bonds))
 
   table = tables[turn]
-  unfold are_reversible(tables, bonds.size)
-  unfold table.allows(bonds)
   bonds_go_to_targets(table, bonds)
-  prove tables[table.reverse].undoes(table)
   before = mask.seams_below(bonds, 64 * bonds.size)
   after = mask.seams_below(table.after(bonds), 64 * bonds.size)
   prove every seam in before {
@@ -88,12 +71,8 @@ proof fn turn_loses_no_bond(tables: [TurnTable], turn: Int, bonds: [u64]) {
       and tables[table.reverse].targets[table.targets[seam]] == seam
   }
 
-  prove before.all_distinct(seam => seam)
-  prove before.all_distinct(seam => table.targets.get(seam) else -1)
   prove every seam in before { after.has(table.targets.get(seam) else -1) } by {
-    prove mask.holds(table.after(bonds), table.targets[seam])
     prove range_list(0, 64 * bonds.size)[table.targets[seam]] == table.targets[seam]
-    filter_is(range_list(0, 64 * bonds.size), other => mask.holds(table.after(bonds), other))
   }
 
   pigeonhole(before, seam => table.targets.get(seam) else -1, after)

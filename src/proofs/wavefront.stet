@@ -85,24 +85,6 @@ pub spec fn are_tests_of(
     )
 }
 
-proof fn one_more_test(
-  batches: [Permitting],
-  table: TurnTable,
-  shapes: [List<u64>],
-  number: Int,
-  loaded: Batch,
-  found: Permitting,
-) {
-  spec first = number * batch.capacity
-
-  require 0 <= first < shapes.size, is_test_of(batches, table, shapes, first)
-  require loaded.size == min(shapes.size - first, batch.capacity)
-  require every i in 0..loaded.size { loaded.at(i) == shapes[first + i] }
-  require table.is_tested(loaded, found, batch.capacity)
-
-  claim is_test_of(batches + [found], table, shapes, first + loaded.size)
-}
-
 spec fn is_open(permitting: [Permitting], marks: [u8], bit: u8, position: Int) -> Bool {
   0 <= position < permitting.size * batch.capacity
     and mask.holds(permitting[position / batch.capacity].moving, position % batch.capacity)
@@ -146,17 +128,6 @@ spec fn is_to_do(
     }
 }
 
-proof fn finish_turn(wave: Wavefront, tables: [TurnTable]) {
-  require wave.is_midway(tables), wave.run_end == wave.source_count
-  claim wave.search.has_made(tables, wave.turns_begun)
-  claim wave.turns_begun < tables.size or wave.search.has_followed_all(tables, wave.search.end)
-
-  unfold is_to_do(wave.search, tables, wave.turn, wave.sources, wave.run_end, wave.source_count)
-  unfold wave.search.has_made(tables, wave.turns_begun)
-  unfold wave.search.has_made(tables, wave.turns_begun - 1)
-  if wave.turns_begun == tables.size { wave.search.level_is_done(tables) }
-}
-
 proof fn sources_are_open(
   permitting: [List<Permitting>],
   crossed_off: [List<u8>],
@@ -185,27 +156,14 @@ proof fn sources_are_open(
   claim is_to_do(found, tables, turn, sources, 0, count)
 
   unfold are_tests_of(permitting, tables, found)
-  unfold are_marks_of(crossed_off, tables, found)
-  unfold is_to_do(found, tables, turn, sources, 0, count)
-  prove is_test_of(
-    permitting[tested],
-    tables[tested],
-    found.shapes[found.first..found.end],
-    found.end - found.first,
-  )
   prove every shape in found.first..found.end {
     is_open(permitting[tested], crossed_off[turn / 8], bit, shape - found.first)
       == (found.moves(tables, shape, turn) and not found.has_come_by(tables, shape, turn))
   } by {
     turn_table.reverse_tests_alike(tables, turn, found.shapes[shape])
-    prove is_crossed_off(crossed_off, shape - found.first, turn)
-      == found.has_come_by(tables, shape, turn)
-    prove is_crossed_off(crossed_off, shape - found.first, turn)
-      == ((crossed_off[turn / 8].get(shape - found.first) else 0) & bit != 0)
   }
 
   prove every i in 0..count { found.leads_on(tables, found.first + sources[i], turn) } by {
-    prove found.first + sources[i] < found.end
     found.open_turn_leads_on(tables, found.first + sources[i], turn)
   }
 }
@@ -233,7 +191,6 @@ proof fn run_extends(
   spec next = found.extended(after.all, turn, sources, targets)
   claim next.extends(found, turn, sources, targets) and next.is_sound(tables)
 
-  prove next.extends(found, turn, sources, targets)
   found.stays_sound(tables, next, turn, sources, targets)
 }
 
@@ -267,7 +224,6 @@ proof fn marks_follow_links(
   claim are_marks_of(after, tables, next)
 
   unfold are_marks_of(before, tables, found)
-  unfold are_marks_of(after, tables, next)
   found.links_are_real(tables)
   next.links_are_real(tables)
 }
@@ -279,9 +235,6 @@ proof fn marks_move_on(before: [List<u8>], after: [List<u8>], tables: [TurnTable
   }
 
   claim are_marks_of(after, tables, found.next_level())
-
-  unfold are_marks_of(before, tables, found)
-  unfold are_marks_of(after, tables, found.next_level())
 }
 
 proof fn work_goes_on(
@@ -315,8 +268,4 @@ proof fn work_goes_on(
   unfold are_tests_of(permitting, tables, found)
   unfold are_tests_of(permitting, tables, next)
   next.keeps_what_was_followed(tables, found, turn, sources[from..to], targets)
-  prove next.shapes[found.first..found.end] == found.shapes[found.first..found.end]
-  prove every i in from..to { next.has_followed(tables, found.first + sources[i], turn) } by {
-    prove sources[from..to][i - from] == sources[i]
-  }
 }
