@@ -17,6 +17,7 @@ None.
    be twisted at all.
 9. On every supplied puzzle, pieces are reported as effectively glued only if no twists of the real
    puzzle separate them.
+10. A design is called over the limit only if it has more shapes than that.
 
 ## Other rules that a user would notice
 - A design is dead when no turn at all is possible. One whose turns never change the bond pattern,

@@ -118,27 +118,50 @@ that come apart may be called effectively glued.
 
 ## What's proved, and what's tested
 
-Proved:
-- The bitmask test of one shape permits a turn exactly when it takes both pieces of every bond or
-  neither. It's the one that's used to find dead designs, and jammed turns in `--after`. The
-  searches test many shapes at once, by a version that's only tested against this one.
+These are proved of the code that runs, for every puzzle and design:
 
-The routes that `map` and `home` print are only tested. They're compared with those of a plain
-search over the whole atlas, and it's that plain search which is proved: its route follows the
-atlas's turns to the starting shape, and no route in the atlas is shorter. That supposes that each
-of the atlas's turns can be undone, which is only tested.
+- **Turns.** A turn is permitted exactly when it takes both pieces of every bond or neither. That
+  covers the test of one shape, the searches' test of many at once, and the random walks that look
+  for a design that's over the limit. A design is found dead exactly when no turn is permitted, and
+  `--after` is refused exactly when one of its turns isn't.
+- **Bonds.** After a turn, a seam has a bond exactly if the two pieces that came there were glued.
+  No permitted turn changes the number of bonds, and its reverse brings them back.
+- **Shapes.** Both searches find every shape that can be reached, once, and no other: the one by
+  levels, which `map` and `survey` use, and the one that numbers shapes for `list` and for `map`'s
+  ties. In `list`'s atlas each turn leads to the right shape, and has one that leads back.
+- **Routes.** The routes that `map` and `home` find use only permitted turns and restore the bond
+  pattern, and no route does that in fewer turns. `home` only finds none if there is none.
+- **Effective glue.** No series of permitted turns separates two neighbors that are found to be
+  effectively glued.
 
-Only tested, against a slow model that follows the pieces themselves, on made-up and supplied puzzles:
-- Bonds move with their pieces, and their number never changes.
-- The atlas has exactly the reachable shapes and the permitted turns, and dead designs are dead.
-- Neighbors are effectively glued exactly when no turn in any reachable arrangement separates them.
-  This one is compared with the model only on puzzles of up to seven pieces.
+Where the proofs stop:
+
+- They start from the turns and seams that were read, and end at masks and turn numbers. Every turn
+  that's read is proved to have a reverse, so nothing is supposed about that. That a mask is as wide
+  as its puzzle needs is checked as the program runs.
+- They're about answers that are given, and don't rule out a crash or a search that never ends.
+- They know only the turns that are described, and nothing of the real puzzle.
+
+Only tested, against a slow model that follows the pieces themselves, or a plain version that holds
+a design's whole atlas. The made-up puzzles have up to 50 pieces.
+
+- Reading files, and what's printed. The printed routes, and the blocks that effectively glued
+  neighbors are joined into, are read back and tried on the model.
+- That no effectively glued neighbors are missed.
+- Which of several shortest routes is taken, which shapes `map` picks to show, how many shapes each
+  turn is possible in, and the distances that are printed beside shapes.
+- Bottlenecks. Their plain search is tested in turn against taking each shape out.
+- That the random walks never count more shapes than there are, which a survey and
+  `home --max-shapes` trust when they call a design over the limit. Each thing that the count rests
+  on has a test, and drawn designs are tried with the limit at just their size.
+- The rest of a survey: trying each gluing once, sharing figures among designs that are alike,
+  ranking them, and forgetting outcomes when it has too many.
 
 Only tested, against a model of each real puzzle in puzzles/, in which any layers can turn together:
+
 - Every described turn is a real twist, and no design that can be twisted is called dead.
 - No twists separate pieces that are reported as effectively glued. This one is tried on random
   designs of up to 100 shapes.
 
-Bottlenecks are tested against a plain search, and that against taking each shape out in turn.
-Surveys and maps are tested against plain versions that explore each design's whole atlas and take
-no shortcuts. Reading files and what's printed are only tested too.
+src/reach.stet says what a route, a distance and an atlas mean in the claims, and src/search.stet
+has the argument for the search by levels. Longer lemmas are in src/proofs/.
