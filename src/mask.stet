@@ -1,6 +1,5 @@
 // A set of seams as a bitmask. Seam number n is bit n % 64 of word n / 64. All of a puzzle's masks
 // have the same number of words, which is its width, so many of them can lie end to end in a list.
-import lemmas
 
 pub type Mask = List<u64>
 
@@ -51,7 +50,12 @@ pub proof fn same_seams_are_equal(a: [u64], b: [u64]) {
   require a.size == b.size, every seam in 0..64 * a.size { holds(a, seam) == holds(b, seam) }
   claim a == b
 
-  prove every k in 0..a.size { a[k] == b[k] } by { lemmas.same_bits_are_equal(a[k], b[k]) }
+  prove every k in 0..a.size { a[k] == b[k] } by { same_bits_are_equal(a[k], b[k]) }
+}
+
+proof fn same_bits_are_equal(a: u64, b: u64) {
+  require every bit in 0..64 { has_bit(a, bit) == has_bit(b, bit) }
+  claim a == b by bits
 }
 
 pub fn has(mask: [u64], seam: Size) -> Bool {
