@@ -6,6 +6,7 @@ fn with_puzzles(scene: fn()) {
   files: List<(Text, Text)> = [
     ("squares", samples.squares),
     ("cube4", samples.cube4()),
+    ("megaminx", samples.megaminx()),
     ("bad", "pieces a a"),
   ]
   scenarios.run(main, autostart: false, files: files.map(x => (x.0, x.1.bytes)), scene)
@@ -97,6 +98,18 @@ test "home refuses a jammed turn, and a shape that can't be reached" with scenar
     expect run_command("home squares --after X") == refusal(2, "there's no turn named \"X\"")
     expect run_command("home squares").exit_code == 2
     expect run_command("home squares --after L --shape a+b").exit_code == 2
+  })
+}
+
+test "home refuses a mistyped shape at once, though the atlas is vast" with scenarios {
+  rest = "BI+BFI CK+CJK DE+DEG FH+FHI GH+GHL KL+JKL"
+  with_puzzles(() => {
+    expect run_command("home megaminx -g \"AB+ABC {rest}\" --shape \"AC+ABC {rest}\"")
+      == printed("Shape: AC+ABC {rest}\n4 turns home: C' B C B")
+
+    // No turn can take a bond from an edge and a corner to a center and an edge.
+    expect run_command("home megaminx -g \"AB+ABC {rest}\" --shape \"A+AB {rest}\"")
+      == refusal(1, "no turns lead home from A+AB {rest}")
   })
 }
 
