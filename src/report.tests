@@ -1,4 +1,7 @@
-import ./model
+import random
+import ./description
+import ./model { Pattern }
+import ./samples
 
 test "the route that home prints restores the pattern in the fewest turns" (seed: u32) {
   design = model.larger_design(seed, 10, 300)
@@ -13,4 +16,35 @@ test "the route that home prints restores the pattern in the fewest turns" (seed
     expect route.words().count() == distances.get(pattern)
     expect count == route.words().count().with_noun("turn")
   }
+}
+
+// Turns move a block as one body, so it keeps its *kind*: the least pattern that it can reach.
+fn block_kinds(puzzle: Puzzle, bonds: [u64]) -> List<Pattern> {
+  pattern = model.pattern_of(puzzle, bonds)
+  kinds = notation.blocks(puzzle, mask.seams(bonds)).map(block => {
+    model.distances(puzzle, pattern.filter(((a, _)) => block.has(a))).keys().sorted()[0]
+  })
+
+  kinds.sorted()
+}
+
+// Returns some light glue, and the same with one bond put elsewhere, so that their blocks differ.
+// It may have become another kind of bond, or have joined or left a block.
+fn mistaken_glue(puzzle: Puzzle, seed: u32) -> (Mask, Mask) {
+  var rng = random.new(seed)
+  all = List<Size>.filled_by(puzzle.seams.size, seam => seam)
+  loop {
+    seams = rng.sample(all, rng.between(8, 11))
+    (right, wrong) = (puzzle.mask_of(seams[1..]), puzzle.mask_of(seams[..seams.size - 1]))
+    if block_kinds(puzzle, right) != block_kinds(puzzle, wrong) { return (right, wrong) }
+  }
+}
+
+// Many of these designs have far too many shapes to search within a test's time.
+test "a shape that isn't made of the design's blocks is refused, whatever the atlas's size" (
+  seed: u32,
+) {
+  puzzle = description.parse(each(samples.cube4(), samples.megaminx())).puzzle
+  (right, wrong) = mistaken_glue(puzzle, seed)
+  expect home(Design { puzzle, bonds: right }, wrong, none) fails NoRoute { .. }
 }
