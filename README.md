@@ -87,6 +87,9 @@ On four cores, with AVX-512 (with only AVX2, it takes up to 40% longer):
 - `map` keeps the links between shapes but not their masks, at about 40 bytes a shape.
 - `home` searches from both ends, so it seldom sees much of the atlas. With `--max-shapes` it counts
   the shapes first, which is slower.
+- `home` refuses a `--shape` at once if it isn't made of the design's own blocks, as most mistyped
+  ones aren't. But if it has the right blocks and can't be reached, it takes a whole atlas to tell,
+  which can be minutes and gigabytes on a lightly glued large puzzle. `--max-shapes` bounds that.
 - `list` holds the whole atlas, at about 150 bytes a shape, or 200 on the 4x4x4.
 
 ## Describing a puzzle

@@ -4,6 +4,8 @@
 pub type Mask = List<u64>
 
 pub fn of(width: Size, seams: [Size]) -> Mask {
+  claim result.size == width
+
   var mask = empty(width)
   for seam in seams { add(edit mask, seam) }
   mask
@@ -19,6 +21,11 @@ pub fn empty(width: Size) -> Mask {
 // What a mask means, for claims.
 pub spec fn holds(mask: [u64], seam: Int) -> Bool {
   0 <= seam < 64 * mask.size and has_bit(mask[seam / 64], seam % 64)
+}
+
+// Whether a mask has every seam that a part has.
+pub spec fn is_part_of(part: [u64], mask: [u64]) -> Bool {
+  every seam in 0..64 * part.size { not holds(part, seam) or holds(mask, seam) }
 }
 
 // One of some masks that lie end to end.
@@ -84,6 +91,16 @@ pub inline fn overlap(a: [u64], b: [u64]) -> Bool {
   for k, word in a { shared |= word & b[k] }
 
   shared != 0
+}
+
+pub fn includes(mask: [u64], part: [u64]) -> Bool {
+  require mask.size == part.size
+  claim result == is_part_of(part, mask)
+
+  var missing: u64 = 0
+  for k, word in part { missing |= word & ~mask[k] }
+
+  missing == 0
 }
 
 pub fn is_empty(mask: [u64]) -> Bool { mask.all(word => word == 0) }

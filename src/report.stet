@@ -49,7 +49,7 @@ pub fn home(design: Design, bonds: [u64], limit: ShapeLimit?) -> Text {
   }
 
   glue = notation.glue_text(puzzle, bonds)
-  route = way_home.find(tables, design.bonds, bonds)
+  route = way_home.find(puzzle, tables, design.bonds, bonds)
     else fail NoRoute { reason: "no turns lead home from {glue}" }
   if route.is_empty() { return "Shape: {glue}\nAlready home\n" }
   "Shape: {glue}\n{route.size.with_noun("turn")} home: {notation.route_text(puzzle, route)}\n"

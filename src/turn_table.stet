@@ -366,6 +366,17 @@ pub proof fn turn_keeps_bond_count(tables: [TurnTable], turn: Int, bonds: [u64])
   turn_loses_no_bond(tables, turn, bonds)
 }
 
+// A turn that some bonds permit is permitted by any part of them, which goes along with the rest.
+pub proof fn part_goes_along(tables: [TurnTable], turn: Int, bonds: [u64], part: [u64]) {
+  require are_reversible(tables, bonds.size), 0 <= turn < tables.size, tables[turn].allows(bonds)
+  require part.size == bonds.size, mask.is_part_of(part, bonds)
+  claim tables[turn].allows(part)
+  claim mask.is_part_of(tables[turn].after(part), tables[turn].after(bonds))
+
+  bonds_go_to_targets(tables[turn], bonds)
+  bonds_go_to_targets(tables[turn], part)
+}
+
 // After a permitted turn, its reverse is permitted, and brings the bonds back.
 pub proof fn reverse_undoes_turn(tables: [TurnTable], turn: Int, bonds: [u64]) {
   require are_reversible(tables, bonds.size), 0 <= turn < tables.size, tables[turn].allows(bonds)

@@ -1,7 +1,9 @@
 // Finds a route home by spreading out from both ends until they meet, which is seldom more than a
 // small part of the atlas.
 import ./atlas { most_shapes }
+import ./inventory
 import ./mask
+import ./puzzle { Puzzle }
 import ./reach { is_within }
 import ./search { Search }
 import ./tree { Tree }
@@ -32,8 +34,8 @@ fn Side.grow(edit self, tables: [TurnTable]) -> Bool {
 
 // Returns the turns of a shortest route from `bonds` to `home`, or none if there's no route. Where
 // there's a choice, it takes the turn that was described first.
-pub fn find(tables: [TurnTable], home: [u64], bonds: [u64]) -> List<Size>? {
-  require bonds.size == home.size
+pub fn find(puzzle: Puzzle, tables: [TurnTable], home: [u64], bonds: [u64]) -> List<Size>? {
+  require home.size == puzzle.width(), bonds.size == home.size
   proved require are_reversible(tables, home.size)
   claim if succeeds and result is some(route) { reach.is_shortest(tables, bonds, route, home) }
   claim if succeeds and result is none {
@@ -46,7 +48,9 @@ pub fn find(tables: [TurnTable], home: [u64], bonds: [u64]) -> List<Size>? {
     reach.route_keeps_bond_count(tables, bonds, route)
   }
 
+  // These come first, as the search has to go through a whole atlas to tell that there's no route.
   if mask.bond_count(bonds) != mask.bond_count(home) { return none }
+  if inventory.differs(puzzle, tables, bonds, home) { return none }
 
   var near = Side.new(tables, home), far = Side.new(tables, bonds)
   loop {

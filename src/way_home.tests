@@ -7,7 +7,7 @@ fn expect_plain_routes(design: Design, stride: Size) {
   (tables, explored) = (turn_table.tables_for(design.puzzle), model.explored(design))
   distances = routes.distances(explored.graph)
   for shape in 0..explored.shapes.size by stride {
-    expect find(tables, design.bonds, explored.shapes.mask(shape))
+    expect find(design.puzzle, tables, design.bonds, explored.shapes.mask(shape))
       == routes.route_home(explored.graph, distances, shape)
   }
 }
@@ -33,7 +33,7 @@ test "there's a route from just the shapes that can be reached" (seed: u32) {
   for moved in mask.seams(design.bonds) {
     for seam in 0..puzzle.seams.size {
       bonds = puzzle.mask_of(mask.seams(design.bonds).map(n => if n == moved { seam } else { n }))
-      expect find(tables, design.bonds, bonds).map(route => route.size)
+      expect find(puzzle, tables, design.bonds, bonds).map(route => route.size)
         == reachable.get(model.pattern_of(puzzle, bonds))
     }
   }
