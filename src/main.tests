@@ -7,6 +7,7 @@ fn with_puzzles(scene: fn()) {
     ("squares", samples.squares),
     ("cube4", samples.cube4()),
     ("megaminx", samples.megaminx()),
+    ("pasted", samples.squares.replace("L (", "L\u{a0}(")),
     ("bad", "pieces a a"),
   ]
   scenarios.run(main, autostart: false, files: files.map(x => (x.0, x.1.bytes)), scene)
@@ -110,6 +111,14 @@ test "home refuses a mistyped shape at once, though the atlas is vast" with scen
     // No turn can take a bond from an edge and a corner to a center and an edge.
     expect run_command("home megaminx -g \"AB+ABC {rest}\" --shape \"A+AB {rest}\"")
       == refusal(1, "no turns lead home from A+AB {rest}")
+  })
+}
+
+test "a no-break space is a space, and no part of a name" with scenarios {
+  with_puzzles(() => {
+    expect run_command("home pasted -g a+b --shape b+e") == printed("Shape: b+e\n1 turn home: L'")
+    expect run_command("home pasted -g \"a+b\u{a0}d+e\" --after \"L\u{a0}L\u{a0}L\"")
+      == printed("Shape: a+d b+e\n1 turn home: L")
   })
 }
 
