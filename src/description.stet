@@ -1,4 +1,5 @@
 // Reads the description of a puzzle. README.md gives the format.
+import unicode
 import ./mask { Mask }
 import ./notation { Mistake }
 import ./puzzle { Place, Puzzle, Seam, Turn }
@@ -38,7 +39,7 @@ fn on_line(number: Int, mistake: Mistake) -> Mistake {
 
 fn Draft.add_line(edit self, line: Str, number: Int) {
   (statement, _) = line.cut('#')
-  words = statement.replace("(", " ( ").replace(")", " ) ").words().map(word => "{word}")
+  words = unicode.words(statement.replace("(", " ( ").replace(")", " ) ")).map(word => "{word}")
   keyword = words.first() else return
   match keyword {
     "pieces" => for name in words[1..] { @add_piece(name) }

@@ -1,5 +1,6 @@
 // Reads and writes glue and routes as the user does. a+b is one bond, and a+b+c is a block, in
 // which every two neighbors are bonded.
+import unicode
 import ./mask { Mask }
 import ./puzzle { Place, Puzzle }
 
@@ -12,7 +13,7 @@ pub fn unknown_piece(name: Str) -> Mistake {
 
 // Reads blocks with spaces between them, and adds their bonds to a mask.
 pub fn add_glue(edit bonds: Mask, puzzle: Puzzle, text: Str) {
-  for word in text.words() {
+  for word in unicode.words(text) {
     block = word.split('+').map(name => place_of(puzzle, name))
     seams = seams_inside(puzzle, block)
     if blocks(puzzle, seams) != [block.sorted()] {
@@ -51,7 +52,7 @@ pub fn block_text(puzzle: Puzzle, block: [Place]) -> Text {
 // Reads turns with spaces between them. T' undoes T, and T2 is T twice unless a turn has that name.
 pub fn parse_route(puzzle: Puzzle, text: Str) -> List<Size> {
   var route = List<Size>()
-  for word in text.words() {
+  for word in unicode.words(text) {
     if turn_named(puzzle, word) is some(turn) {
       route.push(turn)
     } else if word.strip_suffix("2") is some(name) and turn_named(puzzle, name) is some(turn) {
