@@ -24,6 +24,8 @@ pub fn Figures.rank(self, ranking: Ranking) -> Rank {
 // it `has_farthest`, that figure may be too high. So its rank is never worse than the true one.
 pub data Estimate { figures: Figures, has_farthest: Bool, has_bottlenecks: Bool }
 
+pub fn Estimate.is_exact(self) -> Bool { @has_farthest and @has_bottlenecks }
+
 // Adds what's known from another estimate of the same design.
 fn Estimate.improve(edit self, other: Estimate) {
   farthest = min(@figures.farthest, other.figures.farthest)

@@ -166,8 +166,7 @@ fn Judge.needs_more(self, outcome: Outcome, places: Int) -> Bool {
   match outcome {
     :unknown => true
     :dead | :too_large => false
-    :alive(known) =>
-      not (known.has_farthest and known.has_bottlenecks) and @is_within(places, known.figures)
+    :alive(known) => not known.is_exact() and @is_within(places, known.figures)
   }
 }
 

@@ -64,8 +64,9 @@ fn current_bonds(design: Design, home: HomeOptions) -> Mask {
     return report.scramble(design, notation.parse_route(design.puzzle, turns))
   }
 
+  blocks = home.shape else panic("there's either --after or --shape")
   var bonds = design.puzzle.mask_of([])
-  if home.shape is some(blocks) { notation.add_glue(edit bonds, design.puzzle, blocks) }
+  notation.add_glue(edit bonds, design.puzzle, blocks)
   bonds
 }
 

@@ -52,7 +52,7 @@ fn tracks_of(puzzle: Puzzle) -> List<Size> {
     }
   }
 
-  tracks.filter_map(track => track)
+  tracks.map(track => track else panic("every seam is in a track"))
 }
 
 // Replaces each of these designs, which lie end to end, by its standard one. Returns their

@@ -88,6 +88,7 @@ fn Survey.try_these(edit self, gluings: [u64]) {
       :alive(known) => {
         @alive_count += 1
         if @judge.is_placed(known.figures) {
+          if not known.is_exact() { panic("a design that's placed has all of its figures") }
           @alive.get_or_insert(known.figures, Group {}).add(bonds, 1)
         }
       }
