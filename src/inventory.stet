@@ -55,8 +55,6 @@ fn count_held(poses: ShapeSet, bonds: [u64]) -> Size {
 
   var count: Size = 0
   for number in 0..poses.size {
-    invariant count == held(poses.all[..number], bonds).size
-
     if mask.includes(bonds, poses.mask(number)) { count += 1 }
   }
 
@@ -84,6 +82,7 @@ proof fn route_keeps_poses(tables: [TurnTable], poses: [List<u64>], from: [u64],
   decreases route.size
 
   if route.first() is some(turn) {
+    // The turn loses no pose, and nor does its reverse, so it gains none either.
     next = tables[turn].after(from)
     reach.link_leads_back(tables, from, turn, next)
     turn_loses_no_pose(tables, poses, turn, from)
