@@ -1,7 +1,14 @@
 # Notes
 
 ## Open questions about the spec
-None.
+1. Should `home --shape` give up by itself? A shape that has the design's own blocks but can't be
+   reached is only refused after a whole atlas has been searched. On a 4x4x4 with ten bonds, that
+   has taken 66 s and 8.5 GB. There's no limit unless `--max-shapes` is given. A default one would
+   end the wait, but would also lose some routes that exist.
+2. Should a repeated `--after` or `--shape` add up, as `--glue` does, or be refused? Today only the
+   last counts, so `--after U --after R` gives the route home from `R` alone.
+3. Should `--after` take `T2'`, which is how Megaminx turns are usually written? Today it's refused,
+   and `T'2` is taken.
 
 ## Rules that must always hold
 1. No permitted turn separates glued pieces, and no turn is refused unless it would.
@@ -18,6 +25,8 @@ None.
 9. On every supplied puzzle, pieces are reported as effectively glued only if no twists of the real
    puzzle separate them.
 10. A design is called over the limit only if it has more shapes than that.
+11. A shape that isn't made of the design's blocks is refused without searching the atlas, unless
+    a block alone can reach over 10,000 shapes, which none can on a supplied puzzle.
 
 ## Other rules that a user would notice
 - A design is dead when no turn at all is possible. One whose turns never change the bond pattern,

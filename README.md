@@ -67,7 +67,7 @@ and a survey then lists it and goes on. Surveys of the 4x4x4 need it, since with
 gluings have over a million.
 
 The exit code is 1 if there's no answer (a jammed turn, a shape that can't be reached, or too many
-shapes), and 2 for a mistake in the command line or the file.
+shapes), and 2 for a mistake in the command line or the file, or if the answer can't be written.
 
 ## Speed and memory
 
@@ -142,7 +142,8 @@ Where the proofs stop:
 - They start from the turns and seams that were read, and end at masks and turn numbers. Every turn
   that's read is proved to have a reverse, so nothing is supposed about that. That a mask is as wide
   as its puzzle needs is checked as the program runs.
-- They're about answers that are given, and don't rule out a crash or a search that never ends.
+- They're about answers that are given, and don't rule out a crash, a search that never ends, or
+  one that gives up at the limit too soon.
 - They know only the turns that are described, and nothing of the real puzzle.
 
 Only tested, against a slow model that follows the pieces themselves, or a plain version that holds
@@ -154,11 +155,13 @@ a design's whole atlas. The made-up puzzles have up to 50 pieces.
 - Which of several shortest routes is taken, which shapes `map` picks to show, how many shapes each
   turn is possible in, and the distances that are printed beside shapes.
 - Bottlenecks. Their plain search is tested in turn against taking each shape out.
-- That the random walks never count more shapes than there are, which a survey and
-  `home --max-shapes` trust when they call a design over the limit. Each thing that the count rests
-  on has a test, and drawn designs are tried with the limit at just their size.
-- The rest of a survey: trying each gluing once, sharing figures among designs that are alike,
-  ranking them, and forgetting outcomes when it has too many.
+- That a design is called over the limit exactly when it has more shapes than that. A survey and
+  `home --max-shapes` trust the random walks never to count more shapes than there are. Each thing
+  that the count rests on has a test, and drawn designs are tried with the limit at just their size.
+- Everything that a survey prints. It uses the proved search, but trying each gluing once, working
+  out the figures, sharing them among designs that are alike, ranking them, and forgetting outcomes
+  when it has too many are only tested.
+- That `home` needs no search to refuse a shape that isn't made of the design's blocks.
 
 Only tested, against a model of each real puzzle in puzzles/, in which any layers can turn together:
 
