@@ -5,6 +5,7 @@ import ./samples
 fn with_puzzles(scene: fn()) {
   files: List<(Text, Text)> = [
     ("squares", samples.squares),
+    ("cube3", samples.cube3()),
     ("cube4", samples.cube4()),
     ("megaminx", samples.megaminx()),
     ("pasted", samples.squares.replace("L (", "L\u{a0}(")),
@@ -99,6 +100,32 @@ test "home refuses a jammed turn, and a shape that can't be reached" with scenar
     expect run_command("home squares --after X") == refusal(2, "there's no turn named \"X\"")
     expect run_command("home squares").exit_code == 2
     expect run_command("home squares --after L --shape a+b").exit_code == 2
+  })
+}
+
+test "several --after are one scramble, and several --shape are one shape" with scenarios {
+  home = `home cube3 --glue "UF+UFR D+DB"`
+  with_puzzles(() => {
+    expect run_command("{home} --after U --after L")
+      == printed("Shape: D+DB FL+DFL\n2 turns home: L' U'")
+    expect run_command("{home} --after U2 --after B")
+      == refusal(1, "turn 3, B, is jammed by the glue at D+DB")
+    expect run_command("{home} --shape D+DF --shape FL+DFL --shape DF+D")
+      == printed("Shape: D+DF FL+DFL\n4 turns home: L' U' D D")
+
+    // An option with an empty value has still been given.
+    expect run_command("{home} --after ''") == printed("Shape: D+DB UF+UFR\nAlready home")
+    expect run_command("{home} --after '' --shape D+DF --shape FL+DFL").exit_code == 2
+    expect run_command("{home} --after U --after L --shape ''").exit_code == 2
+  })
+}
+
+test "the help says which options can be repeated" with scenarios {
+  with_puzzles(() => {
+    help = run_command("home --help").stdout
+    for option in ["--after", "--shape", "--glue"] {
+      expect help.lines().any(line => line.contains(option) and line.contains("can be repeated"))
+    }
   })
 }
 
