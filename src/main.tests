@@ -1,5 +1,8 @@
 // These tests run the real main on a simulated machine.
+import random
+import shlex
 import server/scenarios { CommandResult, run_command }
+import ./model
 import ./samples
 
 fn with_puzzles(scene: fn()) {
@@ -117,6 +120,56 @@ test "several --after are one scramble, and several --shape are one shape" with 
     expect run_command("{home} --after ''") == printed("Shape: D+DB UF+UFR\nAlready home")
     expect run_command("{home} --after '' --shape D+DF --shape FL+DFL").exit_code == 2
     expect run_command("{home} --after U --after L --shape ''").exit_code == 2
+  })
+}
+
+// Deals the words out, in order, among any number of uses of an option. Some may get none.
+fn split_over(option: Str, words: [Text], edit rng: random.Rng) -> Text {
+  var values: List<Text> = [""]
+  for word in words {
+    while rng.chance(0.4) { values.push("") }
+    edit value = values[values.size - 1]
+    value.add(if value.is_empty() { word } else { " {word}" })
+  }
+
+  if rng.chance(0.2) { values.push("") }
+  values.map(value => "{option} {shlex.quote(value)}").join(" ")
+}
+
+// Some of these scrambles jam, and some have an unknown turn, before or after the jam.
+test "splitting a scramble never changes the answer" (seed: u32) with scenarios {
+  var rng = random.new(seed)
+  turns = description.parse(samples.cube3()).puzzle.turns
+  words = List.filled_by(rng.below(8), _ => {
+    name = if rng.chance(0.05) { "X" } else { turns[rng.below(turns.size)].name }
+    if rng.chance(0.3) { "{name}2" } else { "{name}" }
+  })
+
+  home = "home cube3 -g 'UF+UFR DB+DBL'"
+  with_puzzles(() => {
+    whole = run_command("{home} --after \"{words.join(" ")}\"")
+    expect run_command("{home} {split_over("--after", words, edit rng)}") == whole
+  })
+}
+
+// Some of these shapes have a bond too many, or a block that's a mistake.
+test "splitting a shape never changes the answer, and a bond counts once" (seed: u32)
+    with scenarios {
+  var rng = random.new(seed)
+  design = description.parse(samples.winding_cube())
+  (puzzle, shapes) = (design.puzzle, model.explored(design).shapes)
+  shape = notation.glue_text(puzzle, shapes.mask(rng.below(shapes.size)))
+  var words = shape.words().map(word => "{word}")
+  if rng.chance(0.3) {
+    words.push(if rng.chance(0.5) { "B+DB" } else { "U+D" })
+  }
+
+  home = "home cube3 -g '{notation.glue_text(puzzle, design.bonds)}'"
+  with_puzzles(() => {
+    once = run_command("{home} --shape '{words.join(" ")}'")
+    words.append(rng.sample(words, rng.below(4)))
+    rng.shuffle(edit words)
+    expect run_command("{home} {split_over("--shape", words, edit rng)}") == once
   })
 }
 
