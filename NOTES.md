@@ -5,9 +5,7 @@
    reached is only refused after a whole atlas has been searched. On a 4x4x4 with ten bonds, that
    has taken 66 s and 8.5 GB. There's no limit unless `--max-shapes` is given. A default one would
    end the wait, but would also lose some routes that exist.
-2. Should a repeated `--after` or `--shape` add up, as `--glue` does, or be refused? Today only the
-   last counts, so `--after U --after R` gives the route home from `R` alone.
-3. Should `--after` take `T2'`, which is how Megaminx turns are usually written? Today it's refused,
+2. Should `--after` take `T2'`, which is how Megaminx turns are usually written? Today it's refused,
    and `T'2` is taken.
 
 ## Rules that must always hold
@@ -27,6 +25,8 @@
 10. A design is called over the limit only if it has more shapes than that.
 11. A shape that isn't made of the design's blocks is refused without searching the atlas, unless
     a block alone can reach over 10,000 shapes, which none can on a supplied puzzle.
+12. Splitting my scramble or my shape over several `--after` or `--shape`, between any of its turns
+    or blocks, never changes the answer.
 
 ## Other rules that a user would notice
 - A design is dead when no turn at all is possible. One whose turns never change the bond pattern,
@@ -41,6 +41,8 @@
   with all four, and is printed one bond at a time.
 - Shapes that are rotations or mirror images of each other count as different, even where turns
   such as the 4x4x4's `Uw Dw'` only rotate the whole puzzle.
+- Several `--after` are one scramble, in the order given, and a message numbers the turns through
+  all of them. Several `--shape` are one shape, in which a bond that's given twice counts once.
 - In `--after`, `T2` is two turns of `T` unless a turn has that name, and a message that numbers the
   turns counts it as two.
 - A turn that undoes itself has no separate reverse, though `T'` is accepted for it.

@@ -37,7 +37,8 @@ A bottleneck is a shape that there's no way around. Without it the atlas would f
 it *cuts off* the shapes outside the largest.
 
 **home** finds a shortest route back to the starting shape, from the turns that were made
-(`--after`) or from where the glue is now (`--shape`). It restores the shape, not the colors.
+(`--after`) or from where the glue is now (`--shape`). It restores the shape, not the colors. Give
+one of the two options, as often as you like: its values add up, as those of `--glue` do.
 
     $ tmp/atlas home puzzles/cube3.txt --glue "UF+UFR D+DB" --after "U R' D2 L B2 U"
     Shape: D+DF FL+DFL

@@ -33,9 +33,9 @@ data MapOptions {
 }
 
 data HomeOptions {
-  after: Text?,  // the turns that were made from the start, as in "U R' F2"
-  shape: Text?,  // where all of the glue is now, as in "a+b c+d+e"
-} where (after is none) != (shape is none), "give either --after or --shape"
+  after: List<Text>,  // the turns that were made from the start, as in "U R' F2"
+  shape: List<Text>,  // where all of the glue is now, as in "a+b c+d+e"
+} where after.is_empty() != shape.is_empty(), "give either --after or --shape"
 
 data SurveyOptions {
   bonds: Size,  // how many bonds to add
@@ -60,13 +60,12 @@ fn read_design(file: cli.File, more_glue: [Text]) -> Design {
 }
 
 fn current_bonds(design: Design, home: HomeOptions) -> Mask {
-  if home.after is some(turns) {
-    return report.scramble(design, notation.parse_route(design.puzzle, turns))
+  if not home.after.is_empty() {
+    return report.scramble(design, notation.parse_route(design.puzzle, home.after.join(" ")))
   }
 
-  blocks = home.shape else panic("there's either --after or --shape")
   var bonds = design.puzzle.mask_of([])
-  notation.add_glue(edit bonds, design.puzzle, blocks)
+  for blocks in home.shape { notation.add_glue(edit bonds, design.puzzle, blocks) }
   bonds
 }
 
