@@ -12,6 +12,7 @@ fn with_puzzles(scene: fn()) {
     ("cube4", samples.cube4()),
     ("megaminx", samples.megaminx()),
     ("pasted", samples.squares.replace("L (", "L\u{a0}(")),
+    ("ring", "pieces a b c d e\nturn T (a b c d e)\nturn T2 (a b c)\nneighbors a+b\nglue a+b\n"),
     ("bad", "pieces a a"),
   ]
   scenarios.run(main, autostart: false, files: files.map(x => (x.0, x.1.bytes)), scene)
@@ -170,6 +171,16 @@ test "splitting a shape never changes the answer, and a bond counts once" (seed:
     words.append(rng.sample(words, rng.below(4)))
     rng.shuffle(edit words)
     expect run_command("{home} {split_over("--shape", words, edit rng)}") == once
+  })
+}
+
+test "T2' is the reverse of T made twice, unless there's a turn named T2" with scenarios {
+  with_puzzles(() => {
+    expect run_command(`home megaminx --glue "AB+ABC L+KL" --after "A2' L2"`)
+      == printed("Shape: L+HL AD+ADE\n4 turns home: A A L' L'")
+    expect run_command(`home cube3 --glue "UF+UFR D+DB" --after "U2'" --after B`)
+      == refusal(1, "turn 3, B, is jammed by the glue at D+DB")
+    expect run_command(`home ring --after "T2'"`) == printed("Shape: a+c\n1 turn home: T2")
   })
 }
 
