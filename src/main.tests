@@ -143,7 +143,8 @@ test "splitting a scramble never changes the answer" (seed: u32) with scenarios 
   turns = description.parse(samples.cube3()).puzzle.turns
   words = List.filled_by(rng.below(8), _ => {
     name = if rng.chance(0.05) { "X" } else { turns[rng.below(turns.size)].name }
-    if rng.chance(0.3) { "{name}2" } else { "{name}" }
+    if rng.chance(0.7) { return "{name}" }
+    if rng.chance(0.5) { "{name}2" } else { name.replace("'", "2'") }
   })
 
   home = "home cube3 -g 'UF+UFR DB+DBL'"

@@ -43,4 +43,30 @@ test route_rewritten {
   "T2 S2"   => "T T S2"
   "T X"     => "there's no turn named \"X\""
   "'"       => "there's no turn named \"'\""
+  "T2' T'2" => "T' T' T' T'"
+  "2'"      => "there's no turn named \"2'\""
+  "X2'"     => "there's no turn named \"X2'\""
+  "T'2'"    => "there's no turn named \"T'2'\""
+}
+
+// These names can be taken for each other's doubles. Each is left out, or is a turn that undoes
+// itself, or is one that doesn't.
+test "' undoes any turn or double turn, in as many turns, whatever the turns are named" {
+  var text = "pieces a b c\nturn S (a b c)\n", names: List<Text> = ["S"]
+  for name in ["T", "T2", "T22", "2"] {
+    cycle = each("", "(a b)", "(a b c)")
+    if cycle.is_empty() { continue }
+    text.add("turn {name} {cycle}\n")
+    names.push(name)
+  }
+
+  puzzle = description.parse(text).puzzle
+  for turn, described in puzzle.turns {
+    (name, back) = (described.name, described.reverse)
+    if not names.has(name) { continue }
+    expect parse_route(puzzle, "{name} {name}' {name}'2") == [turn, back, back, back]
+    if not names.has("{name}2") {
+      expect parse_route(puzzle, "{name}2 {name}2'") == [turn, turn, back, back]
+    }
+  }
 }
