@@ -5,8 +5,6 @@
    reached is only refused after a whole atlas has been searched. On a 4x4x4 with ten bonds, that
    has taken 66 s and 8.5 GB. There's no limit unless `--max-shapes` is given. A default one would
    end the wait, but would also lose some routes that exist.
-2. Should `--after` take `T2'`, which is how Megaminx turns are usually written? Today it's refused,
-   and `T'2` is taken.
 
 ## Rules that must always hold
 1. No permitted turn separates glued pieces, and no turn is refused unless it would.
@@ -45,6 +43,8 @@
   all of them. Several `--shape` are one shape, in which a bond that's given twice counts once.
 - In `--after`, `T2` is two turns of `T` unless a turn has that name, and a message that numbers the
   turns counts it as two.
+- `T2'` and `T'2` are both the reverse of `T`, made twice, and count as two turns. But where a turn
+  is named `T2`, `T2'` is that turn's reverse. Routes are printed one turn at a time.
 - A turn that undoes itself has no separate reverse, though `T'` is accepted for it.
 - Among equally short routes, each step takes the turn that was described first.
 - "Effectively glued" names pieces by their starting places, and leaves out the blocks that the glue

@@ -49,13 +49,14 @@ pub fn block_text(puzzle: Puzzle, block: [Place]) -> Text {
   block.map(place => puzzle.pieces[place]).join("+")
 }
 
-// Reads turns with spaces between them. T' undoes T, and T2 is T twice unless a turn has that name.
+// Reads turns with spaces between them. T' undoes T, T2 is T twice unless a turn has that name, and
+// T2' undoes T2.
 pub fn parse_route(puzzle: Puzzle, text: Str) -> List<Size> {
   var route = List<Size>()
   for word in unicode.words(text) {
     if turn_named(puzzle, word) is some(turn) {
       route.push(turn)
-    } else if word.strip_suffix("2") is some(name) and turn_named(puzzle, name) is some(turn) {
+    } else if doubled_turn(puzzle, word) is some(turn) {
       route.grow_by(2, turn)
     } else {
       fail Mistake { message: "there's no turn named \"{word}\"" }
@@ -69,6 +70,15 @@ fn turn_named(puzzle: Puzzle, word: Str) -> Size? {
   name = word.trim_suffix("'")
   turn = try puzzle.turns.find_where(turn => turn.name == name)
   if name == word { turn } else { puzzle.turns[turn].reverse }
+}
+
+// Returns the turn that T2, T'2 or T2' makes twice.
+fn doubled_turn(puzzle: Puzzle, word: Str) -> Size? {
+  if word.strip_suffix("2'") is some(name) and not name.ends_with("'") {
+    return turn_named(puzzle, "{name}'")
+  }
+
+  turn_named(puzzle, try word.strip_suffix("2"))
 }
 
 pub fn route_text(puzzle: Puzzle, route: [Size]) -> Text {
