@@ -56,3 +56,7 @@ test mistake_in {
   "glue a+b\nturn T (a)"   => "line 2: a+b isn't a block of two or more neighboring pieces"
   "neighbors a b"          => "line 2: expected two different pieces, as in a+b, but found a"
 }
+
+test "(no glue) is a mistake in a file" {
+  expect mistake_in("turn T (a)\nglue (no glue)") == "line 3: there's no piece named \"(\""
+}

@@ -214,6 +214,23 @@ test "a no-break space is a space, and no part of a name" with scenarios {
   })
 }
 
+test "(no glue) is no bonds, but only as an option's whole value" with scenarios {
+  no_such_piece = refusal(2, "there's no piece named \"(no\"")
+  with_puzzles(() => {
+    expect run_command(`home cube3 --glue "(no glue)" --shape "(no glue)"`)
+      == printed("Shape: (no glue)\nAlready home")
+    expect run_command("home ring -g ' (no glue)\u{a0}' --shape '\t(no glue) ' --shape b+a")
+      == printed("Shape: a+b\nAlready home")
+    expect run_command("home ring --shape '(no glue)'")
+      == refusal(1, "no turns lead home from (no glue)")
+
+    expect run_command(`home cube3 --glue "(no glue) D+DB" --after U`) == no_such_piece
+    expect run_command("home cube3 --shape 'D+DB (no glue)'") == no_such_piece
+    expect run_command("home cube3 --shape '(no glue) (no glue)'") == no_such_piece
+    expect run_command("home cube3 --shape '(no' --shape 'glue)'") == no_such_piece
+  })
+}
+
 test "list prints every shape and its turns" with scenarios {
   with_puzzles(() => {
     expect run_command("list squares -g a+b+d") == printed("""
