@@ -231,6 +231,38 @@ test "(no glue) is no bonds, but only as an option's whole value" with scenarios
   })
 }
 
+// Returns the glue that each command prints for a design with these bonds.
+fn glue_printed_for(file: Str, bonds: [Text]) -> List<Text> {
+  design = "{file} --glue={shlex.quote(bonds.join(" "))}"
+  (map, list) = (run_command("map {design}").stdout, run_command("list {design}").stdout)
+  home = run_command("home {design} --after ''").stdout
+  surveyed = run_command("survey {design} --bonds 0").stdout
+  [
+    map.lines()[0].trim_prefix("Start: "),
+    list.lines()[1].split('\t').list()[2],
+    home.lines()[0].trim_prefix("Shape: "),
+    surveyed.lines()[3].split_text("  ").list().last() else panic("a row ends with its glue"),
+  ]
+}
+
+test "the glue that any command prints can be given back, and means the same bonds" (seed: u32)
+    with scenarios {
+  var rng = random.new(seed)
+  puzzle = description.parse(samples.squares).puzzle
+  seams = List.filled_by(puzzle.seams.size, seam => notation.seam_text(puzzle, seam))
+  with_puzzles(() => {
+    for count in 0..=seams.size {
+      bonds = rng.sample(seams, count)
+      given = shlex.quote(bonds.join(" "))
+      for glue in glue_printed_for("squares", bonds) {
+        at_home = printed("Shape: {glue}\nAlready home")
+        expect run_command("home squares --glue {shlex.quote(glue)} --shape={given}") == at_home
+        expect run_command("home squares --glue={given} --shape {shlex.quote(glue)}") == at_home
+      }
+    }
+  })
+}
+
 test "list prints every shape and its turns" with scenarios {
   with_puzzles(() => {
     expect run_command("list squares -g a+b+d") == printed("""

@@ -21,9 +21,9 @@ test rewritten {
   "a+"              => "there's no piece named \"\""
 }
 
-test "any glue reads back as it was written" (first: u8, others: List<u8>) {
+test "any glue reads back as it was written" (seams: List<u8>) {
   puzzle = description.parse(samples.cube4()).puzzle
-  bonds = puzzle.mask_of(([first] + others).map(n => Size(n) % puzzle.seams.size))
+  bonds = puzzle.mask_of(seams.map(n => Size(n) % puzzle.seams.size))
   var again = puzzle.mask_of([])
   add_glue(edit again, puzzle, glue_text(puzzle, bonds))
   expect again == bonds
