@@ -25,6 +25,8 @@
     a block alone can reach over 10,000 shapes, which none can on a supplied puzzle.
 12. Splitting my scramble or my shape over several `--after` or `--shape`, between any of its turns
     or blocks, never changes the answer.
+13. Any shape or design's glue that the program prints can be given back to `--glue` or `--shape`,
+    and means the same bonds.
 
 ## Other rules that a user would notice
 - A design is dead when no turn at all is possible. One whose turns never change the bond pattern,
@@ -37,6 +39,9 @@
   order Uw, Rw, Fw, Dw, Lw, Bw.
 - A shape is its exact bonds. A 2x2 block with three of its four bonds has different shapes from one
   with all four, and is printed one bond at a time.
+- A shape with no bonds is printed as `(no glue)`. As the whole value of a `--glue` or a `--shape`,
+  apart from spaces around it, that adds no bonds, as an empty value does. Beside other blocks in
+  one value, or in a puzzle's file, it's a mistake.
 - Shapes that are rotations or mirror images of each other count as different, even where turns
   such as the 4x4x4's `Uw Dw'` only rotate the whole puzzle.
 - Several `--after` are one scramble, in the order given, and a message numbers the turns through

@@ -11,8 +11,12 @@ pub fn unknown_piece(name: Str) -> Mistake {
   Mistake { message: "there's no piece named \"{name}\"" }
 }
 
-// Reads blocks with spaces between them, and adds their bonds to a mask.
+// No name has parentheses, so this can't be taken for blocks.
+const no_glue = "(no glue)"
+
+// Reads blocks with spaces between them, or `no_glue` by itself, and adds their bonds to a mask.
 pub fn add_glue(edit bonds: Mask, puzzle: Puzzle, text: Str) {
+  if unicode.trim(text) == no_glue { return }
   for word in unicode.words(text) {
     block = word.split('+').map(name => place_of(puzzle, name))
     seams = seams_inside(puzzle, block)
@@ -38,7 +42,7 @@ pub fn glue_text(puzzle: Puzzle, bonds: [u64]) -> Text {
     }
   }
 
-  if words.is_empty() { "(no glue)" } else { words.join(" ") }
+  if words.is_empty() { no_glue } else { words.join(" ") }
 }
 
 pub fn seam_text(puzzle: Puzzle, seam: Size) -> Text {
