@@ -5,6 +5,14 @@ import server/scenarios { CommandResult, run_command }
 import ./model
 import ./samples
 
+// The two squares, with names that look like options.
+const dashed = """
+  pieces -a --b -h d e f
+  turn -L (-a --b e d)
+  turn --help (--b -h f e)
+  neighbors -a+--b
+  """
+
 fn with_puzzles(scene: fn()) {
   files: List<(Text, Text)> = [
     ("squares", samples.squares),
@@ -13,6 +21,7 @@ fn with_puzzles(scene: fn()) {
     ("megaminx", samples.megaminx()),
     ("pasted", samples.squares.replace("L (", "L\u{a0}(")),
     ("ring", "pieces a b c d e\nturn T (a b c d e)\nturn T2 (a b c)\nneighbors a+b\nglue a+b\n"),
+    ("dashed", dashed),
     ("bad", "pieces a a"),
   ]
   scenarios.run(main, autostart: false, files: files.map(x => (x.0, x.1.bytes)), scene)
@@ -248,17 +257,32 @@ fn glue_printed_for(file: Str, bonds: [Text]) -> List<Text> {
 test "the glue that any command prints can be given back, and means the same bonds" (seed: u32)
     with scenarios {
   var rng = random.new(seed)
-  puzzle = description.parse(samples.squares).puzzle
+  (file, text) = each(("squares", samples.squares), ("dashed", dashed))
+  puzzle = description.parse(text).puzzle
   seams = List.filled_by(puzzle.seams.size, seam => notation.seam_text(puzzle, seam))
   with_puzzles(() => {
     for count in 0..=seams.size {
       bonds = rng.sample(seams, count)
       given = shlex.quote(bonds.join(" "))
-      for glue in glue_printed_for("squares", bonds) {
+      for glue in glue_printed_for(file, bonds) {
         at_home = printed("Shape: {glue}\nAlready home")
-        expect run_command("home squares --glue {shlex.quote(glue)} --shape={given}") == at_home
-        expect run_command("home squares --glue={given} --shape {shlex.quote(glue)}") == at_home
+        expect run_command("home {file} --glue {shlex.quote(glue)} --shape={given}") == at_home
+        expect run_command("home {file} --glue={given} --shape {shlex.quote(glue)}") == at_home
       }
+    }
+  })
+}
+
+test "a name that starts with a dash can start an option's value" with scenarios {
+  with_puzzles(() => {
+    expect run_command("home dashed -g d+e --after -L") == printed("Shape: -a+d\n1 turn home: -L'")
+    expect run_command("home dashed -g d+e --shape -a+d")
+      == printed("Shape: -a+d\n1 turn home: -L'")
+    expect run_command("home dashed -g -a+d --shape d+e") == printed("Shape: d+e\n1 turn home: -L")
+
+    // A value that was forgotten is still a mistake.
+    for options in ["--after", "--after --shape", "--shape --after -L", "-g --after -L"] {
+      expect run_command("home dashed {options}").exit_code == 2
     }
   })
 }
