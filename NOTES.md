@@ -58,6 +58,8 @@
 - A sample never repeats a gluing, and becomes the whole survey if it asks for that many.
 - A name has no spaces or control characters, and none of `( ) + ' #`. Any of Unicode's spaces, such
   as a no-break space, separates words.
+- A name may start with a dash, so `--glue`, `--shape` and `--after` take the next argument as their
+  value, even if it looks like an option.
 - Among shapes that are tied, `map` shows those that come first in `list`.
 - Shapes are numbered in 32 bits, so an atlas of more than about 4.29 billion is refused. Without
   `--max-shapes`, `home` doesn't count the atlas, and is refused only if its search gets that far.

@@ -18,7 +18,7 @@ import ./survey { Survey }
 // Maps the turns that remain possible when pieces of a twisting puzzle are glued together.
 data Options {
   command: Command,
-  glue: List<Text>,               // more glue than the file has, as in "a+b c+d+e"
+  glue: List<cli.AnyText>,        // more glue than the file has, as in "a+b c+d+e"
   max_shapes: atlas.ShapeLimit?,  // give up on a design that has more shapes than this
 }
 
@@ -33,8 +33,8 @@ data MapOptions {
 }
 
 data HomeOptions {
-  after: List<Text>,  // the turns that were made from the start, as in "U R' F2"
-  shape: List<Text>,  // where all of the glue is now, as in "a+b c+d+e"
+  after: List<cli.AnyText>,  // the turns that were made from the start, as in "U R' F2"
+  shape: List<cli.AnyText>,  // where all of the glue is now, as in "a+b c+d+e"
 } where after.is_empty() != shape.is_empty(), "give either --after or --shape"
 
 data SurveyOptions {
@@ -53,19 +53,23 @@ SurveyOptions is cli.Cli { rank as "--rank" }
 HomeOptions is cli.Cli { after as "--after TURNS", shape as "--shape BLOCKS" }
 Options is cli.Cli { command as "COMMAND", glue as "-g --glue BLOCKS" }
 
-fn read_design(file: cli.File, more_glue: [Text]) -> Design {
+fn read_design(file: cli.File, more_glue: [cli.AnyText]) -> Design {
   var design = description.parse(io.read_text(file.path()))
-  for blocks in more_glue { notation.add_glue(edit design.bonds, design.puzzle, blocks) }
+  for blocks in more_glue {
+    notation.add_glue(edit design.bonds, design.puzzle, blocks.text())
+  }
+
   design
 }
 
 fn current_bonds(design: Design, home: HomeOptions) -> Mask {
   if not home.after.is_empty() {
-    return report.scramble(design, notation.parse_route(design.puzzle, home.after.join(" ")))
+    turns = home.after.map(value => value.text()).join(" ")
+    return report.scramble(design, notation.parse_route(design.puzzle, turns))
   }
 
   var bonds = design.puzzle.mask_of([])
-  for blocks in home.shape { notation.add_glue(edit bonds, design.puzzle, blocks) }
+  for blocks in home.shape { notation.add_glue(edit bonds, design.puzzle, blocks.text()) }
   bonds
 }
 
