@@ -13,8 +13,8 @@
 4. A route home restores my bond pattern, and no route does that in fewer turns.
 5. Pieces are reported as effectively glued only when no turn in any reachable arrangement
    separates them.
-6. A design is called dead only if nothing turns, and a shape is called a bottleneck only if there's
-   no way around it.
+6. A design is called dead only if nothing turns, and a shape is called a bottleneck exactly when
+   some two others can't avoid it.
 7. A survey tries each gluing once, and gives the same answer every time.
 8. On every supplied puzzle, a design is called dead only if the real puzzle, glued that way, can't
    be twisted at all.
@@ -31,7 +31,6 @@
 ## Other rules that a user would notice
 - A design is dead when no turn at all is possible. One whose turns never change the bond pattern,
   like a 4x4x4 that's glued into eight corner blocks, is alive and has one shape.
-- A bottleneck is a shape that some two others can't avoid on any route between them.
 - One turn is a described turn or its reverse. So a wide turn of the 4x4x4 is one, and a half turn
   is two, unless it's described as a turn of its own.
 - Pieces that don't touch are effectively glued only through a chain of neighbors that are.

@@ -22,6 +22,7 @@ fn with_puzzles(scene: fn()) {
     ("pasted", samples.squares.replace("L (", "L\u{a0}(")),
     ("ring", "pieces a b c d e\nturn T (a b c d e)\nturn T2 (a b c)\nneighbors a+b\nglue a+b\n"),
     ("dashed", dashed),
+    ("hub", samples.chained_hub(7)),
     ("bad", "pieces a a"),
   ]
   scenarios.run(main, autostart: false, files: files.map(x => (x.0, x.1.bytes)), scene)
@@ -70,6 +71,38 @@ test "map reports turns that never come free, and the pieces that they leave tog
       Effectively glued: c+f
 
       Farthest: no turn changes the shape
+
+      Bottlenecks: none
+      """)
+  })
+}
+
+test "map finds the way around a hub whose spokes are joined in a chain" with scenarios {
+  with_puzzles(() => {
+    expect run_command("map hub --top 1") == printed("""
+      Start: a0+b0
+      1 bond on 8 seams, 8 shapes
+
+      Turn  At the start  Possible in
+      T0    free             8 shapes
+      T1    free             8 shapes
+      T2    free             8 shapes
+      T3    free             8 shapes
+      T4    free             8 shapes
+      T5    free             8 shapes
+      T6    free             8 shapes
+      T7    free             8 shapes
+      T8    free             8 shapes
+      T9    free             8 shapes
+      T10   free             8 shapes
+      T11   free             8 shapes
+      T12   free             8 shapes
+
+      Effectively glued: a1+b1 a2+b2 a3+b3 a4+b4 a5+b5 a6+b6 a7+b7
+
+      Farthest: 7 shapes, 1 turn from home
+        a1+b1
+          home by T0
 
       Bottlenecks: none
       """)

@@ -30,6 +30,27 @@ pub const squares = """
 
   """
 
+// Any graph is the atlas of some design: shape n has a bond on the nth pair of pieces, and each
+// link is a turn that swaps two pairs.
+pub fn with_links(links: [(Int, Int)], home: Int) -> Text {
+  last = links.map(((x, y)) => max(x, y)).max() else home
+  var text = "pieces {List.filled_by(last + 1, n => "a{n} b{n}").join(" ")}\nneighbors a0+b0\n"
+  for turn, (x, y) in links {
+    if x != y { text.add("turn T{turn} (a{x} a{y}) (b{x} b{y})\n") }
+  }
+
+  text + "glue a{home}+b{home}\n"
+}
+
+// Home is a hub, and its spokes are joined in a chain, so there's a way around every shape. The
+// chain's links are described from the last spoke back to the second, and then the first is joined
+// to the last, which by then is as far as it can be from its group's leader.
+pub fn chained_hub(spokes: Size) -> Text {
+  var links = List<(Int, Int)>.filled_by(spokes, i => (0, i + 1))
+  for spoke in reverse 2..spokes { links.push((spoke + 1, spoke)) }
+  with_links(links + [(spokes, 1)], 0)
+}
+
 // A ring of pieces p0, p1 and so on. T turns all of it, and H flips the first four over.
 pub fn ring(size: Size) -> Text {
   names = List.filled_by(size, i => "p{i}").join(" ")
