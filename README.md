@@ -137,6 +137,9 @@ These are proved of the code that runs, for every puzzle and design:
   pattern, and no route does that in fewer turns. `home` only finds none if there is none.
 - **Effective glue.** No series of permitted turns separates two neighbors that are found to be
   effectively glued.
+- **Chains of shapes.** To find bottlenecks, the shapes at each distance are put into groups. Two
+  are grouped exactly when a chain of the links that it's given joins them, however long the chain,
+  and in whatever order the links come. The rest of finding bottlenecks is only tested.
 
 Where the proofs stop:
 
@@ -148,14 +151,16 @@ Where the proofs stop:
 - They know only the turns that are described, and nothing of the real puzzle.
 
 Only tested, against a slow model that follows the pieces themselves, or a plain version that holds
-a design's whole atlas. The made-up puzzles have up to 50 pieces.
+a design's whole atlas. Most of the made-up puzzles have up to 50 pieces.
 
 - Reading files, and what's printed. The printed routes, and the blocks that effectively glued
   neighbors are joined into, are read back and tried on the model.
 - That no effectively glued neighbors are missed.
 - Which of several shortest routes is taken, which shapes `map` picks to show, how many shapes each
   turn is possible in, and the distances that are printed beside shapes.
-- Bottlenecks. Their plain search is tested in turn against taking each shape out.
+- That a shape is called a bottleneck exactly when some two others can't avoid it, and how many it
+  cuts off. That includes hubs whose spokes are joined in chains of up to 1,000, and shorter ones
+  with the turns in many orders. The plain search is tested in turn against taking each shape out.
 - That a design is called over the limit exactly when it has more shapes than that. A survey and
   `home --max-shapes` trust the random walks never to count more shapes than there are. Each thing
   that the count rests on has a test, and drawn designs are tried with the limit at just their size.

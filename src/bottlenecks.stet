@@ -3,6 +3,8 @@
 // It works inward from the last level. A *group* is the shapes of one level that are joined without
 // coming any nearer to home, and it stands for them and all that lies beyond them. If every link
 // from a group to the level before comes from one shape, that shape cuts the group off.
+part proofs/bottlenecks
+
 import ./tree { Level, Tree }
 
 // Without this shape, the atlas falls into parts. `cut_off` counts the shapes outside the largest.
@@ -46,6 +48,8 @@ pub fn find(tree: Tree) -> List<Bottleneck> {
 }
 
 fn Groups.reset(edit self, size: Size) {
+  claim @leaders.size == size and every shape, leader in @leaders { leader == shape }
+
   @leaders.grow_to(size, 0)
   @leaders.truncate(size)
   for shape, edit leader in @leaders { leader = u32(shape) }
@@ -63,14 +67,27 @@ fn Groups.join_through(
   edit has_other_way: [Bool],
 ) {
   require parents.size == outer_leaders.size, sources.size == targets.size
+  proved require every shape, leader in @leaders { leader == shape }
+
+  spec links = links_of((old @leaders).size, outer_leaders, parents, sources, targets)
+
+  claim @leaders.size == old @leaders.size and is_forest(@leaders)
+  claim are_groups_of(@leaders, links)
 
   edit leaders = @leaders[..]
   for shape, leader in outer_leaders {
+    invariant is_forest(leaders) and are_groups_of(leaders, links[..shape])
+
+    spec before = leaders
     has_other_way[leader] |= parents[shape] != parents[leader]
     join(edit leaders, parents[shape], parents[leader])
+    proof merge_adds_link(leaders, before, links, shape)
   }
 
   for i, target in targets {
+    invariant is_forest(leaders) and are_groups_of(leaders, links[..parents.size + i])
+
+    spec before = leaders
     if target < leaders.size {
       join(edit leaders, sources[i], target)
     } else {
@@ -78,29 +95,56 @@ fn Groups.join_through(
       has_other_way[leader] |= sources[i] != parents[leader]
       join(edit leaders, sources[i], parents[leader])
     }
+
+    proof merge_adds_link(leaders, before, links, parents.size + i)
   }
 }
 
 inline fn join(edit leaders: [u32], a: u32, b: u32) {
+  proved require is_forest(leaders)
+  claim is_forest(leaders) and are_merged(leaders, old leaders, a, b)
+
   (first, second) = (leader_of(edit leaders, a), leader_of(edit leaders, b))
+  spec before = leaders
   leaders[max(first, second)] = min(first, second)
+  proof relinking_merges(leaders, before, max(first, second))
 }
 
 // Nearly every shape is within two steps of its leader, so those are taken without a branch.
 inline fn leader_of(edit leaders: [u32], shape: u32) -> u32 {
+  proved require is_forest(leaders)
+  claim result < leaders.size and leaders[result] == result and result == root(old leaders, shape)
+  claim is_forest(leaders) and have_same_roots(leaders, old leaders)
+
   var leader = leaders[leaders[shape]]
   while leaders[leader] != leader {
+    invariant is_forest(leaders) and have_same_roots(leaders, old leaders)
+    invariant root(leaders, leader) == root(leaders, shape)
+
+    spec before = leaders
     leaders[leader] = leaders[leaders[leader]]
+    proof relinking_merges(leaders, before, leader)
     leader = leaders[leader]
   }
 
+  spec before = leaders
   leaders[shape] = leader
+  proof relinking_merges(leaders, before, shape)
   leader
 }
 
 // Points every shape straight at its leader, and counts the level's own shapes in each group.
 fn Groups.settle(edit self) {
+  proved require is_forest(@leaders)
+  claim @leaders.size == old @leaders.size
+  claim every shape, leader in @leaders { leader == root(old @leaders, shape) }
+
   for shape in 0..@leaders.size {
+    invariant @leaders.size == old @leaders.size
+    invariant every other, leader in @leaders {
+      leader == if other < shape { root(old @leaders, other) } else { (old @leaders)[other] }
+    }
+
     @leaders[shape] = @leaders[@leaders[shape]]
     @sizes[@leaders[shape]] += 1
   }
