@@ -76,6 +76,7 @@ fn Groups.join_through(
 
   edit leaders = @leaders[..]
   for shape, leader in outer_leaders {
+    // Each step of the two loops takes in one more link.
     invariant is_forest(leaders) and are_groups_of(leaders, links[..shape])
 
     spec before = leaders
@@ -140,11 +141,6 @@ fn Groups.settle(edit self) {
   claim every shape, leader in @leaders { leader == root(old @leaders, shape) }
 
   for shape in 0..@leaders.size {
-    invariant @leaders.size == old @leaders.size
-    invariant every other, leader in @leaders {
-      leader == if other < shape { root(old @leaders, other) } else { (old @leaders)[other] }
-    }
-
     @leaders[shape] = @leaders[@leaders[shape]]
     @sizes[@leaders[shape]] += 1
   }

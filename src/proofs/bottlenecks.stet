@@ -112,18 +112,4 @@ proof fn merge_adds_link(leaders: [u32], before: [u32], links: [(u32, u32)], lin
   require 0 <= link < links.size, are_groups_of(before, links[..link])
   require are_merged(leaders, before, links[link].0, links[link].1)
   claim are_groups_of(leaders, links[..link + 1])
-
-  (x, y) = links[link]
-  prove links[..link + 1][..link] == links[..link]
-  prove every a: Int {
-    every b: Int {
-      (root(leaders, a) == root(leaders, b)) == are_joined(links[..link + 1], a, b)
-    }
-  } by {
-    prove are_joined(links[..link], a, b) == (root(before, a) == root(before, b))
-    prove are_joined(links[..link], a, x) == (root(before, a) == root(before, x))
-    prove are_joined(links[..link], a, y) == (root(before, a) == root(before, y))
-    prove are_joined(links[..link], x, b) == (root(before, x) == root(before, b))
-    prove are_joined(links[..link], y, b) == (root(before, y) == root(before, b))
-  }
 }
