@@ -1,10 +1,7 @@
 # Notes
 
 ## Open questions about the spec
-1. Should `home --shape` give up by itself? A shape that has the design's own blocks but can't be
-   reached is only refused after a whole atlas has been searched. On a 4x4x4 with ten bonds, that
-   has taken 66 s and 8.5 GB. There's no limit unless `--max-shapes` is given. A default one would
-   end the wait, but would also lose some routes that exist.
+None.
 
 ## Rules that must always hold
 1. No permitted turn separates glued pieces, and no turn is refused unless it would.
@@ -60,5 +57,7 @@
 - A name may start with a dash, so `--glue`, `--shape` and `--after` take the next argument as their
   value, even if it looks like an option.
 - Among shapes that are tied, `map` shows those that come first in `list`.
+- `home` doesn't give up by itself. Without `--max-shapes` it goes on looking, so that no route is
+  lost, and README.md says what that can cost.
 - Shapes are numbered in 32 bits, so an atlas of more than about 4.29 billion is refused. Without
   `--max-shapes`, `home` doesn't count the atlas, and is refused only if its search gets that far.

@@ -38,7 +38,9 @@ it *cuts off* the shapes outside the largest.
 
 **home** finds a shortest route back to the starting shape, from the turns that were made
 (`--after`) or from where the glue is now (`--shape`). It restores the shape, not the colors. Give
-one of the two options, as often as you like: its values add up, as those of `--glue` do.
+one of the two options, as often as you like: its values add up, as those of `--glue` do. `U'` is
+the reverse of `U`, `U2` is `U` twice, and `U2'` is `U'` twice. Any shape that's printed, even
+`(no glue)`, can be given back to `--shape` or `--glue`.
 
     $ tmp/atlas home puzzles/cube3.txt --glue "UF+UFR D+DB" --after "U R' D2 L B2 U"
     Shape: D+DF FL+DFL
@@ -168,6 +170,11 @@ a design's whole atlas. Most of the made-up puzzles have up to 50 pieces.
   out the figures, sharing them among designs that are alike, ranking them, and forgetting outcomes
   when it has too many are only tested.
 - That `home` needs no search to refuse a shape that isn't made of the design's blocks.
+
+Only tested, by running the commands on drawn cases:
+
+- Splitting a scramble or a shape over several options doesn't change the answer.
+- The glue that each command prints can be given back, and means the same bonds.
 
 Only tested, against a model of each real puzzle in puzzles/, in which any layers can turn together:
 
