@@ -24,6 +24,13 @@ None.
     or blocks, never changes the answer.
 13. Any shape or design's glue that the program prints can be given back to `--glue` or `--shape`,
     and means the same bonds.
+14. Two designs are called the same puzzle exactly when they are. The turns that are printed are
+    permitted, and no fewer would show it.
+15. With `--distinct`, two live gluings count as one puzzle exactly when `same` says that they are.
+16. A design's full glue permits exactly the series of turns that its own glue does.
+17. A survey tries the same gluings with `--distinct` as without it, and finds the same ones dead or
+    over the limit.
+18. Where a puzzle's symmetries can't all be found, `same` and `--distinct` refuse, and never guess.
 
 ## Other rules that a user would notice
 - A design is dead when no turn at all is possible. One whose turns never change the bond pattern,
@@ -35,13 +42,20 @@ None.
   order Uw, Rw, Fw, Dw, Lw, Bw.
 - A shape is its exact bonds. A 2x2 block with three of its four bonds has different shapes from one
   with all four, and is printed one bond at a time.
-- A shape with no bonds is printed as `(no glue)`. As the whole value of a `--glue` or a `--shape`,
-  apart from spaces around it, that adds no bonds, as an empty value does. Beside other blocks in
-  one value, or in a puzzle's file, it's a mistake.
-- Shapes that are rotations or mirror images of each other count as different, even where turns
-  such as the 4x4x4's `Uw Dw'` only rotate the whole puzzle.
+- A shape with no bonds is printed as `(no glue)`. As the whole value of a `--glue`, a `--shape` or
+  an `--other`, apart from spaces around it, that adds no bonds, as an empty value does. Beside
+  other blocks in one value, or in a puzzle's file, it's a mistake.
+- In an atlas, shapes that are rotations or mirror images of each other count as different, even
+  where turns such as the 4x4x4's `Uw Dw'` only rotate the whole puzzle.
+- A symmetry has to fit every piece, even one that has no neighbors or only spins. It needn't keep
+  the file's glue, and a turn that's described twice counts once.
+- A puzzle whose symmetries are over the limit is refused whatever the designs are, even if they're
+  equal or dead. A mistake in the command line or the file is reported first.
+- With `--distinct`, a climb still goes by the figures of the gluings as tried, so it may not start
+  from the top row. A row's full glue may have more bonds than `--bonds` asked for.
 - Several `--after` are one scramble, in the order given, and a message numbers the turns through
-  all of them. Several `--shape` are one shape, in which a bond that's given twice counts once.
+  all of them. Several `--shape` or `--other` are one shape, in which a bond that's given twice
+  counts once.
 - In `--after`, `T2` is two turns of `T` unless a turn has that name, and a message that numbers the
   turns counts it as two.
 - `T2'` and `T'2` are both the reverse of `T`, made twice, and count as two turns. But where a turn
@@ -54,8 +68,8 @@ None.
 - A sample never repeats a gluing, and becomes the whole survey if it asks for that many.
 - A name has no spaces or control characters, and none of `( ) + ' #`. Any of Unicode's spaces, such
   as a no-break space, separates words.
-- A name may start with a dash, so `--glue`, `--shape` and `--after` take the next argument as their
-  value, even if it looks like an option.
+- A name may start with a dash, so `--glue`, `--shape`, `--other` and `--after` take the next
+  argument as their value, even if it looks like an option.
 - Among shapes that are tied, `map` shows those that come first in `list`.
 - `home` doesn't give up by itself. Without `--max-shapes` it goes on looking, so that no route is
   lost, and README.md says what that can cost.
