@@ -81,6 +81,49 @@ pub fn separable_pieces(puzzle: Puzzle, glue: Pattern) -> Set<(Size, Size)> {
   parted
 }
 
+// Returns where each place goes, in each rearrangement that takes seams to seams and turns to
+// turns. It tries them all, so it's only for a handful of pieces.
+pub fn symmetries(puzzle: Puzzle) -> List<List<Size>> {
+  var orders: List<List<Size>> = [[]]
+  all = List<Size>.filled_by(puzzle.pieces.size, place => place)
+  for _ in all {
+    orders = orders.flat_map(order => all.filter(p => not order.has(p)).map(p => order + [p]))
+  }
+
+  seams = puzzle.seams.map(seam => (seam.low, seam.high))
+  orders.filter(places => {
+    image(seams, places) == seams and puzzle.turns.all(turn => {
+      puzzle.turns.any(other => {
+        all.all(p => other.destinations[places[p]] == turn.destinations[p].map(to => places[to]))
+      })
+    })
+  })
+}
+
+pub fn image(pattern: Pattern, places: [Size]) -> Pattern {
+  pairs = pattern.map(((a, b)) => (places[a], places[b]))
+  pairs.map(((a, b)) => if a < b { (a, b) } else { (b, a) }).sorted()
+}
+
+// Makes up a puzzle of six pieces, and copies its turns and neighbors by a rearrangement, over and
+// over, so that it has symmetries. Sometimes one more turn spoils some, or repeats another.
+pub fn symmetric_puzzle(seed: u32) -> Puzzle {
+  var rng = random.new(seed)
+  all = List<Size>.filled_by(6, place => place)
+  var moved = rng.sample(all, rng.between(2, 4)), pair = rng.sample(all, 2)
+  (next, split) = (rng.sample(all, 6), rng.between(1, moved.size))
+  var text = "pieces p0 p1 p2 p3 p4 p5\n"
+  for turn in 0..rng.between(6, 7) {
+    if turn == 6 and rng.chance(0.5) { moved = rng.sample(all, moved.size) }
+    cycles = moved.chunks(split).map(cycle => "({cycle.map(place => "p{place}").join(" ")})")
+    line = "{cycles.join(" ")}\nneighbors p{pair[0]}+p{pair[1]}\n"
+    if turn == 6 or not text.contains(line) { text.add("turn T{turn} {line}") }
+    (moved, pair) = (moved.map(place => next[place]), pair.map(place => next[place]))
+  }
+
+  (description.parse(text) catch mistake { panic("{mistake.message}") }).puzzle
+}
+
 // Most made-up designs are dead or have very few shapes, so this passes over most of those.
 pub fn random_design(seed: u32) -> Design {
   var rng = random.new(seed)
