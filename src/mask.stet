@@ -28,6 +28,12 @@ pub spec fn is_part_of(part: [u64], mask: [u64]) -> Bool {
   every seam in 0..64 * part.size { not holds(part, seam) or holds(mask, seam) }
 }
 
+pub spec fn is_union(mask: [u64], a: [u64], b: [u64]) -> Bool {
+  mask.size == a.size
+    and mask.size == b.size
+    and every seam in 0..64 * mask.size { holds(mask, seam) == (holds(a, seam) or holds(b, seam)) }
+}
+
 // One of some masks that lie end to end.
 pub spec fn nth(masks: [u64], width: Int, number: Int) -> [u64] {
   opaque
@@ -107,6 +113,13 @@ pub fn is_empty(mask: [u64]) -> Bool { mask.all(word => word == 0) }
 
 pub fn without(mask: [u64], seams: [u64]) -> Mask {
   List.filled_by(mask.size, k => mask[k] & ~seams[k])
+}
+
+pub fn union(a: [u64], b: [u64]) -> Mask {
+  require a.size == b.size
+  claim is_union(result, a, b)
+
+  List.filled_by(a.size, k => a[k] | b[k])
 }
 
 // Returns the mask's seams in order.

@@ -81,6 +81,11 @@ pub fn separable_pieces(puzzle: Puzzle, glue: Pattern) -> Set<(Size, Size)> {
   parted
 }
 
+pub fn full_glue(puzzle: Puzzle, glue: Pattern) -> Pattern {
+  parted = separable_pieces(puzzle, glue)
+  puzzle.seams.map(seam => (seam.low, seam.high)).filter(pair => not parted.has(pair))
+}
+
 // Returns where each place goes, in each rearrangement that takes seams to seams and turns to
 // turns. It tries them all, so it's only for a handful of pieces.
 pub fn symmetries(puzzle: Puzzle) -> List<List<Size>> {

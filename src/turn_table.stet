@@ -377,6 +377,19 @@ pub proof fn part_goes_along(tables: [TurnTable], turn: Int, bonds: [u64], part:
   bonds_go_to_targets(tables[turn], part)
 }
 
+// Two sets of bonds permit a turn together if each does, and it moves each as it would alone.
+pub proof fn union_goes_along(tables: [TurnTable], turn: Int, both: [u64], a: [u64], b: [u64]) {
+  require are_reversible(tables, both.size), 0 <= turn < tables.size, mask.is_union(both, a, b)
+
+  spec table = tables[turn]
+  claim table.allows(both) == (table.allows(a) and table.allows(b))
+  claim mask.is_union(table.after(both), table.after(a), table.after(b))
+
+  bonds_go_to_targets(table, both)
+  bonds_go_to_targets(table, a)
+  bonds_go_to_targets(table, b)
+}
+
 // After a permitted turn, its reverse is permitted, and brings the bonds back.
 pub proof fn reverse_undoes_turn(tables: [TurnTable], turn: Int, bonds: [u64]) {
   require are_reversible(tables, bonds.size), 0 <= turn < tables.size, tables[turn].allows(bonds)
