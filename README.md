@@ -46,6 +46,26 @@ the reverse of `U`, `U2` is `U` twice, and `U2'` is `U'` twice. Any shape that's
     Shape: D+DF FL+DFL
     4 turns home: L' U' D D
 
+**same** tells whether a design is the same puzzle as another, just scrambled, rotated or mirrored.
+`--other` gives all of the other's glue, without the file's, and is read as `--shape` is.
+
+    $ tmp/atlas same puzzles/cube3.txt --glue "U+UF U+UR FR+DFR" --other "U+UF+UL DB+DBL"
+    Design: U+UF+UR+UFR FR+DFR
+    Other: U+UF+UL+UFL DB+DBL
+    Same puzzle, after 3 turns: U U R'
+
+It prints each design's *full glue*: its bonds, and one between every two neighbors that no permitted
+turns separate. Two designs are the same puzzle when turns take the first's full glue to the second's,
+or to its image under a symmetry, so all dead designs are. The turns that are printed are the fewest
+that do. The other answers are `Same puzzle, with no turns` and `Different puzzles`, and all three
+exit with 0. `--max-shapes` applies to both designs, as they're given.
+
+A *symmetry* rearranges the places so that every seam becomes a seam, and every turn a described turn
+or its reverse. Each cube has 48 and the Megaminx 120, and the program finds them itself. It refuses
+a puzzle that has **more than 10,000**, counting as one those that move the seams alike, or whose
+search takes **more than 100 million steps**, which is a second or two. A step is a look at one place,
+one seam or one piece of a turn. No supplied puzzle comes near either limit.
+
 **survey** tries every way to add `--bonds N` bonds, or a random `--sample`. `--climb N` then takes
 the best design so far and tries moving each of its bonds, N times over. Designs are ranked by
 `--rank farthest`, `shapes`, `bottlenecks` or `cutoff`. Those with the same figures share a row, and
@@ -69,8 +89,9 @@ A lightly glued large puzzle can have billions of shapes. `--max-shapes N` gives
 and a survey then lists it and goes on. Surveys of the 4x4x4 need it, since with 12 bonds most
 gluings have over a million.
 
-The exit code is 1 if there's no answer (a jammed turn, a shape that can't be reached, or too many
-shapes), and 2 for a mistake in the command line or the file, or if the answer can't be written.
+The exit code is 1 if there's no answer (a jammed turn, a shape that can't be reached, too many
+shapes, or symmetries that are over the limit), and 2 for a mistake in the command line or the file,
+or if the answer can't be written.
 
 ## Speed and memory
 

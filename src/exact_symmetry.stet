@@ -18,6 +18,13 @@ pub const limits = Limits { symmetries: 10_000, steps: 100_000_000 }
 
 pub type OverLimit = too_many | too_hard
 
+pub fn OverLimit.message(self) -> Text {
+  match self {
+    :too_many => "the puzzle has more than {limits.symmetries.with_commas()} symmetries"
+    :too_hard => "the puzzle's symmetries are too hard to find"
+  }
+}
+
 type Colors = List<u64>
 
 // Each piece that a turn takes, in order, with where it goes.

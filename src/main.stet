@@ -7,10 +7,12 @@ import io
 import system
 import ./atlas { Atlas, TooManyShapes }
 import ./description { Design }
+import ./exact_symmetry { OverLimit }
 import ./figures { Ranking }
 import ./gluings { Gluings }
 import ./mask { Mask }
 import ./notation { Mistake }
+import ./puzzle { Puzzle }
 import ./report { NoRoute }
 import ./summary
 import ./survey { Survey }
@@ -25,6 +27,7 @@ data Options {
 type Command =
   | map(puzzle: cli.File, MapOptions)        // report on one design
   | home(puzzle: cli.File, HomeOptions)      // find a shortest route back to the starting shape
+  | same(puzzle: cli.File, SameOptions)      // tell whether two designs are the same puzzle
   | list(puzzle: cli.File)                   // print every shape, and where each turn leads
   | survey(puzzle: cli.File, SurveyOptions)  // rank the ways to add some bonds
 
@@ -36,6 +39,10 @@ data HomeOptions {
   after: List<cli.AnyText>,  // the turns that were made from the start, as in "U R' F2"
   shape: List<cli.AnyText>,  // where all of the glue is now, as in "a+b c+d+e"
 } where after.is_empty() != shape.is_empty(), "give either --after or --shape"
+
+data SameOptions {
+  other: List<cli.AnyText>,  // all of the other design's glue, as in "a+b c+d+e"; required
+} where not other.is_empty(), "--other is required"
 
 data SurveyOptions {
   bonds: Size,  // how many bonds to add
@@ -51,6 +58,7 @@ type Count = Int where it >= 1
 MapOptions is cli.Cli
 SurveyOptions is cli.Cli { rank as "--rank" }
 HomeOptions is cli.Cli { after as "--after TURNS", shape as "--shape BLOCKS" }
+SameOptions is cli.Cli { other as "--other BLOCKS" }
 Options is cli.Cli { command as "COMMAND", glue as "-g --glue BLOCKS" }
 
 fn read_design(file: cli.File, more_glue: [cli.AnyText]) -> Design {
@@ -68,8 +76,12 @@ fn current_bonds(design: Design, home: HomeOptions) -> Mask {
     return report.scramble(design, notation.parse_route(design.puzzle, turns))
   }
 
-  var bonds = design.puzzle.mask_of([])
-  for blocks in home.shape { notation.add_glue(edit bonds, design.puzzle, blocks.text()) }
+  read_shape(design.puzzle, home.shape)
+}
+
+fn read_shape(puzzle: Puzzle, values: [cli.AnyText]) -> Mask {
+  var bonds = puzzle.mask_of([])
+  for blocks in values { notation.add_glue(edit bonds, puzzle, blocks.text()) }
   bonds
 }
 
@@ -100,6 +112,10 @@ fn run(options: Options) {
       bonds = current_bonds(design, home)
       print(report.home(design, bonds, options.max_shapes))
     }
+    :same(file, same) => {
+      design = read_design(file, options.glue)
+      print(report.same(design, read_shape(design.puzzle, same.other), limit))
+    }
     :list(file) => {
       design = read_design(file, options.glue)
       explored = Atlas.of(design, limit)
@@ -123,6 +139,7 @@ fn main() -> u8 {
       Mistake(mistake) => complain(2, mistake.message)
       NoRoute(no_route) => complain(1, no_route.reason)
       TooManyShapes(e) => complain(1, "the design has more than {e.limit.with_noun("shape")}")
+      OverLimit(reason) => complain(1, reason.message())
     }
   }
 

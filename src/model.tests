@@ -110,6 +110,23 @@ pub fn image(pattern: Pattern, places: [Size]) -> Pattern {
   pairs.map(((a, b)) => if a < b { (a, b) } else { (b, a) }).sorted()
 }
 
+// Returns the fewest turns from a pattern to any of the ends, and of those the first in the order
+// that the turns were described.
+pub fn first_route(puzzle: Puzzle, start: Pattern, ends: [Pattern]) -> List<Size>? {
+  var seen = Set.of([start]), waiting = Deque<(Pattern, List<Size>)>()
+  waiting.push_back((start, []))
+  while waiting.pop_front() is some((pattern, route)) {
+    if ends.has(pattern) { return route }
+    for number, turn in puzzle.turns {
+      if after(pattern, turn) is some(next) and seen.add(next) {
+        waiting.push_back((next, route + [number]))
+      }
+    }
+  }
+
+  none
+}
+
 // Makes up a puzzle of six pieces, and copies its turns and neighbors by a rearrangement, over and
 // over, so that it has symmetries. Sometimes one more turn spoils some, or repeats another.
 pub fn symmetric_puzzle(seed: u32) -> Puzzle {

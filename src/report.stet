@@ -1,11 +1,14 @@
-// Words what `home` and `list` say about one design.
+// Words what `home`, `same` and `list` say about a design.
 import ./atlas { Atlas, ShapeLimit }
 import ./description { Design }
+import ./exact_symmetry
+import ./full_glue
 import ./mask { Mask }
 import ./notation
 import ./puzzle { Puzzle }
 import ./reach
 import ./routes
+import ./sameness
 import ./scout { Scout }
 import ./spin
 import ./turn_table
@@ -53,6 +56,24 @@ pub fn home(design: Design, bonds: [u64], limit: ShapeLimit?) -> Text {
     else fail NoRoute { reason: "no turns lead home from {glue}" }
   if route.is_empty() { return "Shape: {glue}\nAlready home\n" }
   "Shape: {glue}\n{route.size.with_noun("turn")} home: {notation.route_text(puzzle, route)}\n"
+}
+
+pub fn same(design: Design, other: [u64], limit: ShapeLimit) -> Text {
+  require other.size == design.bonds.size
+
+  (puzzle, tables) = (design.puzzle, turn_table.tables_for(design.puzzle))
+  symmetries = exact_symmetry.find(puzzle)
+  first = full_glue.of(puzzle, tables, design.bonds, limit)
+  second = full_glue.of(puzzle, tables, other, limit)
+  verdict = match sameness.route(tables, symmetries, first, second) {
+    none => "Different puzzles"
+    some(route) if route.is_empty() => "Same puzzle, with no turns"
+    some(route) =>
+      "Same puzzle, after {route.size.with_noun("turn")}: {notation.route_text(puzzle, route)}"
+  }
+
+  heading = "Design: {notation.glue_text(puzzle, first)}"
+  "{heading}\nOther: {notation.glue_text(puzzle, second)}\n{verdict}\n"
 }
 
 // Writes a line for each shape, with the shape that each possible turn leads to.

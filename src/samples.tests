@@ -56,3 +56,10 @@ pub fn ring(size: Size) -> Text {
   names = List.filled_by(size, i => "p{i}").join(" ")
   "pieces {names}\nturn T ({names})\nturn H (p0 p3) (p1 p2)\nneighbors p0+p1\n"
 }
+
+// Each point touches the hub, and spins by itself. So any order of the points is a symmetry.
+pub fn star(points: Size) -> Text {
+  var text = "pieces hub {List.filled_by(points, i => "p{i}").join(" ")}\n"
+  for i in 0..points { text.add("turn T{i} (p{i})\nneighbors hub+p{i}\n") }
+  text
+}
