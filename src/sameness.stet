@@ -1,7 +1,8 @@
 // Tells whether two designs are the same puzzle, from their full glue.
 import ./atlas { most_shapes }
 import ./mask { Mask }
-import ./reach
+import ./reach { is_within, leads }
+import ./search { Search }
 import ./shape_set { ShapeSet }
 import ./symmetry { Symmetry }
 import ./tree { Tree }
@@ -18,13 +19,19 @@ pub fn route(
 ) -> List<Size>? {
   require other.size == from.size
   proved require are_reversible(tables, from.size)
+  claim if succeeds {
+    is_way_to_nearest(tables, from, result, symmetries.map(symmetry => image(symmetry, other)))
+  }
 
-  var images = ShapeSet.new(from.size)
-  for symmetry in symmetries { _ = images.add(image(symmetry, other)) }
-  route_to_nearest(tables, from, images)
+  route_to_nearest(tables, from, symmetries.map(symmetry => image(symmetry, other)))
 }
 
 pub fn image(symmetry: Symmetry, bonds: [u64]) -> Mask {
+  claim result.size == bonds.size and every target in 0..64 * bonds.size {
+    mask.holds(result, target)
+      == any seam in 0..symmetry.size { mask.holds(bonds, seam) and symmetry[seam] == target }
+  }
+
   var moved = mask.empty(bonds.size)
   for seam, target in symmetry {
     if mask.has(bonds, seam) { mask.add(edit moved, target) }
@@ -33,21 +40,112 @@ pub fn image(symmetry: Symmetry, bonds: [u64]) -> Mask {
   moved
 }
 
-fn route_to_nearest(tables: [TurnTable], from: [u64], ends: ShapeSet) -> List<Size>? {
-  require ends.width == from.size, ends.oldest == 0
+fn route_to_nearest(tables: [TurnTable], from: [u64], ends: [Mask]) -> List<Size>? {
+  require every end in ends { end.size == from.size }
   proved require are_reversible(tables, from.size)
+  claim if succeeds { is_way_to_nearest(tables, from, result, ends) }
+
+  var wanted = ShapeSet.new(from.size)
+  for i, end in ends {
+    invariant wanted.width == from.size and wanted.oldest == 0
+    invariant every shape in wanted.all {
+      any j in 0..i { ends[j] == shape }
+    }
+
+    invariant every j in 0..i { wanted.remembers(ends[j]) }
+
+    _ = wanted.add(end)
+  }
 
   var wave = Wavefront.new(from.size, tables.size)
   wave.restart(tables, from)
   var tree = Tree.new(wave)
   loop {
-    reached = wave.shapes.shared_with(ends)
+    invariant tree.is_up_to(wave, tables) and wave.search.start() == from
+    invariant every end in ends { not is_within(tables, from, end, wave.distance - 1) }
+
+    reached = wave.shapes.shared_with(wanted)
     if not reached.is_empty() {
-      (turns, end) = tree.route_out(tables, reached.keys())
-      if not reached.has(end) { panic("the route stops at one of the ends") }
+      (turns, last) = tree.route_out(tables, reached.keys())
+      if not reached.has(last) { panic("the route stops at one of the ends") }
+      proof tree.search.distances_are_right(tables)
+      prove every end in ends { takes_at_least(tables, from, end, turns.size) } by {
+        no_route_is_within(tables, from, end, turns.size)
+      }
+
       return turns
     }
 
-    if not tree.grow(edit wave, tables, most_shapes) { return none }
+    prove every end in ends { not is_within(tables, from, end, wave.distance) } by {
+      level_misses(tables, wave.search, end)
+    }
+
+    if not tree.grow(edit wave, tables, most_shapes) {
+      prove every end in ends { is_out_of_reach(tables, from, end) } by {
+        whole_search_misses(tables, wave.search, end)
+      }
+
+      return none
+    }
+  }
+}
+
+// The turns are permitted and lead to one of the ends, and no fewer lead to any of them. If there
+// are none, no end can be reached.
+pub spec fn is_way_to_nearest(
+  tables: [TurnTable],
+  from: [u64],
+  way: List<Size>?,
+  ends: [List<u64>],
+) -> Bool {
+  some(turns) = way else return every end in ends { is_out_of_reach(tables, from, end) }
+  (any end in ends { leads(tables, from, turns, end) })
+    and every end in ends { takes_at_least(tables, from, end, turns.size) }
+}
+
+spec fn is_out_of_reach(tables: [TurnTable], from: [u64], to: [u64]) -> Bool {
+  every turns: List<Size> { not leads(tables, from, turns, to) }
+}
+
+spec fn takes_at_least(tables: [TurnTable], from: [u64], to: [u64], count: Int) -> Bool {
+  every turns: List<Size> { not leads(tables, from, turns, to) or turns.size >= count }
+}
+
+proof fn no_route_is_within(tables: [TurnTable], from: [u64], to: [u64], count: Int) {
+  require not is_within(tables, from, to, count - 1)
+  claim every turns: List<Size> {
+    if leads(tables, from, turns, to) { turns.size >= count }
+  } by {
+    if turns.size < count { reach.route_is_within(tables, from, turns, to, count - 1) }
+  }
+}
+
+// A shape that's no nearer than a level, and isn't in it, is further away.
+proof fn level_misses(tables: [TurnTable], found: Search, shape: [u64]) {
+  require found.is_sound(tables), shape.size == found.start().size
+  require not is_within(tables, found.start(), shape, found.distance - 1)
+  require every n in found.first..found.end { found.shapes[n] != shape }
+  claim not is_within(tables, found.start(), shape, found.distance)
+
+  if is_within(tables, found.start(), shape, found.distance) {
+    reach.within_both_ways(tables, found.start(), shape, found.distance)
+    if is_within(tables, shape, found.start(), found.distance - 1) {
+      reach.within_both_ways(tables, shape, found.start(), found.distance - 1)
+    }
+
+    found.level_has(tables, shape)
+  }
+}
+
+proof fn whole_search_misses(tables: [TurnTable], found: Search, shape: [u64]) {
+  require found.is_whole(tables), shape.size == found.start().size
+  require not is_within(tables, found.start(), shape, found.distance)
+  claim every turns: List<Size> { not leads(tables, found.start(), turns, shape) } by {
+    if leads(tables, found.start(), turns, shape) {
+      reach.route_is_within(tables, found.start(), turns, shape, turns.size)
+      reach.within_both_ways(tables, found.start(), shape, turns.size)
+      found.nothing_is_further(tables, shape, turns.size)
+      reach.within_both_ways(tables, shape, found.start(), found.distance)
+    }
   }
 }
