@@ -1,0 +1,46 @@
+import random
+import ./description { Design }
+import ./exact_symmetry
+import ./model
+import ./puzzle { Puzzle }
+import ./samples
+import ./sameness
+
+fn signature_of(puzzle: Puzzle, symmetries: [Symmetry], bonds: Mask) -> Mask {
+  var freest = Freest.new(turn_table.tables_for(puzzle), puzzle.width())
+  freest.look_at(model.explored(Design { puzzle, bonds }).shapes.masks())
+  freest.signature(symmetries)
+}
+
+test "two shapes have one signature exactly when turns take one to an image of the other" (
+  seed: u32,
+) {
+  var rng = random.new(seed)
+  puzzle = model.symmetric_puzzle(seed)
+  (tables, symmetries) = (turn_table.tables_for(puzzle), exact_symmetry.find(puzzle))
+  all = List<Size>.filled_by(puzzle.seams.size, seam => seam)
+  count = min(rng.between(1, 3), all.size)
+  shapes = List.filled_by(8, _ => puzzle.mask_of(rng.sample(all, count)))
+  signatures = shapes.map(bonds => signature_of(puzzle, symmetries, bonds))
+  for j, second in shapes {
+    for i, first in shapes[..j] {
+      expect (signatures[i] == signatures[j])
+        == (sameness.route(tables, symmetries, first, second) is not none)
+    }
+  }
+}
+
+test "every image of a design has its signature, even if one turn is described twice" {
+  again = "turn Again (U) (UF UL UB UR) (UFR UFL UBL UBR)"
+  design = description.parse(
+    each(
+      samples.winding_cube(),
+      "{samples.winding_cube()}\n{again}",
+      samples.megaminx() + "glue A+AB+AC+ABC KL+JKL",
+    )
+  )
+
+  symmetries = exact_symmetry.find(design.puzzle)
+  images = symmetries.map(symmetry => sameness.image(symmetry, design.bonds))
+  expect Set.of(images.map(bonds => signature_of(design.puzzle, symmetries, bonds))).size == 1
+}
