@@ -2,7 +2,6 @@
 import parallel
 import ./atlas { ShapeLimit, TooManyShapes }
 import ./batch { Batch }
-import ./bottlenecks
 import ./figures { Estimate, Figures, Outcome, Rank, Ranking }
 import ./kin { Kin, Sighting }
 import ./mirror { Mirror }
@@ -225,14 +224,7 @@ fn Judge.explore(
     return :too_large
   }
 
-  var figures = Figures { shapes: u32(scout.wave.shapes.size), farthest: u32(scout.wave.distance) }
-  if counts_bottlenecks {
-    for bottleneck in bottlenecks.find(scout.tree) {
-      figures.bottlenecks += 1
-      figures.cut_off = max(figures.cut_off, u32(bottleneck.cut_off))
-    }
-  }
-
+  figures = scout.figures(counts_bottlenecks)
   :alive(Estimate { figures, has_farthest: true, has_bottlenecks: counts_bottlenecks })
 }
 

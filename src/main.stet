@@ -50,6 +50,7 @@ data SurveyOptions {
   seed: Int = 1,  // another seed picks another sample
   climb: Size = 0,  // after a sample, try moving each bond of the best design, this many times
   rank: Ranking = :farthest,  // what to rank designs by
+  distinct: Bool,  // count the different puzzles, and give each one row, by its full glue
   top: Count = 10,  // how many designs of each kind to show
 } where climb == 0 or sample is not none, "--climb needs --sample"
 
@@ -92,6 +93,7 @@ fn run_survey(design: Design, options: SurveyOptions, limit: atlas.ShapeLimit) -
     top: options.top,
     limit,
     climbs: options.climb,
+    is_distinct: options.distinct,
   }
 
   var results = Survey.new(design.puzzle, settings)

@@ -443,6 +443,62 @@ test "survey ranks the gluings, and lists dead ones and those over the limit" wi
   })
 }
 
+test "with --distinct, each row of a survey is one puzzle" with scenarios {
+  with_puzzles(() => {
+    expect run_command(`survey squares --bonds 2 --distinct`) == printed("""
+      Surveyed 21 gluings: 17 alive, 4 dead
+      2 different puzzles
+
+      Shapes  Farthest  Bottlenecks  Cut off  Alike  Glue
+           3         2            1        1      9  a+b c+f d+e
+           1         0            0        0      8  a+b+d+e c+f
+
+      Dead: 4 gluings
+        a+b+c
+        a+b e+f
+        b+c d+e
+        d+e+f
+      """)
+    expect run_command(
+      `survey cube3 --glue "UF+UFR+UFL DF+DFL DB+DBR BR+UBR" --bonds 2 --rank bottlenecks --top 4 --max-shapes 60 --distinct`
+    )
+      == printed("""
+        Surveyed 903 gluings: 236 alive, 0 dead, 667 over the limit
+        16 different puzzles
+
+        Shapes  Farthest  Bottlenecks  Cut off  Alike  Glue
+            27         7            9       13     25  U+F+R+L+UF+UR+UL+FR+FL+UFR+UFL DF+DFL DB+DBR BR+UBR
+            32         5            8        4      1  F+DF+FL+DFL B+UB+BR+UBR UF+UFR+UFL DB+DBR+DBL FR+DFR BL+UBL
+            44        12            4        6     22  U+UF+UR+UL+UFR+UFL B+UB DF+DFL DB+DBR+DBL BR+UBR
+            44        11            4        6      4  D+DF+DL+DFL B+UB+DB+BR+UBR+DBR UF+UFR+UFL
+
+        Over 60 shapes, so not ranked: 667 gluings
+          U+UF U+UR UF+UFR UF+UFL DF+DFL DB+DBR BR+UBR
+          U+UF U+UL UF+UFR UF+UFL DF+DFL DB+DBR BR+UBR
+          U+UF+UFR+UFL D+DF+DFL DB+DBR BR+UBR
+          U+UF+UFR+UFL D+DB+DBR DF+DFL BR+UBR
+        """)
+  })
+}
+
+test "--distinct counts one puzzle or none, and refuses too many symmetries" with scenarios {
+  with_puzzles(() => {
+    expect run_command("survey squares --bonds 1 --distinct").stdout.lines()[1]
+      == "1 different puzzle"
+    expect run_command("survey squares --bonds 7 --distinct") == printed("""
+      Surveyed 1 gluing: 0 alive, 1 dead
+      0 different puzzles
+
+      Dead: 1 gluing
+        a+b+c+d+e+f
+      """)
+    expect run_command("survey star --bonds 1 --distinct")
+      == refusal(1, "the puzzle has more than 10,000 symmetries")
+    expect run_command("survey star --bonds 1").exit_code == 0
+    expect run_command("survey --help").stdout.contains("--distinct")
+  })
+}
+
 test "a sample depends only on its seed, and a large one is the whole survey" with scenarios {
   with_puzzles(() => {
     sampled = run_command("survey squares --bonds 2 --sample 5 --seed 7")

@@ -1,6 +1,8 @@
 // Explores a design to its end, or gives up on it as soon as it's known to be over the limit.
 import ./atlas { ShapeLimit, TooManyShapes }
+import ./bottlenecks
 import ./crowd { Crowd }
+import ./figures { Figures }
 import ./reach
 import ./spin { Spin }
 import ./tree { Tree }
@@ -53,4 +55,17 @@ pub fn Scout.explore(
     if @crowd.total > limit { fail TooManyShapes { limit } }
     next_walk = 2 * @wave.shapes.size
   }
+}
+
+// The figures of the design that it has explored. It needs the links to count bottlenecks.
+pub fn Scout.figures(self, counts_bottlenecks: Bool) -> Figures {
+  var figures = Figures { shapes: u32(@wave.shapes.size), farthest: u32(@wave.distance) }
+  if counts_bottlenecks {
+    for bottleneck in bottlenecks.find(@tree) {
+      figures.bottlenecks += 1
+      figures.cut_off = max(figures.cut_off, u32(bottleneck.cut_off))
+    }
+  }
+
+  figures
 }

@@ -1,6 +1,7 @@
 // Tries many gluings of one puzzle, and ranks them.
 import unicode
 import ./atlas { ShapeLimit }
+import ./census { Census }
 import ./figures { Figures, Ranking }
 import ./gluings { Gluings }
 import ./judge { Judge }
@@ -17,6 +18,8 @@ pub data Settings {
   top: Int,
   limit: ShapeLimit,
   climbs: Size = 0,
+  // Whether each row is one puzzle. It tries the same gluings either way.
+  is_distinct: Bool = false,
   // These two bound its memory, and change no answer. Gluings are gathered in rounds, so a survey
   // needn't hold them all, and the judge only remembers so many outcomes from one round to the
   // next.
@@ -35,12 +38,15 @@ pub type Survey {
   // mostly rotations or mirror images of each other, which would crowd out the rest, so they share
   // a row.
   alive: Map<Figures, Group> = Map(),
+  // If rows are puzzles, they come from here, and `alive` is only climbed from.
+  census: Census?,
 }
 
 pub fn Survey.new(puzzle: Puzzle, settings: Settings) -> Survey {
   places = max(settings.top, settings.climbs)
   judge = Judge.new(puzzle, settings.ranking, places, settings.limit, settings.most_remembered)
-  Survey { puzzle, settings, judge }
+  census = if settings.is_distinct { Census.new(puzzle) } else { none }
+  Survey { puzzle, settings, judge, census }
 }
 
 pub fn Survey.try_every(edit self, gluings: Gluings) {
@@ -79,6 +85,7 @@ pub fn Survey.try_sample(edit self, gluings: Gluings, count: Int, seed: Int) {
 // The outcomes are counted in the order of the gluings, so the cores' timing can't show.
 fn Survey.try_these(edit self, gluings: [u64]) {
   width = @puzzle.width()
+  var live = List<u64>()
   for i, number in @judge.measure(gluings) {
     bonds = gluings.chunk(i, width)
     match @judge.outcome(number) {
@@ -87,6 +94,7 @@ fn Survey.try_these(edit self, gluings: [u64]) {
       :too_large => @too_large.add(bonds, @settings.top)
       :alive(known) => {
         @alive_count += 1
+        if @census is not none { live.extend(bonds) }
         if @judge.is_placed(known.figures) {
           if not known.is_exact() { panic("a design that's placed has all of its figures") }
           @alive.get_or_insert(known.figures, Group {}).add(bonds, 1)
@@ -96,6 +104,7 @@ fn Survey.try_these(edit self, gluings: [u64]) {
   }
 
   @alive.retain((figures, _) => @judge.is_placed(figures))
+  if edit @census is some(census) { census.add(live) }
 }
 
 fn Group.add(edit self, bonds: [u64], most_examples: Int) {
@@ -115,6 +124,10 @@ pub fn Survey.summary(self) -> Text {
     heading.add(", {@too_large.count.with_commas()} over the limit")
   }
 
+  if @census is some(census) {
+    heading.add("\n{census.puzzle_count().with_noun("different puzzle")}")
+  }
+
   var sections: List<Text> = ["{heading}\n"]
   if alive > 0 { sections.push(@ranking_section()) }
   if @dead.count > 0 { sections.push(@group_section("Dead", @dead)) }
@@ -129,19 +142,29 @@ pub fn Survey.summary(self) -> Text {
 
 fn Survey.ranking_section(self) -> Text {
   var rows: List<List<Text>> = [["Shapes", "Farthest", "Bottlenecks", "Cut off", "Alike", "Glue"]]
-  for figures in @ranked().first_items(@settings.top) {
-    group = @group_with(figures)
-    numbers: List<Int> = [
-      figures.shapes,
-      figures.farthest,
-      figures.bottlenecks,
-      figures.cut_off,
-      group.count,
-    ]
-    rows.push(numbers.map(n => n.with_commas()) + [notation.glue_text(@puzzle, group.examples[0])])
+  if @census is some(census) {
+    for row in census.best(@settings.ranking, @settings.top) {
+      rows.push(@cells(row.figures, row.count, row.bonds))
+    }
+  } else {
+    for figures in @ranked().first_items(@settings.top) {
+      group = @group_with(figures)
+      rows.push(@cells(figures, group.count, group.examples[0]))
+    }
   }
 
   unicode.format_table(rows, [:right, :right, :right, :right, :right, :left])
+}
+
+fn Survey.cells(self, figures: Figures, alike: Size, bonds: [u64]) -> List<Text> {
+  numbers: List<Int> = [
+    figures.shapes,
+    figures.farthest,
+    figures.bottlenecks,
+    figures.cut_off,
+    alike,
+  ]
+  numbers.map(n => n.with_commas()) + [notation.glue_text(@puzzle, bonds)]
 }
 
 fn Survey.group_with(self, figures: Figures) -> read Group {

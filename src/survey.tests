@@ -2,8 +2,11 @@ import random
 import ./atlas { Atlas, TooManyShapes }
 import ./plain_bottlenecks
 import ./description { Design }
+import ./exact_symmetry
+import ./full_glue
 import ./model
 import ./routes
+import ./sameness
 import ./samples
 import ./turn_table
 
@@ -80,25 +83,33 @@ fn Survey.plain_try(edit self, gluings: [Mask]) {
       continue
     }
 
-    found = plain_bottlenecks.find(explored.graph)
-    figures = Figures {
-      shapes: u32(explored.shapes.size),
-      farthest: routes.distances(explored.graph).max() else 0,
-      bottlenecks: u32(found.size),
-      cut_off: found.map(bottleneck => u32(bottleneck.cut_off)).max() else 0,
-    }
-
     @alive_count += 1
-    @alive.get_or_insert(figures, Group {}).add(bonds, 1)
+    @alive.get_or_insert(plain_figures(explored), Group {}).add(bonds, 1)
   }
 }
 
-fn plain_survey(puzzle: Puzzle, settings: Settings, gluings: Gluings, count: Int) -> Text {
+fn plain_figures(explored: Atlas) -> Figures {
+  found = plain_bottlenecks.find(explored.graph)
+  Figures {
+    shapes: u32(explored.shapes.size),
+    farthest: routes.distances(explored.graph).max() else 0,
+    bottlenecks: u32(found.size),
+    cut_off: found.map(bottleneck => u32(bottleneck.cut_off)).max() else 0,
+  }
+}
+
+// Returns what it prints, and the gluings in the order that it tried them.
+fn plain_survey(
+  puzzle: Puzzle,
+  settings: Settings,
+  gluings: Gluings,
+  count: Int,
+) -> (Text, List<Mask>) {
   var survey = Survey.new(puzzle, settings), tried = List<Mask>(), taken = List<Figures>()
   if not gluings.outnumber(count) {
     gluings.each(bonds => tried.push(bonds))
     survey.plain_try(tried)
-    return survey.summary()
+    return (survey.summary(), tried)
   }
 
   tried = gluings.sample(count, 1).masks().chunks(puzzle.width()).map(bonds => bonds.list())
@@ -111,12 +122,12 @@ fn plain_survey(puzzle: Puzzle, settings: Settings, gluings: Gluings, count: Int
     survey.plain_try(fresh)
   }
 
-  survey.summary()
+  (survey.summary(), tried)
 }
 
 fn expect_plain_survey(design: Design, bond_count: Size, count: Int, settings: Settings) {
   gluings = Gluings.new(design, bond_count)
-  expected = plain_survey(design.puzzle, settings, gluings, count)
+  (expected, _) = plain_survey(design.puzzle, settings, gluings, count)
 
   // These surveys are too small to look for lookalikes unless they're told to.
   for has_mirror in [false, true] {
@@ -187,4 +198,93 @@ test "a survey says what the plain version does, where the judge forgets between
   }
 
   expect_plain_survey(description.parse(text), bond_count, count, settings)
+}
+
+// The full glue of a puzzle's gluings, with their figures and their places among those tried.
+type Member { full: Mask, figures: Figures, position: Size }
+
+// The plain version of --distinct maps each live gluing's full glue, and asks of each puzzle so far
+// whether it's the same, as `same` does.
+fn plain_puzzles(puzzle: Puzzle, tried: [Mask], limit: ShapeLimit) -> List<List<Member>> {
+  (tables, symmetries) = (turn_table.tables_for(puzzle), exact_symmetry.find(puzzle))
+  var puzzles = List<List<Member>>()
+  for position, bonds in tried {
+    if atlas.is_dead(tables, bonds) { continue }
+    full = full_glue.of(puzzle, tables, bonds, limit) catch TooManyShapes(_) { continue }
+    figures = plain_figures(model.explored(Design { puzzle, bonds: full }))
+    number = puzzles.find_where(members => {
+      sameness.route(tables, symmetries, full, members[0].full) is not none
+    }) else puzzles.size
+
+    puzzles.grow_to(number + 1, [])
+    puzzles[number].push(Member { full, figures, position })
+  }
+
+  puzzles
+}
+
+fn expect_plain_puzzles(design: Design, bond_count: Size, count: Int, settings: Settings) {
+  (puzzle, gluings) = (design.puzzle, Gluings.new(design, bond_count))
+  (usual, tried) = plain_survey(puzzle, settings, gluings, count)
+  puzzles = plain_puzzles(puzzle, tried, settings.limit)
+  var shown = puzzles.map(members => {
+    (members.sorted_by(one => (-Int(one.figures.farthest), one.position))[0], members.size)
+  })
+
+  shown.sort_by(((one, _)) => (one.figures.rank(settings.ranking), one.position))
+  var rows: List<List<Text>> = [["Shapes", "Farthest", "Bottlenecks", "Cut off", "Alike", "Glue"]]
+  for (one, alike) in shown.first_items(settings.top) {
+    Figures { shapes, farthest, bottlenecks, cut_off } = one.figures
+    numbers = [shapes, farthest, bottlenecks, cut_off, u32(alike)].map(n => Int(n).with_commas())
+    rows.push(numbers + [notation.glue_text(puzzle, one.full)])
+  }
+
+  // Only the second line and the rows differ from what's printed without --distinct.
+  var expected = usual.trim_end().split_text("\n\n").map(section => "{section}")
+  expected[0].add("\n{puzzles.size.with_noun("different puzzle")}")
+  if not puzzles.is_empty() {
+    expected[1] =
+      unicode.format_table(rows, [:right, :right, :right, :right, :right, :left]).trim_end()
+  }
+
+  var survey = Survey.new(puzzle, Settings { ..settings, is_distinct: true })
+  survey.try_sample(gluings, count, 1)
+  expect survey.summary() == "{expected.join("\n\n")}\n"
+}
+
+test "gluings count as one puzzle exactly when they're the same, on any puzzle" (seed: u32) {
+  var rng = random.new(seed), design = model.random_design(seed)
+  if each(false, true) {
+    puzzle = model.symmetric_puzzle(seed)
+    design = Design { puzzle, bonds: puzzle.mask_of([]) }
+  }
+
+  free = design.puzzle.seams.size - mask.seams(design.bonds).size
+  settings = Settings {
+    ranking: Ranking.all[rng.below(Ranking.all.size)],
+    top: rng.between(1, 8),
+    limit: if rng.chance(0.3) { rng.between(1, 30) } else { atlas.most_shapes },
+    climbs: rng.between(0, 6),
+  }
+
+  (bond_count, count) = (min(rng.between(0, 4), free), rng.between(1, 60))
+  expect_plain_puzzles(design, bond_count, count, settings)
+
+  forgetful = Settings { ..settings, round_size: rng.between(1, 8), most_remembered: rng.below(8) }
+  expect_plain_puzzles(design, bond_count, count, forgetful)
+}
+
+test "gluings count as one puzzle exactly when they're the same, on larger puzzles" {
+  (text, bond_count, count) = each(
+    (samples.cube3(), 2, 150),
+    (samples.cube3(), 11, 40),
+    (samples.cube3() + "glue U+UF+UR D+DB+DL", 2, 200),
+    (samples.cube4(), 20, 40),
+    (samples.megaminx(), 30, 40),
+    (samples.ring(9), 3, 84),
+    (samples.ring(70), 1, 70),
+  )
+
+  settings = Settings { ranking: each(Ranking.all), top: 6, limit: 600 }
+  expect_plain_puzzles(description.parse(text), bond_count, count, settings)
 }
