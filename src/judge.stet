@@ -1,7 +1,6 @@
 // Measures many designs on all cores, and each only as closely as its place in the ranking needs.
 import parallel
 import ./atlas { ShapeLimit, TooManyShapes }
-import ./batch { Batch }
 import ./figures { Estimate, Figures, Outcome, Rank, Ranking }
 import ./kin { Kin, Sighting }
 import ./mirror { Mirror }
@@ -9,11 +8,9 @@ import ./puzzle { Puzzle }
 import ./scout { Scout }
 import ./shape_set { ShapeSet }
 import ./spin { Spin }
+import ./standards { Numbered }
 import ./tree { Tree }
 import ./turn_table { TurnTable }
-
-// Designs are standardized this many at a time.
-const part_size = 2048
 
 // Finds the designs that have one of the best few ranks.
 pub type Judge {
@@ -77,40 +74,11 @@ pub fn Judge.measure(edit self, designs: [u64]) -> List<u32> {
     return List.filled_by(@outcomes.size, number => u32(number))
   }
 
-  // The standard designs that it hasn't met before, each with its family.
-  var numbers = List<u32>(), fresh = List<(u32, u32)>()
-  for some_designs in designs.chunks(16 * part_size * @width) {
-    parts = some_designs.chunks(part_size * @width).list()
-    for part in parallel.map(parts, masks => @recognize(mirror, masks)) {
-      for i, known in part.numbers {
-        number = known else u32(@standards.add(part.standards.chunk(i, @width)))
-        if number == @outcomes.size + fresh.size { fresh.push((part.families[i], number)) }
-        numbers.push(number)
-      }
-    }
-  }
-
-  fresh.sort_by_int(((family, _)) => Int(family))
-  var sorted = List<u64>()
-  for (_, number) in fresh { sorted.extend(@standards.mask(number)) }
-  outcomes = @measure_new(sorted, fresh.map(((family, _)) => family))
-  @outcomes.grow_by(fresh.size, :unknown)
-  for i, (_, number) in fresh { @outcomes[number] = outcomes[i] }
+  Numbered { numbers, fresh } = standards.number(edit @standards, mirror, designs)
+  outcomes = @measure_new(fresh.designs, fresh.families)
+  @outcomes.grow_by(outcomes.size, :unknown)
+  for i, number in fresh.numbers { @outcomes[number] = outcomes[i] }
   numbers
-}
-
-// Some designs' standard ones, with their families and the numbers of those that it has met.
-type Recognized { standards: List<u64>, families: List<u32>, numbers: List<u32?> }
-
-fn Judge.recognize(self, mirror: Mirror, designs: [u64]) -> Recognized {
-  var standards = designs.list(), scratch = Batch.new(@width)
-  families = mirror.standardize(edit standards, @width)
-  var numbers = List<u32?>.filled(families.size, none)
-  scratch.load_each(standards, (first, masks) => {
-    @standards.find_all(masks, (i, number) => { numbers[first + i] = u32(number) })
-  })
-
-  Recognized { standards, families, numbers }
 }
 
 pub fn Judge.outcome(self, number: u32) -> Outcome { @outcomes[number] }
@@ -120,7 +88,7 @@ pub fn Judge.outcome(self, number: u32) -> Outcome { @outcomes[number] }
 // there's no mirror.
 fn Judge.measure_new(edit self, designs: [u64], families: [u32]) -> List<Outcome> {
   var outcomes = List.filled(designs.size / @width, Outcome.unknown)
-  bounds = part_bounds(outcomes.size, families)
+  bounds = standards.part_bounds(outcomes.size, families)
   for places in [0, 1, @places] {
     parallel.parts(edit outcomes, bounds, (k, edit part) => {
       (start, end) = (bounds[k], bounds[k + 1])
@@ -132,21 +100,6 @@ fn Judge.measure_new(edit self, designs: [u64], families: [u32]) -> List<Outcome
   }
 
   outcomes
-}
-
-// Divides designs among the cores, and keeps a family together unless it's a large share of them.
-fn part_bounds(count: Size, families: [u32]) -> List<Int> {
-  (least, most) = ((count / 512).clamp(1, 64), count.ceil_div(4))
-  var bounds: List<Int> = [0], start = 0
-  for end in 1..=count {
-    is_in_family = end < families.size and families[end] == families[end - 1]
-    if end == count or end - start >= (if is_in_family { most } else { least }) {
-      bounds.push(end)
-      start = end
-    }
-  }
-
-  bounds
 }
 
 fn Judge.update_leaders(edit self, outcomes: [Outcome]) {
