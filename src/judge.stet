@@ -193,7 +193,7 @@ fn Judge.complete_together(
   var wanted = sightings.filter(seen => @needs_more(outcomes[seen.design], places))
   wanted.sort_by_int(seen => seen.design)
   wanted.dedup_by(seen => seen.design)
-  if 6 * min(wanted.size, 64) < tree.levels.size { return }
+  if not tree.is_quicker_for(wanted.size) { return }
   for i, farthest in tree.farthest_from(wanted.map(seen => seen.shape)) {
     if edit outcomes[wanted[i].design] is :alive(known) {
       (known.figures.farthest, known.has_farthest) = (u32(farthest), true)

@@ -22,8 +22,13 @@ pub type Mirror {
   keys: List<List<[u64; lanes]>>,
 }
 
-pub fn Mirror.new(puzzle: Puzzle) -> Mirror {
-  (symmetries, tracks) = (symmetry.find(puzzle), tracks_of(puzzle))
+pub fn Mirror.new(puzzle: Puzzle) -> Mirror { Mirror.of(puzzle, symmetry.find(puzzle)) }
+
+// The first of the symmetries has to be the one that moves nothing.
+pub fn Mirror.of(puzzle: Puzzle, take symmetries: List<Symmetry>) -> Mirror {
+  require symmetries.size <= symmetry.most_symmetries
+
+  tracks = tracks_of(puzzle)
   var rng = random.new(1)
   track_keys = tracks.map(_ => u64(rng.below(1 << 24)) << family_shift)
   seam_keys = tracks.map(track => track_keys[track] | (u64(rng.below(1 << 24)) << 8))

@@ -21,8 +21,8 @@ pub data Settings {
   // Whether each row is one puzzle. It tries the same gluings either way.
   is_distinct: Bool = false,
   // These two bound its memory, and change no answer. Gluings are gathered in rounds, so a survey
-  // needn't hold them all, and the judge only remembers so many outcomes from one round to the
-  // next.
+  // needn't hold them all, and the judge and the census only remember so many outcomes from one
+  // round to the next.
   round_size: Size = 1 << 18,
   most_remembered: Size = 1 << 21,
 }
@@ -45,7 +45,7 @@ pub type Survey {
 pub fn Survey.new(puzzle: Puzzle, settings: Settings) -> Survey {
   places = max(settings.top, settings.climbs)
   judge = Judge.new(puzzle, settings.ranking, places, settings.limit, settings.most_remembered)
-  census = if settings.is_distinct { Census.new(puzzle) } else { none }
+  census = if settings.is_distinct { Census.new(puzzle, settings.most_remembered) } else { none }
   Survey { puzzle, settings, judge, census }
 }
 

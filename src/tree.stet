@@ -54,6 +54,23 @@ pub fn Tree.of(tables: [TurnTable], start: [u64], limit: ShapeLimit) -> Tree {
       and result.search.shapes.size == result.parents.size
   }
 
+  Tree.watched(tables, start, limit, _ => {})
+}
+
+// The same, and it shows each level as it comes to it.
+pub fn Tree.watched(
+  tables: [TurnTable],
+  start: [u64],
+  limit: ShapeLimit,
+  show_level: fn(Wavefront),
+) -> Tree {
+  proved require are_reversible(tables, start.size)
+  claim if succeeds { result.is_whole(tables, start) }
+  claim if succeeds {
+    reach.is_atlas(tables, start, result.search.shapes)
+      and result.search.shapes.size == result.parents.size
+  }
+
   var wave = Wavefront.new(start.size, tables.size)
   wave.restart(tables, start)
   var tree = Tree {
@@ -62,7 +79,8 @@ pub fn Tree.of(tables: [TurnTable], start: [u64], limit: ShapeLimit) -> Tree {
     search: wave.search,
   }
 
-  while tree.grow(edit wave, tables, limit) {}
+  show_level(wave)
+  while tree.grow(edit wave, tables, limit) { show_level(wave) }
 
   proof tree.search.whole_is_atlas(tables)
   tree
@@ -324,6 +342,9 @@ fn Tree.each_link(self, run: Run, visit: fn(Size, Size)) {
     visit(first + @sources[i], first + @targets[i])
   }
 }
+
+// Whether `farthest_from` is quicker for so many shapes than exploring from each.
+pub fn Tree.is_quicker_for(self, count: Size) -> Bool { 6 * min(count, 64) >= @levels.size }
 
 // Returns how far the farthest shape is from each of these. It spreads out from 64 of them at once,
 // with a bit for each, and goes over every link for each turn of that distance.
