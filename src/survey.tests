@@ -288,3 +288,30 @@ test "gluings count as one puzzle exactly when they're the same, on larger puzzl
   settings = Settings { ranking: each(Ranking.all), top: 6, limit: 600 }
   expect_plain_puzzles(description.parse(text), bond_count, count, settings)
 }
+
+// No turn moves a bond here, so the judge's mirror swaps a+b with c+d. But only a+b can be turned
+// over, so no symmetry does.
+test "gluings that only look alike on the seams are different puzzles" {
+  design = description.parse("""
+    pieces a b c d
+    turn A (a)
+    turn B (b)
+    turn C (c)
+    turn D (d)
+    turn Over (a b)
+    neighbors a+b c+d
+    """)
+
+  settings = Settings { ranking: :farthest, top: 2, limit: 1, is_distinct: true }
+  var survey = Survey.new(design.puzzle, settings)
+  survey.judge.expect_lookalikes(design.puzzle)
+  survey.try_every(Gluings.new(design, 1))
+  expect survey.summary().lines()[1] == "2 different puzzles"
+}
+
+test "gluings count as one puzzle though there are more symmetries than a mirror holds" {
+  design = description.parse(samples.star(6))
+  expect exact_symmetry.find(design.puzzle).size == 720
+  settings = Settings { ranking: :farthest, top: 3, limit: 10 }
+  expect_plain_puzzles(design, each(0..=6), 100, settings)
+}
