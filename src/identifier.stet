@@ -38,6 +38,8 @@ pub fn Identifier.new(puzzle: Puzzle) -> Identifier {
 
 // Only designs that are known to be within the survey's limit come here.
 pub fn Identifier.full_glue(self, bonds: [u64]) -> Mask {
+  require bonds.size == @puzzle.width()
+
   full_glue.of(@puzzle, @tables, bonds, most_shapes) catch TooManyShapes(_) {
     panic("the design is within the limit")
   }
