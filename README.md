@@ -54,17 +54,17 @@ the reverse of `U`, `U2` is `U` twice, and `U2'` is `U'` twice. Any shape that's
     Other: U+UF+UL+UFL DB+DBL
     Same puzzle, after 3 turns: U U R'
 
-It prints each design's *full glue*: its bonds, and one between every two neighbors that no permitted
-turns separate. Two designs are the same puzzle when turns take the first's full glue to the second's,
-or to its image under a symmetry, so all dead designs are. The turns that are printed are the fewest
-that do. The other answers are `Same puzzle, with no turns` and `Different puzzles`, and all three
-exit with 0. `--max-shapes` applies to both designs, as they're given.
+It prints each design's *full glue*: its bonds, and one between every two neighbors that no
+permitted turns separate. Two designs are the same puzzle when turns take the first's full glue to
+the second's, or to its image under a symmetry, so all dead designs are. The turns that are printed
+are the fewest that do. The other answers are `Same puzzle, with no turns` and `Different puzzles`,
+and all three exit with 0. `--max-shapes` applies to both designs, as they're given.
 
-A *symmetry* rearranges the places so that every seam becomes a seam, and every turn a described turn
-or its reverse. Each cube has 48 and the Megaminx 120, and the program finds them itself. It refuses
-a puzzle that has **more than 10,000**, counting as one those that move the seams alike, or whose
-search takes **more than 100 million steps**, which is a second or two. A step is a look at one place,
-one seam or one piece of a turn. No supplied puzzle comes near either limit.
+A *symmetry* rearranges the places so that every seam becomes a seam, and every turn a described
+turn or its reverse. Each cube has 48 and the Megaminx 120, and the program finds them itself. It
+refuses a puzzle that has **more than 10,000**, counting as one those that move the seams alike, or
+whose search takes **more than 100 million steps**, which is about a second. A step is a look at one
+place, one seam or one piece of a turn. No supplied puzzle comes near either limit.
 
 **survey** tries every way to add `--bonds N` bonds, or a random `--sample`. `--climb N` then takes
 the best design so far and tries moving each of its bonds, N times over. Designs are ranked by
@@ -81,6 +81,26 @@ a row's glue can be given to `--glue`.
     Dead: 4,236 gluings
       U+UF B+L+UL+DL+BL R+UR UB+UBL DF+FR+DFR FL+UFL
       U+UB L+BL UB+UBL UL+UBL BL+UBL D+DF R+DR UF+UR+UFR+UFL
+
+With **`--distinct`**, each row is one puzzle, as `same` tells them apart, and a second line counts
+the puzzles among all the live gluings. It tries the same gluings, and the same ones are dead or
+over the limit. It refuses a puzzle whose symmetries `same` would.
+
+    $ tmp/atlas survey puzzles/cube3.txt --bonds 10 --sample 10000 --climb 20 --top 2 --distinct
+    Surveyed 16,423 gluings: 12,187 alive, 4,236 dead
+    904 different puzzles
+
+    Shapes  Farthest  Bottlenecks  Cut off  Alike  Glue
+       726        92          184      124     67  U+UL D+DF+DR+DL+DFR+DFL B+UB+BL+UBL UR+UBR FR+UFR FL+UFL
+     7,660        90        1,458      198      6  U+UF+UL+UFL D+DF B+BL UR+UFR+UBR DB+DBL DR+DBR DL+DFL FR+DFR
+
+    Dead: 4,236 gluings
+      U+UF B+L+UL+DL+BL R+UR UB+UBL DF+FR+DFR FL+UFL
+      U+UB L+BL UB+UBL UL+UBL BL+UBL D+DF R+DR UF+UR+UFR+UFL
+
+Each gluing is then measured by its full glue. A row shows the full glue of the puzzle's gluing with
+the greatest Farthest, and of those the first tried, and Alike counts all of its gluings. Rows that
+rank equally come in the order that their gluings were tried, and `--top` counts puzzles.
 
 **list** prints the whole atlas as tab-separated lines: each shape's number, its distance from home,
 its glue, and the shape that each possible turn leads to.
@@ -103,11 +123,19 @@ On four cores, with AVX-512 (with only AVX2, it takes up to 40% longer):
 | `survey` of 50,000 of a cube with 7 bonds, and 20 climbs | 0.06 s | 16 MB |
 | `survey` of 5,000 of a 4x4x4 with 16 bonds, up to 100,000 shapes | 0.15 s | 17 MB |
 | `survey` of 20,000 of a Megaminx with 24 bonds, up to 100,000 shapes | 0.3 s | 20 MB |
+| `survey --distinct` of all those with 4 bonds on a cube | 0.03 s | 16 MB |
+| `survey --distinct` of the cube with 10 bonds, as above | 0.6 s | 16 MB |
+| `survey --distinct` of those 20,000 of a Megaminx | 2.3 s | 44 MB |
 | `map` of a Megaminx with 3.8 million shapes | 0.17 s | 155 MB |
 | `home` on that Megaminx, from 13 turns away | 0.002 s | 3 MB |
+| `same` on that Megaminx, twice over | 1.3 s | 100 MB |
 
 - `survey` explores an atlas once for all the gluings that are turned, rotated or mirrored copies of
   each other. It counts bottlenecks only where the ranking or a row needs them.
+- `--distinct` also finds every live gluing's full glue, and all of its figures, which makes a
+  survey up to ten times slower. It keeps a row for each puzzle.
+- `same` explores both designs' whole atlases to find their full glue, so a lightly glued large
+  puzzle needs `--max-shapes`, as with `map`.
 - `map` keeps the links between shapes but not their masks, at about 40 bytes a shape.
 - `home` searches from both ends, so it seldom sees much of the atlas. With `--max-shapes` it counts
   the shapes first, which is slower.
@@ -160,6 +188,11 @@ These are proved of the code that runs, for every puzzle and design:
   pattern, and no route does that in fewer turns. `home` only finds none if there is none.
 - **Effective glue.** No series of permitted turns separates two neighbors that are found to be
   effectively glued.
+- **Full glue.** The full glue that's found for a design has all of its bonds, and permits exactly
+  the series of turns that they do.
+- **Same puzzle.** Given two full glues and the symmetries, the turns that `same` finds are
+  permitted, and no fewer reach any image of the other. It only finds none if no turns reach one.
+  That they end at an image is checked on every call. Finding the symmetries is only tested.
 - **Chains of shapes.** To find bottlenecks, the shapes at each distance are put into groups. Two
   are grouped exactly when a chain of the links that it's given joins them, however long the chain,
   and in whatever order the links come. The rest of finding bottlenecks is only tested.
@@ -178,7 +211,12 @@ a design's whole atlas. Most of the made-up puzzles have up to 50 pieces.
 
 - Reading files, and what's printed. The printed routes, and the blocks that effectively glued
   neighbors are joined into, are read back and tried on the model.
-- That no effectively glued neighbors are missed.
+- That no effectively glued neighbors are missed, so that a full glue has every bond that it should.
+- That the symmetries are all found, and no others, or else the puzzle is refused. They're compared
+  with every rearrangement of puzzles of up to seven pieces, and counted on some larger ones. On the
+  small ones, `same`'s whole answer is compared with the model's.
+- That `--distinct` counts two gluings as one puzzle exactly when `same` would, and all that its
+  rows say. The plain version compares them in pairs, by `same`'s search.
 - Which of several shortest routes is taken, which shapes `map` picks to show, how many shapes each
   turn is possible in, and the distances that are printed beside shapes.
 - That a shape is called a bottleneck exactly when some two others can't avoid it, and how many it
