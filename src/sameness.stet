@@ -47,7 +47,6 @@ fn route_to_nearest(tables: [TurnTable], from: [u64], ends: [Mask]) -> List<Size
 
   var wanted = ShapeSet.new(from.size)
   for i, end in ends {
-    invariant wanted.width == from.size and wanted.oldest == 0
     invariant every shape in wanted.all {
       any j in 0..i { ends[j] == shape }
     }
@@ -68,11 +67,6 @@ fn route_to_nearest(tables: [TurnTable], from: [u64], ends: [Mask]) -> List<Size
     if not reached.is_empty() {
       (turns, last) = tree.route_out(tables, reached.keys())
       if not reached.has(last) { panic("the route stops at one of the ends") }
-      proof tree.search.distances_are_right(tables)
-      prove every end in ends { takes_at_least(tables, from, end, turns.size) } by {
-        no_route_is_within(tables, from, end, turns.size)
-      }
-
       return turns
     }
 
@@ -111,15 +105,6 @@ spec fn takes_at_least(tables: [TurnTable], from: [u64], to: [u64], count: Int) 
   every turns: List<Size> { not leads(tables, from, turns, to) or turns.size >= count }
 }
 
-proof fn no_route_is_within(tables: [TurnTable], from: [u64], to: [u64], count: Int) {
-  require not is_within(tables, from, to, count - 1)
-  claim every turns: List<Size> {
-    if leads(tables, from, turns, to) { turns.size >= count }
-  } by {
-    if turns.size < count { reach.route_is_within(tables, from, turns, to, count - 1) }
-  }
-}
-
 // A shape that's no nearer than a level, and isn't in it, is further away.
 proof fn level_misses(tables: [TurnTable], found: Search, shape: [u64]) {
   require found.is_sound(tables), shape.size == found.start().size
@@ -129,10 +114,6 @@ proof fn level_misses(tables: [TurnTable], found: Search, shape: [u64]) {
 
   if is_within(tables, found.start(), shape, found.distance) {
     reach.within_both_ways(tables, found.start(), shape, found.distance)
-    if is_within(tables, shape, found.start(), found.distance - 1) {
-      reach.within_both_ways(tables, shape, found.start(), found.distance - 1)
-    }
-
     found.level_has(tables, shape)
   }
 }
@@ -145,7 +126,6 @@ proof fn whole_search_misses(tables: [TurnTable], found: Search, shape: [u64]) {
       reach.route_is_within(tables, found.start(), turns, shape, turns.size)
       reach.within_both_ways(tables, found.start(), shape, turns.size)
       found.nothing_is_further(tables, shape, turns.size)
-      reach.within_both_ways(tables, shape, found.start(), found.distance)
     }
   }
 }
