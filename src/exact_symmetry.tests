@@ -74,6 +74,19 @@ fn grid(name: Str, steps: [(Int, Int)]) -> Text {
   text
 }
 
+// Colors don't tell a cycle of four from two of two, so the first place that's tried is a dead end.
+test "the search goes back and tries another place" {
+  (cycles, count) = each(("(y0 y1) (y2 y3) (y4 y5 y6 y7)", 2), ("(y0 y1 y2 y3) (y4 y5 y6 y7)", 1))
+  design = description.parse("""
+    pieces a b c d x0 x1 x2 x3 x4 x5 x6 x7 y0 y1 y2 y3 y4 y5 y6 y7
+    turn A (a) (b) (x0 x1 x2 x3) (x4 x5) (x6 x7)
+    turn B (c) (d) {cycles}
+    neighbors a+b c+d
+    """)
+
+  expect find(design.puzzle).size == count
+}
+
 test "pieces that touch nothing don't add to the count" {
   spare = List.filled_by(200, i => "x{i}").join(" ")
   expect find(description.parse("pieces {spare}\n{samples.cube3()}").puzzle).size == 48

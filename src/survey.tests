@@ -289,6 +289,20 @@ test "gluings count as one puzzle exactly when they're the same, on larger puzzl
   expect_plain_puzzles(description.parse(text), bond_count, count, settings)
 }
 
+test "every puzzle has its row, in order, where the census forgets between rounds" {
+  (round_size, most_remembered) = each((7, 0), (40, 20), (1000, 1000))
+  settings = Settings {
+    ranking: :farthest,
+    top: 1000,
+    limit: 40,
+    climbs: 1,
+    round_size,
+    most_remembered,
+  }
+
+  expect_plain_puzzles(description.parse(samples.cube3()), 10, 600, settings)
+}
+
 // No turn moves a bond here, so the judge's mirror swaps a+b with c+d. But only a+b can be turned
 // over, so no symmetry does.
 test "gluings that only look alike on the seams are different puzzles" {
@@ -310,8 +324,8 @@ test "gluings that only look alike on the seams are different puzzles" {
 }
 
 test "gluings count as one puzzle though there are more symmetries than a mirror holds" {
-  design = description.parse(samples.star(6))
-  expect exact_symmetry.find(design.puzzle).size == 720
+  design = description.parse(samples.star(7))
+  expect exact_symmetry.find(design.puzzle).size == 5040
   settings = Settings { ranking: :farthest, top: 3, limit: 10 }
-  expect_plain_puzzles(design, each(0..=6), 100, settings)
+  expect_plain_puzzles(design, each(0..=7), 100, settings)
 }
