@@ -128,12 +128,12 @@ On four cores, with AVX-512 (with only AVX2, it takes up to 40% longer):
 | `survey --distinct` of those 20,000 of a Megaminx | 2.3 s | 44 MB |
 | `map` of a Megaminx with 3.8 million shapes | 0.17 s | 155 MB |
 | `home` on that Megaminx, from 13 turns away | 0.002 s | 3 MB |
-| `same` on that Megaminx, twice over | 1.3 s | 100 MB |
+| `same` of two such Megaminxes | 1.3 s | 100 MB |
 
 - `survey` explores an atlas once for all the gluings that are turned, rotated or mirrored copies of
   each other. It counts bottlenecks only where the ranking or a row needs them.
-- `--distinct` also finds every live gluing's full glue, and all of its figures, which makes a
-  survey up to ten times slower. It keeps a row for each puzzle.
+- `--distinct` also finds every live gluing's full glue, and all of its figures, so it takes
+  several times as long, or more where few gluings are alike. It keeps a row for each puzzle.
 - `same` explores both designs' whole atlases to find their full glue, so a lightly glued large
   puzzle needs `--max-shapes`, as with `map`.
 - `map` keeps the links between shapes but not their masks, at about 40 bytes a shape.
