@@ -1,7 +1,9 @@
 # Notes
 
 ## Open questions about the spec
-None.
+- How should `T T` be printed where the puzzle has a turn named `T2`? There `T2` and `T2'` mean that
+  other turn and its reverse, so `T T` and `T' T'` stay as two words, to keep rules 4, 14 and 19.
+  `--after` would take `T'2` for the second, but a printed reverse has its mark last.
 
 ## Rules that must always hold
 1. No permitted turn separates glued pieces, and no turn is refused unless it would.
@@ -31,6 +33,9 @@ None.
 17. A survey tries the same gluings with `--distinct` as without it, and finds the same ones dead or
     over the limit.
 18. Where a puzzle's symmetries can't all be found, `same` and `--distinct` refuse, and never guess.
+19. A printed route, read as `--after` reads it, is exactly the turns that were found, and its count
+    is in single turns. How it's written has no say in which route is chosen.
+20. `map`, `home` and `same` write the same series of turns in the same way.
 
 ## Other rules that a user would notice
 - A design is dead when no turn at all is possible. One whose turns never change the bond pattern,
@@ -59,7 +64,10 @@ None.
 - In `--after`, `T2` is two turns of `T` unless a turn has that name, and a message that numbers the
   turns counts it as two.
 - `T2'` and `T'2` are both the reverse of `T`, made twice, and count as two turns. But where a turn
-  is named `T2`, `T2'` is that turn's reverse. Routes are printed one turn at a time.
+  is named `T2`, `T2'` is that turn's reverse.
+- In a printed route, a turn that's made twice in a row is one word, `T2` or `T2'`, and a longer run
+  pairs off from the left. A name that ends in a digit is no different, so `T1 T1` is `T12`, unless
+  a turn has that name. A message about a jammed turn names the single turn.
 - A turn that undoes itself has no separate reverse, though `T'` is accepted for it.
 - Among equally short routes, each step takes the turn that was described first.
 - "Effectively glued" names pieces by their starting places, and leaves out the blocks that the glue
