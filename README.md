@@ -27,11 +27,11 @@ effectively glued, the farthest shapes and the bottlenecks, with a shortest rout
 
     Farthest: 3 shapes, 17 turns from home
       U+UF+UL D+DR F+FR BR+DBR BL+UBL
-        home by B U' D' L D B L B U U D F' R R F' U U
+        home by B U' D' L D B L B U2 D F' R2 F' U2
 
     Bottlenecks: 42 shapes
       U+UB+UR D+DB F+DF UL+UFL DR+DFR
-        cuts off 4 shapes; home by L U L' U U R F U U
+        cuts off 4 shapes; home by L U L' U2 R F U2
 
 A bottleneck is a shape that there's no way around. Without it the atlas would fall into parts, and
 it *cuts off* the shapes outside the largest.
@@ -44,7 +44,12 @@ the reverse of `U`, `U2` is `U` twice, and `U2'` is `U'` twice. Any shape that's
 
     $ tmp/atlas home puzzles/cube3.txt --glue "UF+UFR D+DB" --after "U R' D2 L B2 U"
     Shape: D+DF FL+DFL
-    4 turns home: L' U' D D
+    4 turns home: L' U' D2
+
+In every printed route, a turn that's made twice in a row is one word, such as `D2` or `L2'`. **A
+pair counts as two turns**, both in the distances and in choosing a shortest route. A longer run
+pairs off from the left, so `T T T` is `T2 T`. If a puzzle has a turn named `T2`, then `T2` and `T2'`
+mean that turn and its reverse, so `T T` and `T' T'` are printed as they are.
 
 **same** tells whether a design is the same puzzle as another, just scrambled, rotated or mirrored.
 `--other` gives all of the other's glue, without the file's, and is read as `--shape` is.
@@ -52,7 +57,7 @@ the reverse of `U`, `U2` is `U` twice, and `U2'` is `U'` twice. Any shape that's
     $ tmp/atlas same puzzles/cube3.txt --glue "U+UF U+UR FR+DFR" --other "U+UF+UL DB+DBL"
     Design: U+UF+UR+UFR FR+DFR
     Other: U+UF+UL+UFL DB+DBL
-    Same puzzle, after 3 turns: U U R'
+    Same puzzle, after 3 turns: U2 R'
 
 It prints each design's *full glue*: its bonds, and one between every two neighbors that no
 permitted turns separate. Two designs are the same puzzle when turns take the first's full glue to

@@ -13,6 +13,14 @@ const dashed = """
   neighbors -a+--b
   """
 
+// A ring that's large enough for long runs of one turn.
+const eleven = """
+  pieces a b c d e f g h i j k
+  turn T (a b c d e f g h i j k)
+  neighbors a+b
+  glue a+b
+  """
+
 fn with_puzzles(scene: fn()) {
   files: List<(Text, Text)> = [
     ("squares", samples.squares),
@@ -21,6 +29,7 @@ fn with_puzzles(scene: fn()) {
     ("megaminx", samples.megaminx()),
     ("pasted", samples.squares.replace("L (", "L\u{a0}(")),
     ("ring", "pieces a b c d e\nturn T (a b c d e)\nturn T2 (a b c)\nneighbors a+b\nglue a+b\n"),
+    ("eleven", eleven),
     ("dashed", dashed),
     ("hub", samples.chained_hub(7)),
     ("star", samples.star(8)),
@@ -49,7 +58,7 @@ test "map reports on a design" with scenarios {
 
       Farthest: 1 shape, 3 turns from home
         c+f
-          home by R R L'
+          home by R2 L'
 
       Bottlenecks: 1 shape
         b+e
@@ -130,7 +139,7 @@ test "home finds a shortest route from a scramble or a shape" with scenarios {
     expect run_command(`home squares -g a+b --after "L L L"`)
       == printed("Shape: a+d\n1 turn home: L")
     expect run_command("home squares -g a+b --shape f+c")
-      == printed("Shape: c+f\n3 turns home: R R L'")
+      == printed("Shape: c+f\n3 turns home: R2 L'")
     expect run_command(`home squares -g a+b --after "L2 L2"`) == printed("Shape: a+b\nAlready home")
   })
 }
@@ -158,7 +167,7 @@ test "several --after are one scramble, and several --shape are one shape" with 
     expect run_command("{home} --after U2 --after B")
       == refusal(1, "turn 3, B, is jammed by the glue at D+DB")
     expect run_command("{home} --shape D+DF --shape FL+DFL --shape DF+D")
-      == printed("Shape: D+DF FL+DFL\n4 turns home: L' U' D D")
+      == printed("Shape: D+DF FL+DFL\n4 turns home: L' U' D2")
 
     // An option with an empty value has still been given.
     expect run_command("{home} --after ''") == printed("Shape: D+DB UF+UFR\nAlready home")
@@ -221,10 +230,68 @@ test "splitting a shape never changes the answer, and a bond counts once" (seed:
 test "T2' is the reverse of T made twice, unless there's a turn named T2" with scenarios {
   with_puzzles(() => {
     expect run_command(`home megaminx --glue "AB+ABC L+KL" --after "A2' L2"`)
-      == printed("Shape: L+HL AD+ADE\n4 turns home: A A L' L'")
+      == printed("Shape: L+HL AD+ADE\n4 turns home: A2 L2'")
     expect run_command(`home cube3 --glue "UF+UFR D+DB" --after "U2'" --after B`)
       == refusal(1, "turn 3, B, is jammed by the glue at D+DB")
     expect run_command(`home ring --after "T2'"`) == printed("Shape: a+c\n1 turn home: T2")
+  })
+}
+
+test "home writes a pair as one word, and counts it as two turns" with scenarios {
+  with_puzzles(() => {
+    expect run_command(`home cube3 --glue "UF+UFR D+DB" --after "U U"`)
+      == printed("Shape: D+DB UB+UBL\n2 turns home: U2")
+    expect run_command("home eleven --shape f+g") == printed("Shape: f+g\n5 turns home: T2' T2' T'")
+    expect run_command(`home eleven --after "T2' T2'"`)
+      == printed("Shape: h+i\n4 turns home: T2 T2")
+    expect run_command(`home cube4 --glue "UFr+UFR Fur+FRu" --shape "Bur+UBr FRd+DFR"`)
+      == printed("Shape: Bur+UBr FRd+DFR\n3 turns home: r2 F'")
+  })
+}
+
+test "map writes pairs in the routes from the farthest shapes and the bottlenecks" with scenarios {
+  with_puzzles(() => {
+    expect run_command(`map cube3 --top 1 --glue "U+UF+UR D+DB F+FL DF+DFR BR+DBR"`) == printed("""
+      Start: U+UF+UR D+DB F+FL DF+DFR BR+DBR
+      6 bonds on 48 seams, 4,480 shapes
+
+      Turn  At the start   Possible in
+      U     free          2,756 shapes
+      R     jammed          887 shapes
+      F     jammed        1,504 shapes
+      D     jammed        2,208 shapes
+      L     jammed          887 shapes
+      B     jammed        1,068 shapes
+
+      Effectively glued: U+UF+UR+UFR
+
+      Farthest: 3 shapes, 17 turns from home
+        U+UF+UL D+DR F+FR BR+DBR BL+UBL
+          home by B U' D' L D B L B U2 D F' R2 F' U2
+
+      Bottlenecks: 42 shapes
+        U+UB+UR D+DB F+DF UL+UFL DR+DFR
+          cuts off 4 shapes; home by L U L' U2 R F U2
+      """)
+  })
+}
+
+test "same writes a pair as one word, and counts it as two turns" with scenarios {
+  with_puzzles(() => {
+    expect run_command(`same cube3 --glue "U+UF U+UR FR+DFR" --other "U+UF+UL DB+DBL"`)
+      == printed("""
+        Design: U+UF+UR+UFR FR+DFR
+        Other: U+UF+UL+UFL DB+DBL
+        Same puzzle, after 3 turns: U2 R'
+        """)
+    expect run_command(
+      `same megaminx --glue "A+AB+AD B+BF C+CK D+DK+CDK E+DE F+AF+AEF G+EG+GK+DGK I+BI+FI+FHI J+JK AC+ABC BC+CJ+BCJ EF+EFH GL+GKL IL+HIL" --other "A+AB B+BC+BCJ C+AC+CK D+DG E+EG F+BF+FI+FHI J+JK K+GK+DGK L+HL+JL+IJL AD+DE+ADE AF+AEF BJ+BIJ CD+ACD GH+EGH"`
+    )
+      == printed("""
+        Design: A+B+C+D+E+F+H+J+K+AB+AC+AD+AE+AF+BC+BF+BJ+CD+CJ+CK+DE+DK+EF+EH+FH+JK+ABC+ABF+ACD+ADE+AEF+BCJ+CDK+CJK+EFH G+DG+EG+GK+DEG+DGK I+BI+FI+HI+BFI+FHI GL+GKL IL+HIL
+        Other: A+B+C+D+E+G+I+J+K+AB+AC+AD+AE+BC+BI+BJ+CD+CJ+CK+DE+DG+DK+EG+GK+IJ+JK+ABC+ACD+ADE+BCJ+BIJ+CDK+CJK+DEG+DGK F+BF+FH+FI+BFI+FHI L+HL+IL+JL+HIL+IJL AF+AEF GH+EGH
+        Same puzzle, after 8 turns: L' I L2' G2 I2'
+        """)
   })
 }
 
@@ -352,7 +419,7 @@ test "same tells whether two designs are one puzzle, scrambled, rotated or mirro
       == printed("""
         Design: A+B+C+D+E+G+J+K+AB+AC+AD+AE+BC+BJ+CD+CJ+CK+DE+DG+DK+EG+GK+JK+ABC+ACD+ADE+BCJ+CDK+CJK+DEG+DGK F+AF+FH+FI+FHI I+BI+IJ+BIJ L+HL EF+EFH
         Other: B+BC+BJ+BCJ C+AC D+E+G+H+I+J+K+L+DE+DG+DK+EG+EH+GH+GK+GL+HI+HL+IJ+IL+JK+JL+KL+DEG+DGK+EGH+GHL+GKL+HIL+IJL+JKL F+BF+EF+FH+EFH AF+ABF
-        Same puzzle, after 9 turns: F I F F I F' F' I' F
+        Same puzzle, after 9 turns: F I F2 I F2' I' F
         """)
   })
 }
@@ -592,7 +659,7 @@ test "pieces of a 4x4x4 that wide turns can part aren't effectively glued" with 
 
       Farthest: 1 shape, 6 turns from home
         Dfr+Dfl+Ldf+DLf Bur+Rub+BRu Ruf+URf Rdf+Rdb UBl+UBL DFr+DFl DBr+DBR DLb+DBL
-          home by F F Uw Uw Dw Dw
+          home by F2 Uw2 Dw2
 
       Bottlenecks: none
       """)

@@ -33,14 +33,49 @@ pub fn after(pattern: Pattern, turn: Turn) -> Pattern? {
   pattern.map(((a, b)) => pair_after(turn, a, b)).sorted()
 }
 
-// Makes turns by their names, or returns none if one is unknown or jammed.
-pub fn follow(puzzle: Puzzle, start: Pattern, names: Str) -> Pattern? {
+// Makes the turns of a printed route, or returns none if one is unknown or jammed.
+pub fn follow(puzzle: Puzzle, start: Pattern, route: Str) -> Pattern? {
   var pattern = start
-  for name in names.words() {
+  for name in single_turns(puzzle, route) {
     pattern = try after(pattern, try puzzle.turns.first_where(turn => turn.name == name))
   }
 
   pattern
+}
+
+// Returns the name of each turn in a printed route, where a pair is two turns.
+pub fn single_turns(puzzle: Puzzle, route: Str) -> List<Text> {
+  var names = List<Text>()
+  for word in route.words() {
+    match puzzle.turns.first_where(turn => short_form(puzzle, turn) == "{word}") {
+      some(turn) => names.grow_by(2, turn.name)
+      none => names.push(word)
+    }
+  }
+
+  names
+}
+
+// Writes a route a turn at a time. A turn joins the word before it, if that's the same turn alone.
+pub fn written(puzzle: Puzzle, route: [Size]) -> Text {
+  var words = List<Text>()
+  for number in route {
+    turn = puzzle.turns[number]
+    if words.last() == turn.name and short_form(puzzle, turn) is some(pair) {
+      words[words.size - 1] = pair
+    } else {
+      words.push(turn.name)
+    }
+  }
+
+  words.join(" ")
+}
+
+// Returns the word for a turn that's made twice, or none if another turn has taken that name.
+fn short_form(puzzle: Puzzle, turn: Turn) -> Text? {
+  doubled = turn.name.replace("'", "") + "2"
+  if puzzle.turns.any(other => other.name == doubled) { return none }
+  if turn.name.has('\'') { "{doubled}'" } else { doubled }
 }
 
 // Returns every pattern that can be reached, with the fewest turns that it takes.

@@ -85,8 +85,24 @@ fn doubled_turn(puzzle: Puzzle, word: Str) -> Size? {
   turn_named(puzzle, try word.strip_suffix("2"))
 }
 
+// Writes turns so that `parse_route` reads exactly those. A run of one turn pairs off from the
+// left, so T T T is written T2 T.
 pub fn route_text(puzzle: Puzzle, route: [Size]) -> Text {
-  route.map(turn => puzzle.turns[turn].name).join(" ")
+  var words = List<Text>()
+  for run in route.chunks_by(turn => turn) {
+    name = puzzle.turns[run[0]].name
+    for turns in run.chunks(2) {
+      words.push(if turns.size == 2 { double_text(puzzle, name) } else { name })
+    }
+  }
+
+  words.join(" ")
+}
+
+// Writes T twice as T2, and T' twice as T2', unless that would be read as a turn named T2.
+fn double_text(puzzle: Puzzle, name: Str) -> Text {
+  word = if name.strip_suffix("'") is some(forward) { "{forward}2'" } else { "{name}2" }
+  if turn_named(puzzle, word) is none { word } else { "{name} {name}" }
 }
 
 // Returns the groups of two or more places that these seams join, in the order of the pieces.

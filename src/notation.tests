@@ -40,13 +40,30 @@ test route_rewritten {
   ""        => ""
   "T  T' S" => "T T' S"
   "S'"      => "S"
-  "T2 S2"   => "T T S2"
+  "T2 S2"   => "T2 S2"
   "T X"     => "there's no turn named \"X\""
   "'"       => "there's no turn named \"'\""
-  "T2' T'2" => "T' T' T' T'"
+  "T2' T'2" => "T2' T2'"
   "2'"      => "there's no turn named \"2'\""
   "X2'"     => "there's no turn named \"X2'\""
   "T'2'"    => "there's no turn named \"T'2'\""
+}
+
+test "turns that are next to each other pair off from the left" {
+  puzzle = description.parse(samples.cube4()).puzzle
+  (turns, expected) = each(
+    ("U U", "U2"),
+    ("Uw Uw", "Uw2"),
+    ("L' L'", "L2'"),
+    ("U U U", "U2 U"),
+    ("U U U U", "U2 U2"),
+    ("U D U", "U D U"),
+    ("U U' U' U' U", "U U2' U' U"),
+    ("U Uw u", "U Uw u"),
+    ("U' F L F' U U R U' D' B B D D B", "U' F L F' U2 R U' D' B2 D2 B"),
+  )
+
+  expect route_text(puzzle, parse_route(puzzle, turns)) == expected
 }
 
 // These names can be taken for each other's doubles. Each is left out, or is a turn that undoes

@@ -13,8 +13,9 @@ test "the route that home prints restores the pattern in the fewest turns" (seed
     (count, turns) = home(design, shapes.mask(number), none).lines()[1].cut_text(" home: ")
     route = turns else ""
     expect model.follow(puzzle, pattern, route) == start
-    expect route.words().count() == distances.get(pattern)
-    expect count == route.words().count().with_noun("turn")
+    length = model.single_turns(puzzle, route).size
+    expect length == distances.get(pattern)
+    expect count == length.with_noun("turn")
   }
 }
 
@@ -81,10 +82,10 @@ fn pattern_in(puzzle: Puzzle, glue: Str) -> Pattern {
 }
 
 fn verdict_for(puzzle: Puzzle, route: List<Size>?) -> Text {
-  names = (route else return "Different puzzles").map(turn => puzzle.turns[turn].name)
-  match names.size {
+  turns = route else return "Different puzzles"
+  match turns.size {
     0 => "Same puzzle, with no turns"
-    1 => "Same puzzle, after 1 turn: {names[0]}"
-    else => "Same puzzle, after {names.size} turns: {names.join(" ")}"
+    1 => "Same puzzle, after 1 turn: {model.written(puzzle, turns)}"
+    else => "Same puzzle, after {turns.size} turns: {model.written(puzzle, turns)}"
   }
 }

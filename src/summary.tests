@@ -57,7 +57,7 @@ fn PlainSummary.bottleneck_section(self, top: Int) -> Text {
 }
 
 fn PlainSummary.route_text(self, shape: Shape) -> Text {
-  notation.route_text(@puzzle, routes.route_home(@atlas.graph, @distances, shape))
+  model.written(@puzzle, routes.route_home(@atlas.graph, @distances, shape))
 }
 
 fn PlainSummary.shape_text(self, shape: Shape) -> Text {
@@ -109,7 +109,7 @@ test "each route that map prints takes the shape above it home in the fewest tur
     (_, some(turns)) = line.cut_text("home by ") else continue
     shape = printed_pattern(puzzle, lines[number - 1])
     expect model.follow(puzzle, shape, turns) == home
-    expect turns.words().count() == distances.get(shape)
+    expect model.single_turns(puzzle, turns).size == distances.get(shape)
   }
 }
 

@@ -1,7 +1,7 @@
 #!/bin/sh
 # Runs the built program, $PROGRAM, on a modder's whole search for a design. Each answer is the one
-# that was given when every command held a whole atlas, and is kept here as one of its lines and a
-# checksum of them all.
+# that was given when every command held a whole atlas, with its double turns paired off, and is
+# kept here as one of its lines and a checksum of them all.
 set -eu
 puzzles=$(dirname "$0")/../puzzles
 
@@ -31,9 +31,9 @@ EF+AEF JK+CJK"
 turns="I H I I I I L' I I I I I' I' I' H' H' H I I I I' I' I' H I I I I L L I H H' I I' H H' I' \
 I' J' J' C J C' C' I L C L' I' I' C C I I L' L' C L L I' C' C' I' I' C' C' I C' I C' C' J' \
 C C C' C C' C' J C I' C' C' I C' I L L C"
-expect_answer '20 bonds on 120 seams, 3,756,929 shapes' '3309627140 2048' \
+expect_answer '20 bonds on 120 seams, 3,756,929 shapes' '2057114853 1964' \
   map "$puzzles/megaminx.txt" --glue "$glue"
-expect_answer "13 turns home: C L' L' I' J' C' J J I L' I H' I'" '1691930230 161' \
+expect_answer "13 turns home: C L2' I' J' C' J2 I L' I H' I'" '2749566785 158' \
   home "$puzzles/megaminx.txt" --glue "$glue" --after "$turns"
 
 glue="Ufr+Ubr Dfr+Dbr+DBr Dbl+DLf+DLb Fur+Ful+UFl Bur+Bul+Bdl+UBr+BRu Rdf+Rdb UBl+UBL URf+UFR \
@@ -41,12 +41,12 @@ DRf+DRb BLu+BLd"
 turns="D B' B' B' B' D' D' D' B' L L B' B L B D D D B' B' B' R R R' R' B' D B' L' B D D D D B' L \
 B' B B D D' B' L' B' B L B' B' B B' B' D D D' D D' D D' D' B B B B D D' B' L B D' B R B' \
 B' B D D' B' B' B' B' D D F D F' F' F' F' D D"
-expect_answer '16 bonds on 108 seams, 3,308,336 shapes' '1880971858 2353' \
+expect_answer '16 bonds on 108 seams, 3,308,336 shapes' '3282249532 2309' \
   map "$puzzles/cube4.txt" --glue "$glue"
-expect_answer "8 turns home: D F' D D B R' B' D'" '1666109804 145' \
+expect_answer "8 turns home: D F' D2 B R' B' D'" '2472150614 144' \
   home "$puzzles/cube4.txt" --glue "$glue" --after "$turns"
 
 # The parts of map that run side by side also finish when they have to share a core.
 export STET_CORES=1
-expect_answer '16 bonds on 108 seams, 3,308,336 shapes' '1880971858 2353' \
+expect_answer '16 bonds on 108 seams, 3,308,336 shapes' '3282249532 2309' \
   map "$puzzles/cube4.txt" --glue "$glue"
