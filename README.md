@@ -216,6 +216,8 @@ a design's whole atlas. Most of the made-up puzzles have up to 50 pieces.
 
 - Reading files, and what's printed. The printed routes, and the blocks that effectively glued
   neighbors are joined into, are read back and tried on the model.
+- That pairs are written as one word, and that `--after` reads a printed route as the same turns,
+  even where turns have names like `T`, `T2` and `T22`.
 - That no effectively glued neighbors are missed, so that a full glue has every bond that it should.
 - That the symmetries are all found, and no others, or else the puzzle is refused. They're compared
   with every rearrangement of puzzles of up to seven pieces, and counted on some larger ones. On the

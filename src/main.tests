@@ -30,6 +30,7 @@ fn with_puzzles(scene: fn()) {
     ("pasted", samples.squares.replace("L (", "L\u{a0}(")),
     ("ring", "pieces a b c d e\nturn T (a b c d e)\nturn T2 (a b c)\nneighbors a+b\nglue a+b\n"),
     ("eleven", eleven),
+    ("clashing", eleven + "\nturn T2 (a)\n"),
     ("dashed", dashed),
     ("hub", samples.chained_hub(7)),
     ("star", samples.star(8)),
@@ -292,6 +293,16 @@ test "same writes a pair as one word, and counts it as two turns" with scenarios
         Other: A+B+C+D+E+G+I+J+K+AB+AC+AD+AE+BC+BI+BJ+CD+CJ+CK+DE+DG+DK+EG+GK+IJ+JK+ABC+ACD+ADE+BCJ+BIJ+CDK+CJK+DEG+DGK F+BF+FH+FI+BFI+FHI L+HL+IL+JL+HIL+IJL AF+AEF GH+EGH
         Same puzzle, after 8 turns: L' I L2' G2 I2'
         """)
+  })
+}
+
+test "no command writes a pair as the name of another turn" with scenarios {
+  with_puzzles(() => {
+    expect run_command("home clashing --shape h+i") == printed("Shape: h+i\n4 turns home: T T T T")
+    expect run_command("home clashing --shape c+d") == printed("Shape: c+d\n2 turns home: T' T'")
+    expect run_command("map clashing").stdout.contains("  f+g\n    home by T' T' T' T' T'\n")
+    expect run_command("same clashing --other c+d")
+      == printed("Design: a+b\nOther: c+d\nSame puzzle, after 2 turns: T T")
   })
 }
 

@@ -1,4 +1,5 @@
 import ./description
+import ./model
 import ./samples
 
 // Reads glue for the two squares, and writes it again.
@@ -37,16 +38,17 @@ fn route_rewritten(text: Str) -> Text {
 }
 
 test route_rewritten {
-  ""        => ""
-  "T  T' S" => "T T' S"
-  "S'"      => "S"
-  "T2 S2"   => "T2 S2"
-  "T X"     => "there's no turn named \"X\""
-  "'"       => "there's no turn named \"'\""
-  "T2' T'2" => "T2' T2'"
-  "2'"      => "there's no turn named \"2'\""
-  "X2'"     => "there's no turn named \"X2'\""
-  "T'2'"    => "there's no turn named \"T'2'\""
+  ""          => ""
+  "T  T' S"   => "T T' S"
+  "S'"        => "S"
+  "T2 S2"     => "T2 S2"
+  "S S S2 S2" => "S S S22"
+  "T X"       => "there's no turn named \"X\""
+  "'"         => "there's no turn named \"'\""
+  "T2' T'2"   => "T2' T2'"
+  "2'"        => "there's no turn named \"2'\""
+  "X2'"       => "there's no turn named \"X2'\""
+  "T'2'"      => "there's no turn named \"T'2'\""
 }
 
 test "turns that are next to each other pair off from the left" {
@@ -68,7 +70,7 @@ test "turns that are next to each other pair off from the left" {
 
 // These names can be taken for each other's doubles. Each is left out, or is a turn that undoes
 // itself, or is one that doesn't.
-test "' undoes any turn or double turn, in as many turns, whatever the turns are named" {
+fn each_confusing_puzzle() -> (Puzzle, List<Text>) {
   var text = "pieces a b c\nturn S (a b c)\n", names: List<Text> = ["S"]
   for name in ["T", "T2", "T22", "2"] {
     cycle = each("", "(a b)", "(a b c)")
@@ -77,13 +79,31 @@ test "' undoes any turn or double turn, in as many turns, whatever the turns are
     names.push(name)
   }
 
-  puzzle = description.parse(text).puzzle
+  (description.parse(text).puzzle, names)
+}
+
+test "' undoes any turn or double turn, in as many turns, whatever the turns are named" {
+  (puzzle, names) = each_confusing_puzzle()
   for turn, described in puzzle.turns {
     (name, back) = (described.name, described.reverse)
     if not names.has(name) { continue }
     expect parse_route(puzzle, "{name} {name}' {name}'2") == [turn, back, back, back]
     if not names.has("{name}2") {
       expect parse_route(puzzle, "{name}2 {name}2'") == [turn, turn, back, back]
+    }
+  }
+}
+
+test "a route reads back as the same turns, whatever the turns are named" {
+  (puzzle, _) = each_confusing_puzzle()
+  for first in 0..puzzle.turns.size {
+    for second in 0..puzzle.turns.size {
+      for length in 0..=5 {
+        route = List<Size>.filled(length, first) + [second, second, first]
+        text = route_text(puzzle, route)
+        expect parse_route(puzzle, text) == route
+        expect text == model.written(puzzle, route)
+      }
     }
   }
 }
