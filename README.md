@@ -180,33 +180,33 @@ that come apart may be called effectively glued.
 
 These are proved of the code that runs, for every puzzle and design:
 
-- **Turns.** A turn is permitted exactly when it takes both pieces of every bond or neither. That
-  covers the test of one shape, the searches' test of many at once, and the random walks that look
-  for a design that's over the limit. A design is found dead exactly when no turn is permitted, and
-  `--after` is refused exactly when one of its turns isn't.
+- **Turns.** A turn is permitted exactly when it separates no glued pieces. A design is found dead
+  exactly when no turn is permitted, and a scramble is found jammed exactly when one of its turns
+  isn't permitted.
 - **Bonds.** After a turn, a seam has a bond exactly if the two pieces that came there were glued.
   No permitted turn changes the number of bonds, and its reverse brings them back.
-- **Shapes.** Both searches find every shape that can be reached, once, and no other: the one by
-  levels, which `map` and `survey` use, and the one that numbers shapes for `list` and for `map`'s
-  ties. In `list`'s atlas each turn leads to the right shape, and has one that leads back.
+- **Shapes.** The searches that `map`, `list` and `survey` use find every shape that can be reached,
+  once, and no other. In `list`'s atlas each turn leads to the right shape, and has one that leads
+  back.
 - **Routes.** The routes that `map` and `home` find use only permitted turns and restore the bond
-  pattern, and no route does that in fewer turns. `home` only finds none if there is none.
+  pattern, and no route does that in fewer turns. If `home` finds that no turns lead home, none do.
 - **Effective glue.** No series of permitted turns separates two neighbors that are found to be
   effectively glued.
-- **Full glue.** The full glue that's found for a design has all of its bonds, and permits exactly
-  the series of turns that they do.
-- **Same puzzle.** Given two full glues and the symmetries, the turns that `same` finds are
-  permitted, and no fewer reach any image of the other. It only finds none if no turns reach one.
-  That they end at an image is checked on every call. Finding the symmetries is only tested.
-- **Chains of shapes.** To find bottlenecks, the shapes at each distance are put into groups. Two
-  are grouped exactly when a chain of the links that it's given joins them, however long the chain,
-  and in whatever order the links come. The rest of finding bottlenecks is only tested.
+- **Full glue.** A design's full glue has all of the design's bonds, and permits exactly the same
+  series of turns.
+- **Same puzzle.** The turns that `same` finds are permitted, and no fewer take the first design's
+  full glue to an image of the other's. If it finds that no turns do, none do. That its turns end at
+  such an image is checked on every call. Finding the symmetries that give the images is only
+  tested.
+- **One step of finding bottlenecks.** Shapes that are equally far from home are put in one group
+  exactly when a chain of links joins them, however long the chain. Gathering those links, and
+  telling from the groups which shapes are bottlenecks, are only tested.
 
 Where the proofs stop:
 
-- They start from the turns and seams that were read, and end at masks and turn numbers. Every turn
-  that's read is proved to have a reverse, so nothing is supposed about that. That a mask is as wide
-  as its puzzle needs is checked as the program runs.
+- They don't cover reading the file and the options, or putting the answer into words.
+- They cover the search of one design. A survey often gives a gluing the result of another that's
+  alike, or calls it over the limit without a whole search, so its counts and rows are only tested.
 - They're about answers that are given, and don't rule out a crash, a search that never ends, or
   one that gives up at the limit too soon.
 - They know only the turns that are described, and nothing of the real puzzle.
@@ -219,6 +219,7 @@ a design's whole atlas. Most of the made-up puzzles have up to 50 pieces.
 - That pairs are written as one word, and that `--after` reads a printed route as the same turns,
   even where turns have names like `T`, `T2` and `T22`.
 - That no effectively glued neighbors are missed, so that a full glue has every bond that it should.
+  A miss could make `same` call two designs different when they're one puzzle.
 - That the symmetries are all found, and no others, or else the puzzle is refused. They're compared
   with every rearrangement of puzzles of up to seven pieces, and counted on some larger ones. On the
   small ones, `same`'s whole answer is compared with the model's.
@@ -230,12 +231,13 @@ a design's whole atlas. Most of the made-up puzzles have up to 50 pieces.
   cuts off. That includes hubs whose spokes are joined in chains of up to 1,000, and shorter ones
   with the turns in many orders. The plain search is tested in turn against taking each shape out.
 - That a design is called over the limit exactly when it has more shapes than that. A survey and
-  `home --max-shapes` trust the random walks never to count more shapes than there are. Each thing
-  that the count rests on has a test, and drawn designs are tried with the limit at just their size.
-- Everything that a survey prints. It uses the proved search, but trying each gluing once, working
-  out the figures, sharing them among designs that are alike, ranking them, and forgetting outcomes
-  when it has too many are only tested.
-- That `home` needs no search to refuse a shape that isn't made of the design's blocks.
+  `home --max-shapes` can tell that early, from a count of shapes by random turns, which must never
+  be too high. Each thing that the count rests on has a test, and drawn designs are tried with the
+  limit at just their size.
+- That a survey tries each gluing once, and gets their figures and their ranking right, even when it
+  has too many results to remember them all.
+- That without `--max-shapes`, `home` needs no search to refuse a shape that isn't made of the
+  design's blocks.
 
 Only tested, by running the commands on drawn cases:
 
@@ -249,4 +251,4 @@ Only tested, against a model of each real puzzle in puzzles/, in which any layer
   designs of up to 100 shapes.
 
 src/reach.stet says what a route, a distance and an atlas mean in the claims, and src/search.stet
-has the argument for the search by levels. Longer lemmas are in src/proofs/.
+has the argument for the search that `map` and `survey` use. Longer lemmas are in src/proofs/.
