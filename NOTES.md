@@ -79,6 +79,8 @@
 - A name may start with a dash, so `--glue`, `--shape`, `--other` and `--after` take the next
   argument as their value, even if it looks like an option.
 - Among shapes that are tied, `map` shows those that come first in `list`.
+- Only the default limit's message says that `--max-shapes` raises it. With `--max-shapes 10000000`
+  it doesn't, and a survey's heading never does.
 - `home` doesn't give up by itself. Without `--max-shapes` it goes on looking, so that no route is
   lost, and README.md says what that can cost.
 - Shapes are numbered in 32 bits, so an atlas of more than about 4.29 billion is refused. Without

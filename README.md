@@ -110,9 +110,10 @@ rank equally come in the order that their gluings were tried, and `--top` counts
 **list** prints the whole atlas as tab-separated lines: each shape's number, its distance from home,
 its glue, and the shape that each possible turn leads to.
 
-A lightly glued large puzzle can have billions of shapes. `--max-shapes N` gives up on such a design,
-and a survey then lists it and goes on. Surveys of the 4x4x4 need it, since with 12 bonds most
-gluings have over a million.
+A lightly glued large puzzle can have billions of shapes. So `map`, `list` and `same` give up on a
+design that has **more than 10,000,000**, and a survey lists it and goes on. `--max-shapes N`
+replaces that limit with a higher or a lower one. A lower one speeds up surveys of the 4x4x4, since
+with 12 bonds most gluings have over a million. `home` has no limit unless it's given one.
 
 The exit code is 1 if there's no answer (a jammed turn, a shape that can't be reached, too many
 shapes, or symmetries that are over the limit), and 2 for a mistake in the command line or the file,
@@ -139,8 +140,7 @@ On four cores, with AVX-512 (with only AVX2, it takes up to 40% longer):
   each other. It counts bottlenecks only where the ranking or a row needs them.
 - `--distinct` also finds every live gluing's full glue, and all of its figures, so it takes
   several times as long, or more where few gluings are alike. It keeps a row for each puzzle.
-- `same` explores both designs' whole atlases to find their full glue, so a lightly glued large
-  puzzle needs `--max-shapes`, as with `map`.
+- `same` explores both designs' whole atlases to find their full glue.
 - `map` keeps the links between shapes but not their masks, at about 40 bytes a shape.
 - `home` searches from both ends, so it seldom sees much of the atlas. With `--max-shapes` it counts
   the shapes first, which is slower.

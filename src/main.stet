@@ -17,11 +17,16 @@ import ./report { NoRoute }
 import ./summary
 import ./survey { Survey }
 
+// Keeps a lightly glued design from filling the memory. `home` seldom sees much of an atlas, so it
+// only has a limit if it's given one.
+const default_limit = 10_000_000
+
 // Maps the turns that remain possible when pieces of a twisting puzzle are glued together.
 data Options {
   command: Command,
-  glue: List<cli.AnyText>,        // more glue than the file has, as in "a+b c+d+e"
-  max_shapes: atlas.ShapeLimit?,  // give up on a design that has more shapes than this
+  glue: List<cli.AnyText>,  // more glue than the file has, as in "a+b c+d+e"
+  // give up past this many shapes (10000000 by default, except for home)
+  max_shapes: atlas.ShapeLimit?,
 }
 
 type Command =
@@ -106,7 +111,7 @@ fn run_survey(design: Design, options: SurveyOptions, limit: atlas.ShapeLimit) -
 }
 
 fn run(options: Options) {
-  limit = options.max_shapes else atlas.most_shapes
+  limit = options.max_shapes else default_limit
   match options.command {
     :map(file, map) => print(summary.of(read_design(file, options.glue), limit, map.top))
     :home(file, home) => {
@@ -140,7 +145,11 @@ fn main() -> u8 {
       io.Error(error) => complain(2, "{error}")
       Mistake(mistake) => complain(2, mistake.message)
       NoRoute(no_route) => complain(1, no_route.reason)
-      TooManyShapes(e) => complain(1, "the design has more than {e.limit.with_noun("shape")}")
+      TooManyShapes(e) => {
+        is_default = options.max_shapes is none and e.limit == default_limit
+        hint = if is_default { "; --max-shapes raises the limit" } else { "" }
+        complain(1, "the design has more than {e.limit.with_noun("shape")}{hint}")
+      }
       OverLimit(reason) => complain(1, reason.message())
     }
   }

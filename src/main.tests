@@ -315,6 +315,14 @@ test "the help says which options can be repeated" with scenarios {
   })
 }
 
+test "each command's help gives the default limit" with scenarios {
+  with_puzzles(() => {
+    for command in ["", "map", "list", "same", "survey", "home"] {
+      expect run_command("{command} --help").stdout.contains("{default_limit} by default")
+    }
+  })
+}
+
 test "home refuses a mistyped shape at once, though the atlas is vast" with scenarios {
   rest = "BI+BFI CK+CJK DE+DEG FH+FHI GH+GHL KL+JKL"
   with_puzzles(() => {
