@@ -21,6 +21,11 @@ const eleven = """
   glue a+b
   """
 
+fn sixty() -> Text {
+  names = List.filled_by(60, i => "p{i}").join(" ")
+  "pieces {names}\nturn T ({names})\nneighbors p0+p1\nglue p0+p1\n"
+}
+
 fn with_puzzles(scene: fn()) {
   files: List<(Text, Text)> = [
     ("squares", samples.squares),
@@ -30,6 +35,7 @@ fn with_puzzles(scene: fn()) {
     ("pasted", samples.squares.replace("L (", "L\u{a0}(")),
     ("ring", "pieces a b c d e\nturn T (a b c d e)\nturn T2 (a b c)\nneighbors a+b\nglue a+b\n"),
     ("eleven", eleven),
+    ("sixty", sixty()),
     ("clashing", eleven + "\nturn T2 (a)\n"),
     ("dashed", dashed),
     ("hub", samples.chained_hub(7)),
@@ -332,6 +338,40 @@ test "home refuses a mistyped shape at once, though the atlas is vast" with scen
     // No turn can take a bond from an edge and a corner to a center and an edge.
     expect run_command("home megaminx -g \"AB+ABC {rest}\" --shape \"A+AB {rest}\"")
       == refusal(1, "no turns lead home from A+AB {rest}")
+  })
+}
+
+const light_megaminx = "megaminx -g 'A+AD B+BF C+CK GH+GHL IJ+IJL DE+DEG EF+EFH JK+JKL'"
+
+test "with a limit, home finds an easy route in a vast atlas" with scenarios {
+  home = "home {light_megaminx} --max-shapes 1000000"
+  with_puzzles(() => {
+    expect run_command("{home} --after A").stdout.ends_with("\n1 turn home: A'\n")
+    expect run_command("{home} --after \"B2' I' E' G\"") == printed("""
+      Shape: A+AD B+BJ C+CK AE+AEF BI+BIJ GH+GHL GL+GKL JK+JKL
+      5 turns home: G' E I B2
+      """)
+  })
+}
+
+test "home refuses a mistyped shape at once, whatever the limit" with scenarios {
+  shape = "A+AB B+BC D+AD DE+DEG EF+EFH GH+GHL IJ+IJL JK+JKL"
+  with_puzzles(() => {
+    for limit in [1, 1_000_000, 1_000_000_000] {
+      expect run_command("home {light_megaminx} --shape '{shape}' --max-shapes {limit}")
+        == refusal(1, "no turns lead home from {shape}")
+    }
+  })
+}
+
+test "home gives up on a long search, but not if the design is within the limit" with scenarios {
+  shape = "U+UB B+DB R+UR L+FL DR+DFR"
+  with_puzzles(() => {
+    expect run_command("home sixty --shape p30+p31 --max-shapes 10")
+      == refusal(1, "the design has more than 10 shapes")
+    expect run_command(
+      "home cube3 -g 'U+UB B+BR R+UR L+DL UL+UFL' --shape '{shape}' --max-shapes 62"
+    ) == refusal(1, "no turns lead home from {shape}")
   })
 }
 
