@@ -42,12 +42,85 @@ fn mistaken_glue(puzzle: Puzzle, seed: u32) -> (Mask, Mask) {
 }
 
 // Many of these designs have far too many shapes to search within a test's time.
-test "a shape that isn't made of the design's blocks is refused, whatever the atlas's size" (
+test "a shape that isn't made of the design's blocks is refused, whatever the atlas or the limit" (
   seed: u32,
 ) {
   puzzle = description.parse(each(samples.cube4(), samples.megaminx())).puzzle
   (right, wrong) = mistaken_glue(puzzle, seed)
-  expect home(Design { puzzle, bonds: right }, wrong, none) fails NoRoute { .. }
+  for limit in [none, some(1), some(atlas.most_shapes)] {
+    expect home(Design { puzzle, bonds: right }, wrong, limit) fails NoRoute { .. }
+  }
+}
+
+// Returns what home says, or none if it gives up.
+fn answer(design: Design, bonds: [u64], limit: ShapeLimit?) -> Text? {
+  home(design, bonds, limit) catch failure {
+    match failure {
+      NoRoute(refusal) => refusal.reason
+      atlas.TooManyShapes(over) => {
+        expect over.limit == limit
+        return none
+      }
+    }
+  }
+}
+
+fn expect_limits_to_bound_the_search(design: Design, bonds: [u64]) {
+  (puzzle, pattern) = (design.puzzle, model.pattern_of(design.puzzle, bonds))
+  near = model.distances(puzzle, model.pattern_of(puzzle, design.bonds))
+  far = model.distances(puzzle, pattern)
+
+  // Any search meets the shapes of its route. It needn't go further from either end than the route
+  // is long.
+  length = near.get(pattern)
+  var around = Set<Pattern>()
+  for side in [near, far] {
+    around.extend(side.filter((_, distance) => distance <= (length else distance)).keys())
+  }
+
+  unlimited = answer(design, bonds, none)
+  for limit in [1, 2, length else 3, near.size / 2, near.size - 1, near.size, around.size] {
+    if limit == 0 { continue }
+    limited = answer(design, bonds, limit)
+    if limit >= min(near.size, around.size) {
+      expect limited == unlimited
+    } else if limit <= (length else 0) {
+      expect limited is none
+    } else {
+      expect limited is none or limited == unlimited
+    }
+  }
+}
+
+test "a limit only stops home where both its search and the design are over it" (seed: u32) {
+  var rng = random.new(seed)
+  design = if each(true, false) {
+    model.random_design(seed)
+  } else {
+    model.larger_design(seed, 10, 200)
+  }
+
+  shapes = model.explored(design).shapes
+  for number in [0, min(1, shapes.size - 1), rng.below(shapes.size), shapes.size - 1] {
+    expect_limits_to_bound_the_search(design, shapes.mask(number))
+  }
+}
+
+// Such a shape often has the design's blocks, so only a search can tell whether it's out of reach,
+// and its own atlas may be far larger than the design's.
+test "a limit only stops home where it may, if the bonds have been moved one by one" (seed: u32) {
+  var rng = random.new(seed)
+  design = model.random_design(seed)
+  puzzle = design.puzzle
+  for _ in 0..8 {
+    seams = mask.seams(design.bonds).flat_map(seam => {
+      poses = model.explored(Design { puzzle, bonds: puzzle.mask_of([seam]) }).shapes
+      mask.seams(poses.mask(rng.below(poses.size)))
+    })
+
+    expect_limits_to_bound_the_search(design, puzzle.mask_of(seams))
+    expect_limits_to_bound_the_search(Design { puzzle, bonds: puzzle.mask_of(seams) }, design.bonds)
+  }
 }
 
 test "same says what the model does, on any puzzle" (seed: u32) {
