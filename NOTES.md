@@ -20,8 +20,9 @@
 9. On every supplied puzzle, pieces are reported as effectively glued only if no twists of the real
    puzzle separate them.
 10. A design is called over the limit only if it has more shapes than that.
-11. A shape that isn't made of the design's blocks is refused without searching the atlas, unless
-    a block alone can reach over 10,000 shapes, which none can on a supplied puzzle.
+11. A shape that isn't made of the design's blocks is refused without searching the atlas, with or
+    without a limit, unless a block alone can reach over 10,000 shapes, which none can on a supplied
+    puzzle.
 12. Splitting my scramble or my shape over several `--after` or `--shape`, between any of its turns
     or blocks, never changes the answer.
 13. Any shape or design's glue that the program prints can be given back to `--glue` or `--shape`,
@@ -36,6 +37,8 @@
 19. A printed route, read as `--after` reads it, is exactly the turns that were found, and its count
     is in single turns. How it's written has no say in which route is chosen.
 20. `map`, `home` and `same` write the same series of turns in the same way.
+21. A limit never changes a route or a verdict of `home`. It can only make it give up, and never on
+    a design that's within it.
 
 ## Other rules that a user would notice
 - A design is dead when no turn at all is possible. One whose turns never change the bond pattern,
@@ -83,5 +86,7 @@
   it doesn't, and a survey's heading never does.
 - `home` doesn't give up by itself. Without `--max-shapes` it goes on looking, so that no route is
   lost, and README.md says what that can cost.
-- Shapes are numbered in 32 bits, so an atlas of more than about 4.29 billion is refused. Without
-  `--max-shapes`, `home` doesn't count the atlas, and is refused only if its search gets that far.
+- The shapes that `home`'s search meets are those around both ends, each counted once, to the end of
+  the last level that it looks at. Those that a block reaches alone don't count toward the limit.
+- Shapes are numbered in 32 bits, so no limit can be over about 4.29 billion. Without
+  `--max-shapes`, `home` gives up only if its search gets that far.

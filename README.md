@@ -113,7 +113,11 @@ its glue, and the shape that each possible turn leads to.
 A lightly glued large puzzle can have billions of shapes. So `map`, `list` and `same` give up on a
 design that has **more than 10,000,000**, and a survey lists it and goes on. `--max-shapes N`
 replaces that limit with a higher or a lower one. A lower one speeds up surveys of the 4x4x4, since
-with 12 bonds most gluings have over a million. `home` has no limit unless it's given one.
+with 12 bonds most gluings have over a million.
+
+`home` has no limit unless it's given one, and then `--max-shapes N` bounds its search. It gives up
+only if the search meets more than N shapes and the design has more than N too. Otherwise its answer
+is the same as without a limit.
 
 The exit code is 1 if there's no answer (a jammed turn, a shape that can't be reached, too many
 shapes, or symmetries that are over the limit), and 2 for a mistake in the command line or the file,
@@ -142,11 +146,12 @@ On four cores, with AVX-512 (with only AVX2, it takes up to 40% longer):
   several times as long, or more where few gluings are alike. It keeps a row for each puzzle.
 - `same` explores both designs' whole atlases to find their full glue.
 - `map` keeps the links between shapes but not their masks, at about 40 bytes a shape.
-- `home` searches from both ends, so it seldom sees much of the atlas. With `--max-shapes` it counts
-  the shapes first, which is slower.
+- `home` searches from both ends, so it seldom sees much of the atlas. With `--max-shapes N`, its
+  memory stays in proportion to N, at about 70 bytes a shape on the Megaminx.
 - `home` refuses a `--shape` at once if it isn't made of the design's own blocks, as most mistyped
-  ones aren't. But if it has the right blocks and can't be reached, it takes a whole atlas to tell,
-  which can be minutes and gigabytes on a lightly glued large puzzle. `--max-shapes` bounds that.
+  ones aren't, whatever the limit. But if it has the right blocks and can't be reached, it takes a
+  whole atlas to tell, which can be minutes and gigabytes on a lightly glued large puzzle.
+  `--max-shapes` bounds that.
 - `list` holds the whole atlas, at about 150 bytes a shape, or 200 on the 4x4x4.
 
 ## Describing a puzzle
@@ -190,6 +195,7 @@ These are proved of the code that runs, for every puzzle and design:
   back.
 - **Routes.** The routes that `map` and `home` find use only permitted turns and restore the bond
   pattern, and no route does that in fewer turns. If `home` finds that no turns lead home, none do.
+  All that holds with any limit, and `home` gives up only on a design that has more shapes than it.
 - **Effective glue.** No series of permitted turns separates two neighbors that are found to be
   effectively glued.
 - **Full glue.** A design's full glue has all of the design's bonds, and permits exactly the same
@@ -207,8 +213,8 @@ Where the proofs stop:
 - They don't cover reading the file and the options, or putting the answer into words.
 - They cover the search of one design. A survey often gives a gluing the result of another that's
   alike, or calls it over the limit without a whole search, so its counts and rows are only tested.
-- They're about answers that are given, and don't rule out a crash, a search that never ends, or
-  one that gives up at the limit too soon.
+- They're about answers that are given, and don't rule out a crash or a search that never ends. Nor,
+  except for `home`, do they rule out calling a design over the limit when it isn't.
 - They know only the turns that are described, and nothing of the real puzzle.
 
 Only tested, against a slow model that follows the pieces themselves, or a plain version that holds
@@ -230,14 +236,15 @@ a design's whole atlas. Most of the made-up puzzles have up to 50 pieces.
 - That a shape is called a bottleneck exactly when some two others can't avoid it, and how many it
   cuts off. That includes hubs whose spokes are joined in chains of up to 1,000, and shorter ones
   with the turns in many orders. The plain search is tested in turn against taking each shape out.
-- That a design is called over the limit exactly when it has more shapes than that. A survey and
-  `home --max-shapes` can tell that early, from a count of shapes by random turns, which must never
-  be too high. Each thing that the count rests on has a test, and drawn designs are tried with the
-  limit at just their size.
+- That a design is called over the limit exactly when it has more shapes than that. A survey can tell
+  that early, from a count of shapes by random turns, which must never be too high. Each thing that
+  the count rests on has a test, and drawn designs are tried with the limit at just their size.
+- That a limit doesn't change which route `home` takes, and that `home` gives up on a design that's
+  over the limit when its search is too, and not before.
 - That a survey tries each gluing once, and gets their figures and their ranking right, even when it
   has too many results to remember them all.
-- That without `--max-shapes`, `home` needs no search to refuse a shape that isn't made of the
-  design's blocks.
+- That `home` needs no search to refuse a shape that isn't made of the design's blocks, with or
+  without a limit.
 
 Only tested, by running the commands on drawn cases:
 

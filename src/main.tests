@@ -157,9 +157,10 @@ test "home refuses a jammed turn, and a shape that can't be reached" with scenar
       == refusal(1, "turn 3, L, is jammed by the glue at b+c")
     expect run_command("home squares -g a+b --shape a+b+c")
       == refusal(1, "no turns lead home from a+b+c")
-    expect run_command("home squares -g a+b --after L --max-shapes 6")
-      == refusal(1, "the design has more than 6 shapes")
-    expect run_command("home squares -g a+b --after L --max-shapes 7").exit_code == 0
+    expect run_command("home squares -g a+b --shape c+f --max-shapes 3")
+      == refusal(1, "the design has more than 3 shapes")
+    expect run_command("home squares -g a+b --after L --max-shapes 6").exit_code == 0
+    expect run_command("home squares -g a+b --shape c+f --max-shapes 7").exit_code == 0
     expect run_command("home squares --after X") == refusal(2, "there's no turn named \"X\"")
     expect run_command("home squares").exit_code == 2
     expect run_command("home squares --after L --shape a+b").exit_code == 2

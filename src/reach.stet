@@ -68,6 +68,15 @@ pub spec fn is_atlas(tables: [TurnTable], start: [u64], shapes: [List<u64>]) -> 
     }
 }
 
+// More than so many different shapes can be reached from the start.
+pub spec fn has_more_shapes(tables: [TurnTable], start: [u64], limit: Int) -> Bool {
+  any shapes: List<List<u64>> {
+    shapes.size > limit
+      and are_different(shapes)
+      and every shape in shapes { can_reach(tables, start, shape) }
+  }
+}
+
 pub spec fn are_different(shapes: [List<u64>]) -> Bool {
   every j in 0..shapes.size {
     every i in 0..j { shapes[i] != shapes[j] }

@@ -9,8 +9,6 @@ import ./puzzle { Puzzle }
 import ./reach
 import ./routes
 import ./sameness
-import ./scout { Scout }
-import ./spin
 import ./turn_table
 import ./way_home
 
@@ -41,18 +39,13 @@ pub fn scramble(design: Design, route: [Size]) -> Mask {
   bonds
 }
 
-// The route doesn't need the whole atlas, so the shapes are only counted if there's a limit.
+// The route doesn't need the whole atlas, so the limit is on the search for it.
 pub fn home(design: Design, bonds: [u64], limit: ShapeLimit?) -> Text {
   require bonds.size == design.bonds.size
 
   (puzzle, tables) = (design.puzzle, turn_table.tables_for(design.puzzle))
-  if limit is some(most) {
-    var scout = Scout.new(puzzle.width(), tables.size)
-    scout.explore(tables, spin.spins_for(puzzle), design.bonds, most, false, _ => {})
-  }
-
   glue = notation.glue_text(puzzle, bonds)
-  route = way_home.find(puzzle, tables, design.bonds, bonds)
+  route = way_home.find(puzzle, tables, design.bonds, bonds, limit else atlas.most_shapes)
     else fail NoRoute { reason: "no turns lead home from {glue}" }
   if route.is_empty() { return "Shape: {glue}\nAlready home\n" }
   "Shape: {glue}\n{route.size.with_noun("turn")} home: {notation.route_text(puzzle, route)}\n"

@@ -179,14 +179,19 @@ pub spec fn Search.next_level(self) -> Search {
   Search { ..self, first: @end, end: @shapes.size, distance: @distance + 1 }
 }
 
+pub proof fn Search.shapes_can_be_reached(self, tables: [TurnTable]) {
+  require @is_sound(tables)
+  claim reach.are_different(@shapes)
+  claim every n, shape in @shapes { reach.can_reach(tables, @start(), shape) } by {
+    reach.within_both_ways(tables, shape, @start(), @distances[n])
+  }
+}
+
 pub proof fn Search.whole_is_atlas(self, tables: [TurnTable]) {
   require @is_whole(tables)
   claim reach.is_atlas(tables, @start(), @shapes)
 
-  prove every n, shape in @shapes { reach.can_reach(tables, @start(), shape) } by {
-    reach.within_both_ways(tables, shape, @start(), @distances[n])
-  }
-
+  @shapes_can_be_reached(tables)
   prove every route: List<Size> {
     if reach.is_permitted(tables, @start(), route) {
       any shape in @shapes { shape == reach.end_of(tables, @start(), route) }

@@ -1,6 +1,6 @@
 // Finds a route home by spreading out from both ends until they meet, which is seldom more than a
 // small part of the atlas.
-import ./atlas { most_shapes }
+import ./atlas { ShapeLimit, TooManyShapes }
 import ./inventory
 import ./mask
 import ./puzzle { Puzzle }
@@ -22,25 +22,37 @@ fn Side.new(tables: [TurnTable], start: [u64]) -> Side {
   Side { tree, wave }
 }
 
-fn Side.grow(edit self, tables: [TurnTable]) -> Bool {
+fn Side.grow(edit self, tables: [TurnTable], limit: ShapeLimit) -> Bool {
   proved require @tree.is_up_to(@wave, tables)
   claim if succeeds { @is_from(tables, (old @wave.search).start()) }
   claim if succeeds {
     @wave.distance == old @wave.distance + Int(result) and (result or @wave.search.is_whole(tables))
   }
 
-  @tree.grow(edit @wave, tables, most_shapes)
+  claim if fails {
+    reach.has_more_shapes(tables, (old @wave.search).start(), limit)
+  }
+
+  @tree.grow(edit @wave, tables, limit) catch too_many {
+    proof @wave.search.shapes_can_be_reached(tables)
+    fail too_many
+  }
 }
 
 // Returns the turns of a shortest route from `bonds` to `home`, or none if there's no route. Where
-// there's a choice, it takes the turn that was described first.
-pub fn find(puzzle: Puzzle, tables: [TurnTable], home: [u64], bonds: [u64]) -> List<Size>? {
+// there's a choice, it takes the turn that was described first. It gives up if its search meets
+// more shapes than the limit, and the design has more too.
+pub fn find(
+  puzzle: Puzzle,
+  tables: [TurnTable],
+  home: [u64],
+  bonds: [u64],
+  limit: ShapeLimit,
+) -> List<Size>? {
   require home.size == puzzle.width(), bonds.size == home.size
   proved require are_reversible(tables, home.size)
-  claim if succeeds and result is some(route) { reach.is_shortest(tables, bonds, route, home) }
-  claim if succeeds and result is none {
-    every route: List<Size> { not reach.leads(tables, bonds, route, home) }
-  }
+  claim if succeeds { is_way_home(tables, bonds, result, home) }
+  claim if fails { reach.has_more_shapes(tables, home, limit) }
 
   prove every route: List<Size> {
     if reach.leads(tables, bonds, route, home) { mask.count(bonds) == mask.count(home) }
@@ -52,6 +64,24 @@ pub fn find(puzzle: Puzzle, tables: [TurnTable], home: [u64], bonds: [u64]) -> L
   if mask.bond_count(bonds) != mask.bond_count(home) { return none }
   if inventory.differs(puzzle, tables, bonds, home) { return none }
 
+  // If `bonds` is out of reach, the shapes around it aren't the design's. So a search that's over
+  // the limit doesn't show that the design is.
+  from_both_ends(tables, home, bonds, limit) catch TooManyShapes(_) {
+    from_whole_atlas(tables, home, bonds, limit)
+  }
+}
+
+// Fails once the two sides have met more shapes than the limit.
+fn from_both_ends(
+  tables: [TurnTable],
+  home: [u64],
+  bonds: [u64],
+  limit: ShapeLimit,
+) -> List<Size>? {
+  require bonds.size == home.size
+  proved require are_reversible(tables, home.size)
+  claim if succeeds { is_way_home(tables, bonds, result, home) }
+
   var near = Side.new(tables, home), far = Side.new(tables, bonds)
   loop {
     invariant near.is_from(tables, home) and far.is_from(tables, bonds)
@@ -59,6 +89,8 @@ pub fn find(puzzle: Puzzle, tables: [TurnTable], home: [u64], bonds: [u64]) -> L
 
     // Each shape that's in both of the last levels, with its number on the far side and the near.
     meetings = far.wave.shapes.shared_with(near.wave.shapes)
+    met = far.wave.shapes.size + near.wave.shapes.size - meetings.size
+    if met > limit { fail TooManyShapes { limit } }
     if not meetings.is_empty() {
       (way_out, end) = far.tree.route_out(tables, meetings.keys())
       meeting = meetings.get(end) else panic("the route ends at a meeting")
@@ -75,9 +107,9 @@ pub fn find(puzzle: Puzzle, tables: [TurnTable], home: [u64], bonds: [u64]) -> L
 
     proof shortest_route_meets(tables, far.wave.search, near.wave.search)
     has_grown = if near.wave.level_size <= far.wave.level_size {
-      near.grow(tables)
+      near.grow(tables, limit)
     } else {
-      far.grow(tables)
+      far.grow(tables, limit)
     }
 
     proof if not has_grown {
@@ -85,6 +117,42 @@ pub fn find(puzzle: Puzzle, tables: [TurnTable], home: [u64], bonds: [u64]) -> L
     }
 
     if not has_grown { return none }
+  }
+}
+
+// Goes through all of the design's shapes, and so fails exactly if they're over the limit.
+fn from_whole_atlas(
+  tables: [TurnTable],
+  home: [u64],
+  bonds: [u64],
+  limit: ShapeLimit,
+) -> List<Size>? {
+  require bonds.size == home.size
+  proved require are_reversible(tables, home.size)
+  claim if succeeds { is_way_home(tables, bonds, result, home) }
+  claim if fails { reach.has_more_shapes(tables, home, limit) }
+
+  var near = Side.new(tables, home), way: List<Size>? = none
+  loop {
+    invariant near.is_from(tables, home)
+    invariant if way is some(route) {
+      reach.is_shortest(tables, bonds, route, home)
+    } else {
+      not is_within(tables, bonds, home, near.wave.distance - 1)
+    }
+
+    if near.wave.shapes.find(bonds) is some(shape) { way = near.tree.route_back(tables, shape) }
+    proof if way is none and is_within(tables, bonds, home, near.wave.distance) {
+      near.wave.search.level_has(tables, bonds)
+    }
+
+    has_grown = near.grow(tables, limit)
+    proof if way is none and not has_grown {
+      search.search_starts_sound(tables, bonds)
+      whole_side_rules_out_routes(tables, Search.new(bonds), near.wave.search)
+    }
+
+    if not has_grown { return way }
   }
 }
 
@@ -156,4 +224,11 @@ proof fn whole_side_rules_out_routes(tables: [TurnTable], far: Search, near: Sea
 
 spec fn Side.is_from(self, tables: [TurnTable], start: [u64]) -> Bool {
   @tree.is_up_to(@wave, tables) and @wave.search.start() == start
+}
+
+// It's a shortest route home, or if there's none, no turns lead there.
+pub spec fn is_way_home(tables: [TurnTable], bonds: [u64], way: List<Size>?, home: [u64]) -> Bool {
+  some(route) = way
+    else return every turns: List<Size> { not reach.leads(tables, bonds, turns, home) }
+  reach.is_shortest(tables, bonds, route, home)
 }
