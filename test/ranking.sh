@@ -32,3 +32,18 @@ Surveyed 273,819 gluings: 273,819 alive, 0 dead
 131,220        15            0        0     70  A+AB AC+ABC BC+BCJ JK+CJK
  35,028        14            0        0    112  A+AB B+BC AE+ADE CD+ACD
 END
+
+# Every ranking, for a few rows and for all, on each puzzle and each kind of survey.
+while read -r puzzle options; do
+  set -- "$puzzles/$puzzle.txt" $options
+  every_row=$(time_survey "$@" --top 100000)
+  for rank in farthest shapes bottlenecks cutoff; do
+    for top in 3 100000; do expect_as_quick "$every_row" "$@" --rank "$rank" --top "$top"; done
+  done
+done <<'END'
+cube3 --bonds 4
+cube3 --bonds 6 --sample 20000 --max-shapes 5000
+cube4 --bonds 3
+megaminx --bonds 3
+megaminx --bonds 3 --sample 3000 --distinct
+END
