@@ -141,7 +141,8 @@ On four cores, with AVX-512 (with only AVX2, it takes up to 40% longer):
 | `same` of two such Megaminxes | 1.3 s | 100 MB |
 
 - `survey` explores an atlas once for all the gluings that are turned, rotated or mirrored copies of
-  each other. It counts bottlenecks only where the ranking or a row needs them.
+  each other. It counts bottlenecks only where the ranking or a row needs them. Any ranking takes
+  about as long as printing every row, or less.
 - `--distinct` also finds every live gluing's full glue, and all of its figures, so it takes
   several times as long, or more where few gluings are alike. It keeps a row for each puzzle.
 - `same` explores both designs' whole atlases to find their full glue.
@@ -242,7 +243,7 @@ a design's whole atlas. Most of the made-up puzzles have up to 50 pieces.
 - That a limit doesn't change which route `home` takes, and that `home` gives up on a design that's
   over the limit when its search is too, and not before.
 - That a survey tries each gluing once, and gets their figures and their ranking right, even when it
-  has too many results to remember them all.
+  has too many results to remember them all. That no ranking takes much longer than every row does.
 - That `home` needs no search to refuse a shape that isn't made of the design's blocks, with or
   without a limit.
 

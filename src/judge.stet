@@ -142,6 +142,7 @@ fn Judge.explore_part(
     kin = Kin.new(mirror, designs, families, design => @needs_more(outcomes[design], places))
   }
 
+  var is_sighted = List.filled(outcomes.size, false)
   for design in 0..outcomes.size {
     if not @needs_more(outcomes[design], places) { continue }
     counts_bottlenecks = match outcomes[design] {
@@ -149,11 +150,18 @@ fn Judge.explore_part(
       else => @ranking is :bottlenecks | :cutoff
     }
 
-    found = @explore(edit scout, designs.chunk(design, @width), counts_bottlenecks, edit kin)
+    // Each atlas gets one try at completing its designs together, which needs its links.
+    tries_together = places > 0 and kin is not none and not is_sighted[design]
+    (bonds, keeps_links) = (designs.chunk(design, @width), counts_bottlenecks or tries_together)
+    found = @explore(edit scout, bonds, keeps_links, counts_bottlenecks, edit kin)
     outcomes[design].learn(found, 0)
     if edit kin is some(relatives) {
-      for seen in relatives.sightings { outcomes[seen.design].learn(found, seen.distance) }
-      if places > 0 and counts_bottlenecks {
+      for seen in relatives.sightings {
+        outcomes[seen.design].learn(found, seen.distance)
+        is_sighted[seen.design] = true
+      }
+
+      if tries_together {
         @complete_together(scout.tree, relatives.sightings, places, edit outcomes)
       }
 
@@ -166,12 +174,13 @@ fn Judge.explore(
   self,
   edit scout: Scout,
   bonds: [u64],
+  keeps_links: Bool,
   counts_bottlenecks: Bool,
   edit kin: Kin?,
 ) -> Outcome {
   require bonds.size == @width
 
-  scout.explore(@tables, @spins, bonds, @limit, counts_bottlenecks, wave => {
+  scout.explore(@tables, @spins, bonds, @limit, keeps_links, wave => {
     if edit kin is some(relatives) { relatives.look_at(wave) }
   }) catch TooManyShapes(_) {
     return :too_large
