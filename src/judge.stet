@@ -153,7 +153,10 @@ fn Judge.explore_part(
     // Each atlas gets one try at completing its designs together, which needs its links.
     tries_together = places > 0 and kin is not none and not is_sighted[design]
     (bonds, keeps_links) = (designs.chunk(design, @width), counts_bottlenecks or tries_together)
-    found = @explore(edit scout, bonds, keeps_links, counts_bottlenecks, edit kin)
+
+    // A design that's known to be within the limit needn't be counted against it again.
+    limit = if outcomes[design] is :unknown { @limit } else { atlas.most_shapes }
+    found = @explore(edit scout, bonds, limit, keeps_links, counts_bottlenecks, edit kin)
     outcomes[design].learn(found, 0)
     if edit kin is some(relatives) {
       for seen in relatives.sightings {
@@ -174,13 +177,14 @@ fn Judge.explore(
   self,
   edit scout: Scout,
   bonds: [u64],
+  limit: ShapeLimit,
   keeps_links: Bool,
   counts_bottlenecks: Bool,
   edit kin: Kin?,
 ) -> Outcome {
   require bonds.size == @width
 
-  scout.explore(@tables, @spins, bonds, @limit, keeps_links, wave => {
+  scout.explore(@tables, @spins, bonds, limit, keeps_links, wave => {
     if edit kin is some(relatives) { relatives.look_at(wave) }
   }) catch TooManyShapes(_) {
     return :too_large

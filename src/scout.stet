@@ -9,6 +9,10 @@ import ./tree { Tree }
 import ./turn_table { TurnTable, are_reversible }
 import ./wavefront { Wavefront }
 
+// To count up to a high limit, a crowd has to clear megabytes, and most designs are far below it.
+// So it only does that for a design that has more shapes than this.
+const trial_goal = 500_000
+
 // A scout can be used for one design after another, and keeps its memory.
 pub type Scout { pub readonly wave: Wavefront, pub readonly tree: Tree, crowd: Crowd }
 
@@ -36,7 +40,7 @@ pub fn Scout.explore(
 
   // The crowd sets out from the wavefront each time that has doubled, since a bottleneck may have
   // held it back before.
-  var next_walk = limit / 128
+  var next_walk = limit / 128, goal = if limit > 4 * trial_goal { trial_goal } else { limit }
   loop {
     invariant @wave.is_ready(tables) and @wave.search.start() == bonds
 
@@ -51,7 +55,13 @@ pub fn Scout.explore(
     if not has_advanced { return }
     if @wave.level_size < crowd.walker_count or @wave.shapes.size < next_walk { continue }
 
-    @crowd.count(spins, @wave.shapes.masks(), bonds.size, limit)
+    @crowd.count(spins, @wave.shapes.masks(), bonds.size, goal)
+    if goal < limit and max(@crowd.total, @wave.shapes.size) > goal {
+      goal = limit
+      @crowd.restart()
+      @crowd.count(spins, @wave.shapes.masks(), bonds.size, goal)
+    }
+
     if @crowd.total > limit { fail TooManyShapes { limit } }
     next_walk = 2 * @wave.shapes.size
   }

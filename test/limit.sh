@@ -70,9 +70,13 @@ rings() {
 rings 100 100 100 10 > exact
 expect_exit 0 map exact
 expect_line '4 bonds on 310 seams, 10,000,000 shapes'
+expect_exit 0 survey exact --bonds 0 --rank cutoff
+expect_line 'Surveyed 1 gluing: 1 alive, 0 dead'
 
 # A limit that's given replaces the default, and has no hint, even if it's the same number.
 rings 101 100 100 10 > larger
+expect_exit 0 survey larger --bonds 0
+expect_line 'Surveyed 1 gluing: 0 alive, 0 dead, 1 over the limit'
 expect_exit 1 map larger --max-shapes 10000000
 expect_line "$too_many"
 expect_exit 0 map larger --max-shapes 10100000
