@@ -167,6 +167,15 @@ test "home refuses a jammed turn, and a shape that can't be reached" with scenar
   })
 }
 
+test "home gives the numbers of bonds, where they differ" with scenarios {
+  with_puzzles(() => {
+    expect run_command("home cube3 --glue 'U+UF U+UR UF+UFR' --shape U+UF+UR+UFR")
+      == refusal(1, "no turns lead home from U+UF+UR+UFR: it has 4 bonds, and the design has 3")
+    expect run_command("home cube3 --glue U+UF+UR --shape U+UF --max-shapes 1")
+      == refusal(1, "no turns lead home from U+UF: it has 1 bond, and the design has 2")
+  })
+}
+
 test "several --after are one scramble, and several --shape are one shape" with scenarios {
   home = `home cube3 --glue "UF+UFR D+DB"`
   with_puzzles(() => {
