@@ -52,6 +52,26 @@ test "a shape that isn't made of the design's blocks is refused, whatever the at
   }
 }
 
+test "a refusal gives the numbers of bonds exactly when they differ" (seed: u32) {
+  var rng = random.new(seed)
+  design = model.random_design(seed)
+  (puzzle, start) = (design.puzzle, model.pattern_of(design.puzzle, design.bonds))
+  reachable = model.distances(puzzle, start)
+  all = List<Size>.filled_by(puzzle.seams.size, seam => seam)
+  for count in 0..=all.size {
+    bonds = puzzle.mask_of(rng.sample(all, count))
+    if reachable.has(model.pattern_of(puzzle, bonds)) { continue }
+
+    var expected = "no turns lead home from {notation.glue_text(puzzle, bonds)}"
+    if count != start.size {
+      noun = if count == 1 { "bond" } else { "bonds" }
+      expected.add(": it has {count} {noun}, and the design has {start.size}")
+    }
+
+    expect answer(design, bonds, none) == expected
+  }
+}
+
 // Returns what home says, or none if it gives up.
 fn answer(design: Design, bonds: [u64], limit: ShapeLimit?) -> Text? {
   home(design, bonds, limit) catch failure {
