@@ -50,6 +50,8 @@
   order Uw, Rw, Fw, Dw, Lw, Bw.
 - A shape is its exact bonds. A 2x2 block with three of its four bonds has different shapes from one
   with all four, and is printed one bond at a time.
+- `home`'s refusal gives the numbers of bonds exactly when they differ. The design's number has no
+  noun, as in `it has 0 bonds, and the design has 1`.
 - A shape with no bonds is printed as `(no glue)`. As the whole value of a `--glue`, a `--shape` or
   an `--other`, apart from spaces around it, that adds no bonds, as an empty value does. Beside
   other blocks in one value, or in a puzzle's file, it's a mistake.

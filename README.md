@@ -46,6 +46,11 @@ the reverse of `U`, `U2` is `U` twice, and `U2'` is `U'` twice. Any shape that's
     Shape: D+DF FL+DFL
     4 turns home: L' U' D2
 
+A shape is its exact bonds, and a block such as `U+UF+UR+UFR` has one between every two neighbors in
+it. So a design that's glued as `U+UF U+UR UF+UFR` never has that shape, and `home` refuses it with
+both numbers of bonds. **If you can't see the bonds inside your blocks, give the design in whole
+blocks too.**
+
 In every printed route, a turn that's made twice in a row is one word, such as `D2` or `L2'`. **A
 pair counts as two turns**, both in the distances and in choosing a shortest route. A longer run
 pairs off from the left, so `T T T` is `T2 T`. If a puzzle has a turn named `T2`, then `T2` and `T2'`

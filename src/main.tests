@@ -156,7 +156,7 @@ test "home refuses a jammed turn, and a shape that can't be reached" with scenar
     expect run_command(`home squares -g a+b --after "L R L"`)
       == refusal(1, "turn 3, L, is jammed by the glue at b+c")
     expect run_command("home squares -g a+b --shape a+b+c")
-      == refusal(1, "no turns lead home from a+b+c")
+      == refusal(1, "no turns lead home from a+b+c: it has 2 bonds, and the design has 1")
     expect run_command("home squares -g a+b --shape c+f --max-shapes 3")
       == refusal(1, "the design has more than 3 shapes")
     expect run_command("home squares -g a+b --after L --max-shapes 6").exit_code == 0
@@ -401,7 +401,7 @@ test "(no glue) is no bonds, but only as an option's whole value" with scenarios
     expect run_command("home ring -g ' (no glue)\u{a0}' --shape '\t(no glue) ' --shape b+a")
       == printed("Shape: a+b\nAlready home")
     expect run_command("home ring --shape '(no glue)'")
-      == refusal(1, "no turns lead home from (no glue)")
+      == refusal(1, "no turns lead home from (no glue): it has 0 bonds, and the design has 1")
 
     expect run_command(`home cube3 --glue "(no glue) D+DB" --after U`) == no_such_piece
     expect run_command("home cube3 --shape 'D+DB (no glue)'") == no_such_piece

@@ -46,9 +46,16 @@ pub fn home(design: Design, bonds: [u64], limit: ShapeLimit?) -> Text {
   (puzzle, tables) = (design.puzzle, turn_table.tables_for(design.puzzle))
   glue = notation.glue_text(puzzle, bonds)
   route = way_home.find(puzzle, tables, design.bonds, bonds, limit else atlas.most_shapes)
-    else fail NoRoute { reason: "no turns lead home from {glue}" }
+    else fail NoRoute { reason: "no turns lead home from {glue}{bond_counts(design, bonds)}" }
   if route.is_empty() { return "Shape: {glue}\nAlready home\n" }
   "Shape: {glue}\n{route.size.with_noun("turn")} home: {notation.route_text(puzzle, route)}\n"
+}
+
+// A bond that's inside a block can't be seen, so a refusal says if the numbers differ.
+fn bond_counts(design: Design, bonds: [u64]) -> Text {
+  (given, designed) = (mask.bond_count(bonds), mask.bond_count(design.bonds))
+  if given == designed { return "" }
+  ": it has {given.with_noun("bond")}, and the design has {designed.with_commas()}"
 }
 
 pub fn same(design: Design, other: [u64], limit: ShapeLimit) -> Text {
