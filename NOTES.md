@@ -1,9 +1,7 @@
 # Notes
 
 ## Open questions about the spec
-- How should `T T` be printed where the puzzle has a turn named `T2`? There `T2` and `T2'` mean that
-  other turn and its reverse, so `T T` and `T' T'` stay as two words, to keep rules 4, 14 and 19.
-  `--after` would take `T'2` for the second, but a printed reverse has its mark last.
+None.
 
 ## Rules that must always hold
 1. No permitted turn separates glued pieces, and no turn is refused unless it would.
@@ -72,7 +70,8 @@
   is named `T2`, `T2'` is that turn's reverse.
 - In a printed route, a turn that's made twice in a row is one word, `T2` or `T2'`, and a longer run
   pairs off from the left. A name that ends in a digit is no different, so `T1 T1` is `T12`, unless
-  a turn has that name. A message about a jammed turn names the single turn.
+  a turn has that name. Where a turn is named `T2`, `T T` and `T' T'` are printed as two words. A
+  message about a jammed turn names the single turn.
 - A turn that undoes itself has no separate reverse, though `T'` is accepted for it.
 - Among equally short routes, each step takes the turn that was described first.
 - "Effectively glued" names pieces by their starting places, and leaves out the blocks that the glue
