@@ -47,9 +47,9 @@ the reverse of `U`, `U2` is `U` twice, and `U2'` is `U'` twice. Any shape that's
     4 turns home: L' U' D2
 
 A shape is its exact bonds, and a block such as `U+UF+UR+UFR` has one between every two neighbors in
-it. So a design that's glued as `U+UF U+UR UF+UFR` never has that shape, and `home` refuses it with
-both numbers of bonds. **If you can't see the bonds inside your blocks, give the design in whole
-blocks too.**
+it. So a design that's glued as `U+UF U+UR UF+UFR` lacks one of them, and `home` refuses that block
+with both numbers of bonds. **If you can't see the bonds inside your blocks, give the design in
+whole blocks too.**
 
 In every printed route, a turn that's made twice in a row is one word, such as `D2` or `L2'`. **A
 pair counts as two turns**, both in the distances and in choosing a shortest route. A longer run
@@ -201,7 +201,7 @@ These are proved of the code that runs, for every puzzle and design:
   back.
 - **Routes.** The routes that `map` and `home` find use only permitted turns and restore the bond
   pattern, and no route does that in fewer turns. If `home` finds that no turns lead home, none do.
-  All that holds with any limit, and `home` gives up only on a design that has more shapes than it.
+  All that holds with any limit, and `home` gives up only if the design really has more shapes.
 - **Effective glue.** No series of permitted turns separates two neighbors that are found to be
   effectively glued.
 - **Full glue.** A design's full glue has all of the design's bonds, and permits exactly the same
@@ -242,13 +242,14 @@ a design's whole atlas. Most of the made-up puzzles have up to 50 pieces.
 - That a shape is called a bottleneck exactly when some two others can't avoid it, and how many it
   cuts off. That includes hubs whose spokes are joined in chains of up to 1,000, and shorter ones
   with the turns in many orders. The plain search is tested in turn against taking each shape out.
-- That a design is called over the limit exactly when it has more shapes than that. A survey can tell
-  that early, from a count of shapes by random turns, which must never be too high. Each thing that
-  the count rests on has a test, and drawn designs are tried with the limit at just their size.
-- That a limit doesn't change which route `home` takes, and that `home` gives up on a design that's
-  over the limit when its search is too, and not before.
+- That `map`, `list`, `same` and a survey call a design over the limit exactly when it has more
+  shapes than that. A survey can tell that early, from a count of shapes by random turns, which must
+  never be too high. Each thing that the count rests on has a test, and drawn designs are tried with
+  the limit at just their size.
+- That a limit doesn't change which route `home` takes. It answers if the limit covers the shapes
+  that are within the route's length of either end, and gives up if the route alone has more.
 - That a survey tries each gluing once, and gets their figures and their ranking right, even when it
-  has too many results to remember them all. That no ranking takes much longer than every row does.
+  has too many results to remember them all.
 - That `home` needs no search to refuse a shape that isn't made of the design's blocks, with or
   without a limit.
 
@@ -256,6 +257,8 @@ Only tested, by running the commands on drawn cases:
 
 - Splitting a scramble or a shape over several options doesn't change the answer.
 - The glue that each command prints can be given back, and means the same bonds.
+- The default limit applies to every command but `home`.
+- No ranking takes much longer than printing every row.
 
 Only tested, against a model of each real puzzle in puzzles/, in which any layers can turn together:
 
