@@ -29,6 +29,7 @@ fn sixty() -> Text {
 fn with_puzzles(scene: fn()) {
   files: List<(Text, Text)> = [
     ("squares", samples.squares),
+    ("glued", samples.squares + "glue a+b\n"),
     ("cube3", samples.cube3()),
     ("cube4", samples.cube4()),
     ("megaminx", samples.megaminx()),
@@ -41,6 +42,7 @@ fn with_puzzles(scene: fn()) {
     ("hub", samples.chained_hub(7)),
     ("star", samples.star(8)),
     ("bad", "pieces a a"),
+    ("twice", "# Two overlapping squares\n" + samples.squares.replace("f e)", "f) (e b)")),
   ]
   scenarios.run(main, autostart: false, files: files.map(x => (x.0, x.1.bytes)), scene)
 }
@@ -94,6 +96,31 @@ test "map reports turns that never come free, and the pieces that they leave tog
   })
 }
 
+test "map says so when home is a bottleneck" with scenarios {
+  with_puzzles(() => {
+    expect run_command("map squares --glue b+e") == printed("""
+      Start: b+e
+      1 bond on 7 seams, 7 shapes
+
+      Turn  At the start  Possible in
+      L     free             5 shapes
+      R     free             5 shapes
+
+      Effectively glued: nothing more
+
+      Farthest: 2 shapes, 2 turns from home
+        a+d
+          home by L2
+        c+f
+          home by R2
+
+      Bottlenecks: 1 shape
+        b+e
+          cuts off 3 shapes; it's home
+      """)
+  })
+}
+
 test "map finds the way around a hub whose spokes are joined in a chain" with scenarios {
   with_puzzles(() => {
     expect run_command("map hub --top 1") == printed("""
@@ -138,6 +165,7 @@ test "map reports a dead design, and says why it can't map one" with scenarios {
       == refusal(1, "the design has more than 6 shapes")
     expect run_command("map x") == refusal(2, "\"x\": no such file or folder")
     expect run_command("map bad") == refusal(2, "line 1: there are two pieces named a")
+    expect run_command("map twice") == refusal(2, "line 4: turn R moves b twice")
   })
 }
 
@@ -173,6 +201,13 @@ test "home gives the numbers of bonds, where they differ" with scenarios {
       == refusal(1, "no turns lead home from U+UF+UR+UFR: it has 4 bonds, and the design has 3")
     expect run_command("home cube3 --glue U+UF+UR --shape U+UF --max-shapes 1")
       == refusal(1, "no turns lead home from U+UF: it has 1 bond, and the design has 2")
+  })
+}
+
+test "--glue adds to the file's glue, and --shape doesn't" with scenarios {
+  with_puzzles(() => {
+    expect run_command("home glued --glue d+e --shape d+e")
+      == refusal(1, "no turns lead home from d+e: it has 1 bond, and the design has 2")
   })
 }
 
@@ -315,6 +350,7 @@ test "same writes a pair as one word, and counts it as two turns" with scenarios
 test "no command writes a pair as the name of another turn" with scenarios {
   with_puzzles(() => {
     expect run_command("home clashing --shape h+i") == printed("Shape: h+i\n4 turns home: T T T T")
+    expect run_command("home clashing --shape d+e") == printed("Shape: d+e\n3 turns home: T' T' T'")
     expect run_command("home clashing --shape c+d") == printed("Shape: c+d\n2 turns home: T' T'")
     expect run_command("map clashing").stdout.contains("  f+g\n    home by T' T' T' T' T'\n")
     expect run_command("same clashing --other c+d")
@@ -535,6 +571,8 @@ test "same refuses a puzzle with too many symmetries, after any mistake" with sc
   with_puzzles(() => {
     expect run_command("same star -g hub+p0 --other hub+p0")
       == refusal(1, "the puzzle has more than 10,000 symmetries")
+    expect run_command("same star --glue hub+p0 --other hub+p1")
+      == refusal(1, "the puzzle has more than 10,000 symmetries")
     expect run_command("same star --other p0+p1").exit_code == 2
   })
 }
@@ -547,6 +585,23 @@ test "list prints every shape and its turns" with scenarios {
       1\t1\ta+b+e\tL:2 L':0
       2\t2\tb+d+e\tL:3 L':1
       3\t1\ta+d+e\tL:0 L':2
+      """)
+  })
+}
+
+test "list numbers the shapes as it finds them, and not by their distance" with scenarios {
+  with_puzzles(() => {
+    expect run_command(`list squares --glue "a+b d+e"`) == printed("""
+      shape\tdistance\tglue\tturns
+      0\t0\ta+b d+e\tL:1 L':1
+      1\t1\ta+d b+e\tL:0 L':0 R:2 R':5
+      2\t2\ta+d b+c\tR:3 R':1
+      3\t3\ta+d c+f\tL:4 L':7 R:5 R':2
+      4\t4\ta+b c+f\tL:6 L':3
+      5\t2\ta+d e+f\tR:1 R':3
+      6\t5\tb+e c+f\tL:7 L':4 R:8 R':8
+      7\t4\tc+f d+e\tL:3 L':6
+      8\t6\tb+c e+f\tR:6 R':6
       """)
   })
 }
@@ -576,6 +631,32 @@ test "survey ranks the gluings, and lists dead ones and those over the limit" wi
       Over 4 shapes, so not ranked: 2 gluings
         a+b c+f
       """)
+  })
+}
+
+test "a survey adds its bonds to the glue that it's given" with scenarios {
+  with_puzzles(() => {
+    expect run_command(
+      `survey cube3 --glue "U+UF+UR+UFR D+DB+DL+DBL F+FL R+BR" --bonds 2 --rank shapes --top 3 --max-shapes 100`
+    )
+      == printed("""
+        Surveyed 703 gluings: 427 alive, 64 dead, 212 over the limit
+
+        Shapes  Farthest  Bottlenecks  Cut off  Alike  Glue
+           100         9            0        0      4  U+UF+UR+UFR D+DB+DL+DBL F+DF+FL R+BR L+BL
+            86         9            4        3      6  U+UF+UR+UFR D+DF D+DB D+DL DF+DFL DB+DBL DL+DBL F+FL R+BR
+            86         8            4        3      6  U+UF U+UB U+UR UF+UFR UB+UBR UR+UFR D+DB+DL+DBL F+FL R+BR
+
+        Dead: 64 gluings
+          U+F+UF+UR+DF+FL+UFR D+DB+DL+DBL R+BR
+          U+F+UF+UR+FL+UFR D+B+DB+DL+DBL R+BR
+          U+F+UF+UR+FL+UFR D+DB+DL+DBL R+DR+BR
+
+        Over 100 shapes, so not ranked: 212 gluings
+          U+UF+UB+UR+UFR D+DB+DL+DBL F+FL B+BL R+BR
+          U+UF+UB+UR+UFR D+DB+DL+DBL F+FL R+BR L+BL
+          U+UF+UB+UR+UFR D+DB+DL+DBL F+FL R+BR UL+UFL
+        """)
   })
 }
 
@@ -652,6 +733,25 @@ test "a climb goes on from a sample" with scenarios {
     climbed = run_command("survey squares --bonds 2 --sample 1 --climb 1")
     expect climbed.stdout.starts_with("Surveyed 11 gluings:")
     expect run_command("survey squares --bonds 2 --climb 1").exit_code == 2
+  })
+}
+
+test "a climb goes by the ranking" with scenarios {
+  with_puzzles(() => {
+    expect run_command(
+      "survey cube3 --bonds 11 --sample 300 --seed 7 --climb 2 --rank cutoff --top 2"
+    )
+      == printed("""
+        Surveyed 1,067 gluings: 803 alive, 264 dead
+
+        Shapes  Farthest  Bottlenecks  Cut off  Alike  Glue
+         1,130        58          263      545      1  U+UL D+DF+DB+DBL F+L+FL R+DR UF+UFL UB+UBL UR+UFR BR+UBR
+         1,130        56          263      545      6  U+UL D+DF+DB+DBL F+L+FL R+DR UB+UBL UR+UFR FR+DFR BR+UBR
+
+        Dead: 264 gluings
+          U+UB U+UL F+UF F+FL UF+UFR UL+UFL FR+UFR FL+UFL B+BR DF+DFL BL+DBL
+          D+DL B+DB B+BL L+BL DB+DBR DB+DBL BR+DBR R+UR+UFR UF+FL+UFL
+        """)
   })
 }
 
