@@ -1,19 +1,13 @@
 // Every shape that a design can reach, with its number and the turns from it. A shape is a pattern
 // of bonds.
-import ./batch
 import ./description { Design }
 import ./graph { Graph }
 import ./numbering
 import ./puzzle { Puzzle }
 import ./reach
+import ./shape_limit { ShapeLimit }
 import ./shape_set { ShapeSet }
 import ./turn_table { TurnTable, are_reversible }
-
-// A shape's number has to fit in a u32, even in the batch that goes over the limit.
-pub const most_shapes = (1 << 32) - 2 * batch.capacity
-pub type ShapeLimit = Int where 1 <= it <= most_shapes
-
-pub data TooManyShapes { limit: Int }
 
 // An atlas can be used for one design after another.
 pub type Atlas { pub readonly shapes: ShapeSet, pub readonly graph: Graph }
@@ -46,11 +40,4 @@ pub fn Atlas.explore(edit self, tables: [TurnTable], start: [u64], limit: ShapeL
   var links: Graph? = Graph.of_home(tables.size)
   numbering.explore(edit @shapes, tables, limit, none, edit links, _ => {})
   @graph = links else panic("the graph is handed back")
-}
-
-// A design is dead if no turn is possible.
-pub fn is_dead(tables: [TurnTable], bonds: [u64]) -> Bool {
-  claim result == every table in tables { not table.allows(bonds) }
-
-  not tables.any(table => table.permits(bonds))
 }

@@ -1,18 +1,20 @@
 import ./description { Design }
 import ./model
 import ./samples
+import ./shape_limit { TooManyShapes }
 
 fn expect_atlas_matches_model(design: Design) {
   (puzzle, tables) = (design.puzzle, turn_table.tables_for(design.puzzle))
   var atlas = Atlas.new(puzzle)
-  atlas.explore(tables, puzzle.mask_of([0]), most_shapes)  // This must leave nothing behind.
-  atlas.explore(tables, design.bonds, most_shapes)
+  atlas.explore(tables, puzzle.mask_of([0]), :unlimited)  // This must leave nothing behind.
+  atlas.explore(tables, design.bonds, :unlimited)
 
   patterns = model.patterns_in(puzzle, atlas)
   start = model.pattern_of(puzzle, design.bonds)
   expect patterns[graph.home] == start
   expect patterns.sorted() == model.distances(puzzle, start).keys().sorted()
-  expect is_dead(tables, design.bonds) == puzzle.turns.all(turn => model.after(start, turn) is none)
+  expect turn_table.is_dead(tables, design.bonds)
+    == puzzle.turns.all(turn => model.after(start, turn) is none)
   for shape, pattern in patterns {
     expect atlas.graph.links_from(shape).map(next => patterns[next])
       == puzzle.turns.map(turn => model.after(pattern, turn) else pattern)
@@ -45,14 +47,14 @@ fn shape_count(text: Str, limit: ShapeLimit) -> Size {
 test "the limit on shapes is exact" {
   // A corner has 8 places, and can have its edge on any of 3 sides.
   text = samples.cube3() + "glue UF+UFR"
-  expect shape_count(text, 24) == 24
-  expect shape_count(text, 23) fails TooManyShapes { limit: 23 }
+  expect shape_count(text, :given(24)) == 24
+  expect shape_count(text, :given(23)) fails TooManyShapes { limit: :given(23) }
 }
 
 test "a puzzle with no seams has one shape" {
-  expect shape_count("pieces a b\nturn T (a b)", 1) == 1
+  expect shape_count("pieces a b\nturn T (a b)", :given(1)) == 1
 }
 
 test "the Bicube has its known number of shapes" {
-  expect shape_count(samples.bicube(), most_shapes) == 440
+  expect shape_count(samples.bicube(), :unlimited) == 440
 }

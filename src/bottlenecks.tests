@@ -1,5 +1,4 @@
 import random
-import ./atlas { most_shapes }
 import ./description { Design }
 import ./model
 import ./plain_bottlenecks
@@ -13,7 +12,7 @@ import ./turn_table
 fn expect_plain_bottlenecks(design: Design) {
   (tables, explored) = (turn_table.tables_for(design.puzzle), model.explored(design))
   var scout = Scout.new(design.puzzle.width(), tables.size)
-  scout.explore(tables, spin.spins_for(design.puzzle), design.bonds, most_shapes, true, _ => {})
+  scout.explore(tables, spin.spins_for(design.puzzle), design.bonds, :unlimited, true, _ => {})
   expected = plain_bottlenecks.find(explored.graph)
     .map(neck => (explored.shapes.mask(neck.shape).list(), neck.cut_off))
   for tree in [model.tree_of(design), scout.tree] {

@@ -1,11 +1,12 @@
 import bitset { BitSet }
 import random
-import ./atlas { Atlas, TooManyShapes }
+import ./atlas { Atlas }
 import ./description { Design }
 import ./graph { Shape, home }
 import ./model
 import ./notation
 import ./samples
+import ./shape_limit { TooManyShapes }
 
 fn found_for(design: Design) -> Mask {
   find(design.puzzle, turn_table.tables_for(design.puzzle), model.tree_of(design), design.bonds)
@@ -91,7 +92,7 @@ test "it matches the plain version on designs of the supplied puzzles" (seed: u3
   var rng = random.new(seed), explored = Atlas.new(puzzle)
   loop {
     bonds = puzzle.mask_of(rng.sample(seams, rng.between(2, seams.size / 4)))
-    explored.explore(tables, bonds, 300) catch TooManyShapes(_) { continue }
+    explored.explore(tables, bonds, :given(300)) catch TooManyShapes(_) { continue }
     if explored.shapes.size < 10 { continue }
     expect found_for(Design { puzzle, bonds }) == plain_find(puzzle, tables, explored)
     return

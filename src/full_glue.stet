@@ -1,10 +1,10 @@
 // A design's *full glue* is its bonds, and one between every two neighbors that no permitted turns
 // separate. It's the same for all the ways to glue one puzzle in one position.
-import ./atlas { ShapeLimit }
 import ./effective_glue
 import ./mask { Mask }
 import ./puzzle { Puzzle }
 import ./reach { is_permitted }
+import ./shape_limit { ShapeLimit }
 import ./tree { Tree }
 import ./turn_table { TurnTable, are_reversible }
 

@@ -4,7 +4,7 @@ import ./notation
 import ./samples
 
 fn full_glue_of(design: Design) -> Mask {
-  of(design.puzzle, turn_table.tables_for(design.puzzle), design.bonds, atlas.most_shapes)
+  of(design.puzzle, turn_table.tables_for(design.puzzle), design.bonds, :unlimited)
 }
 
 test "the full glue is the model's, and is its own full glue" (seed: u32) {

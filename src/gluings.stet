@@ -23,7 +23,7 @@ pub fn Gluings.new(design: Design, bond_count: Size) -> Gluings {
 }
 
 // Visits every gluing once.
-pub fn Gluings.each(self, visit: fn([u64])) {
+pub fn Gluings.each<E>(self, visit: fn([u64]) fails E) {
   // These are positions in `free_seams`, in rising order, and they advance like an odometer.
   var chosen = List.filled_by(@bond_count, i => i)
   var bonds = @with_bonds(@free_seams[..@bond_count])

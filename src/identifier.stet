@@ -1,6 +1,6 @@
-// Finds which puzzle each of many live designs is, and measures its full glue.
+// Finds which puzzle each of many live designs is, and measures its full glue. The designs are
+// known to be within the survey's limit, so the searches here have none.
 import parallel
-import ./atlas { TooManyShapes, most_shapes }
 import ./exact_symmetry
 import ./figures { Figures }
 import ./full_glue
@@ -36,13 +36,10 @@ pub fn Identifier.new(puzzle: Puzzle) -> Identifier {
   Identifier { puzzle, tables, spins, symmetries, mirror }
 }
 
-// Only designs that are known to be within the survey's limit come here.
 pub fn Identifier.full_glue(self, bonds: [u64]) -> Mask {
   require bonds.size == @puzzle.width()
 
-  full_glue.of(@puzzle, @tables, bonds, most_shapes) catch TooManyShapes(_) {
-    panic("the design is within the limit")
-  }
+  full_glue.of(@puzzle, @tables, bonds, :unlimited)
 }
 
 pub fn Identifier.identify(self, fresh: Fresh) -> List<Identity> {
@@ -51,9 +48,7 @@ pub fn Identifier.identify(self, fresh: Fresh) -> List<Identity> {
   parallel.parts(edit found, bounds, (k, edit part) => {
     (start, end) = (bounds[k], bounds[k + 1])
     @identify_part(fresh.designs[start * width..end * width], fresh.families[start..end], edit part)
-  }) catch TooManyShapes(_) {
-    panic("the designs are within the limit")
-  }
+  })
 
   found.map(identity => identity else panic("every design is in a part"))
 }
@@ -67,7 +62,7 @@ fn Identifier.identify_part(self, designs: [u64], families: [u32], edit found: [
     if found[design] is not none { continue }
     bonds = designs.chunk(design, width)
     kin.sightings = [Sighting { design, shape: 0, distance: 0 }]
-    tree = Tree.watched(@tables, bonds, most_shapes, wave => kin.look_at(wave))
+    tree = Tree.watched(@tables, bonds, :unlimited, wave => kin.look_at(wave))
     full = full_glue.from_tree(@puzzle, @tables, tree, bonds)
 
     // Each of those designs, with the number of its full glue in `starts`.
@@ -103,7 +98,7 @@ fn Identifier.measure(self, edit scout: Scout, starts: ShapeSet) -> (Identity, L
   require starts.width == @puzzle.width(), starts.oldest == 0
 
   var freest = Freest.new(@tables, starts.width), shapes = List<Size>.filled(starts.size, 0)
-  scout.explore(@tables, @spins, starts.mask(0), most_shapes, true, wave => {
+  scout.explore(@tables, @spins, starts.mask(0), :unlimited, true, wave => {
     freest.look_at(wave.shapes.masks())
     for shape, start in wave.shapes.shared_with(starts) { shapes[start] = shape }
   })
@@ -115,7 +110,7 @@ fn Identifier.measure(self, edit scout: Scout, starts: ShapeSet) -> (Identity, L
   }
 
   for start in 1..starts.size {
-    scout.explore(@tables, @spins, starts.mask(start), most_shapes, false, _ => {})
+    scout.explore(@tables, @spins, starts.mask(start), :unlimited, false, _ => {})
     farthest.push(scout.wave.distance)
   }
 

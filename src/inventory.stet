@@ -3,11 +3,12 @@
 // A block that's alone on the puzzle has few *poses*, which are the shapes that it can reach. A
 // permitted turn takes each pose that's within a shape to one that's within the next, so their
 // number never changes. Two shapes that aren't made of the same kinds of blocks differ in it.
-import ./atlas { Atlas, TooManyShapes }
+import ./atlas { Atlas }
 import ./mask { Mask }
 import ./notation
 import ./puzzle { Puzzle }
 import ./reach
+import ./shape_limit { TooManyShapes }
 import ./shape_set { ShapeSet }
 import ./turn_table { TurnTable, are_reversible }
 
@@ -27,7 +28,10 @@ pub fn differs(puzzle: Puzzle, tables: [TurnTable], from: [u64], to: [u64]) -> B
   var poses = Atlas.new(puzzle)
   for block in before + after {
     if before.has(block) and after.has(block) { continue }
-    poses.explore(tables, puzzle.mask_of(block), most_poses) catch TooManyShapes(_) { continue }
+    poses.explore(tables, puzzle.mask_of(block), :given(most_poses)) catch TooManyShapes(_) {
+      continue
+    }
+
     prove every route: List<Size> {
       if reach.leads(tables, from, route, to) {
         held(poses.shapes.all, from).size == held(poses.shapes.all, to).size

@@ -1,11 +1,11 @@
 // Measures many designs on all cores, and each only as closely as its place in the ranking needs.
 import parallel
-import ./atlas { ShapeLimit, TooManyShapes }
 import ./figures { Estimate, Figures, Outcome, Rank, Ranking }
 import ./kin { Kin, Sighting }
 import ./mirror { Mirror }
 import ./puzzle { Puzzle }
 import ./scout { Scout }
+import ./shape_limit { ShapeLimit, TooManyShapes }
 import ./shape_set { ShapeSet }
 import ./spin { Spin }
 import ./standards { Numbered }
@@ -130,7 +130,7 @@ fn Judge.explore_part(
   edit outcomes: [Outcome],
 ) {
   for design, edit outcome in outcomes {
-    if outcome is :unknown and atlas.is_dead(@tables, designs.chunk(design, @width)) {
+    if outcome is :unknown and turn_table.is_dead(@tables, designs.chunk(design, @width)) {
       outcome = :dead
     }
   }
@@ -155,7 +155,7 @@ fn Judge.explore_part(
     (bonds, keeps_links) = (designs.chunk(design, @width), counts_bottlenecks or tries_together)
 
     // A design that's known to be within the limit needn't be counted against it again.
-    limit = if outcomes[design] is :unknown { @limit } else { atlas.most_shapes }
+    limit = if outcomes[design] is :unknown { @limit } else { :unlimited }
     found = @explore(edit scout, bonds, limit, keeps_links, counts_bottlenecks, edit kin)
     outcomes[design].learn(found, 0)
     if edit kin is some(relatives) {

@@ -4,7 +4,7 @@ import ./samples
 test "a judge forgets its outcomes once it has too many, and then measures them again" {
   puzzle = description.parse(samples.cube3()).puzzle
   designs = List<Size>.filled_by(47, seam => seam + 1).flat_map(seam => puzzle.mask_of([0, seam]))
-  var judge = Judge.new(puzzle, :farthest, 100, atlas.most_shapes, 10)
+  var judge = Judge.new(puzzle, :farthest, 100, :unlimited, 10)
   judge.expect_lookalikes(puzzle)
 
   // It remembers a few designs from one call to the next.

@@ -5,7 +5,7 @@
 import cli
 import io
 import system
-import ./atlas { Atlas, TooManyShapes }
+import ./atlas { Atlas }
 import ./description { Design }
 import ./exact_symmetry { OverLimit }
 import ./figures { Ranking }
@@ -14,19 +14,16 @@ import ./mask { Mask }
 import ./notation { Mistake }
 import ./puzzle { Puzzle }
 import ./report { NoRoute }
+import ./shape_limit { ShapeCount, ShapeLimit, TooManyShapes }
 import ./summary
 import ./survey { Survey }
-
-// Keeps a lightly glued design from filling the memory. `home` seldom sees much of an atlas, so it
-// only has a limit if it's given one.
-const default_limit = 10_000_000
 
 // Maps the turns that remain possible when pieces of a twisting puzzle are glued together.
 data Options {
   command: Command,
   glue: List<cli.AnyText>,  // more glue than the file has, as in "a+b c+d+e"
   // give up past this many shapes (10000000 by default, except for home)
-  max_shapes: atlas.ShapeLimit?,
+  max_shapes: ShapeCount?,
 }
 
 type Command =
@@ -67,6 +64,12 @@ HomeOptions is cli.Cli { after as "--after TURNS", shape as "--shape BLOCKS" }
 SameOptions is cli.Cli { other as "--other BLOCKS" }
 Options is cli.Cli { command as "COMMAND", glue as "-g --glue BLOCKS" }
 
+// `home` seldom sees much of an atlas, so it only has a limit if it's given one.
+fn Options.limit(self) -> ShapeLimit {
+  if @max_shapes is some(count) { return :given(count) }
+  if @command is :home(_, _) { :unlimited } else { :by_default }
+}
+
 fn read_design(file: cli.File, more_glue: [cli.AnyText]) -> Design {
   var design = description.parse(io.read_text(file.path()))
   for blocks in more_glue {
@@ -91,7 +94,7 @@ fn read_shape(puzzle: Puzzle, values: [cli.AnyText]) -> Mask {
   bonds
 }
 
-fn run_survey(design: Design, options: SurveyOptions, limit: atlas.ShapeLimit) -> Text {
+fn run_survey(design: Design, options: SurveyOptions, limit: ShapeLimit) -> Text {
   gluings = Gluings.new(design, options.bonds)
   settings = survey.Settings {
     ranking: options.rank,
@@ -111,13 +114,13 @@ fn run_survey(design: Design, options: SurveyOptions, limit: atlas.ShapeLimit) -
 }
 
 fn run(options: Options) {
-  limit = options.max_shapes else default_limit
+  limit = options.limit()
   match options.command {
     :map(file, map) => print(summary.of(read_design(file, options.glue), limit, map.top))
     :home(file, home) => {
       design = read_design(file, options.glue)
       bonds = current_bonds(design, home)
-      print(report.home(design, bonds, options.max_shapes))
+      print(report.home(design, bonds, limit))
     }
     :same(file, same) => {
       design = read_design(file, options.glue)
@@ -145,11 +148,7 @@ fn main() -> u8 {
       io.Error(error) => complain(2, "{error}")
       Mistake(mistake) => complain(2, mistake.message)
       NoRoute(no_route) => complain(1, no_route.reason)
-      TooManyShapes(e) => {
-        is_default = options.max_shapes is none and e.limit == default_limit
-        hint = if is_default { "; --max-shapes raises the limit" } else { "" }
-        complain(1, "the design has more than {e.limit.with_noun("shape")}{hint}")
-      }
+      TooManyShapes(too_many) => complain(1, too_many.message())
       OverLimit(reason) => complain(1, reason.message())
     }
   }

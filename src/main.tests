@@ -370,7 +370,8 @@ test "the help says which options can be repeated" with scenarios {
 test "each command's help gives the default limit" with scenarios {
   with_puzzles(() => {
     for command in ["", "map", "list", "same", "survey", "home"] {
-      expect run_command("{command} --help").stdout.contains("{default_limit} by default")
+      expect run_command("{command} --help").stdout
+        .contains("{ShapeLimit.by_default.shapes()} by default")
     }
   })
 }

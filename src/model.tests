@@ -1,10 +1,11 @@
 // A slow and obvious model of a glued puzzle, for the tests to compare with. It follows the pieces
 // themselves, and takes nothing from the program but the cycles that were read.
 import random
-import ./atlas { Atlas, TooManyShapes }
+import ./atlas { Atlas }
 import ./description { Design }
 import ./mask
 import ./puzzle { Puzzle, Turn }
+import ./shape_limit { ShapeCount, TooManyShapes }
 import ./tree { Tree }
 import ./turn_table
 
@@ -211,11 +212,11 @@ fn made_up_design(edit rng: random.Rng) -> Design {
 }
 
 // Returns a design of a larger made-up puzzle, which has between `least` and `most` shapes.
-pub fn larger_design(seed: u32, least: Size, most: atlas.ShapeLimit) -> Design {
+pub fn larger_design(seed: u32, least: Size, most: ShapeCount) -> Design {
   var rng = random.new(seed)
   loop {
     design = made_up_wheels(edit rng)
-    found = Atlas.of(design, most) catch TooManyShapes(_) { continue }
+    found = Atlas.of(design, :given(most)) catch TooManyShapes(_) { continue }
     if found.shapes.size >= least { return design }
   }
 }
@@ -269,9 +270,9 @@ fn made_up_cycles(edit rng: random.Rng, pieces: [Text]) -> List<List<Text>> {
 }
 
 // This is the program's atlas, and no part of the model.
-pub fn explored(design: Design) -> Atlas { Atlas.of(design, atlas.most_shapes) }
+pub fn explored(design: Design) -> Atlas { Atlas.of(design, :unlimited) }
 
 // And this is the program's tree.
 pub fn tree_of(design: Design) -> Tree {
-  Tree.of(turn_table.tables_for(design.puzzle), design.bonds, atlas.most_shapes)
+  Tree.of(turn_table.tables_for(design.puzzle), design.bonds, :unlimited)
 }

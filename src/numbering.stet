@@ -6,11 +6,11 @@
 part proofs/numbering
 
 import parallel
-import ./atlas { ShapeLimit, TooManyShapes }
 import ./batch { Batch, Numbers }
 import ./graph { Graph }
 import ./mask { Mask }
 import ./reach
+import ./shape_limit { ShapeLimit, TooManyShapes }
 import ./shape_set { ShapeSet }
 import ./turn_table { TurnTable, are_reversible }
 
@@ -100,7 +100,7 @@ pub fn explore(
       shapes.add_all(moved, edit targets)
       spec run = Run { turn, sources: sources[i], moved, targets }
       proof round.finds_shapes(tables, made, run, earlier, shapes, links)
-      if shapes.size > limit { fail TooManyShapes { limit } }
+      if shapes.size > limit.shapes() { fail TooManyShapes { limit } }
       if edit links is some(drawn) {
         (from, to) = (sources[i][..moved.size], targets[..moved.size])
         drawn.link_all(tables, shapes.all, shapes.size, turns[i], from, to)
@@ -220,12 +220,10 @@ fn Numbering.numbers_by_exploring(self, tables: [TurnTable], wanted: [Mask]) -> 
   places = wanted.map(bonds => sought.add(bonds))
   var shapes = ShapeSet.of(@start), numbers = List<Size>.filled(sought.size, 0), done: Size = 0
   var no_links: Graph? = none
-  explore(edit shapes, tables, atlas.most_shapes, @period, edit no_links, current => {
+  explore(edit shapes, tables, :unlimited, @period, edit no_links, current => {
     sought.find_all(current, (i, place) => { numbers[place] = done + i })
     done += current.size
-  }) catch TooManyShapes(_) {
-    panic("it was within the limit before")
-  }
+  })
 
   places.map(place => numbers[place])
 }

@@ -27,7 +27,7 @@ fn expect_plain_order(design: Design, hash_bits: batch.HashBits) {
   expect model.explored(design).shapes.masks() == order.flatten()
 
   period = spin.longest_period(spin.spins_for(design.puzzle))
-  numbering = Numbering.new(tables, design.bonds, order.size, period, hash_bits)
+  numbering = Numbering.new(tables, design.bonds, :given(order.size), period, hash_bits)
   expect numbering.numbers_of(tables, order) == List.filled_by(order.size, number => number)
 }
 

@@ -2,12 +2,12 @@
 // layers, and its twists are worked out from the names of its pieces. They owe nothing to the turns
 // in its description, which the other tests take on trust.
 import random
-import ./atlas { TooManyShapes }
 import ./description
 import ./effective_glue
 import ./mask { Mask }
 import ./model { Pattern }
 import ./puzzle { Place, Puzzle, Turn }
+import ./shape_limit { TooManyShapes }
 import ./tree { Tree }
 import ./turn_table
 
@@ -102,7 +102,7 @@ test "a supplied puzzle is never called dead while the real one can be twisted" 
       if not model.separates(twist, seam.low, seam.high) { mask.add(edit bonds, number) }
     }
 
-    atlas.is_dead(tables, bonds)
+    turn_table.is_dead(tables, bonds)
   })
 
   expect called_dead.map(twist => twist.name) == []
@@ -115,8 +115,8 @@ fn random_glue(described: Puzzle, seed: u32) -> (Mask, Mask) {
   var rng = random.new(seed)
   loop {
     bonds = described.mask_of(rng.sample(seams, rng.between(2, seams.size / 3)))
-    if atlas.is_dead(tables, bonds) { continue }
-    explored = Tree.of(tables, bonds, 100) catch TooManyShapes(_) { continue }
+    if turn_table.is_dead(tables, bonds) { continue }
+    explored = Tree.of(tables, bonds, :given(100)) catch TooManyShapes(_) { continue }
     return (bonds, effective_glue.find(described, tables, explored, bonds))
   }
 }

@@ -1,5 +1,5 @@
 // Words what `home`, `same` and `list` say about a design.
-import ./atlas { Atlas, ShapeLimit }
+import ./atlas { Atlas }
 import ./description { Design }
 import ./exact_symmetry
 import ./full_glue
@@ -9,6 +9,7 @@ import ./puzzle { Puzzle }
 import ./reach
 import ./routes
 import ./sameness
+import ./shape_limit { ShapeLimit }
 import ./turn_table
 import ./way_home
 
@@ -40,12 +41,12 @@ pub fn scramble(design: Design, route: [Size]) -> Mask {
 }
 
 // The route doesn't need the whole atlas, so the limit is on the search for it.
-pub fn home(design: Design, bonds: [u64], limit: ShapeLimit?) -> Text {
+pub fn home(design: Design, bonds: [u64], limit: ShapeLimit) -> Text {
   require bonds.size == design.bonds.size
 
   (puzzle, tables) = (design.puzzle, turn_table.tables_for(design.puzzle))
   glue = notation.glue_text(puzzle, bonds)
-  route = way_home.find(puzzle, tables, design.bonds, bonds, limit else atlas.most_shapes)
+  route = way_home.find(puzzle, tables, design.bonds, bonds, limit)
     else fail NoRoute { reason: "no turns lead home from {glue}{bond_counts(design, bonds)}" }
   if route.is_empty() { return "Shape: {glue}\nAlready home\n" }
   "Shape: {glue}\n{route.size.with_noun("turn")} home: {notation.route_text(puzzle, route)}\n"

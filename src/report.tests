@@ -2,6 +2,7 @@ import random
 import ./description
 import ./model { Pattern }
 import ./samples
+import ./shape_limit { TooManyShapes }
 
 test "the route that home prints restores the pattern in the fewest turns" (seed: u32) {
   design = model.larger_design(seed, 10, 300)
@@ -10,7 +11,7 @@ test "the route that home prints restores the pattern in the fewest turns" (seed
   distances = model.distances(puzzle, start)
   for number in [1, shapes.size / 2, shapes.size - 1] {
     pattern = model.pattern_of(puzzle, shapes.mask(number))
-    (count, turns) = home(design, shapes.mask(number), none).lines()[1].cut_text(" home: ")
+    (count, turns) = home(design, shapes.mask(number), :unlimited).lines()[1].cut_text(" home: ")
     route = turns else ""
     expect model.follow(puzzle, pattern, route) == start
     length = model.single_turns(puzzle, route).size
@@ -47,7 +48,7 @@ test "a shape that isn't made of the design's blocks is refused, whatever the at
 ) {
   puzzle = description.parse(each(samples.cube4(), samples.megaminx())).puzzle
   (right, wrong) = mistaken_glue(puzzle, seed)
-  for limit in [none, some(1), some(atlas.most_shapes)] {
+  for limit in [ShapeLimit.unlimited, :given(1), :given(ShapeLimit.unlimited.shapes())] {
     expect home(Design { puzzle, bonds: right }, wrong, limit) fails NoRoute { .. }
   }
 }
@@ -68,17 +69,17 @@ test "a refusal gives the numbers of bonds exactly when they differ" (seed: u32)
       expected.add(": it has {count} {noun}, and the design has {start.size}")
     }
 
-    expect answer(design, bonds, none) == expected
+    expect answer(design, bonds, :unlimited) == expected
   }
 }
 
 // Returns what home says, or none if it gives up.
-fn answer(design: Design, bonds: [u64], limit: ShapeLimit?) -> Text? {
+fn answer(design: Design, bonds: [u64], limit: ShapeLimit) -> Text? {
   home(design, bonds, limit) catch failure {
     match failure {
       NoRoute(refusal) => refusal.reason
-      atlas.TooManyShapes(over) => {
-        expect over.limit == limit
+      TooManyShapes(over) => {
+        expect over.limit == limit and limit is not :unlimited
         return none
       }
     }
@@ -98,10 +99,10 @@ fn expect_limits_to_bound_the_search(design: Design, bonds: [u64]) {
     around.extend(side.filter((_, distance) => distance <= (length else distance)).keys())
   }
 
-  unlimited = answer(design, bonds, none)
+  unlimited = answer(design, bonds, :unlimited)
   for limit in [1, 2, length else 3, near.size / 2, near.size - 1, near.size, around.size] {
     if limit == 0 { continue }
-    limited = answer(design, bonds, limit)
+    limited = answer(design, bonds, :given(limit))
     if limit >= min(near.size, around.size) {
       expect limited == unlimited
     } else if limit <= (length else 0) {
@@ -159,7 +160,7 @@ test "same says what the model does, on any puzzle" (seed: u32) {
   for i, bonds in designs {
     for j, other in designs {
       images = symmetries.map(places => model.image(full[j], places))
-      lines = same(Design { puzzle, bonds }, other, atlas.most_shapes).lines().map(line => "{line}")
+      lines = same(Design { puzzle, bonds }, other, :unlimited).lines().map(line => "{line}")
       expect lines.size == 3
       expect pattern_in(puzzle, lines[0].trim_prefix("Design: ")) == full[i]
       expect pattern_in(puzzle, lines[1].trim_prefix("Other: ")) == full[j]

@@ -1,5 +1,4 @@
 // Tells whether two designs are the same puzzle, from their full glue.
-import ./atlas { most_shapes }
 import ./mask { Mask }
 import ./reach { is_within, leads }
 import ./search { Search }
@@ -74,7 +73,7 @@ fn route_to_nearest(tables: [TurnTable], from: [u64], ends: [Mask]) -> List<Size
       level_misses(tables, wave.search, end)
     }
 
-    if not tree.grow(edit wave, tables, most_shapes) {
+    if not tree.grow(edit wave, tables, :unlimited) {
       prove every end in ends { is_out_of_reach(tables, from, end) } by {
         whole_search_misses(tables, wave.search, end)
       }

@@ -1,9 +1,9 @@
 // Explores a design to its end, or gives up on it as soon as it's known to be over the limit.
-import ./atlas { ShapeLimit, TooManyShapes }
 import ./bottlenecks
 import ./crowd { Crowd }
 import ./figures { Figures }
 import ./reach
+import ./shape_limit { ShapeLimit, TooManyShapes }
 import ./spin { Spin }
 import ./tree { Tree }
 import ./turn_table { TurnTable, are_reversible }
@@ -40,7 +40,8 @@ pub fn Scout.explore(
 
   // The crowd sets out from the wavefront each time that has doubled, since a bottleneck may have
   // held it back before.
-  var next_walk = limit / 128, goal = if limit > 4 * trial_goal { trial_goal } else { limit }
+  most = limit.shapes()
+  var next_walk = most / 128, goal = if most > 4 * trial_goal { trial_goal } else { most }
   loop {
     invariant @wave.is_ready(tables) and @wave.search.start() == bonds
 
@@ -56,13 +57,13 @@ pub fn Scout.explore(
     if @wave.level_size < crowd.walker_count or @wave.shapes.size < next_walk { continue }
 
     @crowd.count(spins, @wave.shapes.masks(), bonds.size, goal)
-    if goal < limit and max(@crowd.total, @wave.shapes.size) > goal {
-      goal = limit
+    if goal < most and max(@crowd.total, @wave.shapes.size) > goal {
+      goal = most
       @crowd.restart()
       @crowd.count(spins, @wave.shapes.masks(), bonds.size, goal)
     }
 
-    if @crowd.total > limit { fail TooManyShapes { limit } }
+    if @crowd.total > most { fail TooManyShapes { limit } }
     next_walk = 2 * @wave.shapes.size
   }
 }

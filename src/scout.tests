@@ -2,15 +2,23 @@ import random
 import ./description { Design }
 import ./model
 import ./samples
+import ./shape_limit { ShapeCount }
 
 // Returns whether the design is over the limit, and what the crowd had counted by then.
-fn scouted(design: Design, limit: ShapeLimit) -> (Bool, Size) {
+fn scouted(design: Design, limit: ShapeCount) -> (Bool, Size) {
   (tables, spins) = (turn_table.tables_for(design.puzzle), spin.spins_for(design.puzzle))
   var scout = Scout.new(design.puzzle.width(), tables.size)
 
   // The first run must leave nothing behind.
-  scout.explore(tables, spins, design.bonds, limit / 2, false, _ => {}) catch TooManyShapes(_) {}
-  scout.explore(tables, spins, design.bonds, limit, false, _ => {}) catch TooManyShapes(_) {
+  scout.explore(
+    tables,
+    spins,
+    design.bonds,
+    :given(limit / 2),
+    false,
+    _ => {},
+  ) catch TooManyShapes(_) {}
+  scout.explore(tables, spins, design.bonds, :given(limit), false, _ => {}) catch TooManyShapes(_) {
     return (true, scout.crowd.total)
   }
 
@@ -18,9 +26,9 @@ fn scouted(design: Design, limit: ShapeLimit) -> (Bool, Size) {
 }
 
 // A crowd only sets out from a level that has a shape for each walker.
-fn has_room_for_a_crowd(design: Design, most: ShapeLimit) -> Bool {
+fn has_room_for_a_crowd(design: Design, most: ShapeCount) -> Bool {
   tables = turn_table.tables_for(design.puzzle)
-  found = Tree.of(tables, design.bonds, most) catch TooManyShapes(_) { return false }
+  found = Tree.of(tables, design.bonds, :given(most)) catch TooManyShapes(_) { return false }
   found.levels.any(level => level.size >= crowd.walker_count)
 }
 

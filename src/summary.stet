@@ -1,7 +1,6 @@
 // Words what `map` says about one design.
 import parallel
 import unicode
-import ./atlas { ShapeLimit }
 import ./bottlenecks { Bottleneck }
 import ./description { Design }
 import ./effective_glue
@@ -9,6 +8,7 @@ import ./mask { Mask }
 import ./notation
 import ./numbering { Numbering }
 import ./puzzle { Puzzle }
+import ./shape_limit { ShapeLimit }
 import ./spin
 import ./tree { Tree }
 import ./turn_table { TurnTable }
@@ -34,7 +34,7 @@ pub fn of(design: Design, limit: ShapeLimit, top: Int) -> Text {
   bonds = mask.seams(start).size.with_noun("bond")
   heading =
     "Start: {notation.glue_text(puzzle, start)}\n{bonds} on {puzzle.seams.size.with_noun("seam")}"
-  if atlas.is_dead(tables, start) { return "{heading}\n\nDead design: no turn is possible.\n" }
+  if turn_table.is_dead(tables, start) { return "{heading}\n\nDead design: no turn is possible.\n" }
 
   spins = spin.spins_for(puzzle)
   period = spin.longest_period(spins)

@@ -1,6 +1,5 @@
 // Tries many gluings of one puzzle, and ranks them.
 import unicode
-import ./atlas { ShapeLimit }
 import ./census { Census }
 import ./figures { Figures, Ranking }
 import ./gluings { Gluings }
@@ -8,6 +7,7 @@ import ./judge { Judge }
 import ./mask { Mask }
 import ./notation
 import ./puzzle { Puzzle }
+import ./shape_limit { ShapeLimit }
 
 // A number of gluings, and the first few of them.
 type Group { count: Size = 0, examples: List<Mask> = [] }
@@ -133,7 +133,10 @@ pub fn Survey.summary(self) -> Text {
   if @dead.count > 0 { sections.push(@group_section("Dead", @dead)) }
   if @too_large.count > 0 {
     sections.push(
-      @group_section("Over {@settings.limit.with_noun("shape")}, so not ranked", @too_large)
+      @group_section(
+        "Over {@settings.limit.shapes().with_noun("shape")}, so not ranked",
+        @too_large,
+      )
     )
   }
 

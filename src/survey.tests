@@ -1,5 +1,5 @@
 import random
-import ./atlas { Atlas, TooManyShapes }
+import ./atlas { Atlas }
 import ./plain_bottlenecks
 import ./description { Design }
 import ./exact_symmetry
@@ -8,10 +8,11 @@ import ./model
 import ./routes
 import ./sameness
 import ./samples
+import ./shape_limit { TooManyShapes }
 import ./turn_table
 
 fn surveyed(design: Design, bond_count: Size, ranking: Ranking) -> Survey {
-  var survey = Survey.new(design.puzzle, Settings { ranking, top: 1000, limit: atlas.most_shapes })
+  var survey = Survey.new(design.puzzle, Settings { ranking, top: 1000, limit: :unlimited })
   survey.try_every(Gluings.new(design, bond_count))
   survey
 }
@@ -53,7 +54,7 @@ test "no gluing is lost between rounds" {
   // All of the 17,296 ways to leave three of a cube's seams free are dead, so this is quick.
   design = description.parse(samples.cube3())
   round_size = each(1000, 17_296 / 2, 17_296, 1 << 18)
-  settings = Settings { ranking: :farthest, top: 3, limit: atlas.most_shapes, round_size }
+  settings = Settings { ranking: :farthest, top: 3, limit: :unlimited, round_size }
   var survey = Survey.new(design.puzzle, settings)
   survey.try_every(Gluings.new(design, 45))
   expect survey.dead.count == 17_296 and survey.dead.examples.size == 3
@@ -73,7 +74,7 @@ fn Survey.plain_try(edit self, gluings: [Mask]) {
   tables = turn_table.tables_for(@puzzle)
   var explored = Atlas.new(@puzzle)
   for bonds in gluings {
-    if atlas.is_dead(tables, bonds) {
+    if turn_table.is_dead(tables, bonds) {
       @dead.add(bonds, @settings.top)
       continue
     }
@@ -145,7 +146,7 @@ test "a survey says what the plain version does, on any puzzle" (seed: u32) {
   settings = Settings {
     ranking: Ranking.all[rng.below(Ranking.all.size)],
     top: rng.between(1, 4),
-    limit: if rng.chance(0.5) { rng.between(1, 30) } else { atlas.most_shapes },
+    limit: if rng.chance(0.5) { :given(rng.between(1, 30)) } else { :unlimited },
     climbs: rng.between(0, 6),
   }
 
@@ -164,7 +165,7 @@ test "a survey says what the plain version does, on the supplied puzzles" {
     (samples.megaminx(), 30, 40),
   )
 
-  settings = Settings { ranking: each(Ranking.all), top: 2, limit: 300 }
+  settings = Settings { ranking: each(Ranking.all), top: 2, limit: :given(300) }
   expect_plain_survey(description.parse(text), bond_count, count, settings)
 }
 
@@ -172,7 +173,8 @@ test "the limit is exact for a design that's large enough for a crowd" {
   design = description.parse(samples.megaminx() + "glue AB+ABC KL+JKL DE+DEG")
   size = model.explored(design).shapes.size
   limit = each(size / 2, size - 1, size)
-  var survey = Survey.new(design.puzzle, Settings { ranking: :farthest, top: 1, limit })
+  var survey =
+    Survey.new(design.puzzle, Settings { ranking: :farthest, top: 1, limit: :given(limit) })
   survey.try_every(Gluings.new(design, 0))
   expect survey.too_large.count == Int(limit < size)
 }
@@ -181,7 +183,13 @@ test "a survey says what the plain version does, where many gluings share an atl
   (text, bond_count, count) =
     each((samples.cube3(), 2, 150), (samples.ring(9), 3, 84), (samples.ring(70), 2, 12))
 
-  settings = Settings { ranking: each(Ranking.all), top: 4, limit: each(100, 3000), climbs: 0 }
+  settings = Settings {
+    ranking: each(Ranking.all),
+    top: 4,
+    limit: :given(each(100, 3000)),
+    climbs: 0,
+  }
+
   expect_plain_survey(description.parse(text), bond_count, count, settings)
 }
 
@@ -191,7 +199,7 @@ test "a survey says what the plain version does, where the judge forgets between
   settings = Settings {
     ranking: each(Ranking.all),
     top: 4,
-    limit: 500,
+    limit: :given(500),
     climbs: 2,
     round_size,
     most_remembered,
@@ -209,7 +217,7 @@ fn plain_puzzles(puzzle: Puzzle, tried: [Mask], limit: ShapeLimit) -> List<List<
   (tables, symmetries) = (turn_table.tables_for(puzzle), exact_symmetry.find(puzzle))
   var puzzles = List<List<Member>>()
   for position, bonds in tried {
-    if atlas.is_dead(tables, bonds) { continue }
+    if turn_table.is_dead(tables, bonds) { continue }
     full = full_glue.of(puzzle, tables, bonds, limit) catch TooManyShapes(_) { continue }
     figures = plain_figures(model.explored(Design { puzzle, bonds: full }))
     number = puzzles.find_where(members => {
@@ -263,7 +271,7 @@ test "gluings count as one puzzle exactly when they're the same, on any puzzle" 
   settings = Settings {
     ranking: Ranking.all[rng.below(Ranking.all.size)],
     top: rng.between(1, 8),
-    limit: if rng.chance(0.3) { rng.between(1, 30) } else { atlas.most_shapes },
+    limit: if rng.chance(0.3) { :given(rng.between(1, 30)) } else { :unlimited },
     climbs: rng.between(0, 6),
   }
 
@@ -285,7 +293,7 @@ test "gluings count as one puzzle exactly when they're the same, on larger puzzl
     (samples.ring(70), 1, 70),
   )
 
-  settings = Settings { ranking: each(Ranking.all), top: 6, limit: 600 }
+  settings = Settings { ranking: each(Ranking.all), top: 6, limit: :given(600) }
   expect_plain_puzzles(description.parse(text), bond_count, count, settings)
 }
 
@@ -294,7 +302,7 @@ test "every puzzle has its row, in order, where the census forgets between round
   settings = Settings {
     ranking: :farthest,
     top: 1000,
-    limit: 40,
+    limit: :given(40),
     climbs: 1,
     round_size,
     most_remembered,
@@ -316,7 +324,7 @@ test "gluings that only look alike on the seams are different puzzles" {
     neighbors a+b c+d
     """)
 
-  settings = Settings { ranking: :farthest, top: 2, limit: 1, is_distinct: true }
+  settings = Settings { ranking: :farthest, top: 2, limit: :given(1), is_distinct: true }
   var survey = Survey.new(design.puzzle, settings)
   survey.judge.expect_lookalikes(design.puzzle)
   survey.try_every(Gluings.new(design, 1))
@@ -326,6 +334,6 @@ test "gluings that only look alike on the seams are different puzzles" {
 test "gluings count as one puzzle though there are more symmetries than a mirror holds" {
   design = description.parse(samples.star(7))
   expect exact_symmetry.find(design.puzzle).size == 5040
-  settings = Settings { ranking: :farthest, top: 3, limit: 10 }
+  settings = Settings { ranking: :farthest, top: 3, limit: :given(10) }
   expect_plain_puzzles(design, each(0..=7), 100, settings)
 }

@@ -5,11 +5,11 @@
 // count from the first shape of the level that a link leaves.
 part proofs/tree
 
-import ./atlas { ShapeLimit }
 import ./batch
 import ./mask { Mask }
 import ./reach
 import ./search { Link, Search }
+import ./shape_limit { ShapeLimit }
 import ./turn_table { Permitting, TurnTable, are_reversible }
 import ./wavefront { Wavefront }
 
@@ -112,7 +112,7 @@ pub fn Tree.grow(edit self, edit wave: Wavefront, tables: [TurnTable], limit: Sh
     @search.is_whole(tables) and @has_idle_links(tables, @search.end)
   }
 
-  claim if fails { wave.is_over(tables, limit) }
+  claim if fails { wave.is_over(tables, limit.shapes()) }
 
   wave.begin_level(tables)
   while wave.follow_run(tables, limit) {

@@ -97,6 +97,13 @@ pub inline fn TurnTable.permits(self, bonds: [u64]) -> Bool {
 // The masks of a batch that permit a turn. It leaves every bond of the `idle` ones where it is.
 pub data Permitting { moving: Choice, idle: Choice }
 
+// A design is dead if no turn is possible.
+pub fn is_dead(tables: [TurnTable], bonds: [u64]) -> Bool {
+  claim result == every table in tables { not table.allows(bonds) }
+
+  not tables.any(table => table.permits(bonds))
+}
+
 pub simd fn TurnTable.test_all(self, bonds: Batch) -> Permitting {
   claim @is_tested(bonds, result, batch.capacity)
 

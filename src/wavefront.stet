@@ -7,10 +7,10 @@ part proofs/wavefront
 
 import masks
 import cpu/simd512
-import ./atlas { ShapeLimit, TooManyShapes }
 import ./batch { Batch }
 import ./mask
 import ./search { Search }
+import ./shape_limit { ShapeLimit, TooManyShapes }
 import ./shape_set { ShapeSet }
 import ./turn_table { Permitting, TurnTable, are_reversible }
 
@@ -66,7 +66,7 @@ pub fn Wavefront.advance(edit self, tables: [TurnTable], limit: ShapeLimit) -> B
   proved require @is_ready(tables)
   claim @search.start() == (old @search).start()
   claim if succeeds { @is_ready(tables) and (result or @search.is_whole(tables)) }
-  claim if fails { @is_over(tables, limit) }
+  claim if fails { @is_over(tables, limit.shapes()) }
 
   @begin_level(tables)
   while @follow_run(tables, limit) {}
@@ -98,7 +98,7 @@ pub inline fn Wavefront.follow_run(edit self, tables: [TurnTable], limit: ShapeL
     @search == old @search and @search.has_followed_all(tables, @search.end)
   }
 
-  claim if fails { @is_over(tables, limit) }
+  claim if fails { @is_over(tables, limit.shapes()) }
 
   while @run_end == @source_count {
     if @turns_begun == tables.size { return false }
@@ -106,7 +106,7 @@ pub inline fn Wavefront.follow_run(edit self, tables: [TurnTable], limit: ShapeL
   }
 
   @make_turn(tables)
-  if @shapes.size > limit { fail TooManyShapes { limit } }
+  if @shapes.size > limit.shapes() { fail TooManyShapes { limit } }
   true
 }
 

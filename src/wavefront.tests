@@ -6,14 +6,14 @@ fn expect_levels_match_model(design: Design) {
   (puzzle, tables) = (design.puzzle, turn_table.tables_for(design.puzzle))
   var wave = Wavefront.new(puzzle.width(), tables.size), found = List<(model.Pattern, Int)>()
   wave.restart(tables, puzzle.mask_of([0]))  // This must leave nothing behind.
-  _ = wave.advance(tables, atlas.most_shapes)
+  _ = wave.advance(tables, :unlimited)
   wave.restart(tables, design.bonds)
   loop {
     for bonds in wave.shapes.masks().chunks(puzzle.width()) {
       found.push((model.pattern_of(puzzle, bonds), wave.distance))
     }
 
-    if not wave.advance(tables, atlas.most_shapes) { break }
+    if not wave.advance(tables, :unlimited) { break }
   }
 
   expected = model.distances(puzzle, model.pattern_of(puzzle, design.bonds))
@@ -46,6 +46,6 @@ fn shape_count(text: Str, limit: ShapeLimit) -> Size {
 }
 
 test "the limit on shapes is exact" {
-  expect shape_count(samples.bicube(), 440) == 440
-  expect shape_count(samples.bicube(), 439) fails TooManyShapes { limit: 439 }
+  expect shape_count(samples.bicube(), :given(440)) == 440
+  expect shape_count(samples.bicube(), :given(439)) fails TooManyShapes { limit: :given(439) }
 }

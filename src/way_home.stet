@@ -1,11 +1,11 @@
 // Finds a route home by spreading out from both ends until they meet, which is seldom more than a
 // small part of the atlas.
-import ./atlas { ShapeLimit, TooManyShapes }
 import ./inventory
 import ./mask
 import ./puzzle { Puzzle }
 import ./reach { is_within }
 import ./search { Search }
+import ./shape_limit { ShapeLimit, TooManyShapes }
 import ./tree { Tree }
 import ./turn_table { TurnTable, are_reversible }
 import ./wavefront { Wavefront }
@@ -30,7 +30,7 @@ fn Side.grow(edit self, tables: [TurnTable], limit: ShapeLimit) -> Bool {
   }
 
   claim if fails {
-    reach.has_more_shapes(tables, (old @wave.search).start(), limit)
+    reach.has_more_shapes(tables, (old @wave.search).start(), limit.shapes())
   }
 
   @tree.grow(edit @wave, tables, limit) catch too_many {
@@ -52,7 +52,7 @@ pub fn find(
   require home.size == puzzle.width(), bonds.size == home.size
   proved require are_reversible(tables, home.size)
   claim if succeeds { is_way_home(tables, bonds, result, home) }
-  claim if fails { reach.has_more_shapes(tables, home, limit) }
+  claim if fails { reach.has_more_shapes(tables, home, limit.shapes()) }
 
   prove every route: List<Size> {
     if reach.leads(tables, bonds, route, home) { mask.count(bonds) == mask.count(home) }
@@ -90,7 +90,7 @@ fn from_both_ends(
     // Each shape that's in both of the last levels, with its number on the far side and the near.
     meetings = far.wave.shapes.shared_with(near.wave.shapes)
     met = far.wave.shapes.size + near.wave.shapes.size - meetings.size
-    if met > limit { fail TooManyShapes { limit } }
+    if met > limit.shapes() { fail TooManyShapes { limit } }
     if not meetings.is_empty() {
       (way_out, end) = far.tree.route_out(tables, meetings.keys())
       meeting = meetings.get(end) else panic("the route ends at a meeting")
@@ -130,7 +130,7 @@ fn from_whole_atlas(
   require bonds.size == home.size
   proved require are_reversible(tables, home.size)
   claim if succeeds { is_way_home(tables, bonds, result, home) }
-  claim if fails { reach.has_more_shapes(tables, home, limit) }
+  claim if fails { reach.has_more_shapes(tables, home, limit.shapes()) }
 
   var near = Side.new(tables, home), way: List<Size>? = none
   loop {

@@ -9,7 +9,7 @@ fn expect_plain_routes(design: Design, stride: Size) {
   for shape in 0..explored.shapes.size by stride {
     (bonds, route) =
       (explored.shapes.mask(shape), routes.route_home(explored.graph, distances, shape))
-    expect find(design.puzzle, tables, design.bonds, bonds, atlas.most_shapes) == route
+    expect find(design.puzzle, tables, design.bonds, bonds, :unlimited) == route
   }
 }
 
@@ -34,7 +34,7 @@ test "there's a route from just the shapes that can be reached" (seed: u32) {
   for moved in mask.seams(design.bonds) {
     for seam in 0..puzzle.seams.size {
       bonds = puzzle.mask_of(mask.seams(design.bonds).map(n => if n == moved { seam } else { n }))
-      expect find(puzzle, tables, design.bonds, bonds, atlas.most_shapes).map(route => route.size)
+      expect find(puzzle, tables, design.bonds, bonds, :unlimited).map(route => route.size)
         == reachable.get(model.pattern_of(puzzle, bonds))
     }
   }
@@ -47,12 +47,11 @@ test "the whole atlas gives the same routes, and is refused just if it's over th
   (tables, shapes) = (turn_table.tables_for(design.puzzle), model.explored(design).shapes)
   for shape in 0..shapes.size {
     bonds = shapes.mask(shape)
-    expect from_whole_atlas(tables, design.bonds, bonds, shapes.size)
-      == from_both_ends(tables, design.bonds, bonds, shapes.size)
+    expect from_whole_atlas(tables, design.bonds, bonds, :given(shapes.size))
+      == from_both_ends(tables, design.bonds, bonds, :given(shapes.size))
     if shapes.size > 1 {
-      expect from_whole_atlas(tables, design.bonds, bonds, shapes.size - 1) fails TooManyShapes {
-        ..,
-      }
+      too_few = ShapeLimit.given(shapes.size - 1)
+      expect from_whole_atlas(tables, design.bonds, bonds, too_few) fails TooManyShapes { .. }
     }
   }
 }
