@@ -12,10 +12,10 @@ import ./turn_table
 fn expect_plain_bottlenecks(design: Design) {
   (tables, explored) = (turn_table.tables_for(design.puzzle), model.explored(design))
   var scout = Scout.new(design.puzzle.width(), tables.size)
-  scout.explore(tables, spin.spins_for(design.puzzle), design.bonds, :unlimited, true, _ => {})
+  scout.explore(tables, spin.spins_for(design.puzzle), design.bonds, :unlimited, :links, _ => {})
   expected = plain_bottlenecks.find(explored.graph)
     .map(neck => (explored.shapes.mask(neck.shape).list(), neck.cut_off))
-  for tree in [model.tree_of(design), scout.tree] {
+  for tree in [model.tree_of(design), scout.explorer.tree] {
     found = find(tree).map(neck => (tree.bonds_of(tables, design.bonds, neck.shape), neck.cut_off))
     expect found.sorted() == expected.sorted()
   }

@@ -1,6 +1,7 @@
 // A design's *full glue* is its bonds, and one between every two neighbors that no permitted turns
 // separate. It's the same for all the ways to glue one puzzle in one position.
 import ./effective_glue
+import ./explorer
 import ./mask { Mask }
 import ./puzzle { Puzzle }
 import ./reach { is_permitted }
@@ -14,7 +15,7 @@ pub fn of(puzzle: Puzzle, tables: [TurnTable], bonds: [u64], limit: ShapeLimit) 
   proved require are_reversible(tables, bonds.size)
   claim if succeeds { permits_the_same(tables, bonds, result) }
 
-  from_tree(puzzle, tables, Tree.of(tables, bonds, limit), bonds)
+  from_tree(puzzle, tables, explorer.whole_tree(tables, bonds, limit), bonds)
 }
 
 pub fn from_tree(puzzle: Puzzle, tables: [TurnTable], tree: Tree, bonds: [u64]) -> Mask {

@@ -2,6 +2,7 @@
 // known to be within the survey's limit, so the searches here have none.
 import parallel
 import ./exact_symmetry
+import ./explorer
 import ./figures { Figures }
 import ./full_glue
 import ./kin { Kin, Sighting }
@@ -62,7 +63,7 @@ fn Identifier.identify_part(self, designs: [u64], families: [u32], edit found: [
     if found[design] is not none { continue }
     bonds = designs.chunk(design, width)
     kin.sightings = [Sighting { design, shape: 0, distance: 0 }]
-    tree = Tree.watched(@tables, bonds, :unlimited, wave => kin.look_at(wave))
+    tree = explorer.watched_tree(@tables, bonds, :unlimited, wave => kin.look_at(wave))
     full = full_glue.from_tree(@puzzle, @tables, tree, bonds)
 
     // Each of those designs, with the number of its full glue in `starts`.
@@ -98,20 +99,20 @@ fn Identifier.measure(self, edit scout: Scout, starts: ShapeSet) -> (Identity, L
   require starts.width == @puzzle.width(), starts.oldest == 0
 
   var freest = Freest.new(@tables, starts.width), shapes = List<Size>.filled(starts.size, 0)
-  scout.explore(@tables, @spins, starts.mask(0), :unlimited, true, wave => {
+  scout.explore(@tables, @spins, starts.mask(0), :unlimited, :links, wave => {
     freest.look_at(wave.shapes.masks())
     for shape, start in wave.shapes.shared_with(starts) { shapes[start] = shape }
   })
 
   identity = Identity { signature: freest.signature(@symmetries), figures: scout.figures(true) }
-  var farthest: List<Size> = [scout.wave.distance]
-  if scout.tree.is_quicker_for(starts.size - 1) {
-    return (identity, farthest + scout.tree.farthest_from(shapes[1..]))
+  var farthest: List<Size> = [scout.explorer.wave.distance]
+  if scout.explorer.tree.is_quicker_for(starts.size - 1) {
+    return (identity, farthest + scout.explorer.tree.farthest_from(shapes[1..]))
   }
 
   for start in 1..starts.size {
-    scout.explore(@tables, @spins, starts.mask(start), :unlimited, false, _ => {})
-    farthest.push(scout.wave.distance)
+    scout.explore(@tables, @spins, starts.mask(start), :unlimited, :nothing, _ => {})
+    farthest.push(scout.explorer.wave.distance)
   }
 
   (identity, farthest)

@@ -165,7 +165,7 @@ fn Judge.explore_part(
       }
 
       if tries_together {
-        @complete_together(scout.tree, relatives.sightings, places, edit outcomes)
+        @complete_together(scout.explorer.tree, relatives.sightings, places, edit outcomes)
       }
 
       relatives.sightings.clear()
@@ -184,9 +184,16 @@ fn Judge.explore(
 ) -> Outcome {
   require bonds.size == @width
 
-  scout.explore(@tables, @spins, bonds, limit, keeps_links, wave => {
-    if edit kin is some(relatives) { relatives.look_at(wave) }
-  }) catch TooManyShapes(_) {
+  scout.explore(
+    @tables,
+    @spins,
+    bonds,
+    limit,
+    if keeps_links { :links } else { :nothing },
+    wave => {
+      if edit kin is some(relatives) { relatives.look_at(wave) }
+    },
+  ) catch TooManyShapes(_) {
     return :too_large
   }
 

@@ -3,6 +3,7 @@
 import random
 import ./atlas { Atlas }
 import ./description { Design }
+import ./explorer
 import ./mask
 import ./puzzle { Puzzle, Turn }
 import ./shape_limit { ShapeCount, TooManyShapes }
@@ -274,5 +275,5 @@ pub fn explored(design: Design) -> Atlas { Atlas.of(design, :unlimited) }
 
 // And this is the program's tree.
 pub fn tree_of(design: Design) -> Tree {
-  Tree.of(turn_table.tables_for(design.puzzle), design.bonds, :unlimited)
+  explorer.whole_tree(turn_table.tables_for(design.puzzle), design.bonds, :unlimited)
 }

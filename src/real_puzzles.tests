@@ -4,11 +4,11 @@
 import random
 import ./description
 import ./effective_glue
+import ./explorer
 import ./mask { Mask }
 import ./model { Pattern }
 import ./puzzle { Place, Puzzle, Turn }
 import ./shape_limit { TooManyShapes }
-import ./tree { Tree }
 import ./turn_table
 
 const supplied = embed "../puzzles/"
@@ -116,7 +116,7 @@ fn random_glue(described: Puzzle, seed: u32) -> (Mask, Mask) {
   loop {
     bonds = described.mask_of(rng.sample(seams, rng.between(2, seams.size / 3)))
     if turn_table.is_dead(tables, bonds) { continue }
-    explored = Tree.of(tables, bonds, :given(100)) catch TooManyShapes(_) { continue }
+    explored = explorer.whole_tree(tables, bonds, :given(100)) catch TooManyShapes(_) { continue }
     return (bonds, effective_glue.find(described, tables, explored, bonds))
   }
 }

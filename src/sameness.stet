@@ -1,12 +1,11 @@
 // Tells whether two designs are the same puzzle, from their full glue.
+import ./explorer { Explorer }
 import ./mask { Mask }
 import ./reach { is_within, leads }
 import ./search { Search }
 import ./shape_set { ShapeSet }
 import ./symmetry { Symmetry }
-import ./tree { Tree }
 import ./turn_table { TurnTable, are_reversible }
-import ./wavefront { Wavefront }
 
 // Returns the fewest turns that take one shape to any image of the other, or none if no turns do.
 // Where there's a choice, it takes the turn that was described first.
@@ -55,27 +54,25 @@ fn route_to_nearest(tables: [TurnTable], from: [u64], ends: [Mask]) -> List<Size
     _ = wanted.add(end)
   }
 
-  var wave = Wavefront.new(from.size, tables.size)
-  wave.restart(tables, from)
-  var tree = Tree.new(wave)
+  var explorer = Explorer.at(tables, from, :links)
   loop {
-    invariant tree.is_up_to(wave, tables) and wave.search.start() == from
-    invariant every end in ends { not is_within(tables, from, end, wave.distance - 1) }
+    invariant explorer.is_from(tables, from, :links)
+    invariant every end in ends { not is_within(tables, from, end, explorer.wave.distance - 1) }
 
-    reached = wave.shapes.shared_with(wanted)
+    reached = explorer.wave.shapes.shared_with(wanted)
     if not reached.is_empty() {
-      (turns, last) = tree.route_out(tables, reached.keys())
+      (turns, last) = explorer.tree.route_out(tables, reached.keys())
       if not reached.has(last) { panic("the route stops at one of the ends") }
       return turns
     }
 
-    prove every end in ends { not is_within(tables, from, end, wave.distance) } by {
-      level_misses(tables, wave.search, end)
+    prove every end in ends { not is_within(tables, from, end, explorer.wave.distance) } by {
+      level_misses(tables, explorer.wave.search, end)
     }
 
-    if not tree.grow(edit wave, tables, :unlimited) {
+    if not explorer.advance(tables, :unlimited) {
       prove every end in ends { is_out_of_reach(tables, from, end) } by {
-        whole_search_misses(tables, wave.search, end)
+        explorer.wave.search.rules_out_routes(tables, end, explorer.wave.distance)
       }
 
       return none
@@ -114,17 +111,5 @@ proof fn level_misses(tables: [TurnTable], found: Search, shape: [u64]) {
   if is_within(tables, found.start(), shape, found.distance) {
     reach.within_both_ways(tables, found.start(), shape, found.distance)
     found.level_has(tables, shape)
-  }
-}
-
-proof fn whole_search_misses(tables: [TurnTable], found: Search, shape: [u64]) {
-  require found.is_whole(tables), shape.size == found.start().size
-  require not is_within(tables, found.start(), shape, found.distance)
-  claim every turns: List<Size> { not leads(tables, found.start(), turns, shape) } by {
-    if leads(tables, found.start(), turns, shape) {
-      reach.route_is_within(tables, found.start(), turns, shape, turns.size)
-      reach.within_both_ways(tables, found.start(), shape, turns.size)
-      found.nothing_is_further(tables, shape, turns.size)
-    }
   }
 }

@@ -1,11 +1,11 @@
 // Explores a design to its end, or gives up on it as soon as it's known to be over the limit.
 import ./bottlenecks
 import ./crowd { Crowd }
+import ./explorer { Explorer, Keeps }
 import ./figures { Figures }
 import ./reach
 import ./shape_limit { ShapeLimit, TooManyShapes }
 import ./spin { Spin }
-import ./tree { Tree }
 import ./turn_table { TurnTable, are_reversible }
 import ./wavefront { Wavefront }
 
@@ -14,28 +14,26 @@ import ./wavefront { Wavefront }
 const trial_goal = 500_000
 
 // A scout can be used for one design after another, and keeps its memory.
-pub type Scout { pub readonly wave: Wavefront, pub readonly tree: Tree, crowd: Crowd }
+pub type Scout { pub readonly explorer: Explorer, crowd: Crowd }
 
 pub fn Scout.new(width: Size, turn_count: Size) -> Scout {
-  wave = Wavefront.new(width, turn_count)
-  Scout { tree: Tree.new(wave), wave, crowd: Crowd.new() }
+  Scout { explorer: Explorer.new(width, turn_count), crowd: Crowd.new() }
 }
 
-// Leaves the wavefront at the design's last level. The tree is only grown if it `keeps_links`.
+// Leaves the explorer at the design's last level.
 pub fn Scout.explore(
   edit self,
   tables: [TurnTable],
   spins: [Spin],
   bonds: [u64],
   limit: ShapeLimit,
-  keeps_links: Bool,
+  keeps: Keeps,
   show_level: fn(Wavefront),
 ) {
   proved require are_reversible(tables, bonds.size)
-  claim if succeeds { reach.is_atlas(tables, bonds, @wave.shapes.all) }
+  claim if succeeds { reach.is_atlas(tables, bonds, @explorer.wave.shapes.all) }
 
-  @wave.restart(tables, bonds)
-  @tree.restart(@wave)
+  @explorer.restart(tables, bonds, keeps)
   @crowd.restart()
 
   // The crowd sets out from the wavefront each time that has doubled, since a bottleneck may have
@@ -43,36 +41,37 @@ pub fn Scout.explore(
   most = limit.shapes()
   var next_walk = most / 128, goal = if most > 4 * trial_goal { trial_goal } else { most }
   loop {
-    invariant @wave.is_ready(tables) and @wave.search.start() == bonds
+    invariant @explorer.is_from(tables, bonds, keeps)
 
-    show_level(@wave)
-    has_advanced = if keeps_links {
-      @tree.grow(edit @wave, tables, limit)
-    } else {
-      @wave.advance(tables, limit)
+    show_level(@explorer.wave)
+    has_advanced = @explorer.advance(tables, limit)
+    proof if not has_advanced { @explorer.wave.search.whole_is_atlas(tables) }
+    if not has_advanced { return }
+    if @explorer.wave.level_size < crowd.walker_count or @explorer.wave.shapes.size < next_walk {
+      continue
     }
 
-    proof if not has_advanced { @wave.search.whole_is_atlas(tables) }
-    if not has_advanced { return }
-    if @wave.level_size < crowd.walker_count or @wave.shapes.size < next_walk { continue }
-
-    @crowd.count(spins, @wave.shapes.masks(), bonds.size, goal)
-    if goal < most and max(@crowd.total, @wave.shapes.size) > goal {
+    @crowd.count(spins, @explorer.wave.shapes.masks(), bonds.size, goal)
+    if goal < most and max(@crowd.total, @explorer.wave.shapes.size) > goal {
       goal = most
       @crowd.restart()
-      @crowd.count(spins, @wave.shapes.masks(), bonds.size, goal)
+      @crowd.count(spins, @explorer.wave.shapes.masks(), bonds.size, goal)
     }
 
     if @crowd.total > most { fail TooManyShapes { limit } }
-    next_walk = 2 * @wave.shapes.size
+    next_walk = 2 * @explorer.wave.shapes.size
   }
 }
 
 // The figures of the design that it has explored. It needs the links to count bottlenecks.
 pub fn Scout.figures(self, counts_bottlenecks: Bool) -> Figures {
-  var figures = Figures { shapes: u32(@wave.shapes.size), farthest: u32(@wave.distance) }
+  var figures = Figures {
+    shapes: u32(@explorer.wave.shapes.size),
+    farthest: u32(@explorer.wave.distance),
+  }
+
   if counts_bottlenecks {
-    for bottleneck in bottlenecks.find(@tree) {
+    for bottleneck in bottlenecks.find(@explorer.tree) {
       figures.bottlenecks += 1
       figures.cut_off = max(figures.cut_off, u32(bottleneck.cut_off))
     }

@@ -1,5 +1,6 @@
 import random
 import ./description { Design }
+import ./explorer
 import ./model
 import ./samples
 import ./shape_limit { ShapeCount }
@@ -15,10 +16,17 @@ fn scouted(design: Design, limit: ShapeCount) -> (Bool, Size) {
     spins,
     design.bonds,
     :given(limit / 2),
-    false,
+    :nothing,
     _ => {},
   ) catch TooManyShapes(_) {}
-  scout.explore(tables, spins, design.bonds, :given(limit), false, _ => {}) catch TooManyShapes(_) {
+  scout.explore(
+    tables,
+    spins,
+    design.bonds,
+    :given(limit),
+    :nothing,
+    _ => {},
+  ) catch TooManyShapes(_) {
     return (true, scout.crowd.total)
   }
 
@@ -28,7 +36,10 @@ fn scouted(design: Design, limit: ShapeCount) -> (Bool, Size) {
 // A crowd only sets out from a level that has a shape for each walker.
 fn has_room_for_a_crowd(design: Design, most: ShapeCount) -> Bool {
   tables = turn_table.tables_for(design.puzzle)
-  found = Tree.of(tables, design.bonds, :given(most)) catch TooManyShapes(_) { return false }
+  found = explorer.whole_tree(tables, design.bonds, :given(most)) catch TooManyShapes(_) {
+    return false
+  }
+
   found.levels.any(level => level.size >= crowd.walker_count)
 }
 

@@ -187,6 +187,13 @@ pub proof fn Search.shapes_can_be_reached(self, tables: [TurnTable]) {
   }
 }
 
+pub proof fn Search.shows_more_shapes(self, tables: [TurnTable], limit: Int) {
+  require @is_sound(tables), limit < @shapes.size <= Size.max_items()
+  claim reach.has_more_shapes(tables, @start(), limit)
+
+  @shapes_can_be_reached(tables)
+}
+
 pub proof fn Search.whole_is_atlas(self, tables: [TurnTable]) {
   require @is_whole(tables)
   claim reach.is_atlas(tables, @start(), @shapes)
@@ -240,13 +247,38 @@ pub proof fn Search.level_has(self, tables: [TurnTable], shape: [u64]) {
   }
 }
 
-pub proof fn Search.nothing_is_further(self, tables: [TurnTable], shape: [u64], count: Int) {
+proof fn Search.nothing_is_further(self, tables: [TurnTable], shape: [u64], count: Int) {
   require @is_whole(tables), shape.size == @start().size, is_within(tables, shape, @start(), count)
   claim is_within(tables, shape, @start(), @distance)
 
   @has_every_shape(tables, shape, count)
   n = @shapes.find(shape) else 0
   reach.within_more(tables, shape, @start(), @distances[n], @distance)
+}
+
+// A whole search would have met any shape that can be reached. So if a shape is further off than
+// its last level, no route leads there or back.
+pub proof fn Search.rules_out_routes(self, tables: [TurnTable], shape: [u64], count: Int) {
+  require @is_whole(tables), shape.size == @start().size, count >= @distance
+  require not (is_within(tables, shape, @start(), count)
+    and is_within(tables, @start(), shape, count))
+  claim every route: List<Size> {
+    not reach.leads(tables, shape, route, @start())
+      and not reach.leads(tables, @start(), route, shape)
+  } by {
+    if reach.leads(tables, @start(), route, shape) {
+      reach.route_is_within(tables, @start(), route, shape, route.size)
+      reach.within_both_ways(tables, @start(), shape, route.size)
+    } else if reach.leads(tables, shape, route, @start()) {
+      reach.route_is_within(tables, shape, route, @start(), route.size)
+    }
+
+    if is_within(tables, shape, @start(), route.size) {
+      @nothing_is_further(tables, shape, route.size)
+      reach.within_more(tables, shape, @start(), @distance, count)
+      reach.within_both_ways(tables, shape, @start(), count)
+    }
+  }
 }
 
 // Where a turn has been followed, the search has the shape that it leads to.

@@ -4,6 +4,7 @@ import unicode
 import ./bottlenecks { Bottleneck }
 import ./description { Design }
 import ./effective_glue
+import ./explorer
 import ./mask { Mask }
 import ./notation
 import ./numbering { Numbering }
@@ -58,7 +59,7 @@ fn study(design: Design, tables: [TurnTable], limit: ShapeLimit) -> Findings {
   proved require turn_table.are_reversible(tables, design.bonds.size)
   claim if succeeds { result.tree.is_whole(tables, design.bonds) }
 
-  tree = Tree.of(tables, design.bonds, limit)
+  tree = explorer.whole_tree(tables, design.bonds, limit)
   (found, together) = parallel.both_complete(
     () => bottlenecks.find(tree),
     () => effective_glue.find(design.puzzle, tables, tree, design.bonds),

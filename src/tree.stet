@@ -24,7 +24,7 @@ pub data Level { first: Size, size: Size, first_run: Size, first_crossing: Size 
 pub type Tree {
   // Whether a permitted turn that disturbs no bond is kept too, as a crossing from a shape to
   // itself.
-  has_idle_turns: Bool,
+  pub readonly has_idle_turns: Bool,
   // If so, this has the number of shapes that permit each turn that comes before its reverse.
   pub readonly permitting_counts: List<Size> = [],
   pub readonly parents: List<u32> = [0],
@@ -45,51 +45,13 @@ pub fn Tree.new(wave: Wavefront) -> Tree {
   Tree { has_idle_turns: false, search: wave.search }
 }
 
-// Returns the whole tree of a design, with its idle turns.
-pub fn Tree.of(tables: [TurnTable], start: [u64], limit: ShapeLimit) -> Tree {
-  proved require are_reversible(tables, start.size)
-  claim if succeeds { result.is_whole(tables, start) }
-  claim if succeeds {
-    reach.is_atlas(tables, start, result.search.shapes)
-      and result.search.shapes.size == result.parents.size
-  }
-
-  Tree.watched(tables, start, limit, _ => {})
-}
-
-// The same, and it shows each level as it comes to it.
-pub fn Tree.watched(
-  tables: [TurnTable],
-  start: [u64],
-  limit: ShapeLimit,
-  show_level: fn(Wavefront),
-) -> Tree {
-  proved require are_reversible(tables, start.size)
-  claim if succeeds { result.is_whole(tables, start) }
-  claim if succeeds {
-    reach.is_atlas(tables, start, result.search.shapes)
-      and result.search.shapes.size == result.parents.size
-  }
-
-  var wave = Wavefront.new(start.size, tables.size)
-  wave.restart(tables, start)
-  var tree = Tree {
-    has_idle_turns: true,
-    permitting_counts: List.filled(tables.size, 0),
-    search: wave.search,
-  }
-
-  show_level(wave)
-  while tree.grow(edit wave, tables, limit) { show_level(wave) }
-
-  proof tree.search.whole_is_atlas(tables)
-  tree
-}
-
 // Goes back to just the start of a wavefront that hasn't advanced yet, and keeps its memory.
-pub fn Tree.restart(edit self, wave: Wavefront) {
-  claim @is_bare() and @search == wave.search
+pub fn Tree.restart(edit self, wave: Wavefront, has_idle_turns: Bool) {
+  claim @is_bare() and @search == wave.search and @has_idle_turns == has_idle_turns
 
+  @has_idle_turns = has_idle_turns
+  @permitting_counts.clear()
+  if has_idle_turns { @permitting_counts.grow_to(wave.permitting.size, 0) }
   @parents.truncate(1)
   @sources.clear()
   @targets.clear()

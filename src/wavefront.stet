@@ -66,6 +66,7 @@ pub fn Wavefront.advance(edit self, tables: [TurnTable], limit: ShapeLimit) -> B
   proved require @is_ready(tables)
   claim @search.start() == (old @search).start()
   claim if succeeds { @is_ready(tables) and (result or @search.is_whole(tables)) }
+  claim if succeeds { @distance == old @distance + Int(result) }
   claim if fails { @is_over(tables, limit.shapes()) }
 
   @begin_level(tables)

@@ -1,43 +1,13 @@
 // Finds a route home by spreading out from both ends until they meet, which is seldom more than a
 // small part of the atlas.
+import ./explorer { Explorer }
 import ./inventory
 import ./mask
 import ./puzzle { Puzzle }
 import ./reach { is_within }
 import ./search { Search }
 import ./shape_limit { ShapeLimit, TooManyShapes }
-import ./tree { Tree }
 import ./turn_table { TurnTable, are_reversible }
-import ./wavefront { Wavefront }
-
-type Side { tree: Tree, wave: Wavefront }
-
-fn Side.new(tables: [TurnTable], start: [u64]) -> Side {
-  proved require are_reversible(tables, start.size)
-  claim result.is_from(tables, start) and result.wave.distance == 0
-
-  var wave = Wavefront.new(start.size, tables.size)
-  wave.restart(tables, start)
-  tree = Tree.new(wave)
-  Side { tree, wave }
-}
-
-fn Side.grow(edit self, tables: [TurnTable], limit: ShapeLimit) -> Bool {
-  proved require @tree.is_up_to(@wave, tables)
-  claim if succeeds { @is_from(tables, (old @wave.search).start()) }
-  claim if succeeds {
-    @wave.distance == old @wave.distance + Int(result) and (result or @wave.search.is_whole(tables))
-  }
-
-  claim if fails {
-    reach.has_more_shapes(tables, (old @wave.search).start(), limit.shapes())
-  }
-
-  @tree.grow(edit @wave, tables, limit) catch too_many {
-    proof @wave.search.shapes_can_be_reached(tables)
-    fail too_many
-  }
-}
 
 // Returns the turns of a shortest route from `bonds` to `home`, or none if there's no route. Where
 // there's a choice, it takes the turn that was described first. It gives up if its search meets
@@ -82,9 +52,9 @@ fn from_both_ends(
   proved require are_reversible(tables, home.size)
   claim if succeeds { is_way_home(tables, bonds, result, home) }
 
-  var near = Side.new(tables, home), far = Side.new(tables, bonds)
+  var near = Explorer.at(tables, home, :links), far = Explorer.at(tables, bonds, :links)
   loop {
-    invariant near.is_from(tables, home) and far.is_from(tables, bonds)
+    invariant near.is_from(tables, home, :links) and far.is_from(tables, bonds, :links)
     invariant not is_within(tables, bonds, home, far.wave.distance + near.wave.distance - 1)
 
     // Each shape that's in both of the last levels, with its number on the far side and the near.
@@ -107,13 +77,18 @@ fn from_both_ends(
 
     proof shortest_route_meets(tables, far.wave.search, near.wave.search)
     has_grown = if near.wave.level_size <= far.wave.level_size {
-      near.grow(tables, limit)
+      near.advance(tables, limit)
     } else {
-      far.grow(tables, limit)
+      far.advance(tables, limit)
     }
 
     proof if not has_grown {
-      whole_side_rules_out_routes(tables, far.wave.search, near.wave.search)
+      length = far.wave.distance + near.wave.distance
+      if near.is_done(tables) {
+        near.wave.search.rules_out_routes(tables, bonds, length)
+      } else {
+        far.wave.search.rules_out_routes(tables, home, length)
+      }
     }
 
     if not has_grown { return none }
@@ -132,9 +107,9 @@ fn from_whole_atlas(
   claim if succeeds { is_way_home(tables, bonds, result, home) }
   claim if fails { reach.has_more_shapes(tables, home, limit.shapes()) }
 
-  var near = Side.new(tables, home), way: List<Size>? = none
+  var near = Explorer.at(tables, home, :links), way: List<Size>? = none
   loop {
-    invariant near.is_from(tables, home)
+    invariant near.is_from(tables, home, :links)
     invariant if way is some(route) {
       reach.is_shortest(tables, bonds, route, home)
     } else {
@@ -146,10 +121,9 @@ fn from_whole_atlas(
       near.wave.search.level_has(tables, bonds)
     }
 
-    has_grown = near.grow(tables, limit)
+    has_grown = near.advance(tables, limit)
     proof if way is none and not has_grown {
-      search.search_starts_sound(tables, bonds)
-      whole_side_rules_out_routes(tables, Search.new(bonds), near.wave.search)
+      near.wave.search.rules_out_routes(tables, bonds, near.wave.distance)
     }
 
     if not has_grown { return way }
@@ -200,30 +174,6 @@ proof fn shortest_route_meets(tables: [TurnTable], far: Search, near: Search) {
     far.level_has(tables, middle)
     near.level_has(tables, middle)
   }
-}
-
-// Once either side has all of its shapes, the other's start would have been met by now.
-proof fn whole_side_rules_out_routes(tables: [TurnTable], far: Search, near: Search) {
-  require far.is_sound(tables), near.is_sound(tables), far.start().size == near.start().size
-  require far.is_whole(tables) or near.is_whole(tables)
-
-  spec length = far.distance + near.distance
-
-  require not is_within(tables, far.start(), near.start(), length)
-
-  claim every route: List<Size> { not reach.leads(tables, far.start(), route, near.start()) } by {
-    reach.route_is_within(tables, far.start(), route, near.start(), route.size)
-    if near.is_whole(tables) {
-      near.nothing_is_further(tables, far.start(), route.size)
-      reach.within_more(tables, far.start(), near.start(), near.distance, length)
-    } else {
-      reach.within_both_ways(tables, far.start(), near.start(), route.size)
-    }
-  }
-}
-
-spec fn Side.is_from(self, tables: [TurnTable], start: [u64]) -> Bool {
-  @tree.is_up_to(@wave, tables) and @wave.search.start() == start
 }
 
 // It's a shortest route home, or if there's none, no turns lead there.
