@@ -1,4 +1,5 @@
 import random
+import ./crowd
 import ./description { Design }
 import ./explorer
 import ./model
@@ -27,10 +28,10 @@ fn scouted(design: Design, limit: ShapeCount) -> (Bool, Size) {
     :nothing,
     _ => {},
   ) catch TooManyShapes(_) {
-    return (true, scout.crowd.total)
+    return (true, scout.lookout.crowd.total)
   }
 
-  (false, scout.crowd.total)
+  (false, scout.lookout.crowd.total)
 }
 
 // A crowd only sets out from a level that has a shape for each walker.

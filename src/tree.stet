@@ -305,8 +305,15 @@ fn Tree.each_link(self, run: Run, visit: fn(Size, Size)) {
   }
 }
 
-// Whether `farthest_from` is quicker for so many shapes than exploring from each.
-pub fn Tree.is_quicker_for(self, count: Size) -> Bool { 6 * min(count, 64) >= @levels.size }
+// Roughly how many sweeps over a tree's links take as long as exploring it again, which has to make
+// each turn and look up each shape. It's only an estimate, and changes no answer.
+const sweeps_per_search = 6
+
+// Whether `farthest_from` is quicker for so many shapes than exploring from each. It makes about
+// one sweep over the links for each level, and that serves up to 64 of the shapes.
+pub fn Tree.is_quicker_for(self, count: Size) -> Bool {
+  @levels.size <= sweeps_per_search * min(count, 64)
+}
 
 // Returns how far the farthest shape is from each of these. It spreads out from 64 of them at once,
 // with a bit for each, and goes over every link for each turn of that distance.
