@@ -104,7 +104,7 @@ fn Identifier.measure(self, edit scout: Scout, starts: ShapeSet) -> (Identity, L
     for shape, start in wave.shapes.shared_with(starts) { shapes[start] = shape }
   })
 
-  identity = Identity { signature: freest.signature(@symmetries), figures: scout.figures(true) }
+  identity = Identity { signature: freest.signature(@symmetries), figures: scout.all_figures() }
   var farthest: List<Size> = [scout.explorer.wave.distance]
   if scout.explorer.tree.is_quicker_for(starts.size - 1) {
     return (identity, farthest + scout.explorer.tree.farthest_from(shapes[1..]))

@@ -1,16 +1,23 @@
-// Measures many designs on all cores, and each only as closely as its place in the ranking needs.
+// Measures many designs on all cores, and each only as closely as its rank calls for.
 import parallel
-import ./figures { Estimate, Figures, Outcome, Rank, Ranking }
-import ./kin { Kin, Sighting }
+import ./figures { Figures, Outcome, Rank, Ranking }
+import ./kin { Kin }
 import ./mirror { Mirror }
 import ./puzzle { Puzzle }
-import ./scout { Scout }
-import ./shape_limit { ShapeLimit, TooManyShapes }
+import ./shape_limit { ShapeLimit }
 import ./shape_set { ShapeSet }
 import ./spin { Spin }
 import ./standards { Numbered }
-import ./tree { Tree }
+import ./surveyor { Detail, Surveyor }
 import ./turn_table { TurnTable }
+
+// New designs are gone over three times. The first pass gives each an estimate. The second finishes
+// those that may come first, which raises the bar for the rest, and the third finishes any others
+// that are still contenders.
+type Pass = estimate | finish_best | finish_contenders
+
+// The designs that one core is given, end to end, and their families if there's a mirror.
+type Share { designs: [u64], families: [u32] }
 
 // Finds the designs that have one of the best few ranks.
 pub type Judge {
@@ -19,9 +26,9 @@ pub type Judge {
   width: Size,
   ranking: Ranking,
   limit: ShapeLimit,
-  // The best ranks so far, in order. There are at most `places` of them.
+  // The best ranks so far, in order.
   leaders: List<Rank> = [],
-  places: Int,
+  most_leaders: Int,
   // Where designs are likely to be alike, only standard ones are measured, and they're remembered.
   mirror: Mirror? = none,
   standards: ShapeSet,
@@ -34,7 +41,7 @@ pub type Judge {
 pub fn Judge.new(
   puzzle: Puzzle,
   ranking: Ranking,
-  places: Int,
+  most_leaders: Int,
   limit: ShapeLimit,
   most_remembered: Size,
 ) -> Judge {
@@ -45,7 +52,7 @@ pub fn Judge.new(
     width,
     ranking,
     limit,
-    places,
+    most_leaders,
     standards: ShapeSet.new(width),
     most_remembered,
   }
@@ -54,15 +61,16 @@ pub fn Judge.new(
 // Has it look for designs that are alike, which only pays if it's given many of those that exist.
 pub fn Judge.expect_lookalikes(edit self, puzzle: Puzzle) { @mirror = Mirror.new(puzzle) }
 
-// The leaders only get better, so figures that don't place now never will.
-pub fn Judge.is_placed(self, figures: Figures) -> Bool { @is_within(@places, figures) }
+// A *contender* ranks as well as one of the leaders, or there's still room among them. They only
+// get better, so figures that aren't a contender's now never will be.
+pub fn Judge.is_contender(self, figures: Figures) -> Bool { @is_in_top(@most_leaders, figures) }
 
-fn Judge.is_within(self, places: Int, figures: Figures) -> Bool {
-  places > 0 and (@leaders.size < places or figures.rank(@ranking) <= @leaders[places - 1])
+fn Judge.is_in_top(self, top: Int, figures: Figures) -> Bool {
+  @leaders.size < top or figures.rank(@ranking) <= @leaders[top - 1]
 }
 
 // Measures designs, whose masks lie end to end, and returns the number of each one's outcome. Any
-// that's placed has all of its figures.
+// contender has all of its figures.
 pub fn Judge.measure(edit self, designs: [u64]) -> List<u32> {
   if @mirror is none or @outcomes.size > @most_remembered {
     @standards = ShapeSet.new(@width)
@@ -83,17 +91,23 @@ pub fn Judge.measure(edit self, designs: [u64]) -> List<u32> {
 
 pub fn Judge.outcome(self, number: u32) -> Outcome { @outcomes[number] }
 
-// The first pass gives every design an estimate. The second completes those that may come first,
-// which raises the bar, and the third completes the rest that may be placed. `families` is empty if
-// there's no mirror.
+// `families` is empty if there's no mirror.
 fn Judge.measure_new(edit self, designs: [u64], families: [u32]) -> List<Outcome> {
   var outcomes = List.filled(designs.size / @width, Outcome.unknown)
   bounds = standards.part_bounds(outcomes.size, families)
-  for places in [0, 1, @places] {
-    parallel.parts(edit outcomes, bounds, (k, edit part) => {
+  for pass in Pass.all {
+    parallel.parts(edit outcomes, bounds, (k, edit their_outcomes) => {
       (start, end) = (bounds[k], bounds[k + 1])
-      kin_families = if families.is_empty() { families } else { families[start..end] }
-      @explore_part(designs[start * @width..end * @width], kin_families, places, edit part)
+      share = Share {
+        designs: designs[start * @width..end * @width],
+        families: if families.is_empty() { families } else { families[start..end] },
+      }
+
+      match pass {
+        :estimate => @estimate(share, edit their_outcomes)
+        :finish_best => @finish(share, 1, edit their_outcomes)
+        :finish_contenders => @finish(share, @most_leaders, edit their_outcomes)
+      }
     })
 
     @update_leaders(outcomes)
@@ -105,118 +119,69 @@ fn Judge.measure_new(edit self, designs: [u64], families: [u32]) -> List<Outcome
 fn Judge.update_leaders(edit self, outcomes: [Outcome]) {
   var ranks = Set.of(@leaders)
   for outcome in outcomes {
-    if outcome is :alive(known) and known.has_farthest and @is_placed(known.figures) {
+    if outcome is :alive(known) and known.has_farthest and @is_contender(known.figures) {
       ranks.add(known.figures.rank(@ranking))
     }
   }
 
   @leaders = ranks.keys().sorted()
-  @leaders.truncate(@places)
+  @leaders.truncate(@most_leaders)
 }
 
-fn Judge.needs_more(self, outcome: Outcome, places: Int) -> Bool {
-  match outcome {
-    :unknown => true
-    :dead | :too_large => false
-    :alive(known) => not known.is_exact() and @is_within(places, known.figures)
-  }
-}
-
-fn Judge.explore_part(
-  self,
-  designs: [u64],
-  families: [u32],
-  places: Int,
-  edit outcomes: [Outcome],
-) {
+// Tells which designs are dead or over the limit, and estimates the others' figures. An estimate
+// mustn't rank below the truth, so bottlenecks are counted at once if the ranking goes by them.
+fn Judge.estimate(self, share: Share, edit outcomes: [Outcome]) {
   for design, edit outcome in outcomes {
-    if outcome is :unknown and turn_table.is_dead(@tables, designs.chunk(design, @width)) {
-      outcome = :dead
-    }
+    if turn_table.is_dead(@tables, share.designs.chunk(design, @width)) { outcome = :dead }
   }
 
-  count = outcomes.count(outcome => @needs_more(outcome, places))
-  if count == 0 { return }
-  var scout = Scout.new(@width, @tables.size), kin: Kin? = none
-  if @mirror is some(mirror) and count > 1 {
-    kin = Kin.new(mirror, designs, families, design => @needs_more(outcomes[design], places))
-  }
-
-  var is_sighted = List.filled(outcomes.size, false)
+  detail: Detail = if @ranking is :bottlenecks | :cutoff { :bottlenecks } else { :levels }
+  var surveyor = @surveyor_for(share, outcomes, outcome => outcome is :unknown) else return
   for design in 0..outcomes.size {
-    if not @needs_more(outcomes[design], places) { continue }
-    counts_bottlenecks = match outcomes[design] {
-      :alive(known) => not known.has_bottlenecks
-      else => @ranking is :bottlenecks | :cutoff
-    }
+    if outcomes[design] is :unknown { surveyor.measure(design, detail, @limit, edit outcomes) }
+  }
+}
 
-    // Each atlas gets one try at completing its designs together, which needs its links.
-    tries_together = places > 0 and kin is not none and not is_sighted[design]
-    (bonds, keeps_links) = (designs.chunk(design, @width), counts_bottlenecks or tries_together)
-
-    // A design that's known to be within the limit needn't be counted against it again.
-    limit = if outcomes[design] is :unknown { @limit } else { :unlimited }
-    found = @explore(edit scout, bonds, limit, keeps_links, counts_bottlenecks, edit kin)
-    outcomes[design].learn(found, 0)
-    if edit kin is some(relatives) {
-      for seen in relatives.sightings {
-        outcomes[seen.design].learn(found, seen.distance)
-        is_sighted[seen.design] = true
-      }
-
-      if tries_together {
-        @complete_together(scout.explorer.tree, relatives.sightings, places, edit outcomes)
-      }
-
-      relatives.sightings.clear()
+// Finds all the figures of each design that may have one of the `top` best ranks. They're alive, so
+// they needn't be counted against the limit again.
+fn Judge.finish(self, share: Share, top: Int, edit outcomes: [Outcome]) {
+  var surveyor = @surveyor_for(share, outcomes, outcome => @is_unfinished(outcome, top)) else return
+  for design in 0..outcomes.size {
+    if not @is_unfinished(outcomes[design], top) { continue }
+    needed = missing_detail(outcomes[design])
+    if surveyor.may_find_relatives(design) {
+      // Each atlas gets one try at finishing its designs together.
+      surveyor.measure(design, needed.with_links(), :unlimited, edit outcomes)
+      surveyor.finish_relatives(outcome => @is_unfinished(outcome, top), edit outcomes)
+    } else {
+      surveyor.measure(design, needed, :unlimited, edit outcomes)
     }
   }
 }
 
-fn Judge.explore(
-  self,
-  edit scout: Scout,
-  bonds: [u64],
-  limit: ShapeLimit,
-  keeps_links: Bool,
-  counts_bottlenecks: Bool,
-  edit kin: Kin?,
-) -> Outcome {
-  require bonds.size == @width
-
-  scout.explore(
-    @tables,
-    @spins,
-    bonds,
-    limit,
-    if keeps_links { :links } else { :nothing },
-    wave => {
-      if edit kin is some(relatives) { relatives.look_at(wave) }
-    },
-  ) catch TooManyShapes(_) {
-    return :too_large
-  }
-
-  figures = scout.figures(counts_bottlenecks)
-  :alive(Estimate { figures, has_farthest: true, has_bottlenecks: counts_bottlenecks })
+fn Judge.is_unfinished(self, outcome: Outcome, top: Int) -> Bool {
+  outcome is :alive(known) and not known.is_exact() and @is_in_top(top, known.figures)
 }
 
-// Finds the farthest shape for all the designs in a tree that still need it, if there are enough of
-// them to be quicker than exploring each.
-fn Judge.complete_together(
+fn missing_detail(outcome: Outcome) -> Detail {
+  if outcome is :alive(known) and known.has_bottlenecks { :levels } else { :bottlenecks }
+}
+
+// Returns a surveyor for the designs whose outcomes are wanted, or none if there aren't any.
+fn Judge.surveyor_for(
   self,
-  tree: Tree,
-  sightings: [Sighting],
-  places: Int,
-  edit outcomes: [Outcome],
-) {
-  var wanted = sightings.filter(seen => @needs_more(outcomes[seen.design], places))
-  wanted.sort_by_int(seen => seen.design)
-  wanted.dedup_by(seen => seen.design)
-  if not tree.is_quicker_for(wanted.size) { return }
-  for i, farthest in tree.farthest_from(wanted.map(seen => seen.shape)) {
-    if edit outcomes[wanted[i].design] is :alive(known) {
-      (known.figures.farthest, known.has_farthest) = (u32(farthest), true)
-    }
+  share: Share,
+  outcomes: [Outcome],
+  is_wanted: fn(Outcome) -> Bool,
+) -> Surveyor? {
+  from self, share
+
+  count = outcomes.count(is_wanted)
+  if count == 0 { return none }
+  var kin: Kin? = none
+  if @mirror is some(mirror) and count > 1 {
+    kin = Kin.new(mirror, share.designs, share.families, design => is_wanted(outcomes[design]))
   }
+
+  Surveyor.new(@tables, @spins, @width, share.designs, kin)
 }

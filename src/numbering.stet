@@ -217,13 +217,13 @@ fn Numbering.numbers_by_exploring(self, tables: [TurnTable], wanted: [Mask]) -> 
   proved require @is_for(tables)
 
   var sought = ShapeSet.new(@start.size)
-  places = wanted.map(bonds => sought.add(bonds))
+  positions = wanted.map(bonds => sought.add(bonds))
   var shapes = ShapeSet.of(@start), numbers = List<Size>.filled(sought.size, 0), done: Size = 0
   var no_links: Graph? = none
   explore(edit shapes, tables, :unlimited, @period, edit no_links, current => {
-    sought.find_all(current, (i, place) => { numbers[place] = done + i })
+    sought.find_all(current, (i, position) => { numbers[position] = done + i })
     done += current.size
   })
 
-  places.map(place => numbers[place])
+  positions.map(position => numbers[position])
 }

@@ -40,18 +40,17 @@ pub fn Scout.explore(
   proof @explorer.wave.search.whole_is_atlas(tables)
 }
 
-// The figures of the design that it has explored. It needs the links to count bottlenecks.
-pub fn Scout.figures(self, counts_bottlenecks: Bool) -> Figures {
-  var figures = Figures {
-    shapes: u32(@explorer.wave.shapes.size),
-    farthest: u32(@explorer.wave.distance),
-  }
+// The figures of the design that it has explored, with its bottlenecks left at 0.
+pub fn Scout.level_figures(self) -> Figures {
+  Figures { shapes: u32(@explorer.wave.shapes.size), farthest: u32(@explorer.wave.distance) }
+}
 
-  if counts_bottlenecks {
-    for bottleneck in bottlenecks.find(@explorer.tree) {
-      figures.bottlenecks += 1
-      figures.cut_off = max(figures.cut_off, u32(bottleneck.cut_off))
-    }
+// The same with its bottlenecks, so it has to have kept the links.
+pub fn Scout.all_figures(self) -> Figures {
+  var figures = @level_figures()
+  for bottleneck in bottlenecks.find(@explorer.tree) {
+    figures.bottlenecks += 1
+    figures.cut_off = max(figures.cut_off, u32(bottleneck.cut_off))
   }
 
   figures

@@ -43,8 +43,9 @@ pub type Survey {
 }
 
 pub fn Survey.new(puzzle: Puzzle, settings: Settings) -> Survey {
-  places = max(settings.top, settings.climbs)
-  judge = Judge.new(puzzle, settings.ranking, places, settings.limit, settings.most_remembered)
+  most_leaders = max(settings.top, settings.climbs)
+  judge =
+    Judge.new(puzzle, settings.ranking, most_leaders, settings.limit, settings.most_remembered)
   census = if settings.is_distinct { Census.new(puzzle, settings.most_remembered) } else { none }
   Survey { puzzle, settings, judge, census }
 }
@@ -95,15 +96,15 @@ fn Survey.try_these(edit self, gluings: [u64]) {
       :alive(known) => {
         @alive_count += 1
         if @census is not none { live.extend(bonds) }
-        if @judge.is_placed(known.figures) {
-          if not known.is_exact() { panic("a design that's placed has all of its figures") }
+        if @judge.is_contender(known.figures) {
+          if not known.is_exact() { panic("a contender has all of its figures") }
           @alive.get_or_insert(known.figures, Group {}).add(bonds, 1)
         }
       }
     }
   }
 
-  @alive.retain((figures, _) => @judge.is_placed(figures))
+  @alive.retain((figures, _) => @judge.is_contender(figures))
   if edit @census is some(census) { census.add(live) }
 }
 

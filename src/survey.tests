@@ -208,7 +208,7 @@ test "a survey says what the plain version does, where the judge forgets between
   expect_plain_survey(description.parse(text), bond_count, count, settings)
 }
 
-// The full glue of a puzzle's gluings, with their figures and their places among those tried.
+// The full glue of a puzzle's gluings, with their figures and their positions among those tried.
 type Member { full: Mask, figures: Figures, position: Size }
 
 // The plain version of --distinct maps each live gluing's full glue, and asks of each puzzle so far
