@@ -1,5 +1,5 @@
-// Finds all of a puzzle's symmetries, or says that it can't. Each rearranges the places so that
-// every seam becomes a seam, and every turn a turn. The quick search in symmetry.stet won't do
+// Finds all of a puzzle's symmetries, or says that it can't. A *symmetry* rearranges the places so
+// that every seam becomes a seam, and every turn a turn. The quick search in likeness.stet won't do
 // where an answer depends on them, as it may miss some, and only asks what the turns do to the
 // seams.
 //
@@ -8,7 +8,9 @@
 // and tells more of the others apart. Hashes that clash only cost time, since what's found is
 // checked.
 import ./puzzle { Place, Puzzle }
-import ./symmetry { Symmetry }
+
+// Where each seam goes.
+pub type Symmetry = List<Size>
 
 // A step is a look at one place, one seam or one piece of a turn.
 pub data Limits { symmetries: Size, steps: Int }

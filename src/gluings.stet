@@ -50,7 +50,7 @@ pub fn Gluings.outnumber(self, count: Int) -> Bool {
 // Whether up to `count` of these gluings are enough that some are likely to be alike, by being
 // images of each other or shapes of one atlas. That's when the puzzle has no more than about a
 // million designs with as many bonds, for each that's tried. A handful aren't worth the search for
-// symmetries.
+// likenesses.
 pub fn Gluings.is_crowded(self, count: Int) -> Bool {
   tried = Int(min(choices(@free_seams.size, @bond_count, count), min(count, 1 << 40)))
   glued = mask.seams(@base).size

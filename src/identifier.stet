@@ -1,11 +1,12 @@
 // Finds which puzzle each of many live designs is, and measures its full glue. The designs are
 // known to be within the survey's limit, so the searches here have none.
 import parallel
-import ./exact_symmetry
+import ./exact_symmetry { Symmetry }
 import ./explorer
 import ./figures { Figures }
 import ./full_glue
 import ./kin { Kin, Sighting }
+import ./likeness { most_likenesses }
 import ./mask { Mask }
 import ./mirror { Mirror }
 import ./puzzle { Puzzle }
@@ -14,7 +15,6 @@ import ./shape_set { ShapeSet }
 import ./signature { Freest }
 import ./spin { Spin }
 import ./standards { Fresh }
-import ./symmetry { Symmetry, most_symmetries }
 import ./tree { Tree }
 import ./turn_table { TurnTable }
 
@@ -33,7 +33,7 @@ pub type Identifier {
 pub fn Identifier.new(puzzle: Puzzle) -> Identifier {
   (tables, spins) = (turn_table.tables_for(puzzle), spin.spins_for(puzzle))
   symmetries = exact_symmetry.find(puzzle)
-  mirror = Mirror.of(puzzle, symmetries.first_items(most_symmetries))
+  mirror = Mirror.of(puzzle, symmetries.first_items(most_likenesses))
   Identifier { puzzle, tables, spins, symmetries, mirror }
 }
 

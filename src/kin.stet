@@ -21,16 +21,16 @@ pub type Kin {
 pub fn Kin.new(mirror: Mirror, designs: [u64], families: [u32], wanted: fn(Size) -> Bool) -> Kin {
   width = designs.size / families.size
   var kin = Kin { images: ShapeSet.new(width), scratch: Batch.new(width) }
-  var image = mask.empty(width), family: u32? = none, symmetries = List<Size>()
+  var image = mask.empty(width), family: u32? = none, likenesses = List<Size>()
   for design in 0..families.size {
     if not wanted(design) { continue }
     bonds = designs.chunk(design, width)
     if replace(edit family, families[design]) != families[design] {
-      symmetries = mirror.symmetries_within_family(bonds)
+      likenesses = mirror.likenesses_within_family(bonds)
     }
 
-    for symmetry in symmetries {
-      mirror.reflect(symmetry, bonds, edit image)
+    for likeness in likenesses {
+      mirror.reflect(likeness, bonds, edit image)
       if kin.images.add(image) == kin.designs.size { kin.designs.push(u32(design)) }
     }
   }

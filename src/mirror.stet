@@ -1,4 +1,4 @@
-// Picks one *standard* design from each set that the puzzle's symmetries take to each other.
+// Picks one *standard* design from each set that the puzzle's likenesses take to each other.
 //
 // No turn takes a bond out of its *track*, which is the seams that it could ever get to. So designs
 // can only share an atlas if they have as many bonds in each track. Such designs are a *family*,
@@ -7,42 +7,42 @@ import random
 import cpu/simd512
 import ./mask
 import ./puzzle { Puzzle }
-import ./symmetry { Symmetry }
+import ./likeness { Likeness }
 
 const lanes = 16
 
 // A design's *key* is the sum of its seams' keys. It has a hash of the family in its top bits, and
-// then one of the design, and the lowest 8 bits are kept for the number of a symmetry. Hashes that
+// then one of the design, and the lowest 8 bits are kept for the number of a likeness. Hashes that
 // clash only cost time.
 const family_shift = 40
 
 pub type Mirror {
-  symmetries: List<Symmetry>,
-  // For each 16 symmetries and each seam, the key of the seam that it goes to.
+  likenesses: List<Likeness>,
+  // For each 16 likenesses and each seam, the key of the seam that it goes to.
   keys: List<List<[u64; lanes]>>,
 }
 
-pub fn Mirror.new(puzzle: Puzzle) -> Mirror { Mirror.of(puzzle, symmetry.find(puzzle)) }
+pub fn Mirror.new(puzzle: Puzzle) -> Mirror { Mirror.of(puzzle, likeness.find(puzzle)) }
 
-// The first of the symmetries has to be the one that moves nothing.
-pub fn Mirror.of(puzzle: Puzzle, take symmetries: List<Symmetry>) -> Mirror {
-  require symmetries.size <= symmetry.most_symmetries
+// The first of the likenesses has to be the one that moves nothing.
+pub fn Mirror.of(puzzle: Puzzle, take likenesses: List<Likeness>) -> Mirror {
+  require likenesses.size <= likeness.most_likenesses
 
   tracks = tracks_of(puzzle)
   var rng = random.new(1)
   track_keys = tracks.map(_ => u64(rng.below(1 << 24)) << family_shift)
   seam_keys = tracks.map(track => track_keys[track] | (u64(rng.below(1 << 24)) << 8))
 
-  // Spare lanes repeat the first symmetry, and so lose every tie to it.
-  keys = symmetries.chunks(lanes).map(some_symmetries => {
+  // Spare lanes repeat the first likeness, and so lose every tie to it.
+  keys = likenesses.chunks(lanes).map(some_likenesses => {
     List.filled_by(puzzle.seams.size, seam => {
       var row = [seam_keys[seam]; lanes]
-      for k, symmetry in some_symmetries { row[k] = seam_keys[symmetry[seam]] }
+      for k, likeness in some_likenesses { row[k] = seam_keys[likeness[seam]] }
       row
     })
   })
 
-  Mirror { symmetries, keys }
+  Mirror { likenesses, keys }
 }
 
 // Labels each seam with the first in its track.
@@ -85,17 +85,17 @@ pub simd fn Mirror.standardize(self, edit designs: [u64], width: Size) -> List<u
     for k in 0..lanes { key = min(key, least[k]) }
     family = u32(key >> family_shift)
     for edit word in bonds { word = 0 }
-    symmetry = @symmetries[u8.wrap(key)]
-    for seam in seams { mask.add(edit bonds, symmetry[seam]) }
+    likeness = @likenesses[u8.wrap(key)]
+    for seam in seams { mask.add(edit bonds, likeness[seam]) }
   }
 
   families
 }
 
-// The numbers of the symmetries that leave a design in its own family.
-pub fn Mirror.symmetries_within_family(self, bonds: [u64]) -> List<Size> {
+// The numbers of the likenesses that leave a design in its own family.
+pub fn Mirror.likenesses_within_family(self, bonds: [u64]) -> List<Size> {
   seams = mask.seams(bonds)
-  families = List.filled_by(@symmetries.size, number => {
+  families = List.filled_by(@likenesses.size, number => {
     var key: u64 = 0
     for seam in seams { key +%= @keys[number / lanes][seam][number % lanes] }
     key >> family_shift
@@ -105,7 +105,7 @@ pub fn Mirror.symmetries_within_family(self, bonds: [u64]) -> List<Size> {
 }
 
 pub fn Mirror.reflect(self, number: Size, bonds: [u64], edit image: [u64]) {
-  symmetry = @symmetries[number]
+  likeness = @likenesses[number]
   for edit word in image { word = 0 }
-  mask.each_seam(bonds, seam => mask.add(edit image, symmetry[seam]))
+  mask.each_seam(bonds, seam => mask.add(edit image, likeness[seam]))
 }

@@ -16,13 +16,13 @@ test "the supplied puzzles have all the rotations and reflections of the real on
   expect find(description.parse(text).puzzle).size == count
 }
 
-test "a symmetry never changes how many shapes a design has at each distance" (seed: u32) {
+test "a likeness never changes how many shapes a design has at each distance" (seed: u32) {
   design = model.random_design(seed)
   puzzle = design.puzzle
   expected = model.distances(puzzle, model.pattern_of(puzzle, design.bonds)).values().sorted()
-  for symmetry in find(puzzle) {
-    expect symmetry.sorted() == List.filled_by(puzzle.seams.size, seam => seam)
-    bonds = puzzle.mask_of(mask.seams(design.bonds).map(seam => symmetry[seam]))
+  for likeness in find(puzzle) {
+    expect likeness.sorted() == List.filled_by(puzzle.seams.size, seam => seam)
+    bonds = puzzle.mask_of(mask.seams(design.bonds).map(seam => likeness[seam]))
     expect model.distances(puzzle, model.pattern_of(puzzle, bonds)).values().sorted() == expected
   }
 }
