@@ -1,7 +1,6 @@
 // Finds which puzzle each of many live designs is, and measures its full glue. The designs are
 // known to be within the survey's limit, so the searches here have none.
 import parallel
-import ./exact_symmetry { Symmetry }
 import ./explorer
 import ./figures { Figures }
 import ./full_glue
@@ -15,6 +14,7 @@ import ./shape_set { ShapeSet }
 import ./signature { Freest }
 import ./spin { Spin }
 import ./standards { Fresh }
+import ./symmetry { Symmetry }
 import ./tree { Tree }
 import ./turn_table { TurnTable }
 
@@ -32,7 +32,7 @@ pub type Identifier {
 
 pub fn Identifier.new(puzzle: Puzzle) -> Identifier {
   (tables, spins) = (turn_table.tables_for(puzzle), spin.spins_for(puzzle))
-  symmetries = exact_symmetry.find(puzzle)
+  symmetries = symmetry.find(puzzle)
   mirror = Mirror.of(puzzle, symmetries.first_items(most_likenesses))
   Identifier { puzzle, tables, spins, symmetries, mirror }
 }

@@ -7,7 +7,6 @@ import io
 import system
 import ./atlas { Atlas }
 import ./description { Design }
-import ./exact_symmetry { OverLimit }
 import ./figures { Ranking }
 import ./gluings { Gluings }
 import ./mask { Mask }
@@ -17,6 +16,7 @@ import ./report { NoRoute }
 import ./shape_limit { ShapeCount, ShapeLimit, TooManyShapes }
 import ./summary
 import ./survey { Survey }
+import ./symmetry { OverLimit }
 
 // Maps the turns that remain possible when pieces of a twisting puzzle are glued together.
 data Options {

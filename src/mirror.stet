@@ -5,9 +5,9 @@
 // and the standard design is picked by its family first, which keeps the families few.
 import random
 import cpu/simd512
+import ./likeness { Likeness }
 import ./mask
 import ./puzzle { Puzzle }
-import ./likeness { Likeness }
 
 const lanes = 16
 

@@ -1,7 +1,6 @@
 // Words what `home`, `same` and `list` say about a design.
 import ./atlas { Atlas }
 import ./description { Design }
-import ./exact_symmetry
 import ./full_glue
 import ./mask { Mask }
 import ./notation
@@ -10,6 +9,7 @@ import ./reach
 import ./routes
 import ./sameness
 import ./shape_limit { ShapeLimit }
+import ./symmetry
 import ./turn_table
 import ./way_home
 
@@ -63,7 +63,7 @@ pub fn same(design: Design, other: [u64], limit: ShapeLimit) -> Text {
   require other.size == design.bonds.size
 
   (puzzle, tables) = (design.puzzle, turn_table.tables_for(design.puzzle))
-  symmetries = exact_symmetry.find(puzzle)
+  symmetries = symmetry.find(puzzle)
   first = full_glue.of(puzzle, tables, design.bonds, limit)
   second = full_glue.of(puzzle, tables, other, limit)
   verdict = match sameness.route(tables, symmetries, first, second) {

@@ -1,10 +1,10 @@
 // Tells whether two designs are the same puzzle, from their full glue.
-import ./exact_symmetry { Symmetry }
 import ./explorer { Explorer }
 import ./mask { Mask }
 import ./reach { is_within, leads }
 import ./search { Search }
 import ./shape_set { ShapeSet }
+import ./symmetry { Symmetry }
 import ./turn_table { TurnTable, are_reversible }
 
 // Returns the fewest turns that take one shape to any image of the other, or none if no turns do.

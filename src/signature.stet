@@ -5,8 +5,8 @@
 // symmetries lead from the design to it, so no other puzzle can have it. And which one is picked
 // doesn't depend on where they start, so all of this puzzle's designs do.
 import ./batch
-import ./exact_symmetry { Symmetry }
 import ./mask { Mask }
+import ./symmetry { Symmetry }
 import ./turn_table { TurnTable }
 
 // The freest shapes that it has been shown. Only these are worth trying every symmetry on.

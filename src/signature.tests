@@ -1,10 +1,10 @@
 import random
 import ./description { Design }
-import ./exact_symmetry
 import ./model
 import ./puzzle { Puzzle }
-import ./samples
 import ./sameness
+import ./samples
+import ./symmetry
 
 fn signature_of(puzzle: Puzzle, symmetries: [Symmetry], bonds: Mask) -> Mask {
   var freest = Freest.new(turn_table.tables_for(puzzle), puzzle.width())
@@ -17,7 +17,7 @@ test "two shapes have one signature exactly when turns take one to an image of t
 ) {
   var rng = random.new(seed)
   puzzle = model.symmetric_puzzle(seed)
-  (tables, symmetries) = (turn_table.tables_for(puzzle), exact_symmetry.find(puzzle))
+  (tables, symmetries) = (turn_table.tables_for(puzzle), symmetry.find(puzzle))
   all = List<Size>.filled_by(puzzle.seams.size, seam => seam)
   count = min(rng.between(1, 3), all.size)
   shapes = List.filled_by(8, _ => puzzle.mask_of(rng.sample(all, count)))
@@ -40,7 +40,7 @@ test "every image of a design has its signature, even if one turn is described t
     )
   )
 
-  symmetries = exact_symmetry.find(design.puzzle)
-  images = symmetries.map(symmetry => sameness.image(symmetry, design.bonds))
+  symmetries = symmetry.find(design.puzzle)
+  images = symmetries.map(one => sameness.image(one, design.bonds))
   expect Set.of(images.map(bonds => signature_of(design.puzzle, symmetries, bonds))).size == 1
 }

@@ -1,14 +1,14 @@
 import random
 import ./atlas { Atlas }
-import ./plain_bottlenecks
 import ./description { Design }
-import ./exact_symmetry
 import ./full_glue
 import ./model
+import ./plain_bottlenecks
 import ./routes
 import ./sameness
 import ./samples
 import ./shape_limit { TooManyShapes }
+import ./symmetry
 import ./turn_table
 
 fn surveyed(design: Design, bond_count: Size, ranking: Ranking) -> Survey {
@@ -214,7 +214,7 @@ type Member { full: Mask, figures: Figures, position: Size }
 // The plain version of --distinct maps each live gluing's full glue, and asks of each puzzle so far
 // whether it's the same, as `same` does.
 fn plain_puzzles(puzzle: Puzzle, tried: [Mask], limit: ShapeLimit) -> List<List<Member>> {
-  (tables, symmetries) = (turn_table.tables_for(puzzle), exact_symmetry.find(puzzle))
+  (tables, symmetries) = (turn_table.tables_for(puzzle), symmetry.find(puzzle))
   var puzzles = List<List<Member>>()
   for position, bonds in tried {
     if turn_table.is_dead(tables, bonds) { continue }
@@ -333,7 +333,7 @@ test "gluings that only look alike on the seams are different puzzles" {
 
 test "gluings count as one puzzle though there are more symmetries than a mirror holds" {
   design = description.parse(samples.star(7))
-  expect exact_symmetry.find(design.puzzle).size == 5040
+  expect symmetry.find(design.puzzle).size == 5040
   settings = Settings { ranking: :farthest, top: 3, limit: :given(10) }
   expect_plain_puzzles(design, each(0..=7), 100, settings)
 }

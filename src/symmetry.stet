@@ -32,7 +32,7 @@ type Colors = List<u64>
 // Each piece that a turn takes, in order, with where it goes.
 type Moves = List<(Place, Place)>
 
-type Search {
+type Finder {
   puzzle: read Puzzle,
   turns: Set<Moves>,
   has_seam: List<Bool>,
@@ -46,12 +46,12 @@ type Search {
 // Returns the symmetries, and first the one that moves nothing. Those that move the seams alike
 // count as one.
 pub fn find(puzzle: Puzzle, most: Limits = limits) -> List<Symmetry> {
-  var search = Search.new(puzzle, most)
-  search.run()
-  search.found.keys()
+  var finder = Finder.new(puzzle, most)
+  finder.run()
+  finder.found.keys()
 }
 
-fn Search.new(puzzle: Puzzle, most: Limits) -> Search {
+fn Finder.new(puzzle: Puzzle, most: Limits) -> Finder {
   var has_seam = List.filled(puzzle.pieces.size, false), turns = Set<Moves>()
   for seam in puzzle.seams { (has_seam[seam.low], has_seam[seam.high]) = (true, true) }
   for turn in puzzle.turns {
@@ -64,12 +64,12 @@ fn Search.new(puzzle: Puzzle, most: Limits) -> Search {
   }
 
   found = Set.of([Symmetry.filled_by(puzzle.seams.size, seam => seam)])
-  Search { puzzle, turns, has_seam, limits: most, found }
+  Finder { puzzle, turns, has_seam, limits: most, found }
 }
 
 // Finds a symmetry for each place that the first place can go to. Any other is one of those, after
 // one that leaves the first place be. So it pins that place and goes on, until no seam can move.
-fn Search.run(edit self) {
+fn Finder.run(edit self) {
   var colors = @spread(Colors.filled(@has_seam.size, 0))
   while @place_to_pin(colors) is some(place) and @has_seam[place] {
     pinned = @pin(colors, place)
@@ -99,7 +99,7 @@ fn reached_by(ways: [List<Place>], start: Place) -> Set<Place> {
 }
 
 // Returns where each place goes in a symmetry that turns one coloring into the other, if any does.
-fn Search.find_one(edit self, from: Colors, to: Colors) -> List<Place>? {
+fn Finder.find_one(edit self, from: Colors, to: Colors) -> List<Place>? {
   if from.sorted() != to.sorted() { return none }
 
   // Places of one color can often be paired in any order, so the plainest is tried first.
@@ -122,7 +122,7 @@ fn by_color(colors: Colors) -> List<Place> {
   List<Place>.filled_by(colors.size, place => place).sorted_by(place => colors[place])
 }
 
-fn Search.seams_after(self, places: [Place]) -> Symmetry? {
+fn Finder.seams_after(self, places: [Place]) -> Symmetry? {
   var symmetry = Symmetry()
   for seam in @puzzle.seams {
     symmetry.push(try @puzzle.seam_between(places[seam.low], places[seam.high]))
@@ -131,12 +131,12 @@ fn Search.seams_after(self, places: [Place]) -> Symmetry? {
   symmetry
 }
 
-fn Search.keeps_turns(self, places: [Place]) -> Bool {
+fn Finder.keeps_turns(self, places: [Place]) -> Bool {
   @turns.all(moves => @turns.has(moves.map(((from, to)) => (places[from], places[to])).sorted()))
 }
 
 // Returns a place that shares its color, and if it can, one that has a seam and few look-alikes.
-fn Search.place_to_pin(self, colors: Colors) -> Place? {
+fn Finder.place_to_pin(self, colors: Colors) -> Place? {
   var counts = Map<u64, Int>(), shared = List<(Bool, Int, Place)>()
   for color in colors { counts.increment(color) }
   for place, color in colors {
@@ -148,7 +148,7 @@ fn Search.place_to_pin(self, colors: Colors) -> Place? {
   shared.min().map(best => best.2)
 }
 
-fn Search.pin(edit self, colors: Colors, place: Place) -> Colors {
+fn Finder.pin(edit self, colors: Colors, place: Place) -> Colors {
   var pinned = copy colors
   pinned[place] = blend(colors[place], 0)
   @spread(pinned)
@@ -156,7 +156,7 @@ fn Search.pin(edit self, colors: Colors, place: Place) -> Colors {
 
 // Blends each place's color with those of its neighbors, its turns and where those take it, until
 // that tells no more places apart. It only adds them up, so how they're numbered can't show.
-fn Search.spread(edit self, take colors: Colors) -> Colors {
+fn Finder.spread(edit self, take colors: Colors) -> Colors {
   var count = Set.of(colors).size
   loop {
     @spend(colors.size + @puzzle.seams.size)
@@ -185,7 +185,7 @@ fn blend(a: u64, b: u64) -> u64 {
 }
 
 // Adds a symmetry, and all that it makes together with the others.
-fn Search.add(edit self, symmetry: Symmetry) {
+fn Finder.add(edit self, symmetry: Symmetry) {
   if @found.has(symmetry) { return }
   @generators.push(symmetry)
   var waiting = @found.keys()
@@ -201,7 +201,7 @@ fn Search.add(edit self, symmetry: Symmetry) {
   }
 }
 
-fn Search.spend(edit self, steps: Int) {
+fn Finder.spend(edit self, steps: Int) {
   @steps += steps
   if @steps > @limits.steps { fail OverLimit.too_hard }
 }
