@@ -9,12 +9,15 @@ import ./atlas { Atlas }
 import ./description { Design }
 import ./figures { Ranking }
 import ./gluings { Gluings }
+import ./home_command { NoRoute }
+import ./list_command
+import ./map_command
 import ./mask { Mask }
 import ./notation { Mistake }
 import ./puzzle { Puzzle }
-import ./report { NoRoute }
+import ./same_command
+import ./scramble { Jam }
 import ./shape_limit { ShapeCount, ShapeLimit, TooManyShapes }
-import ./summary
 import ./survey { Survey }
 import ./symmetry { OverLimit }
 
@@ -82,7 +85,7 @@ fn read_design(file: cli.File, more_glue: [cli.AnyText]) -> Design {
 fn current_bonds(design: Design, home: HomeOptions) -> Mask {
   if not home.after.is_empty() {
     turns = home.after.map(value => value.text()).join(" ")
-    return report.scramble(design, notation.parse_route(design.puzzle, turns))
+    return scramble.bonds_after(design, notation.parse_route(design.puzzle, turns))
   }
 
   read_shape(design.puzzle, home.shape)
@@ -116,20 +119,20 @@ fn run_survey(design: Design, options: SurveyOptions, limit: ShapeLimit) -> Text
 fn run(options: Options) {
   limit = options.limit()
   match options.command {
-    :map(file, map) => print(summary.of(read_design(file, options.glue), limit, map.top))
+    :map(file, map) => print(map_command.answer(read_design(file, options.glue), limit, map.top))
     :home(file, home) => {
       design = read_design(file, options.glue)
       bonds = current_bonds(design, home)
-      print(report.home(design, bonds, limit))
+      print(home_command.answer(design, bonds, limit))
     }
     :same(file, same) => {
       design = read_design(file, options.glue)
-      print(report.same(design, read_shape(design.puzzle, same.other), limit))
+      print(same_command.answer(design, read_shape(design.puzzle, same.other), limit))
     }
     :list(file) => {
       design = read_design(file, options.glue)
       explored = Atlas.of(design, limit)
-      io.with_stdout(add => report.list(design.puzzle, explored, add))
+      io.with_stdout(add => list_command.write_answer(design.puzzle, explored, add))
     }
     :survey(file, wanted) => print(run_survey(read_design(file, options.glue), wanted, limit))
   }
@@ -147,6 +150,7 @@ fn main() -> u8 {
     return match failure {
       io.Error(error) => complain(2, "{error}")
       Mistake(mistake) => complain(2, mistake.message)
+      Jam(jam) => complain(1, jam.reason)
       NoRoute(no_route) => complain(1, no_route.reason)
       TooManyShapes(too_many) => complain(1, too_many.message())
       OverLimit(reason) => complain(1, reason.message())

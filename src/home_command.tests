@@ -1,6 +1,8 @@
 import random
 import ./description
+import ./mask { Mask }
 import ./model { Pattern }
+import ./puzzle { Puzzle }
 import ./samples
 import ./shape_limit { TooManyShapes }
 
@@ -11,7 +13,7 @@ test "the route that home prints restores the pattern in the fewest turns" (seed
   distances = model.distances(puzzle, start)
   for number in [1, shapes.size / 2, shapes.size - 1] {
     pattern = model.pattern_of(puzzle, shapes.mask(number))
-    (count, turns) = home(design, shapes.mask(number), :unlimited).lines()[1].cut_text(" home: ")
+    (count, turns) = answer(design, shapes.mask(number), :unlimited).lines()[1].cut_text(" home: ")
     route = turns else ""
     expect model.follow(puzzle, pattern, route) == start
     length = model.single_turns(puzzle, route).size
@@ -49,7 +51,7 @@ test "a shape that isn't made of the design's blocks is refused, whatever the at
   puzzle = description.parse(each(samples.cube4(), samples.megaminx())).puzzle
   (right, wrong) = mistaken_glue(puzzle, seed)
   for limit in [ShapeLimit.unlimited, :given(1), :given(ShapeLimit.unlimited.shapes())] {
-    expect home(Design { puzzle, bonds: right }, wrong, limit) fails NoRoute { .. }
+    expect answer(Design { puzzle, bonds: right }, wrong, limit) fails NoRoute { .. }
   }
 }
 
@@ -69,13 +71,13 @@ test "a refusal gives the numbers of bonds exactly when they differ" (seed: u32)
       expected.add(": it has {count} {noun}, and the design has {start.size}")
     }
 
-    expect answer(design, bonds, :unlimited) == expected
+    expect said(design, bonds, :unlimited) == expected
   }
 }
 
 // Returns what home says, or none if it gives up.
-fn answer(design: Design, bonds: [u64], limit: ShapeLimit) -> Text? {
-  home(design, bonds, limit) catch failure {
+fn said(design: Design, bonds: [u64], limit: ShapeLimit) -> Text? {
+  answer(design, bonds, limit) catch failure {
     match failure {
       NoRoute(refusal) => refusal.reason
       TooManyShapes(over) => {
@@ -99,10 +101,10 @@ fn expect_limits_to_bound_the_search(design: Design, bonds: [u64]) {
     around.extend(side.filter((_, distance) => distance <= (length else distance)).keys())
   }
 
-  unlimited = answer(design, bonds, :unlimited)
+  unlimited = said(design, bonds, :unlimited)
   for limit in [1, 2, length else 3, near.size / 2, near.size - 1, near.size, around.size] {
     if limit == 0 { continue }
-    limited = answer(design, bonds, :given(limit))
+    limited = said(design, bonds, :given(limit))
     if limit >= min(near.size, around.size) {
       expect limited == unlimited
     } else if limit <= (length else 0) {
@@ -141,45 +143,5 @@ test "a limit only stops home where it may, if the bonds have been moved one by 
 
     expect_limits_to_bound_the_search(design, puzzle.mask_of(seams))
     expect_limits_to_bound_the_search(Design { puzzle, bonds: puzzle.mask_of(seams) }, design.bonds)
-  }
-}
-
-test "same says what the model does, on any puzzle" (seed: u32) {
-  var rng = random.new(seed)
-  puzzle = if each(true, false) {
-    model.symmetric_puzzle(seed)
-  } else {
-    model.random_design(seed).puzzle
-  }
-
-  all = List<Size>.filled_by(puzzle.seams.size, seam => seam)
-  designs =
-    List.filled_by(4, _ => puzzle.mask_of(rng.sample(all, min(rng.between(1, 2), all.size))))
-  full = designs.map(bonds => model.full_glue(puzzle, model.pattern_of(puzzle, bonds)))
-  symmetries = model.symmetries(puzzle)
-  for i, bonds in designs {
-    for j, other in designs {
-      images = symmetries.map(places => model.image(full[j], places))
-      lines = same(Design { puzzle, bonds }, other, :unlimited).lines().map(line => "{line}")
-      expect lines.size == 3
-      expect pattern_in(puzzle, lines[0].trim_prefix("Design: ")) == full[i]
-      expect pattern_in(puzzle, lines[1].trim_prefix("Other: ")) == full[j]
-      expect lines[2] == verdict_for(puzzle, model.first_route(puzzle, full[i], images))
-    }
-  }
-}
-
-fn pattern_in(puzzle: Puzzle, glue: Str) -> Pattern {
-  var bonds = puzzle.mask_of([])
-  notation.add_glue(edit bonds, puzzle, glue)
-  model.pattern_of(puzzle, bonds)
-}
-
-fn verdict_for(puzzle: Puzzle, route: List<Size>?) -> Text {
-  turns = route else return "Different puzzles"
-  match turns.size {
-    0 => "Same puzzle, with no turns"
-    1 => "Same puzzle, after 1 turn: {model.written(puzzle, turns)}"
-    else => "Same puzzle, after {turns.size} turns: {model.written(puzzle, turns)}"
   }
 }

@@ -69,7 +69,7 @@ fn expect_plain_sections(design: Design, top: Int) {
   if turn_table.is_dead(tables, design.bonds) { return }
   distances = routes.distances(explored.graph)
   plain = PlainSummary { puzzle: design.puzzle, tables, atlas: explored, distances }
-  text = of(design, :unlimited, top)
+  text = answer(design, :unlimited, top)
   expect text.contains("\n{plain.turns_section()}\n")
   expect text.ends_with("\n{plain.farthest_section(top)}\n{plain.bottleneck_section(top)}")
 }
@@ -103,7 +103,7 @@ test "each route that map prints takes the shape above it home in the fewest tur
   design = model.larger_design(seed, 10, 300)
   (puzzle, home) = (design.puzzle, model.pattern_of(design.puzzle, design.bonds))
   distances = model.distances(puzzle, home)
-  lines = of(design, :unlimited, 4).lines()
+  lines = answer(design, :unlimited, 4).lines()
   expect lines.any(line => line.contains("home by "))
   for number, line in lines {
     (_, some(turns)) = line.cut_text("home by ") else continue
@@ -117,7 +117,7 @@ test "no arrangement separates any two pieces of a block that map prints as glue
   design = model.random_design(seed)
   puzzle = design.puzzle
   parted = model.separable_pieces(puzzle, model.pattern_of(puzzle, design.bonds))
-  for line in of(design, :unlimited, 1).lines() {
+  for line in answer(design, :unlimited, 1).lines() {
     blocks = line.strip_prefix("Effectively glued: ") else continue
     for block in blocks.words() {
       names = block.split('+').map(name => "{name}")

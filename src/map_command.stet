@@ -1,4 +1,4 @@
-// Words what `map` says about one design.
+// Answers `map`, with a summary of one design's atlas.
 import parallel
 import unicode
 import ./bottlenecks { Bottleneck }
@@ -30,7 +30,7 @@ type Summary {
   claim @tree.is_whole(@tables, @start) and @numbering.is_for(@tables)
 
 // `top` is the most shapes to show in each section.
-pub fn of(design: Design, limit: ShapeLimit, top: Int) -> Text {
+pub fn answer(design: Design, limit: ShapeLimit, top: Int) -> Text {
   (puzzle, start, tables) = (design.puzzle, design.bonds, turn_table.tables_for(design.puzzle))
   bonds = mask.seams(start).size.with_noun("bond")
   heading =
