@@ -15,7 +15,7 @@ import ./tree { Tree }
 import ./turn_table { TurnTable }
 
 // A shape of the tree that may be shown. Its number in `list` breaks ties.
-type Example { cut_off: Size, shape: Size, bonds: Mask, number: Size }
+type Example { shape: Size, bonds: Mask, number: Size }
 
 type Findings { tree: Tree, together: Mask, bottlenecks: List<Bottleneck> }
 
@@ -97,10 +97,9 @@ fn Summary.farthest_section(self) -> Text {
 
   last = @tree.levels[greatest]
   var text = "Farthest: {last.size.with_noun("shape")}, {greatest.with_noun("turn")} from home\n"
-  for shown in @best(List.filled_by(last.size, i => Bottleneck {
-    shape: last.first + i,
-    cut_off: 0,
-  })) {
+  var farthest = @examples(List<Size>.filled_by(last.size, i => last.first + i))
+  farthest.sort_by_int(shown => shown.number)
+  for shown in farthest.first_items(@top) {
     text.add("  {notation.glue_text(@puzzle, shown.bonds)}\n")
     text.add("    home by {@route_text(shown.shape)}\n")
   }
@@ -112,43 +111,43 @@ fn Summary.bottleneck_section(self, found: [Bottleneck]) -> Text {
   if found.is_empty() { return "Bottlenecks: none\n" }
 
   var text = "Bottlenecks: {found.size.with_noun("shape")}\n"
-  for shown in @best(found) {
+  for (neck, shown) in @worst(found) {
     way = if shown.shape == 0 { "it's home" } else { "home by {@route_text(shown.shape)}" }
     text.add("  {notation.glue_text(@puzzle, shown.bonds)}\n")
-    text.add("    cuts off {shown.cut_off.with_noun("shape")}; {way}\n")
+    text.add("    cuts off {neck.cut_off.with_noun("shape")}; {way}\n")
   }
 
   text
 }
 
-// Returns the top few of some shapes: those that cut off the most, and then the nearest to home.
-fn Summary.best(self, take shapes: List<Bottleneck>) -> List<Example> {
-  shapes.sort_by_int(one => one.shape)
-  shapes.sort_by_int(one => -one.cut_off)
+// Returns the top few bottlenecks: those that cut off the most, and then the nearest to home.
+fn Summary.worst(self, take necks: List<Bottleneck>) -> List<(Bottleneck, Example)> {
+  necks.sort_by_int(neck => neck.shape)
+  necks.sort_by_int(neck => -neck.cut_off)
 
   // Only those that might be shown are worth looking up.
-  last = shapes[min(@top, shapes.size) - 1]
-  last_rank = @rank(last.cut_off, last.shape)
-  shapes.truncate(shapes.partition_point(one => @rank(one.cut_off, one.shape) <= last_rank))
-  masks = parallel.map(shapes, one => @tree.bonds_of(@tables, @start, one.shape))
-  numbers = @numbering.numbers_of(@tables, masks)
+  last_rank = @rank(necks[min(@top, necks.size) - 1])
+  necks.truncate(necks.partition_point(neck => @rank(neck) <= last_rank))
+  examples = @examples(necks.map(neck => neck.shape))
 
-  var best = List.filled_by(shapes.size, i => {
-    Example {
-      cut_off: shapes[i].cut_off,
-      shape: shapes[i].shape,
-      bonds: masks[i],
-      number: numbers[i],
-    }
-  })
-
-  best.sort_by(one => (@rank(one.cut_off, one.shape), one.number))
-  best.truncate(@top)
-  best
+  var worst = List.filled_by(necks.size, i => (necks[i], examples[i]))
+  worst.sort_by(((neck, shown)) => (@rank(neck), shown.number))
+  worst.truncate(@top)
+  worst
 }
 
-fn Summary.rank(self, cut_off: Size, shape: Size) -> (Int, Int) {
-  (-cut_off, @tree.distance(shape))
+fn Summary.rank(self, neck: Bottleneck) -> (Int, Int) {
+  (-neck.cut_off, @tree.distance(neck.shape))
+}
+
+fn Summary.examples(self, shapes: [Size]) -> List<Example> {
+  masks = parallel.map(shapes, shape => @tree.bonds_of(@tables, @start, shape))
+  numbers = @numbering.numbers_of(@tables, masks)
+  List.filled_by(shapes.size, i => Example {
+    shape: shapes[i],
+    bonds: masks[i],
+    number: numbers[i],
+  })
 }
 
 fn Summary.route_text(self, shape: Size) -> Text {
