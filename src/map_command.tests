@@ -1,9 +1,10 @@
 import ./atlas { Atlas }
+import ./atlas_distances
 import ./description
 import ./graph { Shape }
 import ./model { Pattern }
 import ./plain_bottlenecks
-import ./routes
+import ./plain_route
 import ./samples
 
 // The plain version reads everything from a whole atlas, in the order of its numbers.
@@ -57,7 +58,7 @@ fn PlainSummary.bottleneck_section(self, top: Int) -> Text {
 }
 
 fn PlainSummary.route_text(self, shape: Shape) -> Text {
-  model.written(@puzzle, routes.route_home(@atlas.graph, @distances, shape))
+  model.written(@puzzle, plain_route.find(@atlas.graph, @distances, shape))
 }
 
 fn PlainSummary.shape_text(self, shape: Shape) -> Text {
@@ -67,7 +68,7 @@ fn PlainSummary.shape_text(self, shape: Shape) -> Text {
 fn expect_plain_sections(design: Design, top: Int) {
   (tables, explored) = (turn_table.tables_for(design.puzzle), model.explored(design))
   if turn_table.is_dead(tables, design.bonds) { return }
-  distances = routes.distances(explored.graph)
+  distances = atlas_distances.of(explored.graph)
   plain = PlainSummary { puzzle: design.puzzle, tables, atlas: explored, distances }
   text = answer(design, :unlimited, top)
   expect text.contains("\n{plain.turns_section()}\n")

@@ -1,10 +1,10 @@
 import random
 import ./atlas { Atlas }
+import ./atlas_distances
 import ./description { Design }
 import ./full_glue
 import ./model
 import ./plain_bottlenecks
-import ./routes
 import ./sameness
 import ./samples
 import ./shape_limit { TooManyShapes }
@@ -93,7 +93,7 @@ fn plain_figures(explored: Atlas) -> Figures {
   found = plain_bottlenecks.find(explored.graph)
   Figures {
     shapes: u32(explored.shapes.size),
-    farthest: routes.distances(explored.graph).max() else 0,
+    farthest: atlas_distances.of(explored.graph).max() else 0,
     bottlenecks: u32(found.size),
     cut_off: found.map(bottleneck => u32(bottleneck.cut_off)).max() else 0,
   }

@@ -1,18 +1,19 @@
+import ./atlas_distances
 import ./description { Design }
 import ./model
-import ./routes
+import ./plain_route
 import ./samples
 
 fn expect_plain_routes(design: Design) {
   (tables, tree) = (turn_table.tables_for(design.puzzle), model.tree_of(design))
   explored = model.explored(design)
-  distances = routes.distances(explored.graph)
+  distances = atlas_distances.of(explored.graph)
   expect tree.shape_count() == explored.shapes.size
   for shape in 0..tree.shape_count() {
     bonds = tree.bonds_of(tables, design.bonds, shape)
     number = explored.shapes.find(bonds) else panic("the tree has a shape that can't be reached")
     expect tree.distance(shape) == distances[number]
-    expect tree.route_back(tables, shape) == routes.route_home(explored.graph, distances, number)
+    expect tree.route_back(tables, shape) == plain_route.find(explored.graph, distances, number)
   }
 }
 

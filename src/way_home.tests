@@ -1,14 +1,15 @@
+import ./atlas_distances
 import ./description { Design }
 import ./model
-import ./routes
+import ./plain_route
 import ./samples
 
 fn expect_plain_routes(design: Design, stride: Size) {
   (tables, explored) = (turn_table.tables_for(design.puzzle), model.explored(design))
-  distances = routes.distances(explored.graph)
+  distances = atlas_distances.of(explored.graph)
   for shape in 0..explored.shapes.size by stride {
     (bonds, route) =
-      (explored.shapes.mask(shape), routes.route_home(explored.graph, distances, shape))
+      (explored.shapes.mask(shape), plain_route.find(explored.graph, distances, shape))
     expect find(design.puzzle, tables, design.bonds, bonds, :unlimited) == route
   }
 }

@@ -1,11 +1,10 @@
-// How far each shape of a whole atlas is from home, and the way back. `list` prints the distances.
-// The route is the plain version, which the tests hold the program's own routes to.
-import ./graph { Graph, Shape, home }
+// How far each shape of a whole atlas is from home, which `list` prints.
+import ./graph { Graph, home }
 
 const unreached: u32 = 0xffff_ffff
 
 // Returns the fewest turns between each shape and home.
-pub fn distances(graph: Graph) -> List<u32> {
+pub fn of(graph: Graph) -> List<u32> {
   require graph.shape_count + 1 < unreached
   claim has_no_shortcut(graph, result)
 
@@ -55,26 +54,6 @@ pub fn distances(graph: Graph) -> List<u32> {
   distances
 }
 
-// Returns the turns of a shortest route from a shape to home. Where there's a choice, it takes the
-// turn that was described first.
-pub fn route_home(graph: Graph, distances: [u32], start: Shape) -> List<Size> {
-  claim graph.is_route(result) and graph.walk(start, result) == home
-  claim result.size <= (distances.get(start) else 0)
-
-  var route = List<Size>(), shape = start
-  while shape != home {
-    invariant route.size + (distances.get(shape) else 0) <= (distances.get(start) else 0)
-
-    links = graph.links_from(shape)
-    turn = links.find_where(next => distances[next] < distances[shape])
-      else panic("every link has one that leads back")
-    route.push(turn)
-    shape = links[turn]
-  }
-
-  route
-}
-
 // The queue has each shape that has been reached, nearest first.
 spec fn is_queued(distances: [u32], queue: [u32], tail: Int, place: [Int]) -> Bool {
   tail <= queue.size
@@ -104,24 +83,4 @@ pub spec fn has_no_shortcut(graph: Graph, distances: [u32]) -> Bool {
     and every shape, distance in distances {
       distance == unreached or is_settled(graph, distances, shape, graph.turn_count)
     }
-}
-
-// No route home has fewer turns than the one that's found.
-pub proof fn route_home_is_shortest(graph: Graph, distances: [u32], start: Shape, other: [Size]) {
-  require graph.is_reversible(), has_no_shortcut(graph, distances), start < graph.shape_count
-  require graph.is_route(other), graph.walk(start, other) == home
-  claim route_home(graph, distances, start).size <= other.size
-
-  each_turn_gains_one_at_most(graph, distances, start, other)
-}
-
-proof fn each_turn_gains_one_at_most(graph: Graph, distances: [u32], start: Shape, route: [Size]) {
-  require graph.is_reversible(), has_no_shortcut(graph, distances), start < graph.shape_count
-  require graph.is_route(route)
-  claim 0 <= graph.walk(start, route) < graph.shape_count
-  claim distances[start] <= distances[graph.walk(start, route)] + route.size
-
-  if route.size > 0 {
-    each_turn_gains_one_at_most(graph, distances, start, route[..route.size - 1])
-  }
 }

@@ -1,5 +1,6 @@
 import ./description { Design }
 import ./model
+import ./plain_route
 import ./samples
 
 fn expect_shortest_routes(design: Design) {
@@ -7,9 +8,9 @@ fn expect_shortest_routes(design: Design) {
   atlas = model.explored(design)
   start = model.pattern_of(puzzle, design.bonds)
   expected = model.distances(puzzle, start)
-  found = distances(atlas.graph)
+  found = of(atlas.graph)
   for shape, pattern in model.patterns_in(puzzle, atlas) {
-    route = route_home(atlas.graph, found, shape)
+    route = plain_route.find(atlas.graph, found, shape)
     expect expected.get(pattern) == Int(found[shape]) and route.size == found[shape]
 
     var reached = pattern
