@@ -1,5 +1,7 @@
 import ./description { Design }
+import ./made_up
 import ./model
+import ./program
 import ./samples
 import ./shape_limit { TooManyShapes }
 
@@ -9,8 +11,8 @@ fn expect_atlas_matches_model(design: Design) {
   atlas.explore(tables, puzzle.mask_of([0]), :unlimited)  // This must leave nothing behind.
   atlas.explore(tables, design.bonds, :unlimited)
 
-  patterns = model.patterns_in(puzzle, atlas)
-  start = model.pattern_of(puzzle, design.bonds)
+  patterns = program.patterns_in(puzzle, atlas)
+  start = program.pattern_of(puzzle, design.bonds)
   expect patterns[graph.home] == start
   expect patterns.sorted() == model.distances(puzzle, start).keys().sorted()
   expect turn_table.is_dead(tables, design.bonds)
@@ -22,7 +24,7 @@ fn expect_atlas_matches_model(design: Design) {
 }
 
 test "the atlas has the model's shapes and turns on any puzzle" (seed: u32) {
-  expect_atlas_matches_model(model.random_design(seed))
+  expect_atlas_matches_model(made_up.any_design(seed))
 }
 
 test "the atlas has the model's shapes and turns with masks of one, two and three words" {

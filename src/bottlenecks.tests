@@ -1,7 +1,8 @@
 import random
 import ./description { Design }
-import ./model
+import ./made_up
 import ./plain_bottlenecks
+import ./program
 import ./samples
 import ./scout { Scout }
 import ./spin
@@ -10,19 +11,19 @@ import ./turn_table
 // `map`'s tree has idle turns and a survey's doesn't. They bring each shape nearer to its leader,
 // which can hide a slip, so this tries both.
 fn expect_plain_bottlenecks(design: Design) {
-  (tables, explored) = (turn_table.tables_for(design.puzzle), model.explored(design))
+  (tables, explored) = (turn_table.tables_for(design.puzzle), program.atlas_of(design))
   var scout = Scout.new(design.puzzle.width(), tables.size)
   scout.explore(tables, spin.spins_for(design.puzzle), design.bonds, :unlimited, :links, _ => {})
   expected = plain_bottlenecks.find(explored.graph)
     .map(neck => (explored.shapes.mask(neck.shape).list(), neck.cut_off))
-  for tree in [model.tree_of(design), scout.explorer.tree] {
+  for tree in [program.tree_of(design), scout.explorer.tree] {
     found = find(tree).map(neck => (tree.bonds_of(tables, design.bonds, neck.shape), neck.cut_off))
     expect found.sorted() == expected.sorted()
   }
 }
 
 test "it matches the plain version on any puzzle" (seed: u32) {
-  expect_plain_bottlenecks(model.random_design(seed))
+  expect_plain_bottlenecks(made_up.any_design(seed))
 }
 
 test "it matches the plain version on designs with many bottlenecks" {
@@ -40,7 +41,7 @@ test "it matches the plain version on a tree with some extra links" (seed: u32) 
 
 test "a hub whose spokes are joined in a chain is no bottleneck, however long the chain" {
   design = description.parse(samples.chained_hub(each(3, 7, 20, 100, 1000)))
-  expect find(model.tree_of(design)).is_empty()
+  expect find(program.tree_of(design)).is_empty()
   expect_plain_bottlenecks(design)
 }
 

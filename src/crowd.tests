@@ -1,7 +1,9 @@
 import random
 import ./description { Design }
+import ./made_up
 import ./mask
 import ./model { Pattern }
+import ./program
 import ./puzzle { Turn }
 import ./samples
 
@@ -19,14 +21,14 @@ fn counted(design: Design, shapes: [u64], goal: Size) -> Size {
 }
 
 fn expect_no_more_than_there_are(design: Design) {
-  shapes = model.explored(design).shapes
+  shapes = program.atlas_of(design).shapes
 
   // This goal leaves the hashes so sparse that a cell that's counted twice would show.
   expect 1 <= counted(design, shapes.masks(), 100 * shapes.size) <= shapes.size
 }
 
 test "a crowd never counts more shapes than there are, on any puzzle" (seed: u32) {
-  expect_no_more_than_there_are(model.random_design(seed))
+  expect_no_more_than_there_are(made_up.any_design(seed))
 }
 
 test "a crowd never counts more shapes than there are, where dials leave some shapes the same" {
@@ -46,12 +48,12 @@ test "a crowd never counts more shapes than there are, where dials leave some sh
 
 test "a crowd counts most of a design's shapes" {
   design = description.parse(samples.cube3() + "glue UF+UFR DB+DBL UL+UBL")
-  shapes = model.explored(design).shapes
+  shapes = program.atlas_of(design).shapes
   expect counted(design, shapes.masks(), shapes.size * 2 / 3) > shapes.size * 2 / 3
 }
 
 test "a crowd never counts more shapes than there are, on larger puzzles" (seed: u32) {
-  expect_no_more_than_there_are(model.larger_design(seed, 50, 3000))
+  expect_no_more_than_there_are(made_up.larger_design(seed, 50, 3000))
 }
 
 // A total can be within the limit by luck, where missed cells make up for some that are counted
@@ -66,8 +68,8 @@ fn Crowd.walker_shapes(self, width: Size) -> List<List<u64>> {
 }
 
 test "walkers only come to shapes that can be reached" (seed: u32) {
-  design = model.larger_design(seed, 50, 3000)
-  (shapes, width) = (model.explored(design).shapes, design.puzzle.width())
+  design = made_up.larger_design(seed, 50, 3000)
+  (shapes, width) = (program.atlas_of(design).shapes, design.puzzle.width())
   var crowd = Crowd.new(), rng = random.new(seed)
   crowd.start_at(shapes.masks().first_items(3 * width), width)
   expect Set.of(crowd.walker_shapes(width)) == Set.of([0, 1, 2].map(n => shapes.mask(n).list()))
@@ -104,7 +106,7 @@ fn turn_of(design: Design, dial: Spin) -> Turn {
 }
 
 fn expect_honest_cells(design: Design) {
-  (puzzle, width, explored) = (design.puzzle, design.puzzle.width(), model.explored(design))
+  (puzzle, width, explored) = (design.puzzle, design.puzzle.width(), program.atlas_of(design))
   spins = spin.spins_for(puzzle)
   var crowd = Crowd.new(), fingerprints = Map<Pattern, u32>()
   crowd.start_at(explored.shapes.masks(), width)
@@ -113,7 +115,7 @@ fn expect_honest_cells(design: Design) {
     crowd.start_at(some_shapes, width)
     found = crowd.fingerprints(spins)
     for walker, bonds in crowd.walker_shapes(width) {
-      fingerprints[model.pattern_of(puzzle, bonds)] = found[walker / 16][walker % 16]
+      fingerprints[program.pattern_of(puzzle, bonds)] = found[walker / 16][walker % 16]
     }
   }
 
@@ -131,8 +133,8 @@ fn expect_honest_cells(design: Design) {
 }
 
 test "a cell has one fingerprint, and counts for no more shapes than it has" (seed: u32) {
-  expect_honest_cells(model.random_design(seed))
-  expect_honest_cells(model.larger_design(seed, 50, 1000))
+  expect_honest_cells(made_up.any_design(seed))
+  expect_honest_cells(made_up.larger_design(seed, 50, 1000))
 }
 
 test "a cell has one fingerprint, and counts for no more than it has, on the supplied puzzles" {

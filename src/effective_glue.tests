@@ -3,21 +3,23 @@ import random
 import ./atlas { Atlas }
 import ./description { Design }
 import ./graph { Shape, home }
+import ./made_up
 import ./model
 import ./notation
+import ./program
 import ./samples
 import ./shape_limit { TooManyShapes }
 
 fn found_for(design: Design) -> Mask {
-  find(design.puzzle, turn_table.tables_for(design.puzzle), model.tree_of(design), design.bonds)
+  find(design.puzzle, turn_table.tables_for(design.puzzle), program.tree_of(design), design.bonds)
 }
 
 test "neighbors are effectively glued exactly when no arrangement separates them" (seed: u32) {
-  design = model.random_design(seed)
+  design = made_up.any_design(seed)
   puzzle = design.puzzle
-  parted = model.separable_pieces(puzzle, model.pattern_of(puzzle, design.bonds))
+  parted = model.separable_pieces(puzzle, program.pattern_of(puzzle, design.bonds))
   neighbors = puzzle.seams.map(seam => (seam.low, seam.high))
-  expect model.pattern_of(puzzle, found_for(design))
+  expect program.pattern_of(puzzle, found_for(design))
     == neighbors.filter(pair => not parted.has(pair))
 }
 
@@ -101,7 +103,7 @@ test "it matches the plain version on designs of the supplied puzzles" (seed: u3
 
 // The proof would still hold if nothing were ever found, so this is what shows that none is missed.
 test "it matches the plain version on larger made-up puzzles" (seed: u32) {
-  design = model.larger_design(seed, 100, 2000)
+  design = made_up.larger_design(seed, 100, 2000)
   tables = turn_table.tables_for(design.puzzle)
-  expect found_for(design) == plain_find(design.puzzle, tables, model.explored(design))
+  expect found_for(design) == plain_find(design.puzzle, tables, program.atlas_of(design))
 }

@@ -1,7 +1,9 @@
+import ./made_up
 import ./model
+import ./program
 
 test "an explorer keeps what it's asked to, and nothing of the design before" (seed: u32) {
-  design = model.random_design(seed)
+  design = made_up.any_design(seed)
   (puzzle, tables) = (design.puzzle, turn_table.tables_for(design.puzzle))
   keeps = each(Keeps.all)
   var used = Explorer.at(tables, puzzle.mask_of([0]), each(Keeps.all))
@@ -10,7 +12,7 @@ test "an explorer keeps what it's asked to, and nothing of the design before" (s
   var fresh = Explorer.at(tables, design.bonds, keeps)
   while used.advance(tables, :unlimited) | fresh.advance(tables, :unlimited) {}
 
-  count = model.distances(puzzle, model.pattern_of(puzzle, design.bonds)).size
+  count = model.distances(puzzle, program.pattern_of(puzzle, design.bonds)).size
   expect used.wave.shapes.size == count
   expect used.tree.shape_count() == if keeps is :nothing { 1 } else { count }
   expect used.tree.runs == fresh.tree.runs

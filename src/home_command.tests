@@ -1,18 +1,20 @@
 import random
 import ./description
+import ./made_up
 import ./mask { Mask }
 import ./model { Pattern }
+import ./program
 import ./puzzle { Puzzle }
 import ./samples
 import ./shape_limit { TooManyShapes }
 
 test "the route that home prints restores the pattern in the fewest turns" (seed: u32) {
-  design = model.larger_design(seed, 10, 300)
-  (puzzle, shapes) = (design.puzzle, model.explored(design).shapes)
-  start = model.pattern_of(puzzle, design.bonds)
+  design = made_up.larger_design(seed, 10, 300)
+  (puzzle, shapes) = (design.puzzle, program.atlas_of(design).shapes)
+  start = program.pattern_of(puzzle, design.bonds)
   distances = model.distances(puzzle, start)
   for number in [1, shapes.size / 2, shapes.size - 1] {
-    pattern = model.pattern_of(puzzle, shapes.mask(number))
+    pattern = program.pattern_of(puzzle, shapes.mask(number))
     (count, turns) = answer(design, shapes.mask(number), :unlimited).lines()[1].cut_text(" home: ")
     route = turns else ""
     expect model.follow(puzzle, pattern, route) == start
@@ -24,7 +26,7 @@ test "the route that home prints restores the pattern in the fewest turns" (seed
 
 // Turns move a block as one body, so it keeps its *kind*: the least pattern that it can reach.
 fn block_kinds(puzzle: Puzzle, bonds: [u64]) -> List<Pattern> {
-  pattern = model.pattern_of(puzzle, bonds)
+  pattern = program.pattern_of(puzzle, bonds)
   kinds = notation.blocks(puzzle, mask.seams(bonds)).map(block => {
     model.distances(puzzle, pattern.filter(((a, _)) => block.has(a))).keys().sorted()[0]
   })
@@ -57,13 +59,13 @@ test "a shape that isn't made of the design's blocks is refused, whatever the at
 
 test "a refusal gives the numbers of bonds exactly when they differ" (seed: u32) {
   var rng = random.new(seed)
-  design = model.random_design(seed)
-  (puzzle, start) = (design.puzzle, model.pattern_of(design.puzzle, design.bonds))
+  design = made_up.any_design(seed)
+  (puzzle, start) = (design.puzzle, program.pattern_of(design.puzzle, design.bonds))
   reachable = model.distances(puzzle, start)
   all = List<Size>.filled_by(puzzle.seams.size, seam => seam)
   for count in 0..=all.size {
     bonds = puzzle.mask_of(rng.sample(all, count))
-    if reachable.has(model.pattern_of(puzzle, bonds)) { continue }
+    if reachable.has(program.pattern_of(puzzle, bonds)) { continue }
 
     var expected = "no turns lead home from {notation.glue_text(puzzle, bonds)}"
     if count != start.size {
@@ -89,8 +91,8 @@ fn said(design: Design, bonds: [u64], limit: ShapeLimit) -> Text? {
 }
 
 fn expect_limits_to_bound_the_search(design: Design, bonds: [u64]) {
-  (puzzle, pattern) = (design.puzzle, model.pattern_of(design.puzzle, bonds))
-  near = model.distances(puzzle, model.pattern_of(puzzle, design.bonds))
+  (puzzle, pattern) = (design.puzzle, program.pattern_of(design.puzzle, bonds))
+  near = model.distances(puzzle, program.pattern_of(puzzle, design.bonds))
   far = model.distances(puzzle, pattern)
 
   // Any search meets the shapes of its route. It needn't go further from either end than the route
@@ -118,12 +120,12 @@ fn expect_limits_to_bound_the_search(design: Design, bonds: [u64]) {
 test "a limit only stops home where both its search and the design are over it" (seed: u32) {
   var rng = random.new(seed)
   design = if each(true, false) {
-    model.random_design(seed)
+    made_up.any_design(seed)
   } else {
-    model.larger_design(seed, 10, 200)
+    made_up.larger_design(seed, 10, 200)
   }
 
-  shapes = model.explored(design).shapes
+  shapes = program.atlas_of(design).shapes
   for number in [0, min(1, shapes.size - 1), rng.below(shapes.size), shapes.size - 1] {
     expect_limits_to_bound_the_search(design, shapes.mask(number))
   }
@@ -133,11 +135,11 @@ test "a limit only stops home where both its search and the design are over it" 
 // and its own atlas may be far larger than the design's.
 test "a limit only stops home where it may, if the bonds have been moved one by one" (seed: u32) {
   var rng = random.new(seed)
-  design = model.random_design(seed)
+  design = made_up.any_design(seed)
   puzzle = design.puzzle
   for _ in 0..8 {
     seams = mask.seams(design.bonds).flat_map(seam => {
-      poses = model.explored(Design { puzzle, bonds: puzzle.mask_of([seam]) }).shapes
+      poses = program.atlas_of(Design { puzzle, bonds: puzzle.mask_of([seam]) }).shapes
       mask.seams(poses.mask(rng.below(poses.size)))
     })
 

@@ -1,6 +1,8 @@
 import ./description
+import ./made_up
 import ./mask
 import ./model
+import ./program
 import ./samples
 
 test "the supplied puzzles have all the rotations and reflections of the real ones" {
@@ -17,13 +19,13 @@ test "the supplied puzzles have all the rotations and reflections of the real on
 }
 
 test "a likeness never changes how many shapes a design has at each distance" (seed: u32) {
-  design = model.random_design(seed)
+  design = made_up.any_design(seed)
   puzzle = design.puzzle
-  expected = model.distances(puzzle, model.pattern_of(puzzle, design.bonds)).values().sorted()
+  expected = model.distances(puzzle, program.pattern_of(puzzle, design.bonds)).values().sorted()
   for likeness in find(puzzle) {
     expect likeness.sorted() == List.filled_by(puzzle.seams.size, seam => seam)
     bonds = puzzle.mask_of(mask.seams(design.bonds).map(seam => likeness[seam]))
-    expect model.distances(puzzle, model.pattern_of(puzzle, bonds)).values().sorted() == expected
+    expect model.distances(puzzle, program.pattern_of(puzzle, bonds)).values().sorted() == expected
   }
 }
 

@@ -2,7 +2,7 @@
 import random
 import shlex
 import server/scenarios { CommandResult, run_command }
-import ./model
+import ./program
 import ./samples
 
 // The two squares, with names that look like options.
@@ -263,7 +263,7 @@ test "splitting a shape never changes the answer, and a bond counts once" (seed:
     with scenarios {
   var rng = random.new(seed)
   design = description.parse(samples.winding_cube())
-  (puzzle, shapes) = (design.puzzle, model.explored(design).shapes)
+  (puzzle, shapes) = (design.puzzle, program.atlas_of(design).shapes)
   shape = notation.glue_text(puzzle, shapes.mask(rng.below(shapes.size)))
   var words = shape.words().map(word => "{word}")
   if rng.chance(0.3) {

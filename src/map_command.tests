@@ -2,9 +2,11 @@ import ./atlas { Atlas }
 import ./atlas_distances
 import ./description
 import ./graph { Shape }
+import ./made_up
 import ./model { Pattern }
 import ./plain_bottlenecks
 import ./plain_route
+import ./program
 import ./samples
 
 // The plain version reads everything from a whole atlas, in the order of its numbers.
@@ -66,7 +68,7 @@ fn PlainSummary.shape_text(self, shape: Shape) -> Text {
 }
 
 fn expect_plain_sections(design: Design, top: Int) {
-  (tables, explored) = (turn_table.tables_for(design.puzzle), model.explored(design))
+  (tables, explored) = (turn_table.tables_for(design.puzzle), program.atlas_of(design))
   if turn_table.is_dead(tables, design.bonds) { return }
   distances = atlas_distances.of(explored.graph)
   plain = PlainSummary { puzzle: design.puzzle, tables, atlas: explored, distances }
@@ -76,7 +78,7 @@ fn expect_plain_sections(design: Design, top: Int) {
 }
 
 test "map says what the plain version does, on any puzzle" (seed: u32) {
-  expect_plain_sections(model.random_design(seed), Int(seed % 4) + 1)
+  expect_plain_sections(made_up.any_design(seed), Int(seed % 4) + 1)
 }
 
 test "map says what the plain version does, where many shapes are tied" {
@@ -94,30 +96,24 @@ test "map says what the plain version does, with more than 64 turns" {
 
 // The proofs stop at masks and turn numbers. These read what's printed, and hold that to the model.
 
-fn printed_pattern(puzzle: Puzzle, glue: Str) -> Pattern {
-  var bonds = puzzle.mask_of([])
-  notation.add_glue(edit bonds, puzzle, glue) catch mistake { panic("{mistake.message}") }
-  model.pattern_of(puzzle, bonds)
-}
-
 test "each route that map prints takes the shape above it home in the fewest turns" (seed: u32) {
-  design = model.larger_design(seed, 10, 300)
-  (puzzle, home) = (design.puzzle, model.pattern_of(design.puzzle, design.bonds))
+  design = made_up.larger_design(seed, 10, 300)
+  (puzzle, home) = (design.puzzle, program.pattern_of(design.puzzle, design.bonds))
   distances = model.distances(puzzle, home)
   lines = answer(design, :unlimited, 4).lines()
   expect lines.any(line => line.contains("home by "))
   for number, line in lines {
     (_, some(turns)) = line.cut_text("home by ") else continue
-    shape = printed_pattern(puzzle, lines[number - 1])
+    shape = program.printed_pattern(puzzle, lines[number - 1])
     expect model.follow(puzzle, shape, turns) == home
     expect model.single_turns(puzzle, turns).size == distances.get(shape)
   }
 }
 
 test "no arrangement separates any two pieces of a block that map prints as glued" (seed: u32) {
-  design = model.random_design(seed)
+  design = made_up.any_design(seed)
   puzzle = design.puzzle
-  parted = model.separable_pieces(puzzle, model.pattern_of(puzzle, design.bonds))
+  parted = model.separable_pieces(puzzle, program.pattern_of(puzzle, design.bonds))
   for line in answer(design, :unlimited, 1).lines() {
     blocks = line.strip_prefix("Effectively glued: ") else continue
     for block in blocks.words() {

@@ -1,5 +1,6 @@
 import ./description { Design }
-import ./model
+import ./made_up
+import ./program
 import ./samples
 import ./spin
 
@@ -24,7 +25,7 @@ fn plain_order(tables: [TurnTable], start: Mask) -> List<Mask> {
 fn expect_plain_order(design: Design, hash_bits: batch.HashBits) {
   tables = turn_table.tables_for(design.puzzle)
   order = plain_order(tables, design.bonds)
-  expect model.explored(design).shapes.masks() == order.flatten()
+  expect program.atlas_of(design).shapes.masks() == order.flatten()
 
   period = spin.longest_period(spin.spins_for(design.puzzle))
   numbering = Numbering.new(tables, design.bonds, :given(order.size), period, hash_bits)
@@ -33,7 +34,7 @@ fn expect_plain_order(design: Design, hash_bits: batch.HashBits) {
 
 // Hashes of two bits nearly always clash, so the numbering is done again.
 test "shapes have the plain version's numbers, on any puzzle" (seed: u32) {
-  expect_plain_order(model.random_design(seed), each(2, 32))
+  expect_plain_order(made_up.any_design(seed), each(2, 32))
 }
 
 test "shapes have the plain version's numbers, over many batches" {

@@ -2,7 +2,8 @@
 // articulation points of a graph. It's tested in turn against taking each shape out.
 import ./description
 import ./graph { Graph, Shape, home }
-import ./model
+import ./made_up
+import ./program
 import ./samples
 
 // Without this shape, the atlas falls into parts. `cut_off` counts the shapes outside the largest.
@@ -126,11 +127,11 @@ test "it matches the plain version on a tree with some extra links" (
 }
 
 test "it matches the plain version on any puzzle" (seed: u32) {
-  graph = model.explored(model.random_design(seed)).graph
+  graph = program.atlas_of(made_up.any_design(seed)).graph
   expect sorted_find(graph) == plain_find(graph)
 }
 
 test "it matches the plain version on the Bicube" {
-  graph = model.explored(description.parse(samples.bicube())).graph
+  graph = program.atlas_of(description.parse(samples.bicube())).graph
   expect sorted_find(graph) == plain_find(graph)
 }

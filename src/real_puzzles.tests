@@ -7,6 +7,7 @@ import ./effective_glue
 import ./explorer
 import ./mask { Mask }
 import ./model { Pattern }
+import ./program
 import ./puzzle { Place, Puzzle, Turn }
 import ./shape_limit { TooManyShapes }
 import ./turn_table
@@ -139,6 +140,6 @@ fn can_separate(twists: [Turn], glue: Pattern, pairs: Pattern) -> Bool {
 test "no twists of the real puzzle separate pieces that are effectively glued" (seed: u32) {
   (described, twists) = each_supplied()
   (bonds, together) = random_glue(described, seed)
-  (glue, pairs) = (model.pattern_of(described, bonds), model.pattern_of(described, together))
+  (glue, pairs) = (program.pattern_of(described, bonds), program.pattern_of(described, together))
   expect not can_separate(twists, glue, pairs)
 }

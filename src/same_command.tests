@@ -1,36 +1,32 @@
 import random
+import ./made_up
 import ./model { Pattern }
+import ./program
 import ./puzzle { Puzzle }
 
 test "same says what the model does, on any puzzle" (seed: u32) {
   var rng = random.new(seed)
   puzzle = if each(true, false) {
-    model.symmetric_puzzle(seed)
+    made_up.symmetric_puzzle(seed)
   } else {
-    model.random_design(seed).puzzle
+    made_up.any_design(seed).puzzle
   }
 
   all = List<Size>.filled_by(puzzle.seams.size, seam => seam)
   designs =
     List.filled_by(4, _ => puzzle.mask_of(rng.sample(all, min(rng.between(1, 2), all.size))))
-  full = designs.map(bonds => model.full_glue(puzzle, model.pattern_of(puzzle, bonds)))
+  full = designs.map(bonds => model.full_glue(puzzle, program.pattern_of(puzzle, bonds)))
   symmetries = model.symmetries(puzzle)
   for i, bonds in designs {
     for j, other in designs {
       images = symmetries.map(places => model.image(full[j], places))
       lines = answer(Design { puzzle, bonds }, other, :unlimited).lines().map(line => "{line}")
       expect lines.size == 3
-      expect pattern_in(puzzle, lines[0].trim_prefix("Design: ")) == full[i]
-      expect pattern_in(puzzle, lines[1].trim_prefix("Other: ")) == full[j]
+      expect program.printed_pattern(puzzle, lines[0].trim_prefix("Design: ")) == full[i]
+      expect program.printed_pattern(puzzle, lines[1].trim_prefix("Other: ")) == full[j]
       expect lines[2] == verdict_for(puzzle, model.first_route(puzzle, full[i], images))
     }
   }
-}
-
-fn pattern_in(puzzle: Puzzle, glue: Str) -> Pattern {
-  var bonds = puzzle.mask_of([])
-  notation.add_glue(edit bonds, puzzle, glue)
-  model.pattern_of(puzzle, bonds)
 }
 
 fn verdict_for(puzzle: Puzzle, route: List<Size>?) -> Text {

@@ -2,7 +2,8 @@ import random
 import ./crowd
 import ./description { Design }
 import ./explorer
-import ./model
+import ./made_up
+import ./program
 import ./samples
 import ./shape_limit { ShapeCount }
 
@@ -45,7 +46,7 @@ fn has_room_for_a_crowd(design: Design, most: ShapeCount) -> Bool {
 }
 
 fn expect_exact_limit(design: Design) {
-  size = model.tree_of(design).shape_count()
+  size = program.tree_of(design).shape_count()
   (is_over, counted) = scouted(design, size)
   expect not is_over and 0 < counted <= size
   expect scouted(design, size - 1).0
@@ -54,7 +55,7 @@ fn expect_exact_limit(design: Design) {
 test "a design of just the limit's size is within it, on larger puzzles" (seed: u32) {
   var rng = random.new(seed)
   loop {
-    design = model.larger_design(u32(rng.below(1 << 32)), 1500, 10_000)
+    design = made_up.larger_design(u32(rng.below(1 << 32)), 1500, 10_000)
     if has_room_for_a_crowd(design, 10_000) { return expect_exact_limit(design) }
   }
 }

@@ -1,6 +1,7 @@
 import random
 import ./description { Design }
-import ./model
+import ./made_up
+import ./program
 import ./puzzle { Puzzle }
 import ./sameness
 import ./samples
@@ -8,7 +9,7 @@ import ./symmetry
 
 fn signature_of(puzzle: Puzzle, symmetries: [Symmetry], bonds: Mask) -> Mask {
   var freest = Freest.new(turn_table.tables_for(puzzle), puzzle.width())
-  freest.look_at(model.explored(Design { puzzle, bonds }).shapes.masks())
+  freest.look_at(program.atlas_of(Design { puzzle, bonds }).shapes.masks())
   freest.signature(symmetries)
 }
 
@@ -16,7 +17,7 @@ test "two shapes have one signature exactly when turns take one to an image of t
   seed: u32,
 ) {
   var rng = random.new(seed)
-  puzzle = model.symmetric_puzzle(seed)
+  puzzle = made_up.symmetric_puzzle(seed)
   (tables, symmetries) = (turn_table.tables_for(puzzle), symmetry.find(puzzle))
   all = List<Size>.filled_by(puzzle.seams.size, seam => seam)
   count = min(rng.between(1, 3), all.size)

@@ -1,4 +1,5 @@
 import ./description
+import ./made_up
 import ./model
 
 // Whether making one turn first never changes what the other does to a bond, or whether it cuts it.
@@ -23,7 +24,7 @@ fn expect_apart_only_if_independent(puzzle: Puzzle) {
 }
 
 test "turns that are apart don't affect each other, on any puzzle" (seed: u32) {
-  expect_apart_only_if_independent(model.random_design(seed).puzzle)
+  expect_apart_only_if_independent(made_up.any_design(seed).puzzle)
 }
 
 test "a turn isn't apart from one that takes bonds to where it's jammed" {

@@ -3,8 +3,10 @@ import ./atlas { Atlas }
 import ./atlas_distances
 import ./description { Design }
 import ./full_glue
+import ./made_up
 import ./model
 import ./plain_bottlenecks
+import ./program
 import ./sameness
 import ./samples
 import ./shape_limit { TooManyShapes }
@@ -18,7 +20,7 @@ fn surveyed(design: Design, bond_count: Size, ranking: Ranking) -> Survey {
 }
 
 test "a survey's figures are the model's" (seed: u32) {
-  puzzle = model.random_design(seed).puzzle
+  puzzle = made_up.any_design(seed).puzzle
   design = Design { puzzle, bonds: puzzle.mask_of([]) }
   var dead = 0, expected = Map<(Int, Int), Int>()
   for seam in puzzle.seams {
@@ -141,7 +143,7 @@ fn expect_plain_survey(design: Design, bond_count: Size, count: Int, settings: S
 
 test "a survey says what the plain version does, on any puzzle" (seed: u32) {
   var rng = random.new(seed)
-  design = model.random_design(seed)
+  design = made_up.any_design(seed)
   free = design.puzzle.seams.size - mask.seams(design.bonds).size
   settings = Settings {
     ranking: Ranking.all[rng.below(Ranking.all.size)],
@@ -171,7 +173,7 @@ test "a survey says what the plain version does, on the supplied puzzles" {
 
 test "the limit is exact for a design that's large enough for a crowd" {
   design = description.parse(samples.megaminx() + "glue AB+ABC KL+JKL DE+DEG")
-  size = model.explored(design).shapes.size
+  size = program.atlas_of(design).shapes.size
   limit = each(size / 2, size - 1, size)
   var survey =
     Survey.new(design.puzzle, Settings { ranking: :farthest, top: 1, limit: :given(limit) })
@@ -219,7 +221,7 @@ fn plain_puzzles(puzzle: Puzzle, tried: [Mask], limit: ShapeLimit) -> List<List<
   for position, bonds in tried {
     if turn_table.is_dead(tables, bonds) { continue }
     full = full_glue.of(puzzle, tables, bonds, limit) catch TooManyShapes(_) { continue }
-    figures = plain_figures(model.explored(Design { puzzle, bonds: full }))
+    figures = plain_figures(program.atlas_of(Design { puzzle, bonds: full }))
     number = puzzles.find_where(members => {
       sameness.route(tables, symmetries, full, members[0].full) is not none
     }) else puzzles.size
@@ -261,9 +263,9 @@ fn expect_plain_puzzles(design: Design, bond_count: Size, count: Int, settings: 
 }
 
 test "gluings count as one puzzle exactly when they're the same, on any puzzle" (seed: u32) {
-  var rng = random.new(seed), design = model.random_design(seed)
+  var rng = random.new(seed), design = made_up.any_design(seed)
   if each(false, true) {
-    puzzle = model.symmetric_puzzle(seed)
+    puzzle = made_up.symmetric_puzzle(seed)
     design = Design { puzzle, bonds: puzzle.mask_of([]) }
   }
 

@@ -1,5 +1,6 @@
 import random
 import ./description
+import ./made_up
 import ./model
 import ./samples
 
@@ -29,8 +30,8 @@ fn expect_symmetries_of_model(puzzle: Puzzle) {
 }
 
 test "the symmetries are the model's, on any puzzle" (seed: u32) {
-  expect_symmetries_of_model(model.random_design(seed).puzzle)
-  expect_symmetries_of_model(model.symmetric_puzzle(seed))
+  expect_symmetries_of_model(made_up.any_design(seed).puzzle)
+  expect_symmetries_of_model(made_up.symmetric_puzzle(seed))
 }
 
 test "a symmetry has to fit the pieces, and not just the seams" {
@@ -94,7 +95,7 @@ test "pieces that touch nothing don't add to the count" {
 
 test "at a limit it refuses, and never gives a part as the whole" (seed: u32) {
   var rng = random.new(seed)
-  puzzle = model.symmetric_puzzle(seed)
+  puzzle = made_up.symmetric_puzzle(seed)
   all = find(puzzle)
   expect find(puzzle, Limits { ..limits, symmetries: all.size }) == all
   if all.size > 1 {

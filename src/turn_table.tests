@@ -1,5 +1,7 @@
 import ./description
+import ./made_up
 import ./model
+import ./program
 import ./samples
 
 // Whether any of these bonds is on a seam that the turn doesn't leave alone.
@@ -10,8 +12,8 @@ fn disturbs(table: TurnTable, bonds: [u64]) -> Bool {
 fn expect_turns_match_model(puzzle: Puzzle, tables: [TurnTable], bonds: Mask) {
   for number, table in tables {
     moved = table.moved(bonds)
-    expected = model.after(model.pattern_of(puzzle, bonds), puzzle.turns[number])
-    expect moved.map(after => model.pattern_of(puzzle, after)) == expected
+    expected = model.after(program.pattern_of(puzzle, bonds), puzzle.turns[number])
+    expect moved.map(after => program.pattern_of(puzzle, after)) == expected
     if moved is some(after) {
       expect mask.seams(after).size == mask.seams(bonds).size
       expect tables[table.reverse].moved(after) == bonds
@@ -35,7 +37,7 @@ test "many bonds on a mask of two words go where their pieces go" (numbers: List
 }
 
 test "bonds go where their pieces go on any puzzle" (seed: u32) {
-  design = model.random_design(seed)
+  design = made_up.any_design(seed)
   expect_turns_match_model(design.puzzle, tables_for(design.puzzle), design.bonds)
 }
 

@@ -1,5 +1,7 @@
 import ./description { Design }
+import ./made_up
 import ./model
+import ./program
 import ./samples
 
 fn expect_levels_match_model(design: Design) {
@@ -10,18 +12,18 @@ fn expect_levels_match_model(design: Design) {
   wave.restart(tables, design.bonds)
   loop {
     for bonds in wave.shapes.masks().chunks(puzzle.width()) {
-      found.push((model.pattern_of(puzzle, bonds), wave.distance))
+      found.push((program.pattern_of(puzzle, bonds), wave.distance))
     }
 
     if not wave.advance(tables, :unlimited) { break }
   }
 
-  expected = model.distances(puzzle, model.pattern_of(puzzle, design.bonds))
+  expected = model.distances(puzzle, program.pattern_of(puzzle, design.bonds))
   expect Map.of_pairs(found) == expected and wave.shapes.size == expected.size
 }
 
 test "each level has the model's shapes at that distance, on any puzzle" (seed: u32) {
-  expect_levels_match_model(model.random_design(seed))
+  expect_levels_match_model(made_up.any_design(seed))
 }
 
 test "each level has the model's shapes with masks of one, two and three words" {
