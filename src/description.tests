@@ -1,3 +1,4 @@
+import ./model
 import ./samples
 
 test "a turn comes with its reverse, unless it's its own" {
@@ -9,7 +10,7 @@ test "a turn comes with its reverse, unless it's its own" {
 }
 
 test "the turns carry one pair of neighbors to all the others" {
-  seams = parse(samples.squares).puzzle.seams.map(seam => (seam.low, seam.high))
+  seams = model.neighbors(parse(samples.squares).puzzle)
   expect seams == [(0, 1), (0, 3), (1, 2), (1, 4), (2, 5), (3, 4), (4, 5)]
 }
 

@@ -46,7 +46,7 @@ pub fn find(puzzle: Puzzle, tables: [TurnTable], tree: Tree, bonds: [u64]) -> Ma
   }
 
   width = puzzle.width()
-  var together = puzzle.mask_of(List.filled_by(puzzle.seams.size, seam => seam))
+  var together = puzzle.mask_of(puzzle.all_seams())
   var sweep = Sweep { width, before: Batch.new(width), after: Batch.new(width) }
   while together != bonds {
     invariant together.size == width and sweep.width == width

@@ -18,9 +18,8 @@ test "neighbors are effectively glued exactly when no arrangement separates them
   design = made_up.any_design(seed)
   puzzle = design.puzzle
   parted = model.separable_pieces(puzzle, program.pattern_of(puzzle, design.bonds))
-  neighbors = puzzle.seams.map(seam => (seam.low, seam.high))
   expect program.pattern_of(puzzle, found_for(design))
-    == neighbors.filter(pair => not parted.has(pair))
+    == model.neighbors(puzzle).filter(pair => not parted.has(pair))
 }
 
 fn glue_found(text: Str) -> Text {
@@ -90,10 +89,9 @@ fn seams_at_home(
 test "it matches the plain version on designs of the supplied puzzles" (seed: u32) {
   puzzle = description.parse(each(samples.cube3(), samples.cube4(), samples.megaminx())).puzzle
   tables = turn_table.tables_for(puzzle)
-  seams = List<Size>.filled_by(puzzle.seams.size, seam => seam)
   var rng = random.new(seed), explored = Atlas.new(puzzle)
   loop {
-    bonds = puzzle.mask_of(rng.sample(seams, rng.between(2, seams.size / 4)))
+    bonds = made_up.glue(puzzle, rng.between(2, puzzle.seams.size / 4), edit rng)
     explored.explore(tables, bonds, :given(300)) catch TooManyShapes(_) { continue }
     if explored.shapes.size < 10 { continue }
     expect found_for(Design { puzzle, bonds }) == plain_find(puzzle, tables, explored)

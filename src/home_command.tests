@@ -38,9 +38,8 @@ fn block_kinds(puzzle: Puzzle, bonds: [u64]) -> List<Pattern> {
 // It may have become another kind of bond, or have joined or left a block.
 fn mistaken_glue(puzzle: Puzzle, seed: u32) -> (Mask, Mask) {
   var rng = random.new(seed)
-  all = List<Size>.filled_by(puzzle.seams.size, seam => seam)
   loop {
-    seams = rng.sample(all, rng.between(8, 11))
+    seams = rng.sample(puzzle.all_seams(), rng.between(8, 11))
     (right, wrong) = (puzzle.mask_of(seams[1..]), puzzle.mask_of(seams[..seams.size - 1]))
     if block_kinds(puzzle, right) != block_kinds(puzzle, wrong) { return (right, wrong) }
   }
@@ -62,9 +61,8 @@ test "a refusal gives the numbers of bonds exactly when they differ" (seed: u32)
   design = made_up.any_design(seed)
   (puzzle, start) = (design.puzzle, program.pattern_of(design.puzzle, design.bonds))
   reachable = model.distances(puzzle, start)
-  all = List<Size>.filled_by(puzzle.seams.size, seam => seam)
-  for count in 0..=all.size {
-    bonds = puzzle.mask_of(rng.sample(all, count))
+  for count in 0..=puzzle.seams.size {
+    bonds = made_up.glue(puzzle, count, edit rng)
     if reachable.has(program.pattern_of(puzzle, bonds)) { continue }
 
     var expected = "no turns lead home from {notation.glue_text(puzzle, bonds)}"

@@ -28,7 +28,7 @@ type Placement {
 
 // Returns some of the puzzle's likenesses, and first the one that moves nothing.
 pub fn find(puzzle: Puzzle) -> List<Likeness> {
-  seams = Likeness.filled_by(puzzle.seams.size, seam => seam)
+  seams = puzzle.all_seams()
   turns = Set.of(puzzle.turns.map(turn => seams.map(seam => puzzle.seam_after(seam, turn))))
   var found = Set.of([seams]), placement = Placement.new(puzzle)
   if placement.order.is_empty() { return found.keys() }

@@ -23,7 +23,7 @@ test "a likeness never changes how many shapes a design has at each distance" (s
   puzzle = design.puzzle
   expected = model.distances(puzzle, program.pattern_of(puzzle, design.bonds)).values().sorted()
   for likeness in find(puzzle) {
-    expect likeness.sorted() == List.filled_by(puzzle.seams.size, seam => seam)
+    expect likeness.sorted() == puzzle.all_seams()
     bonds = puzzle.mask_of(mask.seams(design.bonds).map(seam => likeness[seam]))
     expect model.distances(puzzle, program.pattern_of(puzzle, bonds)).values().sorted() == expected
   }

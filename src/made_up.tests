@@ -1,11 +1,17 @@
-// Makes up puzzles and designs for the tests, each from a seed.
+// Makes up puzzles and designs for the tests, at random.
 import random
 import ./atlas { Atlas }
 import ./description { Design }
+import ./mask { Mask }
 import ./model
 import ./program
 import ./puzzle { Puzzle }
 import ./shape_limit { ShapeCount, TooManyShapes }
+
+// Returns so many bonds, on any of a puzzle's seams.
+pub fn glue(puzzle: Puzzle, count: Size, edit rng: random.Rng) -> Mask {
+  puzzle.mask_of(rng.sample(puzzle.all_seams(), count))
+}
 
 // Makes up a puzzle of six pieces, and copies its turns and neighbors by a rearrangement, over and
 // over, so that it has symmetries. Sometimes one more turn spoils some, or repeats another.

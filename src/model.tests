@@ -5,6 +5,8 @@ import ./puzzle { Puzzle, Turn }
 // The glued pairs of places, in order.
 pub type Pattern = List<(Size, Size)>
 
+pub fn neighbors(puzzle: Puzzle) -> Pattern { puzzle.seams.map(seam => (seam.low, seam.high)) }
+
 pub fn separates(turn: Turn, a: Size, b: Size) -> Bool {
   [a, b].count(place => turn.destinations[place] is not none) == 1
 }
@@ -104,7 +106,7 @@ pub fn separable_pieces(puzzle: Puzzle, glue: Pattern) -> Set<(Size, Size)> {
 
 pub fn full_glue(puzzle: Puzzle, glue: Pattern) -> Pattern {
   parted = separable_pieces(puzzle, glue)
-  puzzle.seams.map(seam => (seam.low, seam.high)).filter(pair => not parted.has(pair))
+  neighbors(puzzle).filter(pair => not parted.has(pair))
 }
 
 // Returns where each place goes, in each rearrangement that takes seams to seams and turns to
@@ -116,7 +118,7 @@ pub fn symmetries(puzzle: Puzzle) -> List<List<Size>> {
     orders = orders.flat_map(order => all.filter(p => not order.has(p)).map(p => order + [p]))
   }
 
-  seams = puzzle.seams.map(seam => (seam.low, seam.high))
+  seams = neighbors(puzzle)
   orders.filter(places => {
     image(seams, places) == seams and puzzle.turns.all(turn => {
       puzzle.turns.any(other => {

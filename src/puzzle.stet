@@ -102,6 +102,9 @@ pub fn Puzzle.new(take pieces: List<Text>, take turns: List<Turn>, neighbors: [S
 // The number of words in each of this puzzle's masks.
 pub fn Puzzle.width(self) -> Size { max(@seams.size.ceil_div(64), 1) }
 
+// The number of each seam, in order.
+pub fn Puzzle.all_seams(self) -> List<Size> { List<Size>.filled_by(@seams.size, seam => seam) }
+
 pub fn Puzzle.mask_of(self, seams: [Size]) -> Mask { mask.of(@width(), seams) }
 
 // Returns the number of the seam between two places, or none if they aren't neighbors.

@@ -5,6 +5,7 @@ import random
 import ./description
 import ./effective_glue
 import ./explorer
+import ./made_up
 import ./mask { Mask }
 import ./model { Pattern }
 import ./program
@@ -112,10 +113,9 @@ test "a supplied puzzle is never called dead while the real one can be twisted" 
 // Returns the glue of a design that's alive and has few shapes, and what's effectively glued in it.
 fn random_glue(described: Puzzle, seed: u32) -> (Mask, Mask) {
   tables = turn_table.tables_for(described)
-  seams = List<Size>.filled_by(described.seams.size, seam => seam)
   var rng = random.new(seed)
   loop {
-    bonds = described.mask_of(rng.sample(seams, rng.between(2, seams.size / 3)))
+    bonds = made_up.glue(described, rng.between(2, described.seams.size / 3), edit rng)
     if turn_table.is_dead(tables, bonds) { continue }
     explored = explorer.whole_tree(tables, bonds, :given(100)) catch TooManyShapes(_) { continue }
     return (bonds, effective_glue.find(described, tables, explored, bonds))

@@ -12,9 +12,10 @@ test "same says what the model does, on any puzzle" (seed: u32) {
     made_up.any_design(seed).puzzle
   }
 
-  all = List<Size>.filled_by(puzzle.seams.size, seam => seam)
-  designs =
-    List.filled_by(4, _ => puzzle.mask_of(rng.sample(all, min(rng.between(1, 2), all.size))))
+  designs = List.filled_by(
+    4,
+    _ => made_up.glue(puzzle, min(rng.between(1, 2), puzzle.seams.size), edit rng),
+  )
   full = designs.map(bonds => model.full_glue(puzzle, program.pattern_of(puzzle, bonds)))
   symmetries = model.symmetries(puzzle)
   for i, bonds in designs {

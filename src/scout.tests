@@ -64,10 +64,9 @@ test "a design of just the limit's size is within it, on the supplied puzzles" (
   set_time_limit(120s)
   (text, bond_count) = each((samples.cube3(), 5), (samples.cube4(), 14), (samples.megaminx(), 22))
   puzzle = description.parse(text).puzzle
-  seams = List<Size>.filled_by(puzzle.seams.size, seam => seam)
   var rng = random.new(seed)
   loop {
-    design = Design { puzzle, bonds: puzzle.mask_of(rng.sample(seams, bond_count)) }
+    design = Design { puzzle, bonds: made_up.glue(puzzle, bond_count, edit rng) }
     if has_room_for_a_crowd(design, 20_000) { return expect_exact_limit(design) }
   }
 }

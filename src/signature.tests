@@ -19,9 +19,8 @@ test "two shapes have one signature exactly when turns take one to an image of t
   var rng = random.new(seed)
   puzzle = made_up.symmetric_puzzle(seed)
   (tables, symmetries) = (turn_table.tables_for(puzzle), symmetry.find(puzzle))
-  all = List<Size>.filled_by(puzzle.seams.size, seam => seam)
-  count = min(rng.between(1, 3), all.size)
-  shapes = List.filled_by(8, _ => puzzle.mask_of(rng.sample(all, count)))
+  count = min(rng.between(1, 3), puzzle.seams.size)
+  shapes = List.filled_by(8, _ => made_up.glue(puzzle, count, edit rng))
   signatures = shapes.map(bonds => signature_of(puzzle, symmetries, bonds))
   for j, second in shapes {
     for i, first in shapes[..j] {

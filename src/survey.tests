@@ -141,22 +141,35 @@ fn expect_plain_survey(design: Design, bond_count: Size, count: Int, settings: S
   }
 }
 
-test "a survey says what the plain version does, on any puzzle" (seed: u32) {
+// The ranges that a survey is drawn from.
+type Ranges { most_top: Int, limit_chance: F64, most_bonds: Int }
+
+// Draws a survey of a design, and checks it twice: as it is, and with next to no memory.
+fn check_drawn_survey<E>(
+  design: Design,
+  seed: u32,
+  ranges: Ranges,
+  check: fn(Design, Size, Int, Settings) fails E,
+) {
   var rng = random.new(seed)
-  design = made_up.any_design(seed)
   free = design.puzzle.seams.size - mask.seams(design.bonds).size
   settings = Settings {
     ranking: Ranking.all[rng.below(Ranking.all.size)],
-    top: rng.between(1, 4),
-    limit: if rng.chance(0.5) { :given(rng.between(1, 30)) } else { :unlimited },
+    top: rng.between(1, ranges.most_top),
+    limit: if rng.chance(ranges.limit_chance) { :given(rng.between(1, 30)) } else { :unlimited },
     climbs: rng.between(0, 6),
   }
 
-  (bond_count, count) = (min(rng.between(0, 3), free), rng.between(1, 60))
-  expect_plain_survey(design, bond_count, count, settings)
+  (bond_count, count) = (min(rng.between(0, ranges.most_bonds), free), rng.between(1, 60))
+  check(design, bond_count, count, settings)
 
   forgetful = Settings { ..settings, round_size: rng.between(1, 8), most_remembered: rng.below(8) }
-  expect_plain_survey(design, bond_count, count, forgetful)
+  check(design, bond_count, count, forgetful)
+}
+
+test "a survey says what the plain version does, on any puzzle" (seed: u32) {
+  ranges = Ranges { most_top: 4, limit_chance: 0.5, most_bonds: 3 }
+  check_drawn_survey(made_up.any_design(seed), seed, ranges, expect_plain_survey)
 }
 
 test "a survey says what the plain version does, on the supplied puzzles" {
@@ -263,25 +276,14 @@ fn expect_plain_puzzles(design: Design, bond_count: Size, count: Int, settings: 
 }
 
 test "gluings count as one puzzle exactly when they're the same, on any puzzle" (seed: u32) {
-  var rng = random.new(seed), design = made_up.any_design(seed)
+  var design = made_up.any_design(seed)
   if each(false, true) {
     puzzle = made_up.symmetric_puzzle(seed)
     design = Design { puzzle, bonds: puzzle.mask_of([]) }
   }
 
-  free = design.puzzle.seams.size - mask.seams(design.bonds).size
-  settings = Settings {
-    ranking: Ranking.all[rng.below(Ranking.all.size)],
-    top: rng.between(1, 8),
-    limit: if rng.chance(0.3) { :given(rng.between(1, 30)) } else { :unlimited },
-    climbs: rng.between(0, 6),
-  }
-
-  (bond_count, count) = (min(rng.between(0, 4), free), rng.between(1, 60))
-  expect_plain_puzzles(design, bond_count, count, settings)
-
-  forgetful = Settings { ..settings, round_size: rng.between(1, 8), most_remembered: rng.below(8) }
-  expect_plain_puzzles(design, bond_count, count, forgetful)
+  ranges = Ranges { most_top: 8, limit_chance: 0.3, most_bonds: 4 }
+  check_drawn_survey(design, seed, ranges, expect_plain_puzzles)
 }
 
 test "gluings count as one puzzle exactly when they're the same, on larger puzzles" {

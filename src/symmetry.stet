@@ -63,7 +63,7 @@ fn Finder.new(puzzle: Puzzle, most: Limits) -> Finder {
     turns.add(moves)
   }
 
-  found = Set.of([Symmetry.filled_by(puzzle.seams.size, seam => seam)])
+  found = Set.of([puzzle.all_seams()])
   Finder { puzzle, turns, has_seam, limits: most, found }
 }
 
