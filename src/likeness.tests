@@ -30,7 +30,7 @@ test "a likeness never changes how many shapes a design has at each distance" (s
 }
 
 test "the search ends on a puzzle whose pieces all touch each other" {
-  names = List.filled_by(12, i => "p{i}").join(" ")
+  names = samples.numbered(12)
   puzzle = description.parse(
     "pieces {names}\nturn T ({names})\nturn S (p0 p1) (p2)\nneighbors p0+p2"
   ).puzzle

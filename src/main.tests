@@ -5,28 +5,8 @@ import server/scenarios { CommandResult, run_command }
 import ./program
 import ./samples
 
-// The two squares, with names that look like options.
-const dashed = """
-  pieces -a --b -h d e f
-  turn -L (-a --b e d)
-  turn --help (--b -h f e)
-  neighbors -a+--b
-  """
-
-// A ring that's large enough for long runs of one turn.
-const eleven = """
-  pieces a b c d e f g h i j k
-  turn T (a b c d e f g h i j k)
-  neighbors a+b
-  glue a+b
-  """
-
-fn sixty() -> Text {
-  names = List.filled_by(60, i => "p{i}").join(" ")
-  "pieces {names}\nturn T ({names})\nneighbors p0+p1\nglue p0+p1\n"
-}
-
 fn with_puzzles(scene: fn()) {
+  eleven = samples.glued_ring("a b c d e f g h i j k")  // It has room for long runs of one turn.
   files: List<(Text, Text)> = [
     ("squares", samples.squares),
     ("glued", samples.squares + "glue a+b\n"),
@@ -34,11 +14,11 @@ fn with_puzzles(scene: fn()) {
     ("cube4", samples.cube4()),
     ("megaminx", samples.megaminx()),
     ("pasted", samples.squares.replace("L (", "L\u{a0}(")),
-    ("ring", "pieces a b c d e\nturn T (a b c d e)\nturn T2 (a b c)\nneighbors a+b\nglue a+b\n"),
+    ("ring", samples.glued_ring("a b c d e") + "turn T2 (a b c)\n"),
     ("eleven", eleven),
-    ("sixty", sixty()),
-    ("clashing", eleven + "\nturn T2 (a)\n"),
-    ("dashed", dashed),
+    ("sixty", samples.glued_ring(samples.numbered(60))),
+    ("clashing", eleven + "turn T2 (a)\n"),
+    ("dashed", samples.dashed),
     ("hub", samples.chained_hub(7)),
     ("star", samples.star(8)),
     ("bad", "pieces a a"),
@@ -464,7 +444,7 @@ fn glue_printed_for(file: Str, bonds: [Text]) -> List<Text> {
 test "the glue that any command prints can be given back, and means the same bonds" (seed: u32)
     with scenarios {
   var rng = random.new(seed)
-  (file, text) = each(("squares", samples.squares), ("dashed", dashed))
+  (file, text) = each(("squares", samples.squares), ("dashed", samples.dashed))
   puzzle = description.parse(text).puzzle
   seams = List.filled_by(puzzle.seams.size, seam => notation.seam_text(puzzle, seam))
   with_puzzles(() => {

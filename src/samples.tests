@@ -30,6 +30,14 @@ pub const squares = """
 
   """
 
+// The two squares, with names that look like options.
+pub const dashed = """
+  pieces -a --b -h d e f
+  turn -L (-a --b e d)
+  turn --help (--b -h f e)
+  neighbors -a+--b
+  """
+
 // Any graph is the atlas of some design: shape n has a bond on the nth pair of pieces, and each
 // link is a turn that swaps two pairs.
 pub fn with_links(links: [(Int, Int)], home: Int) -> Text {
@@ -51,15 +59,24 @@ pub fn chained_hub(spokes: Size) -> Text {
   with_links(links + [(spokes, 1)], 0)
 }
 
+// The names p0, p1 and so on, with spaces between them.
+pub fn numbered(count: Size) -> Text { List.filled_by(count, i => "p{i}").join(" ") }
+
+// A ring of these pieces, with the first two glued. T turns all of it.
+pub fn glued_ring(names: Str) -> Text {
+  bond = names.words().list()[..2].join("+")
+  "pieces {names}\nturn T ({names})\nneighbors {bond}\nglue {bond}\n"
+}
+
 // A ring of pieces p0, p1 and so on. T turns all of it, and H flips the first four over.
 pub fn ring(size: Size) -> Text {
-  names = List.filled_by(size, i => "p{i}").join(" ")
+  names = numbered(size)
   "pieces {names}\nturn T ({names})\nturn H (p0 p3) (p1 p2)\nneighbors p0+p1\n"
 }
 
 // Each point touches the hub, and spins by itself. So any order of the points is a symmetry.
 pub fn star(points: Size) -> Text {
-  var text = "pieces hub {List.filled_by(points, i => "p{i}").join(" ")}\n"
+  var text = "pieces hub {numbered(points)}\n"
   for i in 0..points { text.add("turn T{i} (p{i})\nneighbors hub+p{i}\n") }
   text
 }
