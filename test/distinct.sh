@@ -1,11 +1,6 @@
 #!/bin/sh
 # Runs `same` and `survey --distinct` in the built program, $PROGRAM, at a real size.
-set -eu
-puzzles=$(dirname "$0")/../puzzles
-
-expect_line() {
-  grep -qxF -- "$2" "$1" || { echo "expected '$2' in $1, but got: $(cat "$1")"; exit 1; }
-}
+. "$(dirname "$0")/helpers.sh"
 
 "$PROGRAM" survey "$puzzles/cube3.txt" --bonds 4 --top 5 --distinct > out
 diff - out <<'END'
@@ -20,45 +15,33 @@ Shapes  Farthest  Bottlenecks  Cut off   Alike  Glue
    328        11           16        1   1,968  U+UF+UB FR+UFR BR+DBR
 END
 
-# Each of these answers is the one that was given when every gluing was mapped by itself, and is
-# kept here as its second line and a checksum of them all.
-expect_answer() {
-  line=$1 sum=$2
-  shift 2
-  "$PROGRAM" survey "$@" --distinct --top 100000 > out
-  expect_line out "$line"
-  test "$(cksum < out)" = "$sum" || { echo "the answer to $* has changed: $(head out)"; exit 1; }
-}
-
+# Each of these answers is the one that was given when every gluing was mapped by itself.
+every_puzzle='--distinct --top 100000'
 expect_answer '576 different puzzles' '2435288792 208340' \
-  "$puzzles/cube3.txt" --bonds 7 --sample 50000 --climb 20
+  survey "$puzzles/cube3.txt" --bonds 7 --sample 50000 --climb 20 $every_puzzle
 expect_answer '641 different puzzles' '2123404477 459094' \
-  "$puzzles/cube4.txt" --bonds 16 --sample 5000 --max-shapes 100000
+  survey "$puzzles/cube4.txt" --bonds 16 --sample 5000 --max-shapes 100000 $every_puzzle
 expect_answer '3,100 different puzzles' '3020207307 1516242' \
-  "$puzzles/megaminx.txt" --bonds 24 --sample 20000 --max-shapes 100000
+  survey "$puzzles/megaminx.txt" --bonds 24 --sample 20000 --max-shapes 100000 $every_puzzle
 
 # The survey in README.md, on one core as on all of them.
-search="--bonds 10 --sample 10000 --climb 20"
-expect_answer '904 different puzzles' '2362661693 317708' "$puzzles/cube3.txt" $search
-STET_CORES=1 "$PROGRAM" survey "$puzzles/cube3.txt" $search --distinct --top 100000 | diff - out
+search="--bonds 10 --sample 10000 --climb 20 $every_puzzle"
+expect_answer '904 different puzzles' '2362661693 317708' survey "$puzzles/cube3.txt" $search
+STET_CORES=1 "$PROGRAM" survey "$puzzles/cube3.txt" $search | diff - out
 
 # For each of its top rows, map finds the same figures, and the next row is a different puzzle.
 sed -n 5,24p out > rows
 previous='(no glue)'
-while read -r shapes farthest bottlenecks _ _ glue; do
-  "$PROGRAM" map "$puzzles/cube3.txt" --glue "$glue" > out
-  grep -q " seams, $shapes shapes$" out
-  grep -q "^Farthest: .*, $farthest turns from home" out
-  expect_line out "Bottlenecks: $bottlenecks shapes"
+while read -r row; do
+  expect_map_agrees "$puzzles/cube3.txt" "$row"
   "$PROGRAM" same "$puzzles/cube3.txt" --glue "$glue" --other "$previous" > out
   expect_line out "Design: $glue"
   expect_line out 'Different puzzles'
   previous=$glue
 done < rows
 
-# A Megaminx with 3.8 million shapes is the same puzzle as a scramble of it.
-glue="B+AF+BF+ABF C+AC+CD G+GK+DGK H+EH H+HL EH+EGH GH+EGH I+HI L+KL AD+ADE BI+IJ+BFI+BIJ BJ+BCJ \
-EF+AEF JK+CJK"
+# The large Megaminx is the same puzzle as a scramble of it.
+glue=$large_megaminx
 "$PROGRAM" home "$puzzles/megaminx.txt" --glue "$glue" --after "I H I' L I' J' J' C J I" > out
 "$PROGRAM" same "$puzzles/megaminx.txt" --glue "$(sed -n 's/^Shape: //p' out)" --other "$glue" > same
 expect_line same "Same puzzle, after $(sed -n 's/ home:/:/p' out)"
@@ -67,8 +50,6 @@ expect_line same "Same puzzle, after $(sed -n 's/ home:/:/p' out)"
 pieces=$(seq -f 'p%g' -s ' ' 8000)
 printf 'pieces %s\nturn T (%s)\nneighbors p1+p2\n' "$pieces" "$pieces" > ring
 for command in 'same ring --other p1+p2' 'survey ring --bonds 0 --distinct'; do
-  code=0
-  "$PROGRAM" $command > out 2>&1 || code=$?
-  expect_line out "atlas: the puzzle's symmetries are too hard to find"
-  test "$code" = 1
+  expect_exit 1 $command
+  expect_line err "atlas: the puzzle's symmetries are too hard to find"
 done

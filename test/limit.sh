@@ -1,31 +1,13 @@
 #!/bin/sh
 # Runs the built program, $PROGRAM, on designs that would fill the memory if it had no limit.
-set -eu
-puzzles=$(dirname "$0")/../puzzles
-
-# Runs the program, saves all that it prints in the file out, and checks its exit code. Each run
-# takes a few seconds, and one that goes on is stopped.
-expect_exit() {
-  expected_code=$1
-  shift
-  code=0
-  timeout 60 "$PROGRAM" "$@" > out 2>&1 || code=$?
-  if [ "$code" != "$expected_code" ]; then
-    echo "$*: expected exit code $expected_code, but got $code: $(head out)"
-    exit 1
-  fi
-}
-
-expect_line() {
-  grep -qxF -- "$1" out || { echo "expected '$1', but got: $(head out)"; exit 1; }
-}
+. "$(dirname "$0")/helpers.sh"
 
 too_many='atlas: the design has more than 10,000,000 shapes'
 hint='; --max-shapes raises the limit'
 
 light='A+AD B+BF C+CK GH+GHL IJ+IJL DE+DEG EF+EFH JK+JKL'
 expect_exit 1 map "$puzzles/megaminx.txt" --glue "$light"
-expect_line "$too_many$hint"
+expect_line err "$too_many$hint"
 expect_exit 0 survey "$puzzles/megaminx.txt" --glue "$light" --bonds 0
 diff - out <<'END'
 Surveyed 1 gluing: 0 alive, 0 dead, 1 over the limit
@@ -45,13 +27,13 @@ diff given out
 glue=$(sed -n '/^Over 10,000,000 shapes/{n;p;}' given)
 for command in map list; do
   expect_exit 1 "$command" "$cube4" --glue "$glue"
-  expect_line "$too_many$hint"
+  expect_line err "$too_many$hint"
 done
 
 expect_exit 1 same "$cube4" --glue "$glue" --other '(no glue)'
-expect_line "$too_many$hint"
+expect_line err "$too_many$hint"
 expect_exit 1 same "$cube4" --other "$glue"
-expect_line "$too_many$hint"
+expect_line err "$too_many$hint"
 
 # Describes separate rings with a bond on each, so the number of shapes is their sizes' product.
 rings() {
@@ -69,21 +51,22 @@ rings() {
 # A design of just the default's size is within it.
 rings 100 100 100 10 > exact
 expect_exit 0 map exact
-expect_line '4 bonds on 310 seams, 10,000,000 shapes'
+expect_line out '4 bonds on 310 seams, 10,000,000 shapes'
 expect_exit 0 survey exact --bonds 0 --rank cutoff
-expect_line 'Surveyed 1 gluing: 1 alive, 0 dead'
+expect_line out 'Surveyed 1 gluing: 1 alive, 0 dead'
 
 # A limit that's given replaces the default, and has no hint, even if it's the same number.
 rings 101 100 100 10 > larger
 expect_exit 0 survey larger --bonds 0
-expect_line 'Surveyed 1 gluing: 0 alive, 0 dead, 1 over the limit'
+expect_line out 'Surveyed 1 gluing: 0 alive, 0 dead, 1 over the limit'
 expect_exit 1 map larger --max-shapes 10000000
-expect_line "$too_many"
+expect_line err "$too_many"
 expect_exit 0 map larger --max-shapes 10100000
-expect_line '4 bonds on 311 seams, 10,100,000 shapes'
+expect_line out '4 bonds on 311 seams, 10,100,000 shapes'
 
 # home has no default. To refuse two bonds that have come closer on their ring, it has to go
 # through all of one atlas or the other.
 expect_exit 1 home larger --glue r1p11+r1p12 \
   --shape 'r1p1+r1p2 r1p10+r1p11 r2p1+r2p2 r3p1+r3p2 r4p1+r4p2'
-expect_line 'atlas: no turns lead home from r1p1+r1p2 r1p10+r1p11 r2p1+r2p2 r3p1+r3p2 r4p1+r4p2'
+expect_line err \
+  'atlas: no turns lead home from r1p1+r1p2 r1p10+r1p11 r2p1+r2p2 r3p1+r3p2 r4p1+r4p2'

@@ -1,8 +1,7 @@
 #!/bin/sh
 # Times surveys in the built program, $PROGRAM. No ranking may cost much more than printing every
 # row does. It compares the processor's time on one core, which a busy machine changes little.
-set -eu
-puzzles=$(dirname "$0")/../puzzles
+. "$(dirname "$0")/helpers.sh"
 export STET_CORES=1
 
 # Runs a survey, saves what it prints in the file out, and prints the milliseconds that it took.
@@ -16,10 +15,8 @@ expect_as_quick() {
   every_row=$1
   shift
   ranked=$(time_survey "$@")
-  if [ "$ranked" -gt $((3 * every_row + 100)) ]; then
-    echo "survey $* took $ranked ms, and every row takes $every_row ms"
-    exit 1
-  fi
+  test "$ranked" -le $((3 * every_row + 100)) ||
+    fail "survey $* took $ranked ms, and every row takes $every_row ms"
 }
 
 set -- "$puzzles/megaminx.txt" --glue A+AB --bonds 3

@@ -1,18 +1,9 @@
 #!/bin/sh
 # Runs the built program, $PROGRAM, on a modder's whole search for a design. Each answer is the one
-# that was given when every command held a whole atlas, with its double turns paired off, and is
-# kept here as one of its lines and a checksum of them all.
-set -eu
-puzzles=$(dirname "$0")/../puzzles
+# that was given when every command held a whole atlas, with its double turns paired off.
+. "$(dirname "$0")/helpers.sh"
 
-expect_answer() {
-  line=$1 sum=$2
-  shift 2
-  "$PROGRAM" "$@" > out
-  grep -qxF -- "$line" out || { echo "expected '$line' from $*, but got: $(cat out)"; exit 1; }
-  test "$(cksum < out)" = "$sum" || { echo "the answer to $* has changed: $(cat out)"; exit 1; }
-}
-
+# The first tries every way to put four bonds on a cube, which is 48 choose 4.
 expect_answer 'Surveyed 194,580 gluings: 194,580 alive, 0 dead' '2346466137 813' \
   survey "$puzzles/cube3.txt" --bonds 4
 expect_answer 'Surveyed 55,492 gluings: 51,234 alive, 4,258 dead' '2887364497 1331' \
@@ -26,8 +17,7 @@ expect_answer 'Surveyed 20,000 gluings: 12,822 alive, 4,827 dead, 2,351 over the
 expect_answer 'Surveyed 2,700,000 gluings: 740,004 alive, 1,959,996 dead' '1637746100 701' \
   survey "$puzzles/cube3.txt" --bonds 14 --sample 2700000 --top 3
 
-glue="B+AF+BF+ABF C+AC+CD G+GK+DGK H+EH H+HL EH+EGH GH+EGH I+HI L+KL AD+ADE BI+IJ+BFI+BIJ BJ+BCJ \
-EF+AEF JK+CJK"
+glue=$large_megaminx
 turns="I H I I I I L' I I I I I' I' I' H' H' H I I I I' I' I' H I I I I L L I H H' I I' H H' I' \
 I' J' J' C J C' C' I L C L' I' I' C C I I L' L' C L L I' C' C' I' I' C' C' I C' I C' C' J' \
 C C C' C C' C' J C I' C' C' I C' I L L C"
