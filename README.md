@@ -1,15 +1,35 @@
 # Glued Twisting Puzzle Atlas
 
-Glue some pieces of a twisting puzzle together, and some turns jam while others come free. `atlas`
-maps every *shape* (pattern of bonds) that a design can reach, finds the way home from any of them,
-and surveys thousands of gluings a second for interesting ones.
+If you glue some pieces of a twisting puzzle together, some turns jam, and other turns free them
+again. `atlas` is a command for people who design such puzzles. It shows what a design can do before
+you reach for the glue, finds the way back when you're lost in one, and tries thousands of gluings a
+second to find the interesting ones. It comes with the 3x3x3 and 4x4x4 cubes and the Megaminx, and
+you can describe other puzzles yourself.
+
+## A first design
+
+These words are used throughout:
+
+- A *seam* is where two neighboring pieces touch, and a *bond* is glue on a seam. `U+UF` is a bond
+  between a cube's upper center and its upper front edge. `U+UF+UR` is a *block*, which has a bond
+  between every two neighbors in it. Each file in puzzles/ says how its pieces and turns are named.
+- A *design* is a puzzle with some bonds. A turn is *jammed* if it would separate two glued pieces,
+  and otherwise it's *free*, or permitted. A design is *dead* if all of its turns are jammed.
+- A *shape* is a pattern of bonds, whatever the colors are. The starting shape is *home*, and a
+  design's *atlas* is all the shapes that it can reach.
+- Pieces are *effectively glued* if no series of permitted turns can separate them, even where they
+  have no bond.
+- A *bottleneck* is a shape that there's no way around. Without it the atlas would fall into parts,
+  and it *cuts off* the shapes outside the largest part.
+- A *route* is a series of turns. `U` turns the upper face, `U'` is its reverse, `U2` is `U` twice,
+  and `U2'` is `U'` twice.
+
+Build the program from this folder:
 
     stet build -o tmp/atlas
 
-## Commands
-
-**map** reports on one design: whether it's dead, where each turn is possible, the pieces that are
-effectively glued, the farthest shapes and the bottlenecks, with a shortest route home from each.
+Then `map` reports on a design. This one is a cube with six bonds, and `--top 1` asks for one
+example of each kind of shape.
 
     $ tmp/atlas map puzzles/cube3.txt --top 1 --glue "U+UF+UR D+DB F+FL DF+DFR BR+DBR"
     Start: U+UF+UR D+DB F+FL DF+DFR BR+DBR
@@ -33,30 +53,44 @@ effectively glued, the farthest shapes and the bottlenecks, with a shortest rout
       U+UB+UR D+DB F+DF UL+UFL DR+DFR
         cuts off 4 shapes; home by L U L' U2 R F U2
 
-A bottleneck is a shape that there's no way around. Without it the atlas would fall into parts, and
-it *cuts off* the shapes outside the largest.
+So only `U` turns at the start, though every face comes free in some of the 4,480 shapes. The corner
+`UFR` never leaves the block beside it, though it has no glue. No shape is more than 17 turns from
+home, and each shape that's shown comes with a shortest route there.
 
-**home** finds a shortest route back to the starting shape, from the turns that were made
-(`--after`) or from where the glue is now (`--shape`). It restores the shape, not the colors. Give
-one of the two options, as often as you like: its values add up, as those of `--glue` do. `U'` is
-the reverse of `U`, `U2` is `U` twice, and `U2'` is `U'` twice. Any shape that's printed, even
-`(no glue)`, can be given back to `--shape` or `--glue`.
+## The other commands
+
+`tmp/atlas COMMAND --help` lists a command's options.
+
+### `home` finds the way back
+
+`home` finds a shortest route back to the starting shape, from the turns that you made (`--after`)
+or from where the glue is now (`--shape`). It restores the shape, and not the colors. Give one of
+the two options, as often as you like, since its values add up as those of `--glue` do.
 
     $ tmp/atlas home puzzles/cube3.txt --glue "UF+UFR D+DB" --after "U R' D2 L B2 U"
     Shape: D+DF FL+DFL
     4 turns home: L' U' D2
 
-A shape is its exact bonds, and a block such as `U+UF+UR+UFR` has one between every two neighbors in
-it. So a design that's glued as `U+UF U+UR UF+UFR` lacks one of them, and `home` refuses that block
-with both numbers of bonds. **If you can't see the bonds inside your blocks, give the design in
-whole blocks too.**
+**Hold the puzzle as you held it at the start.** A name such as `UF` stands for a fixed *place*, so
+to `home`, a puzzle that's been rotated in your hands is in another shape. It may then give you
+turns that you don't need, or say that none lead home.
+
+**If you can't see the bonds inside your blocks, give the design in whole blocks too.** A shape is
+its exact bonds, and the block `U+UF+UR+UFR` has four. So a design that's glued as
+`U+UF U+UR UF+UFR` lacks one of them, and `home` refuses that block with both numbers of bonds.
+
+Any shape that's printed, even `(no glue)`, can be given back to `--shape` or `--glue`. But
+**`--glue` adds to any glue in the puzzle's file,** so a printed shape that's given back to it is
+the same design only if the file has no other glue. The supplied files have none.
 
 In every printed route, a turn that's made twice in a row is one word, such as `D2` or `L2'`. **A
 pair counts as two turns**, both in the distances and in choosing a shortest route. A longer run
-pairs off from the left, so `T T T` is `T2 T`. If a puzzle has a turn named `T2`, then `T2` and `T2'`
-mean that turn and its reverse, so `T T` and `T' T'` are printed as they are.
+pairs off from the left, so `T T T` is `T2 T`. If a puzzle has a turn named `T2`, then `T2` and
+`T2'` mean that turn and its reverse, so `T T` and `T' T'` are printed as they are.
 
-**same** tells whether a design is the same puzzle as another, just scrambled, rotated or mirrored.
+### `same` compares two designs
+
+`same` tells whether a design is the same puzzle as another, just scrambled, rotated or mirrored.
 `--other` gives all of the other's glue, without the file's, and is read as `--shape` is.
 
     $ tmp/atlas same puzzles/cube3.txt --glue "U+UF U+UR FR+DFR" --other "U+UF+UL DB+DBL"
@@ -76,10 +110,13 @@ refuses a puzzle that has **more than 10,000**, counting as one those that move 
 whose search takes **more than 100 million steps**, which is about a second. A step is a look at one
 place, one seam or one piece of a turn. No supplied puzzle comes near either limit.
 
-**survey** tries every way to add `--bonds N` bonds, or a random `--sample`. `--climb N` then takes
-the best design so far and tries moving each of its bonds, N times over. Designs are ranked by
-`--rank farthest`, `shapes`, `bottlenecks` or `cutoff`. Those with the same figures share a row, and
-a row's glue can be given to `--glue`.
+### `survey` searches for interesting designs
+
+`survey` tries every *gluing*, which is a way to add `--bonds N` bonds, or a random `--sample` of
+them. `--climb N` then takes the best design so far and tries moving each of its bonds, N times
+over. Designs are ranked by `--rank farthest`, `shapes`, `bottlenecks` or `cutoff`. Those with the
+same figures share a row, where Alike counts them and Cut off is the most that one bottleneck cuts
+off. A row's glue can be given to `--glue`.
 
     $ tmp/atlas survey puzzles/cube3.txt --bonds 10 --sample 10000 --climb 20 --top 2
     Surveyed 16,423 gluings: 12,187 alive, 4,236 dead
@@ -112,8 +149,12 @@ Each gluing is then measured by its full glue. A row shows the full glue of the 
 the greatest Farthest, and of those the first tried, and Alike counts all of its gluings. Rows that
 rank equally come in the order that their gluings were tried, and `--top` counts puzzles.
 
-**list** prints the whole atlas as tab-separated lines: each shape's number, its distance from home,
-its glue, and the shape that each possible turn leads to.
+### `list` prints a whole atlas
+
+`list` prints a line for each shape, with tabs between its number, its distance from home, its glue,
+and the shape that each possible turn leads to.
+
+### Limits and exit codes
 
 A lightly glued large puzzle can have billions of shapes. So `map`, `list` and `same` give up on a
 design that has **more than 10,000,000**, and a survey lists it and goes on. `--max-shapes N`
@@ -128,9 +169,41 @@ The exit code is 1 if there's no answer (a jammed turn, a shape that can't be re
 shapes, or symmetries that are over the limit), and 2 for a mistake in the command line or the file,
 or if the answer can't be written.
 
+## Describing a puzzle
+
+puzzles/ has the 3x3x3 and 4x4x4 cubes and the Megaminx. The 4x4x4 turns its faces (`U`), the slices
+beside them (`u`), and both as one body (`Uw`). A puzzle can be of any size.
+
+    # Two overlapping squares:  a b c
+    #                           d e f
+    pieces a b c d e f
+    turn L (a b e d)
+    turn R (b c f e)
+    neighbors a+b
+    glue a+b
+
+- `pieces` names the pieces, before any turn. A name also stands for the place where its piece
+  starts.
+- `turn` gives cycles of places, which all move as one body: `(a b e d)` takes the piece at a to b,
+  and so on. A piece that only spins, like a cube's center, needs a cycle of its own, such as `(U)`.
+  The reverse turn `L'` comes for free.
+- `neighbors` gives pairs that touch, which are the seams. Any pair that the turns can carry one of
+  them to is a seam too, so you needn't list those.
+- `glue` is optional, and gives the design's bonds and blocks. `--glue` adds to it.
+
+**Check the number of seams that `map` prints,** since nothing warns you of those that you left out.
+Pairs that look alike aren't always carried to each other. On the 3x3x3, `neighbors U+UF UF+UFR`
+gives only 28 of the 48 seams, because centers never change places, so each center needs a pair of
+its own.
+
+**Only the turns that you describe are tried.** Layers that can turn as one body need a turn of
+their own, with the cycles of all of them, as the 4x4x4's `Uw` has those of `U` and `u`. Without it,
+glue between those layers jams each of them, so a design that still turns may be called dead, and
+pieces that come apart may be called effectively glued.
+
 ## Speed and memory
 
-On four cores, with AVX-512 (with only AVX2, it takes up to 40% longer):
+These figures are for four cores with AVX-512. With only AVX2, a job takes up to 40% longer.
 
 | Job | Time | Memory |
 |---|---|---|
@@ -160,111 +233,75 @@ On four cores, with AVX-512 (with only AVX2, it takes up to 40% longer):
   `--max-shapes` bounds that.
 - `list` holds the whole atlas, at about 150 bytes a shape, or 200 on the 4x4x4.
 
-## Describing a puzzle
+## What's proved, and what's only tested
 
-puzzles/ has the 3x3x3 and 4x4x4 cubes and the Megaminx. The 4x4x4 turns its faces (`U`), the slices
-beside them (`u`), and both as one body (`Uw`). A puzzle can be of any size.
+What's proved holds of the code that runs, for every puzzle and design. The tests compare the
+program with a slow model that follows the pieces themselves, or with a plain version that holds a
+design's whole atlas. They use the supplied puzzles and made-up ones, most of which have up to 50
+pieces.
 
-    # Two overlapping squares:  a b c
-    #                           d e f
-    pieces a b c d e f
-    turn L (a b e d)
-    turn R (b c f e)
-    neighbors a+b
-    glue a+b
+**Turns and bonds.** It's proved that a turn is permitted exactly when it separates no glued pieces.
+A design is found dead exactly when no turn is permitted, and a scramble is found jammed exactly
+when one of its turns isn't. After a turn, a seam has a bond exactly if the two pieces that came
+there were glued. No permitted turn changes the number of bonds, and its reverse brings them back.
 
-- `pieces` names the pieces, before any turn. A name also stands for the place where its piece starts.
-- `turn` gives cycles of places, which all move as one body: `(a b e d)` takes the piece at a to b,
-  and so on. A piece that only spins, like a cube's center, needs a cycle of its own, such as `(U)`.
-  The reverse turn `L'` comes for free.
-- `neighbors` gives pairs that touch, which are the *seams* where glue can go. Any pair that the
-  turns can carry one to is a seam too, so you only need one of each kind.
-- `glue` is optional, and `--glue` adds to it. `a+b` is one bond, and `a+b+d+e` is a block, with a
-  bond between every two neighbors in it.
+**Shapes.** It's proved that the searches of `map`, `list` and `survey` find every shape that can be
+reached, once, and no other. In `list`'s atlas each turn leads to the right shape, and has one that
+leads back. The distances that are printed, the number of shapes that each turn is possible in, and
+which shapes `map` shows are only tested.
 
-**Only the turns that you describe are tried.** Layers that can turn as one body need a turn of their
-own, with the cycles of all of them, as the 4x4x4's `Uw` has those of `U` and `u`. Without it, glue
-between those layers jams each of them, so a design that still turns may be called dead, and pieces
-that come apart may be called effectively glued.
+**Routes.** It's proved that the routes of `map` and `home` use only permitted turns and restore the
+bond pattern, and that no route does so in fewer turns. If `home` finds that no turns lead home,
+none do. Which of several shortest routes is taken is only tested, and so is that `home` needs no
+search to refuse a shape that isn't made of the design's blocks.
 
-## What's proved, and what's tested
+**Effective and full glue.** It's proved that no series of permitted turns separates two neighbors
+that are found to be effectively glued. A design's full glue has all of its bonds, and permits
+exactly the same series of turns. That no such neighbors are missed is only tested, and a miss could
+make `same` call two designs different when they're one puzzle. Joining the neighbors into the
+blocks that `map` prints is only tested too.
 
-These are proved of the code that runs, for every puzzle and design:
+**The same puzzle.** It's proved that the turns that `same` finds are permitted, and that no fewer
+take the first design's full glue to an image of the other's. If it finds that no turns do, none do.
+That its turns end at such an image is checked on every call. Finding the symmetries that give the
+images is only tested, against every rearrangement of puzzles of up to seven pieces, and by counting
+them on some larger ones.
 
-- **Turns.** A turn is permitted exactly when it separates no glued pieces. A design is found dead
-  exactly when no turn is permitted, and a scramble is found jammed exactly when one of its turns
-  isn't permitted.
-- **Bonds.** After a turn, a seam has a bond exactly if the two pieces that came there were glued.
-  No permitted turn changes the number of bonds, and its reverse brings them back.
-- **Shapes.** The searches that `map`, `list` and `survey` use find every shape that can be reached,
-  once, and no other. In `list`'s atlas each turn leads to the right shape, and has one that leads
-  back.
-- **Routes.** The routes that `map` and `home` find use only permitted turns and restore the bond
-  pattern, and no route does that in fewer turns. If `home` finds that no turns lead home, none do.
-  All that holds with any limit, and `home` gives up only if the design really has more shapes.
-- **Effective glue.** No series of permitted turns separates two neighbors that are found to be
-  effectively glued.
-- **Full glue.** A design's full glue has all of the design's bonds, and permits exactly the same
-  series of turns.
-- **Same puzzle.** The turns that `same` finds are permitted, and no fewer take the first design's
-  full glue to an image of the other's. If it finds that no turns do, none do. That its turns end at
-  such an image is checked on every call. Finding the symmetries that give the images is only
-  tested.
-- **One step of finding bottlenecks.** Shapes that are equally far from home are put in one group
-  exactly when a chain of links joins them, however long the chain. Gathering those links, and
-  telling from the groups which shapes are bottlenecks, are only tested.
+**Bottlenecks.** Which shapes are bottlenecks, and how many each cuts off, is only tested. One step
+of finding them is proved: shapes that are equally far from home are put in one group exactly when a
+chain of links joins them, however long the chain.
 
-Where the proofs stop:
+**Limits.** These proofs hold with any limit, and it's proved that `home` gives up only if the
+design really has more shapes. It's only tested that the other commands call a design over the limit
+exactly when it is, that the default applies to each of them, and that a limit doesn't change which
+route `home` takes.
 
-- They don't cover reading the file and the options, or putting the answer into words.
-- They cover the search of one design. A survey often gives a gluing the result of another that's
-  alike, or calls it over the limit without a whole search, so its counts and rows are only tested.
-- They're about answers that are given, and don't rule out a crash or a search that never ends. Nor,
-  except for `home`, do they rule out calling a design over the limit when it isn't.
-- They know only the turns that are described, and nothing of the real puzzle.
+**Surveys.** A survey's counts, rows and ranking are only tested, because it often gives a gluing
+the result of another that's alike, or calls it over the limit without a whole search. The tests
+also check that it tries each gluing once, that `--distinct` counts two gluings as one puzzle
+exactly when `same` would, and that no ranking takes much longer than printing every row.
 
-Only tested, against a slow model that follows the pieces themselves, or a plain version that holds
-a design's whole atlas. Most of the made-up puzzles have up to 50 pieces.
+**Reading and printing.** Reading the file and the options, and putting an answer into words, are
+only tested. The tests read printed routes and glue back and try them on the model, and check that
+splitting a scramble or a shape over several options doesn't change the answer.
 
-- Reading files, and what's printed. The printed routes, and the blocks that effectively glued
-  neighbors are joined into, are read back and tried on the model.
-- That pairs are written as one word, and that `--after` reads a printed route as the same turns,
-  even where turns have names like `T`, `T2` and `T22`.
-- That no effectively glued neighbors are missed, so that a full glue has every bond that it should.
-  A miss could make `same` call two designs different when they're one puzzle.
-- That the symmetries are all found, and no others, or else the puzzle is refused. They're compared
-  with every rearrangement of puzzles of up to seven pieces, and counted on some larger ones. On the
-  small ones, `same`'s whole answer is compared with the model's.
-- That `--distinct` counts two gluings as one puzzle exactly when `same` would, and all that its
-  rows say. The plain version compares them in pairs, by `same`'s search.
-- Which of several shortest routes is taken, which shapes `map` picks to show, how many shapes each
-  turn is possible in, and the distances that are printed beside shapes.
-- That a shape is called a bottleneck exactly when some two others can't avoid it, and how many it
-  cuts off. That includes hubs whose spokes are joined in chains of up to 1,000, and shorter ones
-  with the turns in many orders. The plain search is tested in turn against taking each shape out.
-- That `map`, `list`, `same` and a survey call a design over the limit exactly when it has more
-  shapes than that. A survey can tell that early, from a count of shapes by random turns, which must
-  never be too high. Each thing that the count rests on has a test, and drawn designs are tried with
-  the limit at just their size.
-- That a limit doesn't change which route `home` takes. It answers if the limit covers the shapes
-  that are within the route's length of either end, and gives up if the route alone has more.
-- That a survey tries each gluing once, and gets their figures and their ranking right, even when it
-  has too many results to remember them all.
-- That `home` needs no search to refuse a shape that isn't made of the design's blocks, with or
-  without a limit.
+**The real puzzles.** The proofs know only the turns that are described. The supplied files are
+tested against a model of each real puzzle, in which any layers can turn together. Every described
+turn is a real twist, and no design that can be twisted is called dead. On random designs of up to
+100 shapes, no twists separate pieces that are reported as effectively glued.
 
-Only tested, by running the commands on drawn cases:
+The proofs are about the answers that are given, so they don't rule out a crash or a search that
+never ends.
 
-- Splitting a scramble or a shape over several options doesn't change the answer.
-- The glue that each command prints can be given back, and means the same bonds.
-- The default limit applies to every command but `home`.
-- No ranking takes much longer than printing every row.
+## Working on the program
 
-Only tested, against a model of each real puzzle in puzzles/, in which any layers can turn together:
+`stet test` runs the tests, `stet test --scripts` adds those in test/ that run the built program,
+and `stet prove` proves the claims. NOTES.md has the rules that must always hold.
 
-- Every described turn is a real twist, and no design that can be twisted is called dead.
-- No twists separate pieces that are reported as effectively glued. This one is tried on random
-  designs of up to 100 shapes.
-
-src/reach.stet says what a route, a distance and an atlas mean in the claims, and src/search.stet
-has the argument for the search that `map` and `survey` use. Longer lemmas are in src/proofs/.
+- src/main.stet reads the command line. It leaves the answers to survey.stet and to the four modules
+  whose names end in `_command`.
+- src/explorer.stet is the search that every command but `list` uses, and search.stet has the
+  argument for it. reach.stet says what a route, a distance and an atlas mean in the claims, and
+  longer lemmas are in src/proofs/.
+- A module's tests are beside it, and those of each whole command are in src/end_to_end/. They share
+  the slow model in model.tests, and the puzzles in samples.tests and made_up.tests.

@@ -1,5 +1,6 @@
 # The Megaminx. A is the top face, B to F surround it, G to K are opposite those, and L is the bottom.
-# Each piece is named for the faces that it shows.
+# Seen from above, B to F go counterclockwise around A. Each turn is a clockwise fifth of a turn of
+# its face, as you look at that face. Each piece is named for the faces that it shows.
 pieces A B C D E F G H I J K L
 pieces AB AC AD AE AF BC BF BI BJ CD CJ CK DE DG DK EF EG EH FH FI GH GK GL HI HL IJ IL JK JL KL
 pieces ABC ABF ACD ADE AEF BCJ BFI BIJ CDK CJK DEG DGK EFH EGH FHI GHL GKL HIL IJL JKL
