@@ -188,10 +188,14 @@ pub proof fn Search.shapes_can_be_reached(self, tables: [TurnTable]) {
 }
 
 pub proof fn Search.shows_more_shapes(self, tables: [TurnTable], limit: Int) {
-  require @is_sound(tables), limit < @shapes.size <= Size.max_items()
+  require @is_sound(tables), 0 <= limit < min(@shapes.size, Size.max_items())
   claim reach.has_more_shapes(tables, @start(), limit)
 
+  // The first few are enough, and unlike all of them, they're sure to fit in a List.
   @shapes_can_be_reached(tables)
+  enough = @shapes[..limit + 1].list()
+  prove enough.size > limit and reach.are_different(enough)
+  prove every shape in enough { reach.can_reach(tables, @start(), shape) }
 }
 
 pub proof fn Search.whole_is_atlas(self, tables: [TurnTable]) {
@@ -266,6 +270,7 @@ pub proof fn Search.rules_out_routes(self, tables: [TurnTable], shape: [u64], co
     not reach.leads(tables, shape, route, @start())
       and not reach.leads(tables, @start(), route, shape)
   } by {
+    // A route out can be made in reverse, so either way the shape can come back to the start.
     if reach.leads(tables, @start(), route, shape) {
       reach.route_is_within(tables, @start(), route, shape, route.size)
       reach.within_both_ways(tables, @start(), shape, route.size)
