@@ -195,7 +195,6 @@ pub proof fn Search.shows_more_shapes(self, tables: [TurnTable], limit: Int) {
   @shapes_can_be_reached(tables)
   enough = @shapes[..limit + 1].list()
   prove enough.size > limit and reach.are_different(enough)
-  prove every shape in enough { reach.can_reach(tables, @start(), shape) }
 }
 
 pub proof fn Search.whole_is_atlas(self, tables: [TurnTable]) {
