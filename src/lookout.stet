@@ -8,8 +8,8 @@ import ./wavefront { Wavefront }
 
 // The first walk waits until the search has found the limit divided by this. A walk costs more the
 // higher its goal, so it's wasted on a design that's far within the limit, while waiting longer
-// wastes more of the search on one that's over. The number isn't critical, but 16 slows the surveys
-// in README.md by about a tenth.
+// wastes more of the search on one that's over. The number isn't critical, but 16 slows README.md's
+// surveys of the 4x4x4 and the Megaminx by about a tenth.
 const first_walk_divisor = 128
 
 // To count up to a high limit, a crowd has to clear megabytes, and most designs are far below it.
